@@ -1,0 +1,81 @@
+// One mother: what she has found, and where her eggs are. Other modules can change her only through
+// these methods, so the rules here hold whatever they do.
+import ./eggs { Fate, Tally }
+import ./family { Family }
+
+pub const max_visits = 5
+
+pub type PuddleId = Size
+pub type Percent = Int where 0 <= it <= 100
+
+// What a mother tasted in one puddle. `room` is how many tadpoles it could feed, and `dry_risk` is
+// how likely it seemed to dry out before hers had grown, which is 100 if it was dry already.
+pub data Find { puddle: PuddleId, larvae: Size, tadpoles: Size, room: Size, dry_risk: Percent }
+  where room > 0
+
+// Of the eggs that were `laid` here, `developing` are still in the puddle and `grown` have left it.
+pub data Nest { puddle: PuddleId, laid: Size, developing: Size, grown: Size = 0 }
+
+pub type Mother {
+  pub readonly family: Family,
+  pub readonly carried: Size,
+  pub readonly eggs: Tally,
+  pub readonly finds: List<Find> = [],
+  pub readonly nests: List<Nest> = [],
+}
+  // She visits only a few puddles, and has nests in no others.
+  claim @finds.size <= max_visits
+  claim every nest in @nests { @finds.any(find => find.puddle == nest.puddle) }
+  // Her nests never hold more eggs than she carried.
+  claim @nests.sum(nest => nest.laid) + @eggs.unlaid == @carried
+  claim every nest in @nests { nest.developing + nest.grown <= nest.laid }
+  claim @nests.sum(nest => nest.developing) <= @carried
+  // Each of her eggs is accounted for, and the account agrees with her nests.
+  claim @eggs.total() == @carried
+  claim @eggs.developing == @nests.sum(nest => nest.developing)
+  claim @eggs.grown == @nests.sum(nest => nest.grown)
+
+pub fn Mother.new(family: Family, clutch: Size) -> Mother {
+  claim result.family == family and result.eggs == Tally { unlaid: clutch }
+  claim result.finds.is_empty()
+
+  Mother { family, carried: clutch, eggs: Tally { unlaid: clutch } }
+}
+
+pub fn Mother.has_visited(self, puddle: PuddleId) -> Bool {
+  @finds.any(find => find.puddle == puddle)
+}
+
+pub fn Mother.has_nest_in(self, puddle: PuddleId) -> Bool {
+  @nests.any(nest => nest.puddle == puddle)
+}
+
+// She keeps a find just as it was, and never revises an earlier one.
+pub fn Mother.remember(edit self, find: Find) {
+  require @finds.size < max_visits and not @has_visited(find.puddle)
+  claim identical(self, Mother { ..old self, finds: old @finds + [find] })
+
+  @finds.push(find)
+}
+
+pub fn Mother.lay(edit self, puddle: PuddleId, count: Size) {
+  require @has_visited(puddle) and 1 <= count <= @eggs.unlaid
+  claim @nests == old @nests + [Nest { puddle, laid: count, developing: count }]
+  claim @finds == old @finds and @carried == old @carried
+
+  @nests.push(Nest { puddle, laid: count, developing: count })
+  @eggs.unlaid -= count
+  @eggs.developing += count
+}
+
+// Some of the young in one of her nests meet their fate.
+pub fn Mother.settle(edit self, nest: Size, fate: Fate, count: Size) {
+  require nest < @nests.size and count <= @nests[nest].developing
+  claim @nests[nest].developing == (old @nests)[nest].developing - count
+  claim @eggs.with_fate(fate) == (old @eggs).with_fate(fate) + count
+  claim @finds == old @finds and @carried == old @carried and @eggs.unlaid == old @eggs.unlaid
+
+  @nests[nest].developing -= count
+  if fate == :grown { @nests[nest].grown += count }
+  @eggs.settle(fate, count)
+}
