@@ -1,0 +1,88 @@
+// How a mother decides. Nothing here can see the forest, so all that she has to go on is what she
+// found in each puddle when she tasted it.
+import ./family { Family }
+import ./mother { Find, Mother, max_visits }
+
+// A nest takes a lot of whipping up, so she doesn't leave herself fewer eggs than this to lay.
+const smallest_nest = 10
+
+// Each puddle that she tastes lowers her standard by this much.
+const weariness = 14
+
+// To lay in any puddle but the one that she's in, she has to go back to it.
+pub type Choice = search | lay(find: Find, eggs: Size) | keep_eggs
+
+// How full the puddle was, where 100 is as many tadpoles as it could feed.
+pub fn crowding(find: Find) -> Int { min(find.tadpoles, find.room) * 100 / find.room }
+
+// How good a puddle seems to a mother of this family, from 0 to 100.
+pub fn appeal(family: Family, find: Find) -> Int {
+  claim 0 <= result <= 100
+
+  if find.dry_risk == 100 { return 0 }
+  danger = min(find.larvae, 5) * 40
+  worry = danger * family.fear + crowding(find) * family.shyness + find.dry_risk * family.caution
+  max(100 - worry / 8, 0)
+}
+
+// No mother is drawn to more larvae, more tadpoles or a greater chance of drying out.
+pub proof fn danger_never_appeals(family: Family, safer: Find, worse: Find) {
+  require safer.larvae <= worse.larvae and safer.dry_risk <= worse.dry_risk
+  require safer.tadpoles <= worse.tadpoles and safer.room == worse.room
+  claim appeal(family, worse) <= appeal(family, safer)
+}
+
+// She won't lay twice in one puddle, or in one that seemed hopeless.
+fn is_open(mother: Mother, find: Find) -> Bool {
+  not mother.has_nest_in(find.puddle) and appeal(mother.family, find) > 0
+}
+
+// `has_time` says whether there's enough of the night left to try another puddle.
+pub fn choose(mother: Mother, has_time: Bool) -> Choice {
+  // She lays only eggs that she has, in the best of the open puddles that she has visited.
+  claim if result is :lay(chosen, eggs) {
+    mother.finds.has(chosen)
+      and not mother.has_nest_in(chosen.puddle)
+      and 1 <= eggs <= mother.eggs.unlaid
+  }
+
+  claim if result is :lay(chosen, _) {
+    every other in mother.finds {
+      mother.has_nest_in(other.puddle)
+        or appeal(mother.family, other) <= appeal(mother.family, chosen)
+    }
+  }
+
+  claim if result is :search { has_time and mother.finds.size < max_visits }
+
+  // She never lays in a puddle that she found dry, and never gives up while she has any hope.
+  claim if result is :lay(chosen, _) { chosen.dry_risk < 100 }
+  claim if result is :keep_eggs and mother.eggs.unlaid > 0 {
+    not (has_time and mother.finds.size < max_visits) and every find in mother.finds {
+      mother.has_nest_in(find.puddle) or appeal(mother.family, find) == 0
+    }
+  }
+
+  if mother.eggs.unlaid == 0 { return :keep_eggs }
+  can_search = has_time and mother.finds.size < max_visits
+  open = mother.finds.filter(find => is_open(mother, find))
+  best = open.max_by(find => appeal(mother.family, find))
+    else return if can_search { :search } else { :keep_eggs }
+  if can_search and appeal(mother.family, best) < standard(mother) { return :search }
+
+  has_second_best =
+    open.count(find => appeal(mother.family, find) * 2 >= appeal(mother.family, best)) > 1
+  :lay(best, if can_search or has_second_best { share(mother, best) } else { mother.eggs.unlaid })
+}
+
+// The least appeal that would make her stop searching.
+pub fn standard(mother: Mother) -> Int {
+  Int(mother.family.standard) - weariness * mother.finds.size
+}
+
+// How many eggs she leaves in a puddle when she has somewhere else to take the rest.
+fn share(mother: Mother, find: Find) -> Size {
+  spare_room = max(find.room - find.tadpoles, smallest_nest)
+  fitting = min(spare_room, Int(mother.family.largest_nest))
+  if mother.eggs.unlaid - fitting < smallest_nest { mother.eggs.unlaid } else { fitting }
+}

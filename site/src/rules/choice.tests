@@ -1,0 +1,63 @@
+const perfect = Find { puddle: 0, larvae: 0, tadpoles: 0, room: 100, dry_risk: 0 }
+const hunted = Find { ..perfect, puddle: 1, larvae: 1 }
+const crowded = Find { ..perfect, puddle: 2, tadpoles: 45 }
+const shallow = Find { ..perfect, puddle: 3, dry_risk: 45 }
+const dry = Find { ..perfect, puddle: 4, dry_risk: 100 }
+
+fn mother_who_found(family: Family, finds: [Find]) -> Mother {
+  var mother = Mother(family, 60)
+  for find in finds { mother.remember(find) }
+  mother
+}
+
+fn worst_for(family: Family) -> Find? {
+  [hunted, crowded, shallow].min_by(find => appeal(family, find))
+}
+
+test "each of the choosy families minds its own danger most" {
+  expect worst_for(:wary) == hunted
+  expect worst_for(:loner) == crowded
+  expect worst_for(:prudent) == shallow
+}
+
+test "a hasty mother lays everything in the first fair puddle, where a wary one looks further" {
+  expect choose(mother_who_found(:hasty, [shallow]), true) == :lay(shallow, 60)
+  expect choose(mother_who_found(:wary, [shallow]), true) == :search
+}
+
+test "a hedger splits her clutch even in a perfect puddle, and then looks for another" {
+  var mother = mother_who_found(:hedger, [perfect])
+  expect choose(mother, true) == :lay(perfect, 20)
+  mother.lay(perfect.puddle, 20)
+  expect choose(mother, true) == :search
+}
+
+test "she leaves only as many eggs as there's room for, unless too few would be left" {
+  (small, nearly) = (Find { ..perfect, room: 25 }, Find { ..perfect, room: 55 })
+  expect choose(mother_who_found(:hasty, [small]), true) == :lay(small, 25)
+  expect choose(mother_who_found(:hasty, [nearly]), true) == :lay(nearly, 60)
+}
+
+test "as her standard falls, she goes back to a puddle that she passed over" {
+  expect choose(mother_who_found(:wary, [shallow, hunted]), true) == :search
+  expect choose(mother_who_found(:wary, [shallow, hunted, dry]), true) == :lay(shallow, 60)
+}
+
+test "when dawn is near, her only find gets every egg" {
+  expect choose(mother_who_found(:hedger, [hunted, dry]), false) == :lay(hunted, 60)
+}
+
+test "of two equal finds, one gets a nest and then the other" {
+  twin = Find { ..perfect, puddle: 9 }
+  var mother = mother_who_found(:hedger, [perfect, twin])
+  expect choose(mother, false) == :lay(perfect, 20)
+  mother.lay(perfect.puddle, 20)
+  expect choose(mother, false) == :lay(twin, 40)
+}
+
+test "with nowhere to lay, she searches while she can and then keeps her eggs" {
+  expect choose(mother_who_found(:hasty, []), true) == :search
+  expect choose(mother_who_found(:hasty, []), false) == :keep_eggs
+  all_dry = List.filled_by(max_visits, k => Find { ..dry, puddle: k })
+  expect choose(mother_who_found(:hasty, all_dry), true) == :keep_eggs
+}
