@@ -55,3 +55,22 @@ pub fn Tally.add(edit self, other: Tally) {
   @starved += other.starved
   @grown += other.grown
 }
+
+pub fn add_up(tallies: [Tally]) -> Tally {
+  claim result.total() == tallies.sum(tally => tally.total())
+  claim result.unlaid == tallies.sum(tally => tally.unlaid)
+  claim result.developing == tallies.sum(tally => tally.developing)
+  claim result.grown == tallies.sum(tally => tally.grown)
+
+  var sum = Tally {}
+  for done, next in tallies {
+    invariant sum.total() == tallies[..done].sum(tally => tally.total())
+    invariant sum.unlaid == tallies[..done].sum(tally => tally.unlaid)
+    invariant sum.developing == tallies[..done].sum(tally => tally.developing)
+    invariant sum.grown == tallies[..done].sum(tally => tally.grown)
+
+    sum.add(next)
+  }
+
+  sum
+}

@@ -1,0 +1,39 @@
+// Admits a mother with 50 eggs, who lays 30 of them in one puddle.
+fn admit_and_lay(edit ledger: Ledger, family: Family, puddle: PuddleId) -> MotherId {
+  id = ledger.admit(family, 50)
+  ledger.remember(id, Find { puddle, larvae: 0, tadpoles: 0, room: 50, dry_risk: 0 })
+  ledger.lay(id, puddle, 30)
+  id
+}
+
+expect Family.all.size == family_count
+
+test "survivors are credited to their own puddle and family" {
+  var ledger = Ledger()
+  wary = admit_and_lay(edit ledger, :wary, 4)
+  hasty = admit_and_lay(edit ledger, :hasty, 4)
+  elsewhere = admit_and_lay(edit ledger, :wary, 8)
+  ledger.settle(wary, 0, :grown, 11)
+  ledger.settle(wary, 0, :eaten, 5)
+  ledger.settle(hasty, 0, :grown, 3)
+  ledger.settle(elsewhere, 0, :grown, 7)
+
+  expect ledger.survivors_of(4, :wary) == 11 and ledger.survivors_of(4, :hasty) == 3
+  expect ledger.survivors_of(8, :wary) == 7 and ledger.survivors_of(8, :hasty) == 0
+  expect ledger.tally() == Tally { unlaid: 60, developing: 64, eaten: 5, grown: 21 }
+  expect ledger.tally_of(:hasty) == Tally { unlaid: 20, developing: 27, grown: 3 }
+}
+
+test "a mother retires only when her young are gone, and her eggs stay in the count" {
+  var ledger = Ledger()
+  id = admit_and_lay(edit ledger, :loner, 2)
+  ledger.settle(id, 0, :starved, 9)
+  ledger.retire(id)
+  expect ledger.mothers.has(id)
+
+  ledger.settle(id, 0, :dried, 21)
+  ledger.retire(id)
+  expect ledger.mothers.is_empty()
+  expect ledger.tally() == Tally { unlaid: 20, starved: 9, dried: 21 }
+  expect ledger.tally_of(:loner) == ledger.tally() and ledger.tally_of(:wary) == Tally {}
+}
