@@ -1,0 +1,60 @@
+// The forest floor, and where its puddles lie. A frog is about 20 units long.
+import random { Rng }
+import shading { Vec2, vec2 }
+import ../rules/mother { PuddleId }
+import ./puddle { Puddle }
+
+pub const size = vec2(1840.0, 1150.0)
+
+const starting_puddles = 220
+pub const smallest_radius: F32 = 13.0
+const largest_radius: F32 = 42.0
+
+// A puddle isn't round, so its shore and its ring need this much more than its radius.
+const shore_scale: F32 = 1.22
+const ring_room: F32 = 6.0
+
+pub fn random_place(edit rng: Rng) -> Vec2 {
+  (x, y) = rng.float32_pair()
+  vec2(x, y) * size
+}
+
+// The largest puddles are placed first, while there's room for them. They tend to be deeper too.
+pub fn scatter_puddles(edit rng: Rng) -> List<Puddle> {
+  var puddles = List<Puddle>()
+  while puddles.size < starting_puddles {
+    bigness = (1.0 - F32(puddles.size) / F32(starting_puddles)).powi(2)
+    radius = shading.mix(smallest_radius + 2.0, largest_radius, bigness)
+    at = random_place(edit rng)
+    if largest_fit(puddles, at) < radius { continue }
+    depth = 1700 + rng.below(4200) + (bigness * 2400.0).to_int_clamped(0, 2400)
+    puddles.push(Puddle(at, radius, depth))
+  }
+
+  puddles
+}
+
+// The radius of the largest puddle that would fit here, clear of the others and of the edge.
+pub fn largest_fit(puddles: [Puddle], at: Vec2) -> F32 {
+  var gap = min(min(at.x, size.x - at.x), min(at.y, size.y - at.y))
+  for other in puddles { gap = min(gap, (other.at - at).length() - footprint(other)) }
+  (gap - ring_room) / shore_scale
+}
+
+fn footprint(puddle: Puddle) -> F32 { puddle.radius * shore_scale + ring_room }
+
+pub fn puddle_at(puddles: [Puddle], at: Vec2) -> PuddleId? {
+  puddles.find_where(puddle => (puddle.at - at).length() < footprint(puddle))
+}
+
+test "there are hundreds of puddles, which lie on the floor and don't touch" {
+  var rng = random.new(each(1, 2, 3))
+  puddles = scatter_puddles(edit rng)
+  expect puddles.size >= 200
+  for id, one in puddles {
+    expect one.radius < one.at.x < size.x - one.radius
+    expect one.radius < one.at.y < size.y - one.radius
+    expect puddles[..id].all(other => (other.at - one.at).length() > other.radius + one.radius)
+    expect puddle_at(puddles, one.at + vec2(one.radius, 0.0)) == id
+  }
+}

@@ -1,0 +1,92 @@
+// One puddle: its water, its shade and its dragonfly larvae.
+import shading { Vec2 }
+import ../rules/mother { Find, Percent }
+import ./calendar { Tick }
+
+// Water is measured by how much of it evaporates in one tick of the night.
+const sun_loss = 6
+const shaded_loss = 2
+const rain_gain = 90
+pub const greatest_depth = 9000
+
+pub const max_larvae = 6
+
+// A brood needs about 34 hours. Water that would last `safe_hours` leaves time for a slow one, and
+// water that won't last `doomed_hours` will be gone before the next shower could come.
+const safe_hours = 46
+const doomed_hours = 18
+
+pub type Depth = Int where 1 <= it <= greatest_depth
+
+// `larvae` has the time when each will be ready to fly.
+pub type Puddle {
+  pub readonly at: Vec2,
+  pub readonly radius: F32,
+  pub readonly depth: Depth,
+  pub readonly water: Size,
+  pub readonly is_shaded: Bool = false,
+  pub readonly larvae: List<Tick> = [],
+}
+  claim @water <= @depth
+  claim @larvae.size <= max_larvae and (@water > 0 or @larvae.is_empty())
+
+// A new puddle is full, since the ground is wet enough to seep into it.
+pub fn Puddle.new(at: Vec2, radius: F32, depth: Depth) -> Puddle {
+  Puddle { at, radius, depth, water: depth }
+}
+
+pub fn Puddle.is_dry(self) -> Bool { @water == 0 }
+
+// From 0.0 when it's dry to 1.0 when it's brimming.
+pub fn Puddle.fullness(self) -> F32 { F32(@water) / F32(@depth) }
+
+// The water shrinks toward the middle as it dries.
+pub fn Puddle.water_radius(self) -> F32 { @radius * @fullness().pow(0.3) }
+
+// How many tadpoles it can feed.
+pub fn Puddle.room(self) -> Size { (@water_radius().powi(2) / 13.0).to_int_clamped(1, 1000) }
+
+fn Puddle.loss(self, is_night: Bool) -> Size {
+  if is_night { 1 } else if @is_shaded { shaded_loss } else { sun_loss }
+}
+
+// About how long the water would last with no rain.
+pub fn Puddle.hours_left(self) -> Int {
+  daily_loss = calendar.night * @loss(true) + (calendar.day - calendar.night) * @loss(false)
+  (@water * 24).ceil_div(daily_loss)
+}
+
+fn Puddle.dry_risk(self) -> Percent {
+  if @is_dry() { return 100 }
+  ((safe_hours - @hours_left()) * 95 / (safe_hours - doomed_hours)).clamp(0, 95)
+}
+
+// What a mother would find here now. The puddle knows neither its own id nor who lives in it.
+pub fn Puddle.taste(self, id: Size, tadpoles: Size) -> Find {
+  Find { puddle: id, larvae: @larvae.size, tadpoles, room: @room(), dry_risk: @dry_risk() }
+}
+
+pub fn Puddle.step(edit self, now: Tick, is_raining: Bool) {
+  change = if is_raining { rain_gain } else { -@loss(calendar.is_night(now)) }
+  @water = (@water + change).clamp(0, @depth)
+  if @water == 0 { @larvae.clear() }
+}
+
+pub fn Puddle.toggle_shade(edit self) { @is_shaded = not @is_shaded }
+
+// Digs down to the greatest depth, where water seeps in.
+pub fn Puddle.deepen(edit self) { (@depth, @water) = (greatest_depth, greatest_depth) }
+
+// Returns false if the puddle is dry, or has all the larvae that it can hold.
+pub fn Puddle.add_larva(edit self, flies_at: Tick) -> Bool {
+  if @is_dry() or @larvae.size == max_larvae { return false }
+  @larvae.push(flies_at)
+  true
+}
+
+// Removes the larvae that are ready to fly by this time, and returns how many there were.
+pub fn Puddle.release_larvae(edit self, by: Tick) -> Size {
+  before = @larvae.size
+  @larvae.retain(flies_at => flies_at > by)
+  before - @larvae.size
+}

@@ -1,0 +1,35 @@
+// Showers, which come just before dusk, from one to three days apart.
+import random { Rng }
+import ./calendar { Tick }
+
+pub const shower_ticks = 100
+
+// The latest shower lasts from `began` until `ends`, and the next is due at `next`.
+pub type Weather { pub readonly began: Int, pub readonly ends: Int, next: Int }
+
+// The forest starts as a shower is ending.
+pub fn Weather.new() -> Weather {
+  Weather { began: -shower_ticks, ends: 0, next: 2 * calendar.day - shower_ticks }
+}
+
+pub fn Weather.is_raining(self, now: Tick) -> Bool { @began <= now < @ends }
+
+// If it's raining already, the shower goes on for longer.
+pub fn Weather.start_shower(edit self, now: Tick) {
+  if not @is_raining(now) { @began = now }
+  @ends = now + shower_ticks
+}
+
+pub fn Weather.step(edit self, now: Tick, edit rng: Rng) {
+  if now < @next { return }
+  @start_shower(now)
+  @next += (1 + rng.below(3)) * calendar.day
+}
+
+test "showers end at dusk, and are never more than three days apart" (seed: u8) {
+  var weather = Weather(), rng = random.new(seed)
+  for now in 0..10 * calendar.day {
+    weather.step(now, edit rng)
+    expect weather.ends % calendar.day == 0 and now - weather.began < 3 * calendar.day
+  }
+}
