@@ -1,0 +1,119 @@
+// The young, from foam nest to froglet. How many there are is always read from the ledger.
+import random { Rng }
+import shading { Vec2 }
+import ../rules/eggs { Fate }
+import ../rules/ledger { Ledger, MotherId }
+import ../rules/mother { PuddleId }
+import ./calendar { Tick }
+import ./puddle { Puddle }
+
+// Growth is counted in hundredths of a well-fed hour.
+const full_hour = 100
+pub const hatching = 11 * full_hour
+pub const maturity = 34 * full_hour
+
+// How many tadpoles a larva catches in an hour.
+const appetite = 0.6
+
+// The share of the tadpoles that there's no room for who starve in an hour.
+const famine = 0.07
+
+// How long a passing is kept, so that it can be shown.
+pub const passing_ticks = 80
+
+// The young of one nest. `side` points from the middle of the puddle to where it was laid.
+pub data Brood {
+  mother: MotherId,
+  nest: Size,
+  puddle: PuddleId,
+  side: Vec2,
+  laid_at: Tick,
+  growth: Size = 0,
+}
+
+pub fn Brood.has_hatched(self) -> Bool { @growth >= hatching }
+
+// Some of a brood have just met their fate.
+pub data Passing { brood: Brood, fate: Fate, count: Size, at: Tick }
+
+pub type Nursery {
+  pub ledger: Ledger,
+  pub readonly broods: List<Brood> = [],
+  pub readonly passings: List<Passing> = [],
+}
+
+pub fn Nursery.new() -> Nursery { Nursery { ledger: Ledger() } }
+
+pub fn Nursery.size_of(self, brood: Brood) -> Size {
+  @ledger.mother(brood.mother).nests[brood.nest].developing
+}
+
+// This counts the eggs in foam too, since they'll be tadpoles as soon as any that are laid now.
+pub fn Nursery.young_in(self, puddle: PuddleId) -> Size {
+  @broods.sum(brood => if brood.puddle == puddle { @size_of(brood) } else { 0 })
+}
+
+fn Nursery.tadpoles_in(self, puddle: PuddleId) -> Size {
+  @broods.sum(brood => if brood.puddle == puddle and brood.has_hatched() {
+    @size_of(brood)
+  } else {
+    0
+  })
+}
+
+pub fn Nursery.lay(
+  edit self,
+  mother: MotherId,
+  puddle: PuddleId,
+  count: Size,
+  side: Vec2,
+  now: Tick,
+) {
+  nest = @ledger.mother(mother).nests.size
+  @ledger.lay(mother, puddle, count)
+  @broods.push(Brood { mother, nest, puddle, side, laid_at: now })
+}
+
+// Each brood is moved on by an hour at a time, counting from when it was laid.
+pub fn Nursery.step(edit self, now: Tick, puddles: [Puddle], edit rng: Rng) {
+  for index in reverse 0..@broods.size {
+    brood = @broods[index]
+    if now == brood.laid_at or (now - brood.laid_at) % calendar.hour != 0 { continue }
+    @broods[index].growth += @live_an_hour(brood, puddles[brood.puddle], now, edit rng)
+    if @size_of(brood) == 0 { _ = @broods.remove(index) }
+  }
+
+  @passings.retain(passing => now - passing.at < passing_ticks)
+}
+
+// Returns how much the brood has grown. Foam keeps eggs moist and out of reach until they hatch.
+fn Nursery.live_an_hour(edit self, brood: Brood, puddle: Puddle, now: Tick, edit rng: Rng) -> Size {
+  if not brood.has_hatched() { return full_hour }
+  if puddle.is_dry() {
+    @settle(brood, :dried, @size_of(brood), now)
+    return 0
+  }
+
+  // The larvae and the hunger fall on each brood in the puddle by its share of the crowd.
+  crowd = @tadpoles_in(brood.puddle)
+  share = F64(@size_of(brood)) / F64(crowd)
+  hungry = max(crowd - puddle.room(), 0)
+  @settle(brood, :eaten, round_by_chance(F64(puddle.larvae.size) * appetite * share, edit rng), now)
+  @settle(brood, :starved, round_by_chance(F64(hungry) * famine * share, edit rng), now)
+  if brood.growth >= maturity { @settle(brood, :grown, @size_of(brood) / 4 + 2, now) }
+
+  (full_hour * puddle.room() / crowd).clamp(full_hour / 2, full_hour)
+}
+
+// A fate can't take more young than there are.
+fn Nursery.settle(edit self, brood: Brood, fate: Fate, at_most: Size, now: Tick) {
+  count = min(at_most, @size_of(brood))
+  if count == 0 { return }
+  @ledger.settle(brood.mother, brood.nest, fate, count)
+  @passings.push(Passing { brood, fate, count, at: now })
+}
+
+// 2.3 becomes 3 three times in ten, and is otherwise 2.
+fn round_by_chance(amount: F64, edit rng: Rng) -> Size {
+  (amount + rng.float()).floor().to_int_clamped(0, 1_000_000)
+}

@@ -1,0 +1,52 @@
+import ../rules/eggs { Tally }
+
+// This has room for 69 tadpoles while it's full.
+fn deep_puddle() -> Puddle { Puddle(Vec2.zero(), 30.0, 9000) }
+
+// What has become of some nests, which were laid at once, in a puddle that stays as it is.
+fn raise(nests: [Size], puddle: Puddle, hours: Size) -> Tally {
+  var nursery = Nursery(), rng = random.new(1)
+  for count in nests {
+    id = nursery.ledger.admit(:wary, count)
+    nursery.ledger.remember(id, puddle.taste(0, 0))
+    nursery.lay(id, 0, count, Vec2.zero(), 0)
+  }
+
+  for now in 0..=hours * calendar.hour { nursery.step(now, [puddle], edit rng) }
+  expect nursery.young_in(0) == nursery.ledger.tally().developing
+  nursery.ledger.tally()
+}
+
+fn with_larvae(count: Size) -> Puddle {
+  var puddle = deep_puddle()
+  for _ in 0..count { expect puddle.add_larva(1_000_000) }
+  puddle
+}
+
+test "in a safe puddle every egg grows into a frog, but not before 34 hours" {
+  expect raise([40], deep_puddle(), 34) == Tally { developing: 40 }
+  expect raise([40], deep_puddle(), 44) == Tally { grown: 40 }
+}
+
+test "larvae can't reach eggs in foam, and then more larvae eat more tadpoles" {
+  expect raise([40], with_larvae(6), 11) == Tally { developing: 40 }
+  expect 12 <= raise([40], with_larvae(1), 50).eaten <= 22
+  expect raise([40], with_larvae(4), 50) == Tally { eaten: 40 }
+}
+
+test "two broods share the larva's appetite between them" {
+  expect 12 <= raise([20, 20], with_larvae(1), 50).eaten <= 22
+}
+
+test "foam outlasts a dry puddle, and tadpoles don't" {
+  var dry = Puddle(Vec2.zero(), 30.0, 1)
+  dry.step(0, false)
+  expect raise([40], dry, 11) == Tally { developing: 40 }
+  expect raise([40], dry, 12) == Tally { dried: 40 }
+}
+
+test "a crowd grows slowly, and starves down to about what the puddle can feed" {
+  expect raise([60, 60], deep_puddle(), 36).grown == 0
+  end = raise([60, 60], deep_puddle(), 70)
+  expect 65 <= end.grown <= 80 and end.starved == 120 - end.grown
+}
