@@ -1,0 +1,135 @@
+// A mother's night, as she hops from puddle to puddle and acts on her choices.
+import math { tau }
+import random { Rng }
+import shading { Vec2 }
+import ../rules/choice
+import ../rules/ledger { MotherId }
+import ../rules/mother { Mother, PuddleId }
+import ./calendar { Tick }
+import ./nursery { Nursery }
+import ./puddle { Puddle }
+
+pub const hop_ticks = 5
+const hop_length: F32 = 25.0
+const tasting_ticks = 18
+pub const whipping_ticks = 32
+
+// With less of the night left than this, she makes do with what she has found.
+const searching_time = 110
+
+pub type Errand =
+  | hiding
+  | seeking(PuddleId)
+  | tasting(PuddleId)
+  | going_back(PuddleId, eggs: Size)
+  | whipping(PuddleId, eggs: Size)
+  | leaving
+  | gone
+
+// Her errand takes her `from` one place `to` another, which is the same place if she's sitting.
+pub type Frog {
+  pub readonly id: MotherId,
+  pub readonly errand: Errand = :hiding,
+  pub readonly from: Vec2,
+  pub readonly to: Vec2,
+  pub readonly facing: Vec2,
+  pub readonly began: Tick,
+  pub readonly ends: Tick,
+}
+
+// She stays under the leaves until `wakes`.
+pub fn Frog.new(id: MotherId, home: Vec2, now: Tick, wakes: Tick) -> Frog {
+  Frog { id, from: home, to: home, facing: shading.direction(home.x), began: now, ends: wakes }
+}
+
+pub fn Frog.is_out(self) -> Bool { @errand is not :hiding | :gone }
+
+// How far she is through her errand, from 0.0 to 1.0. The time may be between two ticks.
+pub fn Frog.progress(self, time: F64) -> F32 {
+  shading.saturate(F32((time - F64(@began)) / F64(max(@ends - @began, 1))))
+}
+
+pub fn Frog.place(self, time: F64) -> Vec2 { @from.mix(@to, @progress(time)) }
+
+pub fn Frog.step(edit self, now: Tick, puddles: [Puddle], edit nursery: Nursery, edit rng: Rng) {
+  // Daylight ends her search, whatever she was about to do.
+  if calendar.is_dawn(now) and @errand is :seeking(_) | :tasting(_) | :going_back(_, _) {
+    @leave(now, edit rng)
+  }
+
+  if now < @ends { return }
+  match @errand {
+    :seeking(puddle) => @sit(:tasting(puddle), puddles[puddle], now, tasting_ticks)
+    :tasting(puddle) => {
+      nursery.ledger.remember(@id, puddles[puddle].taste(puddle, nursery.young_in(puddle)))
+      @decide(now, puddles, edit nursery, edit rng)
+    }
+    // She trusts her memory, and doesn't taste again.
+    :going_back(puddle, eggs) => @lay(puddle, eggs, now, puddles, edit nursery)
+    :hiding | :whipping(_, _) => @decide(now, puddles, edit nursery, edit rng)
+    :leaving | :gone => @errand = :gone
+  }
+}
+
+fn Frog.decide(edit self, now: Tick, puddles: [Puddle], edit nursery: Nursery, edit rng: Rng) {
+  if not calendar.is_night(now) { return @leave(now, edit rng) }
+
+  mother = nursery.ledger.mother(@id)
+  match choice.choose(mother, calendar.until_dawn(now) > searching_time) {
+    :search => {
+      next = @somewhere_new(mother, puddles, edit rng) else return @leave(now, edit rng)
+      @travel(:seeking(next), @shore_of(puddles[next]), now)
+    }
+    :lay(find, eggs) if @errand == :tasting(find.puddle) => {
+      @lay(find.puddle, eggs, now, puddles, edit nursery)
+    }
+    :lay(find, eggs) =>
+      @travel(:going_back(find.puddle, eggs), @shore_of(puddles[find.puddle]), now)
+    :keep_eggs => @leave(now, edit rng)
+  }
+}
+
+// She heads for a nearby hollow, knowing nothing of what's in it.
+fn Frog.somewhere_new(self, mother: Mother, puddles: [Puddle], edit rng: Rng) -> PuddleId? {
+  var nearest: PuddleId? = none, least = F32.infinity()
+  for id, puddle in puddles {
+    seems = (puddle.at - @to).length() * F32(1.0 + rng.float())
+    if seems < least and not mother.has_visited(id) { (nearest, least) = (id, seems) }
+  }
+
+  nearest
+}
+
+fn Frog.shore_of(self, puddle: Puddle) -> Vec2 {
+  puddle.at + (@to - puddle.at).normalize_or_zero() * (puddle.water_radius() + 5.0)
+}
+
+fn Frog.lay(
+  edit self,
+  puddle: PuddleId,
+  eggs: Size,
+  now: Tick,
+  puddles: [Puddle],
+  edit nursery: Nursery,
+) {
+  @sit(:whipping(puddle, eggs), puddles[puddle], now, whipping_ticks)
+  nursery.lay(@id, puddle, eggs, @facing * -1.0, now)
+}
+
+fn Frog.sit(edit self, errand: Errand, puddle: Puddle, now: Tick, ticks: Size) {
+  @facing = (puddle.at - @to).normalize() else @facing
+  (@errand, @from, @began, @ends) = (errand, @to, now, now + ticks)
+}
+
+fn Frog.travel(edit self, errand: Errand, to: Vec2, now: Tick) {
+  from = @place(F64(now))
+  hops = ((to - from).length() / hop_length).round().to_int_clamped(1, 1000)
+  @facing = (to - from).normalize() else @facing
+  (@errand, @from, @to, @began, @ends) = (errand, from, to, now, now + hops * hop_ticks)
+}
+
+// She turns away from the water, and hops off into the leaves.
+fn Frog.leave(edit self, now: Tick, edit rng: Rng) {
+  away = @facing.rotate(shading.direction(F32(tau * (0.35 + rng.float() * 0.3))))
+  @travel(:leaving, @place(F64(now)) + away * (hop_length * 3.0), now)
+}

@@ -1,0 +1,76 @@
+import shading { vec2 }
+import ../rules/family { Family }
+
+// One frog, and a row of puddles that are far enough apart for her to try them in order.
+data Outing { frog: Frog, puddles: List<Puddle>, nursery: Nursery, now: Tick }
+
+fn outing(family: Family, depths: [Int], wakes: Tick = 0) -> Outing {
+  var nursery = Nursery()
+  id = nursery.ledger.admit(family, 40)
+  puddles =
+    List.filled_by(depths.size, k => Puddle(vec2(-100.0 * F32(3.0).powi(k), 0.0), 30.0, depths[k]))
+  Outing { frog: Frog(id, Vec2.zero(), wakes, wakes), puddles, nursery, now: wakes }
+}
+
+fn Outing.run_until(edit self, is_done: fn(Errand) -> Bool) {
+  var rng = random.new(1)
+  while not is_done(@frog.errand) {
+    expect @now < calendar.day
+    @frog.step(@now, @puddles, edit @nursery, edit rng)
+    @now += 1
+  }
+}
+
+fn Outing.mother(self) -> read Mother { @nursery.ledger.mother(@frog.id) }
+
+test "she hops to the shore of the nearest puddle, tastes it, and lays there" {
+  var night = outing(:hasty, [9000, 9000])
+  night.run_until(errand => errand is :whipping(_, _))
+  expect night.frog.errand == :whipping(0, 40)
+  expect (night.frog.to - vec2(-65.0, 0.0)).length() < 0.01
+  expect night.nursery.young_in(0) == 40
+
+  night.run_until(errand => errand == :gone)
+  expect night.mother().finds.size == 1 and night.mother().eggs.unlaid == 0
+}
+
+test "she goes back to a puddle that was safe, and lays though larvae have come since" {
+  var night = outing(:wary, [9000, 100])
+  night.run_until(errand => errand == :seeking(1))
+  for _ in 0..5 { expect night.puddles[0].add_larva(9999) }
+
+  night.run_until(errand => errand is :whipping(_, _))
+  expect night.frog.errand == :whipping(0, 40)
+  expect (night.frog.to - night.puddles[0].at).length() < 36.0
+  expect night.mother().finds.map(find => (find.puddle, find.larvae)) == [(0, 0), (1, 0)]
+}
+
+test "larvae that come before she tastes send her on to the next puddle" {
+  var night = outing(:wary, [9000, 9000])
+  for _ in 0..5 { expect night.puddles[0].add_larva(9999) }
+  night.run_until(errand => errand is :whipping(_, _))
+  expect night.frog.errand == :whipping(1, 40)
+}
+
+test "she finds the tadpoles of a mother who came before her" {
+  var night = outing(:hasty, [9000])
+  other = night.nursery.ledger.admit(:wary, 25)
+  night.nursery.ledger.remember(other, night.puddles[0].taste(0, 0))
+  night.nursery.lay(other, 0, 25, Vec2.zero(), 0)
+  night.run_until(errand => errand == :gone)
+  expect night.mother().finds[0].tadpoles == 25
+}
+
+test "dawn catches her on her way, and her eggs stay unlaid" {
+  var night = outing(:hasty, [9000], wakes: calendar.night - searching_time - 1)
+  night.puddles[0] = Puddle(vec2(900.0, 0.0), 30.0, 9000)
+  night.run_until(errand => errand == :leaving)
+  expect night.now == calendar.night + 1
+  expect night.mother().finds.is_empty() and night.mother().eggs.unlaid == 40
+}
+
+test "with no puddles at all, she goes home" {
+  var night = outing(:hedger, [])
+  night.run_until(errand => errand == :gone)
+  expect night.mother().eggs.unlaid == 40
+}
