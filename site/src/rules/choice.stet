@@ -82,7 +82,7 @@ pub fn standard(mother: Mother) -> Int {
 
 // How many eggs she leaves in a puddle when she has somewhere else to take the rest.
 fn share(mother: Mother, find: Find) -> Size {
-  spare_room = max(find.room - find.tadpoles, smallest_nest)
-  fitting = min(spare_room, Int(mother.family.largest_nest))
+  spare_room = max(find.room * mother.family.packing / 100 - find.tadpoles, smallest_nest)
+  fitting = min(spare_room, Int(mother.family.nest))
   if mother.eggs.unlaid - fitting < smallest_nest { mother.eggs.unlaid } else { fitting }
 }

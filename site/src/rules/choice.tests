@@ -32,9 +32,10 @@ test "a hedger splits her clutch even in a perfect puddle, and then looks for an
   expect choose(mother, true) == :search
 }
 
-test "she leaves only as many eggs as there's room for, unless too few would be left" {
-  (small, nearly) = (Find { ..perfect, room: 25 }, Find { ..perfect, room: 55 })
-  expect choose(mother_who_found(:hasty, [small]), true) == :lay(small, 25)
+test "she fills a puddle as far as her family does, unless too few eggs would be left" {
+  (small, nearly) = (Find { ..perfect, room: 20, tadpoles: 5 }, Find { ..perfect, room: 22 })
+  expect choose(mother_who_found(:prudent, [small, dry]), true) == :lay(small, 21)
+  expect choose(mother_who_found(:hasty, [small]), true) == :lay(small, 45)
   expect choose(mother_who_found(:hasty, [nearly]), true) == :lay(nearly, 60)
 }
 

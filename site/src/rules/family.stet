@@ -1,12 +1,12 @@
 // The five families of frogs. They all weigh the same three dangers, but not equally.
 
-// `fear`, `shyness` and `caution` say how much a mother minds larvae, crowds and drying out.
-// `standard` is how good a puddle has to seem before she stops looking, and `largest_nest` is the
-// most eggs that she likes to leave in one place.
-pub table Family | fear: u8 | shyness: u8 | caution: u8 | standard: u8 | largest_nest: u8 {
-  wary           | 9        | 2           | 3           | 120          | 60
-  loner          | 3        | 9           | 3           | 120          | 40
-  prudent        | 3        | 2           | 9           | 120          | 60
-  hedger         | 5        | 4           | 5           | 85           | 20
-  hasty          | 4        | 3           | 4           | 60           | 90
+// `fear`, `shyness` and `caution` say how much a mother minds larvae, crowds and drying out, and
+// `standard` is how good a puddle has to seem before she stops looking. Given the choice, she fills
+// a puddle to `packing` percent of its room, and leaves no more than `nest` eggs in it.
+pub table Family | fear: u8 | shyness: u8 | caution: u8 | standard: u8 | packing: u8 | nest: u8 {
+  wary           | 9        | 2           | 3           | 120          | 130         | 60
+  loner          | 3        | 9           | 3           | 120          | 90          | 60
+  prudent        | 3        | 2           | 9           | 120          | 130         | 60
+  hedger         | 5        | 4           | 5           | 85           | 100         | 20
+  hasty          | 4        | 3           | 4           | 60           | 250         | 90
 }

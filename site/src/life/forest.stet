@@ -1,0 +1,101 @@
+// The whole forest, which moves on a tick at a time. It knows nothing of how it's drawn.
+import random { Rng }
+import shading { Vec2 }
+import ../rules/family { Family }
+import ../rules/kin
+import ../rules/ledger { MotherId, family_count }
+import ./calendar { Tick }
+import ./floor
+import ./frog { Frog }
+import ./nursery { Nursery }
+import ./puddle { Puddle }
+import ./weather { Weather }
+
+const smallest_clutch = 45
+const largest_clutch = 75
+const founders = 200
+
+// Mothers come out of hiding at any time in this much of the early night.
+const waking_ticks = 5 * calendar.hour
+
+// `frogs` are the mothers of the latest night. `adults` counts each family's living frogs, and a
+// puddle's id is its place in `puddles`, which only grows.
+pub type Forest {
+  pub readonly now: Tick = 0,
+  pub readonly weather: Weather,
+  pub readonly puddles: List<Puddle>,
+  pub readonly nursery: Nursery,
+  pub readonly frogs: List<Frog> = [],
+  adults: List<Size>,
+  grown_by_last_dusk: List<Size>,
+  rng: Rng,
+}
+
+pub fn Forest.new(seed: Int) -> Forest {
+  var rng = random.new(seed)
+  puddles = floor.scatter_puddles(edit rng)
+  var forest = Forest {
+    weather: Weather(),
+    puddles,
+    nursery: Nursery(),
+    adults: List.filled(family_count, founders),
+    grown_by_last_dusk: List.filled(family_count, 0),
+    rng,
+  }
+
+  forest.send_out_mothers()
+  forest
+}
+
+pub fn Forest.step(edit self) {
+  @now += 1
+  if calendar.is_dusk(@now) { @begin_night() }
+
+  @weather.step(@now, edit @rng)
+  for edit puddle in @puddles { puddle.step(@now, @weather.is_raining(@now)) }
+  for edit frog in @frogs { frog.step(@now, @puddles, edit @nursery, edit @rng) }
+  @nursery.step(@now, @puddles, edit @rng)
+}
+
+pub fn Forest.run_for(edit self, ticks: Size) {
+  for _ in 0..ticks { @step() }
+}
+
+// Each day, a third of the adults die or move away, and the new froglets join the rest.
+fn Forest.begin_night(edit self) {
+  for family in Family.all {
+    (k, grown) = (Int(family), @nursery.ledger.tally_of(family).grown)
+    @adults[k] = @adults[k] * 2 / 3 + grown - @grown_by_last_dusk[k]
+    @grown_by_last_dusk[k] = grown
+  }
+
+  for id in @nursery.ledger.mothers.keys() { @nursery.ledger.retire(id) }
+  @send_out_mothers()
+}
+
+fn Forest.send_out_mothers(edit self) {
+  @frogs.clear()
+  for family in Family.all {
+    adults = @adults[Int(family)]
+    for _ in 0..kin.mothers_from(adults, @adults.sum() - adults) {
+      id = @nursery.ledger.admit(family, @rng.between(smallest_clutch, largest_clutch))
+      @frogs.push(Frog(id, @hiding_place(), @now, @now + @rng.below(waking_ticks)))
+    }
+  }
+}
+
+// A few tries nearly always find dry land, and a frog doesn't mind if they don't.
+fn Forest.hiding_place(edit self) -> Vec2 {
+  for _ in 0..10 {
+    at = floor.random_place(edit @rng)
+    if floor.puddle_at(@puddles, at) is none { return at }
+  }
+
+  floor.random_place(edit @rng)
+}
+
+pub fn Forest.family_of(self, mother: MotherId) -> Family { @nursery.ledger.mother(mother).family }
+
+pub fn Forest.mothers_of(self, family: Family) -> Size {
+  @frogs.count(frog => @family_of(frog.id) == family)
+}
