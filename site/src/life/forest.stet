@@ -4,16 +4,19 @@ import shading { Vec2 }
 import ../rules/family { Family }
 import ../rules/kin
 import ../rules/ledger { MotherId, family_count }
+import ../rules/mother { PuddleId }
 import ./calendar { Tick }
+import ./dragonfly { Dragonfly }
 import ./floor
 import ./frog { Frog }
 import ./nursery { Nursery }
 import ./puddle { Puddle }
 import ./weather { Weather }
 
-const smallest_clutch = 45
-const largest_clutch = 75
 const founders = 200
+const daily_dragonflies = 7
+const largest_dug: F32 = 30.0
+const dug_depth = 5500
 
 // Mothers come out of hiding at any time in this much of the early night.
 const waking_ticks = 5 * calendar.hour
@@ -26,6 +29,7 @@ pub type Forest {
   pub readonly puddles: List<Puddle>,
   pub readonly nursery: Nursery,
   pub readonly frogs: List<Frog> = [],
+  pub readonly dragonflies: List<Dragonfly> = [],
   adults: List<Size>,
   grown_by_last_dusk: List<Size>,
   rng: Rng,
@@ -55,6 +59,24 @@ pub fn Forest.step(edit self) {
   for edit puddle in @puddles { puddle.step(@now, @weather.is_raining(@now)) }
   for edit frog in @frogs { frog.step(@now, @puddles, edit @nursery, edit @rng) }
   @nursery.step(@now, @puddles, edit @rng)
+  @move_dragonflies()
+}
+
+fn Forest.move_dragonflies(edit self) {
+  if calendar.is_dawn(@now) {
+    for _ in 0..daily_dragonflies {
+      @dragonflies.push(dragonfly.visitor(@now, @puddles, edit @rng))
+    }
+  }
+
+  for edit fly in @dragonflies { fly.step(@now, edit @puddles, edit @rng) }
+  @dragonflies.retain(fly => not fly.has_left(@now))
+  if calendar.is_night(@now) { return }
+
+  // All the larvae that come of age together are shown as one dragonfly.
+  for edit puddle in @puddles {
+    if puddle.release_larvae(@now) > 0 { @dragonflies.push(dragonfly.newborn(@now, puddle.at)) }
+  }
 }
 
 pub fn Forest.run_for(edit self, ticks: Size) {
@@ -78,7 +100,7 @@ fn Forest.send_out_mothers(edit self) {
   for family in Family.all {
     adults = @adults[Int(family)]
     for _ in 0..kin.mothers_from(adults, @adults.sum() - adults) {
-      id = @nursery.ledger.admit(family, @rng.between(smallest_clutch, largest_clutch))
+      id = @nursery.ledger.admit(family, family.usual_clutch() + @rng.between(-10, 10))
       @frogs.push(Frog(id, @hiding_place(), @now, @now + @rng.below(waking_ticks)))
     }
   }
@@ -99,3 +121,29 @@ pub fn Forest.family_of(self, mother: MotherId) -> Family { @nursery.ledger.moth
 pub fn Forest.mothers_of(self, family: Family) -> Size {
   @frogs.count(frog => @family_of(frog.id) == family)
 }
+
+// ## What the viewer can do
+
+// Digs as large a new puddle as will fit, up to a point. Returns none if there's no room for one.
+pub fn Forest.dig(edit self, at: Vec2) -> PuddleId? {
+  radius = min(floor.largest_fit(@puddles, at), largest_dug)
+  if not (radius >= floor.smallest_radius) { return none }
+  @puddles.push(Puddle(at, radius, dug_depth))
+  @puddles.size - 1
+}
+
+pub fn Forest.deepen(edit self, puddle: PuddleId) { @puddles[puddle].deepen() }
+
+pub fn Forest.toggle_shade(edit self, puddle: PuddleId) { @puddles[puddle].toggle_shade() }
+
+// Returns false if the puddle is dry, or has all the larvae that it can hold.
+pub fn Forest.drop_larva(edit self, puddle: PuddleId) -> Bool {
+  @puddles[puddle].add_larva(@now + dragonfly.larval_life)
+}
+
+// Returns how many larvae were caught.
+pub fn Forest.net_larvae(edit self, puddle: PuddleId) -> Size {
+  @puddles[puddle].release_larvae(@now + dragonfly.larval_life)
+}
+
+pub fn Forest.call_rain(edit self) { @weather.start_shower(@now) }

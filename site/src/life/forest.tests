@@ -1,3 +1,5 @@
+import shading { vec2 }
+
 fn Forest.check_rules(self) {
   ledger = @nursery.ledger
   expect ledger.tally().total() == ledger.carried
@@ -19,7 +21,7 @@ test "for a week, every developing egg is in a brood that was laid by night" {
   }
 
   tally = forest.nursery.ledger.tally()
-  expect tally.grown > 1000 and tally.dried > 0 and tally.starved > 0
+  expect tally.grown > 1000 and tally.eaten > 0 and tally.dried > 0 and tally.starved > 0
   expect forest.nursery.ledger.mothers.size < 160
 }
 
@@ -44,4 +46,72 @@ test "a family with more adults sends out more mothers, and one with none still 
   forest.adults = [3000, 1500, 0, 0, 0]
   forest.run_for(calendar.day)
   expect Family.all.map(family => forest.mothers_of(family)) == [22, 12, 2, 2, 2]
+}
+
+type Meddling = dig(x: u8, y: u8) | deepen(u8) | shade(u8) | larva(u8) | net(u8) | rain | wait(u8)
+
+test "whatever the viewer does, every egg is accounted for" (steps: List<Meddling>) {
+  var forest = Forest(3)
+  forest.run_for(6 * calendar.hour)
+  for step in steps {
+    match step {
+      :dig(x, y) => _ = forest.dig(vec2(F32(x), F32(y)) * 8.0 - 50.0)
+      :deepen(k) => forest.deepen(Int(k) % forest.puddles.size)
+      :shade(k) => forest.toggle_shade(Int(k) % forest.puddles.size)
+      :larva(k) => _ = forest.drop_larva(Int(k) % forest.puddles.size)
+      :net(k) => _ = forest.net_larvae(Int(k) % forest.puddles.size)
+      :rain => forest.call_rain()
+      :wait(ticks) => forest.run_for(ticks)
+    }
+
+    forest.check_rules()
+  }
+}
+
+test "a puddle can't be dug in another, or off the floor, and frogs find those that are dug" {
+  var forest = Forest(1)
+  expect forest.dig(forest.puddles[0].at) is none and forest.dig(vec2(-60.0, 300.0)) is none
+
+  natural = forest.puddles.size
+  for _ in 0..300 { _ = forest.dig(floor.random_place(edit forest.rng)) }
+  forest.run_for(calendar.night)
+  expect forest.nursery.broods.any(brood => brood.puddle >= natural)
+}
+
+test "the net takes every larva, even one that has just been dropped" {
+  var forest = Forest(1)
+  expect forest.drop_larva(5) and forest.drop_larva(5)
+  expect forest.net_larvae(5) == 2 and forest.puddles[5].larvae.is_empty()
+}
+
+// The family that has raised the most of its eggs after a month, in which `meddle` is called each
+// day.
+fn best_family(meddle: fn(edit Forest)) -> Family? {
+  var forest = Forest(1)
+  for _ in 0..30 {
+    meddle(edit forest)
+    forest.run_for(calendar.day)
+  }
+
+  Family.all.max_by(family => {
+    tally = forest.nursery.ledger.tally_of(family)
+    tally.grown * 1000 / tally.total()
+  })
+}
+
+fn Forest.net_all(edit self) {
+  for id in 0..@puddles.size { _ = @net_larvae(id) }
+}
+
+test "the wary do best among larvae, the prudent in drought, and loners where only crowds matter" {
+  expect best_family((edit forest) => {
+    forest.call_rain()
+    for id in 0..forest.puddles.size by 2 { _ = forest.drop_larva(id) }
+  }) == :wary
+
+  expect best_family((edit forest) => forest.net_all()) == :prudent
+  expect best_family((edit forest) => {
+    forest.call_rain()
+    forest.net_all()
+  }) == :loner
 }

@@ -13,7 +13,7 @@ pub const hatching = 11 * full_hour
 pub const maturity = 34 * full_hour
 
 // How many tadpoles a larva catches in an hour.
-const appetite = 0.6
+const appetite = 0.75
 
 // The share of the tadpoles that there's no room for who starve in an hour.
 const famine = 0.07

@@ -1,6 +1,6 @@
 import ../rules/eggs { Tally }
 
-// This has room for 69 tadpoles while it's full.
+// This has room for 90 tadpoles while it's full.
 fn deep_puddle() -> Puddle { Puddle(Vec2.zero(), 30.0, 9000) }
 
 // What has become of some nests, which were laid at once, in a puddle that stays as it is.
@@ -30,12 +30,12 @@ test "in a safe puddle every egg grows into a frog, but not before 34 hours" {
 
 test "larvae can't reach eggs in foam, and then more larvae eat more tadpoles" {
   expect raise([40], with_larvae(6), 11) == Tally { developing: 40 }
-  expect 12 <= raise([40], with_larvae(1), 50).eaten <= 22
+  expect 17 <= raise([40], with_larvae(1), 50).eaten <= 25
   expect raise([40], with_larvae(4), 50) == Tally { eaten: 40 }
 }
 
 test "two broods share the larva's appetite between them" {
-  expect 12 <= raise([20, 20], with_larvae(1), 50).eaten <= 22
+  expect 17 <= raise([20, 20], with_larvae(1), 50).eaten <= 25
 }
 
 test "foam outlasts a dry puddle, and tadpoles don't" {
@@ -48,5 +48,5 @@ test "foam outlasts a dry puddle, and tadpoles don't" {
 test "a crowd grows slowly, and starves down to about what the puddle can feed" {
   expect raise([60, 60], deep_puddle(), 36).grown == 0
   end = raise([60, 60], deep_puddle(), 70)
-  expect 65 <= end.grown <= 80 and end.starved == 120 - end.grown
+  expect 85 <= end.grown <= 100 and end.starved == 120 - end.grown
 }

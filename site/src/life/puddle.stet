@@ -44,7 +44,7 @@ pub fn Puddle.fullness(self) -> F32 { F32(@water) / F32(@depth) }
 pub fn Puddle.water_radius(self) -> F32 { @radius * @fullness().pow(0.3) }
 
 // How many tadpoles it can feed.
-pub fn Puddle.room(self) -> Size { (@water_radius().powi(2) / 13.0).to_int_clamped(1, 1000) }
+pub fn Puddle.room(self) -> Size { (@water_radius().powi(2) / 10.0).to_int_clamped(1, 1000) }
 
 fn Puddle.loss(self, is_night: Bool) -> Size {
   if is_night { 1 } else if @is_shaded { shaded_loss } else { sun_loss }

@@ -27,7 +27,7 @@ test "a taste tells of the larvae, the crowd and the risk of drying" {
   var puddle = puddle_of(2960)
   expect puddle.add_larva(9999) and puddle.add_larva(9999)
   expect puddle.hours_left() == 32
-  expect puddle.taste(7, 12) == Find { puddle: 7, larvae: 2, tadpoles: 12, room: 52, dry_risk: 47 }
+  expect puddle.taste(7, 12) == Find { puddle: 7, larvae: 2, tadpoles: 12, room: 67, dry_risk: 47 }
 
   puddle.toggle_shade()
   expect puddle.taste(7, 12).dry_risk == 0

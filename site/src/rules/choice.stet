@@ -20,9 +20,9 @@ pub fn appeal(family: Family, find: Find) -> Int {
   claim 0 <= result <= 100
 
   if find.dry_risk == 100 { return 0 }
-  danger = min(find.larvae, 5) * 40
+  danger = min(find.larvae, 5) * 32
   worry = danger * family.fear + crowding(find) * family.shyness + find.dry_risk * family.caution
-  max(100 - worry / 8, 0)
+  max(100 - worry / 10, 0)
 }
 
 // No mother is drawn to more larvae, more tadpoles or a greater chance of drying out.
@@ -72,7 +72,14 @@ pub fn choose(mother: Mother, has_time: Bool) -> Choice {
 
   has_second_best =
     open.count(find => appeal(mother.family, find) * 2 >= appeal(mother.family, best)) > 1
-  :lay(best, if can_search or has_second_best { share(mother, best) } else { mother.eggs.unlaid })
+  :lay(
+    best,
+    if can_search or (has_time and has_second_best) {
+      share(mother, best)
+    } else {
+      mother.eggs.unlaid
+    },
+  )
 }
 
 // The least appeal that would make her stop searching.

@@ -48,12 +48,14 @@ test "when dawn is near, her only find gets every egg" {
   expect choose(mother_who_found(:hedger, [hunted, dry]), false) == :lay(hunted, 60)
 }
 
-test "of two equal finds, one gets a nest and then the other" {
+test "of two equal finds, one gets a nest and then the other, unless dawn is near" {
   twin = Find { ..perfect, puddle: 9 }
-  var mother = mother_who_found(:hedger, [perfect, twin])
-  expect choose(mother, false) == :lay(perfect, 20)
+  dry_ones = List.filled_by(3, k => Find { ..dry, puddle: 20 + k })
+  var mother = mother_who_found(:hedger, dry_ones + [perfect, twin])
+  expect choose(mother, false) == :lay(perfect, 60)
+  expect choose(mother, true) == :lay(perfect, 20)
   mother.lay(perfect.puddle, 20)
-  expect choose(mother, false) == :lay(twin, 40)
+  expect choose(mother, true) == :lay(twin, 40)
 }
 
 test "with nowhere to lay, she searches while she can and then keeps her eggs" {
