@@ -1,0 +1,52 @@
+// Which part of the floor the window shows.
+import shading { Camera2d, Vec2, vec2 }
+import ../life/floor
+
+// The view may stray this far past the floor, so that a puddle at the edge can be brought out from
+// under a panel.
+pub const margin: F32 = 320.0
+
+// `window` is in the page's pixels. At a `zoom` of 1.0, the floor just covers it.
+pub type Camera {
+  pub readonly center: Vec2 = floor.size / 2.0,
+  pub readonly zoom: F32 = 1.0,
+  pub readonly window: Vec2 = vec2(1280.0, 800.0),
+}
+
+pub fn Camera.new() -> Camera { Camera {} }
+
+fn Camera.pixels_per_unit(self) -> F32 {
+  max(@window.x / floor.size.x, @window.y / floor.size.y) * @zoom
+}
+
+pub fn Camera.view(self) -> Camera2d {
+  size = @window / @pixels_per_unit()
+  Camera2d { top_left: @center - size / 2.0, size }
+}
+
+pub fn Camera.place_under(self, pixel: Vec2) -> Vec2 {
+  @view().top_left + pixel / @pixels_per_unit()
+}
+
+pub fn Camera.pixel_of(self, place: Vec2) -> Vec2 {
+  (place - @view().top_left) * @pixels_per_unit()
+}
+
+pub fn Camera.resize(edit self, window: Vec2) {
+  @window = window.max(vec2(1.0, 1.0))
+  @look_at(@center)
+}
+
+pub fn Camera.look_at(edit self, place: Vec2) {
+  inset = @view().size / 2.0 - margin
+  @center = place.max(inset).min(floor.size - inset)
+}
+
+test "the floor covers a window of any shape, without being stretched" {
+  var camera = Camera()
+  camera.resize(vec2(920.0, 575.0))
+  expect camera.place_under(vec2(100.0, 50.0)) == vec2(200.0, 100.0)
+
+  camera.resize(vec2(300.0, 1150.0))
+  expect camera.pixel_of(vec2(920.0, 0.0)) == vec2(150.0, 0.0)
+}

@@ -1,0 +1,38 @@
+// Draws the forest, from the soil upward.
+import browser
+import gpu
+import graphics { Frame, RenderPass }
+import shading { black }
+import ../life/forest { Forest }
+import ./camera { Camera }
+import ./ground { Leaf }
+import ./sky { Sky }
+import ./water { Pool }
+
+// What never changes is made once, and stays on the GPU.
+pub type Scene { litter: gpu.Buffer<Leaf> }
+
+pub fn Scene.new() -> Scene { Scene { litter: gpu.Buffer.of(ground.litter()) } }
+
+// `ticks` is the forest's time, with the fraction of a tick that has passed since its last step.
+pub fn Scene.draw(self, canvas: HTMLCanvasElement, forest: Forest, ticks: F64, camera: Camera) {
+  frame = Frame(canvas)
+  view = camera.view()
+  sky = Sky(ticks, forest.weather, view, view.size.y / F32(frame.height))
+  frame.render_to_screen(black, (edit pass) => {
+    pass.camera = view
+    @draw_ground(edit pass, sky)
+    draw_puddles(edit pass, forest, sky)
+  })
+}
+
+fn Scene.draw_ground(self, edit pass: RenderPass, sky: Sky) {
+  pass.fill(pixel => sky.tone(ground.soil_color(pixel.position_2d())))
+  pass.draw_quads(@litter, :alpha, leaf => leaf.quad(), (pixel, leaf) => leaf.color_at(pixel, sky))
+  pass.fill_with_alpha(:multiply, pixel => sky.light_on_ground(pixel.position_2d()).opaque())
+}
+
+fn draw_puddles(edit pass: RenderPass, forest: Forest, sky: Sky) {
+  pools = gpu.Buffer.of(forest.puddles.map(Pool.of))
+  pass.draw_quads(pools, :alpha, pool => pool.quad(), (pixel, pool) => pool.color_at(pixel, sky))
+}
