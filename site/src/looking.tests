@@ -1,25 +1,70 @@
 // Helpers for tests that look at the picture. The forest depends only on its seed and on what the
 // viewer does, so a test runs a copy of its own to learn where things should be.
-import shading { Vec2, vec2 }
+import shading { Vec2, Vec3, vec2, vec3 }
 import test_tabs { BrowserTab, TestColor, css, open_blank_tab, wait }
+import ./life/calendar
 import ./life/forest { Forest }
+import ./rules/family { Family }
 import ./scene/camera { Camera }
+import ./scene/colors
 import ./world
 
 pub data Visit { tab: BrowserTab, forest: Forest, camera: Camera }
 
-// Opens the page in a tab that has a GPU, at five frames a second.
+// Opens the page in a tab that has a GPU, and pauses it. Drawing is slow, so it's only turned on to
+// take a look.
 pub fn visit(width: Int = 920, height: Int = 575) -> Visit {
   tab = open_blank_tab()
   tab.add_gpu()
   tab.resize(width, height)
   tab.set_frame_rate(5)
   tab.visit("/")
-  wait(600ms)
+  tab.set_gpu_drawing(false)
+  wait(400ms)
+  tab.click("Pause")
 
-  var camera = Camera()
-  camera.resize(vec2(F32(width), F32(height)))
-  Visit { tab, forest: world.opening_forest(), camera }
+  var page = Visit { tab, forest: world.opening_forest(), camera: Camera() }
+  page.camera.resize(vec2(F32(width), F32(height)))
+  page.catch_up()
+  page
+}
+
+// Lets less than a day pass on the page, at the speed that's chosen there, and pauses it again.
+pub fn Visit.play_for(edit self, time: Duration) {
+  @tab.click("Play")
+  wait(time)
+  @tab.click("Pause")
+  @catch_up()
+}
+
+fn Visit.catch_up(edit self) {
+  shown = (@tab.attribute(css("progress"), "value") else "").to_int() else panic("no time is shown")
+  while @forest.now % calendar.day != shown { @forest.step() }
+}
+
+// Drags a place to the middle of the window, as far as it will come, and zooms in on it four times.
+pub fn Visit.zoom_in_on(edit self, place: Vec2) {
+  for _ in 0..2 {
+    @tab.click("Zoom in")
+    @camera.zoom_at(@camera.window / 2.0, 2.0)
+  }
+
+  (middle, stroke) = (@camera.window / 2.0, (@camera.window / 2.0 - @camera.pixel_of(place)) / 8.0)
+  for _ in 0..8 {
+    @tab.point_at(css("canvas"), middle.x, middle.y)
+    @tab.pointer_down()
+    @tab.point_at(css("canvas"), middle.x + stroke.x, middle.y + stroke.y)
+    @tab.pointer_up()
+    @camera.drag(stroke)
+  }
+
+  @redraw()
+}
+
+pub fn Visit.redraw(self) {
+  @tab.set_gpu_drawing(true)
+  wait(200ms)
+  @tab.set_gpu_drawing(false)
 }
 
 pub fn Visit.color_at(self, place: Vec2) -> TestColor {
@@ -27,4 +72,19 @@ pub fn Visit.color_at(self, place: Vec2) -> TestColor {
   @tab.color_at(css("canvas"), pixel.x, pixel.y)
 }
 
-pub fn is_water(color: TestColor) -> Bool { color.b > 75 and color.b > color.r + 25 }
+// By night, that is. Moonlit moss is bluish too, but has more green in it than blue.
+pub fn is_water(color: TestColor) -> Bool {
+  color.b > 75 and color.b > color.r + 25 and color.b > color.g
+}
+
+// The family whose color is nearest to this in hue, if it's bright and near to any.
+pub fn family_shown(color: TestColor) -> Family? {
+  seen = vec3(F32(color.r), F32(color.g), F32(color.b))
+  nearest = try Family.all.max_by(family => likeness(seen, family))
+  if seen.length() > 170.0 and likeness(seen, nearest) > 0.98 { nearest } else { none }
+}
+
+fn likeness(seen: Vec3, family: Family) -> F32 {
+  own = colors.color_of(family).to_srgb()
+  seen.normalize_or_zero().dot(vec3(own.r, own.g, own.b).normalize_or_zero())
+}

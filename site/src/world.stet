@@ -12,7 +12,15 @@ pub fn opening_forest() -> Forest {
   opening
 }
 
+pub table Speed | times: Size {
+  normal        | 1
+  brisk         | 3
+  racing        | 10
+}
+
 pub var forest = opening_forest()
+pub var speed = Speed.normal
+pub var is_paused = false
 
 // How much of the next tick has passed, so that things move smoothly between ticks.
 var fraction = 0.0
@@ -20,9 +28,14 @@ var fraction = 0.0
 pub fn ticks() -> F64 { F64(@forest.now) + @fraction }
 
 pub fn pass(seconds: F64) {
-  @fraction += seconds * F64(calendar.ticks_per_second)
+  if @is_paused { return }
+  @fraction += seconds * F64(calendar.ticks_per_second * @speed.times)
   while @fraction >= 1.0 {
     @forest.step()
     @fraction -= 1.0
   }
 }
+
+pub fn toggle_pause() { @is_paused = not @is_paused }
+
+pub fn run_at(chosen: Speed) { (@speed, @is_paused) = (chosen, false) }

@@ -2,6 +2,7 @@
 import random { Rng }
 import shading { Vec2 }
 import ../rules/eggs { Fate }
+import ../rules/family { Family }
 import ../rules/ledger { Ledger, MotherId }
 import ../rules/mother { PuddleId }
 import ./calendar { Tick }
@@ -33,8 +34,8 @@ pub data Brood {
 
 pub fn Brood.has_hatched(self) -> Bool { @growth >= hatching }
 
-// Some of a brood have just met their fate.
-pub data Passing { brood: Brood, fate: Fate, count: Size, at: Tick }
+// Some of a brood have just met their fate. Their mother may retire while this is still on show.
+pub data Passing { brood: Brood, family: Family, fate: Fate, count: Size, at: Tick }
 
 pub type Nursery {
   pub ledger: Ledger,
@@ -110,7 +111,13 @@ fn Nursery.settle(edit self, brood: Brood, fate: Fate, at_most: Size, now: Tick)
   count = min(at_most, @size_of(brood))
   if count == 0 { return }
   @ledger.settle(brood.mother, brood.nest, fate, count)
-  @passings.push(Passing { brood, fate, count, at: now })
+  @passings.push(Passing {
+    brood,
+    family: @ledger.mother(brood.mother).family,
+    fate,
+    count,
+    at: now,
+  })
 }
 
 // 2.3 becomes 3 three times in ten, and is otherwise 2.

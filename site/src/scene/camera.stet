@@ -6,6 +6,9 @@ import ../life/floor
 // under a panel.
 pub const margin: F32 = 320.0
 
+const least_zoom: F32 = 0.8
+const most_zoom: F32 = 7.0
+
 // `window` is in the page's pixels. At a `zoom` of 1.0, the floor just covers it.
 pub type Camera {
   pub readonly center: Vec2 = floor.size / 2.0,
@@ -40,6 +43,26 @@ pub fn Camera.resize(edit self, window: Vec2) {
 pub fn Camera.look_at(edit self, place: Vec2) {
   inset = @view().size / 2.0 - margin
   @center = place.max(inset).min(floor.size - inset)
+}
+
+// The floor follows the pointer.
+pub fn Camera.drag(edit self, pixels: Vec2) { @look_at(@center - pixels / @pixels_per_unit()) }
+
+// Whatever is under `pixel` stays under it.
+pub fn Camera.zoom_at(edit self, pixel: Vec2, factor: F32) {
+  before = @place_under(pixel)
+  @zoom = shading.clamp(@zoom * factor, least_zoom, most_zoom)
+  @look_at(@center + before - @place_under(pixel))
+}
+
+test "zooming keeps its place, and dragging stops a little past the edge" {
+  var camera = Camera()
+  camera.resize(vec2(920.0, 575.0))
+  camera.zoom_at(vec2(100.0, 50.0), 4.0)
+  expect camera.place_under(vec2(100.0, 50.0)) == vec2(200.0, 100.0)
+
+  camera.drag(vec2(9000.0, 20.0))
+  expect camera.view().top_left == vec2(-margin, 65.0)
 }
 
 test "the floor covers a window of any shape, without being stretched" {

@@ -5,6 +5,8 @@ import graphics { Frame, RenderPass }
 import shading { black }
 import ../life/forest { Forest }
 import ./camera { Camera }
+import ./frogs
+import ./glows { Glow }
 import ./ground { Leaf }
 import ./sky { Sky }
 import ./water { Pool }
@@ -23,6 +25,7 @@ pub fn Scene.draw(self, canvas: HTMLCanvasElement, forest: Forest, ticks: F64, c
     pass.camera = view
     @draw_ground(edit pass, sky)
     draw_puddles(edit pass, forest, sky)
+    draw_frogs(edit pass, forest, ticks, sky)
   })
 }
 
@@ -35,4 +38,16 @@ fn Scene.draw_ground(self, edit pass: RenderPass, sky: Sky) {
 fn draw_puddles(edit pass: RenderPass, forest: Forest, sky: Sky) {
   pools = gpu.Buffer.of(forest.puddles.map(Pool.of))
   pass.draw_quads(pools, :alpha, pool => pool.quad(), (pixel, pool) => pool.color_at(pixel, sky))
+}
+
+fn draw_frogs(edit pass: RenderPass, forest: Forest, ticks: F64, sky: Sky) {
+  mothers = frogs.mothers(forest, ticks)
+  draw_glows(edit pass, mothers.map(mother => mother.halo()), sky)
+  figures = gpu.Buffer.of(frogs.froglets(forest, ticks) + mothers)
+  pass.draw_quads(figures, :alpha, frog => frog.quad(), (pixel, frog) => frog.color_at(pixel, sky))
+}
+
+fn draw_glows(edit pass: RenderPass, lights: [Glow], sky: Sky) {
+  items = gpu.Buffer.of(lights)
+  pass.draw_quads(items, :add, glow => glow.quad(sky), (pixel, glow) => glow.color_at(pixel, sky))
 }

@@ -1,0 +1,33 @@
+// The title, the time of day and the weather.
+import icons { Icon }
+import ../life/calendar
+import ../world
+
+pub view Almanac() {
+  live now = world.forest.now
+  live is_night = calendar.is_night(@now)
+  live is_raining = world.forest.weather.is_raining(@now)
+
+  <h1>"Where to Leave the Eggs"</h1>
+  <p class="time">
+    <Icon
+      name={if @is_raining { icons.cloud_rain } else if @is_night { icons.moon } else { icons.sun }}
+    />
+    <b>"{if @is_night { "Night" } else { "Day" }} {calendar.day_number(@now)}"</b>
+    <span class="muted">{countdown(@now)}</span>
+  </p>
+  <progress aria-label="Time since dusk" max={calendar.day} value={@now % calendar.day}></progress>
+}
+
+fn countdown(now: calendar.Tick) -> Text {
+  (event, ticks) = if calendar.is_night(now) {
+    ("dawn", calendar.until_dawn(now))
+  } else {
+    ("dusk", calendar.day - now % calendar.day)
+  }
+
+  "{ticks.ceil_div(calendar.hour).with_noun("hour", "hours")} to {event}"
+}
+
+expect countdown(0) == "14 hours to dawn" and countdown(419) == "1 hour to dawn"
+expect countdown(420) == "10 hours to dusk"
