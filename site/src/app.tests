@@ -1,10 +1,14 @@
 import shading { vec2 }
 import test_tabs { css, open_tab, wait }
-import ./looking { family_shown, is_water, visit }
+import ./looking { Visit, family_shown, is_black, is_foam, is_water, visit }
+import ./life/calendar
+import ./life/puddle { Puddle }
+import ./rules/family { Family }
 
 with test_tabs
 
 test "each puddle shines where it lies, on darker ground" {
+  set_time_limit(120s)
   page = visit()
   page.redraw()
   for puddle in page.forest.puddles[..12] { expect is_water(page.color_at(puddle.at)) }
@@ -12,6 +16,7 @@ test "each puddle shines where it lies, on darker ground" {
 }
 
 test "dragging and zooming bring a puddle close" {
+  set_time_limit(120s)
   var page = visit()
   puddle = page.forest.puddles[3]
   page.zoom_in_on(puddle.at)
@@ -22,6 +27,7 @@ test "dragging and zooming bring a puddle close" {
 }
 
 test "each mother is drawn where she is, in her family's color" {
+  set_time_limit(120s)
   var page = visit()
   page.play_for(8s)
   page.redraw()
@@ -33,7 +39,77 @@ test "each mother is drawn where she is, in her family's color" {
   }
 }
 
+test "a new nest is white foam, at the shore where it was laid" {
+  set_time_limit(120s)
+  var page = visit()
+  page.play_for(16s)
+  page.redraw()
+  fresh = page.forest.nursery.broods.filter(brood => {
+    age = page.forest.now - brood.laid_at
+    2 * calendar.hour < age < 8 * calendar.hour and page.forest.nursery.size_of(brood) >= 40
+  })
+
+  expect fresh.size >= 5
+  for brood in fresh {
+    puddle = page.forest.puddles[brood.puddle]
+    expect page.colors_around(puddle.at + brood.side * (puddle.water_radius() - 6.0), 4.0, 3)
+      .any(is_foam)
+  }
+}
+
+test "tadpoles swim in the puddles that have them, and in no others" {
+  set_time_limit(120s)
+  var page = visit()
+  nursery = page.forest.nursery
+  large =
+    page.inner_puddles().filter(((_, puddle)) => puddle.radius > 20.0 and puddle.larvae.is_empty())
+  (_, busy) = large.max_by(((id, _)) => nursery.tadpoles_in(id)) else panic("no puddles")
+  (_, empty) = large.first_where(((id, _)) => nursery.young_in(id) == 0) else panic("none is empty")
+
+  page.zoom_in_on(busy.at)
+  expect page.colors_around(busy.at, busy.radius * 0.7, 60).count(is_black) >= 2
+  page.look_at(empty.at)
+  expect page.colors_around(empty.at, empty.radius * 0.7, 30).all(is_water)
+}
+
+// The families whose colors are crossed on the way out from a puddle, in four directions.
+fn Visit.ring_of(self, puddle: Puddle) -> List<Family> {
+  var seen = Set<Family>()
+  for way in [vec2(0.7, -0.7), vec2(0.7, 0.7), vec2(-0.7, 0.7), vec2(-0.7, -0.7)] {
+    for step in 0..10 {
+      distance = (puddle.radius + 3.5) * (0.8 + F32(step) * 0.045)
+      if family_shown(@color_at(puddle.at + way * distance)) is some(family) { seen.add(family) }
+    }
+  }
+
+  Family.all.filter(family => seen.has(family))
+}
+
+test "a puddle's ring has the colors of its survivors, and one with none has no ring" {
+  set_time_limit(120s)
+  var page = visit()
+  ledger = page.forest.nursery.ledger
+  quiet = page.inner_puddles().filter(((id, puddle)) => {
+    page.forest.nursery.young_in(id) == 0
+      and page.forest.frogs.all(frog => (frog.to - puddle.at).length() > 90.0)
+  })
+
+  (id, ringed) = quiet.max_by(
+    ((id, _)) => Family.all.sum(family => ledger.survivors_of(id, family))
+  ) else panic("no puddles")
+  (_, bare) = quiet.first_where(
+    ((other, _)) => Family.all.all(family => ledger.survivors_of(other, family) == 0)
+  ) else panic("none is bare")
+
+  page.zoom_in_on(ringed.at)
+  raised = Family.all.filter(family => ledger.survivors_of(id, family) > 0)
+  expect page.ring_of(ringed) == raised and not raised.is_empty()
+  page.look_at(bare.at)
+  expect page.ring_of(bare) == []
+}
+
 test "time stands still while it's paused, and passes at the speed that's chosen" {
+  set_time_limit(120s)
   var page = visit()
   wait(5s)
   expect page.tab.texts(css(".time")) == ["Night 3 11 hours to dawn"]

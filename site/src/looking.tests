@@ -3,7 +3,9 @@
 import shading { Vec2, Vec3, vec2, vec3 }
 import test_tabs { BrowserTab, TestColor, css, open_blank_tab, wait }
 import ./life/calendar
+import ./life/floor
 import ./life/forest { Forest }
+import ./life/puddle { Puddle }
 import ./rules/family { Family }
 import ./scene/camera { Camera }
 import ./scene/colors
@@ -18,8 +20,8 @@ pub fn visit(width: Int = 920, height: Int = 575) -> Visit {
   tab.add_gpu()
   tab.resize(width, height)
   tab.set_frame_rate(5)
-  tab.visit("/")
   tab.set_gpu_drawing(false)
+  tab.visit("/")
   wait(400ms)
   tab.click("Pause")
 
@@ -42,13 +44,18 @@ fn Visit.catch_up(edit self) {
   while @forest.now % calendar.day != shown { @forest.step() }
 }
 
-// Drags a place to the middle of the window, as far as it will come, and zooms in on it four times.
+// Makes everything four times as large, and looks at a place.
 pub fn Visit.zoom_in_on(edit self, place: Vec2) {
   for _ in 0..2 {
     @tab.click("Zoom in")
     @camera.zoom_at(@camera.window / 2.0, 2.0)
   }
 
+  @look_at(place)
+}
+
+// Drags a place to the middle of the window, in strokes that are short enough to fit in it.
+pub fn Visit.look_at(edit self, place: Vec2) {
   (middle, stroke) = (@camera.window / 2.0, (@camera.window / 2.0 - @camera.pixel_of(place)) / 8.0)
   for _ in 0..8 {
     @tab.point_at(css("canvas"), middle.x, middle.y)
@@ -72,9 +79,9 @@ pub fn Visit.color_at(self, place: Vec2) -> TestColor {
   @tab.color_at(css("canvas"), pixel.x, pixel.y)
 }
 
-// By night, that is. Moonlit moss is bluish too, but has more green in it than blue.
+// By night, that is. Moonlit moss is bluish too, but has about as much green in it as blue.
 pub fn is_water(color: TestColor) -> Bool {
-  color.b > 75 and color.b > color.r + 25 and color.b > color.g
+  color.b > 75 and color.b > color.r + 25 and color.b > color.g + 12
 }
 
 // The family whose color is nearest to this in hue, if it's bright and near to any.
@@ -87,4 +94,24 @@ pub fn family_shown(color: TestColor) -> Family? {
 fn likeness(seen: Vec3, family: Family) -> F32 {
   own = colors.color_of(family).to_srgb()
   seen.normalize_or_zero().dot(vec3(own.r, own.g, own.b).normalize_or_zero())
+}
+
+pub fn is_foam(color: TestColor) -> Bool { min(color.r, min(color.g, color.b)) > 190 }
+
+pub fn is_black(color: TestColor) -> Bool { max(color.r, max(color.g, color.b)) < 50 }
+
+// The colors at places that are spread evenly over a disk.
+pub fn Visit.colors_around(self, center: Vec2, radius: F32, count: Size) -> List<TestColor> {
+  golden_angle: F32 = 2.4
+  List.filled_by(count, k => {
+    distance = radius * ((F32(k) + 0.5) / F32(count)).sqrt()
+    @color_at(center + shading.direction(F32(k) * golden_angle) * distance)
+  })
+}
+
+// The puddles that are near enough to the middle to be brought there, with their ids.
+pub fn Visit.inner_puddles(self) -> List<(Int, Puddle)> {
+  List
+    .filled_by(@forest.puddles.size, id => (id, @forest.puddles[id]))
+    .filter(((_, puddle)) => (puddle.at - floor.size / 2.0).length() < 480.0)
 }

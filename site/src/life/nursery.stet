@@ -10,7 +10,7 @@ import ./puddle { Puddle }
 
 // Growth is counted in hundredths of a well-fed hour.
 const full_hour = 100
-pub const hatching = 11 * full_hour
+pub const foam_hours = 11
 pub const maturity = 34 * full_hour
 
 // How many tadpoles a larva catches in an hour.
@@ -32,7 +32,7 @@ pub data Brood {
   growth: Size = 0,
 }
 
-pub fn Brood.has_hatched(self) -> Bool { @growth >= hatching }
+pub fn Brood.has_hatched(self) -> Bool { @growth >= foam_hours * full_hour }
 
 // Some of a brood have just met their fate. Their mother may retire while this is still on show.
 pub data Passing { brood: Brood, family: Family, fate: Fate, count: Size, at: Tick }
@@ -54,7 +54,7 @@ pub fn Nursery.young_in(self, puddle: PuddleId) -> Size {
   @broods.sum(brood => if brood.puddle == puddle { @size_of(brood) } else { 0 })
 }
 
-fn Nursery.tadpoles_in(self, puddle: PuddleId) -> Size {
+pub fn Nursery.tadpoles_in(self, puddle: PuddleId) -> Size {
   @broods.sum(brood => if brood.puddle == puddle and brood.has_hatched() {
     @size_of(brood)
   } else {

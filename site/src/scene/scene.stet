@@ -5,10 +5,13 @@ import graphics { Frame, RenderPass }
 import shading { black }
 import ../life/forest { Forest }
 import ./camera { Camera }
+import ./foam
 import ./frogs
 import ./glows { Glow }
 import ./ground { Leaf }
+import ./rings
 import ./sky { Sky }
+import ./tadpoles
 import ./water { Pool }
 
 // What never changes is made once, and stays on the GPU.
@@ -25,6 +28,7 @@ pub fn Scene.draw(self, canvas: HTMLCanvasElement, forest: Forest, ticks: F64, c
     pass.camera = view
     @draw_ground(edit pass, sky)
     draw_puddles(edit pass, forest, sky)
+    draw_young(edit pass, forest, ticks, sky)
     draw_frogs(edit pass, forest, ticks, sky)
   })
 }
@@ -38,6 +42,20 @@ fn Scene.draw_ground(self, edit pass: RenderPass, sky: Sky) {
 fn draw_puddles(edit pass: RenderPass, forest: Forest, sky: Sky) {
   pools = gpu.Buffer.of(forest.puddles.map(Pool.of))
   pass.draw_quads(pools, :alpha, pool => pool.quad(), (pixel, pool) => pool.color_at(pixel, sky))
+  arcs = gpu.Buffer.of(rings.arcs(forest))
+  pass.draw_quads(arcs, :alpha, arc => arc.quad(), (pixel, arc) => arc.color_at(pixel, sky))
+}
+
+fn draw_young(edit pass: RenderPass, forest: Forest, ticks: F64, sky: Sky) {
+  shoals = gpu.Buffer.of(tadpoles.shoals(forest, ticks))
+  pass.draw_quads(
+    shoals,
+    :alpha,
+    one => one.quad(sky.time),
+    (pixel, one) => one.color_at(pixel, sky),
+  )
+  nests = gpu.Buffer.of(foam.nests(forest, ticks))
+  pass.draw_quads(nests, :alpha, nest => nest.quad(), (pixel, nest) => nest.color_at(pixel, sky))
 }
 
 fn draw_frogs(edit pass: RenderPass, forest: Forest, ticks: F64, sky: Sky) {

@@ -32,7 +32,7 @@ pub fn Sky.new(ticks: F64, weather: Weather, view: Camera2d, pixel: F32) -> Sky 
   rain = smoothstep(0.0, 12.0, F32(ticks - F64(weather.began)))
     * smoothstep(15.0, -5.0, F32(ticks - F64(weather.ends)))
 
-  ambient = rgb(0.1, 0.25, 0.46).mix(rgb(0.42, 0.5, 0.46), day).mix(rgb(0.4, 0.3, 0.4), glow * 0.6)
+  ambient = rgb(0.09, 0.27, 0.5).mix(rgb(0.42, 0.5, 0.46), day).mix(rgb(0.4, 0.3, 0.4), glow * 0.6)
   beams = rgb(0.12, 0.33, 0.5).mix(rgb(0.58, 0.48, 0.3), day).mix(rgb(0.75, 0.3, 0.1), glow * 0.8)
   color =
     rgb(0.06, 0.23, 0.46).mix(rgb(0.15, 0.46, 0.62), day).mix(rgb(0.8, 0.36, 0.28), glow * 0.75)
@@ -60,7 +60,7 @@ pub fn Sky.opening(self, at: Vec2) -> F32 {
 
 // Colors fade by moonlight.
 pub fn Sky.tone(self, color: Rgb) -> Rgb {
-  shading.gray(color.r * 0.35 + color.g * 0.55).mix(color, 0.55 + @day * 0.4)
+  shading.gray(color.r * 0.35 + color.g * 0.55).mix(color, 0.4 + @day * 0.55)
 }
 
 pub fn Sky.light_on_ground(self, at: Vec2) -> Rgb { @ambient + @beams * @opening(at) }
