@@ -34,8 +34,8 @@ test "each mother is drawn where she is, in her family's color" {
   sitting = page.forest.frogs.filter(frog => frog.errand is :tasting(_))
   expect sitting.size >= 4
   for frog in sitting {
-    flank = frog.to + frog.facing.perpendicular() * 2.5
-    expect family_shown(page.color_at(flank)) == page.forest.family_of(frog.id)
+    back = page.colors_around(frog.to + frog.facing * 2.0, 4.0, 5)
+    expect back.any(color => family_shown(color) == page.forest.family_of(frog.id))
   }
 }
 

@@ -84,17 +84,17 @@ pub fn is_water(color: TestColor) -> Bool {
   color.b > 75 and color.b > color.r + 25 and color.b > color.g + 12
 }
 
-// The family whose color is nearest to this in hue, if it's bright and near to any.
+// The family whose hue this is, if it's a strong one.
 pub fn family_shown(color: TestColor) -> Family? {
-  seen = vec3(F32(color.r), F32(color.g), F32(color.b))
-  nearest = try Family.all.max_by(family => likeness(seen, family))
-  if seen.length() > 170.0 and likeness(seen, nearest) > 0.98 { nearest } else { none }
+  seen = without_gray(vec3(F32(color.r), F32(color.g), F32(color.b)))
+  if seen.length() < 55.0 { return none }
+  Family.all.first_where(family => {
+    own = colors.color_of(family).to_srgb()
+    seen.normalize_or_zero().dot(without_gray(vec3(own.r, own.g, own.b)).normalize_or_zero()) > 0.97
+  })
 }
 
-fn likeness(seen: Vec3, family: Family) -> F32 {
-  own = colors.color_of(family).to_srgb()
-  seen.normalize_or_zero().dot(vec3(own.r, own.g, own.b).normalize_or_zero())
-}
+fn without_gray(color: Vec3) -> Vec3 { color - (color.x + color.y + color.z) / 3.0 }
 
 pub fn is_foam(color: TestColor) -> Bool { min(color.r, min(color.g, color.b)) > 190 }
 

@@ -13,13 +13,13 @@ import ./nursery { Nursery }
 import ./puddle { Puddle }
 import ./weather { Weather }
 
-const founders = 200
-const daily_dragonflies = 7
+const founders = 400
+const daily_dragonflies = 8
 const largest_dug: F32 = 30.0
 const dug_depth = 5500
 
 // Mothers come out of hiding at any time in this much of the early night.
-const waking_ticks = 5 * calendar.hour
+const waking_ticks = 7 * calendar.hour
 
 // `frogs` are the mothers of the latest night. `adults` counts each family's living frogs, and a
 // puddle's id is its place in `puddles`, which only grows.

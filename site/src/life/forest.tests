@@ -22,7 +22,7 @@ test "for a week, every developing egg is in a brood that was laid by night" {
 
   tally = forest.nursery.ledger.tally()
   expect tally.grown > 1000 and tally.eaten > 0 and tally.dried > 0 and tally.starved > 0
-  expect forest.nursery.ledger.mothers.size < 160
+  expect forest.nursery.ledger.mothers.size < 240
 }
 
 test "in one night, some mothers lay at once, some split their clutches and some go back" {
@@ -35,7 +35,7 @@ test "in one night, some mothers lay at once, some split their clutches and some
   }
 
   mothers = forest.nursery.ledger.mothers.values()
-  expect mothers.size == 30 and forest.frogs.all(frog => frog.errand == :gone)
+  expect mothers.size == 60 and forest.frogs.all(frog => frog.errand == :gone)
   expect mothers.any(mother => mother.finds.size == 1 and mother.eggs.unlaid == 0)
   expect mothers.any(mother => mother.nests.size >= 3)
   expect not went_back.is_empty()
@@ -45,7 +45,7 @@ test "a family with more adults sends out more mothers, and one with none still 
   var forest = Forest(1)
   forest.adults = [3000, 1500, 0, 0, 0]
   forest.run_for(calendar.day)
-  expect Family.all.map(family => forest.mothers_of(family)) == [22, 12, 2, 2, 2]
+  expect Family.all.map(family => forest.mothers_of(family)) == [35, 18, 2, 2, 2]
 }
 
 type Meddling = dig(x: u8, y: u8) | deepen(u8) | shade(u8) | larva(u8) | net(u8) | rain | wait(u8)

@@ -75,9 +75,10 @@ fn Frog.decide(edit self, now: Tick, puddles: [Puddle], edit nursery: Nursery, e
   if not calendar.is_night(now) { return @leave(now, edit rng) }
 
   mother = nursery.ledger.mother(@id)
-  match choice.choose(mother, calendar.until_dawn(now) > searching_time) {
+  has_time = calendar.until_dawn(now) > searching_time
+  match choice.choose(mother, has_time and mother.finds.size < puddles.size) {
     :search => {
-      next = @somewhere_new(mother, puddles, edit rng) else return @leave(now, edit rng)
+      next = @somewhere_new(mother, puddles, edit rng) else panic("she has tried every puddle")
       @travel(:seeking(next), @shore_of(puddles[next]), now)
     }
     :lay(find, eggs) if @errand == :tasting(find.puddle) => {

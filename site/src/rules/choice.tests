@@ -34,14 +34,15 @@ test "a hedger splits her clutch even in a perfect puddle, and then looks for an
 
 test "she fills a puddle as far as her family does, unless too few eggs would be left" {
   (small, nearly) = (Find { ..perfect, room: 20, tadpoles: 5 }, Find { ..perfect, room: 22 })
-  expect choose(mother_who_found(:prudent, [small, dry]), true) == :lay(small, 21)
+  expect choose(mother_who_found(:prudent, [small, dry, shallow]), true) == :lay(small, 21)
   expect choose(mother_who_found(:hasty, [small]), true) == :lay(small, 45)
   expect choose(mother_who_found(:hasty, [nearly]), true) == :lay(nearly, 60)
 }
 
 test "as her standard falls, she goes back to a puddle that she passed over" {
-  expect choose(mother_who_found(:wary, [shallow, hunted]), true) == :search
-  expect choose(mother_who_found(:wary, [shallow, hunted, dry]), true) == :lay(shallow, 60)
+  finds = [shallow, hunted, dry, Find { ..hunted, puddle: 9 }]
+  expect choose(mother_who_found(:wary, finds[..3]), true) == :search
+  expect choose(mother_who_found(:wary, finds), true) == :lay(shallow, 60)
 }
 
 test "when dawn is near, her only find gets every egg" {

@@ -5,8 +5,8 @@
 pub const wanderers = 2
 
 // The forest has room for this many more, once it has `plenty` of adults.
-const places = 30
-const plenty = 1500
+const places = 50
+const plenty = 2000
 
 pub fn mothers_from(adults: Size, other_adults: Size) -> Size {
   claim wanderers <= result <= wanderers + places
@@ -15,5 +15,5 @@ pub fn mothers_from(adults: Size, other_adults: Size) -> Size {
 }
 
 expect mothers_from(0, 5000) == 2 and mothers_from(0, 0) == 2
-expect mothers_from(500, 0) == 12 and mothers_from(1000, 2000) == 12
-expect mothers_from(5000, 0) == 32
+expect mothers_from(400, 0) == 12 and mothers_from(1000, 4000) == 12
+expect mothers_from(5000, 0) == 52

@@ -12,7 +12,7 @@ import ./glows { Glow }
 import ./shapes { Pose, ellipse, limb, merge, mirrored }
 import ./sky { Sky, shadow_way }
 
-const mother_size: F32 = 11.0
+const mother_size: F32 = 12.5
 const froglet_size: F32 = 4.2
 
 // `leap` is how high it is in its hop, and `kick` is how far its hind legs are stretched. Both run
@@ -95,7 +95,7 @@ fn froglet_figure(forest: Forest, passing: Passing, number: Int, ticks: F64) -> 
 
 // A mother is small, so she carries a little of her color around with her.
 pub fn Figure.halo(self) -> Glow {
-  Glow { at: @pose.at, radius: 36.0, color: @color * (@opacity * 0.2) }
+  Glow { at: @pose.at, radius: 40.0, color: @color * (@opacity * 0.16) }
 }
 
 pub fn Figure.quad(self) -> Quad { @pose.quad(2.5, 1.9) }

@@ -58,7 +58,7 @@ fn Tadpole.place(self, time: F32) -> Vec2 {
   @nest.mix(@center + heading * (distance * water.stretch(@center, heading)), @spread)
 }
 
-fn Tadpole.size(self) -> F32 { 0.55 + @growth * 0.95 }
+fn Tadpole.size(self) -> F32 { 0.6 + @growth * 1.1 }
 
 pub fn Tadpole.quad(self, time: F32) -> Quad {
   at = @place(time)
