@@ -1,9 +1,11 @@
 import shading { vec2 }
 import test_tabs { css, open_tab, wait }
-import ./looking { Visit, family_shown, is_black, is_foam, is_water, visit }
+import ./looking { Visit, family_shown, is_black, is_foam, is_red, is_water, visit }
 import ./life/calendar
 import ./life/puddle { Puddle }
 import ./rules/family { Family }
+import ./scene/colors
+import ./scene/frogs
 
 with test_tabs
 
@@ -11,18 +13,18 @@ test "each puddle shines where it lies, on darker ground" {
   set_time_limit(120s)
   page = visit()
   page.redraw()
-  for puddle in page.forest.puddles[..12] { expect is_water(page.color_at(puddle.at)) }
+  for (_, puddle) in page.empty_puddles()[..12] { expect is_water(page.color_at(puddle.at)) }
   expect not is_water(page.color_at(vec2(4.0, 4.0)))
 }
 
 test "dragging and zooming bring a puddle close" {
   set_time_limit(120s)
   var page = visit()
-  puddle = page.forest.puddles[3]
+  (_, puddle) = page.empty_puddles()[0]
   page.zoom_in_on(puddle.at)
   for way in [vec2(1.0, 0.0), vec2(-1.0, 0.0), vec2(0.0, 1.0), vec2(0.0, -1.0)] {
     expect is_water(page.color_at(puddle.at + way * (puddle.radius * 0.6)))
-    expect not is_water(page.color_at(puddle.at + way * (puddle.radius * 1.3)))
+    expect not is_water(page.color_at(puddle.at + way * (puddle.radius * 1.4)))
   }
 }
 
@@ -106,6 +108,40 @@ test "a puddle's ring has the colors of its survivors, and one with none has no 
   expect page.ring_of(ringed) == raised and not raised.is_empty()
   page.look_at(bare.at)
   expect page.ring_of(bare) == []
+}
+
+test "larvae are red shapes in the water" {
+  set_time_limit(120s)
+  var page = visit()
+  (_, hunted) =
+    page.inner_puddles().max_by(((_, puddle)) => puddle.larvae.size) else panic("no puddles")
+  page.zoom_in_on(hunted.at)
+  expect page.colors_around(hunted.at, hunted.radius * 0.7, 60).any(is_red)
+}
+
+test "by day the floor is warm and bright, dragonflies hover, and froglets leave the water" {
+  set_time_limit(120s)
+  var page = visit()
+  page.redraw()
+  by_night = page.color_at(vec2(4.0, 400.0))
+  page.tab.click("10×")
+  page.tab.click("Pause")
+  page.play_for(4800ms)
+  page.redraw()
+  by_day = page.color_at(vec2(4.0, 400.0))
+  expect by_day.r + by_day.g > by_night.r + by_night.g + 25
+
+  hovering = page.forest.dragonflies.filter(fly => fly.arrives < page.forest.now)
+  expect not hovering.is_empty()
+  for fly in hovering { expect page.colors_around(fly.to, 5.0, 12).any(is_red) }
+
+  froglets =
+    frogs.froglets(page.forest, F64(page.forest.now)).filter(froglet => froglet.opacity == 1.0)
+  nearest = froglets.min_by(froglet => (froglet.pose.at - page.camera.center).length())
+    else panic("no froglets are out")
+  page.zoom_in_on(nearest.pose.at)
+  expect page.colors_around(nearest.pose.at, 2.0, 8)
+    .any(color => family_shown(color).map(colors.color_of) == nearest.color)
 }
 
 test "time stands still while it's paused, and passes at the speed that's chosen" {

@@ -115,3 +115,16 @@ pub fn Visit.inner_puddles(self) -> List<(Int, Puddle)> {
     .filled_by(@forest.puddles.size, id => (id, @forest.puddles[id]))
     .filter(((_, puddle)) => (puddle.at - floor.size / 2.0).length() < 480.0)
 }
+
+pub fn is_red(color: TestColor) -> Bool {
+  color.r > 110 and color.r > 2 * color.g and color.r > 2 * color.b
+}
+
+// The inner puddles that have nothing in them and no frog near them, from the largest down.
+pub fn Visit.empty_puddles(self) -> List<(Int, Puddle)> {
+  @inner_puddles().filter(((id, puddle)) => {
+    puddle.larvae.is_empty()
+      and @forest.nursery.young_in(id) == 0
+      and @forest.frogs.all(frog => not frog.is_out() or (frog.to - puddle.at).length() > 90.0)
+  })
+}

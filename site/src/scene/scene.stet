@@ -5,10 +5,12 @@ import graphics { Frame, RenderPass }
 import shading { black }
 import ../life/forest { Forest }
 import ./camera { Camera }
+import ./dragonflies
 import ./foam
 import ./frogs
 import ./glows { Glow }
 import ./ground { Leaf }
+import ./larvae
 import ./rings
 import ./sky { Sky }
 import ./tadpoles
@@ -28,8 +30,10 @@ pub fn Scene.draw(self, canvas: HTMLCanvasElement, forest: Forest, ticks: F64, c
     pass.camera = view
     @draw_ground(edit pass, sky)
     draw_puddles(edit pass, forest, sky)
+    draw_larvae(edit pass, forest, ticks, sky)
     draw_young(edit pass, forest, ticks, sky)
     draw_frogs(edit pass, forest, ticks, sky)
+    draw_dragonflies(edit pass, forest, ticks, sky)
   })
 }
 
@@ -44,6 +48,19 @@ fn draw_puddles(edit pass: RenderPass, forest: Forest, sky: Sky) {
   pass.draw_quads(pools, :alpha, pool => pool.quad(), (pixel, pool) => pool.color_at(pixel, sky))
   arcs = gpu.Buffer.of(rings.arcs(forest))
   pass.draw_quads(arcs, :alpha, arc => arc.quad(), (pixel, arc) => arc.color_at(pixel, sky))
+}
+
+fn draw_larvae(edit pass: RenderPass, forest: Forest, ticks: F64, sky: Sky) {
+  strikes =
+    forest.nursery.passings.filter_map(passing => larvae.strike(forest, passing, ticks, sky.time))
+  draw_glows(edit pass, strikes, sky)
+  poses = gpu.Buffer.of(larvae.poses(forest, sky.time))
+  pass.draw_quads(
+    poses,
+    :alpha,
+    pose => pose.quad(1.8, 1.3),
+    (pixel, pose) => larvae.color_at(pose, pixel, sky),
+  )
 }
 
 fn draw_young(edit pass: RenderPass, forest: Forest, ticks: F64, sky: Sky) {
@@ -63,6 +80,16 @@ fn draw_frogs(edit pass: RenderPass, forest: Forest, ticks: F64, sky: Sky) {
   draw_glows(edit pass, mothers.map(mother => mother.halo()), sky)
   figures = gpu.Buffer.of(frogs.froglets(forest, ticks) + mothers)
   pass.draw_quads(figures, :alpha, frog => frog.quad(), (pixel, frog) => frog.color_at(pixel, sky))
+}
+
+fn draw_dragonflies(edit pass: RenderPass, forest: Forest, ticks: F64, sky: Sky) {
+  poses = gpu.Buffer.of(forest.dragonflies.map(fly => dragonflies.pose_of(fly, ticks)))
+  pass.draw_quads(
+    poses,
+    :alpha,
+    pose => pose.quad(2.6, 2.4),
+    (pixel, pose) => dragonflies.color_at(pose, pixel, sky),
+  )
 }
 
 fn draw_glows(edit pass: RenderPass, lights: [Glow], sky: Sky) {
