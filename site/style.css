@@ -4,6 +4,8 @@
 :root { --font-size: 14px; --radius: 9px; --font-heading: "Iowan Old Style", Palatino, Georgia, serif; }
 html, body { height: 100%; overflow: hidden; background: #071016; }
 canvas { position: fixed; inset: 0; width: 100%; height: 100%; max-width: none; touch-action: none; outline-offset: -2px; }
+canvas { cursor: grab; }
+canvas.armed { cursor: crosshair; }
 
 .panel {
   position: fixed;
@@ -22,6 +24,9 @@ canvas { position: fixed; inset: 0; width: 100%; height: 100%; max-width: none; 
 .toolbar > div { display: flex; gap: 2px; }
 .toolbar button { padding-inline: 9px; }
 .toolbar [aria-pressed=true] { color: #071016; background: #d5eef2; }
+.hint { position: absolute; bottom: calc(100% + 7px); width: max-content; max-width: 100%; padding: 3px 12px; border-radius: 12px; }
+.hint { text-align: center; font-size: 13px; background: #08131ac8; pointer-events: none; }
+.toasts { --toasts-inset: 12px 0 auto; margin-inline: auto; }
 
 /* The almanac */
 .almanac { top: 12px; left: 12px; width: 246px; display: grid; gap: 8px; }

@@ -1,4 +1,5 @@
 // The page: the forest, with its panels laid over it.
+import widgets/toasts
 import widgets/tooltips
 import ./panels/almanac { Almanac }
 import ./panels/toolbar { Toolbar }
@@ -9,6 +10,7 @@ view Page() {
     <Stage/>
     <header class="panel almanac"><Almanac/></header>
     <Toolbar/>
+    <toasts.ToastList/>
     <tooltips.Tooltips/>
   </main>
 }

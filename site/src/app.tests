@@ -1,7 +1,8 @@
 import shading { vec2 }
 import test_tabs { css, open_tab, wait }
-import ./looking { Visit, family_shown, is_black, is_foam, is_red, is_water, visit }
+import ./looking { Visit, family_shown, is_black, is_foam, is_leaf, is_red, is_water, visit }
 import ./life/calendar
+import ./life/floor
 import ./life/puddle { Puddle }
 import ./rules/family { Family }
 import ./scene/colors
@@ -126,7 +127,8 @@ test "by day the floor is warm and bright, dragonflies hover, and froglets leave
   by_night = page.color_at(vec2(4.0, 400.0))
   page.tab.click("10×")
   page.tab.click("Pause")
-  page.play_for(4800ms)
+  page.play_for(4600ms)
+  page.play_until(forest => forest.dragonflies.any(fly => fly.arrives < forest.now))
   page.redraw()
   by_day = page.color_at(vec2(4.0, 400.0))
   expect by_day.r + by_day.g > by_night.r + by_night.g + 25
@@ -142,6 +144,51 @@ test "by day the floor is warm and bright, dragonflies hover, and froglets leave
   page.zoom_in_on(nearest.pose.at)
   expect page.colors_around(nearest.pose.at, 2.0, 8)
     .any(color => family_shown(color).map(colors.color_of) == nearest.color)
+}
+
+test "digging makes a puddle where there's room, and says so where there's none" {
+  set_time_limit(120s)
+  var page = visit()
+  spots = List.filled_by(400, k => vec2(700.0 + F32(k % 20) * 20.0, 350.0 + F32(k / 20) * 20.0))
+  puddles = page.forest.puddles
+  bare = spots.filter(spot => floor.puddle_at(puddles, spot) is none)
+  clearing = bare.filter_map(spot => floor.site_near(puddles, spot)).max_by(site => site.radius)?.at
+    else panic("there's no clearing")
+  cramped =
+    bare.last_where(spot => floor.site_near(puddles, spot) is none) else panic("nowhere is cramped")
+  page.redraw()
+  expect not is_water(page.color_at(clearing))
+
+  page.tab.click("Dig")
+  page.tap(clearing)
+  page.redraw()
+  expect page.colors_around(clearing, 12.0, 6).all(is_water)
+  page.tap(cramped)
+  expect page.tab.is_visible("There's no room for a puddle there.")
+}
+
+test "a puddle can be given larvae and a leaf, and have both taken away" {
+  set_time_limit(120s)
+  var page = visit()
+  (_, puddle) = page.empty_puddles()[0]
+  leaf = puddle.at - vec2(0.6, 0.8) * puddle.radius
+  page.zoom_in_on(puddle.at)
+  page.tab.click("Larvae")
+  for _ in 0..4 { page.tap(puddle.at) }
+  page.redraw()
+  expect page.colors_around(puddle.at, puddle.radius * 0.65, 40).any(is_red)
+
+  page.tab.click("Net")
+  page.tap(puddle.at)
+  page.tab.click("Shade")
+  page.tap(puddle.at)
+  page.redraw()
+  expect not page.colors_around(puddle.at, puddle.radius * 0.65, 40).any(is_red)
+  expect page.colors_around(leaf, 6.0, 6).count(is_leaf) >= 4
+
+  page.tap(puddle.at)
+  page.redraw()
+  expect page.colors_around(leaf, 6.0, 6).count(is_leaf) == 0
 }
 
 test "time stands still while it's paused, and passes at the speed that's chosen" {

@@ -39,6 +39,15 @@ pub fn Visit.play_for(edit self, time: Duration) {
   @catch_up()
 }
 
+pub fn Visit.play_until(edit self, is_ready: fn(Forest) -> Bool) {
+  for _ in 0..100 {
+    if is_ready(@forest) { return }
+    @play_for(200ms)
+  }
+
+  panic("the moment never came")
+}
+
 fn Visit.catch_up(edit self) {
   shown = (@tab.attribute(css("progress"), "value") else "").to_int() else panic("no time is shown")
   while @forest.now % calendar.day != shown { @forest.step() }
@@ -127,4 +136,18 @@ pub fn Visit.empty_puddles(self) -> List<(Int, Puddle)> {
       and @forest.nursery.young_in(id) == 0
       and @forest.frogs.all(frog => not frog.is_out() or (frog.to - puddle.at).length() > 90.0)
   })
+}
+
+// Taps a place on the floor, and moves the pointer away so that it leaves no mark.
+pub fn Visit.tap(self, place: Vec2) {
+  pixel = @camera.pixel_of(place)
+  @tab.point_at(css("canvas"), pixel.x, pixel.y)
+  @tab.pointer_down()
+  @tab.pointer_up()
+  @tab.hover(css("h1"))
+  wait(1s)
+}
+
+pub fn is_leaf(color: TestColor) -> Bool {
+  color.g > 100 and color.g > color.r + 30 and color.g > color.b + 30
 }

@@ -2,7 +2,7 @@
 import browser
 import gpu
 import graphics
-import shading { vec2 }
+import shading { Vec2, vec2 }
 import extra/gestures
 import ./scene/scene { Scene }
 import ./viewer
@@ -40,25 +40,40 @@ task play {
     world.pass(seconds)
     graphics.resize_to_display(canvas)
     viewer.resize(vec2(F32(canvas.client_width), F32(canvas.client_height)))
-    scene.draw(canvas, world.forest, world.ticks(), viewer.camera)
+    viewer.pass(seconds)
+    scene.draw(canvas, world.forest, world.ticks(), viewer.camera, viewer.marks_to_draw())
   }
 }
 
+fn pixel_of(event: PointerEvent) -> Vec2 { vec2(F32(event.x), F32(event.y)) }
+
+fn move_pointer(event: PointerEvent) {
+  viewer.hover_over(if event.touch { none } else { pixel_of(event) })
+  if @pointers.move(event) is some(motion) { viewer.move_view(motion) }
+}
+
+// The arrows move the floor, and Enter taps whatever is in the middle of the window.
 fn press_key(event: KeyEvent) {
   window = viewer.camera.window
-  if gestures.key(event, window.x, window.y) is some(motion) { viewer.move_view(motion) }
+  if event.key == "Enter" { return viewer.tap(window / 2.0) }
+  if gestures.key(event, window.x, window.y) is some(motion) {
+    viewer.move_view(motion)
+    viewer.hover_over(window / 2.0)
+  }
 }
 
 pub view Stage() {
   <canvas
     role="img"
     tabindex="0"
+    class.armed={viewer.tool is not none}
     aria-label="A forest floor with hundreds of puddles, where mother frogs choose where to lay their eggs."
     on.mount={@screen = element}
     on.keydown={press_key(event)}
     on.pointerdown={@pointers.press(event)}
-    on.pointermove={if @pointers.move(event) is some(motion) { viewer.move_view(motion) }}
-    on.pointerup={@pointers.lift(event)}
+    on.pointermove={move_pointer(event)}
+    on.pointerup={if @pointers.lift(event) { viewer.tap(pixel_of(event)) }}
+    on.pointerleave={viewer.hover_over(none)}
     on.pointercancel={@pointers.cancel(event)}
     on.wheel.prevent={viewer.move_view(gestures.wheel(event, always_zooms: true))}
   ></canvas>

@@ -1,6 +1,8 @@
 // The forest that the page shows, and the passing of its time.
+import shading { Vec2 }
 import ./life/calendar
 import ./life/forest { Forest }
+import ./life/tool { Tool }
 
 // The page opens just after dusk in a forest that has had two days, so that there are already
 // tadpoles in the puddles and rings around some of them.
@@ -39,3 +41,7 @@ pub fn pass(seconds: F64) {
 pub fn toggle_pause() { @is_paused = not @is_paused }
 
 pub fn run_at(chosen: Speed) { (@speed, @is_paused) = (chosen, false) }
+
+pub fn use(tool: Tool, at: Vec2) { tool.use(edit @forest, at) }
+
+pub fn call_rain() { @forest.call_rain() }

@@ -7,8 +7,12 @@ import ./puddle { Puddle }
 pub const size = vec2(1840.0, 1150.0)
 
 const starting_puddles = 220
-pub const smallest_radius: F32 = 13.0
+const smallest_radius: F32 = 13.0
 const largest_radius: F32 = 42.0
+const largest_dug: F32 = 30.0
+
+// How far a new puddle may be nudged from where the viewer asked for it.
+const nudge: F32 = 28.0
 
 // A puddle isn't round, so its shore and its ring need this much more than its radius.
 const shore_scale: F32 = 1.22
@@ -35,10 +39,25 @@ pub fn scatter_puddles(edit rng: Rng) -> List<Puddle> {
 }
 
 // The radius of the largest puddle that would fit here, clear of the others and of the edge.
-pub fn largest_fit(puddles: [Puddle], at: Vec2) -> F32 {
+fn largest_fit(puddles: [Puddle], at: Vec2) -> F32 {
   var gap = min(min(at.x, size.x - at.x), min(at.y, size.y - at.y))
   for other in puddles { gap = min(gap, (other.at - at).length() - footprint(other)) }
   (gap - ring_room) / shore_scale
+}
+
+pub data Site { at: Vec2, radius: F32 }
+
+// Where a puddle could be dug. The floor is crowded, so this looks around for a better fit.
+pub fn site_near(puddles: [Puddle], wanted: Vec2) -> Site? {
+  (tries, golden_angle) = (40, F32(2.4))
+  sites = List.filled_by(tries, k => {
+    at = wanted + shading.direction(F32(k) * golden_angle) * (nudge * (F32(k) / F32(tries)).sqrt())
+    Site { at, radius: min(largest_fit(puddles, at), largest_dug) }
+  })
+
+  sites
+    .filter(site => site.radius >= smallest_radius)
+    .max_by(site => site.radius - (site.at - wanted).length() * 0.2)
 }
 
 fn footprint(puddle: Puddle) -> F32 { puddle.radius * shore_scale + ring_room }
@@ -56,5 +75,17 @@ test "there are hundreds of puddles, which lie on the floor and don't touch" {
     expect one.radius < one.at.y < size.y - one.radius
     expect puddles[..id].all(other => (other.at - one.at).length() > other.radius + one.radius)
     expect puddle_at(puddles, one.at + vec2(one.radius, 0.0)) == id
+  }
+}
+
+test "most bare ground has room for a puddle nearby, which touches no other" {
+  var rng = random.new(1)
+  puddles = scatter_puddles(edit rng)
+  bare =
+    List.filled_by(500, _ => random_place(edit rng)).filter(at => puddle_at(puddles, at) is none)
+  sites = bare.filter_map(at => site_near(puddles, at))
+  expect sites.size * 10 > bare.size * 7
+  for site in sites {
+    expect puddles.all(other => (other.at - site.at).length() > other.radius + site.radius)
   }
 }

@@ -14,8 +14,7 @@ import ./puddle { Puddle }
 import ./weather { Weather }
 
 const founders = 400
-const daily_dragonflies = 8
-const largest_dug: F32 = 30.0
+const daily_dragonflies = 6
 const dug_depth = 5500
 
 // Mothers come out of hiding at any time in this much of the early night.
@@ -124,11 +123,10 @@ pub fn Forest.mothers_of(self, family: Family) -> Size {
 
 // ## What the viewer can do
 
-// Digs as large a new puddle as will fit, up to a point. Returns none if there's no room for one.
-pub fn Forest.dig(edit self, at: Vec2) -> PuddleId? {
-  radius = min(floor.largest_fit(@puddles, at), largest_dug)
-  if not (radius >= floor.smallest_radius) { return none }
-  @puddles.push(Puddle(at, radius, dug_depth))
+// Returns none if there's no room for a puddle near this place.
+pub fn Forest.dig(edit self, near: Vec2) -> PuddleId? {
+  site = try floor.site_near(@puddles, near)
+  @puddles.push(Puddle(site.at, site.radius, dug_depth))
   @puddles.size - 1
 }
 

@@ -1,16 +1,42 @@
 // The buttons along the bottom of the window.
 import icons { Icon }
+import ../life/tool { Tool }
 import ../viewer
 import ../world { Speed }
 
+table hint_for(tool: Tool?) -> Str {
+  none          => "Tap a frog to follow her, or a puddle to look into it."
+  some(:dig)    => "Tap bare ground to dig a puddle, or a puddle to deepen it."
+  some(:shade)  => "Tap a puddle to lean a leaf over it. It will last twice as long."
+  some(:larvae) => "Tap a puddle to drop in a larva. A mother who has tasted it already won't know."
+  some(:net)    => "Tap a puddle to scoop out its larvae."
+}
+
 pub view Toolbar() {
   <nav class="panel toolbar" aria-label="Controls">
+    <p class="hint" role="status">{hint_for(viewer.tool)}</p>
+    <div role="group" aria-label="Tools">
+      <ToolButton tool={none} label="Watch" icon={icons.eye}/>
+      <ToolButton tool={:dig} label="Dig" icon={icons.shovel}/>
+      <ToolButton tool={:shade} label="Shade" icon={icons.leaf}/>
+      <ToolButton tool={:larvae} label="Larvae" icon={icons.bug}/>
+      <ToolButton tool={:net} label="Net" icon={icons.bug_off}/>
+      <button class="ghost tool" on.click={world.call_rain()}>
+        <Icon name={icons.cloud_rain}/>"Rain"
+      </button>
+    </div>
     <TimeButtons/>
     <div role="group" aria-label="View">
       <IconButton label="Zoom out" icon={icons.zoom_out} on.press={viewer.zoom_by(0.5)}/>
       <IconButton label="Zoom in" icon={icons.zoom_in} on.press={viewer.zoom_by(2.0)}/>
     </div>
   </nav>
+}
+
+view ToolButton(tool: Tool?, label: Str, icon: icons.Drawing) {
+  <button class="ghost tool" aria-pressed={viewer.tool == tool} on.click={viewer.pick_up(tool)}>
+    <Icon name={icon}/>{label}
+  </button>
 }
 
 view TimeButtons() {

@@ -11,6 +11,7 @@ import ./frogs
 import ./glows { Glow }
 import ./ground { Leaf }
 import ./larvae
+import ./parasols
 import ./rings
 import ./sky { Sky }
 import ./tadpoles
@@ -22,7 +23,14 @@ pub type Scene { litter: gpu.Buffer<Leaf> }
 pub fn Scene.new() -> Scene { Scene { litter: gpu.Buffer.of(ground.litter()) } }
 
 // `ticks` is the forest's time, with the fraction of a tick that has passed since its last step.
-pub fn Scene.draw(self, canvas: HTMLCanvasElement, forest: Forest, ticks: F64, camera: Camera) {
+pub fn Scene.draw(
+  self,
+  canvas: HTMLCanvasElement,
+  forest: Forest,
+  ticks: F64,
+  camera: Camera,
+  marks: [Glow],
+) {
   frame = Frame(canvas)
   view = camera.view()
   sky = Sky(ticks, forest.weather, view, view.size.y / F32(frame.height))
@@ -32,6 +40,8 @@ pub fn Scene.draw(self, canvas: HTMLCanvasElement, forest: Forest, ticks: F64, c
     draw_puddles(edit pass, forest, sky)
     draw_larvae(edit pass, forest, ticks, sky)
     draw_young(edit pass, forest, ticks, sky)
+    draw_parasols(edit pass, forest, sky)
+    draw_glows(edit pass, marks, sky)
     draw_frogs(edit pass, forest, ticks, sky)
     draw_dragonflies(edit pass, forest, ticks, sky)
   })
@@ -73,6 +83,17 @@ fn draw_young(edit pass: RenderPass, forest: Forest, ticks: F64, sky: Sky) {
   )
   nests = gpu.Buffer.of(foam.nests(forest, ticks))
   pass.draw_quads(nests, :alpha, nest => nest.quad(), (pixel, nest) => nest.color_at(pixel, sky))
+}
+
+fn draw_parasols(edit pass: RenderPass, forest: Forest, sky: Sky) {
+  shaded = forest.puddles.filter(puddle => puddle.is_shaded)
+  poses = gpu.Buffer.of(shaded.map(puddle => parasols.pose_over(puddle, sky.time)))
+  pass.draw_quads(
+    poses,
+    :alpha,
+    pose => pose.quad(2.2, 1.9),
+    (pixel, pose) => parasols.color_at(pose, pixel, sky),
+  )
 }
 
 fn draw_frogs(edit pass: RenderPass, forest: Forest, ticks: F64, sky: Sky) {
