@@ -2,6 +2,7 @@
 @palette { color: #7cc7d8 }
 
 :root { --font-size: 14px; --radius: 9px; --font-heading: "Iowan Old Style", Palatino, Georgia, serif; }
+main.dark { --background: #0b1820; --card: #0b1820; --popover: #0b1820; }
 html, body { height: 100%; overflow: hidden; background: #071016; }
 canvas { position: fixed; inset: 0; width: 100%; height: 100%; max-width: none; touch-action: none; outline-offset: -2px; }
 canvas { cursor: grab; }
@@ -39,3 +40,32 @@ progress { background: linear-gradient(90deg, #2f5c9c 54%, #d9825f 58.3%, #e8cf7
 progress::-webkit-progress-bar { background: none; }
 progress::-webkit-progress-value { background: #08131aa0; border-right: 3px solid white; border-radius: 0; transition: none; }
 progress::-moz-progress-bar { background: #08131aa0; border-right: 3px solid white; }
+h2 { display: flex; align-items: center; gap: 6px; font: 600 14px/1.3 var(--font-sans); }
+h2 button { margin: -8px -8px -8px auto; }
+.almanac > section { display: grid; gap: 6px; padding-top: 9px; border-top: 1px solid #ffffff1c; }
+.panel dd, .panel b, .panel h2 { font-variant-numeric: tabular-nums; }
+
+/* Counts of eggs */
+.unlaid { --tone: #b9a98a; }
+.developing { --tone: #f2fbff; }
+.lost { --tone: #c2483c; }
+.grown { --tone: #8fd14f; }
+.egg-bar { display: flex; height: 7px; border-radius: 4px; overflow: hidden; }
+.egg-bar i { background: var(--tone); }
+.egg-counts { display: grid; grid-template-columns: 1fr 1.25fr; gap: 1px 12px; margin: 0; font-size: 12px; }
+.egg-counts div { display: flex; justify-content: space-between; }
+.egg-counts dt { color: var(--tone); font-weight: 400; }
+.egg-counts .lost dt { color: #f08a7e; }
+.egg-counts dd { margin: 0; font-weight: 600; }
+.losses { font-size: 11px; }
+
+/* The families */
+.dot { display: inline-block; flex: none; width: 9px; height: 9px; border-radius: 50%; }
+.families { margin: 0; padding: 0; list-style: none; font-size: 13px; }
+.families li { display: flex; align-items: center; gap: 7px; margin: 0; }
+.families b { margin-left: auto; }
+
+dialog h2 { font: 600 20px var(--font-heading); }
+.comparison { width: min(840px, 100vw - 24px); max-width: none; }
+.history { display: flex; gap: 2px; height: 130px; }
+.history div { flex: 1; display: flex; flex-direction: column; gap: 1px; border-radius: 3px; overflow: hidden; }

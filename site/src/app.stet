@@ -8,7 +8,7 @@ import ./stage { Stage }
 view Page() {
   <main class="dark">
     <Stage/>
-    <header class="panel almanac"><Almanac/></header>
+    <Almanac/>
     <Toolbar/>
     <toasts.ToastList/>
     <tooltips.Tooltips/>

@@ -20,7 +20,10 @@ const dug_depth = 5500
 // Mothers come out of hiding at any time in this much of the early night.
 const waking_ticks = 7 * calendar.hour
 
-// `frogs` are the mothers of the latest night. `adults` counts each family's living frogs, and a
+const remembered_nights = 60
+
+// `frogs` are the mothers of the latest night, and `history` counts them by family for recent
+// nights. `adults` counts each family's living frogs, and a
 // puddle's id is its place in `puddles`, which only grows.
 pub type Forest {
   pub readonly now: Tick = 0,
@@ -29,6 +32,7 @@ pub type Forest {
   pub readonly nursery: Nursery,
   pub readonly frogs: List<Frog> = [],
   pub readonly dragonflies: List<Dragonfly> = [],
+  pub readonly history: List<List<Size>> = [],
   adults: List<Size>,
   grown_by_last_dusk: List<Size>,
   rng: Rng,
@@ -103,6 +107,9 @@ fn Forest.send_out_mothers(edit self) {
       @frogs.push(Frog(id, @hiding_place(), @now, @now + @rng.below(waking_ticks)))
     }
   }
+
+  @history.push(Family.all.map(family => @mothers_of(family)))
+  if @history.size > remembered_nights { _ = @history.remove(0) }
 }
 
 // A few tries nearly always find dry land, and a frog doesn't mind if they don't.

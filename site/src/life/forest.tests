@@ -46,6 +46,7 @@ test "a family with more adults sends out more mothers, and one with none still 
   forest.adults = [3000, 1500, 0, 0, 0]
   forest.run_for(calendar.day)
   expect Family.all.map(family => forest.mothers_of(family)) == [35, 18, 2, 2, 2]
+  expect forest.history == [[12, 12, 12, 12, 12], [35, 18, 2, 2, 2]]
 }
 
 type Meddling = dig(x: u8, y: u8) | deepen(u8) | shade(u8) | larva(u8) | net(u8) | rain | wait(u8)

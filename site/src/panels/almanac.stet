@@ -1,14 +1,27 @@
-// The title, the time of day and the weather.
+// The title, the time of day and the forest's totals.
 import icons { Icon }
 import ../life/calendar
 import ../world
+import ./egg_count { EggCount }
+import ./families { Families }
 
 pub view Almanac() {
+  <header class="panel almanac">
+    <h1>"Where to Leave the Eggs"</h1>
+    <TimeOfDay/>
+    <section aria-label="Eggs">
+      <h2>"{world.forest.nursery.ledger.carried.with_commas()} eggs so far"</h2>
+      <EggCount tally={world.forest.nursery.ledger.tally()}/>
+    </section>
+    <section aria-label="Families"><Families/></section>
+  </header>
+}
+
+view TimeOfDay() {
   live now = world.forest.now
   live is_night = calendar.is_night(@now)
   live is_raining = world.forest.weather.is_raining(@now)
 
-  <h1>"Where to Leave the Eggs"</h1>
   <p class="time">
     <Icon
       name={if @is_raining { icons.cloud_rain } else if @is_night { icons.moon } else { icons.sun }}

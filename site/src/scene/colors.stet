@@ -2,14 +2,17 @@
 import shading { Rgb }
 import ../rules/family { Family }
 
-pub table hex_of(family: Family) -> u32 {
-  :wary    => 0xff6b8b
-  :loner   => 0xb690ff
-  :prudent => 0x52e8a4
-  :hedger  => 0xffe45c
-  :hasty   => 0xff9440
+pub table css_color(family: Family) -> Literal {
+  :wary    => "#ff6b8b"
+  :loner   => "#b690ff"
+  :prudent => "#52e8a4"
+  :hedger  => "#ffe45c"
+  :hasty   => "#ff9440"
 }
 
-const by_family: List<Rgb> = Family.all.map(family => shading.srgb(hex_of(family)))
+const by_family: List<Rgb> = Family.all.map(family => {
+  hex = css_color(family)[1..].parse_digits(16) else panic("a color isn't in hex")
+  shading.srgb(u32(hex))
+})
 
 pub fn color_of(family: Family) -> Rgb { by_family[Int(family)] }

@@ -35,7 +35,7 @@ pub fn Pool.color_at(self, pixel: Fragment, sky: Sky) -> Rgba? {
   if smooth_distance > @radius + 9.0 { return none }
 
   distance = smooth_distance + noise(at * 0.17) * 2.4 - 1.2
-  mud = @mud(at, distance) * sky.light_on_ground(at).mix(sky.light(), 0.4)
+  mud = @mud(at, distance) * sky.light_on_ground(at).mix(sky.light(), 0.28)
   wetness = sky.cover(distance - @water_radius) * smoothstep(0.0, 2.0, @water_radius)
   color = if wetness > 0.0 { mud.mix(@water(at, distance, sky), wetness) } else { mud }
   color.with_alpha(smoothstep(@radius + 7.5, @radius - 0.5, distance))

@@ -1,0 +1,38 @@
+import test_tabs { css, open_tab }
+import ../rules/family { Family }
+
+with test_tabs
+
+test "the almanac shows where the forest's eggs are, and the counts add up" {
+  tab = open_tab("/")
+  ledger = world.opening_forest().nursery.ledger
+  tally = ledger.tally()
+  expect tab.texts(css(".almanac dt")) == ["Unlaid", "Developing", "Lost", "Grown"]
+  shown = tab.texts(css(".almanac dd")).filter_map(text => text.replace(",", "").to_int())
+  expect shown == [tally.unlaid, tally.developing, tally.lost(), tally.grown]
+  expect tab.is_visible("{shown.sum().with_commas()} eggs so far")
+}
+
+test "the families are listed with their mothers, and can be compared" {
+  tab = open_tab("/")
+  forest = world.opening_forest()
+  expect tab.texts(css(".families b")) == Family.all.map(family => "{forest.mothers_of(family)}")
+
+  tab.click("Compare the families")
+  expect tab.count(css(".history > div")) == 3
+  hasty = forest.nursery.ledger.tally_of(:hasty)
+  numbers = [
+    hasty.total(),
+    hasty.unlaid,
+    hasty.developing,
+    hasty.eaten,
+    hasty.dried,
+    hasty.starved,
+    hasty.grown,
+  ]
+  cells = tab.texts(css("tbody tr:last-child > *"))
+  expect cells[0] == "Hasty" and cells[1..8] == numbers.map(number => "{number}")
+
+  tab.click("Close")
+  expect tab.count(css(".history")) == 0
+}
