@@ -14,9 +14,10 @@ canvas.armed { cursor: crosshair; }
   padding: 12px 14px;
   border: 1px solid #ffffff1c;
   border-radius: 14px;
-  background: #08131adf;
+  background: #08131aee;
   box-shadow: 0 6px 24px #0007;
 }
+.panel p { margin: 0; }
 .notice { inset: 40% 0 auto; width: fit-content; margin: auto; }
 
 /* The toolbar */
@@ -24,7 +25,7 @@ canvas.armed { cursor: crosshair; }
 .toolbar { display: flex; flex-wrap: wrap; justify-content: center; gap: 4px 16px; }
 .toolbar > div { display: flex; gap: 2px; }
 .toolbar button { padding-inline: 9px; }
-.toolbar [aria-pressed=true] { color: #071016; background: #d5eef2; }
+.panel [aria-pressed=true] { color: #071016; background: #d5eef2; }
 .hint { position: absolute; bottom: calc(100% + 7px); width: max-content; max-width: 100%; padding: 3px 12px; border-radius: 12px; }
 .hint { text-align: center; font-size: 13px; background: #08131ac8; pointer-events: none; }
 .toasts { --toasts-inset: 12px 0 auto; margin-inline: auto; }
@@ -69,3 +70,23 @@ dialog h2 { font: 600 20px var(--font-heading); }
 .comparison { width: min(840px, 100vw - 24px); max-width: none; }
 .history { display: flex; gap: 2px; height: 130px; }
 .history div { flex: 1; display: flex; flex-direction: column; gap: 1px; border-radius: 3px; overflow: hidden; }
+
+/* The inspector */
+.inspector { top: 12px; right: 12px; width: 278px; max-height: calc(100% - 120px); overflow: auto; }
+.inspector { display: grid; gap: 6px; font-size: 13px; }
+.inspector h2 { font: 600 18px var(--font-heading); }
+.inspector .buttons { display: flex; align-items: center; gap: 2px; margin: -6px -8px -6px auto; font-family: var(--font-sans); }
+.inspector .buttons button { margin: 0; }
+.inspector :is(ul, ol):empty { display: none; }
+.doing { font-weight: 600; }
+.facts, .finds { margin: 0; padding: 0; list-style: none; }
+.facts li { margin: 0; }
+.finds li { display: grid; grid-template-columns: auto 1fr; gap: 8px; margin: 0; padding: 6px 0; border-top: 1px solid #ffffff14; }
+.finds { font-size: 12px; }
+.appeal { display: grid; grid-template-columns: 1fr 22px; align-items: center; gap: 6px; line-height: 1.1; text-align: right; }
+.appeal i { display: block; height: 4px; border-radius: 2px; background: #ffffff1c; }
+.nest { font-weight: 600; }
+.nest::before { content: "● "; }
+.news { color: #f08a7e; }
+.pin { width: 18px; height: 18px; border-radius: 50%; font-size: 11px; line-height: 18px; text-align: center; color: #071016; }
+.pin.floating { position: fixed; translate: -50% -80%; box-shadow: 0 0 0 2px #071016; pointer-events: none; }

@@ -2,12 +2,14 @@
 import widgets/toasts
 import widgets/tooltips
 import ./panels/almanac { Almanac }
+import ./panels/inspector { Inspector }
 import ./panels/toolbar { Toolbar }
 import ./stage { Stage }
 
 view Page() {
   <main class="dark">
     <Stage/>
+    <Inspector/>
     <Almanac/>
     <Toolbar/>
     <toasts.ToastList/>

@@ -6,12 +6,24 @@ import ./life/tool { Tool }
 import ./scene/camera { Camera }
 import ./scene/glows { Glow }
 import ./scene/marks { Splash }
+import ./watching { Subject }
 import ./world
+
+const close_zoom: F32 = 2.4
 
 pub var camera = Camera()
 
 // With no tool in hand, the viewer is only watching.
 pub var tool: Tool? = none
+
+pub var subject: Subject? = none
+
+// Until the viewer chooses a subject, the page goes from one mother to the next by itself.
+var is_touring = true
+
+// Whether the camera goes where the subject does, and how closely.
+pub var is_following = false
+var following_zoom = close_zoom
 
 // The pixel that a mouse is over.
 var hover: Vec2? = none
@@ -24,9 +36,14 @@ pub fn resize(window: Vec2) {
 pub fn move_view(motion: Motion) {
   @camera.drag(vec2(F32(motion.dx), F32(motion.dy)))
   @camera.zoom_at(vec2(F32(motion.x), F32(motion.y)), F32(motion.scale))
+  @following_zoom = @camera.zoom
+  if motion.dx != 0.0 or motion.dy != 0.0 { @is_following = false }
 }
 
-pub fn zoom_by(factor: F32) { @camera.zoom_at(@camera.window / 2.0, factor) }
+pub fn zoom_by(factor: F32) {
+  @camera.zoom_at(@camera.window / 2.0, factor)
+  @following_zoom = @camera.zoom
+}
 
 pub fn pick_up(chosen: Tool?) { @tool = chosen }
 
@@ -34,18 +51,48 @@ pub fn hover_over(pixel: Vec2?) { @hover = pixel }
 
 pub fn tap(pixel: Vec2) {
   at = @camera.place_under(pixel)
-  in_hand = @tool else return
-  world.use(in_hand, at) catch refusal { return toasts.show(refusal.message, duration: 2500ms) }
-  @splashes.push(Splash { at })
+  if @tool is some(in_hand) {
+    world.use(in_hand, at) catch refusal { return toasts.show(refusal.message, duration: 2500ms) }
+    @splashes.push(Splash { at })
+  } else {
+    watch(watching.under(world.forest, at, world.ticks()))
+    if @subject is some(:mother(_)) { toggle_following() }
+  }
+}
+
+pub fn watch(chosen: Subject?) {
+  (@subject, @is_touring, @is_following) = (chosen, false, false)
+}
+
+pub fn toggle_following() {
+  @is_following = not @is_following
+  @following_zoom = max(@camera.zoom, close_zoom)
 }
 
 pub fn pass(seconds: F64) {
   for edit splash in @splashes { splash.age += seconds }
   @splashes.retain(splash => splash.age < marks.splash_seconds)
+
+  if @subject is some(watched) and not watched.exists(world.forest) {
+    (@subject, @is_touring) = (none, true)
+  }
+
+  if @is_touring { move_on_if_done() }
+  if @is_following
+      and @subject is some(watched)
+      and watched.place(world.forest, world.ticks()) is some(place) {
+    @camera.glide(place, @following_zoom, F32(1.0 - (seconds * -2.5).exp()))
+  }
+}
+
+fn move_on_if_done() {
+  if @subject is some(:mother(id)) and world.forest.frog_abroad(id) is not none { return }
+  if watching.newcomer(world.forest, @camera.center) is some(id) { @subject = :mother(id) }
 }
 
 pub fn marks_to_draw() -> List<Glow> {
   var all = @splashes.map(splash => splash.glow())
+  if @subject is some(watched) { all += marks.around(watched, world.forest, world.ticks()) }
   if @hover is some(pixel)
       and marks.aim(world.forest, @tool, @camera.place_under(pixel)) is some(aim) {
     all.push(aim)

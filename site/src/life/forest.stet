@@ -124,6 +124,10 @@ fn Forest.hiding_place(edit self) -> Vec2 {
 
 pub fn Forest.family_of(self, mother: MotherId) -> Family { @nursery.ledger.mother(mother).family }
 
+pub fn Forest.frog_abroad(self, mother: MotherId) -> Frog? {
+  @frogs.first_where(frog => frog.id == mother and frog.is_out())
+}
+
 pub fn Forest.mothers_of(self, family: Family) -> Size {
   @frogs.count(frog => @family_of(frog.id) == family)
 }

@@ -55,6 +55,12 @@ pub fn Camera.zoom_at(edit self, pixel: Vec2, factor: F32) {
   @look_at(@center + before - @place_under(pixel))
 }
 
+// Moves a share of the way to a place, and to a zoom.
+pub fn Camera.glide(edit self, place: Vec2, zoom: F32, share: F32) {
+  @zoom = shading.mix(@zoom, shading.clamp(zoom, least_zoom, most_zoom), share)
+  @look_at(@center.mix(place, share))
+}
+
 test "zooming keeps its place, and dragging stops a little past the edge" {
   var camera = Camera()
   camera.resize(vec2(920.0, 575.0))

@@ -3,9 +3,13 @@ import shading { Rgb, Vec2, rgb }
 import ../life/floor
 import ../life/forest { Forest }
 import ../life/tool { Tool }
+import ../rules/ledger { MotherId }
+import ../watching { Subject }
+import ./colors { color_of }
 import ./glows { Glow }
 
 pub const splash_seconds = 0.7
+const dot_spacing: F32 = 8.0
 const chalk = rgb(0.75, 0.85, 0.9)
 
 // The mark that a tool has just left. Its `age` is in seconds, and goes on while time is paused.
@@ -30,6 +34,33 @@ pub fn aim(forest: Forest, tool: Tool?, at: Vec2) -> Glow? {
   if tool != :dig { return none }
   site = try floor.site_near(forest.puddles, at)
   Glow { at: site.at, radius: site.radius, color: chalk * 0.6, line: 1.5 }
+}
+
+pub fn around(watched: Subject, forest: Forest, ticks: F64) -> List<Glow> {
+  match watched {
+    :puddle(id) => [circle(forest.puddles[id].at, forest.puddles[id].radius, chalk)]
+    :mother(id) => trail(forest, id, ticks)
+  }
+}
+
+// Dots lead through the puddles that she has tasted, and on to a circle around her.
+fn trail(forest: Forest, id: MotherId, ticks: F64) -> List<Glow> {
+  mother = forest.nursery.ledger.mother(id)
+  var stops = mother.finds.map(find => forest.puddles[find.puddle].at), glows = List<Glow>()
+  if forest.frog_abroad(id) is some(frog) {
+    glows.push(Glow { at: frog.place(ticks), radius: 25.0, color: chalk, line: 1.5 })
+    if frog.errand is :seeking(_) | :tasting(_) { stops.push(frog.place(ticks)) }
+  }
+
+  for k in 1..stops.size {
+    (from, way) = (stops[k - 1], stops[k] - stops[k - 1])
+    for dot in 0..(way.length() / dot_spacing).to_int_clamped(0, 1000) {
+      at = from + way.normalize_or_zero() * (F32(dot) * dot_spacing)
+      glows.push(Glow { at, radius: 0.6, color: color_of(mother.family) * 0.8, line: 1.8 })
+    }
+  }
+
+  glows
 }
 
 // A circle that clears a puddle of this radius, and its ring.

@@ -1,0 +1,89 @@
+import test_tabs { becomes_true, css, wait }
+import ../life/floor
+import ../looking { family_shown, visit }
+import ../rules/choice
+import ../rules/family { Family }
+import ./families { title_of }
+import ./wording
+
+with test_tabs
+
+test "a mother's card keeps what she found, though the viewer has dropped a larva there since" {
+  set_time_limit(120s)
+  var page = visit(1280, 800)
+  page.play_for(8s)
+  ledger = page.forest.nursery.ledger
+  frog = page.forest.frogs
+      .filter(frog => frog.errand is :tasting(_) and ledger.mother(frog.id).finds.size >= 2)
+      .min_by(frog => (frog.to - floor.size / 2.0).length())
+    else panic("nobody has tasted two puddles")
+  mother = ledger.mother(frog.id)
+  page.tap(frog.to)
+  expect page.tab.has_text(css(".inspector h2"), wording.name_of(frog.id))
+  expect page.tab.texts(css(".found")) == mother.finds.map(wording.found)
+  expect page.tab.texts(css(".appeal"))
+    == mother.finds.map(find => "{choice.appeal(mother.family, find)}")
+
+  // The camera closes in on her, and her pins and her trail show where she has been.
+  wait(4s)
+  page.camera.glide(frog.to, 2.4, 1.0)
+  (first, second) =
+    (page.forest.puddles[mother.finds[0].puddle], page.forest.puddles[mother.finds[1].puddle])
+  pin = page.tab.bounding_box(css(".pin.floating", text: "2"))
+  expect (F32(pin.x + pin.width / 2.0) - page.camera.pixel_of(second.at).x).abs() < 3.0
+  page.redraw()
+  way = (second.at - first.at).normalize_or_zero()
+  expect page.colors_around(first.at + way * 48.0, 1.0, 3)
+    .any(color => family_shown(color) == mother.family)
+
+  page.tab.click("Larvae")
+  page.tap(second.at)
+  expect page.tab.texts(css(".found")) == mother.finds.map(wording.found)
+  expect page.tab.texts(css(".news")) == ["It has {wording.larvae(second.larvae.size + 1)} now."]
+}
+
+test "a puddle's card lists its young and its survivors, and leads to their mothers" {
+  set_time_limit(120s)
+  page = visit(1280, 800)
+  nursery = page.forest.nursery
+  (id, puddle) = page.inner_puddles().first_where(((id, _)) => {
+    nursery.tadpoles_in(id) > 1
+      and Family.all.any(family => nursery.ledger.survivors_of(id, family) > 0)
+  }) else panic("no puddle has both")
+
+  page.tap(puddle.at)
+
+  broods = nursery.broods.filter(brood => brood.puddle == id)
+  expect page.tab.is_visible("It can feed {puddle.room()} young, and has {nursery.young_in(id)}.")
+  expect page.tab.texts(css(".broods b"))[0] == "{nursery.size_of(broods[0])} tadpoles"
+  expect page.tab.texts(css(".survivors li")) == Family.all.filter_map(family => {
+    count = nursery.ledger.survivors_of(id, family)
+    if count > 0 { "{title_of(family)} {count}" } else { none }
+  })
+
+  page.tab.click(wording.name_of(broods[0].mother))
+  expect page.tab.count(css(".nest")) == nursery.ledger.mother(broods[0].mother).nests.size
+  page.tab.click("Stop watching")
+  expect page.tab.count(css(".inspector")) == 0
+}
+
+test "the page tours the mothers by itself, and takes that up again when a chosen one is forgotten" {
+  set_time_limit(120s)
+  page = visit()
+  toured = page.tab.texts(css(".inspector h2"))
+  frog = page.forest.frogs
+      .filter(frog => frog.errand is :tasting(_))
+      .min_by(frog => (frog.to - floor.size / 2.0).length())
+    else panic("nobody is tasting")
+  page.tap(frog.to)
+  chosen = page.tab.texts(css(".inspector h2"))
+  expect toured.size == 1 and page.tab.has_text(css(".inspector h2"), wording.name_of(frog.id))
+
+  page.tab.click("10×")
+  wait(5s)
+  expect page.tab.texts(css(".inspector h2")) == chosen
+  expect becomes_true(
+    30s,
+    () => page.tab.texts(css(".inspector h2")) is [other] and [other] != chosen,
+  )
+}

@@ -1,0 +1,64 @@
+// How the panels put a mother's story into words.
+import ../life/frog { Errand }
+import ../life/puddle { Puddle }
+import ../rules/ledger { MotherId }
+import ../rules/mother { Find, Mother, Nest, PuddleId }
+
+const names: List<Text> = """
+  Alba Bruma Cala Dalia Elma Flora Gala Hiedra Iris Jara Kira Luna Malva Nube Oliva Perla Quina Rosa
+  Selva Tila Uva Vega Willa Xana Yuca Zarza Brisa Ceiba Duna Gota Lima Menta Nuez Ola Palma Ruda Sol
+  """.words()
+  .list()
+  .map(word => Text(word))
+
+pub fn name_of(id: MotherId) -> Text { names[id % names.size] }
+
+// She numbers the puddles in the order that she tasted them.
+fn number_of(mother: Mother, puddle: PuddleId) -> Int {
+  (mother.finds.find_where(find => find.puddle == puddle) else mother.finds.size) + 1
+}
+
+pub fn doing(mother: Mother, errand: Errand) -> Text {
+  match errand {
+    :hiding => "She's still under the leaves."
+    :seeking(puddle) => "She's hopping to puddle {number_of(mother, puddle)}."
+    :tasting(puddle) => "She's tasting puddle {number_of(mother, puddle)}."
+    :going_back(puddle, _) => "She's going back to puddle {number_of(mother, puddle)}."
+    :whipping(_, eggs) if mother.eggs.unlaid > 0 => {
+      "She's splitting her clutch: {eggs} here, and {mother.eggs.unlaid} to carry on."
+    }
+    :whipping(_, eggs) => "She's whipping {eggs} eggs into foam."
+    :leaving | :gone if mother.eggs.unlaid > 0 => "She took {mother.eggs.unlaid} eggs home unlaid."
+    :leaving | :gone => "She laid all her eggs, in {mother.nests.size.with_noun("nest", "nests")}."
+  }
+}
+
+pub fn larvae(count: Size) -> Text {
+  if count == 0 { "no larvae" } else { count.with_noun("larva", "larvae") }
+}
+
+table drying(risk: Int) -> Str {
+  ..=0    => "will last"
+  1..=39  => "should last"
+  40..=74 => "may dry"
+  else    => "drying fast"
+}
+
+pub fn found(find: Find) -> Text {
+  if find.dry_risk == 100 { return "dry" }
+  crowd = if find.tadpoles == 0 { "empty" } else { "{find.tadpoles * 100 / find.room}% full" }
+  "{larvae(find.larvae)} · {crowd} · {drying(find.dry_risk)}"
+}
+
+// What has gone wrong with a puddle since she tasted it, which she has no way to know.
+pub fn unknown_to_her(find: Find, now: Puddle) -> Text? {
+  if now.is_dry() and find.dry_risk < 100 { return "It has dried out since." }
+  if now.larvae.size > find.larvae { return "It has {larvae(now.larvae.size)} now." }
+  none
+}
+
+pub fn progress_of(nest: Nest) -> Text {
+  lost = nest.laid - nest.developing - nest.grown
+  fates = [(nest.grown, "grown"), (lost, "lost")].filter(((count, _)) => count > 0)
+  (["{nest.laid} laid"] + fates.map(((count, fate)) => "{count} {fate}")).join(", ")
+}

@@ -1,0 +1,37 @@
+import shading { Vec2 }
+
+const calm = Find { puddle: 30, larvae: 0, tadpoles: 0, room: 40, dry_risk: 0 }
+
+expect found(calm) == "no larvae · empty · will last"
+
+expect found(Find { ..calm, larvae: 1, tadpoles: 30, dry_risk: 50 })
+  == "1 larva · 75% full · may dry"
+
+expect found(Find { ..calm, dry_risk: 100 }) == "dry"
+
+expect progress_of(Nest { puddle: 0, laid: 30, developing: 30 }) == "30 laid"
+
+expect progress_of(Nest { puddle: 0, laid: 30, developing: 5, grown: 21 })
+  == "30 laid, 21 grown, 4 lost"
+
+test "her story goes by her own numbers for the puddles" {
+  var mother = Mother(:hedger, 50)
+  mother.remember(calm)
+  expect doing(mother, :seeking(8)) == "She's hopping to puddle 2."
+  expect doing(mother, :going_back(30, 20)) == "She's going back to puddle 1."
+  mother.lay(30, 20)
+  expect doing(mother, :whipping(30, 20))
+    == "She's splitting her clutch: 20 here, and 30 to carry on."
+  expect doing(mother, :gone) == "She took 30 eggs home unlaid."
+  mother.lay(30, 30)
+  expect doing(mother, :gone) == "She laid all her eggs, in 2 nests."
+}
+
+test "the viewer is told what has changed since she tasted" {
+  var puddle = Puddle(Vec2.zero(), 20.0, 1)
+  expect unknown_to_her(calm, puddle) is none
+  expect puddle.add_larva(99)
+  expect unknown_to_her(calm, puddle) == "It has 1 larva now."
+  puddle.step(0, false)
+  expect unknown_to_her(calm, puddle) == "It has dried out since."
+}
