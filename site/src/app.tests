@@ -5,8 +5,11 @@ import ./life/calendar
 import ./life/floor
 import ./life/puddle { Puddle }
 import ./rules/family { Family }
+import ./scene/air
 import ./scene/colors
 import ./scene/frogs
+import ./scene/plants
+import ./scene/sky { Sky }
 
 with test_tabs
 
@@ -189,6 +192,44 @@ test "a puddle can be given larvae and a leaf, and have both taken away" {
   page.tap(puddle.at)
   page.redraw()
   expect page.colors_around(leaf, 6.0, 6).count(is_leaf) == 0
+}
+
+test "ferns and glowing mushrooms grow between the puddles" {
+  set_time_limit(120s)
+  var page = visit()
+  middle = floor.size / 2.0
+  cap = plants.mushrooms(page.forest.puddles).min_by(cap => (cap.at - middle).length())
+    else panic("no mushrooms")
+  page.zoom_in_on(cap.at)
+  expect page.color_at(cap.at).b > 130
+
+  frond = plants.ferns(page.forest.puddles).min_by(frond => (frond.root - middle).length())
+    else panic("no ferns")
+  page.look_at(frond.root)
+  expect page.colors_around(frond.root, frond.span.length() * 0.5, 20)
+      .count(color => color.g > color.b + 5)
+    >= 5
+}
+
+// The sky as the page has it, to within a tick.
+fn Visit.sky(self) -> Sky { Sky(F64(@forest.now), @forest.weather, @camera.view(), 2.0) }
+
+test "fireflies shine on a dry night, and a shower puts them out and streaks the air" {
+  set_time_limit(120s)
+  var page = visit()
+  page.redraw()
+  lit = air.fireflies(page.sky()).filter(light => light.color.g > 1.5 and page.is_in_view(light.at))
+  expect lit.size > 3 and lit.all(light => page.color_at(light.at).g > 140)
+
+  page.tab.click("Rain")
+  page.forest.call_rain()
+  page.play_for(3s)
+  page.redraw()
+  expect air.fireflies(page.sky()).is_empty()
+  drops = air.rain(page.sky()).filter(drop => drop.brightness == 1.0 and page.is_in_view(drop.head))
+  on_drops = drops[..30].sum(drop => page.color_at(drop.tail.mix(drop.head, 0.8)).r)
+  beside_drops = drops[..30].sum(drop => page.color_at(drop.head + vec2(8.0, 0.0)).r)
+  expect on_drops > beside_drops + 30 * 10
 }
 
 test "time stands still while it's paused, and passes at the speed that's chosen" {

@@ -151,3 +151,8 @@ pub fn Visit.tap(self, place: Vec2) {
 pub fn is_leaf(color: TestColor) -> Bool {
   color.g > 100 and color.g > color.r + 30 and color.g > color.b + 30
 }
+
+// Whether a place is well inside the window.
+pub fn Visit.is_in_view(self, place: Vec2) -> Bool {
+  ((@camera.pixel_of(place) / @camera.window) - 0.5).max_abs_component() < 0.4
+}

@@ -29,7 +29,7 @@ task find_gpu {
 task play {
   run while @has_gpu == true and @screen is some(canvas)
 
-  scene = Scene()
+  scene = Scene(world.forest)
   var last_frame = await Window.next_frame()
   loop {
     now = await Window.next_frame()

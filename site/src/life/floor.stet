@@ -40,9 +40,17 @@ pub fn scatter_puddles(edit rng: Rng) -> List<Puddle> {
 
 // The radius of the largest puddle that would fit here, clear of the others and of the edge.
 fn largest_fit(puddles: [Puddle], at: Vec2) -> F32 {
-  var gap = min(min(at.x, size.x - at.x), min(at.y, size.y - at.y))
-  for other in puddles { gap = min(gap, (other.at - at).length() - footprint(other)) }
-  (gap - ring_room) / shore_scale
+  to_edge = min(min(at.x, size.x - at.x), min(at.y, size.y - at.y))
+  (min(to_edge, distance_to_puddles(puddles, at)) - ring_room) / shore_scale
+}
+
+pub fn distance_to_puddles(puddles: [Puddle], at: Vec2) -> F32 {
+  var least = F32.infinity()
+  for puddle in puddles {
+    least = min(least, (puddle.at - at).length() - footprint(puddle))
+  }
+
+  least
 }
 
 pub data Site { at: Vec2, radius: F32 }

@@ -105,7 +105,8 @@ pub fn Figure.color_at(self, pixel: Fragment, sky: Sky) -> Rgba {
   at = @pose.local(place)
   (body, legs) = (body_distance(mirrored(at)), @leg_distance(mirrored(at)))
   eye = (mirrored(at) - vec2(0.6, 0.31)).length()
-  cover = sky.cover(min(min(body, legs), eye - 0.19) * @pose.size)
+  outside = min(min(body, legs), eye - 0.19) * @pose.size
+  cover = sky.cover(outside)
 
   var color = @color * 0.62 * (0.6 + smoothstep(0.0, -0.12, legs) * 0.4)
   color *= 1.0 - smoothstep(0.1, 0.0, body) * 0.6
@@ -117,7 +118,10 @@ pub fn Figure.color_at(self, pixel: Fragment, sky: Sky) -> Rgba {
   )
 
   cast = @pose.local(place - shadow_way * (@pose.size * (0.15 + @leap * 0.6)))
-  shadow = smoothstep(0.45, -0.2, body_distance(mirrored(cast))) * 0.6
+  shadow = max(
+    smoothstep(0.45, -0.2, body_distance(mirrored(cast))),
+    smoothstep(@pose.size * 0.2, 0.0, outside),
+  ) * 0.7
   alpha = mix(shadow, 1.0, cover)
   (color * sky.light() * (cover / max(alpha, 0.001))).with_alpha(alpha * @opacity)
 }

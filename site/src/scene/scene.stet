@@ -2,8 +2,9 @@
 import browser
 import gpu
 import graphics { Frame, RenderPass }
-import shading { black }
+import shading { Quad, black }
 import ../life/forest { Forest }
+import ./air
 import ./camera { Camera }
 import ./dragonflies
 import ./foam
@@ -12,15 +13,26 @@ import ./glows { Glow }
 import ./ground { Leaf }
 import ./larvae
 import ./parasols
+import ./plants { Frond, Mushroom }
 import ./rings
 import ./sky { Sky }
 import ./tadpoles
 import ./water { Pool }
 
 // What never changes is made once, and stays on the GPU.
-pub type Scene { litter: gpu.Buffer<Leaf> }
+pub type Scene {
+  litter: gpu.Buffer<Leaf>,
+  ferns: gpu.Buffer<Frond>,
+  mushrooms: gpu.Buffer<Mushroom>,
+}
 
-pub fn Scene.new() -> Scene { Scene { litter: gpu.Buffer.of(ground.litter()) } }
+pub fn Scene.new(forest: Forest) -> Scene {
+  Scene {
+    litter: gpu.Buffer.of(ground.litter()),
+    ferns: gpu.Buffer.of(plants.ferns(forest.puddles)),
+    mushrooms: gpu.Buffer.of(plants.mushrooms(forest.puddles)),
+  }
+}
 
 // `ticks` is the forest's time, with the fraction of a tick that has passed since its last step.
 pub fn Scene.draw(
@@ -44,13 +56,34 @@ pub fn Scene.draw(
     draw_glows(edit pass, marks, sky)
     draw_frogs(edit pass, forest, ticks, sky)
     draw_dragonflies(edit pass, forest, ticks, sky)
+    draw_air(edit pass, sky)
   })
 }
 
 fn Scene.draw_ground(self, edit pass: RenderPass, sky: Sky) {
   pass.fill(pixel => sky.tone(ground.soil_color(pixel.position_2d())))
   pass.draw_quads(@litter, :alpha, leaf => leaf.quad(), (pixel, leaf) => leaf.color_at(pixel, sky))
+  pass.draw_quads(
+    @ferns,
+    :alpha,
+    frond => frond.quad(sky),
+    (pixel, frond) => frond.color_at(pixel, sky),
+  )
   pass.fill_with_alpha(:multiply, pixel => sky.light_on_ground(pixel.position_2d()).opaque())
+
+  // Mushrooms have their own light, so they come after the shadows of the trees.
+  pass.draw_quads(
+    @mushrooms,
+    :add,
+    cap => cap.glow(sky).quad(sky),
+    (pixel, cap) => cap.glow(sky).color_at(pixel, sky),
+  )
+  pass.draw_quads(
+    @mushrooms,
+    :alpha,
+    cap => Quad.square(cap.at, cap.radius + 1.5),
+    (pixel, cap) => cap.color_at(pixel, sky),
+  )
 }
 
 fn draw_puddles(edit pass: RenderPass, forest: Forest, sky: Sky) {
@@ -111,6 +144,13 @@ fn draw_dragonflies(edit pass: RenderPass, forest: Forest, ticks: F64, sky: Sky)
     pose => pose.quad(2.6, 2.4),
     (pixel, pose) => dragonflies.color_at(pose, pixel, sky),
   )
+}
+
+fn draw_air(edit pass: RenderPass, sky: Sky) {
+  draw_glows(edit pass, air.fireflies(sky), sky)
+  drops = gpu.Buffer.of(air.rain(sky))
+  pass.draw_quads(drops, :add, drop => drop.quad(sky), (pixel, drop) => drop.color_at(pixel))
+  pass.fill_with_alpha(:multiply, pixel => air.vignette(pixel.uv).opaque())
 }
 
 fn draw_glows(edit pass: RenderPass, lights: [Glow], sky: Sky) {

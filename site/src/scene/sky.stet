@@ -8,7 +8,8 @@ import ../life/weather { Weather }
 pub const shadow_way = vec2(0.6, 0.8)
 
 // `time` is in seconds, and only drives the small motions. `pixel` is the size of a pixel in the
-// floor's units. `day` and `rain` run from 0.0 to 1.0. `color` is what the puddles reflect.
+// floor's units. `day` and `rain` run from 0.0 to 1.0. The puddles reflect
+// `color`, and `shine` where they face the sun or the moon.
 pub data Sky {
   time: F32,
   view: Camera2d,
@@ -18,6 +19,7 @@ pub data Sky {
   ambient: Rgb,
   beams: Rgb,
   color: Rgb,
+  shine: Rgb,
 }
 
 // `ticks` is the forest's time, with the fraction of a tick that has passed.
@@ -32,10 +34,12 @@ pub fn Sky.new(ticks: F64, weather: Weather, view: Camera2d, pixel: F32) -> Sky 
   rain = smoothstep(0.0, 12.0, F32(ticks - F64(weather.began)))
     * smoothstep(15.0, -5.0, F32(ticks - F64(weather.ends)))
 
-  ambient = rgb(0.09, 0.27, 0.5).mix(rgb(0.42, 0.5, 0.46), day).mix(rgb(0.4, 0.3, 0.4), glow * 0.6)
-  beams = rgb(0.12, 0.33, 0.5).mix(rgb(0.58, 0.48, 0.3), day).mix(rgb(0.75, 0.3, 0.1), glow * 0.8)
+  ambient =
+    rgb(0.09, 0.27, 0.5).mix(rgb(0.42, 0.5, 0.46), day).mix(rgb(0.2, 0.2, 0.42), glow * 0.75)
+  beams = rgb(0.12, 0.33, 0.5).mix(rgb(0.58, 0.48, 0.3), day).mix(rgb(0.5, 0.22, 0.08), glow * 0.8)
   color =
-    rgb(0.06, 0.23, 0.46).mix(rgb(0.15, 0.46, 0.62), day).mix(rgb(0.8, 0.36, 0.28), glow * 0.75)
+    rgb(0.06, 0.23, 0.46).mix(rgb(0.15, 0.46, 0.62), day).mix(rgb(0.2, 0.16, 0.48), glow * 0.85)
+  shine = rgb(0.2, 0.5, 0.78).mix(rgb(0.36, 0.68, 0.8), day).mix(rgb(1.2, 0.56, 0.1), glow)
   Sky {
     time: F32((ticks / F64(calendar.ticks_per_second)).floor_mod(3600.0)),
     view,
@@ -45,6 +49,7 @@ pub fn Sky.new(ticks: F64, weather: Weather, view: Camera2d, pixel: F32) -> Sky 
     ambient: ambient * (1.0 - rain * 0.15),
     beams: beams * (1.0 - rain * 0.85),
     color: color.mix(rgb(0.13, 0.25, 0.38), rain * 0.6),
+    shine: shine.mix(rgb(0.22, 0.36, 0.5), rain * 0.7),
   }
 }
 
@@ -74,6 +79,6 @@ fn sky_at(ticks: Int) -> Sky {
 
 test "it's dark while the frogs are out, red at dawn and bright at noon" {
   expect sky_at(calendar.hour).day == 0.0 and sky_at(calendar.night - calendar.hour).day == 0.0
-  expect sky_at(calendar.night).color.r > sky_at(calendar.night).color.b
+  expect sky_at(calendar.night).shine.r > 2.0 * sky_at(calendar.night).shine.b
   expect sky_at(19 * calendar.hour).day == 1.0
 }

@@ -69,7 +69,7 @@ fn Pool.water(self, at: Vec2, distance: F32, sky: Sky) -> Rgb {
   facing = (at - @at).normalize_or_zero().dot(shadow_way)
   shade = 1.0 - smoothstep(6.0, 0.0, from_shore) * smoothstep(0.5, -0.7, facing) * 0.7
   glint = smoothstep(0.9 + sky.pixel, 0.2, from_shore) * smoothstep(-0.2, 1.0, facing)
-  body * shade + sky.color.mix(white, 0.3) * (glint * 0.75 + max(ripple, 0.0) * 0.5)
+  body * shade + sky.shine.mix(white, 0.2) * (glint * 0.75 + max(ripple, 0.0) * 0.5)
 }
 
 // The treetops, and the sky between them. They're far away, so they slide across the water as the
@@ -81,8 +81,9 @@ fn reflection(at: Vec2, sky: Sky) -> Rgb {
     + noise(above.rotate(vec2(0.05, 0.04))) * 0.26
     + noise(above.rotate(vec2(0.09, 0.2))) * 0.12
   open = smoothstep(0.34, 0.56, boughs)
-  glare = shading.exp(-((at - middle) / sky.view.size.y + vec2(0.12, 0.1)).length_squared() * 4.0)
-  clear = sky.color * (0.8 + glare * 0.5) + sky.beams * (glare * 0.25) + stars(above, sky)
+  glare = shading.exp(-((at - middle) / sky.view.size.y + vec2(0.12, 0.1)).length_squared() * 3.0)
+  clear = (sky.color * 0.85).mix(sky.shine, glare * 0.85 + smoothstep(0.55, 0.75, boughs) * 0.15)
+    + stars(above, sky)
   (sky.color * rgb(0.42, 0.56, 0.56)).mix(clear, open)
 }
 
