@@ -29,6 +29,7 @@ pub type Errand =
 // Her errand takes her `from` one place `to` another, which is the same place if she's sitting.
 pub type Frog {
   pub readonly id: MotherId,
+  pub readonly wakes: Tick,
   pub readonly errand: Errand = :hiding,
   pub readonly from: Vec2,
   pub readonly to: Vec2,
@@ -39,7 +40,15 @@ pub type Frog {
 
 // She stays under the leaves until `wakes`.
 pub fn Frog.new(id: MotherId, home: Vec2, now: Tick, wakes: Tick) -> Frog {
-  Frog { id, from: home, to: home, facing: shading.direction(home.x), began: now, ends: wakes }
+  Frog {
+    id,
+    wakes,
+    from: home,
+    to: home,
+    facing: shading.direction(home.x),
+    began: now,
+    ends: wakes,
+  }
 }
 
 pub fn Frog.is_out(self) -> Bool { @errand is not :hiding | :gone }

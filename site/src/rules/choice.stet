@@ -22,7 +22,10 @@ pub fn appeal(family: Family, find: Find) -> Int {
   if find.dry_risk == 100 { return 0 }
   danger = min(find.larvae, 5) * 32
   worry = danger * family.fear + crowding(find) * family.shyness + find.dry_risk * family.caution
-  max(100 - worry / 10, 0)
+
+  // Even a family that's careless of a larva or two is put off by a swarm.
+  swarm = (find.larvae - 2).clamp(0, 4) * 12
+  max(100 - worry / 10 - swarm, 0)
 }
 
 // No mother is drawn to more larvae, more tadpoles or a greater chance of drying out.

@@ -20,6 +20,10 @@ test "each of the choosy families minds its own danger most" {
   expect worst_for(:prudent) == shallow
 }
 
+test "every family prefers a shallow puddle to one that swarms with larvae" (family: Family) {
+  expect appeal(family, Find { ..perfect, larvae: 5 }) < appeal(family, shallow)
+}
+
 test "a hasty mother lays everything in the first fair puddle, where a wary one looks further" {
   expect choose(mother_who_found(:hasty, [shallow]), true) == :lay(shallow, 60)
   expect choose(mother_who_found(:wary, [shallow]), true) == :search

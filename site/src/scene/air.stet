@@ -1,6 +1,6 @@
-// What's above the floor: fireflies, rain, and the shadow of the trees around the window's edge.
+// What's above the floor: fireflies and rain.
 import graphics { Fragment }
-import shading { Quad, Rgb, Rgba, Vec2, fract, noise, random, rgb, smoothstep, vec2 }
+import shading { Quad, Rgba, Vec2, fract, noise, random, rgb, smoothstep, vec2 }
 import ./glows { Glow }
 import ./ground
 import ./sky { Sky }
@@ -51,8 +51,4 @@ pub fn Raindrop.quad(self, sky: Sky) -> Quad {
 pub fn Raindrop.color_at(self, pixel: Fragment) -> Rgba {
   rgb(0.6, 0.75, 0.9)
     .with_alpha(@brightness * pixel.uv.x * smoothstep(0.5, 0.0, (pixel.uv.y - 0.5).abs()) * 0.4)
-}
-
-pub fn vignette(uv: Vec2) -> Rgb {
-  shading.white.mix(rgb(0.4, 0.48, 0.55), smoothstep(0.35, 0.8, (uv - 0.5).length()))
 }

@@ -45,12 +45,13 @@ fn mother_figure(frog: Frog, color: Rgb, ticks: F64) -> Figure {
     else => {}
   }
 
+  emerged = smoothstep(0.0, F32(hop_ticks), F32(ticks - F64(frog.wakes)))
   Figure {
     pose: Pose { at, facing, size: mother_size * (1.0 + leap * 0.18) },
     color,
     leap,
     kick,
-    opacity: if frog.errand == :leaving { smoothstep(1.0, 0.5, progress) } else { 1.0 },
+    opacity: if frog.errand == :leaving { smoothstep(1.0, 0.5, progress) } else { emerged },
     markings: F32(frog.id % 100),
   }
 }

@@ -82,3 +82,8 @@ pub fn Leaf.color_at(self, pixel: Fragment, sky: Sky) -> Rgba {
   cover = sky.cover(outside)
   black.mix(sky.tone(color), cover).with_alpha(max(cover, smoothstep(3.0, -1.0, outside) * 0.45))
 }
+
+// The ground darkens toward the corners of the window, and the things that live on it don't.
+pub fn vignette(uv: Vec2) -> Rgb {
+  shading.white.mix(rgb(0.4, 0.48, 0.55), smoothstep(0.35, 0.8, (uv - 0.5).length()))
+}

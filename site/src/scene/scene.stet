@@ -69,7 +69,10 @@ fn Scene.draw_ground(self, edit pass: RenderPass, sky: Sky) {
     frond => frond.quad(sky),
     (pixel, frond) => frond.color_at(pixel, sky),
   )
-  pass.fill_with_alpha(:multiply, pixel => sky.light_on_ground(pixel.position_2d()).opaque())
+  pass.fill_with_alpha(
+    :multiply,
+    pixel => (sky.light_on_ground(pixel.position_2d()) * ground.vignette(pixel.uv)).opaque(),
+  )
 
   // Mushrooms have their own light, so they come after the shadows of the trees.
   pass.draw_quads(
@@ -150,7 +153,6 @@ fn draw_air(edit pass: RenderPass, sky: Sky) {
   draw_glows(edit pass, air.fireflies(sky), sky)
   drops = gpu.Buffer.of(air.rain(sky))
   pass.draw_quads(drops, :add, drop => drop.quad(sky), (pixel, drop) => drop.color_at(pixel))
-  pass.fill_with_alpha(:multiply, pixel => air.vignette(pixel.uv).opaque())
 }
 
 fn draw_glows(edit pass: RenderPass, lights: [Glow], sky: Sky) {
