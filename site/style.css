@@ -90,3 +90,30 @@ dialog h2 { font: 600 20px var(--font-heading); }
 .news { color: #f08a7e; }
 .pin { width: 18px; height: 18px; border-radius: 50%; font-size: 11px; line-height: 18px; text-align: center; color: #071016; }
 .pin.floating { position: fixed; translate: -50% -80%; box-shadow: 0 0 0 2px #071016; pointer-events: none; }
+
+/* The help */
+.help { width: min(560px, 100vw - 24px); max-width: none; }
+.help h3 { font-size: 14px; }
+.help .shortcuts { columns: 2; column-gap: 32px; display: block; }
+
+/* On a narrow or a short screen the almanac shrinks to a strip, and the inspector sits under it. */
+@media (max-width: 760px), (max-height: 480px) {
+  .panel { padding: 8px 10px; }
+  .almanac { top: 8px; left: 8px; width: min(100% - 16px, 374px); gap: 4px; }
+  .almanac h1, .almanac .families, .almanac .losses, .almanac .egg-bar, .almanac .eggs h2 { display: none; }
+  .almanac > section { padding: 0; border: 0; }
+  .almanac .kin { position: absolute; top: 9px; right: 12px; }
+  .almanac .kin h2 { font-size: 12px; font-weight: 400; }
+  .time span { margin-left: 0; font-size: 12px; }
+  .egg-counts { grid-template-columns: repeat(4, auto); }
+  .egg-counts div { flex-direction: column; line-height: 1.25; }
+  .toolbar { bottom: 8px; padding: 4px; gap: 0 10px; }
+  .toolbar .tool { flex-direction: column; gap: 1px; height: auto; padding-block: 4px; font-size: 11px; }
+  .hint { font-size: 12px; }
+}
+@media (max-width: 760px) {
+  .inspector { inset: auto 8px 150px; width: auto; max-height: 26%; gap: 3px; }
+}
+@media (max-height: 480px) {
+  .inspector { inset: 8px 8px auto auto; width: 250px; max-height: calc(100% - 110px); }
+}

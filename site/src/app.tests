@@ -244,6 +244,28 @@ test "time stands still while it's paused, and passes at the speed that's chosen
   expect page.tab.texts(css(".time")) == ["Day 3 9 hours to dusk"]
 }
 
+test "the forest goes on from where it was when a lost GPU comes back" {
+  set_time_limit(120s)
+  page = visit()
+  page.tab.lose_gpu(missing_for: 1s)
+  wait(5s)
+  page.redraw()
+  expect page.tab.texts(css(".time")) == ["Night 3 11 hours to dawn"]
+  expect is_water(page.color_at(page.empty_puddles()[0].1.at))
+}
+
+test "on a phone, the panels fit and keep clear of each other" {
+  set_time_limit(120s)
+  (width, height) = each((390, 800), (800, 390))
+  page = visit(width, height)
+  boxes = page.tab.bounding_boxes(css(".panel, .hint"))
+  expect boxes.size == 4
+  for k, box in boxes {
+    expect box.x >= 0.0 and box.x + box.width <= F64(width) and box.y + box.height <= F64(height)
+    expect boxes[..k].all(other => not other.overlaps(box))
+  }
+}
+
 test "without WebGPU, the page says so" {
   tab = open_tab("/")
   wait(100ms)

@@ -28,6 +28,7 @@ task find_gpu {
 
 task play {
   run while @has_gpu == true and @screen is some(canvas)
+  restart on world.generation
 
   scene = Scene(world.forest)
   var last_frame = await Window.next_frame()

@@ -64,6 +64,11 @@ pub fn watch(chosen: Subject?) {
   (@subject, @is_touring, @is_following) = (chosen, false, false)
 }
 
+pub fn start_over() {
+  world.start_over()
+  (@subject, @is_touring, @is_following) = (none, true, false)
+}
+
 pub fn toggle_following() {
   @is_following = not @is_following
   @following_zoom = max(@camera.zoom, close_zoom)

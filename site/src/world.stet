@@ -21,6 +21,10 @@ pub table Speed | times: Size {
 }
 
 pub var forest = opening_forest()
+
+// This goes up with each new forest, so that its plants can be drawn again.
+pub var generation = 0
+
 pub var speed = Speed.normal
 pub var is_paused = false
 
@@ -45,3 +49,9 @@ pub fn run_at(chosen: Speed) { (@speed, @is_paused) = (chosen, false) }
 pub fn use(tool: Tool, at: Vec2) { tool.use(edit @forest, at) }
 
 pub fn call_rain() { @forest.call_rain() }
+
+// A new forest starts at its first dusk, with no eggs laid.
+pub fn start_over() {
+  @forest = Forest(Random.below(1_000_000_000))
+  @generation += 1
+}

@@ -9,11 +9,11 @@ pub view Almanac() {
   <header class="panel almanac">
     <h1>"Where to Leave the Eggs"</h1>
     <TimeOfDay/>
-    <section aria-label="Eggs">
+    <section class="eggs" aria-label="Eggs">
       <h2>"{world.forest.nursery.ledger.carried.with_commas()} eggs so far"</h2>
       <EggCount tally={world.forest.nursery.ledger.tally()}/>
     </section>
-    <section aria-label="Families"><Families/></section>
+    <section class="kin" aria-label="Families"><Families/></section>
   </header>
 }
 

@@ -7,7 +7,7 @@ import ../rules/eggs { Tally }
 import ../rules/family { Family }
 import ../scene/colors { css_color }
 import ../world
-import ./toolbar { IconButton }
+import ./icon_button { IconButton }
 
 pub table title_of(family: Family) -> Str {
   :wary    => "Wary"

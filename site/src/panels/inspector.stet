@@ -4,7 +4,7 @@ import ../viewer
 import ../world
 import ./mother_card { MotherCard, Pins }
 import ./puddle_card { PuddleCard }
-import ./toolbar { IconButton }
+import ./icon_button { IconButton }
 
 pub view Inspector() {
   match viewer.subject {

@@ -3,6 +3,8 @@ import icons { Icon }
 import ../life/tool { Tool }
 import ../viewer
 import ../world { Speed }
+import ./help
+import ./icon_button { IconButton }
 
 table hint_for(tool: Tool?) -> Str {
   none          => "Tap a frog to follow her, or a puddle to look into it."
@@ -29,6 +31,7 @@ pub view Toolbar() {
     <div role="group" aria-label="View">
       <IconButton label="Zoom out" icon={icons.zoom_out} on.press={viewer.zoom_by(0.5)}/>
       <IconButton label="Zoom in" icon={icons.zoom_in} on.press={viewer.zoom_by(2.0)}/>
+      <IconButton label="Help" icon={icons.circle_help} on.press={help.open()}/>
     </div>
   </nav>
 }
@@ -52,10 +55,4 @@ view TimeButtons() {
       </button>
     }
   </div>
-}
-
-pub view IconButton(label: Str, icon: icons.Drawing, on.press) {
-  <button class="ghost icon" aria-label={label} data-tip={label} on.click={on.press()}>
-    <Icon name={icon}/>
-  </button>
 }

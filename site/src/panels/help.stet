@@ -1,0 +1,74 @@
+// The keyboard's shortcuts, and the dialog that explains the forest.
+import icons
+import widgets/dialog
+import widgets/shortcuts { Command }
+import ../life/tool { Tool }
+import ../viewer
+import ../world
+import ./icon_button { IconButton }
+
+type Shortcut = pick_up(Tool?) | rain | pause | help
+
+const commands: List<Command<Shortcut>> = [
+  Command { id: :pick_up(none), label: "Watch", keys: "w" },
+  Command { id: :pick_up(:dig), label: "Dig", keys: "d" },
+  Command { id: :pick_up(:shade), label: "Shade", keys: "s" },
+  Command { id: :pick_up(:larvae), label: "Larvae", keys: "l" },
+  Command { id: :pick_up(:net), label: "Net", keys: "n" },
+  Command { id: :rain, label: "Rain", keys: "r" },
+  Command { id: :pause, label: "Pause or play", keys: "p" },
+  Command { id: :help, label: "This help", keys: "?" },
+]
+
+var listener = shortcuts.Listener()
+var is_open = false
+
+pub fn open() { @is_open = true }
+
+pub fn press_key(event: KeyEvent) {
+  shortcut = @listener.press(event, commands) else return
+  match shortcut {
+    :pick_up(tool) => viewer.pick_up(tool)
+    :rain => world.call_rain()
+    :pause => world.toggle_pause()
+    :help => open()
+  }
+}
+
+fn start_over() {
+  viewer.start_over()
+  @is_open = false
+}
+
+pub view Help() {
+  if not @is_open { return }
+  <dialog.Dialog class="help" aria-label="About the forest" on.close={@is_open = false}>
+    <h2>
+      "Where to Leave the Eggs"
+      <IconButton label="Close" icon={icons.x} on.press={@is_open = false}/>
+    </h2>
+    <p>
+      "Each night, mother frogs taste up to five puddles for larvae, for crowding and for how long "
+      "the water will last. Then each lays where she is, splits her clutch, or goes back to an "
+      "earlier find. She knows only what she tasted, and only as it was then."
+    </p>
+    <p>
+      "Foam keeps the eggs safe until they hatch. Tadpoles need about a day more, and may be eaten, "
+      "starve or dry out first. A puddle's ring shows whose young have climbed out of it, and "
+      "thickens with their number."
+    </p>
+    <h3>"Things to try"</h3>
+    <ul>
+      <li>"Pause, and drop larvae in the puddle that a mother is going back to."</li>
+      <li>"Dig and shade an oasis in a dry spell, and see how crowded it gets."</li>
+      <li>"Call rain every day for a week at 10×, and see which families gain by it."</li>
+    </ul>
+    <h3>"Keys"</h3>
+    <shortcuts.Sheet commands={commands}/>
+    <p class="muted">
+      "Drag to move, and scroll or pinch to zoom. With the focus on the forest, the arrows move, + and "
+      "− zoom, and Enter taps the middle."
+    </p>
+    <button on.click={start_over()}>"Start a new forest"</button>
+  </dialog.Dialog>
+}

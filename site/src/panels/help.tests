@@ -1,0 +1,23 @@
+import test_tabs { css, open_tab }
+
+with test_tabs
+
+test "keys pick up tools, pause and open the help" {
+  tab = open_tab("/")
+  tab.press("s")
+  expect tab.texts(css(".tool[aria-pressed=true]")) == ["Shade"]
+  expect tab.has_text(css(".hint"), "lean a leaf")
+  tab.press("p")
+  expect tab.is_visible("Play")
+  tab.press("?")
+  expect tab.is_visible("Things to try")
+}
+
+test "a new forest starts with every egg unlaid" {
+  tab = open_tab("/")
+  tab.click("Help")
+  tab.click("Start a new forest")
+  expect tab.texts(css(".time")) == ["Night 1 14 hours to dawn"]
+  expect tab.texts(css(".almanac dd"))[1..] == ["0", "0", "0"]
+  expect not tab.is_visible("Things to try")
+}
