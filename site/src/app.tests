@@ -149,6 +149,21 @@ test "by day the floor is warm and bright, dragonflies hover, and froglets leave
     .any(color => family_shown(color).map(colors.color_of) == nearest.color)
 }
 
+test "in a dry spell the water shrinks, and leaves a bed of clay" {
+  set_time_limit(120s)
+  var page = visit()
+  page.tab.click("10×")
+  page.tab.click("Pause")
+  page.play_for(7s)
+  page.redraw()
+  empty = page.empty_puddles().map(((_, puddle)) => puddle)
+  dry = empty.first_where(puddle => puddle.is_dry()) else panic("none is dry")
+  low = empty.first_where(puddle => 0.05 < puddle.fullness() < 0.25) else panic("none is low")
+  expect not page.colors_around(dry.at, dry.radius * 0.6, 5).any(is_water)
+  expect is_water(page.color_at(low.at))
+  expect not is_water(page.color_at(low.at + vec2(low.radius * 0.85, 0.0)))
+}
+
 test "digging makes a puddle where there's room, and says so where there's none" {
   set_time_limit(120s)
   var page = visit()

@@ -13,11 +13,12 @@ const weariness = 14
 pub type Choice = search | lay(find: Find, eggs: Size) | keep_eggs
 
 // How full the puddle was, where 100 is as many tadpoles as it could feed.
-pub fn crowding(find: Find) -> Int { min(find.tadpoles, find.room) * 100 / find.room }
+fn crowding(find: Find) -> Int { min(find.tadpoles, find.room) * 100 / find.room }
 
 // How good a puddle seems to a mother of this family, from 0 to 100.
 pub fn appeal(family: Family, find: Find) -> Int {
   claim 0 <= result <= 100
+  claim if find.larvae == 0 and find.tadpoles == 0 and find.dry_risk == 0 { result == 100 }
 
   if find.dry_risk == 100 { return 0 }
   danger = min(find.larvae, 5) * 32
@@ -86,9 +87,7 @@ pub fn choose(mother: Mother, has_time: Bool) -> Choice {
 }
 
 // The least appeal that would make her stop searching.
-pub fn standard(mother: Mother) -> Int {
-  Int(mother.family.standard) - weariness * mother.finds.size
-}
+fn standard(mother: Mother) -> Int { Int(mother.family.standard) - weariness * mother.finds.size }
 
 // How many eggs she leaves in a puddle when she has somewhere else to take the rest.
 fn share(mother: Mother, find: Find) -> Size {

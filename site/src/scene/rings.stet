@@ -46,3 +46,18 @@ pub fn Arc.color_at(self, pixel: Fragment, sky: Sky) -> Rgba? {
   gap = if @to - @from > 0.999 { 1.0 } else { smoothstep(0.2, 0.8, to_end) }
   (@color * (0.72 + sky.day * 0.15)).with_alpha(sky.cover(off_line) * gap)
 }
+
+test "each family's arc is its share of the survivors, and the arcs close the ring" {
+  var forest = Forest(1)
+  forest.run_for(4000)
+  (all, ledger) = (arcs(forest), forest.nursery.ledger)
+  for id, puddle in forest.puddles {
+    total = Family.all.sum(family => ledger.survivors_of(id, family))
+    ring = all.filter(arc => arc.center == puddle.at)
+    expect if ring.last() is some(arc) { arc.to.is_near(1.0, 0.001) } else { total == 0 }
+    for family in Family.all {
+      turns = ring.filter(arc => arc.color == color_of(family)).sum(arc => arc.to - arc.from)
+      expect (turns * F32(total) - F32(ledger.survivors_of(id, family))).abs() < 0.01
+    }
+  }
+}

@@ -79,3 +79,11 @@ pub fn Tadpole.color_at(self, pixel: Fragment, sky: Sky) -> Rgba {
   color = (@color * 0.6).mix(dark, smoothstep(-2.0, -0.6, at.x))
   (color * sky.light()).with_alpha(sky.cover(min(min(head, tail), legs + 1.0 - age) * @size()))
 }
+
+test "there's one for each of the ledger's young that has hatched" {
+  var forest = Forest(1)
+  forest.run_for(500)
+  hatched = List.filled_by(forest.puddles.size, id => forest.nursery.tadpoles_in(id)).sum()
+  expect 0 < hatched < forest.nursery.ledger.tally().developing
+  expect shoals(forest, 500.0).size == hatched
+}
