@@ -74,16 +74,11 @@ pub fn choose(mother: Mother, has_time: Bool) -> Choice {
     else return if can_search { :search } else { :keep_eggs }
   if can_search and appeal(mother.family, best) < standard(mother) { return :search }
 
-  has_second_best =
-    open.count(find => appeal(mother.family, find) * 2 >= appeal(mother.family, best)) > 1
-  :lay(
-    best,
-    if can_search or (has_time and has_second_best) {
-      share(mother, best)
-    } else {
-      mother.eggs.unlaid
-    },
-  )
+  // She splits her clutch only if there's time to take the rest somewhere new, or to another find
+  // that's at least half as good.
+  good = open.count(find => appeal(mother.family, find) * 2 >= appeal(mother.family, best))
+  can_split = can_search or (has_time and good > 1)
+  :lay(best, if can_split { share(mother, best) } else { mother.eggs.unlaid })
 }
 
 // The least appeal that would make her stop searching.
