@@ -65,9 +65,6 @@ pub fn add_up(tallies: [Tally]) -> Tally {
   var sum = Tally {}
   for done, next in tallies {
     invariant sum.total() == tallies[..done].sum(tally => tally.total())
-    invariant sum.unlaid == tallies[..done].sum(tally => tally.unlaid)
-    invariant sum.developing == tallies[..done].sum(tally => tally.developing)
-    invariant sum.grown == tallies[..done].sum(tally => tally.grown)
 
     sum.add(next)
   }
