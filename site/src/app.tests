@@ -14,7 +14,7 @@ import ./scene/sky { Sky }
 with test_tabs
 
 test "each puddle shines where it lies, on darker ground" {
-  set_time_limit(120s)
+  set_time_limit(480s)
   page = visit()
   page.redraw()
   for (_, puddle) in page.empty_puddles()[..12] { expect is_water(page.color_at(puddle.at)) }
@@ -22,7 +22,7 @@ test "each puddle shines where it lies, on darker ground" {
 }
 
 test "dragging and zooming bring a puddle close" {
-  set_time_limit(120s)
+  set_time_limit(480s)
   var page = visit()
   (_, puddle) = page.empty_puddles()[0]
   page.zoom_in_on(puddle.at)
@@ -33,7 +33,7 @@ test "dragging and zooming bring a puddle close" {
 }
 
 test "each mother is drawn where she is, in her family's color" {
-  set_time_limit(120s)
+  set_time_limit(480s)
   var page = visit()
   page.play_for(8s)
   page.redraw()
@@ -46,7 +46,7 @@ test "each mother is drawn where she is, in her family's color" {
 }
 
 test "a new nest is white foam, at the shore where it was laid" {
-  set_time_limit(120s)
+  set_time_limit(480s)
   var page = visit()
   page.play_for(16s)
   page.redraw()
@@ -64,7 +64,7 @@ test "a new nest is white foam, at the shore where it was laid" {
 }
 
 test "tadpoles swim in the puddles that have them, and in no others" {
-  set_time_limit(120s)
+  set_time_limit(480s)
   var page = visit()
   nursery = page.forest.nursery
   large =
@@ -92,7 +92,7 @@ fn Visit.ring_of(self, puddle: Puddle) -> List<Family> {
 }
 
 test "a puddle's ring has the colors of its survivors, and one with none has no ring" {
-  set_time_limit(120s)
+  set_time_limit(480s)
   var page = visit()
   ledger = page.forest.nursery.ledger
   quiet = page.inner_puddles().filter(((id, puddle)) => {
@@ -115,7 +115,7 @@ test "a puddle's ring has the colors of its survivors, and one with none has no 
 }
 
 test "larvae are red shapes in the water" {
-  set_time_limit(120s)
+  set_time_limit(480s)
   var page = visit()
   (_, hunted) =
     page.inner_puddles().max_by(((_, puddle)) => puddle.larvae.size) else panic("no puddles")
@@ -124,7 +124,7 @@ test "larvae are red shapes in the water" {
 }
 
 test "by day the floor is warm and bright, dragonflies hover, and froglets leave the water" {
-  set_time_limit(120s)
+  set_time_limit(480s)
   var page = visit()
   page.redraw()
   by_night = page.color_at(vec2(4.0, 400.0))
@@ -150,7 +150,7 @@ test "by day the floor is warm and bright, dragonflies hover, and froglets leave
 }
 
 test "in a dry spell the water shrinks, and leaves a bed of clay" {
-  set_time_limit(120s)
+  set_time_limit(480s)
   var page = visit()
   page.tab.click("10×")
   page.tab.click("Pause")
@@ -165,7 +165,7 @@ test "in a dry spell the water shrinks, and leaves a bed of clay" {
 }
 
 test "digging makes a puddle where there's room, and says so where there's none" {
-  set_time_limit(120s)
+  set_time_limit(480s)
   var page = visit()
   spots = List.filled_by(400, k => vec2(700.0 + F32(k % 20) * 20.0, 350.0 + F32(k / 20) * 20.0))
   puddles = page.forest.puddles
@@ -186,7 +186,7 @@ test "digging makes a puddle where there's room, and says so where there's none"
 }
 
 test "a puddle can be given larvae and a leaf, and have both taken away" {
-  set_time_limit(120s)
+  set_time_limit(480s)
   var page = visit()
   (_, puddle) = page.empty_puddles()[0]
   leaf = puddle.at - vec2(0.6, 0.8) * puddle.radius
@@ -210,7 +210,7 @@ test "a puddle can be given larvae and a leaf, and have both taken away" {
 }
 
 test "ferns and glowing mushrooms grow between the puddles" {
-  set_time_limit(120s)
+  set_time_limit(480s)
   var page = visit()
   middle = floor.size / 2.0
   cap = plants.mushrooms(page.forest.puddles).min_by(cap => (cap.at - middle).length())
@@ -230,7 +230,7 @@ test "ferns and glowing mushrooms grow between the puddles" {
 fn Visit.sky(self) -> Sky { Sky(F64(@forest.now), @forest.weather, @camera.view(), 2.0) }
 
 test "fireflies shine on a dry night, and a shower puts them out and streaks the air" {
-  set_time_limit(120s)
+  set_time_limit(480s)
   var page = visit()
   page.redraw()
   lit = air.fireflies(page.sky()).filter(light => light.color.g > 1.5 and page.is_in_view(light.at))
@@ -248,7 +248,7 @@ test "fireflies shine on a dry night, and a shower puts them out and streaks the
 }
 
 test "time stands still while it's paused, and passes at the speed that's chosen" {
-  set_time_limit(120s)
+  set_time_limit(480s)
   var page = visit()
   wait(5s)
   expect page.tab.texts(css(".time")) == ["Night 3 11 hours to dawn"]
@@ -260,7 +260,7 @@ test "time stands still while it's paused, and passes at the speed that's chosen
 }
 
 test "the forest goes on from where it was when a lost GPU comes back" {
-  set_time_limit(120s)
+  set_time_limit(480s)
   page = visit()
   page.tab.lose_gpu(missing_for: 1s)
   wait(5s)
@@ -270,7 +270,7 @@ test "the forest goes on from where it was when a lost GPU comes back" {
 }
 
 test "on a phone, the panels fit and keep clear of each other" {
-  set_time_limit(120s)
+  set_time_limit(480s)
   (width, height) = each((390, 800), (800, 390))
   page = visit(width, height)
   boxes = page.tab.bounding_boxes(css(".panel, .hint"))

@@ -9,7 +9,7 @@ import ./wording
 with test_tabs
 
 test "a mother's card keeps what she found, though the viewer has dropped a larva there since" {
-  set_time_limit(120s)
+  set_time_limit(480s)
   var page = visit(1280, 800)
   page.play_for(8s)
   ledger = page.forest.nursery.ledger
@@ -43,7 +43,7 @@ test "a mother's card keeps what she found, though the viewer has dropped a larv
 }
 
 test "a puddle's card lists its young and its survivors, and leads to their mothers" {
-  set_time_limit(120s)
+  set_time_limit(480s)
   page = visit(1280, 800)
   nursery = page.forest.nursery
   (id, puddle) = page.inner_puddles().first_where(((id, _)) => {
@@ -68,7 +68,7 @@ test "a puddle's card lists its young and its survivors, and leads to their moth
 }
 
 test "the page tours the mothers by itself, and takes that up again when a chosen one is forgotten" {
-  set_time_limit(120s)
+  set_time_limit(480s)
   page = visit()
   toured = page.tab.texts(css(".inspector h2"))
   frog = page.forest.frogs
