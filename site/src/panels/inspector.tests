@@ -1,6 +1,8 @@
+import shading { vec2 }
 import test_tabs { becomes_true, css, wait }
+import ../life/calendar
 import ../life/floor
-import ../looking { family_shown, visit }
+import ../looking { Visit, family_shown, visit }
 import ../rules/choice
 import ../rules/family { Family }
 import ./families { title_of }
@@ -65,6 +67,44 @@ test "a puddle's card lists its young and its survivors, and leads to their moth
   expect page.tab.count(css(".nest")) == nursery.ledger.mother(broods[0].mother).nests.size
   page.tab.click("Stop watching")
   expect page.tab.count(css(".inspector")) == 0
+}
+
+// The small puddle that's nearest to the middle of the floor.
+const small_puddle = vec2(867.0, 571.0)
+
+fn watch_small_puddle_at_dawn() -> Visit {
+  var page = visit(1280, 800)
+  page.tab.click("10×")
+  page.tab.click("Pause")
+  page.play_for(3s)
+  page.tab.click("1×")
+  page.tab.click("Pause")
+  page.play_until(forest => not calendar.is_night(forest.now))
+  expect page.tab.texts(css(".time")) == ["Day 3 10 hours to dusk"]
+  page.tap(small_puddle)
+  page
+}
+
+fn Visit.forecast(self) -> Text { @tab.texts(css(".facts li"))[0] }
+
+test "a puddle's card counts down the hours of its water, through a sunny day" {
+  set_time_limit(480s)
+  var page = watch_small_puddle_at_dawn()
+  expect page.forecast() == "Its water would last 10 hours."
+  page.play_for(3s)
+  expect page.forecast() == "Its water would last 9 hours."
+  page.play_for(24s)
+  expect page.forecast() == "Its water would last 1 hour."
+  page.play_for(3s)
+  expect page.forecast() == "It's dry until the next shower."
+}
+
+test "shade adds to the hours on a puddle's card at once" {
+  set_time_limit(480s)
+  page = watch_small_puddle_at_dawn()
+  page.tab.click("Shade")
+  page.tap(small_puddle)
+  expect page.forecast() == "Its water would last 35 hours."
 }
 
 test "the page tours the mothers by itself, and takes that up again when a chosen one is forgotten" {
