@@ -69,6 +69,24 @@ test "whatever the viewer does, every egg is accounted for" (steps: List<Meddlin
   }
 }
 
+type TimeOfDay = Tick where it < calendar.day
+
+test "until it rains, each puddle dries in the hour that was forecast" (start: TimeOfDay) {
+  var forest = Forest(1)
+  forest.run_for(start)
+  for id in 0..forest.puddles.size by 2 { forest.toggle_shade(id) }
+  forecasts = forest.puddles.map(puddle => puddle.hours_left())
+
+  var hours = 0
+  while not forest.weather.is_raining(forest.now) {
+    for id, puddle in forest.puddles { expect puddle.is_dry() == (hours >= forecasts[id]) }
+    forest.run_for(calendar.hour)
+    hours += 1
+  }
+
+  expect forecasts.any(forecast => forecast < hours)
+}
+
 test "a puddle can't be dug in another, or off the floor, and frogs find those that are dug" {
   var forest = Forest(1)
   expect forest.dig(forest.puddles[0].at) is none and forest.dig(vec2(-60.0, 300.0)) is none

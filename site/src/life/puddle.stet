@@ -72,6 +72,20 @@ pub fn Puddle.step(edit self, now: Tick, is_raining: Bool) {
   if @water == 0 { @larvae.clear() }
 }
 
+// What a puddle becomes in the ticks that follow `now`, with no rain and no meddling.
+spec fn left_alone(puddle: Puddle, now: Tick, ticks: Size) -> Puddle {
+  if ticks == 0 { return puddle }
+  var later = left_alone(puddle, now, ticks - 1)
+  later.step(now + ticks, false)
+  later
+}
+
+// A puddle has water at each whole hour before the one that's forecast, and none from then on.
+pub proof fn dries_when_forecast(puddle: Puddle, now: Tick, hours: Size) {
+  require now + hours * calendar.hour <= Size.largest()
+  claim left_alone(puddle, now, hours * calendar.hour).is_dry() == (hours >= puddle.hours_left())
+}
+
 pub fn Puddle.toggle_shade(edit self) { @is_shaded = not @is_shaded }
 
 // Digs down to the greatest depth, where water seeps in.
