@@ -45,6 +45,16 @@ It needs a browser that has WebGPU.
   right puddle and family, each family's own totals, and that the panels, tadpoles and rings show
   what the ledger has.
 
+**A puddle's card says when it will be dry,** in hours of the page's clock, rounded up, if no rain
+falls from now on and nobody touches it. During a shower it counts as if the rain had just stopped.
+A mother judges drying by the same hours, as they are when she tastes: 46 or more is no risk, and 18
+or fewer is the worst for a wet puddle.
+- Proved: left alone with no rain, a puddle that's given N hours still has water after N − 1 and is
+  dry after N, at any time of day, shaded or not. A taste finds no risk, or the worst, at just those
+  limits, and finds a puddle dry only when it is.
+- Only tested: that the card shows that number, that the card, the mothers and the drying all go by
+  the same clock, the risk between the two limits, and the words for it.
+
 It's also proved that a puddle never holds more water than its depth, that a dry one has no larvae,
 and that the formula for a family's mothers never gives fewer than two.
 

@@ -97,7 +97,7 @@ test "a puddle's ring has the colors of its survivors, and one with none has no 
   ledger = page.forest.nursery.ledger
   quiet = page.inner_puddles().filter(((id, puddle)) => {
     page.forest.nursery.young_in(id) == 0
-      and page.forest.frogs.all(frog => (frog.to - puddle.at).length() > 90.0)
+      and page.forest.frogs.all(frog => not frog.is_out() or (frog.to - puddle.at).length() > 90.0)
   })
 
   (id, ringed) = quiet.max_by(

@@ -75,7 +75,7 @@ test "until it rains, each puddle dries in the hour that was forecast" (start: T
   var forest = Forest(1)
   forest.run_for(start)
   for id in 0..forest.puddles.size by 2 { forest.toggle_shade(id) }
-  forecasts = forest.puddles.map(puddle => puddle.hours_left())
+  forecasts = forest.puddles.map(puddle => puddle.hours_left(forest.now))
 
   var hours = 0
   while not forest.weather.is_raining(forest.now) {
@@ -85,6 +85,38 @@ test "until it rains, each puddle dries in the hour that was forecast" (start: T
   }
 
   expect forecasts.any(forecast => forecast < hours)
+}
+
+fn forest_with_new_puddle(now: Tick) -> (Forest, PuddleId) {
+  var forest = Forest(1)
+  forest.run_for(now)
+  loop {
+    if forest.dig(floor.random_place(edit forest.rng)) is some(id) { return (forest, id) }
+  }
+}
+
+test "how long a puddle lasts depends on whether it's dug or deepened at dusk or at dawn" {
+  (now, dug, shaded, deepened) = each((calendar.day, 66, 134, 100), (calendar.night, 54, 127, 97))
+  var (forest, id) = forest_with_new_puddle(now)
+  expect forest.puddles[id].hours_left(now) == dug
+  forest.toggle_shade(id)
+  expect forest.puddles[id].hours_left(now) == shaded
+  forest.deepen(0)
+  expect forest.puddles[0].hours_left(now) == deepened
+}
+
+test "a puddle that's dug at dawn has 44 hours left at dusk, and is dry when those are up" {
+  var (forest, id) = forest_with_new_puddle(calendar.night)
+  forest.run_for(10 * calendar.hour)
+  expect forest.puddles[id].hours_left(forest.now) == 44
+
+  // The forest would have a shower before then, so the puddle goes on by itself.
+  var puddle = copy forest.puddles[id]
+  last_hour = forest.now + 43 * calendar.hour
+  for now in forest.now + 1..=last_hour { puddle.step(now, false) }
+  expect puddle.hours_left(last_hour) == 1 and not puddle.is_dry()
+  for now in last_hour + 1..=last_hour + calendar.hour { puddle.step(now, false) }
+  expect puddle.is_dry()
 }
 
 test "a puddle can't be dug in another, or off the floor, and frogs find those that are dug" {

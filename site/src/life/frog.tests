@@ -55,10 +55,18 @@ test "larvae that come before she tastes send her on to the next puddle" {
 test "she finds the tadpoles of a mother who came before her" {
   var night = outing(:hasty, [9000])
   other = night.nursery.ledger.admit(:wary, 25)
-  night.nursery.ledger.remember(other, night.puddles[0].taste(0, 0))
+  night.nursery.ledger.remember(other, night.puddles[0].taste(0, 0, 0))
   night.nursery.lay(other, 0, 25, Vec2.zero(), 0)
   night.run_until(errand => errand == :gone)
   expect night.mother().finds[0].tadpoles == 25
+}
+
+test "the same water seems riskier to a mother who tastes it nearer to dawn" {
+  // It would last 39 hours when the early one tastes it, and 33 when the late one does.
+  (wakes, risk) = each((0, 23), (8 * calendar.hour, 44))
+  var night = outing(:hasty, [2960], wakes: wakes)
+  night.run_until(errand => errand == :gone)
+  expect night.mother().finds[0].dry_risk == risk
 }
 
 test "dawn catches her on her way, and her eggs stay unlaid" {

@@ -50,20 +50,37 @@ fn Puddle.loss(self, is_night: Bool) -> Size {
   if is_night { 1 } else if @is_shaded { shaded_loss } else { sun_loss }
 }
 
-// About how long the water would last with no rain.
-pub fn Puddle.hours_left(self) -> Int {
-  daily_loss = calendar.night * @loss(true) + (calendar.day - calendar.night) * @loss(false)
-  (@water * 24).ceil_div(daily_loss)
+// How much water the ticks that follow `now` would take.
+fn Puddle.loss_after(self, now: Tick, ticks: Size) -> Int {
+  at_night = calendar.night_ticks_after(now, ticks)
+  at_night * @loss(true) + (ticks - at_night) * @loss(false)
 }
 
-fn Puddle.dry_risk(self) -> Percent {
+// The hours until it's dry, rounded up, if there's no rain after `now`.
+pub fn Puddle.hours_left(self, now: Tick) -> Size {
+  var hours = 0
+  while @loss_after(now, hours * calendar.hour) < @water {
+    invariant every earlier in 0..hours { @loss_after(now, earlier * calendar.hour) < @water }
+
+    hours += 1
+  }
+
+  hours
+}
+
+fn Puddle.dry_risk(self, now: Tick) -> Percent {
   if @is_dry() { return 100 }
-  ((safe_hours - @hours_left()) * 95 / (safe_hours - doomed_hours)).clamp(0, 95)
+  ((safe_hours - @hours_left(now)) * 95 / (safe_hours - doomed_hours)).clamp(0, 95)
 }
 
 // What a mother would find here now. The puddle knows neither its own id nor who lives in it.
-pub fn Puddle.taste(self, id: Size, tadpoles: Size) -> Find {
-  Find { puddle: id, larvae: @larvae.size, tadpoles, room: @room(), dry_risk: @dry_risk() }
+pub fn Puddle.taste(self, id: Size, tadpoles: Size, now: Tick) -> Find {
+  // She judges drying by the hours that the puddle's card shows.
+  claim (result.dry_risk == 0) == (@hours_left(now) >= safe_hours)
+  claim (result.dry_risk == 95) == (not @is_dry() and @hours_left(now) <= doomed_hours)
+  claim (result.dry_risk == 100) == @is_dry()
+
+  Find { puddle: id, larvae: @larvae.size, tadpoles, room: @room(), dry_risk: @dry_risk(now) }
 }
 
 pub fn Puddle.step(edit self, now: Tick, is_raining: Bool) {
@@ -74,6 +91,10 @@ pub fn Puddle.step(edit self, now: Tick, is_raining: Bool) {
 
 // What a puddle becomes in the ticks that follow `now`, with no rain and no meddling.
 spec fn left_alone(puddle: Puddle, now: Tick, ticks: Size) -> Puddle {
+  require now + ticks <= Size.largest()
+  claim result.is_shaded == puddle.is_shaded
+  claim result.water == max(puddle.water - puddle.loss_after(now, ticks), 0)
+
   if ticks == 0 { return puddle }
   var later = left_alone(puddle, now, ticks - 1)
   later.step(now + ticks, false)
@@ -83,7 +104,7 @@ spec fn left_alone(puddle: Puddle, now: Tick, ticks: Size) -> Puddle {
 // A puddle has water at each whole hour before the one that's forecast, and none from then on.
 pub proof fn dries_when_forecast(puddle: Puddle, now: Tick, hours: Size) {
   require now + hours * calendar.hour <= Size.largest()
-  claim left_alone(puddle, now, hours * calendar.hour).is_dry() == (hours >= puddle.hours_left())
+  claim left_alone(puddle, now, hours * calendar.hour).is_dry() == (hours >= puddle.hours_left(now))
 }
 
 pub fn Puddle.toggle_shade(edit self) { @is_shaded = not @is_shaded }

@@ -26,13 +26,14 @@ test "a puddle that dries out loses its larvae, takes no more, and is filled aga
 test "a taste tells of the larvae, the crowd and the risk of drying" {
   var puddle = puddle_of(2960)
   expect puddle.add_larva(9999) and puddle.add_larva(9999)
-  expect puddle.hours_left() == 32
-  expect puddle.taste(7, 12) == Find { puddle: 7, larvae: 2, tadpoles: 12, room: 67, dry_risk: 47 }
+  expect puddle.hours_left(0) == 40
+  expect puddle.taste(7, 12, 0)
+    == Find { puddle: 7, larvae: 2, tadpoles: 12, room: 67, dry_risk: 20 }
 
   puddle.toggle_shade()
-  expect puddle.taste(7, 12).dry_risk == 0
+  expect puddle.taste(7, 12, 0).dry_risk == 0
   dry_for(edit puddle, 3)
-  expect puddle.taste(7, 0).dry_risk == 100
+  expect puddle.taste(7, 0, 0).dry_risk == 100
 }
 
 test "larvae leave when their time has come" {

@@ -16,7 +16,8 @@ pub view PuddleCard(id: PuddleId, children: view()) {
     if puddle.is_dry() {
       <li>"It's dry until the next shower."</li>
     } else {
-      <li>"Its water would last {puddle.hours_left().with_noun("hour", "hours")}."</li>
+      hours = puddle.hours_left(world.forest.now)
+      <li>"Its water would last {hours.with_noun("hour", "hours")}."</li>
       <li>"It has {wording.larvae(puddle.larvae.size)}."</li>
       <li>"It can feed {puddle.room()} young, and has {world.forest.nursery.young_in(id)}."</li>
     }

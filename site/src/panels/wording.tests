@@ -9,6 +9,17 @@ expect found(Find { ..calm, larvae: 1, tadpoles: 30, dry_risk: 50 })
 
 expect found(Find { ..calm, dry_risk: 100 }) == "dry"
 
+test "what she finds of the water goes by the hours on the puddle's card" {
+  (hours, words) = each((46, "will last"), (45, "should last"), (18, "drying fast"))
+  var puddle = Puddle(Vec2.zero(), 20.0, 5500), now = 0
+  while puddle.hours_left(now) != hours {
+    now += 1
+    puddle.step(now, false)
+  }
+
+  expect found(puddle.taste(0, 0, now)).ends_with(" · {words}")
+}
+
 expect progress_of(Nest { puddle: 0, laid: 30, developing: 30 }) == "30 laid"
 
 expect progress_of(Nest { puddle: 0, laid: 30, developing: 5, grown: 21 })
