@@ -12,6 +12,21 @@ test "shade more than halves what a day takes" {
   expect sunny.water == 2780 and shaded.water == 3980
 }
 
+// The hint for the Shade tool promises this.
+test "shade slows the drying by day, and makes no difference by night" {
+  for now in 0..calendar.day {
+    var sunny = puddle_of(5000), shaded = puddle_of(5000)
+    shaded.toggle_shade()
+    sunny.step(now, false)
+    shaded.step(now, false)
+    expect if calendar.is_night(now) {
+      shaded.water == sunny.water
+    } else {
+      shaded.water > sunny.water
+    }
+  }
+}
+
 test "a puddle that dries out loses its larvae, takes no more, and is filled again by a shower" {
   var puddle = puddle_of(2000)
   expect puddle.add_larva(9999)

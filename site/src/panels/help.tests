@@ -13,6 +13,13 @@ test "keys pick up tools, pause and open the help" {
   expect tab.is_visible("Things to try")
 }
 
+test "the hint for Shade promises only that a puddle dries more slowly by day" {
+  tab = open_tab("/")
+  tab.click("Shade")
+  expect tab.texts(css(".hint"))
+    == ["Tap a puddle to lean a leaf over it. It will dry more slowly by day."]
+}
+
 test "a new forest starts with every egg unlaid" {
   tab = open_tab("/")
   tab.click("Help")
