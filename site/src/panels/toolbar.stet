@@ -9,7 +9,7 @@ import ./icon_button { IconButton }
 table hint_for(tool: Tool?) -> Str {
   none          => "Tap a frog to follow her, or a puddle to look into it."
   some(:dig)    => "Tap bare ground to dig a puddle, or a puddle to deepen it."
-  some(:shade)  => "Tap a puddle to lean a leaf over it. It will last twice as long."
+  some(:shade)  => "Tap a puddle to lean a leaf over it. It will dry more slowly by day."
   some(:larvae) => "Tap a puddle to drop in a larva. A mother who has tasted it already won't know."
   some(:net)    => "Tap a puddle to scoop out its larvae."
 }
