@@ -67,7 +67,10 @@ aren't tested, and it hasn't been run on a real GPU.
 
 - A mother has one night. Eggs that she takes home stay counted as unlaid.
 - She picks the next hollow to visit by nearness and chance, so she can waste a visit on a dry one.
-- She counts eggs in foam as part of a puddle's crowd. Foam keeps them safe until they hatch.
+- She counts eggs in foam as part of a puddle's crowd, which her find gives as in "101 young, room
+  for 124". Foam keeps them safe until they hatch.
+- The sun dries a puddle six times as fast as the night does, or twice as fast if it's shaded. Shade
+  makes no difference by night.
 - "Lost" means eaten, starved in a crowd, or dried out.
 - Wild dragonflies leave larvae by day, and showers come every one to three days.
 - The page opens on the third night of the same forest, so that there's something to see at once.

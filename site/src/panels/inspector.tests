@@ -44,6 +44,49 @@ test "a mother's card keeps what she found, though the viewer has dropped a larv
   expect page.tab.texts(css(".news")) == ["It has {wording.larvae(second.larvae.size + 1)} now."]
 }
 
+test "a mother's card keeps what she found in a puddle that has dried since" {
+  set_time_limit(480s)
+  var page = visit(1280, 800)
+  page.play_for(8s)
+  ledger = page.forest.nursery.ledger
+  (frog, puddle) = page.forest.frogs
+      .filter(frog => frog.errand is :tasting(_) and page.is_in_view(frog.to))
+      .filter_map(frog => (frog, (try ledger.mother(frog.id).finds.first()).puddle))
+      .min_by(((_, id)) => page.forest.puddles[id].water)
+    else panic("nobody has tasted a puddle")
+  page.tap(frog.to)
+  found = wording.found(ledger.mother(frog.id).finds[0])
+  expect page.tab.texts(css(".found"))[0] == found and found != "dry"
+
+  page.tab.click("10×")
+  page.tab.click("Pause")
+  page.play_until(forest => forest.puddles[puddle].is_dry())
+  expect page.tab.has_text(css(".finds li:first-child"), "It has dried out since.")
+  expect page.tab.texts(css(".found"))[0] == found
+}
+
+test "on a phone, each find can be scrolled to and read whole" {
+  set_time_limit(480s)
+  (width, height) = each((320, 568), (800, 390))
+  var page = visit(width, height)
+  page.play_for(24s)
+  count = page.tab.count(css(".found"))
+  expect count >= 3 and not page.tab.overflows_horizontally(css(".inspector, .found"))
+
+  card = page.tab.bounding_box(css(".inspector"))
+  for k in 0..count {
+    page.tab.scroll_by(
+      css(".inspector"),
+      0.0,
+      page.tab.bounding_boxes(css(".found"))[k].y - card.y - 10.0,
+    )
+    wait(1s)
+    find = page.tab.bounding_boxes(css(".found"))[k]
+    expect card.y <= find.y and find.y + find.height <= card.y + card.height
+    expect card.x <= find.x and find.x + find.width <= card.x + card.width
+  }
+}
+
 test "a puddle's card lists its young and its survivors, and leads to their mothers" {
   set_time_limit(480s)
   page = visit(1280, 800)

@@ -46,8 +46,8 @@ table drying(risk: Int) -> Str {
 
 pub fn found(find: Find) -> Text {
   if find.dry_risk == 100 { return "dry" }
-  crowd = if find.tadpoles == 0 { "empty" } else { "{find.tadpoles * 100 / find.room}% full" }
-  "{larvae(find.larvae)} · {crowd} · {drying(find.dry_risk)}"
+  young = if find.tadpoles == 0 { "no young" } else { "{find.tadpoles} young" }
+  "{larvae(find.larvae)} · {young}, room for {find.room} · {drying(find.dry_risk)}"
 }
 
 // What has gone wrong with a puddle since she tasted it, which she has no way to know.

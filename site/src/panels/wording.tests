@@ -2,12 +2,20 @@ import shading { Vec2 }
 
 const calm = Find { puddle: 30, larvae: 0, tadpoles: 0, room: 40, dry_risk: 0 }
 
-expect found(calm) == "no larvae · empty · will last"
+expect found(Find { ..calm, room: 28 }) == "no larvae · no young, room for 28 · will last"
 
 expect found(Find { ..calm, larvae: 1, tadpoles: 30, dry_risk: 50 })
-  == "1 larva · 75% full · may dry"
+  == "1 larva · 30 young, room for 40 · may dry"
 
 expect found(Find { ..calm, dry_risk: 100 }) == "dry"
+
+test "a find says what she counted, even after the puddle has dried" {
+  var puddle = Puddle(Vec2.zero(), 35.3, 5500), mother = Mother(:wary, 50)
+  mother.remember(puddle.taste(0, 101, 0))
+  for now in 1..2000 { puddle.step(now, false) }
+  expect unknown_to_her(mother.finds[0], puddle) == "It has dried out since."
+  expect found(mother.finds[0]) == "no larvae · 101 young, room for 124 · will last"
+}
 
 test "what she finds of the water goes by the hours on the puddle's card" {
   (hours, words) = each((46, "will last"), (45, "should last"), (18, "drying fast"))
