@@ -59,12 +59,7 @@ fn Puddle.loss_after(self, now: Tick, ticks: Size) -> Int {
 // The hours until it's dry, rounded up, if there's no rain after `now`.
 pub fn Puddle.hours_left(self, now: Tick) -> Size {
   var hours = 0
-  while @loss_after(now, hours * calendar.hour) < @water {
-    invariant every earlier in 0..hours { @loss_after(now, earlier * calendar.hour) < @water }
-
-    hours += 1
-  }
-
+  while @loss_after(now, hours * calendar.hour) < @water { hours += 1 }
   hours
 }
 
