@@ -71,8 +71,8 @@ fn Puddle.dry_risk(self, now: Tick) -> Percent {
 // What a mother would find here now. The puddle knows neither its own id nor who lives in it.
 pub fn Puddle.taste(self, id: Size, tadpoles: Size, now: Tick) -> Find {
   // She judges drying by the hours that the puddle's card shows.
-  claim (result.dry_risk == 0) == (@hours_left(now) >= safe_hours)
-  claim (result.dry_risk == 95) == (not @is_dry() and @hours_left(now) <= doomed_hours)
+  claim (result.dry_risk == 0) == (@hours_left(now) >= 46)
+  claim (result.dry_risk == 95) == (not @is_dry() and @hours_left(now) <= 18)
   claim (result.dry_risk == 100) == @is_dry()
 
   Find { puddle: id, larvae: @larvae.size, tadpoles, room: @room(), dry_risk: @dry_risk(now) }
