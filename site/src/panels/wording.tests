@@ -42,7 +42,8 @@ test "her story goes by her own numbers for the puddles" {
   expect doing(mother, :whipping(30, 20))
     == "She's splitting her clutch: 20 here, and 30 to carry on."
   expect doing(mother, :gone) == "She took 30 eggs home unlaid."
-  mother.lay(30, 30)
+  mother.remember(Find { ..calm, puddle: 8 })
+  mother.lay(8, 30)
   expect doing(mother, :gone) == "She laid all her eggs, in 2 nests."
 }
 

@@ -24,8 +24,11 @@ pub type Mother {
   pub readonly nests: List<Nest> = [],
 }
   // She visits only a few puddles, and has nests in no others.
-  claim @finds.size <= max_visits
+  claim @finds.size <= 5
   claim every nest in @nests { @finds.any(find => find.puddle == nest.puddle) }
+  // She has one find for a puddle at most, and one nest in it.
+  claim every k, find in @finds { @finds[..k].all(earlier => earlier.puddle != find.puddle) }
+  claim every k, nest in @nests { @nests[..k].all(earlier => earlier.puddle != nest.puddle) }
   // Her nests never hold more eggs than she carried.
   claim @nests.sum(nest => nest.laid) + @eggs.unlaid == @carried
   claim every nest in @nests { nest.developing + nest.grown <= nest.laid }
@@ -37,7 +40,7 @@ pub type Mother {
 
 pub fn Mother.new(family: Family, clutch: Size) -> Mother {
   claim result.family == family and result.eggs == Tally { unlaid: clutch }
-  claim result.finds.is_empty()
+  claim result.carried == clutch and result.finds.is_empty() and result.nests.is_empty()
 
   Mother { family, carried: clutch, eggs: Tally { unlaid: clutch } }
 }
@@ -59,7 +62,7 @@ pub fn Mother.remember(edit self, find: Find) {
 }
 
 pub fn Mother.lay(edit self, puddle: PuddleId, count: Size) {
-  require @has_visited(puddle) and 1 <= count <= @eggs.unlaid
+  require @has_visited(puddle) and not @has_nest_in(puddle) and 1 <= count <= @eggs.unlaid
   claim @nests == old @nests + [Nest { puddle, laid: count, developing: count }]
   claim @finds == old @finds and @carried == old @carried
 
