@@ -21,22 +21,27 @@ pub fn Tally.total(self) -> Int {
   @unlaid + @developing + @lost() + @grown
 }
 
-pub fn Tally.with_fate(self, fate: Fate) -> Size {
-  match fate {
-    :eaten => @eaten
-    :dried => @dried
-    :starved => @starved
-    :grown => @grown
-  }
+// That many eggs have moved from unlaid to developing, and no others have moved.
+pub spec fn Tally.has_laid(self, before: Tally, count: Size) -> Bool {
+  @unlaid == before.unlaid - count
+    and @developing == before.developing + count
+    and (@eaten, @dried, @starved, @grown)
+      == (before.eaten, before.dried, before.starved, before.grown)
 }
 
-// Moves eggs from developing to their fate.
+// That many eggs have moved from developing to their fate, and no others have moved.
+pub spec fn Tally.has_settled(self, before: Tally, fate: Fate, count: Size) -> Bool {
+  @unlaid == before.unlaid
+    and @developing == before.developing - count
+    and @eaten == before.eaten + (if fate == :eaten { count } else { 0 })
+    and @dried == before.dried + (if fate == :dried { count } else { 0 })
+    and @starved == before.starved + (if fate == :starved { count } else { 0 })
+    and @grown == before.grown + (if fate == :grown { count } else { 0 })
+}
+
 pub fn Tally.settle(edit self, fate: Fate, count: Size) {
   require count <= @developing
-  claim @unlaid == old @unlaid and @developing == old @developing - count
-  claim every other: Fate {
-    @with_fate(other) == (old self).with_fate(other) + (if other == fate { count } else { 0 })
-  }
+  claim @has_settled(old self, fate, count)
 
   @developing -= count
   match fate {

@@ -28,10 +28,18 @@ pub type Ledger {
 
 pub fn Ledger.new() -> Ledger { Ledger { retired: List.filled(family_count, Tally {}) } }
 
+// Nobody but this mother has come, gone or changed.
+pub spec fn Ledger.changed_only(self, before: Ledger, id: MotherId) -> Bool {
+  every other: MotherId {
+    other == id or @mothers.get(other) == before.mothers.get(other)
+  }
+}
+
 // Brings a new mother into the forest, which is the only way that eggs arrive.
 pub fn Ledger.admit(edit self, family: Family, clutch: Size) -> MotherId {
   claim @carried == old @carried + clutch
   claim not (old @mothers).has(result) and @mothers.get(result) == Mother(family, clutch)
+  claim @changed_only(old self, result)
 
   id = @next_id
   @mothers[id] = Mother(family, clutch)
@@ -45,7 +53,10 @@ pub fn Ledger.mother(self, id: MotherId) -> read Mother {
 }
 
 pub fn Ledger.remember(edit self, id: MotherId, find: Find) {
-  claim @carried == old @carried
+  claim @carried == old @carried and @changed_only(old self, id)
+  claim (old @mothers).has(id)
+    and @mothers.has(id)
+    and @mothers[id].has_remembered((old @mothers)[id], find)
 
   edit mother = @mothers.get(id) else panic("there's no such mother")
 
@@ -54,7 +65,10 @@ pub fn Ledger.remember(edit self, id: MotherId, find: Find) {
 }
 
 pub fn Ledger.lay(edit self, id: MotherId, puddle: PuddleId, count: Size) {
-  claim @carried == old @carried
+  claim @carried == old @carried and @changed_only(old self, id)
+  claim (old @mothers).has(id)
+    and @mothers.has(id)
+    and @mothers[id].has_laid((old @mothers)[id], puddle, count)
 
   edit mother = @mothers.get(id) else panic("there's no such mother")
 
@@ -63,7 +77,10 @@ pub fn Ledger.lay(edit self, id: MotherId, puddle: PuddleId, count: Size) {
 }
 
 pub fn Ledger.settle(edit self, id: MotherId, nest: Size, fate: Fate, count: Size) {
-  claim @carried == old @carried
+  claim @carried == old @carried and @changed_only(old self, id)
+  claim (old @mothers).has(id)
+    and @mothers.has(id)
+    and @mothers[id].has_settled((old @mothers)[id], nest, fate, count)
 
   edit mother = @mothers.get(id) else panic("there's no such mother")
   mother.settle(nest, fate, count)
@@ -74,7 +91,13 @@ pub fn Ledger.settle(edit self, id: MotherId, nest: Size, fate: Fate, count: Siz
 
 // Forgets a mother but not her eggs. One whose young are still developing has to stay.
 pub fn Ledger.retire(edit self, id: MotherId) {
-  claim @carried == old @carried
+  claim @carried == old @carried and @changed_only(old self, id)
+  claim (old @mothers).has(id)
+    and if (old @mothers)[id].eggs.developing > 0 {
+      identical(self, old self)
+    } else {
+      not @mothers.has(id)
+    }
 
   if @mother(id).eggs.developing > 0 { return }
   mother = @mothers.swap_remove(id) else panic("there's no such mother")

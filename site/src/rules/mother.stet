@@ -54,29 +54,60 @@ pub fn Mother.has_nest_in(self, puddle: PuddleId) -> Bool {
 }
 
 // She keeps a find just as it was, and never revises an earlier one.
+pub spec fn Mother.has_remembered(self, before: Mother, find: Find) -> Bool {
+  @finds == before.finds + [find]
+    and (@family, @carried, @eggs) == (before.family, before.carried, before.eggs)
+    and @nests == before.nests
+}
+
 pub fn Mother.remember(edit self, find: Find) {
   require @finds.size < max_visits and not @has_visited(find.puddle)
-  claim identical(self, Mother { ..old self, finds: old @finds + [find] })
+  claim @has_remembered(old self, find)
 
   @finds.push(find)
 }
 
+// She has one more nest, whose eggs were unlaid, and is otherwise as she was.
+pub spec fn Mother.has_laid(self, before: Mother, puddle: PuddleId, count: Size) -> Bool {
+  @nests == before.nests + [Nest { puddle, laid: count, developing: count }]
+    and @eggs.has_laid(before.eggs, count)
+    and (@family, @carried) == (before.family, before.carried)
+    and @finds == before.finds
+}
+
 pub fn Mother.lay(edit self, puddle: PuddleId, count: Size) {
   require @has_visited(puddle) and not @has_nest_in(puddle) and 1 <= count <= @eggs.unlaid
-  claim @nests == old @nests + [Nest { puddle, laid: count, developing: count }]
-  claim @finds == old @finds and @carried == old @carried
+  claim @has_laid(old self, puddle, count)
 
   @nests.push(Nest { puddle, laid: count, developing: count })
   @eggs.unlaid -= count
   @eggs.developing += count
 }
 
-// Some of the young in one of her nests meet their fate.
+// Her finds are the same, and so are her nests, apart from how their young have fared.
+pub spec fn Mother.has_only_waited(self, before: Mother) -> Bool {
+  (@family, @carried, @eggs.unlaid) == (before.family, before.carried, before.eggs.unlaid)
+    and @finds == before.finds
+    and @nests.size == before.nests.size
+    and every k, nest in @nests {
+      nest.puddle == before.nests[k].puddle and nest.laid == before.nests[k].laid
+    }
+}
+
+// That many of the young in one of her nests have met a fate, and no others have.
+pub spec fn Mother.has_settled(self, before: Mother, nest: Size, fate: Fate, count: Size) -> Bool {
+  @has_only_waited(before)
+    and @eggs.has_settled(before.eggs, fate, count)
+    and every k, now in @nests {
+      settled = if k == nest { count } else { 0 }
+      now.developing == before.nests[k].developing - settled
+        and now.grown == before.nests[k].grown + (if fate == :grown { settled } else { 0 })
+    }
+}
+
 pub fn Mother.settle(edit self, nest: Size, fate: Fate, count: Size) {
   require nest < @nests.size and count <= @nests[nest].developing
-  claim @nests[nest].developing == (old @nests)[nest].developing - count
-  claim @eggs.with_fate(fate) == (old @eggs).with_fate(fate) + count
-  claim @finds == old @finds and @carried == old @carried and @eggs.unlaid == old @eggs.unlaid
+  claim @has_settled(old self, nest, fate, count)
 
   @nests[nest].developing -= count
   if fate == :grown { @nests[nest].grown += count }
