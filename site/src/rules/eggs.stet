@@ -13,6 +13,20 @@ pub data Tally {
   grown: Size = 0,
 }
 
+// With this, one claim can cover each of a tally's counts.
+pub spec type Column = unlaid | developing | eaten | dried | starved | grown
+
+pub spec fn Tally.under(self, column: Column) -> Int {
+  match column {
+    :unlaid => @unlaid
+    :developing => @developing
+    :eaten => @eaten
+    :dried => @dried
+    :starved => @starved
+    :grown => @grown
+  }
+}
+
 pub fn Tally.lost(self) -> Int { @eaten + @dried + @starved }
 
 pub fn Tally.total(self) -> Int {
@@ -66,6 +80,9 @@ pub fn add_up(tallies: [Tally]) -> Tally {
   claim result.unlaid == tallies.sum(tally => tally.unlaid)
   claim result.developing == tallies.sum(tally => tally.developing)
   claim result.grown == tallies.sum(tally => tally.grown)
+  claim every column: Column {
+    result.under(column) == tallies.sum(tally => tally.under(column))
+  }
 
   var sum = Tally {}
   for done, next in tallies {

@@ -1,6 +1,6 @@
 // Every egg that has come into the forest. The world keeps no other count of eggs, tadpoles or
 // survivors, so all that it shows of them comes from here.
-import ./eggs { Fate, Tally }
+import ./eggs { Column, Fate, Tally }
 import ./family { Family }
 import ./mother { Find, Mother, PuddleId }
 
@@ -25,8 +25,23 @@ pub type Ledger {
   // Every grown frog is one puddle's survivor.
   claim @survivors.values().sum()
     == @retired.sum(tally => tally.grown) + @mothers.values().sum(mother => mother.eggs.grown)
+  // A family's survivors, in all the puddles, are as many as its own totals have grown.
+  claim every family: Family {
+    @survivors.entry_list().sum(entry => if entry.key.1 == family { entry.value } else { 0 })
+      == @count_of(family, :grown)
+  }
 
-pub fn Ledger.new() -> Ledger { Ledger { retired: List.filled(family_count, Tally {}) } }
+// A family's eggs are those of its own mothers, whether or not they have retired.
+pub spec fn Ledger.count_of(self, family: Family, column: Column) -> Int {
+  @retired[Int(family)].under(column) + @mothers.values()
+    .sum(mother => if mother.family == family { mother.eggs.under(column) } else { 0 })
+}
+
+pub fn Ledger.new() -> Ledger {
+  claim result.carried == 0 and result.mothers.is_empty() and result.survivors.is_empty()
+
+  Ledger { retired: List.filled(family_count, Tally {}) }
+}
 
 // Nobody but this mother has come, gone or changed.
 pub spec fn Ledger.changed_only(self, before: Ledger, id: MotherId) -> Bool {
@@ -35,11 +50,30 @@ pub spec fn Ledger.changed_only(self, before: Ledger, id: MotherId) -> Bool {
   }
 }
 
+// Her family's totals have changed just as her own have, and no other family's have changed.
+spec fn Ledger.totals_follow(self, before: Ledger, id: MotherId) -> Bool {
+  require @mothers.has(id)
+
+  (mother, earlier) = (@mothers[id], before.mothers.get(id)?.eggs else Tally {})
+  every family: Family {
+    every column: Column {
+      change = if family == mother.family {
+        mother.eggs.under(column) - earlier.under(column)
+      } else {
+        0
+      }
+
+      @count_of(family, column) == before.count_of(family, column) + change
+    }
+  }
+}
+
 // Brings a new mother into the forest, which is the only way that eggs arrive.
 pub fn Ledger.admit(edit self, family: Family, clutch: Size) -> MotherId {
   claim @carried == old @carried + clutch
   claim not (old @mothers).has(result) and @mothers.get(result) == Mother(family, clutch)
   claim @changed_only(old self, result)
+  claim @mothers.has(result) and @totals_follow(old self, result) and @survivors == old @survivors
 
   id = @next_id
   @mothers[id] = Mother(family, clutch)
@@ -57,6 +91,7 @@ pub fn Ledger.remember(edit self, id: MotherId, find: Find) {
   claim (old @mothers).has(id)
     and @mothers.has(id)
     and @mothers[id].has_remembered((old @mothers)[id], find)
+  claim @mothers.has(id) and @totals_follow(old self, id) and @survivors == old @survivors
 
   edit mother = @mothers.get(id) else panic("there's no such mother")
 
@@ -69,6 +104,7 @@ pub fn Ledger.lay(edit self, id: MotherId, puddle: PuddleId, count: Size) {
   claim (old @mothers).has(id)
     and @mothers.has(id)
     and @mothers[id].has_laid((old @mothers)[id], puddle, count)
+  claim @mothers.has(id) and @totals_follow(old self, id) and @survivors == old @survivors
 
   edit mother = @mothers.get(id) else panic("there's no such mother")
 
@@ -81,6 +117,14 @@ pub fn Ledger.settle(edit self, id: MotherId, nest: Size, fate: Fate, count: Siz
   claim (old @mothers).has(id)
     and @mothers.has(id)
     and @mothers[id].has_settled((old @mothers)[id], nest, fate, count)
+  claim @mothers.has(id) and @totals_follow(old self, id)
+
+  // Those that have grown are credited to her nest's puddle and to her family, and nobody else is.
+  claim @mothers.has(id) and nest < @mothers[id].nests.size and every key: (PuddleId, Family) {
+    is_theirs = fate == :grown and key == (@mothers[id].nests[nest].puddle, @mothers[id].family)
+    @survivors_of(key.0, key.1)
+      == (old self).survivors_of(key.0, key.1) + (if is_theirs { count } else { 0 })
+  }
 
   edit mother = @mothers.get(id) else panic("there's no such mother")
   mother.settle(nest, fate, count)
@@ -99,6 +143,13 @@ pub fn Ledger.retire(edit self, id: MotherId) {
       not @mothers.has(id)
     }
 
+  claim @survivors == old @survivors
+  claim every family: Family {
+    every column: Column {
+      @count_of(family, column) == (old self).count_of(family, column)
+    }
+  }
+
   if @mother(id).eggs.developing > 0 { return }
   mother = @mothers.swap_remove(id) else panic("there's no such mother")
   @retired[Int(mother.family)].add(mother.eggs)
@@ -109,11 +160,26 @@ pub fn Ledger.tally(self) -> Tally {
   claim result.total() == @carried
   claim result.developing == @mothers.values().sum(mother => mother.eggs.developing)
   claim result.grown == @survivors.values().sum()
+  claim every column: Column {
+    result.under(column) == Family.all.sum(family => @count_of(family, column))
+  } by {
+    families_add_up(@mothers.values(), column)
+  }
 
   eggs.add_up(@retired + @mothers.values().map(mother => mother.eggs))
 }
 
+proof fn families_add_up(mothers: [Mother], column: Column) {
+  claim mothers.sum(mother => mother.eggs.under(column)) == Family.all.sum(family => {
+    mothers.sum(mother => if mother.family == family { mother.eggs.under(column) } else { 0 })
+  })
+
+  if mothers.size > 0 { families_add_up(mothers[..mothers.size - 1], column) }
+}
+
 pub fn Ledger.tally_of(self, family: Family) -> Tally {
+  claim every column: Column { result.under(column) == @count_of(family, column) }
+
   var sum = @retired[Int(family)]
   for _, mother in @mothers {
     if mother.family == family { sum.add(mother.eggs) }
@@ -123,5 +189,7 @@ pub fn Ledger.tally_of(self, family: Family) -> Tally {
 }
 
 pub fn Ledger.survivors_of(self, puddle: PuddleId, family: Family) -> Size {
+  claim result == if @survivors.has((puddle, family)) { @survivors[(puddle, family)] } else { 0 }
+
   @survivors.get((puddle, family)) else 0
 }
