@@ -70,12 +70,21 @@ fn Puddle.dry_risk(self, now: Tick) -> Percent {
 
 // What a mother would find here now. The puddle knows neither its own id nor who lives in it.
 pub fn Puddle.taste(self, id: Size, tadpoles: Size, now: Tick) -> Find {
+  claim (result.puddle, result.larvae, result.tadpoles) == (id, @larvae.size, tadpoles)
+  claim result.room == @room()
+
   // She judges drying by the hours that the puddle's card shows.
   claim (result.dry_risk == 0) == (@hours_left(now) >= 46)
   claim (result.dry_risk == 95) == (not @is_dry() and @hours_left(now) <= 18)
   claim (result.dry_risk == 100) == @is_dry()
 
   Find { puddle: id, larvae: @larvae.size, tadpoles, room: @room(), dry_risk: @dry_risk(now) }
+}
+
+// Water that will last longer never seems riskier.
+pub proof fn longer_is_safer(sooner: Puddle, later: Puddle, now: Tick) {
+  require sooner.hours_left(now) <= later.hours_left(now)
+  claim later.taste(0, 0, now).dry_risk <= sooner.taste(0, 0, now).dry_risk
 }
 
 pub fn Puddle.step(edit self, now: Tick, is_raining: Bool) {

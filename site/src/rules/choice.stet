@@ -36,6 +36,12 @@ pub proof fn danger_never_appeals(family: Family, safer: Find, worse: Find) {
   claim appeal(family, worse) <= appeal(family, safer)
 }
 
+// Each of the three dangers counts for something with every family, even when it's the only one.
+pub proof fn every_danger_counts(family: Family, find: Find) {
+  require find.larvae >= 1 or find.tadpoles * 10 >= find.room or find.dry_risk >= 5
+  claim appeal(family, find) < 100
+}
+
 // She won't lay twice in one puddle, or in one that seemed hopeless.
 fn is_open(mother: Mother, find: Find) -> Bool {
   not mother.has_nest_in(find.puddle) and appeal(mother.family, find) > 0
@@ -57,12 +63,27 @@ pub fn choose(mother: Mother, has_time: Bool) -> Choice {
     }
   }
 
-  claim if result is :search { has_time and mother.finds.size < max_visits }
+  claim if result is :search {
+    has_time and mother.finds.size < 5 and mother.eggs.unlaid > 0
+  }
+
+  // She holds eggs back only if there are enough for a nest, and she has the time and somewhere
+  // else to take them.
+  claim if result is :lay(chosen, eggs) and eggs < mother.eggs.unlaid {
+    eggs >= 10
+      and mother.eggs.unlaid - eggs >= 10
+      and has_time
+      and (mother.finds.size < 5 or any other in mother.finds {
+        other.puddle != chosen.puddle
+          and not mother.has_nest_in(other.puddle)
+          and appeal(mother.family, other) > 0
+      })
+  }
 
   // She never lays in a puddle that she found dry, and never gives up while she has any hope.
   claim if result is :lay(chosen, _) { chosen.dry_risk < 100 }
   claim if result is :keep_eggs and mother.eggs.unlaid > 0 {
-    not (has_time and mother.finds.size < max_visits) and every find in mother.finds {
+    not (has_time and mother.finds.size < 5) and every find in mother.finds {
       mother.has_nest_in(find.puddle) or appeal(mother.family, find) == 0
     }
   }
