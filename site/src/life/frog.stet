@@ -87,7 +87,8 @@ fn Frog.decide(edit self, now: Tick, puddles: [Puddle], edit nursery: Nursery, e
   has_time = calendar.until_dawn(now) > searching_time
   match choice.choose(mother, has_time and mother.finds.size < puddles.size) {
     :search => {
-      next = @somewhere_new(mother, puddles, edit rng) else panic("she has tried every puddle")
+      places = puddles.map(puddle => puddle.at)
+      next = somewhere_new(@to, mother, places, edit rng) else panic("she has tried every puddle")
       @travel(:seeking(next), @shore_of(puddles[next]), now)
     }
     :lay(find, eggs) if @errand == :tasting(find.puddle) => {
@@ -99,11 +100,13 @@ fn Frog.decide(edit self, now: Tick, puddles: [Puddle], edit nursery: Nursery, e
   }
 }
 
-// She heads for a nearby hollow, knowing nothing of what's in it.
-fn Frog.somewhere_new(self, mother: Mother, puddles: [Puddle], edit rng: Rng) -> PuddleId? {
+// She heads for a nearby hollow. She's told only where they lie, and nothing of what's in them.
+fn somewhere_new(here: Vec2, mother: Mother, places: [Vec2], edit rng: Rng) -> PuddleId? {
+  claim if result is some(id) { id < places.size and not mother.has_visited(id) }
+
   var nearest: PuddleId? = none, least = F32.infinity()
-  for id, puddle in puddles {
-    seems = (puddle.at - @to).length() * F32(1.0 + rng.float())
+  for id, place in places {
+    seems = (place - here).length() * F32(1.0 + rng.float())
     if seems < least and not mother.has_visited(id) { (nearest, least) = (id, seems) }
   }
 

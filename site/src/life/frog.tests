@@ -23,6 +23,13 @@ fn Outing.run_until(edit self, is_done: fn(Errand) -> Bool) {
 
 fn Outing.mother(self) -> read Mother { @nursery.ledger.mother(@frog.id) }
 
+// Another mother has laid this many eggs in a puddle.
+fn Outing.crowd(edit self, id: PuddleId, eggs: Size) {
+  other = @nursery.ledger.admit(:wary, eggs)
+  @nursery.ledger.remember(other, @puddles[id].taste(id, 0, 0))
+  @nursery.lay(other, id, eggs, Vec2.zero(), 0)
+}
+
 test "she hops to the shore of the nearest puddle, tastes it, and lays there" {
   var night = outing(:hasty, [9000, 9000])
   night.run_until(errand => errand is :whipping(_, _))
@@ -54,9 +61,7 @@ test "larvae that come before she tastes send her on to the next puddle" {
 
 test "she finds the tadpoles of a mother who came before her" {
   var night = outing(:hasty, [9000])
-  other = night.nursery.ledger.admit(:wary, 25)
-  night.nursery.ledger.remember(other, night.puddles[0].taste(0, 0, 0))
-  night.nursery.lay(other, 0, 25, Vec2.zero(), 0)
+  night.crowd(0, 25)
   night.run_until(errand => errand == :gone)
   expect night.mother().finds[0].tadpoles == 25
 }
@@ -81,4 +86,60 @@ test "with no puddles at all, she goes home" {
   var night = outing(:hedger, [])
   night.run_until(errand => errand == :gone)
   expect night.mother().eggs.unlaid == 40
+}
+
+// All that can differ between two puddles in the same place.
+type Contents = deep | shallow | dry | shaded | hunted | crowded | wide
+
+// Puts a puddle with these contents in place of another.
+fn Outing.refill(edit self, id: PuddleId, contents: Contents) {
+  (radius, depth) = match contents {
+    :shallow | :shaded => (F32(30.0), 900)
+    :dry => (30.0, 1)
+    :wide => (42.0, 9000)
+    else => (30.0, 9000)
+  }
+
+  var puddle = Puddle(@puddles[id].at, radius, depth)
+  match contents {
+    :dry => puddle.step(0, false)
+    :shaded => puddle.toggle_shade()
+    :hunted => for _ in 0..5 { expect puddle.add_larva(9999) }
+    :crowded => @crowd(id, 90)
+    else => {}
+  }
+
+  @puddles[id] = puddle
+}
+
+test "whatever is in the puddles that she isn't tasting, she goes the same way and lays the same" (
+  family: Family,
+  seed: u8,
+) {
+  var rng = random.new(seed), night = outing(family, List.filled(12, 9000))
+  for id in 0..12 {
+    night.puddles[id] = Puddle(vec2(F32(id % 4) - 1.5, F32(id / 4) - 1.0) * 110.0, 30.0, 9000)
+    night.refill(id, Contents.all[rng.below(Contents.all.size)])
+  }
+
+  while night.frog.errand != :gone {
+    night.now = night.frog.ends
+    var twin = copy night
+    for id in 0..12 {
+      if night.frog.errand == :tasting(id) { continue }
+      twin.refill(id, Contents.all[rng.below(Contents.all.size)])
+    }
+
+    var twin_rng = copy rng
+    night.frog.step(night.now, night.puddles, edit night.nursery, edit rng)
+    twin.frog.step(twin.now, twin.puddles, edit twin.nursery, edit twin_rng)
+    expect twin.frog.errand == night.frog.errand and twin.mother() == night.mother()
+  }
+}
+
+test "she wastes a visit on the nearest hollow though it's dry, hunted or crowded" {
+  var night = outing(:wary, [9000, 9000])
+  night.refill(0, each(Contents.dry, :hunted, :crowded))
+  night.run_until(errand => errand == :gone)
+  expect night.mother().finds.map(find => find.puddle) == [0, 1]
 }
