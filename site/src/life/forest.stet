@@ -94,7 +94,7 @@ fn Forest.begin_night(edit self) {
     @grown_by_last_dusk[k] = grown
   }
 
-  for id in @nursery.ledger.mothers.keys() { @nursery.ledger.retire(id) }
+  @nursery.retire_mothers()
   @send_out_mothers()
 }
 
@@ -103,7 +103,7 @@ fn Forest.send_out_mothers(edit self) {
   for family in Family.all {
     adults = @adults[Int(family)]
     for _ in 0..kin.mothers_from(adults, @adults.sum() - adults) {
-      id = @nursery.ledger.admit(family, family.usual_clutch() + @rng.between(-10, 10))
+      id = @nursery.admit(family, family.usual_clutch() + @rng.between(-10, 10))
       @frogs.push(Frog(id, @hiding_place(), @now, @now + @rng.below(waking_ticks)))
     }
   }

@@ -70,7 +70,7 @@ pub fn Frog.step(edit self, now: Tick, puddles: [Puddle], edit nursery: Nursery,
   match @errand {
     :seeking(puddle) => @sit(:tasting(puddle), puddles[puddle], now, tasting_ticks)
     :tasting(puddle) => {
-      nursery.ledger.remember(@id, puddles[puddle].taste(puddle, nursery.young_in(puddle), now))
+      nursery.remember(@id, puddles[puddle].taste(puddle, nursery.young_in(puddle), now))
       @decide(now, puddles, edit nursery, edit rng)
     }
     // She trusts her memory, and doesn't taste again.

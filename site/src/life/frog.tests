@@ -6,7 +6,7 @@ data Outing { frog: Frog, puddles: List<Puddle>, nursery: Nursery, now: Tick }
 
 fn outing(family: Family, depths: [Int], wakes: Tick = 0) -> Outing {
   var nursery = Nursery()
-  id = nursery.ledger.admit(family, 40)
+  id = nursery.admit(family, 40)
   puddles =
     List.filled_by(depths.size, k => Puddle(vec2(-100.0 * F32(3.0).powi(k), 0.0), 30.0, depths[k]))
   Outing { frog: Frog(id, Vec2.zero(), wakes, wakes), puddles, nursery, now: wakes }
@@ -25,8 +25,8 @@ fn Outing.mother(self) -> read Mother { @nursery.ledger.mother(@frog.id) }
 
 // Another mother has laid this many eggs in a puddle.
 fn Outing.crowd(edit self, id: PuddleId, eggs: Size) {
-  other = @nursery.ledger.admit(:wary, eggs)
-  @nursery.ledger.remember(other, @puddles[id].taste(id, 0, 0))
+  other = @nursery.admit(:wary, eggs)
+  @nursery.remember(other, @puddles[id].taste(id, 0, 0))
   @nursery.lay(other, id, eggs, Vec2.zero(), 0)
 }
 

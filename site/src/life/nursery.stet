@@ -4,7 +4,7 @@ import shading { Vec2 }
 import ../rules/eggs { Fate }
 import ../rules/family { Family }
 import ../rules/ledger { Ledger, MotherId }
-import ../rules/mother { PuddleId }
+import ../rules/mother { Find, PuddleId }
 import ./calendar { Tick }
 import ./puddle { Puddle }
 
@@ -34,13 +34,40 @@ pub data Brood {
 
 pub fn Brood.has_hatched(self) -> Bool { @growth >= foam_hours * full_hour }
 
+fn Brood.is_from(self, mother: MotherId, nest: Size) -> Bool { @mother == mother and @nest == nest }
+
 // Some of a brood have just met their fate. Their mother may retire while this is still on show.
 pub data Passing { brood: Brood, family: Family, fate: Fate, count: Size, at: Tick }
 
 pub type Nursery {
-  pub ledger: Ledger,
+  pub readonly ledger: Ledger,
   pub readonly broods: List<Brood> = [],
   pub readonly passings: List<Passing> = [],
+}
+  // Each brood is the young of a nest in that same puddle, and no nest has two.
+  claim every brood in @broods { is_living(brood, @ledger) }
+  claim every k, brood in @broods {
+    @broods[..k].all(earlier => not earlier.is_from(brood.mother, brood.nest))
+  }
+  // Every egg that's developing is in a brood, where it's shown and can meet its fate.
+  claim every id, mother in @ledger.mothers {
+    every k, nest in mother.nests {
+      nest.developing == 0 or @broods.any(brood => brood.is_from(id, k))
+    }
+  }
+
+spec fn is_living(brood: Brood, ledger: Ledger) -> Bool {
+  ledger.mothers.get(brood.mother) is some(mother)
+    and brood.nest < mother.nests.size
+    and mother.nests[brood.nest].puddle == brood.puddle
+    and mother.nests[brood.nest].developing > 0
+}
+
+// A puddle's card has a row for each brood, which it knows by its mother.
+pub proof fn no_mother_is_listed_twice(nursery: Nursery, one: Size, other: Size) {
+  require one < other < nursery.broods.size
+  require nursery.broods[one].puddle == nursery.broods[other].puddle
+  claim nursery.broods[one].mother != nursery.broods[other].mother
 }
 
 pub fn Nursery.new() -> Nursery { Nursery { ledger: Ledger() } }
@@ -62,6 +89,17 @@ pub fn Nursery.tadpoles_in(self, puddle: PuddleId) -> Size {
   })
 }
 
+pub fn Nursery.admit(edit self, family: Family, clutch: Size) -> MotherId {
+  @ledger.admit(family, clutch)
+}
+
+pub fn Nursery.remember(edit self, mother: MotherId, find: Find) { @ledger.remember(mother, find) }
+
+// Forgets each mother who has no young developing.
+pub fn Nursery.retire_mothers(edit self) {
+  for id in @ledger.mothers.keys() { @ledger.retire(id) }
+}
+
 pub fn Nursery.lay(
   edit self,
   mother: MotherId,
@@ -80,8 +118,8 @@ pub fn Nursery.step(edit self, now: Tick, puddles: [Puddle], edit rng: Rng) {
   for index in reverse 0..@broods.size {
     brood = @broods[index]
     if now == brood.laid_at or (now - brood.laid_at) % calendar.hour != 0 { continue }
-    @broods[index].growth += @live_an_hour(brood, puddles[brood.puddle], now, edit rng)
-    if @size_of(brood) == 0 { _ = @broods.remove(index) }
+    growth = @live_an_hour(brood, puddles[brood.puddle], now, edit rng)
+    if @size_of(brood) > 0 { @broods[index].growth += growth }
   }
 
   @passings.retain(passing => now - passing.at < passing_ticks)
@@ -106,10 +144,14 @@ fn Nursery.live_an_hour(edit self, brood: Brood, puddle: Puddle, now: Tick, edit
   (full_hour * puddle.room() / crowd).clamp(full_hour / 2, full_hour)
 }
 
-// A fate can't take more young than there are.
+// A fate can't take more young than there are. A brood goes with the last of them.
 fn Nursery.settle(edit self, brood: Brood, fate: Fate, at_most: Size, now: Tick) {
   count = min(at_most, @size_of(brood))
   if count == 0 { return }
+  if count == @size_of(brood) {
+    @broods.retain(other => not other.is_from(brood.mother, brood.nest))
+  }
+
   @ledger.settle(brood.mother, brood.nest, fate, count)
   @passings.push(Passing {
     brood,

@@ -7,8 +7,8 @@ fn deep_puddle() -> Puddle { Puddle(Vec2.zero(), 30.0, 9000) }
 fn raise(nests: [Size], puddle: Puddle, hours: Size) -> Tally {
   var nursery = Nursery(), rng = random.new(1)
   for count in nests {
-    id = nursery.ledger.admit(:wary, count)
-    nursery.ledger.remember(id, puddle.taste(0, 0, 0))
+    id = nursery.admit(:wary, count)
+    nursery.remember(id, puddle.taste(0, 0, 0))
     nursery.lay(id, 0, count, Vec2.zero(), 0)
   }
 
