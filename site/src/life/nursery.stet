@@ -115,7 +115,14 @@ pub fn Nursery.lay(
 
 // Each brood is moved on by an hour at a time, counting from when it was laid.
 pub fn Nursery.step(edit self, now: Tick, puddles: [Puddle], edit rng: Rng) {
+  claim @ledger.has_only_waited(old @ledger)
+  claim before Nursery.live_an_hour(_, brood, puddle) {
+    brood.puddle < puddles.size and identical(puddle, puddles[brood.puddle])
+  }
+
   for index in reverse 0..@broods.size {
+    invariant @ledger.has_only_waited(old @ledger)
+
     brood = @broods[index]
     if now == brood.laid_at or (now - brood.laid_at) % calendar.hour != 0 { continue }
     growth = @live_an_hour(brood, puddles[brood.puddle], now, edit rng)
@@ -127,6 +134,18 @@ pub fn Nursery.step(edit self, now: Tick, puddles: [Puddle], edit rng: Rng) {
 
 // Returns how much the brood has grown. Foam keeps eggs moist and out of reach until they hatch.
 fn Nursery.live_an_hour(edit self, brood: Brood, puddle: Puddle, now: Tick, edit rng: Rng) -> Size {
+  claim @ledger.has_only_waited(old @ledger)
+
+  // Nothing befalls eggs in foam, and nothing befalls tadpoles without its cause.
+  claim before Ledger.settle(_, mother, nest, fate) {
+    mother == brood.mother and nest == brood.nest and brood.growth >= 1100 and match fate {
+      :dried => puddle.is_dry()
+      :eaten => not puddle.larvae.is_empty()
+      :starved => not puddle.is_dry() and (old self).tadpoles_in(brood.puddle) > puddle.room()
+      :grown => not puddle.is_dry() and brood.growth >= 3400
+    }
+  }
+
   if not brood.has_hatched() { return full_hour }
   if puddle.is_dry() {
     @settle(brood, :dried, @size_of(brood), now)
@@ -137,8 +156,8 @@ fn Nursery.live_an_hour(edit self, brood: Brood, puddle: Puddle, now: Tick, edit
   crowd = @tadpoles_in(brood.puddle)
   share = F64(@size_of(brood)) / F64(crowd)
   hungry = max(crowd - puddle.room(), 0)
-  @settle(brood, :eaten, round_by_chance(F64(puddle.larvae.size) * appetite * share, edit rng), now)
-  @settle(brood, :starved, round_by_chance(F64(hungry) * famine * share, edit rng), now)
+  @settle(brood, :eaten, toll(puddle.larvae.size, appetite, share, edit rng), now)
+  @settle(brood, :starved, toll(hungry, famine, share, edit rng), now)
   if brood.growth >= maturity { @settle(brood, :grown, @size_of(brood) / 4 + 2, now) }
 
   (full_hour * puddle.room() / crowd).clamp(full_hour / 2, full_hour)
@@ -146,6 +165,11 @@ fn Nursery.live_an_hour(edit self, brood: Brood, puddle: Puddle, now: Tick, edit
 
 // A fate can't take more young than there are. A brood goes with the last of them.
 fn Nursery.settle(edit self, brood: Brood, fate: Fate, at_most: Size, now: Tick) {
+  claim @ledger.has_only_waited(old @ledger)
+  claim before Ledger.settle(_, mother, nest, met) {
+    (mother, nest, met) == (brood.mother, brood.nest, fate) and at_most > 0
+  }
+
   count = min(at_most, @size_of(brood))
   if count == 0 { return }
   if count == @size_of(brood) {
@@ -162,7 +186,12 @@ fn Nursery.settle(edit self, brood: Brood, fate: Fate, at_most: Size, now: Tick)
   })
 }
 
-// 2.3 becomes 3 three times in ten, and is otherwise 2.
-fn round_by_chance(amount: F64, edit rng: Rng) -> Size {
+// A brood's share of the young that so many larvae, or hungry mouths, cost in an hour. It's rounded
+// by chance, so 2.3 becomes 3 three times in ten, and is otherwise 2.
+fn toll(causes: Size, rate: F64, share: F64, edit rng: Rng) -> Size {
+  claim if causes == 0 { result == 0 }
+
+  amount = F64(causes) * rate * share
+  prove causes > 0 or not (amount > 0.0)
   (amount + rng.float()).floor().to_int_clamped(0, 1_000_000)
 }

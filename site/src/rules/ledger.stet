@@ -50,6 +50,14 @@ pub spec fn Ledger.changed_only(self, before: Ledger, id: MotherId) -> Bool {
   }
 }
 
+// No mother has come or gone, tasted or laid.
+pub spec fn Ledger.has_only_waited(self, before: Ledger) -> Bool {
+  @carried == before.carried and every id: MotherId {
+    @mothers.has(id) == before.mothers.has(id)
+      and (not @mothers.has(id) or @mothers[id].has_only_waited(before.mothers[id]))
+  }
+}
+
 // Her family's totals have changed just as her own have, and no other family's have changed.
 spec fn Ledger.totals_follow(self, before: Ledger, id: MotherId) -> Bool {
   require @mothers.has(id)
