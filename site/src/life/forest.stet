@@ -37,6 +37,9 @@ pub type Forest {
   grown_by_last_dusk: List<Size>,
   rng: Rng,
 }
+  // Each frog is a different one of the ledger's mothers, on an errand that she's able to finish.
+  claim every frog in @frogs { frog.can_finish_errand(@nursery.ledger) }
+  claim every k, frog in @frogs { @frogs[..k].all(earlier => earlier.id != frog.id) }
 
 pub fn Forest.new(seed: Int) -> Forest {
   var rng = random.new(seed)
@@ -94,12 +97,12 @@ fn Forest.begin_night(edit self) {
     @grown_by_last_dusk[k] = grown
   }
 
+  @frogs.clear()
   @nursery.retire_mothers()
   @send_out_mothers()
 }
 
 fn Forest.send_out_mothers(edit self) {
-  @frogs.clear()
   for family in Family.all {
     adults = @adults[Int(family)]
     for _ in 0..kin.mothers_from(adults, @adults.sum() - adults) {

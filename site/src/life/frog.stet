@@ -3,8 +3,8 @@ import math { tau }
 import random { Rng }
 import shading { Vec2 }
 import ../rules/choice
-import ../rules/ledger { MotherId }
-import ../rules/mother { Mother, PuddleId }
+import ../rules/ledger { Ledger, MotherId }
+import ../rules/mother { Find, Mother, PuddleId }
 import ./calendar { Tick }
 import ./nursery { Nursery }
 import ./puddle { Puddle }
@@ -61,6 +61,22 @@ pub fn Frog.progress(self, time: F64) -> F32 {
 pub fn Frog.place(self, time: F64) -> Vec2 { @from.mix(@to, @progress(time)) }
 
 pub fn Frog.step(edit self, now: Tick, puddles: [Puddle], edit nursery: Nursery, edit rng: Rng) {
+  spec earlier = (old nursery).ledger.mothers[old @id]
+  spec knowing = (old self).after_tasting(earlier, now, puddles, old nursery)
+  proved require @can_finish_errand(nursery.ledger)
+  claim @id == old @id and @can_finish_errand(nursery.ledger)
+  claim nursery.ledger.changed_only(old nursery.ledger, @id)
+
+  // She does what she chose, knowing nothing of the forest but her finds and where its hollows lie.
+  claim @errand == (old self).next_errand(knowing, now, puddles.map(puddle => puddle.at), old rng)
+
+  // She lays as she begins to whip up the foam, and nothing else about her changes.
+  claim if @errand is :whipping(puddle, eggs) and old @errand is not :whipping(_, _) {
+    nursery.ledger.mothers[@id].has_laid(knowing, puddle, eggs)
+  } else {
+    nursery.ledger.mothers[@id] == knowing
+  }
+
   // Daylight ends her search, whatever she was about to do.
   if calendar.is_dawn(now) and @errand is :seeking(_) | :tasting(_) | :going_back(_, _) {
     @leave(now, edit rng)
@@ -145,4 +161,67 @@ fn Frog.travel(edit self, errand: Errand, to: Vec2, now: Tick) {
 fn Frog.leave(edit self, now: Tick, edit rng: Rng) {
   away = @facing.rotate(shading.direction(F32(tau * (0.35 + rng.float() * 0.3))))
   @travel(:leaving, @place(F64(now)) + away * (hop_length * 3.0), now)
+}
+
+// ## What a step has to do
+
+// Her errand is one that the rules for a mother allow.
+pub spec fn Frog.can_finish_errand(self, ledger: Ledger) -> Bool {
+  ledger.mothers.get(@id) is some(mother) and match @errand {
+    :seeking(puddle) | :tasting(puddle) => mother.finds.size < 5 and not mother.has_visited(puddle)
+    :going_back(puddle, eggs) => mother.has_visited(puddle)
+      and not mother.has_nest_in(puddle)
+      and 1 <= eggs <= mother.eggs.unlaid
+    else => true
+  }
+}
+
+// She learns only as she finishes tasting, and what she learns is what's in that puddle then.
+spec fn Frog.after_tasting(
+  self,
+  mother: Mother,
+  now: Tick,
+  puddles: [Puddle],
+  nursery: Nursery,
+) -> Mother {
+  var knowing = mother
+  if @errand is :tasting(id)
+      and now >= @ends
+      and not calendar.is_dawn(now)
+      and id < puddles.size
+      and mother.finds.size < 5
+      and not mother.has_visited(id) {
+    find = puddles[id].taste(id, nursery.young_in(id), now)
+    knowing.remember(find)
+  }
+
+  knowing
+}
+
+spec fn Frog.next_errand(self, mother: Mother, now: Tick, places: [Vec2], rng: Rng) -> Errand {
+  if calendar.is_dawn(now) and @errand is :seeking(_) | :tasting(_) | :going_back(_, _) {
+    return :leaving
+  }
+
+  if now < @ends { return @errand }
+  match @errand {
+    :seeking(puddle) => :tasting(puddle)
+    :going_back(puddle, eggs) => :whipping(puddle, eggs)
+    :hiding | :tasting(_) | :whipping(_, _) => @chosen_errand(mother, now, places, rng)
+    :leaving | :gone => :gone
+  }
+}
+
+spec fn Frog.chosen_errand(self, mother: Mother, now: Tick, places: [Vec2], rng: Rng) -> Errand {
+  if not calendar.is_night(now) { return :leaving }
+  match choice.choose(mother, calendar.until_dawn(now) > 110 and mother.finds.size < places.size) {
+    :search => {
+      var dice = rng
+      next = somewhere_new(@to, mother, places, edit dice)
+      :seeking(next else 0)
+    }
+    :lay(find, eggs) if @errand == :tasting(find.puddle) => :whipping(find.puddle, eggs)
+    :lay(find, eggs) => :going_back(find.puddle, eggs)
+    :keep_eggs => :leaving
+  }
 }
