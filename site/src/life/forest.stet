@@ -40,6 +40,12 @@ pub type Forest {
   // Each frog is a different one of the ledger's mothers, on an errand that she's able to finish.
   claim every frog in @frogs { frog.can_finish_errand(@nursery.ledger) }
   claim every k, frog in @frogs { @frogs[..k].all(earlier => earlier.id != frog.id) }
+  // Dawn ends every search.
+  claim calendar.is_night(@now) or @frogs.all(frog => not frog.is_searching())
+  // Nothing that the viewer does tells a mother anything, or moves an egg.
+  claim every pub method except [step, run_for] {
+    identical(@nursery, old @nursery) and identical(@frogs, old @frogs) and @now == old @now
+  }
 
 pub fn Forest.new(seed: Int) -> Forest {
   var rng = random.new(seed)
@@ -58,12 +64,26 @@ pub fn Forest.new(seed: Int) -> Forest {
 }
 
 pub fn Forest.step(edit self) {
+  // The puddles, the mothers and the young all go by the forest's clock.
+  claim @now == old @now + 1
+  claim before Puddle.step(_, now) { now == old @now + 1 }
+  claim before Frog.step(_, now) { now == old @now + 1 }
+  claim before Nursery.step(_, now) { now == old @now + 1 }
+
   @now += 1
   if calendar.is_dusk(@now) { @begin_night() }
 
   @weather.step(@now, edit @rng)
   for edit puddle in @puddles { puddle.step(@now, @weather.is_raining(@now)) }
-  for edit frog in @frogs { frog.step(@now, @puddles, edit @nursery, edit @rng) }
+  for done, edit frog in @frogs {
+    invariant calendar.is_night(@now) or @frogs[..done].all(moved => not moved.is_searching())
+    invariant calendar.is_night(@now)
+      or calendar.is_dawn(@now)
+      or @frogs.all(other => not other.is_searching())
+
+    frog.step(@now, @puddles, edit @nursery, edit @rng)
+  }
+
   @nursery.step(@now, @puddles, edit @rng)
   @move_dragonflies()
 }

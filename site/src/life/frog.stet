@@ -53,6 +53,8 @@ pub fn Frog.new(id: MotherId, home: Vec2, now: Tick, wakes: Tick) -> Frog {
 
 pub fn Frog.is_out(self) -> Bool { @errand is not :hiding | :gone }
 
+pub fn Frog.is_searching(self) -> Bool { @errand is :seeking(_) | :tasting(_) | :going_back(_, _) }
+
 // How far she is through her errand, from 0.0 to 1.0. The time may be between two ticks.
 pub fn Frog.progress(self, time: F64) -> F32 {
   shading.saturate(F32((time - F64(@began)) / F64(max(@ends - @began, 1))))
@@ -66,6 +68,9 @@ pub fn Frog.step(edit self, now: Tick, puddles: [Puddle], edit nursery: Nursery,
   proved require @can_finish_errand(nursery.ledger)
   claim @id == old @id and @can_finish_errand(nursery.ledger)
   claim nursery.ledger.changed_only(old nursery.ledger, @id)
+  claim if calendar.is_dawn(now) or (not calendar.is_night(now) and not old @is_searching()) {
+    not @is_searching()
+  }
 
   // She does what she chose, knowing nothing of the forest but her finds and where its hollows lie.
   claim @errand == (old self).next_errand(knowing, now, puddles.map(puddle => puddle.at), old rng)
@@ -78,9 +83,7 @@ pub fn Frog.step(edit self, now: Tick, puddles: [Puddle], edit nursery: Nursery,
   }
 
   // Daylight ends her search, whatever she was about to do.
-  if calendar.is_dawn(now) and @errand is :seeking(_) | :tasting(_) | :going_back(_, _) {
-    @leave(now, edit rng)
-  }
+  if calendar.is_dawn(now) and @is_searching() { @leave(now, edit rng) }
 
   if now < @ends { return }
   match @errand {
@@ -141,6 +144,9 @@ fn Frog.lay(
   puddles: [Puddle],
   edit nursery: Nursery,
 ) {
+  proved require nursery.ledger.mothers.has(@id)
+    and nursery.ledger.mothers[@id].can_lay(puddle, eggs)
+
   @sit(:whipping(puddle, eggs), puddles[puddle], now, whipping_ticks)
   nursery.lay(@id, puddle, eggs, @facing * -1.0, now)
 }
@@ -168,10 +174,8 @@ fn Frog.leave(edit self, now: Tick, edit rng: Rng) {
 // Her errand is one that the rules for a mother allow.
 pub spec fn Frog.can_finish_errand(self, ledger: Ledger) -> Bool {
   ledger.mothers.get(@id) is some(mother) and match @errand {
-    :seeking(puddle) | :tasting(puddle) => mother.finds.size < 5 and not mother.has_visited(puddle)
-    :going_back(puddle, eggs) => mother.has_visited(puddle)
-      and not mother.has_nest_in(puddle)
-      and 1 <= eggs <= mother.eggs.unlaid
+    :seeking(puddle) | :tasting(puddle) => mother.can_taste(puddle)
+    :going_back(puddle, eggs) => mother.can_lay(puddle, eggs)
     else => true
   }
 }
@@ -189,8 +193,7 @@ spec fn Frog.after_tasting(
       and now >= @ends
       and not calendar.is_dawn(now)
       and id < puddles.size
-      and mother.finds.size < 5
-      and not mother.has_visited(id) {
+      and mother.can_taste(id) {
     find = puddles[id].taste(id, nursery.young_in(id), now)
     knowing.remember(find)
   }

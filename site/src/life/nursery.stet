@@ -93,7 +93,11 @@ pub fn Nursery.admit(edit self, family: Family, clutch: Size) -> MotherId {
   @ledger.admit(family, clutch)
 }
 
-pub fn Nursery.remember(edit self, mother: MotherId, find: Find) { @ledger.remember(mother, find) }
+pub fn Nursery.remember(edit self, mother: MotherId, find: Find) {
+  proved require @ledger.mothers.has(mother) and @ledger.mothers[mother].can_taste(find.puddle)
+
+  @ledger.remember(mother, find)
+}
 
 // Forgets each mother who has no young developing.
 pub fn Nursery.retire_mothers(edit self) {
@@ -108,6 +112,8 @@ pub fn Nursery.lay(
   side: Vec2,
   now: Tick,
 ) {
+  proved require @ledger.mothers.has(mother) and @ledger.mothers[mother].can_lay(puddle, count)
+
   nest = @ledger.mother(mother).nests.size
   @ledger.lay(mother, puddle, count)
   @broods.push(Brood { mother, nest, puddle, side, laid_at: now })

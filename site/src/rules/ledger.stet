@@ -95,6 +95,7 @@ pub fn Ledger.mother(self, id: MotherId) -> read Mother {
 }
 
 pub fn Ledger.remember(edit self, id: MotherId, find: Find) {
+  proved require @mothers.has(id) and @mothers[id].can_taste(find.puddle)
   claim @carried == old @carried and @changed_only(old self, id)
   claim (old @mothers).has(id)
     and @mothers.has(id)
@@ -108,6 +109,7 @@ pub fn Ledger.remember(edit self, id: MotherId, find: Find) {
 }
 
 pub fn Ledger.lay(edit self, id: MotherId, puddle: PuddleId, count: Size) {
+  proved require @mothers.has(id) and @mothers[id].can_lay(puddle, count)
   claim @carried == old @carried and @changed_only(old self, id)
   claim (old @mothers).has(id)
     and @mothers.has(id)

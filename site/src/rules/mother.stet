@@ -37,6 +37,14 @@ pub type Mother {
   claim @eggs.total() == @carried
   claim @eggs.developing == @nests.sum(nest => nest.developing)
   claim @eggs.grown == @nests.sum(nest => nest.grown)
+  // Whatever happens to her, her clutch and her earlier finds stay as they were.
+  claim every method { @has_kept(old self) }
+
+pub spec fn Mother.has_kept(self, before: Mother) -> Bool {
+  (@family, @carried) == (before.family, before.carried)
+    and @finds.size >= before.finds.size
+    and @finds[..before.finds.size] == before.finds
+}
 
 pub fn Mother.new(family: Family, clutch: Size) -> Mother {
   claim result.family == family and result.eggs == Tally { unlaid: clutch }
@@ -53,6 +61,14 @@ pub fn Mother.has_nest_in(self, puddle: PuddleId) -> Bool {
   @nests.any(nest => nest.puddle == puddle)
 }
 
+pub fn Mother.can_taste(self, puddle: PuddleId) -> Bool {
+  @finds.size < max_visits and not @has_visited(puddle)
+}
+
+pub fn Mother.can_lay(self, puddle: PuddleId, count: Size) -> Bool {
+  @has_visited(puddle) and not @has_nest_in(puddle) and 1 <= count <= @eggs.unlaid
+}
+
 // She keeps a find just as it was, and never revises an earlier one.
 pub spec fn Mother.has_remembered(self, before: Mother, find: Find) -> Bool {
   @finds == before.finds + [find]
@@ -61,7 +77,8 @@ pub spec fn Mother.has_remembered(self, before: Mother, find: Find) -> Bool {
 }
 
 pub fn Mother.remember(edit self, find: Find) {
-  require @finds.size < max_visits and not @has_visited(find.puddle)
+  require @can_taste(find.puddle)
+  proved require @can_taste(find.puddle)
   claim @has_remembered(old self, find)
 
   @finds.push(find)
@@ -76,7 +93,8 @@ pub spec fn Mother.has_laid(self, before: Mother, puddle: PuddleId, count: Size)
 }
 
 pub fn Mother.lay(edit self, puddle: PuddleId, count: Size) {
-  require @has_visited(puddle) and not @has_nest_in(puddle) and 1 <= count <= @eggs.unlaid
+  require @can_lay(puddle, count)
+  proved require @can_lay(puddle, count)
   claim @has_laid(old self, puddle, count)
 
   @nests.push(Nest { puddle, laid: count, developing: count })
