@@ -11,6 +11,14 @@ fn Forest.check_rules(self) {
     expect ledger.mother(brood.mother).nests[brood.nest].puddle == brood.puddle
     expect calendar.is_night(brood.laid_at)
   }
+
+  // The crowd that a mother tastes, and that a card shows, is all that the nests there still have.
+  var crowds = List.filled(@puddles.size, 0)
+  for _, mother in ledger.mothers {
+    for nest in mother.nests { crowds[nest.puddle] += nest.developing }
+  }
+
+  for id, crowd in crowds { expect @nursery.young_in(id) == crowd }
 }
 
 test "for a week, every developing egg is in a brood that was laid by night" {
@@ -85,6 +93,22 @@ test "until it rains, each puddle dries in the hour that was forecast" (start: T
   }
 
   expect forecasts.any(forecast => forecast < hours)
+}
+
+test "a shower fills every puddle, and the forecast in its last moment comes true" {
+  var forest = Forest(1)
+  forest.run_for(calendar.night + 2 * calendar.hour)
+  forest.call_rain()
+  while forest.weather.is_raining(forest.now + 1) { forest.step() }
+  expect forest.puddles.all(puddle => puddle.water == puddle.depth)
+
+  forecasts = forest.puddles.map(puddle => puddle.hours_left(forest.now))
+  for hours in 0..=24 {
+    for id, puddle in forest.puddles { expect puddle.is_dry() == (hours >= forecasts[id]) }
+    forest.run_for(calendar.hour)
+  }
+
+  expect forecasts.any(forecast => forecast <= 24)
 }
 
 fn forest_with_new_puddle(now: Tick) -> (Forest, PuddleId) {

@@ -142,6 +142,41 @@ test "a puddle's card counts down the hours of its water, through a sunny day" {
   expect page.forecast() == "It's dry until the next shower."
 }
 
+// How long the small puddle would last with no more rain, found by letting a copy of it dry.
+fn Visit.hours_to_dry(self) -> Int {
+  id = floor.puddle_at(@forest.puddles, small_puddle) else panic("there's no puddle there")
+  var puddle = copy @forest.puddles[id], ticks = 0
+  while not puddle.is_dry() {
+    ticks += 1
+    puddle.step(@forest.now + ticks, false)
+  }
+
+  ticks.ceil_div(calendar.hour)
+}
+
+test "during a shower, a puddle's card counts as if the rain had just stopped" {
+  set_time_limit(480s)
+  var page = watch_small_puddle_at_dawn()
+  page.play_for(21s)
+  expect page.forecast() == "Its water would last 3 hours."
+
+  // Rain that has yet to fall adds nothing.
+  page.tab.click("Rain")
+  page.forest.call_rain()
+  expect page.forecast() == "Its water would last 3 hours."
+
+  var shown = List<Int>()
+  for time in [400ms, 600ms, 2s, 6s] {
+    page.play_for(time)
+    expect page.forest.weather.is_raining(page.forest.now)
+    expect page.forecast() == "Its water would last {page.hours_to_dry()} hours."
+    shown.push(page.hours_to_dry())
+  }
+
+  // The hours rise with the water, until it's brimming.
+  expect shown == [11, 19, 24, 24]
+}
+
 test "shade adds to the hours on a puddle's card at once" {
   set_time_limit(480s)
   page = watch_small_puddle_at_dawn()
