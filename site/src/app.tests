@@ -1,13 +1,18 @@
-import shading { vec2 }
-import test_tabs { css, open_tab, wait }
+import shading { Vec2, vec2 }
+import test_tabs { TestColor, css, open_tab, wait }
 import ./looking { Visit, family_shown, is_black, is_foam, is_leaf, is_red, is_water, visit }
 import ./life/calendar
 import ./life/floor
+import ./life/forest { Forest }
+import ./life/nursery { Passing }
 import ./life/puddle { Puddle }
 import ./rules/family { Family }
 import ./scene/air
 import ./scene/colors
 import ./scene/frogs
+import ./scene/glows { Glow }
+import ./scene/larvae
+import ./scene/marks
 import ./scene/plants
 import ./scene/sky { Sky }
 
@@ -164,16 +169,26 @@ test "in a dry spell the water shrinks, and leaves a bed of clay" {
   expect not is_water(page.color_at(low.at + vec2(low.radius * 0.85, 0.0)))
 }
 
+// Places near the middle of the floor that aren't in a puddle.
+fn Visit.bare_spots(self) -> List<Vec2> {
+  List
+    .filled_by(400, k => vec2(700.0 + F32(k % 20) * 20.0, 350.0 + F32(k / 20) * 20.0))
+    .filter(spot => floor.puddle_at(@forest.puddles, spot) is none)
+}
+
+fn Visit.clearing(self) -> Vec2 {
+  @bare_spots()
+      .filter_map(spot => floor.site_near(@forest.puddles, spot))
+      .max_by(site => site.radius)?.at
+    else panic("there's no clearing")
+}
+
 test "digging makes a puddle where there's room, and says so where there's none" {
   set_time_limit(480s)
   var page = visit()
-  spots = List.filled_by(400, k => vec2(700.0 + F32(k % 20) * 20.0, 350.0 + F32(k / 20) * 20.0))
-  puddles = page.forest.puddles
-  bare = spots.filter(spot => floor.puddle_at(puddles, spot) is none)
-  clearing = bare.filter_map(spot => floor.site_near(puddles, spot)).max_by(site => site.radius)?.at
-    else panic("there's no clearing")
-  cramped =
-    bare.last_where(spot => floor.site_near(puddles, spot) is none) else panic("nowhere is cramped")
+  clearing = page.clearing()
+  cramped = page.bare_spots().last_where(spot => floor.site_near(page.forest.puddles, spot) is none)
+    else panic("nowhere is cramped")
   page.redraw()
   expect not is_water(page.color_at(clearing))
 
@@ -228,6 +243,86 @@ test "ferns and glowing mushrooms grow between the puddles" {
 
 // The sky as the page has it, to within a tick.
 fn Visit.sky(self) -> Sky { Sky(F64(@forest.now), @forest.weather, @camera.view(), 2.0) }
+
+// A meal whose ripple has spread far enough to see, and hasn't yet faded.
+fn recent_meal(forest: Forest) -> Passing? {
+  forest.nursery.passings.first_where(passing => {
+    passing.fate == :eaten
+      and 3 <= forest.now - passing.at <= 4
+      and (forest.puddles[passing.brood.puddle].at - floor.size / 2.0).length() < 480.0
+  })
+}
+
+// Red light on blue water. A larva's own red has no blue in it.
+fn is_pink(color: TestColor) -> Bool {
+  color.r > 150 and color.r > color.g + 30 and color.b > color.g
+}
+
+test "a larva's bite sends a red ripple over the water, which is soon gone" {
+  set_time_limit(480s)
+  var page = visit()
+  page.play_until(forest => recent_meal(forest) is not none)
+  meal = try recent_meal(page.forest)
+  ripple = try larvae.strike(page.forest, meal, F64(page.forest.now), page.sky().time)
+  page.zoom_in_on(ripple.at)
+  expect page.colors_along(ripple.at, ripple.radius).count(is_pink) >= 5
+
+  page.play_for(1s)
+  page.redraw()
+  expect page.colors_along(ripple.at, ripple.radius).count(is_pink) == 0
+}
+
+// At how many of twelve places round a circle the picture is brighter than it was.
+fn Visit.brightened(self, mark: Glow, before: [TestColor]) -> Int {
+  now = @colors_along(mark.at, mark.radius)
+  List.filled_by(now.size, k => Int(now[k].r) - before[k].r).count(gain => gain > 25)
+}
+
+test "the pointer outlines the puddle under it, and a tool leaves a splash there that fades" {
+  set_time_limit(480s)
+  var page = visit()
+  (_, puddle) = page.empty_puddles()[0]
+  outline = try marks.aim(page.forest, none, puddle.at)
+  splash = marks.Splash { at: puddle.at, age: 0.2 }.glow()
+  page.zoom_in_on(puddle.at)
+  page.tab.click("Stop watching")
+  page.tab.click("Larvae")
+  page.redraw()
+  (unmarked, calm) =
+    (page.colors_along(outline.at, outline.radius), page.colors_along(splash.at, splash.radius))
+
+  page.point_at(puddle.at)
+  page.redraw()
+  expect page.brightened(outline, unmarked) == 12 and page.brightened(splash, calm) == 0
+
+  page.tab.pointer_down()
+  page.tab.pointer_up()
+  page.redraw()
+  expect page.brightened(splash, calm) == 12
+
+  page.tab.hover(css("h1"))
+  wait(1s)
+  page.redraw()
+  expect page.brightened(outline, unmarked) == 0 and page.brightened(splash, calm) == 0
+}
+
+test "over bare ground, the pointer outlines a new puddle only while it has the shovel" {
+  set_time_limit(480s)
+  var page = visit()
+  clearing = page.clearing()
+  outline = try marks.aim(page.forest, :dig, clearing)
+  page.zoom_in_on(clearing)
+  page.tab.click("Stop watching")
+  page.redraw()
+  unmarked = page.colors_along(outline.at, outline.radius)
+
+  for (tool, lit) in [("Net", 0), ("Dig", 12)] {
+    page.tab.click(tool)
+    page.point_at(clearing)
+    page.redraw()
+    expect page.brightened(outline, unmarked) == lit
+  }
+}
 
 test "fireflies shine on a dry night, and a shower puts them out and streaks the air" {
   set_time_limit(480s)

@@ -118,6 +118,11 @@ pub fn Visit.colors_around(self, center: Vec2, radius: F32, count: Size) -> List
   })
 }
 
+// The colors at twelve places that are spread evenly round a circle.
+pub fn Visit.colors_along(self, center: Vec2, radius: F32) -> List<TestColor> {
+  List.filled_by(12, k => @color_at(center + shading.direction(F32(k) * 0.5236) * radius))
+}
+
 // The puddles that are near enough to the middle to be brought there, with their ids.
 pub fn Visit.inner_puddles(self) -> List<(Int, Puddle)> {
   List
@@ -138,10 +143,14 @@ pub fn Visit.empty_puddles(self) -> List<(Int, Puddle)> {
   })
 }
 
-// Taps a place on the floor, and moves the pointer away so that it leaves no mark.
-pub fn Visit.tap(self, place: Vec2) {
+pub fn Visit.point_at(self, place: Vec2) {
   pixel = @camera.pixel_of(place)
   @tab.point_at(css("canvas"), pixel.x, pixel.y)
+}
+
+// Taps a place on the floor, and moves the pointer away so that it leaves no mark.
+pub fn Visit.tap(self, place: Vec2) {
+  @point_at(place)
   @tab.pointer_down()
   @tab.pointer_up()
   @tab.hover(css("h1"))

@@ -1,0 +1,38 @@
+import shading { vec2 }
+
+test "over a puddle, every tool outlines it, clear of its water" {
+  forest = Forest(1)
+  tool: Tool? = each(none, some(Tool.dig), some(Tool.shade), some(Tool.larvae), some(Tool.net))
+  for puddle in forest.puddles {
+    outline = try aim(forest, tool, puddle.at + vec2(puddle.radius * 0.9, 0.0))
+    expect outline.at == puddle.at and puddle.radius < outline.radius < puddle.radius * 2.0
+  }
+}
+
+test "over bare ground, only the shovel leaves a mark, which is the puddle that it would dig" {
+  var forest = Forest(1), dug = 0, refused = 0
+  for k in 0..200 {
+    at = vec2(700.0 + F32(k % 20) * 20.0, 350.0 + F32(k / 20) * 20.0)
+    if floor.puddle_at(forest.puddles, at) is not none { continue }
+    expect aim(forest, none, at) is none
+    for tool in [Tool.shade, :larvae, :net] { expect aim(forest, tool, at) is none }
+
+    outline = aim(forest, :dig, at)
+    if forest.dig(at) is some(id) {
+      expect outline?.at == forest.puddles[id].at and outline?.radius == forest.puddles[id].radius
+      dug += 1
+    } else {
+      expect outline is none
+      refused += 1
+    }
+  }
+
+  expect dug > 0 and refused > 0
+}
+
+test "a splash spreads from where the tool was used, and fades to nothing" {
+  at = vec2(30.0, 40.0)
+  (fresh, last) = (Splash { at }.glow(), Splash { at, age: splash_seconds }.glow())
+  expect fresh.at == at and last.at == at and last.radius > fresh.radius * 4.0
+  expect fresh.color == chalk and last.color == shading.black
+}
