@@ -20,18 +20,21 @@ test "the families are listed with their mothers, and can be compared" {
 
   tab.click("Compare the families")
   expect tab.count(css(".history > div")) == 3
-  hasty = forest.nursery.ledger.tally_of(:hasty)
-  numbers = [
-    hasty.total(),
-    hasty.unlaid,
-    hasty.developing,
-    hasty.eaten,
-    hasty.dried,
-    hasty.starved,
-    hasty.grown,
-  ]
-  cells = tab.texts(css("tbody tr:last-child > *"))
-  expect cells[0] == "Hasty" and cells[1..8] == numbers.map(number => "{number}")
+  cells = tab.texts(css("tbody tr > *")).chunks(9).list()
+  expect cells.map(row => row[0]) == ["Wary", "Loner", "Prudent", "Hedger", "Hasty"]
+  for k, family in Family.all {
+    own = forest.nursery.ledger.tally_of(family)
+    numbers = [
+      own.total(),
+      own.unlaid,
+      own.developing,
+      own.eaten,
+      own.dried,
+      own.starved,
+      own.grown,
+    ]
+    expect cells[k][1..8] == numbers.map(number => "{number}")
+  }
 
   tab.click("Close")
   expect tab.count(css(".history")) == 0

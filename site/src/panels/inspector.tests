@@ -4,7 +4,10 @@ import ../life/calendar
 import ../life/floor
 import ../looking { Visit, family_shown, visit }
 import ../rules/choice
+import ../rules/eggs { Tally }
 import ../rules/family { Family }
+import ../rules/ledger { MotherId }
+import ../rules/mother { PuddleId }
 import ./families { title_of }
 import ./wording
 
@@ -110,6 +113,71 @@ test "a puddle's card lists its young and its survivors, and leads to their moth
   expect page.tab.count(css(".nest")) == nursery.ledger.mother(broods[0].mother).nests.size
   page.tab.click("Stop watching")
   expect page.tab.count(css(".inspector")) == 0
+}
+
+// Reads a puddle's card against the nests that the ledger has there.
+fn Visit.check_puddle_card(self, id: PuddleId) {
+  (nursery, puddle) = (@forest.nursery, @forest.puddles[id])
+  var rows = List<Text>()
+  for brood in nursery.broods.filter(brood => brood.puddle == id) {
+    young = nursery.ledger.mother(brood.mother).nests[brood.nest].developing
+    is_in_foam = @forest.now - brood.laid_at < 11 * calendar.hour
+    rows.push(
+      if is_in_foam { "{young} eggs in foam" } else { young.with_noun("tadpole", "tadpoles") }
+    )
+  }
+
+  expect @tab.texts(css(".broods b")) == rows
+  expect puddle.is_dry()
+    or @tab.texts(css(".facts li"))[1] == "It has {wording.larvae(puddle.larvae.size)}."
+  grown = Family.all.sum(family => nursery.ledger.survivors_of(id, family))
+  expect @tab.texts(css(".inspector .doing"))
+    == ["{grown.with_noun("frog has", "frogs have")} climbed out of it."]
+}
+
+fn Visit.check_mother_card(self, id: MotherId) {
+  mother = @forest.nursery.ledger.mother(id)
+  Tally { unlaid, developing, eaten, dried, starved, grown } = mother.eggs
+  expect @tab.has_text(css(".inspector"), " · {mother.carried} eggs")
+  expect @tab.texts(css(".inspector dd"))
+    == [unlaid, developing, eaten + dried + starved, grown].map(count => "{count}")
+  for nest in mother.nests {
+    number = mother.finds.find_where(find => find.puddle == nest.puddle) else panic("no such find")
+    expect @tab.texts(css(".finds li:nth-child({number + 1}) .nest")) == [wording.progress_of(nest)]
+  }
+}
+
+test "both cards follow a split clutch, from foam to its losses and its frogs" {
+  set_time_limit(480s)
+  var page = visit(1280, 800)
+  page.tab.click("10×")
+  page.tab.click("Pause")
+  page.play_for(2s)
+
+  // A copy of the forest tells whose young will have mixed fortunes.
+  var future = copy page.forest
+  future.run_for(36 * calendar.hour)
+  brood = page.forest.nursery.broods.first_where(brood => {
+    not brood.has_hatched()
+      and page.is_in_view(page.forest.puddles[brood.puddle].at)
+      and future.nursery.ledger.mothers.get(brood.mother) is some(mother)
+      and mother.nests.size >= 2
+      and mother.eggs.lost() > 0
+      and mother.nests[brood.nest].grown > 0
+      and mother.nests[brood.nest].developing > 0
+  }) else panic("nobody's young will both grow and be lost")
+
+  page.tab.click("Stop watching")
+  for stage in 0..3 {
+    if stage > 0 { page.play_for(5400ms) }
+    page.tap(page.forest.puddles[brood.puddle].at)
+    page.check_puddle_card(brood.puddle)
+    page.tab.click(wording.name_of(brood.mother))
+    page.check_mother_card(brood.mother)
+    page.tab.click("Stop watching")
+  }
+
+  expect page.forest.now == future.now
 }
 
 // The small puddle that's nearest to the middle of the floor.
