@@ -1,4 +1,5 @@
 import shading { vec2 }
+import ../rules/eggs { Fate }
 
 fn Forest.check_rules(self) {
   ledger = @nursery.ledger
@@ -31,6 +32,50 @@ test "for a week, every developing egg is in a brood that was laid by night" {
   tally = forest.nursery.ledger.tally()
   expect tally.grown > 1000 and tally.eaten > 0 and tally.dried > 0 and tally.starved > 0
   expect forest.nursery.ledger.mothers.size < 240
+}
+
+// The froglets and the ripples are drawn from the passings.
+test "each tick's passings are just what each family's totals gained in it" {
+  var forest = Forest(1)
+  for _ in 0..3 * calendar.day {
+    before = Family.all.map(family => forest.nursery.ledger.tally_of(family))
+    forest.step()
+    for k, family in Family.all {
+      after = forest.nursery.ledger.tally_of(family)
+      fresh = forest.nursery.passings.filter(
+        passing => passing.at == forest.now and passing.family == family
+      )
+      shown = Fate.all.map(fate => fresh.sum(passing => if passing.fate == fate {
+        passing.count
+      } else {
+        0
+      }))
+
+      expect shown == [
+        after.eaten - before[k].eaten,
+        after.dried - before[k].dried,
+        after.starved - before[k].starved,
+        after.grown - before[k].grown,
+      ]
+    }
+  }
+
+  tally = forest.nursery.ledger.tally()
+  expect tally.eaten > 0 and tally.dried > 0 and tally.starved > 0 and tally.grown > 0
+}
+
+test "at dusk, the only mothers left from earlier nights are those whose young are developing" {
+  var forest = Forest(1)
+  for _ in 0..5 {
+    forest.run_for(calendar.day)
+    for id, mother in forest.nursery.ledger.mothers {
+      is_new = forest.frogs.any(frog => frog.id == id)
+      has_just_finished = forest.nursery.passings.any(
+        passing => passing.brood.mother == id and passing.at == forest.now
+      )
+      expect is_new or has_just_finished or mother.eggs.developing > 0
+    }
+  }
 }
 
 test "in one night, some mothers lay at once, some split their clutches and some go back" {
@@ -95,9 +140,10 @@ test "until it rains, each puddle dries in the hour that was forecast" (start: T
   expect forecasts.any(forecast => forecast < hours)
 }
 
-test "a shower fills every puddle, and the forecast in its last moment comes true" {
+test "a shower fills every puddle, shaded or not, and the forecast in its last moment comes true" {
   var forest = Forest(1)
   forest.run_for(calendar.night + 2 * calendar.hour)
+  for id in 0..forest.puddles.size by 2 { forest.toggle_shade(id) }
   forest.call_rain()
   while forest.weather.is_raining(forest.now + 1) { forest.step() }
   expect forest.puddles.all(puddle => puddle.water == puddle.depth)
@@ -157,6 +203,18 @@ test "the net takes every larva, even one that has just been dropped" {
   var forest = Forest(1)
   expect forest.drop_larva(5) and forest.drop_larva(5)
   expect forest.net_larvae(5) == 2 and forest.puddles[5].larvae.is_empty()
+}
+
+test "a larva that's dropped by night flies off at dawn, three days on" {
+  var forest = Forest(1)
+  forest.deepen(5)
+  expect forest.drop_larva(5)
+  forest.run_for(3 * calendar.day + calendar.night - 1)
+  expect forest.puddles[5].larvae.has(3 * calendar.day)
+
+  forest.step()
+  expect not forest.puddles[5].larvae.has(3 * calendar.day)
+  expect forest.dragonflies.any(fly => fly.from == forest.puddles[5].at)
 }
 
 // The family that has raised the most of its eggs after a month, in which `meddle` is called each

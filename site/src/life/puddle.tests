@@ -57,3 +57,12 @@ test "larvae leave when their time has come" {
   expect puddle.release_larvae(10) == 1
   expect puddle.larvae == [30]
 }
+
+test "a puddle feeds fewer young as its water shrinks, and a mother finds that" {
+  var puddle = puddle_of(2960)
+  expect puddle.room() == 67
+
+  // With a quarter of the water left, it has 0.25 ^ 0.6 of its area.
+  dry_for(edit puddle, 1)
+  expect puddle.water == 740 and puddle.taste(0, 0, 0).room == 29
+}

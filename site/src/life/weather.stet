@@ -33,3 +33,10 @@ test "showers end at dusk, and are never more than three days apart" (seed: u8) 
     expect weather.ends % calendar.day == 0 and now - weather.began < 3 * calendar.day
   }
 }
+
+test "calling for rain during a shower makes it go on for longer" {
+  var weather = Weather()
+  weather.start_shower(200)
+  weather.start_shower(260)
+  expect weather.began == 200 and weather.is_raining(359) and not weather.is_raining(360)
+}
