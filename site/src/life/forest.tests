@@ -20,6 +20,13 @@ fn Forest.check_rules(self) {
   }
 
   for id, crowd in crowds { expect @nursery.young_in(id) == crowd }
+
+  // A mother tastes a puddle, or lays in it, only from its shore.
+  for frog in @frogs {
+    if frog.errand is :tasting(id) | :whipping(id, _) {
+      expect (frog.place(F64(@now)) - @puddles[id].at).length() < @puddles[id].radius + 5.1
+    }
+  }
 }
 
 test "for a week, every developing egg is in a brood that was laid by night" {

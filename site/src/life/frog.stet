@@ -170,6 +170,8 @@ fn Frog.leave(edit self, now: Tick, edit rng: Rng) {
 }
 
 // ## What a step has to do
+// Only claims use these. They're kept apart from the code above, so that one slip can't change
+// both.
 
 // Her errand is one that the rules for a mother allow.
 pub spec fn Frog.can_finish_errand(self, ledger: Ledger) -> Bool {
@@ -201,6 +203,7 @@ spec fn Frog.after_tasting(
   knowing
 }
 
+// This is given the hollows' places and not the puddles, so it can't depend on what's in them.
 spec fn Frog.next_errand(self, mother: Mother, now: Tick, places: [Vec2], rng: Rng) -> Errand {
   if calendar.is_dawn(now) and @errand is :seeking(_) | :tasting(_) | :going_back(_, _) {
     return :leaving
