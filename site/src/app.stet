@@ -1,11 +1,20 @@
 // The page: the forest, with its panels laid over it.
 import widgets/toasts
 import widgets/tooltips
+import ./life/frog { Frog }
+import ./life/nursery { Nursery }
 import ./panels/almanac { Almanac }
 import ./panels/help { Help }
 import ./panels/inspector { Inspector }
 import ./panels/toolbar { Toolbar }
+import ./rules/mother { Mother }
 import ./stage { Stage }
+
+// Nothing on the page goes around the steps whose claims say what a mother learns and lays, and
+// what becomes of her young.
+claim never uses Mother.remember except [Frog.step]
+claim never uses Mother.lay except [Frog.step]
+claim never uses Mother.settle except [Nursery.live_an_hour]
 
 view Page() {
   <main class="dark" on.keydown={help.press_key(event)}>

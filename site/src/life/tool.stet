@@ -15,6 +15,8 @@ pub table Refusal | message: Str {
 }
 
 pub fn Tool.use(self, edit forest: Forest, at: Vec2) {
+  claim identical(forest.nursery, old forest.nursery) and identical(forest.frogs, old forest.frogs)
+
   found = floor.puddle_at(forest.puddles, at)
   if self == :dig and found is none {
     if forest.dig(at) is none { fail Refusal.no_room }
