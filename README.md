@@ -24,26 +24,43 @@ It needs a browser that has WebGPU.
 ## Its rules
 
 **A mother compares only puddles that she has visited, using what she found at the time.**
-- Proved: she has five finds at most, and tasting, laying and losing young never change an earlier
-  one. Her choice is worked out from her own state and whether there's time left, and can't see the
-  forest. When she chooses to lay, it's in the find that appeals most to her of those that don't
-  have her nest already, and never in one that she found dry. She gives up with eggs left only when
-  she can't search on and every unused find seemed hopeless. More larvae, more tadpoles or a greater
-  risk of drying never make a puddle appeal more. She has nests only in puddles that she has visited.
-- Only tested: that a find says what was really in the puddle, that the frog does what she chose and
-  doesn't taste again when she goes back, when she splits her clutch, and that dawn ends her search.
+- Proved of what she knows: she gains a find only by finishing a taste, and it has that puddle's
+  larvae, room and risk of drying at that moment. She has five finds at most, one to a puddle, and
+  nothing changes an earlier one. The viewer's tools change no mother.
+- Proved of where she goes: each errand, and so her pick of the next hollow, is worked out from her
+  own state, the time, chance and where the hollows lie. Nothing in any puddle comes into it but her
+  finds. She does what she chose, doesn't taste again when she goes back, and is never searching or
+  going back by day.
+- Proved of her choice: she lays in the find that appeals most to her of those that don't have her
+  nest already, and never in one that she found dry. She splits her clutch only if both parts have
+  ten eggs or more, and she has the time and a visit or a find left for the rest. She gives up with
+  eggs left only when she can't search on and every unused find seemed hopeless, or it's day. More
+  larvae, more tadpoles or a greater risk of drying never make a puddle appeal more, and every
+  family minds each of them. She has nests only in puddles that she has visited, and one to a
+  puddle.
+- Only tested: adding up the young that she finds, and how much room the water gives; that she picks
+  a near hollow, and is at its shore when she tastes or lays; how much each family minds each
+  danger, when a find is good enough to stop at, and how many eggs go in each nest; and which ticks
+  are night.
 
 **Her nests never hold more eggs than she carried.**
 - Proved: the eggs that she has laid and those that she still has always add up to her clutch, and
-  no nest has more young than were laid in it. A call that asked her to lay more than she has, or
-  in a puddle that she hasn't visited, would be stopped by a check as it runs.
+  no nest has more young than were laid in it. A frog lays just the eggs that she chose to, and
+  never asks to lay more than she has.
 
 **Every egg is accounted for as unlaid, developing, lost or grown into a frog.**
-- Proved: those four add up to each mother's clutch, and for the whole forest they add up to all the
-  eggs that mothers have brought into it. The puddles' survivors add up to the number grown.
-- Only tested: who is eaten, starves, dries out or grows up, that a survivor is credited to the
-  right puddle and family, each family's own totals, and that the panels, tadpoles and rings show
-  what the ledger has.
+- Proved of the counts: those four add up to each mother's clutch, and for the whole forest they add
+  up to all the eggs that mothers have brought into it. Each step of the ledger changes the named
+  mother as asked, and no other. A family's totals change just as its own mothers' do and outlast
+  them, and the forest's are the five families' added up. A survivor is credited to its nest's
+  puddle and its mother's family, and to no other.
+- Proved of the young: each nest that still has any is one brood, in that puddle, and there are no
+  other broods. Nothing befalls eggs in foam. Tadpoles are eaten only where there are larvae, starve
+  only where they outnumber the room, dry out only in a dry puddle, and leave only from a wet one,
+  once they're fully grown.
+- Only tested: how fast the young hatch and grow; that those fates do come, and to how many;
+  counting a puddle's tadpoles; when a mother is forgotten; and that the panels, tadpoles, froglets
+  and rings show what the ledger has.
 
 **A puddle's card says when it will be dry,** in hours of the page's clock, rounded up, if no rain
 falls from now on and nobody touches it. During a shower it counts as if the rain had just stopped.
@@ -51,22 +68,28 @@ A mother judges drying by the same hours, as they are when she tastes: 46 or mor
 or fewer is the worst for a wet puddle.
 - Proved: left alone with no rain, a puddle that's given N hours still has water after N − 1 and is
   dry after N, at any time of day, shaded or not. A taste finds no risk, or the worst, at just those
-  limits, and finds a puddle dry only when it is.
-- Only tested: that the card shows that number, that the card, the mothers and the drying all go by
-  the same clock, the risk between the two limits, and the words for it.
+  limits, and finds a puddle dry only when it is. Water that will last longer never seems riskier.
+  The mothers and the drying go by the same clock.
+- Only tested: that the card shows that number by that clock, in a shower too; that every puddle
+  dries or fills at each tick; the exact risk between the two limits, and the words for it.
 
 It's also proved that a puddle never holds more water than its depth, that a dry one has no larvae,
 and that the formula for a family's mothers never gives fewer than two.
 
+The proofs are about steps that finish. They don't rule out a panic from a check that's made as the
+page runs, such as that a puddle's id is in range, or that a fate takes no more young than a nest
+has.
+
 Nothing about the picture is proved. Tests open the page on a software GPU and look for puddles,
-dry beds, mothers, foam, tadpoles, froglets, rings, larvae, dragonflies, shade leaves, a mother's
-trail, plants, fireflies and rain. The ripple of a larva's bite and the marks under the pointer
-aren't tested, and it hasn't been run on a real GPU.
+dry beds, mothers, foam, tadpoles, froglets, rings, larvae and the ripples of their bites,
+dragonflies, shade leaves, a mother's trail, the pointer's outlines and splash, plants, fireflies
+and rain. It hasn't been run on a real GPU.
 
 ## Where the brief was silent
 
 - A mother has one night. Eggs that she takes home stay counted as unlaid.
 - She picks the next hollow to visit by nearness and chance, so she can waste a visit on a dry one.
+  She hops on until she meets its water, so a shrunken puddle takes a little longer to reach.
 - She counts eggs in foam as part of a puddle's crowd, which her find gives as in "101 young, room
   for 124". Foam keeps them safe until they hatch.
 - The sun dries a puddle six times as fast as the night does, or twice as fast if it's shaded. Shade
@@ -78,10 +101,10 @@ aren't tested, and it hasn't been run on a real GPU.
 
 ## The code
 
-It's all in site/src. `rules/` has the proved rules, in whole numbers. `life/` is the forest, which
-moves a tick at a time and knows nothing of the page. `scene/` draws it, with each shape cut out of
-a quad by its shader. `panels/` has the text and buttons, and `world.stet` and `viewer.stet` hold
-the page's state.
+It's all in site/src. `rules/` has the rules for mothers and eggs, in whole numbers. `life/` is the
+forest, which moves a tick at a time and knows nothing of the page. Both have claims. `scene/` draws
+it, with each shape cut out of a quad by its shader. `panels/` has the text and buttons, and
+`world.stet` and `viewer.stet` hold the page's state.
 
 The page uses Stet's look, icons, dialog, toasts, tooltips, shortcuts, data_table and gestures. It
 leaves out extra/zoomable, which magnifies markup, because the canvas has to be drawn again at each
