@@ -82,6 +82,16 @@ test "dawn catches her on her way, and her eggs stay unlaid" {
   expect night.mother().finds.is_empty() and night.mother().eggs.unlaid == 40
 }
 
+test "she keeps no eggs back if it will be too late to search once her nest is made" {
+  // She finishes tasting with four hours left, and the foam takes over an hour.
+  var night = outing(:hedger, [9000, 9000], wakes: calendar.night - 153)
+  night.run_until(errand => errand is :whipping(_, _))
+  expect calendar.until_dawn(night.frog.began) == 4 * calendar.hour
+
+  night.run_until(errand => errand == :gone)
+  expect night.mother().nests.map(nest => nest.laid) == [40]
+}
+
 test "with no puddles at all, she goes home" {
   var night = outing(:hedger, [])
   night.run_until(errand => errand == :gone)
