@@ -101,6 +101,24 @@ test "in one night, some mothers lay at once, some split their clutches and some
   expect not went_back.is_empty()
 }
 
+test "a mother who splits her clutch always reaches another puddle with the rest" (seed: u8) {
+  var forest = Forest(seed), carrying = Set<MotherId>(), splits = 0
+  for _ in 0..3 * calendar.day {
+    forest.step()
+    for frog in forest.frogs {
+      has_eggs = forest.nursery.ledger.mother(frog.id).eggs.unlaid > 0
+      match frog.errand {
+        :whipping(_, _) if has_eggs => if carrying.add(frog.id) { splits += 1 }
+        :whipping(_, _) | :tasting(_) => _ = carrying.swap_remove(frog.id)
+        :leaving => expect not carrying.has(frog.id)
+        else => {}
+      }
+    }
+  }
+
+  expect splits >= 30
+}
+
 test "a family with more adults sends out more mothers, and one with none still sends two" {
   var forest = Forest(1)
   forest.adults = [3000, 1500, 0, 0, 0]

@@ -82,6 +82,13 @@ pub fn Frog.step(edit self, now: Tick, puddles: [Puddle], edit nursery: Nursery,
     nursery.ledger.mothers[@id] == knowing
   }
 
+  // If she keeps eggs back from a nest, she'll set off with them when it's made, and not go home.
+  claim if @errand is :whipping(_, _) and old @errand is not :whipping(_, _) {
+    later = nursery.ledger.mothers[@id]
+    next = @next_errand(later, @ends, puddles.map(puddle => puddle.at), rng)
+    later.eggs.unlaid == 0 or next is :seeking(_) | :going_back(_, _)
+  }
+
   // Daylight ends her search, whatever she was about to do.
   if calendar.is_dawn(now) and @is_searching() { @leave(now, edit rng) }
 
