@@ -4,7 +4,7 @@ import random { Rng }
 import shading { Vec2 }
 import ../rules/choice
 import ../rules/ledger { Ledger, MotherId }
-import ../rules/mother { Find, Mother, PuddleId }
+import ../rules/mother { Find, Mother, PuddleId, max_visits }
 import ./calendar { Tick }
 import ./nursery { Nursery }
 import ./puddle { Puddle }
@@ -154,8 +154,35 @@ fn Frog.lay(
   proved require nursery.ledger.mothers.has(@id)
     and nursery.ledger.mothers[@id].can_lay(puddle, eggs)
 
-  @sit(:whipping(puddle, eggs), puddles[puddle], now, whipping_ticks)
-  nursery.lay(@id, puddle, eggs, @facing * -1.0, now)
+  count = @nest_size(nursery.ledger.mother(@id), puddle, eggs, now, puddles.map(other => other.at))
+  @sit(:whipping(puddle, count), puddles[puddle], now, whipping_ticks)
+  nursery.lay(@id, puddle, count, @facing * -1.0, now)
+}
+
+// She lays as many as she chose, if once this nest is made she'll still be able to search, or to
+// get back to her other finds. Otherwise it gets every egg.
+fn Frog.nest_size(
+  self,
+  mother: Mother,
+  puddle: PuddleId,
+  chosen: Size,
+  now: Tick,
+  places: [Vec2],
+) -> Size {
+  claim result == chosen or result == mother.eggs.unlaid
+  claim if result != mother.eggs.unlaid {
+    time_then = calendar.until_dawn(now) - whipping_ticks
+    has_a_visit = time_then > 110 and mother.finds.size < min(5, places.size)
+    has_a_find = any find in mother.finds { find.puddle != puddle and choice.is_open(mother, find) }
+    time_then > 0 and (has_a_visit or has_a_find)
+  }
+
+  time_left = calendar.until_dawn(now) - whipping_ticks
+  can_search = time_left > searching_time and mother.finds.size < min(max_visits, places.size)
+  others = mother.finds.filter(find => find.puddle != puddle and choice.is_open(mother, find))
+  can_go_back =
+    not others.is_empty() and others.all(find => trip_ticks(@to, places[find.puddle]) < time_left)
+  if can_search or can_go_back { chosen } else { mother.eggs.unlaid }
 }
 
 fn Frog.sit(edit self, errand: Errand, puddle: Puddle, now: Tick, ticks: Size) {
@@ -165,9 +192,12 @@ fn Frog.sit(edit self, errand: Errand, puddle: Puddle, now: Tick, ticks: Size) {
 
 fn Frog.travel(edit self, errand: Errand, to: Vec2, now: Tick) {
   from = @place(F64(now))
-  hops = ((to - from).length() / hop_length).round().to_int_clamped(1, 1000)
   @facing = (to - from).normalize() else @facing
-  (@errand, @from, @to, @began, @ends) = (errand, from, to, now, now + hops * hop_ticks)
+  (@errand, @from, @to, @began, @ends) = (errand, from, to, now, now + trip_ticks(from, to))
+}
+
+fn trip_ticks(from: Vec2, to: Vec2) -> Size {
+  ((to - from).length() / hop_length).round().to_int_clamped(1, 1000) * hop_ticks
 }
 
 // She turns away from the water, and hops off into the leaves.
@@ -219,7 +249,7 @@ spec fn Frog.next_errand(self, mother: Mother, now: Tick, places: [Vec2], rng: R
   if now < @ends { return @errand }
   match @errand {
     :seeking(puddle) => :tasting(puddle)
-    :going_back(puddle, eggs) => :whipping(puddle, eggs)
+    :going_back(puddle, eggs) => :whipping(puddle, @nest_size(mother, puddle, eggs, now, places))
     :hiding | :tasting(_) | :whipping(_, _) => @chosen_errand(mother, now, places, rng)
     :leaving | :gone => :gone
   }
@@ -233,7 +263,9 @@ spec fn Frog.chosen_errand(self, mother: Mother, now: Tick, places: [Vec2], rng:
       next = somewhere_new(@to, mother, places, edit dice)
       :seeking(next else 0)
     }
-    :lay(find, eggs) if @errand == :tasting(find.puddle) => :whipping(find.puddle, eggs)
+    :lay(find, eggs) if @errand == :tasting(find.puddle) => {
+      :whipping(find.puddle, @nest_size(mother, find.puddle, eggs, now, places))
+    }
     :lay(find, eggs) => :going_back(find.puddle, eggs)
     :keep_eggs => :leaving
   }

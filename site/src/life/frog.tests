@@ -92,6 +92,23 @@ test "she keeps no eggs back if it will be too late to search once her nest is m
   expect night.mother().nests.map(nest => nest.laid) == [40]
 }
 
+test "too late to search, she still splits her clutch with a find that she can get back to" {
+  // She passes over the first puddle, and begins her nest in the second with four hours left.
+  (distance, nests) = each((F32(200.0), [20, 20]), (F32(600.0), [40, 0]))
+  var night = outing(:hedger, [9000, 9000, 9000])
+  for id in 0..3 {
+    night.puddles[id] = Puddle(vec2(-100.0 - distance * F32(id), 0.0), 30.0, 9000)
+  }
+
+  night.nursery.remember(night.frog.id, Find { ..night.puddles[0].taste(0, 0, 0), dry_risk: 80 })
+  wakes = calendar.night - 4 * calendar.hour - tasting_ticks - hop_ticks
+  night.frog = Frog(night.frog.id, night.puddles[1].at + vec2(40.0, 0.0), wakes, wakes)
+  night.now = wakes
+  night.run_until(errand => errand == :gone)
+  expect night.mother().finds.map(find => find.puddle) == [0, 1]
+  expect [night.nursery.young_in(1), night.nursery.young_in(0)] == nests
+}
+
 test "with no puddles at all, she goes home" {
   var night = outing(:hedger, [])
   night.run_until(errand => errand == :gone)

@@ -43,7 +43,7 @@ pub proof fn every_danger_counts(family: Family, find: Find) {
 }
 
 // She won't lay twice in one puddle, or in one that seemed hopeless.
-fn is_open(mother: Mother, find: Find) -> Bool {
+pub fn is_open(mother: Mother, find: Find) -> Bool {
   not mother.has_nest_in(find.puddle) and appeal(mother.family, find) > 0
 }
 
