@@ -78,6 +78,13 @@ test "a visitor leaves larvae in a few puddles, and then goes" {
   expect 4 <= puddles.count(puddle => not puddle.larvae.is_empty()) <= 7
 }
 
+test "a visitor that gets to a puddle after dusk leaves no larvae, and goes" {
+  var rng = random.new(1), puddles: List<Puddle> = [Puddle(vec2(50.0, 50.0), 20.0, 1000)]
+  var fly = visitor(calendar.day - 1, puddles, edit rng)
+  for now in calendar.day..calendar.day + 300 { fly.step(now, edit puddles, edit rng) }
+  expect fly.has_left(calendar.day + 300) and puddles[0].larvae.is_empty()
+}
+
 test "a newborn leaves no larvae" {
   var rng = random.new(1), puddles: List<Puddle> = [Puddle(vec2(50.0, 50.0), 20.0, 1000)]
   var fly = newborn(0, puddles[0].at)
