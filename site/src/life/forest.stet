@@ -70,6 +70,9 @@ pub fn Forest.step(edit self) {
   claim before Frog.step(_, now) { now == old @now + 1 }
   claim before Nursery.step(_, now) { now == old @now + 1 }
 
+  // Only the viewer brings larvae by night.
+  claim before Puddle.add_larva { not calendar.is_night(old @now + 1) }
+
   @now += 1
   if calendar.is_dusk(@now) { @begin_night() }
 
