@@ -45,12 +45,15 @@ fn beyond_edge(at: Vec2) -> Vec2 {
 pub fn Dragonfly.has_left(self, now: Tick) -> Bool { @puddle is none and now >= @arrives }
 
 pub fn Dragonfly.step(edit self, now: Tick, edit puddles: [Puddle], edit rng: Rng) {
+  claim before Puddle.add_larva { not calendar.is_night(now) }
+
   here = @puddle else return
   if now < @arrives + hovering_ticks { return }
+  if calendar.is_night(now) { return @fly_to(none, puddles, now) }
 
   for _ in 0..1 + rng.below(3) { _ = puddles[here].add_larva(now + larval_life) }
   @stops_left -= 1
-  is_done = @stops_left == 0 or calendar.is_night(now)
+  is_done = @stops_left == 0
   @fly_to(if is_done { none } else { wet_neighbor(here, puddles, edit rng) }, puddles, now)
 }
 

@@ -8,7 +8,7 @@ import ../rules/mother { PuddleId }
 import ./calendar { Tick }
 import ./dragonfly { Dragonfly }
 import ./floor
-import ./frog { Frog }
+import ./frog { Frog, waiting_spoils_no_errand }
 import ./nursery { Nursery }
 import ./puddle { Puddle }
 import ./weather { Weather }
@@ -87,7 +87,12 @@ pub fn Forest.step(edit self) {
     frog.step(@now, @puddles, edit @nursery, edit @rng)
   }
 
+  spec earlier = @nursery.ledger
   @nursery.step(@now, @puddles, edit @rng)
+  prove every frog in @frogs { frog.can_finish_errand(@nursery.ledger) } by {
+    waiting_spoils_no_errand(frog, earlier, @nursery.ledger)
+  }
+
   @move_dragonflies()
 }
 

@@ -219,6 +219,11 @@ pub spec fn Frog.can_finish_errand(self, ledger: Ledger) -> Bool {
   }
 }
 
+pub proof fn waiting_spoils_no_errand(frog: Frog, before: Ledger, after: Ledger) {
+  require frog.can_finish_errand(before) and after.has_only_waited(before)
+  claim frog.can_finish_errand(after)
+}
+
 // She learns only as she finishes tasting, and what she learns is what's in that puddle then.
 spec fn Frog.after_tasting(
   self,
