@@ -71,7 +71,7 @@ pub view Stage() {
     aria-label="A forest floor with hundreds of puddles, where mother frogs choose where to lay their eggs."
     on.mount={@screen = element}
     on.keydown={press_key(event)}
-    on.pointerdown={@pointers.press(event)}
+    on.pointerdown={if event.button == 0 { @pointers.press(event) }}
     on.pointermove={move_pointer(event)}
     on.pointerup={if @pointers.lift(event) { viewer.tap(pixel_of(event)) }}
     on.pointerleave={viewer.hover_over(none)}
