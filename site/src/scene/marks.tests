@@ -36,3 +36,11 @@ test "a splash spreads from where the tool was used, and fades to nothing" {
   expect fresh.at == at and last.at == at and last.radius > fresh.radius * 4.0
   expect fresh.color == chalk and last.color == shading.black
 }
+
+test "with no tool in hand, the pointer outlines a frog, and not the puddle that she sits by" {
+  var forest = Forest(1)
+  forest.run_for(100)
+  frog =
+    forest.frogs.first_where(frog => frog.errand is :tasting(_)) else panic("nobody is tasting")
+  expect aim(forest, none, frog.to + frog.facing * 8.0)?.at == frog.to
+}
