@@ -1,4 +1,5 @@
 import shading { vec2 }
+import ../life/calendar
 
 test "over a puddle, every tool outlines it, clear of its water" {
   forest = Forest(1)
@@ -43,4 +44,19 @@ test "with no tool in hand, the pointer outlines a frog, and not the puddle that
   frog =
     forest.frogs.first_where(frog => frog.errand is :tasting(_)) else panic("nobody is tasting")
   expect aim(forest, none, frog.to + frog.facing * 8.0)?.at == frog.to
+}
+
+type TimeOfDay = Size where it < calendar.day
+
+test "with no tool in hand, the pointer outlines just what a tap would pick" (now: TimeOfDay) {
+  var forest = Forest(1)
+  forest.run_for(now)
+  ticks = F64(now) + 0.5
+  for frog in forest.frogs {
+    for k in 0..12 {
+      at = frog.place(ticks) + shading.direction(F32(k) * 2.4) * (F32(k) * 4.0)
+      picked = watching.under(forest, at, ticks)
+      expect aim(forest, none, at)?.at == picked?.place(forest, ticks)
+    }
+  }
 }
