@@ -282,7 +282,7 @@ test "the pointer outlines the puddle under it, and a tool leaves a splash there
   set_time_limit(480s)
   var page = visit()
   (_, puddle) = page.empty_puddles()[0]
-  outline = try marks.aim(page.forest, none, puddle.at)
+  outline = try marks.aim(page.forest, none, puddle.at, F64(page.forest.now))
   splash = marks.Splash { at: puddle.at, age: 0.2 }.glow()
   page.zoom_in_on(puddle.at)
   page.tab.click("Stop watching")
@@ -310,7 +310,7 @@ test "over bare ground, the pointer outlines a new puddle only while it has the 
   set_time_limit(480s)
   var page = visit()
   clearing = page.clearing()
-  outline = try marks.aim(page.forest, :dig, clearing)
+  outline = try marks.aim(page.forest, :dig, clearing, F64(page.forest.now))
   page.zoom_in_on(clearing)
   page.tab.click("Stop watching")
   page.redraw()

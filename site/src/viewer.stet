@@ -99,7 +99,7 @@ pub fn marks_to_draw() -> List<Glow> {
   var all = @splashes.map(splash => splash.glow())
   if @subject is some(watched) { all += marks.around(watched, world.forest, world.ticks()) }
   if @hover is some(pixel)
-      and marks.aim(world.forest, @tool, @camera.place_under(pixel)) is some(aim) {
+      and marks.aim(world.forest, @tool, @camera.place_under(pixel), world.ticks()) is some(aim) {
     all.push(aim)
   }
 

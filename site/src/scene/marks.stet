@@ -25,8 +25,14 @@ pub fn Splash.glow(self) -> Glow {
   }
 }
 
-// Outlines the puddle that a tap would act on, or else the one that it would dig.
-pub fn aim(forest: Forest, tool: Tool?, at: Vec2) -> Glow? {
+// Outlines the frog or the puddle that a tap would act on, or else the puddle that it would dig.
+pub fn aim(forest: Forest, tool: Tool?, at: Vec2, ticks: F64) -> Glow? {
+  if tool is none
+      and watching.under(forest, at, ticks) is some(:mother(id))
+      and forest.frog_abroad(id) is some(frog) {
+    return frog_circle(frog.place(ticks), chalk * 0.3)
+  }
+
   if floor.puddle_at(forest.puddles, at) is some(id) {
     return circle(forest.puddles[id].at, forest.puddles[id].radius, chalk * 0.3)
   }
@@ -48,7 +54,7 @@ fn trail(forest: Forest, id: MotherId, ticks: F64) -> List<Glow> {
   mother = forest.nursery.ledger.mother(id)
   var stops = mother.finds.map(find => forest.puddles[find.puddle].at), glows = List<Glow>()
   if forest.frog_abroad(id) is some(frog) {
-    glows.push(Glow { at: frog.place(ticks), radius: 25.0, color: chalk, line: 1.5 })
+    glows.push(frog_circle(frog.place(ticks), chalk))
     if frog.errand is :seeking(_) | :tasting(_) { stops.push(frog.place(ticks)) }
   }
 
@@ -62,6 +68,8 @@ fn trail(forest: Forest, id: MotherId, ticks: F64) -> List<Glow> {
 
   glows
 }
+
+fn frog_circle(at: Vec2, color: Rgb) -> Glow { Glow { at, radius: 25.0, color, line: 1.5 } }
 
 // A circle that clears a puddle of this radius, and its ring.
 fn circle(at: Vec2, radius: F32, color: Rgb) -> Glow {

@@ -5,7 +5,7 @@ test "over a puddle, every tool outlines it, clear of its water" {
   forest = Forest(1)
   tool: Tool? = each(none, some(Tool.dig), some(Tool.shade), some(Tool.larvae), some(Tool.net))
   for puddle in forest.puddles {
-    outline = try aim(forest, tool, puddle.at + vec2(puddle.radius * 0.9, 0.0))
+    outline = try aim(forest, tool, puddle.at + vec2(puddle.radius * 0.9, 0.0), 0.0)
     expect outline.at == puddle.at and puddle.radius < outline.radius < puddle.radius * 2.0
   }
 }
@@ -15,10 +15,10 @@ test "over bare ground, only the shovel leaves a mark, which is the puddle that 
   for k in 0..200 {
     at = vec2(700.0 + F32(k % 20) * 20.0, 350.0 + F32(k / 20) * 20.0)
     if floor.puddle_at(forest.puddles, at) is not none { continue }
-    expect aim(forest, none, at) is none
-    for tool in [Tool.shade, :larvae, :net] { expect aim(forest, tool, at) is none }
+    expect aim(forest, none, at, 0.0) is none
+    for tool in [Tool.shade, :larvae, :net] { expect aim(forest, tool, at, 0.0) is none }
 
-    outline = aim(forest, :dig, at)
+    outline = aim(forest, :dig, at, 0.0)
     if forest.dig(at) is some(id) {
       expect outline?.at == forest.puddles[id].at and outline?.radius == forest.puddles[id].radius
       dug += 1
@@ -43,7 +43,11 @@ test "with no tool in hand, the pointer outlines a frog, and not the puddle that
   forest.run_for(100)
   frog =
     forest.frogs.first_where(frog => frog.errand is :tasting(_)) else panic("nobody is tasting")
-  expect aim(forest, none, frog.to + frog.facing * 8.0)?.at == frog.to
+  expect aim(forest, none, frog.to + frog.facing * 8.0, 100.0)?.at == frog.to
+
+  // A tool works on the puddle all the same.
+  puddle = try floor.puddle_at(forest.puddles, frog.to + frog.facing * 8.0)
+  expect aim(forest, :net, frog.to + frog.facing * 8.0, 100.0)?.at == forest.puddles[puddle].at
 }
 
 type TimeOfDay = Size where it < calendar.day
@@ -56,7 +60,7 @@ test "with no tool in hand, the pointer outlines just what a tap would pick" (no
     for k in 0..12 {
       at = frog.place(ticks) + shading.direction(F32(k) * 2.4) * (F32(k) * 4.0)
       picked = watching.under(forest, at, ticks)
-      expect aim(forest, none, at)?.at == picked?.place(forest, ticks)
+      expect aim(forest, none, at, ticks)?.at == picked?.place(forest, ticks)
     }
   }
 }
