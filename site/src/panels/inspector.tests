@@ -273,3 +273,10 @@ test "the page tours the mothers by itself, and takes that up again when a chose
     () => page.tab.texts(css(".inspector h2")) is [other] and [other] != chosen,
   )
 }
+
+test "a mother's card says what its bars mean, with no need for a mouse" {
+  set_time_limit(480s)
+  page = visit()
+  expect page.tab.count(css(".appeal")) > 0
+  expect page.tab.has_text(css(".inspector"), "good it seemed to her, out of 100")
+}
