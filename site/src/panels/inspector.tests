@@ -280,3 +280,17 @@ test "a mother's card says what its bars mean, with no need for a mouse" {
   expect page.tab.count(css(".appeal")) > 0
   expect page.tab.has_text(css(".inspector"), "good it seemed to her, out of 100")
 }
+
+test "the keyboard can get to every tooltip, with either card or dialog open" {
+  set_time_limit(480s)
+  page = visit(1280, 800)
+  out_of_reach = css("[data-tip]:not(button, a[href], [tabindex='0'])")
+  expect page.tab.count(css(".appeal")) > 0 and page.tab.count(out_of_reach) == 0
+
+  page.tap(page.empty_puddles()[0].1.at)
+  for dialog in ["Help", "Compare the families"] {
+    page.tab.click(dialog)
+    expect page.tab.count(css("[data-tip]")) > 0 and page.tab.count(out_of_reach) == 0
+    page.tab.click("Close")
+  }
+}
