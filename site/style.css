@@ -58,7 +58,7 @@ h2 button { margin: -8px -8px -8px auto; }
 .egg-counts dt { color: var(--tone); font-weight: 400; }
 .egg-counts .lost dt { color: #f08a7e; }
 .egg-counts dd { margin: 0; font-weight: 600; }
-.losses { font-size: 11px; }
+.losses, .legend { font-size: 11px; }
 
 /* The families */
 .dot { display: inline-block; flex: none; width: 9px; height: 9px; border-radius: 50%; }

@@ -23,6 +23,9 @@ pub view MotherCard(id: MotherId, mother: Mother, children: view()) {
       <FindRow number={index + 1} find={find} mother={mother}/>
     }
   </ol>
+  if not mother.finds.is_empty() {
+    <p class="legend muted">"A bar shows how good it seemed to her, out of 100."</p>
+  }
   if @errand is :seeking(_) | :tasting(_) {
     <p class="muted">
       "She has the strength for {(max_visits - mother.finds.size).with_noun("more taste", "more tastes")}."
@@ -38,7 +41,7 @@ view FindRow(number: Int, find: Find, mother: Mother) {
     <b class="pin" style.background-color={css_color(mother.family)}>{number}</b>
     <div>
       <p class="found">{wording.found(find)}</p>
-      <p class="appeal" data-tip="How good it seemed to her, out of 100">
+      <p class="appeal">
         <i><i style.width="{@appeal}%" style.background-color={css_color(mother.family)}></i></i>
         <b>{@appeal}</b>
       </p>
