@@ -1,4 +1,4 @@
-import test_tabs { css, open_tab }
+import test_tabs { css, open_tab, wait }
 
 with test_tabs
 
@@ -26,5 +26,14 @@ test "a new forest starts with every egg unlaid" {
   tab.click("Start a new forest")
   expect tab.texts(css(".time")) == ["Night 1 14 hours to dawn"]
   expect tab.texts(css(".almanac dd"))[1..] == ["0", "0", "0"]
+  expect not tab.is_visible("Things to try")
+}
+
+test "one press of Escape closes the help that a key opened" {
+  tab = open_tab("/")
+  tab.press("?")
+  wait(2s)
+  expect tab.is_visible("Things to try")
+  tab.press("escape")
   expect not tab.is_visible("Things to try")
 }
