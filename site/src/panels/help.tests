@@ -37,3 +37,19 @@ test "one press of Escape closes the help that a key opened" {
   tab.press("escape")
   expect not tab.is_visible("Things to try")
 }
+
+test "whichever button opens a dialog from the keyboard, one press of Escape closes it" {
+  tab = open_tab("/")
+  var dialogs = 0
+  for _ in 0..tab.count(css("button, canvas")) {
+    tab.press("tab")
+    tab.press("enter")
+    wait(2s)
+    if tab.count(css("dialog")) == 0 { continue }
+    dialogs += 1
+    tab.press("escape")
+    expect tab.count(css("dialog")) == 0
+  }
+
+  expect dialogs == 2
+}
