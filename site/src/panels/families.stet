@@ -7,7 +7,7 @@ import ../rules/eggs { Tally }
 import ../rules/family { Family }
 import ../scene/colors { css_color }
 import ../world
-import ./icon_button { IconButton }
+import ./icon_button { CloseButton, IconButton }
 
 pub table title_of(family: Family) -> Str {
   :wary    => "Wary"
@@ -52,7 +52,7 @@ pub view Families() {
   if @is_comparing {
     <dialog.Dialog class="comparison" aria-label="The families" on.close={@is_comparing = false}>
       <h2>
-        "The families"<IconButton label="Close" icon={icons.x} on.press={@is_comparing = false}/>
+        "The families"<CloseButton on.press={@is_comparing = false}/>
       </h2>
       <p class="muted">
         "A family that raises more frogs sends out more mothers. Each column is a night."

@@ -1,11 +1,10 @@
 // The keyboard's shortcuts, and the dialog that explains the forest.
-import icons
 import widgets/dialog
 import widgets/shortcuts { Command }
 import ../life/tool { Tool }
 import ../viewer
 import ../world
-import ./icon_button { IconButton }
+import ./icon_button { CloseButton }
 
 type Shortcut = pick_up(Tool?) | rain | pause | help
 
@@ -45,7 +44,7 @@ pub view Help() {
   <dialog.Dialog class="help" aria-label="About the forest" on.close={@is_open = false}>
     <h2>
       "Where to Leave the Eggs"
-      <IconButton label="Close" icon={icons.x} on.press={@is_open = false}/>
+      <CloseButton on.press={@is_open = false}/>
     </h2>
     <p>
       "Each night, mother frogs taste up to five puddles for larvae, for crowding and for how long "

@@ -41,7 +41,8 @@ test "one press of Escape closes the help that a key opened" {
 test "whichever button opens a dialog from the keyboard, one press of Escape closes it" {
   tab = open_tab("/")
   var dialogs = 0
-  for _ in 0..tab.count(css("button, canvas")) {
+  tab.focus(css("canvas"))
+  for _ in 0..tab.count(css("button")) {
     tab.press("tab")
     tab.press("enter")
     wait(2s)
