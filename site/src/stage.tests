@@ -1,5 +1,6 @@
-import test_tabs { css, wait }
+import test_tabs { BoundingBox, css, wait }
 import ./looking { Visit, visit }
+import ./watching
 
 with test_tabs
 
@@ -67,4 +68,33 @@ test "each tool acts on a tap, and on no other gesture" {
     page.tap(puddle.at)
     expect page.card() != before
   }
+}
+
+// Follows the mother that the page is showing, and lets the camera settle on her. Returns the pixel
+// that she's at.
+fn Visit.follow_a_mother(self) -> Vec2 {
+  @tab.click("Follow")
+  wait(5s)
+
+  // Her first pin says where the camera has gone.
+  id = watching.newcomer(world.opening_forest(), @camera.center) else panic("nobody is searching")
+  frog = @forest.frog_abroad(id) else panic("she isn't out")
+  first = @forest.puddles[@forest.nursery.ledger.mother(id).finds[0].puddle]
+  pin = @tab.bounding_box(css(".pin.floating", text: "1"))
+  var camera = @camera
+  camera.glide(frog.to, 2.4, 1.0)
+  way = camera.pixel_of(frog.place(F64(@forest.now)))
+    - camera.pixel_of(first.at - vec2(0.0, first.radius + 4.0))
+  vec2(F32(pin.x + pin.width / 2.0), F32(pin.y + pin.height * 0.8)) + way
+}
+
+fn Visit.is_covered(self, pixel: Vec2) -> Bool {
+  around = BoundingBox { x: pixel.x - 20.0, y: pixel.y - 20.0, width: 40.0, height: 40.0 }
+  @tab.bounding_boxes(css(".panel, .hint")).any(box => box.overlaps(around))
+}
+
+test "on a small phone, the mother who's followed isn't hidden under her own card" {
+  set_time_limit(480s)
+  page = visit(320, 568)
+  expect not page.is_covered(page.follow_a_mother())
 }
