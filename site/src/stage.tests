@@ -70,10 +70,8 @@ test "each tool acts on a tap, and on no other gesture" {
   }
 }
 
-// Follows the mother that the page is showing, and lets the camera settle on her. Returns the pixel
-// that she's at.
-fn Visit.follow_a_mother(self) -> Vec2 {
-  @tab.click("Follow")
+// The pixel where the camera settles the mother that the page opened with, once she's followed.
+fn Visit.followed_mother(self) -> Vec2 {
   wait(5s)
 
   // Her first pin says where the camera has gone.
@@ -96,5 +94,33 @@ fn Visit.is_covered(self, pixel: Vec2) -> Bool {
 test "on a small phone, the mother who's followed isn't hidden under her own card" {
   set_time_limit(480s)
   page = visit(320, 568)
-  expect not page.is_covered(page.follow_a_mother())
+  page.tab.click("Follow")
+  expect not page.is_covered(page.followed_mother())
+}
+
+const windows: List<(Int, Int)> = [
+  (320, 480), (375, 553), (360, 640), (390, 800), (700, 720), (760, 1000), (768, 1024),
+  (568, 320), (640, 360), (800, 390), (600, 580), (700, 500), (761, 481), (1280, 800),
+]
+
+test "in a window of any shape, no panel hides another, or the mother who's followed" {
+  set_time_limit(480s)
+  var page = visit()
+  page.tab.click("Follow")
+  page.tab.click("Larvae")  // It has the longest hint.
+  var faults = List<Text>()
+  for (width, height) in windows {
+    page.tab.resize(width, height)
+    page.camera.resize(vec2(F32(width), F32(height)))
+    if page.is_covered(page.followed_mother()) { faults.push("{width}x{height} hides her") }
+
+    boxes = page.tab.bounding_boxes(css(".panel, .hint"))
+    expect boxes.size == 4
+    for k, box in boxes {
+      expect box.x >= 0.0 and box.x + box.width <= F64(width) and box.y + box.height <= F64(height)
+      if boxes[..k].any(other => other.overlaps(box)) { faults.push("{width}x{height} overlaps") }
+    }
+  }
+
+  expect faults == []
 }
