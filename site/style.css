@@ -96,14 +96,14 @@ dialog h2 { font: 600 20px var(--font-heading); }
 .help h3 { font-size: 14px; }
 .help .shortcuts { columns: 2; column-gap: 32px; display: block; }
 
-/* On a narrow or a short screen the almanac shrinks to a strip, and the inspector sits under it. */
+/* On a narrow or a short screen the almanac shrinks to a strip. */
 @media (max-width: 760px), (max-height: 480px) {
   .panel { padding: 8px 10px; }
   .almanac { top: 8px; left: 8px; width: min(100% - 16px, 374px); gap: 4px; }
   .almanac h1, .almanac .families, .almanac .losses, .almanac .egg-bar, .almanac .eggs h2 { display: none; }
   .almanac > section { padding: 0; border: 0; }
   .almanac .kin { position: absolute; top: 9px; right: 12px; }
-  .almanac .kin h2 { font-size: 12px; font-weight: 400; }
+  .almanac .kin > h2 { font-size: 12px; font-weight: 400; }
   .time span { margin-left: 0; font-size: 12px; }
   .egg-counts { grid-template-columns: repeat(4, auto); }
   .egg-counts div { flex-direction: column; line-height: 1.25; }
@@ -111,9 +111,12 @@ dialog h2 { font: 600 20px var(--font-heading); }
   .toolbar .tool { flex-direction: column; gap: 1px; height: auto; padding-block: 4px; font-size: 11px; }
   .hint { font-size: 12px; }
 }
-@media (max-width: 760px) {
+
+/* Upright, the inspector sits above the toolbar, and Camera.middle keeps clear of it. */
+@media (max-width: 760px) and (orientation: portrait) {
   .inspector { inset: auto 8px 150px; width: auto; max-height: 26%; gap: 3px; }
 }
-@media (max-height: 480px) {
-  .inspector { inset: 8px 8px auto auto; width: 250px; max-height: calc(100% - 110px); }
+@media (max-width: 760px) and (orientation: landscape), (max-height: 480px) and (orientation: landscape) {
+  .almanac { width: min(60% - 24px, 374px); }
+  .inspector { inset: 8px 8px auto auto; width: min(40%, 250px); max-height: calc(100% - 110px); }
 }

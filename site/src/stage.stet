@@ -53,13 +53,13 @@ fn move_pointer(event: PointerEvent) {
   if @pointers.move(event) is some(motion) { viewer.move_view(motion) }
 }
 
-// The arrows move the floor, and Enter taps whatever is in the middle of the window.
+// The arrows move the floor, and Enter taps whatever is in the middle.
 fn press_key(event: KeyEvent) {
-  window = viewer.camera.window
-  if event.key == "Enter" { return viewer.tap(window / 2.0) }
-  if gestures.key(event, window.x, window.y) is some(motion) {
+  middle = viewer.camera.middle()
+  if event.key == "Enter" { return viewer.tap(middle) }
+  if gestures.key(event, middle.x * 2.0, middle.y * 2.0) is some(motion) {
     viewer.move_view(motion)
-    viewer.hover_over(window / 2.0)
+    viewer.hover_over(middle)
   }
 }
 

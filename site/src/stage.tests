@@ -1,4 +1,5 @@
 import test_tabs { BoundingBox, css, wait }
+import ./life/floor
 import ./looking { Visit, visit }
 import ./watching
 
@@ -123,4 +124,31 @@ test "in a window of any shape, no panel hides another, or the mother who's foll
   }
 
   expect faults == []
+}
+
+test "with the keyboard alone, a tool can be used on the puddle that's farthest out" {
+  set_time_limit(480s)
+  (width, height) = each((1280, 800), (320, 568))
+  var page = visit(width, height)
+  puddle = page.forest.puddles
+      .filter(puddle => puddle.larvae.is_empty())
+      .max_by(puddle => (puddle.at - floor.size / 2.0).length())
+    else panic("every puddle has larvae")
+  middle = page.camera.middle()
+  page.tab.focus(css("canvas"))
+  for _ in 0..15 { page.tab.press("+") }
+  page.camera.zoom_at(middle, 100.0)
+
+  // An arrow moves the floor by a fifth of the way from the edge to the middle.
+  steps = (page.camera.pixel_of(puddle.at) - middle) / (middle / 5.0)
+  for (count, less, more) in [(steps.x, "left", "right"), (steps.y, "up", "down")] {
+    for _ in 0..count.abs().round().to_int_clamped(0, 1000) {
+      page.tab.press(if count < 0.0 { less } else { more })
+    }
+  }
+
+  for key in ["enter", "l", "enter"] { page.tab.press(key) }
+  expect page.card()[1] == "Its water would last {puddle.hours_left(page.forest.now)} hours."
+  expect page.card()[2] == "It has 1 larva."
+  expect not page.is_covered(middle)
 }

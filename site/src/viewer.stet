@@ -41,7 +41,7 @@ pub fn move_view(motion: Motion) {
 }
 
 pub fn zoom_by(factor: F32) {
-  @camera.zoom_at(@camera.window / 2.0, factor)
+  @camera.zoom_at(@camera.middle(), factor)
   @following_zoom = @camera.zoom
 }
 

@@ -9,6 +9,9 @@ pub const margin: F32 = 320.0
 const least_zoom: F32 = 0.8
 const most_zoom: F32 = 7.0
 
+// In an upright window that's no wider than this, style.css lays the panels across the lower half.
+const phone_width: F32 = 760.0
+
 // `window` is in the page's pixels. At a `zoom` of 1.0, the floor just covers it.
 pub type Camera {
   pub readonly center: Vec2 = floor.size / 2.0,
@@ -35,6 +38,12 @@ pub fn Camera.pixel_of(self, place: Vec2) -> Vec2 {
   (place - @view().top_left) * @pixels_per_unit()
 }
 
+// The pixel in the middle of what the panels leave clear.
+pub fn Camera.middle(self) -> Vec2 {
+  is_phone = @window.x <= min(@window.y, phone_width)
+  vec2(@window.x / 2.0, @window.y / (if is_phone { 3.0 } else { 2.0 }))
+}
+
 pub fn Camera.resize(edit self, window: Vec2) {
   @window = window.max(vec2(1.0, 1.0))
   @look_at(@center)
@@ -55,10 +64,10 @@ pub fn Camera.zoom_at(edit self, pixel: Vec2, factor: F32) {
   @look_at(@center + before - @place_under(pixel))
 }
 
-// Moves a share of the way to a place, and to a zoom.
+// Moves a share of the way to a zoom, and to having a place in the middle.
 pub fn Camera.glide(edit self, place: Vec2, zoom: F32, share: F32) {
   @zoom = shading.mix(@zoom, shading.clamp(zoom, least_zoom, most_zoom), share)
-  @look_at(@center.mix(place, share))
+  @look_at(@center + (place - @place_under(@middle())) * share)
 }
 
 test "zooming keeps its place, and dragging stops a little past the edge" {
