@@ -364,6 +364,26 @@ test "the forest goes on from where it was when a lost GPU comes back" {
   expect is_water(page.color_at(page.empty_puddles()[0].1.at))
 }
 
+test "a fern beside a dug puddle is still there when a lost GPU comes back" {
+  set_time_limit(480s)
+  page = visit()
+  root = plants.ferns(page.forest.puddles)
+      .map(frond => frond.root)
+      .first_where(
+        root => page.is_in_view(root) and floor.site_near(page.forest.puddles, root) is not none
+      )
+    else panic("no fern has room for a puddle")
+  page.tab.click("Dig")
+  page.tap(root)
+  page.redraw()
+  before = page.colors_around(root, 45.0, 40)
+
+  page.tab.lose_gpu(missing_for: 1s)
+  wait(5s)
+  page.redraw()
+  expect page.colors_around(root, 45.0, 40) == before
+}
+
 test "on a phone, the panels fit and keep clear of each other" {
   set_time_limit(480s)
   (width, height) = each((390, 800), (800, 390))
