@@ -384,6 +384,27 @@ test "a fern beside a dug puddle is still there when a lost GPU comes back" {
   expect page.colors_around(root, 45.0, 40) == before
 }
 
+test "whatever tools were used, the picture is the same when a lost GPU comes back" {
+  set_time_limit(480s)
+  page = visit(1280, 800)
+  page.tab.click("Stop watching")
+  puddles = page.forest.puddles
+  ferns = plants.ferns(puddles).chunks(8).list().map(fronds => fronds[0].root)
+  clumps = plants.mushrooms(puddles).chunks(5).list().map(caps => caps[0].at)
+  spots = (ferns + clumps).filter(spot => (spot - floor.size / 2.0).length() < 480.0)
+  for (tool, count) in [("Dig", spots.size), ("Shade", 4), ("Larvae", 4), ("Net", 2)] {
+    page.tab.click(tool)
+    for spot in spots[..count] { page.tap(spot) }
+  }
+
+  page.redraw()
+  before = spots.map(spot => page.colors_around(spot, 45.0, 8))
+  page.tab.lose_gpu(missing_for: 1s)
+  wait(5s)
+  page.redraw()
+  expect spots.map(spot => page.colors_around(spot, 45.0, 8)) == before
+}
+
 test "on a phone, the panels fit and keep clear of each other" {
   set_time_limit(480s)
   (width, height) = each((390, 800), (800, 390))
