@@ -6,7 +6,7 @@ import ./puddle { Puddle }
 
 pub const size = vec2(1840.0, 1150.0)
 
-const starting_puddles = 220
+pub const starting_puddles = 220
 const smallest_radius: F32 = 13.0
 const largest_radius: F32 = 42.0
 const largest_dug: F32 = 30.0

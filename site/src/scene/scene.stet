@@ -3,6 +3,7 @@ import browser
 import gpu
 import graphics { Frame, RenderPass }
 import shading { Quad, black }
+import ../life/floor
 import ../life/forest { Forest }
 import ./air
 import ./camera { Camera }
@@ -27,10 +28,12 @@ pub type Scene {
 }
 
 pub fn Scene.new(forest: Forest) -> Scene {
+  // It's made again when a lost GPU comes back, so dug puddles mustn't move the plants.
+  first_puddles = forest.puddles[..floor.starting_puddles]
   Scene {
     litter: gpu.Buffer.of(ground.litter()),
-    ferns: gpu.Buffer.of(plants.ferns(forest.puddles)),
-    mushrooms: gpu.Buffer.of(plants.mushrooms(forest.puddles)),
+    ferns: gpu.Buffer.of(plants.ferns(first_puddles)),
+    mushrooms: gpu.Buffer.of(plants.mushrooms(first_puddles)),
   }
 }
 
