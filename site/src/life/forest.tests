@@ -119,6 +119,36 @@ test "a mother who splits her clutch always reaches another puddle with the rest
   expect splits >= 30
 }
 
+// A frog's claims are about the puddles that she's handed, which could be out of date.
+test "a find is the forest's puddle in that very tick, though the viewer keeps meddling" (
+  seed: u8,
+) {
+  var forest = Forest(seed), rng = random.new(seed), tastes = 0
+  for _ in 0..calendar.night {
+    tasters = forest.frogs.filter(frog => frog.errand is :tasting(_))
+    for frog in tasters {
+      :tasting(id) = frog.errand else continue
+      match rng.below(20) {
+        0 => _ = forest.drop_larva(id)
+        1 => _ = forest.net_larvae(id)
+        2 => forest.toggle_shade(id)
+        else => {}
+      }
+    }
+
+    forest.step()
+    for frog in tasters {
+      if frog.ends != forest.now or calendar.is_dawn(forest.now) { continue }
+      find = try forest.nursery.ledger.mother(frog.id).finds.last()
+      expect frog.errand == :tasting(find.puddle)
+      expect find == forest.puddles[find.puddle].taste(find.puddle, find.tadpoles, forest.now)
+      tastes += 1
+    }
+  }
+
+  expect tastes >= 60
+}
+
 test "a family with more adults sends out more mothers, and one with none still sends two" {
   var forest = Forest(1)
   forest.adults = [3000, 1500, 0, 0, 0]
