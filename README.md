@@ -13,13 +13,32 @@ So what you do to the forest changes who lives in it.
 - **Meddle.** Dig or deepen puddles, shade them, drop larvae in, net them out, or call for rain. Try
   dropping larvae in the puddle that a mother is going back to.
 - **Look around.** Drag, scroll or pinch. A day lasts 72 seconds, and can be paused or sped up.
-  `?` lists the keys, and starts a new forest.
+  `?` opens the help, which lists the keys and has a button for a new forest.
 
 It needs a browser that has WebGPU.
 
     stet run     # serves it at http://127.0.0.1:8080
     stet prove   # proves the claims
     stet test    # runs the tests, some of them in Chromium
+
+## Open questions for the owner
+
+The brief doesn't settle these. Each says what the page does today, and what it could do instead.
+
+- **Should a viewer's forest be kept?** A reload loses every dug puddle, leaf and ring, and so does
+  one click on "Start a new forest". It could be saved in the browser, and the button could ask.
+- **May a mother lay twice in one puddle?** She may not. So one who splits her clutch, and then
+  finds nothing better than hopeless, takes the rest home, as about 1 in 100 do. She could go back
+  and add them to her nest.
+- **Should she search until dawn?** She starts no new visit in the last 3 hours 40 minutes, even
+  with nowhere to lay. About 1 in 100 go home with eggs and a visit to spare.
+- **Should a tie send her back?** Of two finds that appeal equally she picks the earlier, even from
+  the shore of the later. That's about 1 in 13 trips back. She could lay where she is.
+- **May an unvisited puddle's water set the length of her trip?** She hops on until she meets it, so
+  a shrunken puddle takes a little longer to reach, though she never picks by that. She could stop
+  at the hollow's rim.
+- **May two mothers share a name?** There are 37 names for about 58 mothers a night, so a puddle's
+  card can list two Albas. The list could be longer.
 
 ## Its rules
 
@@ -29,24 +48,25 @@ It needs a browser that has WebGPU.
   nothing changes an earlier one. The viewer's tools change no mother.
 - Proved of where she goes: each errand, and so her pick of the next hollow, is worked out from her
   own state, the time, chance and where the hollows lie. Nothing in any puddle comes into it but her
-  finds. She does what she chose, doesn't taste again when she goes back, and is never searching or
+  finds. She goes where she chose, doesn't taste again when she goes back, and is never searching or
   going back by day.
 - Proved of her choice: she lays in the find that appeals most to her of those that don't have her
   nest already, and never in one that she found dry. She splits her clutch only if both parts have
-  ten eggs or more, and she has the time and a visit or a find left for the rest. She gives up with
-  eggs left only when she can't search on and every unused find seemed hopeless, or it's day. More
-  larvae, more tadpoles or a greater risk of drying never make a puddle appeal more, and every
-  family minds each of them. She has nests only in puddles that she has visited, and one to a
-  puddle.
-- Only tested: adding up the young that she finds, and how much room the water gives; that she picks
-  a near hollow, and is at its shore when she tastes or lays; how much each family minds each
-  danger, when a find is good enough to stop at, and how many eggs go in each nest; and which ticks
-  are night.
+  ten eggs or more, and her next errand when the nest is made will be to take the rest to another
+  puddle. She gives up with eggs left only when she can't search on and every unused find seemed
+  hopeless, or it's day. More larvae, more tadpoles or a greater risk of drying never make a puddle
+  appeal more, and every family minds each of them. She has nests only in puddles that she has
+  visited, and one to a puddle.
+- Only tested: that the forest moves each frog on at every tick, and hands her its puddles as they
+  are then; adding up the young that she finds, and how much room the water gives; that she picks a
+  near hollow, and is at its shore when she tastes or lays; how much each family minds each danger,
+  when a find is good enough to stop at, and how many eggs go in each nest; that she ever splits her
+  clutch, and then gets to the next puddle before dawn; and which ticks are night.
 
 **Her nests never hold more eggs than she carried.**
 - Proved: the eggs that she has laid and those that she still has always add up to her clutch, and
-  no nest has more young than were laid in it. A frog lays just the eggs that she chose to, and
-  never asks to lay more than she has.
+  no nest has more young than were laid in it. A frog lays either the eggs that she chose to or all
+  that she has left, and never asks to lay more than she has.
 
 **Every egg is accounted for as unlaid, developing, lost or grown into a frog.**
 - Proved of the counts: those four add up to each mother's clutch, and for the whole forest they add
@@ -74,7 +94,8 @@ or fewer is the worst for a wet puddle.
   dries or fills at each tick; the exact risk between the two limits, and the words for it.
 
 It's also proved that a puddle never holds more water than its depth, that a dry one has no larvae,
-and that the formula for a family's mothers never gives fewer than two.
+that no tick of the night adds a larva, and that the formula for a family's mothers never gives
+fewer than two.
 
 The proofs are about steps that finish. They don't rule out a panic from a check that's made as the
 page runs, such as that a puddle's id is in range, or that a fate takes no more young than a nest
@@ -83,13 +104,14 @@ has.
 Nothing about the picture is proved. Tests open the page on a software GPU and look for puddles,
 dry beds, mothers, foam, tadpoles, froglets, rings, larvae and the ripples of their bites,
 dragonflies, shade leaves, a mother's trail, the pointer's outlines and splash, plants, fireflies
-and rain. It hasn't been run on a real GPU.
+and rain. They also use the tools by mouse and by keyboard, and check in 14 shapes of window that no
+panel hides another, or the mother who's followed. It hasn't been run on a real GPU.
 
 ## Where the brief was silent
 
-- A mother has one night. Eggs that she takes home stay counted as unlaid.
+- A mother has one night. Eggs that she takes home stay counted as unlaid. She keeps none back from
+  a nest unless, once it's made, she'll have time to search or to get back to her other finds.
 - She picks the next hollow to visit by nearness and chance, so she can waste a visit on a dry one.
-  She hops on until she meets its water, so a shrunken puddle takes a little longer to reach.
 - She counts eggs in foam as part of a puddle's crowd, which her find gives as in "101 young, room
   for 124". Foam keeps them safe until they hatch.
 - The sun dries a puddle six times as fast as the night does, or twice as fast if it's shaded. Shade
@@ -97,7 +119,7 @@ and rain. It hasn't been run on a real GPU.
 - "Lost" means eaten, starved in a crowd, or dried out.
 - Wild dragonflies leave larvae by day, and showers come every one to three days.
 - The page opens on the third night of the same forest, so that there's something to see at once.
-  Nothing is saved across a reload.
+- Only the mouse's main button taps or drags.
 
 ## The code
 
