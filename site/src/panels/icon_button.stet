@@ -9,5 +9,7 @@ pub view IconButton(label: Str, icon: icons.Drawing, on.press) {
 
 // A dialog opens with the focus here, so it has no tooltip, which would swallow the first Escape.
 pub view CloseButton(on.press) {
-  <button class="ghost icon" aria-label="Close" on.click={on.press()}><Icon name={icons.x}/></button>
+  <button class="ghost icon" aria-label="Close" on.click={on.press()}>
+    <Icon name={icons.x}/>
+  </button>
 }
