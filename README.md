@@ -21,25 +21,6 @@ It needs a browser that has WebGPU.
     stet prove   # proves the claims
     stet test    # runs the tests, some of them in Chromium
 
-## Open questions for the owner
-
-The brief doesn't settle these. Each says what the page does today, and what it could do instead.
-
-- **Should a viewer's forest be kept?** A reload loses every dug puddle, leaf and ring, and so does
-  one click on "Start a new forest". It could be saved in the browser, and the button could ask.
-- **May a mother lay twice in one puddle?** She may not. So one who splits her clutch, and then
-  finds nothing better than hopeless, takes the rest home, as about 1 in 100 do. She could go back
-  and add them to her nest.
-- **Should she search until dawn?** She starts no new visit in the last 3 hours 40 minutes, even
-  with nowhere to lay. About 1 in 100 go home with eggs and a visit to spare.
-- **Should a tie send her back?** Of two finds that appeal equally she picks the earlier, even from
-  the shore of the later. That's about 1 in 13 trips back. She could lay where she is.
-- **May an unvisited puddle's water set the length of her trip?** She hops on until she meets it, so
-  a shrunken puddle takes a little longer to reach, though she never picks by that. She could stop
-  at the hollow's rim.
-- **May two mothers share a name?** There are 37 names for about 58 mothers a night, so a puddle's
-  card can list two Albas. The list could be longer.
-
 ## Its rules
 
 **A mother compares only puddles that she has visited, using what she found at the time.**
@@ -82,6 +63,37 @@ The brief doesn't settle these. Each says what the page does today, and what it 
   counting a puddle's tadpoles; when a mother is forgotten; and that the panels, tadpoles, froglets
   and rings show what the ledger has.
 
+**A tie goes to the roomier puddle.** Of unused finds that appeal equally, she takes the one that had
+the most spare room when she tasted it: its room less its young, which may be below zero. If that's
+equal too, she takes the one that she's at, or else the earliest.
+
+**A mother with nowhere to lay searches until dawn.** If she has eggs, fewer than five finds, and no
+unused find that's better than hopeless, she tries another hollow, however late in the night it is.
+So no mother turns for home by night with eggs while she still has a taste left. One who has
+somewhere to lay starts no new visit in the last 3 hours 40 minutes.
+
+**She never lays twice in one puddle,** even if she then has to take the rest of her eggs home.
+
+**An unvisited puddle's water may set the length of her hop.** She hops on until she meets it, so a
+shrunken puddle takes a little longer to reach, though she never picks by that.
+
+**No two mothers share a name.** Among those who belong to the latest night or still have young,
+every name is different, and a mother's name never changes. Names are short, and come round again.
+
+**The page keeps its forest in the browser,** unasked, and opens on it next time. Left alone, it goes
+on just as it would have, and no time passes while the page is closed. Reopening the page never adds
+or loses an egg, and tells no mother anything that she didn't find herself.
+- A reload may lose the last five seconds of watching, but never the use of a tool or a call for
+  rain. A paused forest comes back paused, with nothing lost. The view, the open card, the speed and
+  the tool in hand aren't kept. An old forest opens about as quickly as a young one.
+- With nothing kept, the page opens on Night 3. If what's kept can't be read, or its eggs don't add
+  up, it does the same and says so. If the browser won't keep the forest, the page says so once and
+  plays on.
+- With two tabs open, each runs its own forest. The one that's kept is that of the tab which was
+  last opened, meddled in or given a new forest.
+- "Start a new forest" first asks, and says which night the present one has reached. Cancel or
+  Escape leaves it as it is.
+
 **A puddle's card says when it will be dry,** in hours of the page's clock, rounded up, if no rain
 falls from now on and nobody touches it. During a shower it counts as if the rain had just stopped.
 A mother judges drying by the same hours, as they are when she tastes: 46 or more is no risk, and 18
@@ -118,7 +130,8 @@ panel hides another, or the mother who's followed. It hasn't been run on a real 
   makes no difference by night.
 - "Lost" means eaten, starved in a crowd, or dried out.
 - Wild dragonflies leave larvae by day, and showers come every one to three days.
-- The page opens on the third night of the same forest, so that there's something to see at once.
+- A first visit opens on the third night of the same forest, so that there's something to see at
+  once.
 - Only the mouse's main button taps or drags.
 
 ## The code
