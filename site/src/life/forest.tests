@@ -1,5 +1,5 @@
 import shading { vec2 }
-import ../rules/eggs { Fate }
+import ../rules/eggs { Fate, Tally }
 
 fn Forest.check_rules(self) {
   ledger = @nursery.ledger
@@ -272,19 +272,21 @@ test "a larva that's dropped by night flies off at dawn, three days on" {
   expect forest.dragonflies.any(fly => fly.from == forest.puddles[5].at)
 }
 
-// The family that has raised the most of its eggs after a month, in which `meddle` is called each
-// day.
+// The family that has raised the largest share of its eggs, over sixteen forests, after a month in
+// which `meddle` is called each day. In one forest alone, luck often decides it.
 fn best_family(meddle: fn(edit Forest)) -> Family? {
-  var forest = Forest(1)
-  for _ in 0..30 {
-    meddle(edit forest)
-    forest.run_for(calendar.day)
+  var tallies = List.filled(family_count, Tally {})
+  for seed in 1..=16 {
+    var forest = Forest(seed)
+    for _ in 0..30 {
+      meddle(edit forest)
+      forest.run_for(calendar.day)
+    }
+
+    for k, family in Family.all { tallies[k].add(forest.nursery.ledger.tally_of(family)) }
   }
 
-  Family.all.max_by(family => {
-    tally = forest.nursery.ledger.tally_of(family)
-    tally.grown * 1000 / tally.total()
-  })
+  Family.all.max_by(family => F64(tallies[Int(family)].grown) / F64(tallies[Int(family)].total()))
 }
 
 fn Forest.net_all(edit self) {
@@ -292,6 +294,7 @@ fn Forest.net_all(edit self) {
 }
 
 test "the wary do best among larvae, the prudent in drought, and loners where only crowds matter" {
+  set_time_limit(120s)
   expect best_family((edit forest) => {
     forest.call_rain()
     for id in 0..forest.puddles.size by 2 { _ = forest.drop_larva(id) }
