@@ -119,6 +119,24 @@ test "a mother who splits her clutch always reaches another puddle with the rest
   expect splits >= 30
 }
 
+test "in a month, no mother turns for home by night with eggs and a taste to spare" {
+  var forest = Forest(each(1..=4)), late_searches = 0
+  for _ in 0..30 * calendar.day {
+    forest.step()
+    if not calendar.is_night(forest.now) { continue }
+    for frog in forest.frogs {
+      if frog.began != forest.now { continue }
+      mother = forest.nursery.ledger.mother(frog.id)
+      expect frog.errand != :leaving or mother.eggs.unlaid == 0 or mother.finds.size == 5
+      if frog.errand is :seeking(_) and calendar.until_dawn(forest.now) <= 110 {
+        late_searches += 1
+      }
+    }
+  }
+
+  expect late_searches > 0
+}
+
 // A frog's claims are about the puddles that she's handed, which could be out of date.
 test "a find is the forest's puddle in that very tick, though the viewer keeps meddling" (
   seed: u8,

@@ -14,7 +14,8 @@ const hop_length: F32 = 25.0
 const tasting_ticks = 18
 pub const whipping_ticks = 32
 
-// With less of the night left than this, she makes do with what she has found.
+// With less of the night left than this, she makes do with what she has found, if any of it will
+// do.
 const searching_time = 110
 
 pub type Errand =
@@ -89,6 +90,12 @@ pub fn Frog.step(edit self, now: Tick, puddles: [Puddle], edit nursery: Nursery,
     later.eggs.unlaid == 0 or next is :seeking(_) | :going_back(_, _)
   }
 
+  // By night, she never turns for home with eggs while there's a puddle that she could still taste.
+  claim if calendar.is_night(now) and @is_homeward() and not old @is_homeward() {
+    later = nursery.ledger.mothers[@id]
+    later.eggs.unlaid == 0 or later.finds.size >= min(5, puddles.size)
+  }
+
   // Daylight ends her search, whatever she was about to do.
   if calendar.is_dawn(now) and @is_searching() { @leave(now, edit rng) }
 
@@ -112,7 +119,7 @@ fn Frog.decide(edit self, now: Tick, puddles: [Puddle], edit nursery: Nursery, e
   mother = nursery.ledger.mother(@id)
   has_time = calendar.until_dawn(now) > searching_time
   match choice.choose(mother, has_time and mother.finds.size < puddles.size) {
-    :search => {
+    :search if mother.finds.size < puddles.size => {
       places = puddles.map(puddle => puddle.at)
       next = somewhere_new(@to, mother, places, edit rng) else panic("she has tried every puddle")
       @travel(:seeking(next), @shore_of(puddles[next]), now)
@@ -122,7 +129,7 @@ fn Frog.decide(edit self, now: Tick, puddles: [Puddle], edit nursery: Nursery, e
     }
     :lay(find, eggs) =>
       @travel(:going_back(find.puddle, eggs), @shore_of(puddles[find.puddle]), now)
-    :keep_eggs => @leave(now, edit rng)
+    :search | :keep_eggs => @leave(now, edit rng)
   }
 }
 
@@ -219,6 +226,8 @@ pub spec fn Frog.can_finish_errand(self, ledger: Ledger) -> Bool {
   }
 }
 
+pub spec fn Frog.is_homeward(self) -> Bool { @errand is :leaving | :gone }
+
 pub proof fn waiting_spoils_no_errand(frog: Frog, before: Ledger, after: Ledger) {
   require frog.can_finish_errand(before) and after.has_only_waited(before)
   claim frog.can_finish_errand(after)
@@ -263,6 +272,7 @@ spec fn Frog.next_errand(self, mother: Mother, now: Tick, places: [Vec2], rng: R
 spec fn Frog.chosen_errand(self, mother: Mother, now: Tick, places: [Vec2], rng: Rng) -> Errand {
   if not calendar.is_night(now) { return :leaving }
   match choice.choose(mother, calendar.until_dawn(now) > 110 and mother.finds.size < places.size) {
+    :search if mother.finds.size >= places.size => :leaving
     :search => {
       var dice = rng
       next = somewhere_new(@to, mother, places, edit dice)

@@ -4,9 +4,9 @@ import ../rules/family { Family }
 // One frog, and a row of puddles that are far enough apart for her to try them in order.
 data Outing { frog: Frog, puddles: List<Puddle>, nursery: Nursery, now: Tick }
 
-fn outing(family: Family, depths: [Int], wakes: Tick = 0) -> Outing {
+fn outing(family: Family, depths: [Int], wakes: Tick = 0, clutch: Size = 40) -> Outing {
   var nursery = Nursery()
-  id = nursery.admit(family, 40)
+  id = nursery.admit(family, clutch)
   puddles =
     List.filled_by(depths.size, k => Puddle(vec2(-100.0 * F32(3.0).powi(k), 0.0), 30.0, depths[k]))
   Outing { frog: Frog(id, Vec2.zero(), wakes, wakes), puddles, nursery, now: wakes }
@@ -107,6 +107,48 @@ test "too late to search, she still splits her clutch with a find that she can g
   night.run_until(errand => errand == :gone)
   expect night.mother().finds.map(find => find.puddle) == [0, 1]
   expect [night.nursery.young_in(1), night.nursery.young_in(0)] == nests
+}
+
+// She has 52 eggs, and three hours before dawn she's finishing her fourth taste, of a dry bed. The
+// second and third were dry too, and a fifth hollow is `distance` away.
+fn late_outing(first: Contents, distance: F32) -> Outing {
+  wakes = calendar.night - 3 * calendar.hour - tasting_ticks - hop_ticks
+  var night = outing(:wary, List.filled(5, 9000), wakes: wakes, clutch: 52)
+  for id, x in [F32(-200.0), -150.0, -100.0, -20.0, distance] {
+    night.puddles[id] = Puddle(vec2(x, 0.0), 30.0, 9000)
+  }
+
+  for id, contents in [first, :dry, :dry, :dry] {
+    night.refill(id, contents)
+    if id < 3 {
+      night.nursery.remember(night.frog.id, night.puddles[id].taste(id, 0, 0))
+    }
+  }
+
+  // With a find that would do, she wouldn't have set out so late, so she's put on her way.
+  night.frog.travel(:seeking(3), night.frog.shore_of(night.puddles[3]), wakes)
+  night.run_until(errand => errand == :tasting(3))
+  night.run_until(errand => errand != :tasting(3))
+  expect calendar.until_dawn(night.frog.began) == 3 * calendar.hour
+  night
+}
+
+test "after four dry beds she tries a fifth hollow, and lays there unless dawn comes first" {
+  // Dawn comes after she has tasted the nearest, as she tastes the next, and on her way to the
+  // last.
+  (distance, finds, unlaid) = each((F32(100.0), 5, 0), (F32(420.0), 4, 52), (F32(900.0), 4, 52))
+  var night = late_outing(:dry, distance)
+  expect night.frog.errand == :seeking(4)
+  night.run_until(errand => errand == :gone)
+  expect (night.mother().finds.size, night.mother().eggs.unlaid) == (finds, unlaid)
+  expect night.nursery.young_in(4) == 52 - unlaid
+}
+
+test "that late, any find that's better than hopeless gets every egg, with no fifth visit" {
+  var night = late_outing(:shallow, 100.0)
+  expect night.frog.errand == :going_back(0, 52)
+  night.run_until(errand => errand == :gone)
+  expect night.mother().finds.size == 4 and night.nursery.young_in(0) == 52
 }
 
 test "with no puddles at all, she goes home" {

@@ -47,7 +47,7 @@ pub fn is_open(mother: Mother, find: Find) -> Bool {
   not mother.has_nest_in(find.puddle) and appeal(mother.family, find) > 0
 }
 
-// `has_time` says whether there's enough of the night left to try another puddle.
+// `has_time` says whether there's enough of the night left to look for something better.
 pub fn choose(mother: Mother, has_time: Bool) -> Choice {
   // She lays only eggs that she has, in the best of the open puddles that she has visited.
   claim if result is :lay(chosen, eggs) {
@@ -63,8 +63,13 @@ pub fn choose(mother: Mother, has_time: Bool) -> Choice {
     }
   }
 
+  // Late in the night, she searches only if she has nowhere to lay.
   claim if result is :search {
-    has_time and mother.finds.size < 5 and mother.eggs.unlaid > 0
+    mother.finds.size < 5
+      and mother.eggs.unlaid > 0
+      and (has_time or every find in mother.finds {
+        mother.has_nest_in(find.puddle) or appeal(mother.family, find) == 0
+      })
   }
 
   // She holds eggs back only if there are enough for a nest, and she has the time and somewhere
@@ -83,7 +88,7 @@ pub fn choose(mother: Mother, has_time: Bool) -> Choice {
   // She never lays in a puddle that she found dry, and never gives up while she has any hope.
   claim if result is :lay(chosen, _) { chosen.dry_risk < 100 }
   claim if result is :keep_eggs and mother.eggs.unlaid > 0 {
-    not (has_time and mother.finds.size < 5) and every find in mother.finds {
+    mother.finds.size == 5 and every find in mother.finds {
       mother.has_nest_in(find.puddle) or appeal(mother.family, find) == 0
     }
   }
@@ -92,7 +97,7 @@ pub fn choose(mother: Mother, has_time: Bool) -> Choice {
   can_search = has_time and mother.finds.size < max_visits
   open = mother.finds.filter(find => is_open(mother, find))
   best = open.max_by(find => appeal(mother.family, find))
-    else return if can_search { :search } else { :keep_eggs }
+    else return if mother.finds.size < max_visits { :search } else { :keep_eggs }
   if can_search and appeal(mother.family, best) < standard(mother) { return :search }
 
   // She splits her clutch only if there's time to take the rest somewhere new, or to another find

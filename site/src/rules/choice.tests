@@ -63,9 +63,16 @@ test "of two equal finds, one gets a nest and then the other, unless dawn is nea
   expect choose(mother, true) == :lay(twin, 40)
 }
 
-test "with nowhere to lay, she searches while she can and then keeps her eggs" {
-  expect choose(mother_who_found(:hasty, []), true) == :search
-  expect choose(mother_who_found(:hasty, []), false) == :keep_eggs
+test "with nowhere to lay, she searches however late it is, until she has no taste left" {
+  has_time = each(true, false)
+  expect choose(mother_who_found(:hasty, []), has_time) == :search
   all_dry = List.filled_by(max_visits, k => Find { ..dry, puddle: k })
-  expect choose(mother_who_found(:hasty, all_dry), true) == :keep_eggs
+  expect choose(mother_who_found(:hasty, all_dry[..4]), has_time) == :search
+  expect choose(mother_who_found(:hasty, all_dry), has_time) == :keep_eggs
+}
+
+test "a find that has her nest already is nowhere to lay" {
+  var mother = mother_who_found(:hedger, [perfect, dry])
+  mother.lay(perfect.puddle, 20)
+  expect choose(mother, false) == :search
 }
