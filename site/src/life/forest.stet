@@ -153,6 +153,8 @@ fn Forest.hiding_place(edit self) -> Vec2 {
   floor.random_place(edit @rng)
 }
 
+pub fn Forest.name_of(self, mother: MotherId) -> Text { @nursery.ledger.mother(mother).name }
+
 pub fn Forest.family_of(self, mother: MotherId) -> Family { @nursery.ledger.mother(mother).family }
 
 pub fn Forest.frog_abroad(self, mother: MotherId) -> Frog? {

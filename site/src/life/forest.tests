@@ -85,6 +85,23 @@ test "at dusk, the only mothers left from earlier nights are those whose young a
   }
 }
 
+test "in a month of rain, no two mothers share a name, and none changes hers" {
+  var forest = Forest(each(1, 2)), first_names = Map<MotherId, Text>()
+  for hour in 0..30 * 24 {
+    if hour % 24 == 0 { forest.call_rain() }
+    forest.run_for(calendar.hour)
+    holders =
+      Set.of(forest.frogs.map(frog => frog.id) + forest.nursery.broods.map(brood => brood.mother))
+    var held = Set<Text>()
+    for id in holders {
+      expect held.add(forest.name_of(id))
+      expect first_names.get_or_insert(id, forest.name_of(id)) == forest.name_of(id)
+    }
+  }
+
+  expect first_names.size > 1500
+}
+
 test "in one night, some mothers lay at once, some split their clutches and some go back" {
   var forest = Forest(each(1, 2)), went_back = Set<MotherId>()
   for _ in 0..calendar.day - 1 {

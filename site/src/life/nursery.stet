@@ -142,6 +142,9 @@ pub fn Nursery.step(edit self, now: Tick, puddles: [Puddle], edit rng: Rng) {
 fn Nursery.live_an_hour(edit self, brood: Brood, puddle: Puddle, now: Tick, edit rng: Rng) -> Size {
   claim @ledger.has_only_waited(old @ledger)
 
+  // However crowded it is, a brood that has water grows by half an hour or more.
+  claim puddle.is_dry() or result >= 50
+
   // Nothing befalls eggs in foam, and nothing befalls tadpoles without its cause.
   claim before Ledger.settle(_, mother, nest, fate) {
     mother == brood.mother and nest == brood.nest and brood.growth >= 1100 and match fate {

@@ -45,6 +45,25 @@ test "foam outlasts a dry puddle, and tadpoles don't" {
   expect raise([40], dry, 12) == Tally { dried: 40 }
 }
 
+// The list of names is long enough only if mothers are forgotten this soon.
+test "even the largest nest, laid at dawn and growing at its slowest, is gone by the fourth dusk" {
+  var nursery = Nursery(), rng = random.new(1), puddle = deep_puddle()
+  id = nursery.admit(:hasty, Family.hasty.usual_clutch() + 10)
+  nursery.remember(id, puddle.taste(0, 0, 0))
+  nursery.lay(id, 0, nursery.ledger.carried, Vec2.zero(), calendar.night)
+  for now in calendar.night..4 * calendar.day {
+    nursery.step(now, [puddle], edit rng)
+
+    // This holds it to the least growth that `live_an_hour` claims.
+    hours = (now - calendar.night) / calendar.hour
+    for edit brood in nursery.broods {
+      brood.growth = min(hours, foam_hours) * full_hour + max(hours - foam_hours, 0) * full_hour / 2
+    }
+  }
+
+  expect nursery.ledger.tally() == Tally { grown: 78 }
+}
+
 test "a crowd grows slowly, and starves down to about what the puddle can feed" {
   expect raise([60, 60], deep_puddle(), 36).grown == 0
   end = raise([60, 60], deep_puddle(), 70)

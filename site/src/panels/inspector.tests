@@ -24,7 +24,7 @@ test "a mother's card keeps what she found, though the viewer has dropped a larv
     else panic("nobody has tasted two puddles")
   mother = ledger.mother(frog.id)
   page.tap(frog.to)
-  expect page.tab.has_text(css(".inspector h2"), wording.name_of(frog.id))
+  expect page.tab.has_text(css(".inspector h2"), page.forest.name_of(frog.id))
   expect page.tab.texts(css(".found")) == mother.finds.map(wording.found)
   expect page.tab.texts(css(".appeal"))
     == mother.finds.map(find => "{choice.appeal(mother.family, find)}")
@@ -109,7 +109,7 @@ test "a puddle's card lists its young and its survivors, and leads to their moth
     if count > 0 { "{title_of(family)} {count}" } else { none }
   })
 
-  page.tab.click(wording.name_of(broods[0].mother))
+  page.tab.click(page.forest.name_of(broods[0].mother))
   expect page.tab.count(css(".nest")) == nursery.ledger.mother(broods[0].mother).nests.size
   page.tab.click("Stop watching")
   expect page.tab.count(css(".inspector")) == 0
@@ -172,7 +172,7 @@ test "both cards follow a split clutch, from foam to its losses and its frogs" {
     if stage > 0 { page.play_for(5400ms) }
     page.tap(page.forest.puddles[brood.puddle].at)
     page.check_puddle_card(brood.puddle)
-    page.tab.click(wording.name_of(brood.mother))
+    page.tab.click(page.forest.name_of(brood.mother))
     page.check_mother_card(brood.mother)
     page.tab.click("Stop watching")
   }
@@ -263,7 +263,7 @@ test "the page tours the mothers by itself, and takes that up again when a chose
     else panic("nobody is tasting")
   page.tap(frog.to)
   chosen = page.tab.texts(css(".inspector h2"))
-  expect toured.size == 1 and page.tab.has_text(css(".inspector h2"), wording.name_of(frog.id))
+  expect toured.size == 1 and page.tab.has_text(css(".inspector h2"), page.forest.name_of(frog.id))
 
   page.tab.click("10×")
   wait(5s)

@@ -13,7 +13,7 @@ import ./wording
 pub view MotherCard(id: MotherId, mother: Mother, children: view()) {
   live errand = world.forest.frogs.first_where(frog => frog.id == id)?.errand else :gone
 
-  <h2><Dot family={mother.family}/>{wording.name_of(id)} children()</h2>
+  <h2><Dot family={mother.family}/>{mother.name} children()</h2>
   <p class="muted">
     "{title_of(mother.family)}: {habit_of(mother.family)} · {mother.carried} eggs"
   </p>

@@ -33,7 +33,7 @@ view Broods(id: PuddleId) {
       <li>
         <Dot family={world.forest.family_of(brood.mother)}/>
         <button class="link" on.click={viewer.watch(:mother(brood.mother))}>
-          {wording.name_of(brood.mother)}
+          {world.forest.name_of(brood.mother)}
         </button>
         <b>
           {

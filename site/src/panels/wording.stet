@@ -1,17 +1,7 @@
 // How the panels put a mother's story into words.
 import ../life/frog { Errand }
 import ../life/puddle { Puddle }
-import ../rules/ledger { MotherId }
 import ../rules/mother { Find, Mother, Nest, PuddleId }
-
-const names: List<Text> = """
-  Alba Bruma Cala Dalia Elma Flora Gala Hiedra Iris Jara Kira Luna Malva Nube Oliva Perla Quina Rosa
-  Selva Tila Uva Vega Willa Xana Yuca Zarza Brisa Ceiba Duna Gota Lima Menta Nuez Ola Palma Ruda Sol
-  """.words()
-  .list()
-  .map(word => Text(word))
-
-pub fn name_of(id: MotherId) -> Text { names[id % names.size] }
 
 // She numbers the puddles in the order that she tasted them.
 fn number_of(mother: Mother, puddle: PuddleId) -> Int {

@@ -10,7 +10,7 @@ expect found(Find { ..calm, larvae: 1, tadpoles: 30, dry_risk: 50 })
 expect found(Find { ..calm, dry_risk: 100 }) == "dry"
 
 test "a find says what she counted, even after the puddle has dried" {
-  var puddle = Puddle(Vec2.zero(), 35.3, 5500), mother = Mother(:wary, 50)
+  var puddle = Puddle(Vec2.zero(), 35.3, 5500), mother = Mother("Alba", :wary, 50)
   mother.remember(puddle.taste(0, 101, 0))
   for now in 1..2000 { puddle.step(now, false) }
   expect unknown_to_her(mother.finds[0], puddle) == "It has dried out since."
@@ -34,7 +34,7 @@ expect progress_of(Nest { puddle: 0, laid: 30, developing: 5, grown: 21 })
   == "30 laid, 21 grown, 4 lost"
 
 test "her story goes by her own numbers for the puddles" {
-  var mother = Mother(:hedger, 50)
+  var mother = Mother("Alba", :hedger, 50)
   mother.remember(calm)
   expect doing(mother, :seeking(8)) == "She's hopping to puddle 2."
   expect doing(mother, :going_back(30, 20)) == "She's going back to puddle 1."

@@ -5,7 +5,7 @@ const shallow = Find { ..perfect, puddle: 3, dry_risk: 45 }
 const dry = Find { ..perfect, puddle: 4, dry_risk: 100 }
 
 fn mother_who_found(family: Family, finds: [Find]) -> Mother {
-  var mother = Mother(family, 60)
+  var mother = Mother("Alba", family, 60)
   for find in finds { mother.remember(find) }
   mother
 }

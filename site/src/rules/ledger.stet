@@ -3,6 +3,7 @@
 import ./eggs { Column, Fate, Tally }
 import ./family { Family }
 import ./mother { Find, Mother, PuddleId }
+import ./names
 
 pub const family_count = 5
 
@@ -18,6 +19,10 @@ pub type Ledger {
   next_id: MotherId = 0,
 } where retired.size == family_count
   claim every id, _ in @mothers { id < @next_id }
+  // No two mothers share a name.
+  claim every id, mother in @mothers {
+    every other_id, other in @mothers { id == other_id or mother.name != other.name }
+  }
   // No egg appears or vanishes.
   claim @carried
     == @retired.sum(tally => tally.total()) + @mothers.values().sum(mother => mother.carried)
@@ -79,15 +84,29 @@ spec fn Ledger.totals_follow(self, before: Ledger, id: MotherId) -> Bool {
 // Brings a new mother into the forest, which is the only way that eggs arrive.
 pub fn Ledger.admit(edit self, family: Family, clutch: Size) -> MotherId {
   claim @carried == old @carried + clutch
-  claim not (old @mothers).has(result) and @mothers.get(result) == Mother(family, clutch)
+  claim not (old @mothers).has(result)
+    and @mothers.get(result) is some(mother)
+    and mother == Mother(mother.name, family, clutch)
   claim @changed_only(old self, result)
   claim @mothers.has(result) and @totals_follow(old self, result) and @survivors == old @survivors
 
   id = @next_id
-  @mothers[id] = Mother(family, clutch)
+  @mothers[id] = Mother(@free_name(), family, clutch)
   @carried += clutch
   @next_id += 1
   id
+}
+
+// The names are given in turn, so that one is long out of use when it comes round again.
+fn Ledger.free_name(self) -> Text {
+  claim every _, mother in @mothers { mother.name != result }
+
+  for skipped in 0..names.all.size {
+    name = names.all[(@next_id + skipped) % names.all.size]
+    if @mothers.all((_, mother) => mother.name != name) { return name }
+  }
+
+  panic("every name is taken")
 }
 
 pub fn Ledger.mother(self, id: MotherId) -> read Mother {

@@ -37,3 +37,16 @@ test "a mother retires only when her young are gone, and her eggs stay in the co
   expect ledger.tally() == Tally { unlaid: 20, starved: 9, dried: 21 }
   expect ledger.tally_of(:loner) == ledger.tally() and ledger.tally_of(:wary) == Tally {}
 }
+
+test "a name comes round again once it's free, and is passed over while it's held" {
+  var ledger = Ledger(), given = List<Text>()
+  stayer = admit_and_lay(edit ledger, :wary, 0)
+  for _ in 0..2 * names.all.size {
+    id = ledger.admit(:hasty, 50)
+    given.push(ledger.mother(id).name)
+    ledger.retire(id)
+  }
+
+  expect ledger.mother(stayer).name == "Alba" and not given.has("Alba")
+  expect given.count(name => name == "Cala") == 2
+}

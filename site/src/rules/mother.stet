@@ -17,6 +17,7 @@ pub data Find { puddle: PuddleId, larvae: Size, tadpoles: Size, room: Size, dry_
 pub data Nest { puddle: PuddleId, laid: Size, developing: Size, grown: Size = 0 }
 
 pub type Mother {
+  pub readonly name: Text,
   pub readonly family: Family,
   pub readonly carried: Size,
   pub readonly eggs: Tally,
@@ -37,20 +38,20 @@ pub type Mother {
   claim @eggs.total() == @carried
   claim @eggs.developing == @nests.sum(nest => nest.developing)
   claim @eggs.grown == @nests.sum(nest => nest.grown)
-  // Whatever happens to her, her clutch and her earlier finds stay as they were.
+  // Whatever happens to her, her name, her clutch and her earlier finds stay as they were.
   claim every method { @has_kept(old self) }
 
 pub spec fn Mother.has_kept(self, before: Mother) -> Bool {
-  (@family, @carried) == (before.family, before.carried)
+  (@name, @family, @carried) == (before.name, before.family, before.carried)
     and @finds.size >= before.finds.size
     and @finds[..before.finds.size] == before.finds
 }
 
-pub fn Mother.new(family: Family, clutch: Size) -> Mother {
-  claim result.family == family and result.eggs == Tally { unlaid: clutch }
+pub fn Mother.new(name: Str, family: Family, clutch: Size) -> Mother {
+  claim result.name == name and result.family == family and result.eggs == Tally { unlaid: clutch }
   claim result.carried == clutch and result.finds.is_empty() and result.nests.is_empty()
 
-  Mother { family, carried: clutch, eggs: Tally { unlaid: clutch } }
+  Mother { name, family, carried: clutch, eggs: Tally { unlaid: clutch } }
 }
 
 pub fn Mother.has_visited(self, puddle: PuddleId) -> Bool {
@@ -72,7 +73,8 @@ pub fn Mother.can_lay(self, puddle: PuddleId, count: Size) -> Bool {
 // She keeps a find just as it was, and never revises an earlier one.
 pub spec fn Mother.has_remembered(self, before: Mother, find: Find) -> Bool {
   @finds == before.finds + [find]
-    and (@family, @carried, @eggs) == (before.family, before.carried, before.eggs)
+    and (@name, @family, @carried, @eggs)
+      == (before.name, before.family, before.carried, before.eggs)
     and @nests == before.nests
 }
 
@@ -88,7 +90,7 @@ pub fn Mother.remember(edit self, find: Find) {
 pub spec fn Mother.has_laid(self, before: Mother, puddle: PuddleId, count: Size) -> Bool {
   @nests == before.nests + [Nest { puddle, laid: count, developing: count }]
     and @eggs.has_laid(before.eggs, count)
-    and (@family, @carried) == (before.family, before.carried)
+    and (@name, @family, @carried) == (before.name, before.family, before.carried)
     and @finds == before.finds
 }
 
@@ -104,7 +106,8 @@ pub fn Mother.lay(edit self, puddle: PuddleId, count: Size) {
 
 // Her finds are the same, and so are her nests, apart from how their young have fared.
 pub spec fn Mother.has_only_waited(self, before: Mother) -> Bool {
-  (@family, @carried, @eggs.unlaid) == (before.family, before.carried, before.eggs.unlaid)
+  (@name, @family, @carried, @eggs.unlaid)
+      == (before.name, before.family, before.carried, before.eggs.unlaid)
     and @finds == before.finds
     and @nests.size == before.nests.size
     and every k, nest in @nests {

@@ -3,7 +3,7 @@ fn safe_find(puddle: PuddleId) -> Find {
 }
 
 test "a clutch is followed from the mother, through two nests, to each fate" {
-  var mother = Mother(:hedger, 60)
+  var mother = Mother("Alba", :hedger, 60)
   mother.remember(safe_find(7))
   mother.remember(safe_find(3))
   mother.lay(3, 30)
