@@ -1,4 +1,5 @@
 // Dragonflies, which dart from puddle to puddle by day and leave their larvae in them.
+import json { Json }
 import random { Rng }
 import shading { Vec2, vec2 }
 import ../rules/mother { PuddleId }
@@ -22,6 +23,8 @@ pub type Dragonfly {
   puddle: PuddleId? = none,
   stops_left: Size,
 }
+
+pub Dragonfly is Json
 
 // One that comes in from above or below the floor, and makes a round of its puddles.
 pub fn visitor(now: Tick, puddles: [Puddle], edit rng: Rng) -> Dragonfly {

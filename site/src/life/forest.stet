@@ -1,4 +1,5 @@
 // The whole forest, which moves on a tick at a time. It knows nothing of how it's drawn.
+import json { Json }
 import random { Rng }
 import shading { Vec2 }
 import ../rules/family { Family }
@@ -39,6 +40,7 @@ pub type Forest {
 }
   // Each frog is a different one of the ledger's mothers, on an errand that she's able to finish.
   claim every frog in @frogs { frog.can_finish_errand(@nursery.ledger) }
+  // allow(slow-guard): a night has 60 frogs at most.
   claim every k, frog in @frogs { @frogs[..k].all(earlier => earlier.id != frog.id) }
   // Dawn ends every search.
   claim calendar.is_night(@now) or @frogs.all(frog => not frog.is_searching())
@@ -46,6 +48,8 @@ pub type Forest {
   claim every pub method except [step, run_for] {
     identical(@nursery, old @nursery) and identical(@frogs, old @frogs) and @now == old @now
   }
+
+pub Forest is Json
 
 pub fn Forest.new(seed: Int) -> Forest {
   var rng = random.new(seed)

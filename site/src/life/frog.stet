@@ -1,4 +1,5 @@
 // A mother's night, as she hops from puddle to puddle and acts on her choices.
+import json { Json }
 import math { tau }
 import random { Rng }
 import shading { Vec2 }
@@ -38,6 +39,8 @@ pub type Frog {
   pub readonly began: Tick,
   pub readonly ends: Tick,
 }
+
+pub Frog is Json
 
 // She stays under the leaves until `wakes`.
 pub fn Frog.new(id: MotherId, home: Vec2, now: Tick, wakes: Tick) -> Frog {

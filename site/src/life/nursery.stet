@@ -1,4 +1,5 @@
 // The young, from foam nest to froglet. How many there are is always read from the ledger.
+import json { Json }
 import random { Rng }
 import shading { Vec2 }
 import ../rules/eggs { Fate }
@@ -34,7 +35,7 @@ pub data Brood {
 
 pub fn Brood.has_hatched(self) -> Bool { @growth >= foam_hours * full_hour }
 
-fn Brood.is_from(self, mother: MotherId, nest: Size) -> Bool { @mother == mother and @nest == nest }
+fn Brood.is_from(self, mother: MotherId, nest: Int) -> Bool { @mother == mother and @nest == nest }
 
 // Some of a brood have just met their fate. Their mother may retire while this is still on show.
 pub data Passing { brood: Brood, family: Family, fate: Fate, count: Size, at: Tick }
@@ -46,15 +47,19 @@ pub type Nursery {
 }
   // Each brood is the young of a nest in that same puddle, and no nest has two.
   claim every brood in @broods { is_living(brood, @ledger) }
+  // allow(slow-guard): a forest has a few hundred broods at most.
   claim every k, brood in @broods {
     @broods[..k].all(earlier => not earlier.is_from(brood.mother, brood.nest))
   }
   // Every egg that's developing is in a brood, where it's shown and can meet its fate.
+  // allow(slow-guard): it has 240 mothers at most, too.
   claim every id, mother in @ledger.mothers {
     every k, nest in mother.nests {
       nest.developing == 0 or @broods.any(brood => brood.is_from(id, k))
     }
   }
+
+pub Nursery is Json
 
 spec fn is_living(brood: Brood, ledger: Ledger) -> Bool {
   ledger.mothers.get(brood.mother) is some(mother)

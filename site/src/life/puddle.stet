@@ -1,4 +1,5 @@
 // One puddle: its water, its shade and its dragonfly larvae.
+import json { Json }
 import shading { Vec2 }
 import ../rules/mother { Find, Percent }
 import ./calendar { Tick }
@@ -29,6 +30,8 @@ pub type Puddle {
 }
   claim @water <= @depth
   claim @larvae.size <= max_larvae and (@water > 0 or @larvae.is_empty())
+
+pub Puddle is Json
 
 // A new puddle is full, since the ground is wet enough to seep into it.
 pub fn Puddle.new(at: Vec2, radius: F32, depth: Depth) -> Puddle {

@@ -1,4 +1,5 @@
 // Showers, which come just before dusk, from one to three days apart.
+import json { Json }
 import random { Rng }
 import ./calendar { Tick }
 
@@ -6,6 +7,8 @@ pub const shower_ticks = 100
 
 // The latest shower lasts from `began` until `ends`, and the next is due at `next`.
 pub type Weather { pub readonly began: Int, pub readonly ends: Int, next: Int }
+
+pub Weather is Json
 
 // The forest starts as a shower is ending.
 pub fn Weather.new() -> Weather {

@@ -1,5 +1,6 @@
 // Every egg that has come into the forest. The world keeps no other count of eggs, tadpoles or
 // survivors, so all that it shows of them comes from here.
+import json { Json }
 import ./eggs { Column, Fate, Tally }
 import ./family { Family }
 import ./mother { Find, Mother, PuddleId }
@@ -20,6 +21,7 @@ pub type Ledger {
 } where retired.size == family_count
   claim every id, _ in @mothers { id < @next_id }
   // No two mothers share a name.
+  // allow(slow-guard): a forest has 240 mothers at most.
   claim every id, mother in @mothers {
     every other_id, other in @mothers { id == other_id or mother.name != other.name }
   }
@@ -31,10 +33,13 @@ pub type Ledger {
   claim @survivors.values().sum()
     == @retired.sum(tally => tally.grown) + @mothers.values().sum(mother => mother.eggs.grown)
   // A family's survivors, in all the puddles, are as many as its own totals have grown.
-  claim every family: Family {
-    @survivors.entry_list().sum(entry => if entry.key.1 == family { entry.value } else { 0 })
-      == @count_of(family, :grown)
+  claim every family in Family.all {
+    @survivors.map((key, count) => if key.1 == family { count } else { 0 }).sum()
+      == @retired[Int(family)].grown
+        + @mothers.values().sum(mother => if mother.family == family { mother.eggs.grown } else { 0 })
   }
+
+pub Ledger is Json
 
 // A family's eggs are those of its own mothers, whether or not they have retired.
 pub spec fn Ledger.count_of(self, family: Family, column: Column) -> Int {

@@ -1,5 +1,6 @@
 // One mother: what she has found, and where her eggs are. Other modules can change her only through
 // these methods, so the rules here hold whatever they do.
+import json { Json }
 import ./eggs { Fate, Tally }
 import ./family { Family }
 
@@ -26,9 +27,12 @@ pub type Mother {
 }
   // She visits only a few puddles, and has nests in no others.
   claim @finds.size <= 5
+  // allow(slow-guard): she has five finds at most.
   claim every nest in @nests { @finds.any(find => find.puddle == nest.puddle) }
   // She has one find for a puddle at most, and one nest in it.
+  // allow(slow-guard): she has five finds at most.
   claim every k, find in @finds { @finds[..k].all(earlier => earlier.puddle != find.puddle) }
+  // allow(slow-guard): she has five nests at most.
   claim every k, nest in @nests { @nests[..k].all(earlier => earlier.puddle != nest.puddle) }
   // Her nests never hold more eggs than she carried.
   claim @nests.sum(nest => nest.laid) + @eggs.unlaid == @carried
@@ -40,6 +44,8 @@ pub type Mother {
   claim @eggs.grown == @nests.sum(nest => nest.grown)
   // Whatever happens to her, her name, her clutch and her earlier finds stay as they were.
   claim every method { @has_kept(old self) }
+
+pub Mother is Json
 
 pub spec fn Mother.has_kept(self, before: Mother) -> Bool {
   (@name, @family, @carried) == (before.name, before.family, before.carried)

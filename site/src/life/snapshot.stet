@@ -1,0 +1,37 @@
+// A forest as text, so that it can be kept from one visit to the next.
+import crc
+import json { Json }
+import ./forest { Forest }
+import ./frog { Frog }
+import ./nursery { Nursery }
+
+// How much of the next tick has passed.
+pub type Fraction = F64 where 0.0 <= it < 1.0
+
+pub data Snapshot { forest: Forest, fraction: Fraction = 0.0, is_paused: Bool = false }
+Snapshot is Json { is_saved = true }
+
+pub fn Snapshot.write(self) -> Text { with_checksum(json.encode(self)) }
+
+// Returns none if the text has been damaged, or has a forest that breaks one of its types' claims,
+// as it does if its eggs don't add up.
+pub fn read(text: Str) -> Snapshot? {
+  (checksum, some(body)) = text.cut(' ') else return none
+  if checksum.to_int() != Int(crc.crc32(0, body)) { return none }
+  json.try_decode<Snapshot>(body)
+}
+
+// The claims don't cover every number, and a wrong id or tick could stop the forest at each visit.
+fn with_checksum(body: Str) -> Text { "{crc.crc32(0, body)} {body}" }
+
+// Each egg, find and errand reads back from JSON as it was. This can't be proved of a whole forest,
+// since the prover can't show it of an Rng.
+pub proof fn mothers_read_back(nursery: Nursery, frogs: List<Frog>, text: Str) {
+  claim if json.spells(text, nursery) and json.try_decode<Nursery>(text) returns again {
+    json.is_copy(again, nursery)
+  }
+
+  claim if json.spells(text, frogs) and json.try_decode<List<Frog>>(text) returns again {
+    json.is_copy(again, frogs)
+  }
+}

@@ -1,0 +1,93 @@
+import shading { vec2 }
+import ./calendar
+import ./tool { Tool }
+
+fn reopened(forest: Forest) -> Forest {
+  read(Snapshot { forest }.write())?.forest else panic("it couldn't be read")
+}
+
+fn forest_at(now: Size) -> Forest {
+  var forest = Forest(1)
+  forest.run_for(now)
+  forest
+}
+
+// An Rng has no `==`, so a forest's private parts are compared as text.
+fn expect_same(one: Forest, other: Forest) {
+  expect (one.now, one.weather, one.history) == (other.now, other.weather, other.history)
+  expect one.puddles == other.puddles and one.dragonflies == other.dragonflies
+  expect one.nursery == other.nursery and one.frogs == other.frogs
+  expect json.encode(one) == json.encode(other)
+}
+
+type Step = use(Tool, x: u8, y: u8) | rain | wait(u8)
+
+fn take_step(edit forest: Forest, step: Step) {
+  match step {
+    :use(tool, x, y) => tool.use(edit forest, vec2(F32(x) * 7.0, F32(y) * 4.5)) catch _ {}
+    :rain => forest.call_rain()
+    :wait(ticks) => forest.run_for(ticks)
+  }
+}
+
+test "a forest that's reopened at every step is the same as one that never is" (steps: List<Step>) {
+  var steady = forest_at(calendar.day + 6 * calendar.hour)
+  var broken = copy steady
+  for step in steps {
+    take_step(edit steady, step)
+    take_step(edit broken, step)
+    broken = reopened(broken)
+    expect_same(broken, steady)
+  }
+}
+
+test "a forest that's reopened in a shower goes on for two days just as it would have" {
+  var steady = forest_at(2 * calendar.day - 50)
+  expect steady.weather.is_raining(steady.now)
+  var broken = reopened(steady)
+  steady.run_for(2 * calendar.day)
+  broken.run_for(2 * calendar.day)
+  expect_same(broken, steady)
+}
+
+test "the pause, and the part of a tick that had passed, are kept too" {
+  snapshot = Snapshot { forest: Forest(1), fraction: 0.3, is_paused: true }
+  again = try read(snapshot.write())
+  expect (again.fraction, again.is_paused) == (0.3, true)
+}
+
+test "a forest of 300 days takes little more text than one of ten" {
+  set_time_limit(120s)
+  (young, old_one) = (forest_at(10 * calendar.day), forest_at(300 * calendar.day))
+  expect Snapshot { forest: old_one }.write().size * 2 < Snapshot { forest: young }.write().size * 3
+  expect_same(reopened(old_one), old_one)
+}
+
+test "text that's cut short, or has any one digit changed, isn't read" (place: u32) {
+  text = Snapshot { forest: forest_at(100) }.write()
+  at = Int(place) * 7919 % text.size
+  expect read(text.first_bytes(at)) is none and read(text.first_bytes(text.size / 2)) is none
+
+  var bytes = Text(text).into_bytes()
+  digit = at + (bytes[at..].find_where(byte => byte.is_digit()) else return)
+  bytes[digit] = if bytes[digit] == '1' { '2' } else { '1' }
+  expect read(bytes.utf8_lossy()) is none
+}
+
+test "a forest whose eggs don't add up isn't read, even if its checksum is right" {
+  body = json.encode(Snapshot { forest: forest_at(calendar.day + 100) })
+  expect read(with_checksum(body)) is not none
+
+  // Each puts a 9 in front of the first such count, which makes it too large.
+  field = each("laid", "carried", "unlaid", "developing", "eaten", "grown")
+  (before, some(after)) = body.cut_text("\"{field}\":") else panic("there's no such count")
+  forged = "{before}\"{field}\":9{after}"
+  expect json.parse(forged) succeeds
+  expect read(with_checksum(forged)) is none
+}
+
+test "nor is one in which two mothers share a name" {
+  body = json.encode(Snapshot { forest: Forest(1) })
+  expect read(with_checksum(body.replace(`"Bruma"`, `"Zed"`))) is not none
+  expect read(with_checksum(body.replace(`"Bruma"`, `"Alba"`))) is none
+}
