@@ -169,20 +169,6 @@ test "in a dry spell the water shrinks, and leaves a bed of clay" {
   expect not is_water(page.color_at(low.at + vec2(low.radius * 0.85, 0.0)))
 }
 
-// Places near the middle of the floor that aren't in a puddle.
-fn Visit.bare_spots(self) -> List<Vec2> {
-  List
-    .filled_by(400, k => vec2(700.0 + F32(k % 20) * 20.0, 350.0 + F32(k / 20) * 20.0))
-    .filter(spot => floor.puddle_at(@forest.puddles, spot) is none)
-}
-
-fn Visit.clearing(self) -> Vec2 {
-  @bare_spots()
-      .filter_map(spot => floor.site_near(@forest.puddles, spot))
-      .max_by(site => site.radius)?.at
-    else panic("there's no clearing")
-}
-
 test "digging makes a puddle where there's room, and says so where there's none" {
   set_time_limit(480s)
   var page = visit()

@@ -2,10 +2,12 @@
 // viewer does, so a test runs a copy of its own to learn where things should be.
 import shading { Vec2, Vec3, vec2, vec3 }
 import test_tabs { BrowserTab, TestColor, css, open_blank_tab, wait }
+import ./keeping
 import ./life/calendar
 import ./life/floor
 import ./life/forest { Forest }
 import ./life/puddle { Puddle }
+import ./life/snapshot { Snapshot }
 import ./rules/family { Family }
 import ./scene/camera { Camera }
 import ./scene/colors
@@ -16,19 +18,38 @@ pub data Visit { tab: BrowserTab, forest: Forest, camera: Camera }
 // Opens the page in a tab that has a GPU, and pauses it. Drawing is slow, so it's only turned on to
 // take a look.
 pub fn visit(width: Int = 920, height: Int = 575) -> Visit {
+  visit_with(none, world.opening_forest(), width, height)
+}
+
+// The same, in a browser that has kept this forest.
+pub fn visit_kept(forest: Forest, width: Int = 920, height: Int = 575) -> Visit {
+  visit_with(Snapshot { forest }.write(), forest, width, height)
+}
+
+fn visit_with(kept: Text?, forest: Forest, width: Int, height: Int) -> Visit {
   tab = open_blank_tab()
   tab.add_gpu()
   tab.resize(width, height)
   tab.set_frame_rate(5)
   tab.set_gpu_drawing(false)
+  if kept is some(text) { tab.store(:local, keeping.forest_key, text) }
   tab.visit("/")
   wait(400ms)
   tab.click("Pause")
 
-  var page = Visit { tab, forest: world.opening_forest(), camera: Camera() }
+  var page = Visit { tab, forest, camera: Camera() }
   page.camera.resize(vec2(F32(width), F32(height)))
   page.catch_up()
   page
+}
+
+// The view isn't kept, so the camera starts afresh.
+pub fn Visit.reload(edit self) {
+  @tab.reload()
+  wait(400ms)
+  window = @camera.window
+  @camera = Camera()
+  @camera.resize(window)
 }
 
 // Lets less than a day pass on the page, at the speed that's chosen there, and pauses it again.
@@ -148,11 +169,16 @@ pub fn Visit.point_at(self, place: Vec2) {
   @tab.point_at(css("canvas"), pixel.x, pixel.y)
 }
 
-// Taps a place on the floor, and moves the pointer away so that it leaves no mark.
-pub fn Visit.tap(self, place: Vec2) {
+// Taps a place on the floor, and lets no time pass.
+pub fn Visit.click(self, place: Vec2) {
   @point_at(place)
   @tab.pointer_down()
   @tab.pointer_up()
+}
+
+// Taps a place on the floor, and moves the pointer away so that it leaves no mark.
+pub fn Visit.tap(self, place: Vec2) {
+  @click(place)
   @tab.hover(css("h1"))
   wait(1s)
 }
@@ -164,4 +190,18 @@ pub fn is_leaf(color: TestColor) -> Bool {
 // Whether a place is well inside the window.
 pub fn Visit.is_in_view(self, place: Vec2) -> Bool {
   ((@camera.pixel_of(place) / @camera.window) - 0.5).max_abs_component() < 0.4
+}
+
+// Places near the middle of the floor that aren't in a puddle.
+pub fn Visit.bare_spots(self) -> List<Vec2> {
+  List
+    .filled_by(400, k => vec2(700.0 + F32(k % 20) * 20.0, 350.0 + F32(k / 20) * 20.0))
+    .filter(spot => floor.puddle_at(@forest.puddles, spot) is none)
+}
+
+pub fn Visit.clearing(self) -> Vec2 {
+  @bare_spots()
+      .filter_map(spot => floor.site_near(@forest.puddles, spot))
+      .max_by(site => site.radius)?.at
+    else panic("there's no clearing")
 }

@@ -1,10 +1,12 @@
 // The forest that the page shows, and the passing of its time.
 import shading { Vec2 }
+import ./keeping
 import ./life/calendar
 import ./life/forest { Forest }
+import ./life/snapshot { Snapshot }
 import ./life/tool { Tool }
 
-// The page opens just after dusk in a forest that has had two days, so that there are already
+// With nothing kept, the page opens just after dusk in a forest that has had two days, so that there are already
 // tadpoles in the puddles and rings around some of them.
 const head_start = 2 * calendar.day + 3 * calendar.hour
 
@@ -20,16 +22,35 @@ pub table Speed | times: Size {
   racing        | 10
 }
 
-pub var forest = opening_forest()
+// A reload may lose five seconds of watching, and this leaves room for a late timer.
+const keeping_interval = 3s
+
+// What the browser had when the page opened.
+var kept = keeping.look()
+
+pub var forest = if @kept is :found(found) { found.forest } else { opening_forest() }
 
 // This goes up with each new forest, so that its plants can be drawn again.
 pub var generation = 0
 
 pub var speed = Speed.normal
-pub var is_paused = false
+pub var is_paused = @kept is :found(found) and found.is_paused
 
 // How much of the next tick has passed, so that things move smoothly between ticks.
-var fraction = 0.0
+var fraction = if @kept is :found(found) { F64(found.fraction) } else { 0.0 }
+
+task keep_while_open {
+  if @kept is :unreadable {
+    keeping.warn("The kept forest couldn't be read, so this one starts again on Night 3.")
+  }
+
+  loop {
+    keep()
+    await sleep(keeping_interval)
+  }
+}
+
+fn keep() { keeping.keep(Snapshot { forest: @forest, fraction: @fraction, is_paused: @is_paused }) }
 
 pub fn ticks() -> F64 { F64(@forest.now) + @fraction }
 
@@ -42,16 +63,29 @@ pub fn pass(seconds: F64) {
   }
 }
 
-pub fn toggle_pause() { @is_paused = not @is_paused }
+pub fn toggle_pause() {
+  @is_paused = not @is_paused
+  keep()
+}
 
-pub fn run_at(chosen: Speed) { (@speed, @is_paused) = (chosen, false) }
+pub fn run_at(chosen: Speed) {
+  (@speed, @is_paused) = (chosen, false)
+  keep()
+}
 
-pub fn use(tool: Tool, at: Vec2) { tool.use(edit @forest, at) }
+pub fn use(tool: Tool, at: Vec2) {
+  tool.use(edit @forest, at)
+  keep()
+}
 
-pub fn call_rain() { @forest.call_rain() }
+pub fn call_rain() {
+  @forest.call_rain()
+  keep()
+}
 
 // A new forest starts at its first dusk, with no eggs laid.
 pub fn start_over() {
   @forest = Forest(Random.below(1_000_000_000))
   @generation += 1
+  keep()
 }

@@ -1,0 +1,198 @@
+import test_tabs { BrowserTab, css, open_blank_tab, open_tab, wait }
+import ./life/calendar
+import ./life/floor
+import ./life/forest { Forest }
+import ./life/frog { Frog }
+import ./life/tool { Tool }
+import ./looking { Visit, visit, visit_kept }
+import ./panels/wording
+import ./rules/mother { Find }
+
+with test_tabs
+
+const unreadable = "The kept forest couldn't be read, so this one starts again on Night 3."
+
+const refused =
+  "This browser can't keep the forest, so a reload will lose what happens from now on."
+
+fn kept_forest(tab: BrowserTab) -> Forest {
+  snapshot.read(tab.stored(:local, forest_key) else "")?.forest else panic("no forest is kept")
+}
+
+fn almanac(tab: BrowserTab) -> List<Text> {
+  tab.texts(css(".time, .almanac h2, .almanac dd, .almanac .families b"))
+}
+
+fn ticks_since_dusk(tab: BrowserTab) -> Int {
+  (tab.attribute(css("progress"), "value") else "").to_int() else panic("no time is shown")
+}
+
+fn forest_at(now: Size) -> Forest {
+  var forest = Forest(7)
+  forest.run_for(now)
+  forest
+}
+
+test "a reload keeps what the viewer did, and tells a mother nothing of it" {
+  set_time_limit(480s)
+  var page = visit(1280, 800)
+  (clearing, shaded) = (page.clearing(), page.empty_puddles()[0].1.at)
+  for (label, tool, at) in [("Dig", Tool.dig, clearing), ("Shade", Tool.shade, shaded)] {
+    page.tab.click(label)
+    page.tap(at)
+    tool.use(edit page.forest, at)
+  }
+
+  page.play_until(forest => returning_mother(forest) is not none)
+  (frog, find) = try returning_mother(page.forest)
+  (puddle, place) = (page.forest.puddles[find.puddle], frog.place(F64(page.forest.now)))
+  page.tab.click("Larvae")
+  for _ in 0..2 { page.click(puddle.at) }
+  before = almanac(page.tab)
+  page.reload()
+
+  expect page.tab.is_visible("Play") and almanac(page.tab) == before
+  page.tab.click("Stop watching")
+  page.tap(clearing)
+  expect page.tab.texts(css(".inspector h2")) == ["A puddle Follow"]
+  page.tap(shaded)
+  expect page.tab.texts(css(".inspector h2")) == ["A shaded puddle Follow"]
+
+  page.tap(place)
+  mother = page.forest.nursery.ledger.mother(frog.id)
+  expect page.tab.texts(css(".inspector h2")) == ["{mother.name} Follow"]
+  expect page.tab.texts(css(".found")) == mother.finds.map(wording.found)
+  expect page.tab.texts(css(".news")).has("It has {find.larvae + 2} larvae now.")
+
+  row = try mother.finds.find(find)
+  page.play_for(4s)
+  expect page.tab.count(css(".finds li:nth-child({row + 1}) .nest")) == 1
+}
+
+// A mother near the middle who has just turned back for her first nest, and the find that it's in.
+fn returning_mother(forest: Forest) -> (Frog, Find)? {
+  for frog in forest.frogs {
+    :going_back(puddle, _) = frog.errand else continue
+    mother = forest.nursery.ledger.mother(frog.id)
+    find = try mother.finds.first_where(find => find.puddle == puddle)
+    is_central = (frog.to - floor.size / 2.0).length() < 400.0
+    if is_central
+        and mother.nests.is_empty()
+        and find.larvae == 0
+        and forest.puddles[puddle].larvae.is_empty() {
+      return (frog, find)
+    }
+  }
+
+  none
+}
+
+test "after a reload in a shower, two days pass just as they would have" {
+  set_time_limit(480s)
+  var page = visit_kept(forest_at(2 * calendar.day - 50))
+  expect page.forest.weather.is_raining(page.forest.now)
+  page.reload()
+  page.tab.click("10×")
+  page.tab.click("Pause")
+  for _ in 0..3 { page.play_for(5s) }
+
+  // The test's own forest has never been written or read.
+  expect page.forest.now > 4 * calendar.day
+  expect Snapshot { forest: kept_forest(page.tab) }.write()
+    == Snapshot { forest: page.forest }.write()
+}
+
+test "a playing forest loses under five seconds to a reload, and none passes while it's closed" {
+  set_time_limit(480s)
+  page = visit()
+  page.tab.click("Play")
+  wait(each(5500ms, 8500ms))
+  before = ticks_since_dusk(page.tab)
+  page.tab.close()
+  wait(1h)
+
+  tab = open_tab("/")
+  expect before - 5 * calendar.ticks_per_second <= ticks_since_dusk(tab) <= before
+  expect tab.is_visible("Pause") and tab.has_text(css(".time"), "Night 3")
+}
+
+test "each tool, and a call for rain, is kept at once" {
+  set_time_limit(480s)
+  var page = visit()
+  (_, puddle) = page.empty_puddles()[0]
+  for (label, tool) in [("Dig", Tool.dig), ("Shade", :shade), ("Larvae", :larvae), ("Net", :net)] {
+    page.tab.click(label)
+    page.click(puddle.at)
+    tool.use(edit page.forest, puddle.at)
+    expect kept_forest(page.tab).puddles == page.forest.puddles
+  }
+
+  page.tab.click("Rain")
+  expect kept_forest(page.tab).weather.is_raining(page.forest.now)
+}
+
+test "a forest comes back paused or playing, as it was left" {
+  tab = open_tab("/")
+  for (press, offered) in [
+    ("Pause", "Play"), ("Play", "Pause"), ("Pause", "Play"), ("3×", "Pause"),
+  ] {
+    tab.click(press)
+    tab.reload()
+    expect tab.is_visible(offered)
+  }
+}
+
+test "an old forest opens with its counts and its chart" {
+  set_time_limit(480s)
+  (tab, forest) = (open_blank_tab(), forest_at(70 * calendar.day))
+  tab.store(:local, forest_key, Snapshot { forest }.write())
+  tab.visit("/")
+  expect tab.texts(css(".time")) == ["Night 71 14 hours to dawn"]
+  expect tab.is_visible("{forest.nursery.ledger.carried.with_commas()} eggs so far")
+  tab.click("Compare the families")
+  expect tab.count(css(".history > div")) == 60
+}
+
+test "a first visit opens on Night 3, with nothing to say" {
+  tab = open_tab("/")
+  wait(10s)
+  expect tab.texts(css(".time")) == ["Night 3 11 hours to dawn"]
+  expect not tab.is_visible(unreadable) and not tab.is_visible(refused)
+}
+
+test "if what's kept is damaged, the page opens on Night 3 and says so, that time only" {
+  text = Snapshot { forest: forest_at(200) }.write()
+  tab = open_blank_tab()
+  tab.store(
+    :local,
+    forest_key,
+    each(Text(text.first_bytes(text.size / 2)), text.replace(`"laid":`, `"laid":9`), ""),
+  )
+  tab.visit("/")
+  expect tab.texts(css(".time")) == ["Night 3 11 hours to dawn"] and tab.is_visible(unreadable)
+  tab.reload()
+  expect not tab.is_visible(unreadable)
+}
+
+test "with the storage full, digging still works, and the page says once that it can't keep it" {
+  set_time_limit(480s)
+  page = visit(1280, 800)
+  page.tab.set_storage_full(true)
+  page.tab.click("Dig")
+  page.tap(page.clearing())
+  page.tab.click("Rain")
+  wait(10s)
+  expect page.tab.texts(css(".toasts [data-kind]")) == ["{refused} ×"]
+  page.tab.click(css(".toasts button"))
+  page.tab.click("Watch")
+  page.tap(page.clearing())
+  page.tab.click("Rain")
+  wait(10s)
+  expect page.tab.has_text(css(".inspector h2"), "A puddle") and not page.tab.is_visible(refused)
+  expect kept_forest(page.tab).puddles.size == floor.starting_puddles
+
+  // It's kept after all, once there's room.
+  page.tab.set_storage_full(false)
+  wait(5s)
+  expect kept_forest(page.tab).puddles.size == floor.starting_puddles + 1
+}
