@@ -1,3 +1,4 @@
+import random
 import test_tabs { BrowserTab, css, open_blank_tab, open_tab, wait }
 import ./life/calendar
 import ./life/floor
@@ -195,4 +196,78 @@ test "with the storage full, digging still works, and the page says once that it
   page.tab.set_storage_full(false)
   wait(5s)
   expect kept_forest(page.tab).puddles.size == floor.starting_puddles + 1
+}
+
+test "of two running tabs, the one that was dug in is kept, though the other is closed last" {
+  set_time_limit(480s)
+  first = visit()
+  second = visit_kept(forest_at(200))
+  first.tab.click("Dig")
+  first.tap(first.clearing())
+  for page in [first, second] { page.tab.click("Play") }
+  wait(10s)
+  expect first.tab.has_text(css(".time"), "Night 3")
+    and second.tab.has_text(css(".time"), "Night 1")
+  first.tab.close()
+  wait(10s)
+  second.tab.close()
+
+  tab = open_tab("/")
+  expect tab.has_text(css(".time"), "Night 3")
+  expect kept_forest(tab).puddles.size == floor.starting_puddles + 1
+}
+
+type Act = reopen | rain | start_over | pause | idle
+
+// These tabs have no GPU, so their forests change only as the acts change them.
+test "of three tabs, what's kept is from the last to be opened, meddled in or started over" {
+  set_time_limit(480s)
+  var rng = random.new(each(1..=4))
+  tabs = [open_tab("/"), open_tab("/"), open_tab("/")]
+  var keeper = 2, shown = List.filled(3, kept_forest(tabs[0]))
+  for _ in 0..40 {
+    (k, act) = (rng.below(3), Act.all[rng.below(Act.all.size)])
+    match act {
+      :reopen => {
+        tabs[k].reload()
+        shown[k] = shown[keeper]
+      }
+      :rain => {
+        tabs[k].click("Rain")
+        shown[k].call_rain()
+      }
+      :start_over => {
+        for label in ["Help", "Start a new forest"] { tabs[k].click(label) }
+        shown[k] = kept_forest(tabs[k])
+        expect shown[k].now == 0
+      }
+      :pause => tabs[k].press("p")
+      :idle => wait(4s)
+    }
+
+    if act is :reopen | :rain | :start_over { keeper = k }
+    kept = kept_forest(tabs[0])
+    expect (kept.weather, kept.puddles) == (shown[keeper].weather, shown[keeper].puddles)
+    for j, tab in tabs {
+      expect tab.is_visible("{shown[j].nursery.ledger.carried.with_commas()} eggs so far")
+    }
+  }
+}
+
+test "if an earlier tab's write crosses the keeper's, the keeper soon puts it right" {
+  tab = open_tab("/")
+  stale = (tab.stored(:local, turn_key), tab.stored(:local, forest_key))
+  tab.click("Pause")
+  tab.click("Rain")
+  tab.store(:local, turn_key, stale.0)
+  tab.store(:local, forest_key, stale.1)
+  wait(4s)
+  expect kept_forest(tab).weather.is_raining(kept_forest(tab).now)
+}
+
+test "a tab takes over from one whose clock was ahead, or whose turn can't be read" {
+  tab = open_tab("/")
+  tab.store(:local, turn_key, each("99999999999999", "9223372036854775807", "soon"))
+  tab.click("Rain")
+  expect kept_forest(tab).weather.is_raining(kept_forest(tab).now)
 }

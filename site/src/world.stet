@@ -44,13 +44,20 @@ task keep_while_open {
     keeping.warn("The kept forest couldn't be read, so this one starts again on Night 3.")
   }
 
+  keep_this_one()
   loop {
-    keep()
     await sleep(keeping_interval)
+    keep()
   }
 }
 
 fn keep() { keeping.keep(Snapshot { forest: @forest, fraction: @fraction, is_paused: @is_paused }) }
+
+// Of several tabs, the one that's kept is the last to be opened, meddled in or given a new forest.
+fn keep_this_one() {
+  keeping.take_over()
+  keep()
+}
 
 pub fn ticks() -> F64 { F64(@forest.now) + @fraction }
 
@@ -75,17 +82,17 @@ pub fn run_at(chosen: Speed) {
 
 pub fn use(tool: Tool, at: Vec2) {
   tool.use(edit @forest, at)
-  keep()
+  keep_this_one()
 }
 
 pub fn call_rain() {
   @forest.call_rain()
-  keep()
+  keep_this_one()
 }
 
 // A new forest starts at its first dusk, with no eggs laid.
 pub fn start_over() {
   @forest = Forest(Random.below(1_000_000_000))
   @generation += 1
-  keep()
+  keep_this_one()
 }
