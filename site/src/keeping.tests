@@ -154,6 +154,27 @@ test "an old forest opens with its counts and its chart" {
   expect tab.count(css(".history > div")) == 60
 }
 
+test "a new forest is asked for first, and only a yes replaces the kept one" {
+  tab = open_blank_tab()
+  tab.store(:local, forest_key, Snapshot { forest: forest_at(8 * calendar.day + 100) }.write())
+  tab.visit("/")
+  before = almanac(tab)
+  for label in ["Help", "Start a new forest"] { tab.click(label) }
+  expect tab.is_visible("This one has reached night 9, and will be lost.")
+  expect tab.is_focused("Cancel")
+
+  if each(true, false) { tab.press("escape") } else { tab.click("Cancel") }
+  expect not tab.is_visible("Start over") and tab.is_visible("Things to try")
+  tab.reload()
+  expect almanac(tab) == before and tab.has_text(css(".time"), "Night 9")
+
+  for label in ["Help", "Start a new forest", "Start over"] { tab.click(label) }
+  expect tab.count(css("dialog")) == 0
+  fresh = almanac(tab)
+  tab.reload()
+  expect almanac(tab) == fresh and tab.texts(css(".time")) == ["Night 1 14 hours to dawn"]
+}
+
 test "a first visit opens on Night 3, with nothing to say" {
   tab = open_tab("/")
   wait(10s)
@@ -237,7 +258,7 @@ test "of three tabs, what's kept is from the last to be opened, meddled in or st
         shown[k].call_rain()
       }
       :start_over => {
-        for label in ["Help", "Start a new forest"] { tabs[k].click(label) }
+        for label in ["Help", "Start a new forest", "Start over"] { tabs[k].click(label) }
         shown[k] = kept_forest(tabs[k])
         expect shown[k].now == 0
       }

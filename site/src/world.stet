@@ -6,8 +6,8 @@ import ./life/forest { Forest }
 import ./life/snapshot { Snapshot }
 import ./life/tool { Tool }
 
-// With nothing kept, the page opens just after dusk in a forest that has had two days, so that there are already
-// tadpoles in the puddles and rings around some of them.
+// With nothing kept, the page opens just after dusk in a forest that has had two days, so that
+// there are already tadpoles in the puddles and rings around some of them.
 const head_start = 2 * calendar.day + 3 * calendar.hour
 
 pub fn opening_forest() -> Forest {
@@ -51,7 +51,9 @@ task keep_while_open {
   }
 }
 
-fn keep() { keeping.keep(Snapshot { forest: @forest, fraction: @fraction, is_paused: @is_paused }) }
+fn keep() {
+  keeping.keep(Snapshot { forest: @forest, fraction: @fraction, is_paused: @is_paused })
+}
 
 // Of several tabs, the one that's kept is the last to be opened, meddled in or given a new forest.
 fn keep_this_one() {

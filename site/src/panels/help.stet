@@ -1,6 +1,7 @@
 // The keyboard's shortcuts, and the dialog that explains the forest.
 import widgets/dialog
 import widgets/shortcuts { Command }
+import ../life/calendar
 import ../life/tool { Tool }
 import ../viewer
 import ../world
@@ -21,6 +22,7 @@ const commands: List<Command<Shortcut>> = [
 
 var listener = shortcuts.Listener()
 var is_open = false
+var is_asking = false
 
 pub fn open() { @is_open = true }
 
@@ -36,7 +38,7 @@ pub fn press_key(event: KeyEvent) {
 
 fn start_over() {
   viewer.start_over()
-  @is_open = false
+  (@is_open, @is_asking) = (false, false)
 }
 
 pub view Help() {
@@ -68,6 +70,20 @@ pub view Help() {
       "Drag to move, and scroll or pinch to zoom. With the focus on the forest, the arrows move, + and "
       "− zoom, and Enter taps the middle."
     </p>
-    <button on.click={start_over()}>"Start a new forest"</button>
+    <button on.click={@is_asking = true}>"Start a new forest"</button>
   </dialog.Dialog>
+  if @is_asking { <StartOver/> }
+}
+
+// The forest runs on behind this, so the night that it names has to stay up to date, which it
+// wouldn't in a dialog.confirm.
+view StartOver() {
+  <dialog.AlertDialog aria-label="Start a new forest?" on.close={@is_asking = false}>
+    <h2>"Start a new forest?"</h2>
+    <p>"This one has reached night {calendar.day_number(world.forest.now)}, and will be lost."</p>
+    <footer>
+      <button autofocus on.click={@is_asking = false}>"Cancel"</button>
+      <button class="danger" on.click={start_over()}>"Start over"</button>
+    </footer>
+  </dialog.AlertDialog>
 }

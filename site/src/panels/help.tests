@@ -24,6 +24,7 @@ test "a new forest starts with every egg unlaid" {
   tab = open_tab("/")
   tab.click("Help")
   tab.click("Start a new forest")
+  tab.click("Start over")
   expect tab.texts(css(".time")) == ["Night 1 14 hours to dawn"]
   expect tab.texts(css(".almanac dd"))[1..] == ["0", "0", "0"]
   expect not tab.is_visible("Things to try")

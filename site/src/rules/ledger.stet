@@ -35,8 +35,8 @@ pub type Ledger {
   // A family's survivors, in all the puddles, are as many as its own totals have grown.
   claim every family in Family.all {
     @survivors.map((key, count) => if key.1 == family { count } else { 0 }).sum()
-      == @retired[Int(family)].grown
-        + @mothers.values().sum(mother => if mother.family == family { mother.eggs.grown } else { 0 })
+      == @retired[Int(family)].grown + @mothers.values()
+        .sum(mother => if mother.family == family { mother.eggs.grown } else { 0 })
   }
 
 pub Ledger is Json
