@@ -1,6 +1,8 @@
 import shading { Vec2, vec2 }
 import test_tabs { TestColor, css, open_tab, wait }
-import ./looking { Visit, family_shown, is_black, is_foam, is_leaf, is_red, is_water, visit }
+import ./looking {
+  Visit, dry_spell, family_shown, is_black, is_foam, is_leaf, is_red, is_water, visit, visit_kept,
+}
 import ./life/calendar
 import ./life/floor
 import ./life/forest { Forest }
@@ -156,7 +158,7 @@ test "by day the floor is warm and bright, dragonflies hover, and froglets leave
 
 test "in a dry spell the water shrinks, and leaves a bed of clay" {
   set_time_limit(480s)
-  var page = visit()
+  var page = visit_kept(dry_spell())
   page.tab.click("10×")
   page.tab.click("Pause")
   page.play_for(7s)

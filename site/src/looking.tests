@@ -26,6 +26,19 @@ pub fn visit_kept(forest: Forest, width: Int = 920, height: Int = 575) -> Visit 
   visit_with(Snapshot { forest }.write(), forest, width, height)
 }
 
+// The opening forest at the same hour of the first night that follows a shower, and that has no
+// other for a day and a half. Which night that is changes with almost any rule.
+pub fn dry_spell() -> Forest {
+  var forest = world.opening_forest()
+  loop {
+    var later = copy forest
+    later.run_for(36 * calendar.hour)
+    is_fresh = forest.now - forest.weather.ends < calendar.day
+    if is_fresh and later.weather.ends == forest.weather.ends { return forest }
+    forest.run_for(calendar.day)
+  }
+}
+
 fn visit_with(kept: Text?, forest: Forest, width: Int, height: Int) -> Visit {
   tab = open_blank_tab()
   tab.add_gpu()

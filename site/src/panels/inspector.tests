@@ -2,7 +2,7 @@ import shading { vec2 }
 import test_tabs { becomes_true, css, wait }
 import ../life/calendar
 import ../life/floor
-import ../looking { Visit, family_shown, visit }
+import ../looking { Visit, dry_spell, family_shown, visit, visit_kept }
 import ../rules/choice
 import ../rules/eggs { Tally }
 import ../rules/family { Family }
@@ -49,7 +49,7 @@ test "a mother's card keeps what she found, though the viewer has dropped a larv
 
 test "a mother's card keeps what she found in a puddle that has dried since" {
   set_time_limit(480s)
-  var page = visit(1280, 800)
+  var page = visit_kept(dry_spell(), 1280, 800)
   page.play_for(8s)
   ledger = page.forest.nursery.ledger
   (frog, puddle) = page.forest.frogs
@@ -184,14 +184,15 @@ test "both cards follow a split clutch, from foam to its losses and its frogs" {
 const small_puddle = vec2(867.0, 571.0)
 
 fn watch_small_puddle_at_dawn() -> Visit {
-  var page = visit(1280, 800)
+  var page = visit_kept(dry_spell(), 1280, 800)
   page.tab.click("10×")
   page.tab.click("Pause")
   page.play_for(3s)
   page.tab.click("1×")
   page.tab.click("Pause")
   page.play_until(forest => not calendar.is_night(forest.now))
-  expect page.tab.texts(css(".time")) == ["Day 3 10 hours to dusk"]
+  expect page.tab.texts(css(".time"))
+    == ["Day {calendar.day_number(page.forest.now)} 10 hours to dusk"]
   page.tap(small_puddle)
   page
 }
