@@ -15,6 +15,7 @@ import ./scene/frogs
 import ./scene/glows { Glow }
 import ./scene/larvae
 import ./scene/marks
+import ./scene/parasols
 import ./scene/plants
 import ./scene/sky { Sky }
 
@@ -192,7 +193,8 @@ test "a puddle can be given larvae and a leaf, and have both taken away" {
   set_time_limit(480s)
   var page = visit()
   (_, puddle) = page.empty_puddles()[0]
-  leaf = puddle.at - vec2(0.6, 0.8) * puddle.radius
+  leaf = parasols.pose_over(puddle, page.sky().time).at
+  expect (leaf - puddle.at).length() < puddle.radius
   page.zoom_in_on(puddle.at)
   page.tab.click("Larvae")
   for _ in 0..4 { page.tap(puddle.at) }

@@ -121,7 +121,8 @@ fn Frog.decide(edit self, now: Tick, puddles: [Puddle], edit nursery: Nursery, e
 
   mother = nursery.ledger.mother(@id)
   has_time = calendar.until_dawn(now) > searching_time
-  match choice.choose(mother, has_time and mother.finds.size < puddles.size) {
+  here = if @errand is :tasting(puddle) { some(puddle) } else { none }
+  match choice.choose(mother, has_time and mother.finds.size < puddles.size, here: here) {
     :search if mother.finds.size < puddles.size => {
       places = puddles.map(puddle => puddle.at)
       next = somewhere_new(@to, mother, places, edit rng) else panic("she has tried every puddle")
@@ -274,7 +275,9 @@ spec fn Frog.next_errand(self, mother: Mother, now: Tick, places: [Vec2], rng: R
 
 spec fn Frog.chosen_errand(self, mother: Mother, now: Tick, places: [Vec2], rng: Rng) -> Errand {
   if not calendar.is_night(now) { return :leaving }
-  match choice.choose(mother, calendar.until_dawn(now) > 110 and mother.finds.size < places.size) {
+  has_time = calendar.until_dawn(now) > 110 and mother.finds.size < places.size
+  here = if @errand is :tasting(puddle) { some(puddle) } else { none }
+  match choice.choose(mother, has_time, here: here) {
     :search if mother.finds.size >= places.size => :leaving
     :search => {
       var dice = rng

@@ -151,6 +151,24 @@ test "that late, any find that's better than hopeless gets every egg, with no fi
   expect night.mother().finds.size == 4 and night.nursery.young_in(0) == 52
 }
 
+test "of two perfect puddles she lays in the roomier, or stays where she is if they're alike" {
+  (second, third, chosen) = each(
+    (45, 130, Errand.whipping(2, 65)),
+    (130, 45, Errand.going_back(1, 65)),
+    (130, 130, Errand.whipping(2, 65)),
+  )
+  var night = outing(:prudent, [2570, 9000, 9000, 9000], clutch: 65)
+  for (id, room) in [(1, second), (2, third)] {
+    night.puddles[id] = Puddle(night.puddles[id].at, (F32(room) * 10.0 + 5.0).sqrt(), 9000)
+  }
+
+  night.run_until(errand => errand is :whipping(_, _) | :going_back(_, _))
+  finds = night.mother().finds
+  expect finds.map(find => choice.appeal(:prudent, find)) == [71, 100, 100]
+  expect finds[1..].map(find => (find.room, find.tadpoles)) == [(second, 0), (third, 0)]
+  expect night.frog.errand == chosen
+}
+
 test "with no puddles at all, she goes home" {
   var night = outing(:hedger, [])
   night.run_until(errand => errand == :gone)

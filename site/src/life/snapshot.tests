@@ -56,11 +56,24 @@ test "the pause, and the part of a tick that had passed, are kept too" {
   expect (again.fraction, again.is_paused) == (0.3, true)
 }
 
-test "a forest of 300 days takes little more text than one of ten" {
+// The text is almost twice as long after a wet week as after a dry one, so one day says little.
+fn longest_text_in_two_weeks(edit forest: Forest) -> Size {
+  var longest = 0
+  for _ in 0..14 {
+    forest.run_for(calendar.day)
+    longest = max(longest, Snapshot { forest }.write().size)
+  }
+
+  longest
+}
+
+test "a forest of 300 days takes little more text than a young one" {
   set_time_limit(120s)
-  (young, old_one) = (forest_at(10 * calendar.day), forest_at(300 * calendar.day))
-  expect Snapshot { forest: old_one }.write().size * 2 < Snapshot { forest: young }.write().size * 3
-  expect_same(reopened(old_one), old_one)
+  var forest = Forest(1)
+  young = longest_text_in_two_weeks(edit forest)
+  forest.run_for(286 * calendar.day)
+  expect_same(reopened(forest), forest)
+  expect longest_text_in_two_weeks(edit forest) * 2 < young * 3
 }
 
 test "text that's cut short, or has any one digit changed, isn't read" (place: u32) {

@@ -51,7 +51,9 @@ pub view Help() {
     <p>
       "Each night, mother frogs taste up to five puddles for larvae, for crowding and for how long "
       "the water will last. Then each lays where she is, splits her clutch, or goes back to an "
-      "earlier find. She knows only what she tasted, and only as it was then."
+      "earlier find. She knows only what she tasted, and only as it was then. Of two that appeal "
+      "equally, she takes the one that had more spare room. If that's equal too, she takes the one "
+      "that she's at, or else the earlier."
     </p>
     <p>
       "Foam keeps the eggs safe until they hatch. Tadpoles need about a day more, and may be eaten, "

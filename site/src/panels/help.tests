@@ -55,3 +55,10 @@ test "whichever button opens a dialog from the keyboard, one press of Escape clo
 
   expect dialogs == 2
 }
+
+test "the help says how a mother settles a tie" {
+  tab = open_tab("/")
+  tab.click("Help")
+  expect tab.has_text(css(".help"), "appeal equally, she takes the one that had more spare room.")
+  expect tab.has_text(css(".help"), "she takes the one that she's at, or else the earlier.")
+}

@@ -1,7 +1,7 @@
 // How a mother decides. Nothing here can see the forest, so all that she has to go on is what she
 // found in each puddle when she tasted it.
 import ./family { Family }
-import ./mother { Find, Mother, max_visits }
+import ./mother { Find, Mother, PuddleId, max_visits }
 
 // A nest takes a lot of whipping up, so she doesn't leave herself fewer eggs than this to lay.
 const smallest_nest = 10
@@ -47,8 +47,9 @@ pub fn is_open(mother: Mother, find: Find) -> Bool {
   not mother.has_nest_in(find.puddle) and appeal(mother.family, find) > 0
 }
 
-// `has_time` says whether there's enough of the night left to look for something better.
-pub fn choose(mother: Mother, has_time: Bool) -> Choice {
+// `has_time` says whether there's enough of the night left to look for something better, and `here`
+// is the puddle that she has just tasted, if she's still at it.
+pub fn choose(mother: Mother, has_time: Bool, here: PuddleId? = none) -> Choice {
   // She lays only eggs that she has, in the best of the open puddles that she has visited.
   claim if result is :lay(chosen, eggs) {
     mother.finds.has(chosen)
@@ -60,6 +61,20 @@ pub fn choose(mother: Mother, has_time: Bool) -> Choice {
     every other in mother.finds {
       mother.has_nest_in(other.puddle)
         or appeal(mother.family, other) <= appeal(mother.family, chosen)
+    }
+  }
+
+  // A tie goes to the find with the most spare room, then to where she is, and then to the
+  // earliest.
+  claim if result is :lay(chosen, _) {
+    every k, other in mother.finds {
+      is_tied = not mother.has_nest_in(other.puddle)
+        and other.puddle != chosen.puddle
+        and appeal(mother.family, other) == appeal(mother.family, chosen)
+      lead = (chosen.room - chosen.tadpoles) - (other.room - other.tadpoles)
+      comes_first =
+        here == chosen.puddle or (here != other.puddle and mother.finds[..k].has(chosen))
+      not is_tied or lead > 0 or (lead == 0 and comes_first)
     }
   }
 
@@ -96,8 +111,10 @@ pub fn choose(mother: Mother, has_time: Bool) -> Choice {
   if mother.eggs.unlaid == 0 { return :keep_eggs }
   can_search = has_time and mother.finds.size < max_visits
   open = mother.finds.filter(find => is_open(mother, find))
-  best = open.max_by(find => appeal(mother.family, find))
-    else return if mother.finds.size < max_visits { :search } else { :keep_eggs }
+  best = open.max_by(find => {
+    (appeal(mother.family, find), find.room - find.tadpoles, here == find.puddle)
+  }) else return if mother.finds.size < max_visits { :search } else { :keep_eggs }
+
   if can_search and appeal(mother.family, best) < standard(mother) { return :search }
 
   // She splits her clutch only if there's time to take the rest somewhere new, or to another find

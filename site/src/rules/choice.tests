@@ -76,3 +76,24 @@ test "a find that has her nest already is nowhere to lay" {
   mother.lay(perfect.puddle, 20)
   expect choose(mother, false) == :search
 }
+
+test "a tie goes to the find with the most spare room, even if that's below zero" {
+  // Both are full, so they appeal equally. The larger is 30 over, and the smaller only 10.
+  large = Find { ..perfect, puddle: 7, room: 100, tadpoles: 130 }
+  small = Find { ..perfect, puddle: 8, room: 40, tadpoles: 50 }
+  expect appeal(:wary, large) == appeal(:wary, small)
+  mother = mother_who_found(:wary, each([large, small], [small, large]))
+  expect choose(mother, false, here: mother.finds[1].puddle) == :lay(small, 60)
+}
+
+test "with equal room too, she takes the find that she's at, or else the earliest" {
+  twin = Find { ..perfect, puddle: 9 }
+  expect choose(mother_who_found(:wary, [perfect, twin]), false, here: 9) == :lay(twin, 60)
+  expect choose(mother_who_found(:wary, [perfect, twin, dry]), false, here: 4) == :lay(perfect, 60)
+}
+
+test "no amount of room makes up for less appeal" {
+  (small, vast) =
+    (Find { ..perfect, room: 5 }, Find { ..perfect, puddle: 9, room: 900, dry_risk: 4 })
+  expect choose(mother_who_found(:wary, [small, vast]), false, here: 9) == :lay(small, 60)
+}
