@@ -1,13 +1,16 @@
+import json
 import shading { vec2 }
 import test_tabs { becomes_true, css, wait }
 import ../life/calendar
 import ../life/floor
+import ../life/forest { Forest }
 import ../looking { Visit, dry_spell, family_shown, visit, visit_kept }
 import ../rules/choice
 import ../rules/eggs { Tally }
 import ../rules/family { Family }
 import ../rules/ledger { MotherId }
 import ../rules/mother { PuddleId }
+import ../watching
 import ./families { title_of }
 import ./wording
 
@@ -88,6 +91,21 @@ test "on a phone, each find can be scrolled to and read whole" {
     expect card.y <= find.y and find.y + find.height <= card.y + card.height
     expect card.x <= find.x and find.x + find.width <= card.x + card.width
   }
+}
+
+test "on a phone, a wider name than any mother has fits on her card beside its buttons" {
+  set_time_limit(480s)
+  (width, height) = each((320, 568), (568, 320))
+  opening = world.opening_forest()
+  toured = try watching.newcomer(opening, floor.size / 2.0)
+  renamed = json.encode(opening).replace("\"{opening.name_of(toured)}\"", `"Wamama"`)
+  page = visit_kept(json.decode<Forest>(renamed), width, height)
+  expect page.tab.texts(css(".inspector h2")) == ["Wamama Follow"]
+  expect not page.tab.overflows_horizontally(css(".inspector"))
+  (card, buttons) =
+    (page.tab.bounding_box(css(".inspector")), page.tab.bounding_box(css(".buttons")))
+  expect buttons.x + buttons.width <= card.x + card.width
+  expect page.tab.bounding_box(css(".inspector h2")).height < 36.0
 }
 
 test "a puddle's card lists its young and its survivors, and leads to their mothers" {
