@@ -34,7 +34,7 @@ It needs a browser that has WebGPU.
 - Proved of her choice: she lays in the find that appeals most to her of those that don't have her
   nest already, and never in one that she found dry. She splits her clutch only if both parts have
   ten eggs or more, and her next errand when the nest is made will be to take the rest to another
-  puddle. She gives up with eggs left only when she can't search on and every unused find seemed
+  puddle. She gives up with eggs left only when she has no taste left and every unused find seemed
   hopeless, or it's day. More larvae, more tadpoles or a greater risk of drying never make a puddle
   appeal more, and every family minds each of them. She has nests only in puddles that she has
   visited, and one to a puddle.
@@ -65,20 +65,28 @@ It needs a browser that has WebGPU.
 
 **A tie goes to the roomier puddle.** Of unused finds that appeal equally, she takes the one that had
 the most spare room when she tasted it: its room less its young, which may be below zero. If that's
-equal too, she takes the one that she's at, or else the earliest.
+equal too, she takes the one that she's at, or else the earliest. This is proved.
 
 **A mother with nowhere to lay searches until dawn.** If she has eggs, fewer than five finds, and no
 unused find that's better than hopeless, she tries another hollow, however late in the night it is.
 So no mother turns for home by night with eggs while she still has a taste left. One who has
 somewhere to lay starts no new visit in the last 3 hours 40 minutes.
+- Proved of each step that a frog takes, given five puddles or more. That the forest hands her all
+  of its puddles is only tested.
 
-**She never lays twice in one puddle,** even if she then has to take the rest of her eggs home.
+**She never lays twice in one puddle,** even if she then has to take the rest of her eggs home. This
+is proved.
 
 **An unvisited puddle's water may set the length of her hop.** She hops on until she meets it, so a
 shrunken puddle takes a little longer to reach, though she never picks by that.
 
 **No two mothers share a name.** Among those who belong to the latest night or still have young,
 every name is different, and a mother's name never changes. Names are short, and come round again.
+- Proved: all the mothers in the ledger, which has those, have different names, and no step changes
+  one.
+- Checked each time that a mother arrives, with a panic if not: that one of the 305 names is free.
+  By the tests, no more than 240 are ever taken.
+- Only tested: that the cards show her name, and that it fits on a phone.
 
 **The page keeps its forest in the browser,** unasked, and opens on it next time. Left alone, it goes
 on just as it would have, and no time passes while the page is closed. Reopening the page never adds
@@ -93,6 +101,12 @@ or loses an egg, and tells no mother anything that she didn't find herself.
   last opened, meddled in or given a new forest.
 - "Start a new forest" first asks, and says which night the present one has reached. Cancel or
   Escape leaves it as it is.
+- Proved: a forest is read back only if its eggs add up, no nest has more than its mother carried,
+  no two mothers share a name, and each frog's errand is one that her finds allow. The ledger and
+  the broods, and the frogs, each read back from their own JSON just as they were.
+- Only tested: that a whole forest reads back and goes on the same, since the prover can't show that
+  of its random numbers; that a checksum turns away any other damage; and all that the page does,
+  which is when it saves, which tab is kept, and what it asks and says.
 
 **A puddle's card says when it will be dry,** in hours of the page's clock, rounded up, if no rain
 falls from now on and nobody touches it. During a shower it counts as if the rain had just stopped.
@@ -133,14 +147,23 @@ panel hides another, or the mother who's followed. It hasn't been run on a real 
 - A first visit opens on the third night of the same forest, so that there's something to see at
   once.
 - Only the mouse's main button taps or drags.
+- Pausing, changing the speed and a tap that a tool refuses aren't meddling, so they don't make a
+  tab the one that's kept. Nor does closing the tab that was.
+- A kept forest that can't be read is replaced at once. That notice, and the one that the forest
+  can't be kept, stay until they're dismissed. The page goes on trying to keep it.
+- The forest is kept every three seconds. If the browser itself is killed, it may lose a minute of
+  what it was given to keep.
 
 ## The code
 
 It's all in site/src. `rules/` has the rules for mothers and eggs, in whole numbers. `life/` is the
 forest, which moves a tick at a time and knows nothing of the page. Both have claims. `scene/` draws
 it, with each shape cut out of a quad by its shader. `panels/` has the text and buttons, and
-`world.stet` and `viewer.stet` hold the page's state.
+`world.stet` and `viewer.stet` hold the page's state. `life/snapshot.stet` turns a forest into text,
+which `keeping.stet` keeps in the browser. The forest's types are therefore saved types, so run
+`stet accept` after changing one, and commit saved/.
 
 The page uses Stet's look, icons, dialog, toasts, tooltips, shortcuts, data_table and gestures. It
 leaves out extra/zoomable, which magnifies markup, because the canvas has to be drawn again at each
-zoom and its camera has to follow a frog.
+zoom and its camera has to follow a frog. It leaves out storage.slot, which would give every tab the
+same forest, and dialog.confirm, whose words couldn't follow the night as the forest runs on.
