@@ -88,12 +88,33 @@ every name is different, and a mother's name never changes. Names are short, and
   By the tests, no more than 240 are ever taken.
 - Only tested: that the cards show her name, and that it fits on a phone.
 
+**Nothing that the viewer does reaches the forest left alone,** short of starting it afresh, and
+until they meddle the two are the same. It runs in step with the viewer's forest, by the same rules.
+It starts as an exact copy on a first visit, with each new forest, and when the viewer agrees to
+"Compare from now". The verdict is the difference in frogs grown, since the night of that copy.
+
+**Both forests have the same luck.** No meddling moves a shower that comes by itself. Each mother,
+dragonfly and brood fares just the same in both until it meets something that differs.
+
+**In each forest, a night's counts add up to the eggs that its mothers carried.** The last 60 nights
+are listed, each with what has become so far of those eggs. A night is marked if the viewer meddled
+on it or on the day after it, and says how. Refused taps don't count.
+
+**The viewer can look at the forest left alone, and can't touch it.** "Left alone", or A, switches
+the picture, counts and cards, and doesn't move the view. A label shows while they're there, and the
+tools and Rain say why they do nothing. The verdict and the chart's dialog read the same from either
+side. A puddle's card stays open if the puddle is in both forests, and any other card closes.
+
 **The page keeps its forest in the browser,** unasked, and opens on it next time. Left alone, it goes
 on just as it would have, and no time passes while the page is closed. Reopening the page never adds
 or loses an egg, and tells no mother anything that she didn't find herself.
 - A reload may lose the last five seconds of watching, but never the use of a tool or a call for
   rain. A paused forest comes back paused, with nothing lost. The view, the open card, the speed and
   the tool in hand aren't kept. An old forest opens about as quickly as a young one.
+- Both forests, the nights and their marks are kept together, and the page always opens on the
+  viewer's own. "Compare from now" counts as meddling for which tab is kept, and switching doesn't.
+- A forest that was kept before there were two opens with nothing lost and no warning. It's compared
+  from that moment, and its nights are listed from its next dusk.
 - With nothing kept, the page opens on Night 3. If what's kept can't be read, or its eggs don't add
   up, it does the same and says so. If the browser won't keep the forest, the page says so once and
   plays on.
