@@ -1,4 +1,5 @@
 import shading { vec2 }
+import ../rules/eggs { Tally }
 import ./calendar
 import ./tool { Tool }
 
@@ -103,4 +104,24 @@ test "nor is one in which two mothers share a name" {
   body = json.encode(Snapshot { forest: Forest(1) })
   expect read(with_checksum(body.replace(`"Bruma"`, `"Zed"`))) is not none
   expect read(with_checksum(body.replace(`"Bruma"`, `"Alba"`))) is none
+}
+
+// What the page kept, paused in the middle of Night 17, when it had only one forest. No later code
+// can write this, so don't make it again.
+pub const kept_before_comparing: Str = embed "night_17.txt"
+
+test "a forest from an earlier page is read with its counts, chart, dug puddle and errands" {
+  forest = (try read(kept_before_comparing)).forest
+  expect forest.now == 16 * calendar.day + 7 * calendar.hour and forest.puddles.size == 221
+  expect forest.nursery.ledger.tally() == Tally {
+    unlaid: 3705,
+    developing: 3269,
+    eaten: 10454,
+    dried: 6526,
+    starved: 10688,
+    grown: 20081,
+  }
+
+  expect forest.history.size == 17 and forest.history.last() == [14, 12, 14, 10, 7]
+  expect forest.frog_abroad(933)?.errand == :going_back(67, 53)
 }
