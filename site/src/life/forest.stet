@@ -137,8 +137,9 @@ fn Forest.begin_night(edit self) {
 fn Forest.send_out_mothers(edit self) {
   for family in Family.all {
     adults = @adults[Int(family)]
-    for _ in 0..kin.mothers_from(adults, @adults.sum() - adults) {
-      id = @nursery.admit(family, family.usual_clutch() + @rng.between(-10, 10))
+    for turn in 0..kin.mothers_from(adults, @adults.sum() - adults) {
+      id = ledger.id_of(calendar.day_number(@now), family, turn)
+      @nursery.admit(id, family, family.usual_clutch() + @rng.between(-10, 10))
       @frogs.push(Frog(id, @hiding_place(), @now, @now + @rng.below(waking_ticks)))
     }
   }

@@ -341,3 +341,15 @@ test "the wary do best among larvae, the prudent in drought, and loners where on
     forest.net_all()
   }) == :loner
 }
+
+test "a mother has the same id and name, though another family has sent out fewer" {
+  var usual = Forest(1), changed = Forest(1)
+  changed.adults[Int(Family.wary)] = 0
+  usual.run_for(calendar.day)
+  changed.run_for(calendar.day)
+  expect changed.mothers_of(:wary) == 2 and changed.frogs.size < usual.frogs.size
+  for frog in changed.frogs {
+    expect usual.family_of(frog.id) == changed.family_of(frog.id)
+    expect usual.name_of(frog.id) == changed.name_of(frog.id)
+  }
+}

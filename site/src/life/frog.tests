@@ -6,10 +6,10 @@ data Outing { frog: Frog, puddles: List<Puddle>, nursery: Nursery, now: Tick }
 
 fn outing(family: Family, depths: [Int], wakes: Tick = 0, clutch: Size = 40) -> Outing {
   var nursery = Nursery()
-  id = nursery.admit(family, clutch)
+  nursery.admit(0, family, clutch)
   puddles =
     List.filled_by(depths.size, k => Puddle(vec2(-100.0 * F32(3.0).powi(k), 0.0), 30.0, depths[k]))
-  Outing { frog: Frog(id, Vec2.zero(), wakes, wakes), puddles, nursery, now: wakes }
+  Outing { frog: Frog(0, Vec2.zero(), wakes, wakes), puddles, nursery, now: wakes }
 }
 
 fn Outing.run_until(edit self, is_done: fn(Errand) -> Bool) {
@@ -25,7 +25,8 @@ fn Outing.mother(self) -> read Mother { @nursery.ledger.mother(@frog.id) }
 
 // Another mother has laid this many eggs in a puddle.
 fn Outing.crowd(edit self, id: PuddleId, eggs: Size) {
-  other = @nursery.admit(:wary, eggs)
+  other = @nursery.ledger.mothers.size
+  @nursery.admit(other, :wary, eggs)
   @nursery.remember(other, @puddles[id].taste(id, 0, 0))
   @nursery.lay(other, id, eggs, Vec2.zero(), 0)
 }

@@ -94,8 +94,8 @@ pub fn Nursery.tadpoles_in(self, puddle: PuddleId) -> Size {
   })
 }
 
-pub fn Nursery.admit(edit self, family: Family, clutch: Size) -> MotherId {
-  @ledger.admit(family, clutch)
+pub fn Nursery.admit(edit self, id: MotherId, family: Family, clutch: Size) {
+  @ledger.admit(id, family, clutch)
 }
 
 pub fn Nursery.remember(edit self, mother: MotherId, find: Find) {

@@ -6,8 +6,8 @@ fn deep_puddle() -> Puddle { Puddle(Vec2.zero(), 30.0, 9000) }
 // What has become of some nests, which were laid at once, in a puddle that stays as it is.
 fn raise(nests: [Size], puddle: Puddle, hours: Size) -> Tally {
   var nursery = Nursery(), rng = random.new(1)
-  for count in nests {
-    id = nursery.admit(:wary, count)
+  for id, count in nests {
+    nursery.admit(id, :wary, count)
     nursery.remember(id, puddle.taste(0, 0, 0))
     nursery.lay(id, 0, count, Vec2.zero(), 0)
   }
@@ -48,9 +48,9 @@ test "foam outlasts a dry puddle, and tadpoles don't" {
 // The list of names is long enough only if mothers are forgotten this soon.
 test "even the largest nest, laid at dawn and growing at its slowest, is gone by the fourth dusk" {
   var nursery = Nursery(), rng = random.new(1), puddle = deep_puddle()
-  id = nursery.admit(:hasty, Family.hasty.usual_clutch() + 10)
-  nursery.remember(id, puddle.taste(0, 0, 0))
-  nursery.lay(id, 0, nursery.ledger.carried, Vec2.zero(), calendar.night)
+  nursery.admit(0, :hasty, Family.hasty.usual_clutch() + 10)
+  nursery.remember(0, puddle.taste(0, 0, 0))
+  nursery.lay(0, 0, nursery.ledger.carried, Vec2.zero(), calendar.night)
   for now in calendar.night..4 * calendar.day {
     nursery.step(now, [puddle], edit rng)
 

@@ -10,6 +10,18 @@ pub const family_count = 5
 
 pub type MotherId = Size
 
+// Each night sets this many ids aside for a family, and as many names as it has mothers on average.
+const ids_per_family = 60
+const names_per_family = 12
+
+// An id says which night a mother came on, her family, and her turn among its mothers. So she has
+// the same id in two forests, however many others each has sent out.
+pub fn id_of(night: Size, family: Family, turn: Size) -> MotherId {
+  require night >= 1 and turn < ids_per_family
+
+  ((night - 1) * family_count + Int(family)) * ids_per_family + turn
+}
+
 // `retired` has a tally for each family, of the mothers whose stories are over. `survivors` counts
 // the frogs of each family that have climbed out of each puddle.
 pub type Ledger {
@@ -87,27 +99,28 @@ spec fn Ledger.totals_follow(self, before: Ledger, id: MotherId) -> Bool {
 }
 
 // Brings a new mother into the forest, which is the only way that eggs arrive.
-pub fn Ledger.admit(edit self, family: Family, clutch: Size) -> MotherId {
+pub fn Ledger.admit(edit self, id: MotherId, family: Family, clutch: Size) {
+  require id >= @next_id
   claim @carried == old @carried + clutch
-  claim not (old @mothers).has(result)
-    and @mothers.get(result) is some(mother)
+  claim not (old @mothers).has(id)
+    and @mothers.get(id) is some(mother)
     and mother == Mother(mother.name, family, clutch)
-  claim @changed_only(old self, result)
-  claim @mothers.has(result) and @totals_follow(old self, result) and @survivors == old @survivors
+  claim @changed_only(old self, id)
+  claim @mothers.has(id) and @totals_follow(old self, id) and @survivors == old @survivors
 
-  id = @next_id
-  @mothers[id] = Mother(@free_name(), family, clutch)
+  @mothers[id] = Mother(@free_name(id), family, clutch)
   @carried += clutch
-  @next_id += 1
-  id
+  @next_id = id + 1
 }
 
-// The names are given in turn, so that one is long out of use when it comes round again.
-fn Ledger.free_name(self) -> Text {
+// The names are given in turn, so that one is long out of use when it comes round again. The turn
+// goes by her id, so she has the same name in two forests unless another has taken it in one.
+fn Ledger.free_name(self, id: MotherId) -> Text {
   claim every _, mother in @mothers { mother.name != result }
 
+  first = id / ids_per_family * names_per_family + id % ids_per_family
   for skipped in 0..names.all.size {
-    name = names.all[(@next_id + skipped) % names.all.size]
+    name = names.all[(first + skipped) % names.all.size]
     if @mothers.all((_, mother) => mother.name != name) { return name }
   }
 

@@ -1,6 +1,7 @@
 // Admits a mother with 50 eggs, who lays 30 of them in one puddle.
 fn admit_and_lay(edit ledger: Ledger, family: Family, puddle: PuddleId) -> MotherId {
-  id = ledger.admit(family, 50)
+  id = ledger.next_id
+  ledger.admit(id, family, 50)
   ledger.remember(id, Find { puddle, larvae: 0, tadpoles: 0, room: 50, dry_risk: 0 })
   ledger.lay(id, puddle, 30)
   id
@@ -41,8 +42,9 @@ test "a mother retires only when her young are gone, and her eggs stay in the co
 test "a name comes round again once it's free, and is passed over while it's held" {
   var ledger = Ledger(), given = List<Text>()
   stayer = admit_and_lay(edit ledger, :wary, 0)
-  for _ in 0..2 * names.all.size {
-    id = ledger.admit(:hasty, 50)
+  for k in 1..=2 * names.all.size {
+    id = id_of(k / 60 + 1, Family.all[k / 12 % 5], k % 12)
+    ledger.admit(id, :hasty, 50)
     given.push(ledger.mother(id).name)
     ledger.retire(id)
   }
