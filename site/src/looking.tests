@@ -9,8 +9,10 @@ import ./life/forest { Forest }
 import ./life/puddle { Puddle }
 import ./life/snapshot { Snapshot }
 import ./rules/family { Family }
+import ./rules/ledger { MotherId }
 import ./scene/camera { Camera }
 import ./scene/colors
+import ./watching
 import ./world
 
 pub data Visit { tab: BrowserTab, forest: Forest, camera: Camera }
@@ -80,6 +82,19 @@ pub fn Visit.play_until(edit self, is_ready: fn(Forest) -> Bool) {
   }
 
   panic("the moment never came")
+}
+
+// The mother whose card a first visit opens with.
+pub fn first_toured() -> MotherId {
+  watching.newcomer(world.opening_forest(), floor.size / 2.0) else panic("nobody is searching")
+}
+
+// A first visit, once that mother has something on her card.
+pub fn visit_after_a_find(width: Int = 920, height: Int = 575) -> Visit {
+  var page = visit(width, height)
+  id = first_toured()
+  page.play_until(forest => not forest.nursery.ledger.mother(id).finds.is_empty())
+  page
 }
 
 fn Visit.catch_up(edit self) {

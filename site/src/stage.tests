@@ -1,7 +1,6 @@
 import test_tabs { BoundingBox, css, wait }
 import ./life/floor
-import ./looking { Visit, visit }
-import ./watching
+import ./looking { Visit, first_toured, visit, visit_after_a_find }
 
 with test_tabs
 
@@ -76,7 +75,7 @@ fn Visit.followed_mother(self) -> Vec2 {
   wait(5s)
 
   // Her first pin says where the camera has gone.
-  id = watching.newcomer(world.opening_forest(), @camera.center) else panic("nobody is searching")
+  id = first_toured()
   frog = @forest.frog_abroad(id) else panic("she isn't out")
   first = @forest.puddles[@forest.nursery.ledger.mother(id).finds[0].puddle]
   pin = @tab.bounding_box(css(".pin.floating", text: "1"))
@@ -94,7 +93,7 @@ fn Visit.is_covered(self, pixel: Vec2) -> Bool {
 
 test "on a small phone, the mother who's followed isn't hidden under her own card" {
   set_time_limit(480s)
-  page = visit(320, 568)
+  page = visit_after_a_find(320, 568)
   page.tab.click("Follow")
   expect not page.is_covered(page.followed_mother())
 }
@@ -106,7 +105,7 @@ const windows: List<(Int, Int)> = [
 
 test "in a window of any shape, no panel hides another, or the mother who's followed" {
   set_time_limit(480s)
-  var page = visit()
+  var page = visit_after_a_find()
   page.tab.click("Follow")
   page.tab.click("Larvae")  // It has the longest hint.
   var faults = List<Text>()

@@ -10,6 +10,7 @@ import ./calendar { Tick }
 import ./dragonfly { Dragonfly }
 import ./floor
 import ./frog { Frog, waiting_spoils_no_errand }
+import ./luck { Luck }
 import ./nursery { Nursery }
 import ./puddle { Puddle }
 import ./weather { Weather }
@@ -36,7 +37,7 @@ pub type Forest {
   pub readonly history: List<List<Size>> = [],
   adults: List<Size>,
   grown_by_last_dusk: List<Size>,
-  rng: Rng,
+  pub readonly luck: Luck = Luck(0),
 }
   // Each frog is a different one of the ledger's mothers, on an errand that she's able to finish.
   claim every frog in @frogs { frog.can_finish_errand(@nursery.ledger) }
@@ -49,7 +50,8 @@ pub type Forest {
     identical(@nursery, old @nursery) and identical(@frogs, old @frogs) and @now == old @now
   }
 
-pub Forest is Json
+// An earlier page drew everything from one generator. Its forests go on with the default luck.
+pub Forest is Json { removed = ["rng"] }
 
 pub fn Forest.new(seed: Int) -> Forest {
   var rng = random.new(seed)
@@ -60,7 +62,7 @@ pub fn Forest.new(seed: Int) -> Forest {
     nursery: Nursery(),
     adults: List.filled(family_count, founders),
     grown_by_last_dusk: List.filled(family_count, 0),
-    rng,
+    luck: Luck(rng.next()),
   }
 
   forest.send_out_mothers()
@@ -80,7 +82,7 @@ pub fn Forest.step(edit self) {
   @now += 1
   if calendar.is_dusk(@now) { @begin_night() }
 
-  @weather.step(@now, edit @rng)
+  @weather.step(@now, @luck)
   for edit puddle in @puddles { puddle.step(@now, @weather.is_raining(@now)) }
   for done, edit frog in @frogs {
     invariant calendar.is_night(@now) or @frogs[..done].all(moved => not moved.is_searching())
@@ -88,11 +90,11 @@ pub fn Forest.step(edit self) {
       or calendar.is_dawn(@now)
       or @frogs.all(other => not other.is_searching())
 
-    frog.step(@now, @puddles, edit @nursery, edit @rng)
+    frog.step(@now, @puddles, edit @nursery, @luck)
   }
 
   spec earlier = @nursery.ledger
-  @nursery.step(@now, @puddles, edit @rng)
+  @nursery.step(@now, @puddles, @luck)
   prove every frog in @frogs { frog.can_finish_errand(@nursery.ledger) } by {
     waiting_spoils_no_errand(frog, earlier, @nursery.ledger)
   }
@@ -102,12 +104,12 @@ pub fn Forest.step(edit self) {
 
 fn Forest.move_dragonflies(edit self) {
   if calendar.is_dawn(@now) {
-    for _ in 0..daily_dragonflies {
-      @dragonflies.push(dragonfly.visitor(@now, @puddles, edit @rng))
+    for number in 1..=daily_dragonflies {
+      @dragonflies.push(dragonfly.visitor(@now, number, @puddles, @luck))
     }
   }
 
-  for edit fly in @dragonflies { fly.step(@now, edit @puddles, edit @rng) }
+  for edit fly in @dragonflies { fly.step(@now, edit @puddles, @luck) }
   @dragonflies.retain(fly => not fly.has_left(@now))
   if calendar.is_night(@now) { return }
 
@@ -139,8 +141,10 @@ fn Forest.send_out_mothers(edit self) {
     adults = @adults[Int(family)]
     for turn in 0..kin.mothers_from(adults, @adults.sum() - adults) {
       id = ledger.id_of(calendar.day_number(@now), family, turn)
-      @nursery.admit(id, family, family.usual_clutch() + @rng.between(-10, 10))
-      @frogs.push(Frog(id, @hiding_place(), @now, @now + @rng.below(waking_ticks)))
+      var dice = @luck.dice(:waking, [id])
+      @nursery.admit(id, family, family.usual_clutch() + dice.between(-10, 10))
+      wakes = @now + dice.below(waking_ticks)
+      @frogs.push(Frog(id, @hiding_place(edit dice), @now, wakes))
     }
   }
 
@@ -149,13 +153,13 @@ fn Forest.send_out_mothers(edit self) {
 }
 
 // A few tries nearly always find dry land, and a frog doesn't mind if they don't.
-fn Forest.hiding_place(edit self) -> Vec2 {
+fn Forest.hiding_place(self, edit dice: Rng) -> Vec2 {
   for _ in 0..10 {
-    at = floor.random_place(edit @rng)
+    at = floor.random_place(edit dice)
     if floor.puddle_at(@puddles, at) is none { return at }
   }
 
-  floor.random_place(edit @rng)
+  floor.random_place(edit dice)
 }
 
 pub fn Forest.name_of(self, mother: MotherId) -> Text { @nursery.ledger.mother(mother).name }

@@ -250,8 +250,9 @@ test "a shower fills every puddle, shaded or not, and the forecast in its last m
 fn forest_with_new_puddle(now: Tick) -> (Forest, PuddleId) {
   var forest = Forest(1)
   forest.run_for(now)
+  var rng = random.new(2)
   loop {
-    if forest.dig(floor.random_place(edit forest.rng)) is some(id) { return (forest, id) }
+    if forest.dig(floor.random_place(edit rng)) is some(id) { return (forest, id) }
   }
 }
 
@@ -284,7 +285,8 @@ test "a puddle can't be dug in another, or off the floor, and frogs find those t
   expect forest.dig(forest.puddles[0].at) is none and forest.dig(vec2(-60.0, 300.0)) is none
 
   natural = forest.puddles.size
-  for _ in 0..300 { _ = forest.dig(floor.random_place(edit forest.rng)) }
+  var rng = random.new(2)
+  for _ in 0..300 { _ = forest.dig(floor.random_place(edit rng)) }
   forest.run_for(calendar.night)
   expect forest.nursery.broods.any(brood => brood.puddle >= natural)
 }

@@ -1,12 +1,12 @@
 // A mother's night, as she hops from puddle to puddle and acts on her choices.
 import json { Json }
 import math { tau }
-import random { Rng }
 import shading { Vec2 }
 import ../rules/choice
 import ../rules/ledger { Ledger, MotherId }
 import ../rules/mother { Find, Mother, PuddleId, max_visits }
 import ./calendar { Tick }
+import ./luck { Luck }
 import ./nursery { Nursery }
 import ./puddle { Puddle }
 
@@ -66,7 +66,7 @@ pub fn Frog.progress(self, time: F64) -> F32 {
 
 pub fn Frog.place(self, time: F64) -> Vec2 { @from.mix(@to, @progress(time)) }
 
-pub fn Frog.step(edit self, now: Tick, puddles: [Puddle], edit nursery: Nursery, edit rng: Rng) {
+pub fn Frog.step(edit self, now: Tick, puddles: [Puddle], edit nursery: Nursery, luck: Luck) {
   spec earlier = (old nursery).ledger.mothers[old @id]
   spec knowing = (old self).after_tasting(earlier, now, puddles, old nursery)
   proved require @can_finish_errand(nursery.ledger)
@@ -77,7 +77,7 @@ pub fn Frog.step(edit self, now: Tick, puddles: [Puddle], edit nursery: Nursery,
   }
 
   // She does what she chose, knowing nothing of the forest but her finds and where its hollows lie.
-  claim @errand == (old self).next_errand(knowing, now, puddles.map(puddle => puddle.at), old rng)
+  claim @errand == (old self).next_errand(knowing, now, puddles.map(puddle => puddle.at), luck)
 
   // She lays as she begins to whip up the foam, and nothing else about her changes.
   claim if @errand is :whipping(puddle, eggs) and old @errand is not :whipping(_, _) {
@@ -89,7 +89,7 @@ pub fn Frog.step(edit self, now: Tick, puddles: [Puddle], edit nursery: Nursery,
   // If she keeps eggs back from a nest, she'll set off with them when it's made, and not go home.
   claim if @errand is :whipping(_, _) and old @errand is not :whipping(_, _) {
     later = nursery.ledger.mothers[@id]
-    next = @next_errand(later, @ends, puddles.map(puddle => puddle.at), rng)
+    next = @next_errand(later, @ends, puddles.map(puddle => puddle.at), luck)
     later.eggs.unlaid == 0 or next is :seeking(_) | :going_back(_, _)
   }
 
@@ -100,24 +100,24 @@ pub fn Frog.step(edit self, now: Tick, puddles: [Puddle], edit nursery: Nursery,
   }
 
   // Daylight ends her search, whatever she was about to do.
-  if calendar.is_dawn(now) and @is_searching() { @leave(now, edit rng) }
+  if calendar.is_dawn(now) and @is_searching() { @leave(now, luck) }
 
   if now < @ends { return }
   match @errand {
     :seeking(puddle) => @sit(:tasting(puddle), puddles[puddle], now, tasting_ticks)
     :tasting(puddle) => {
       nursery.remember(@id, puddles[puddle].taste(puddle, nursery.young_in(puddle), now))
-      @decide(now, puddles, edit nursery, edit rng)
+      @decide(now, puddles, edit nursery, luck)
     }
     // She trusts her memory, and doesn't taste again.
     :going_back(puddle, eggs) => @lay(puddle, eggs, now, puddles, edit nursery)
-    :hiding | :whipping(_, _) => @decide(now, puddles, edit nursery, edit rng)
+    :hiding | :whipping(_, _) => @decide(now, puddles, edit nursery, luck)
     :leaving | :gone => @errand = :gone
   }
 }
 
-fn Frog.decide(edit self, now: Tick, puddles: [Puddle], edit nursery: Nursery, edit rng: Rng) {
-  if not calendar.is_night(now) { return @leave(now, edit rng) }
+fn Frog.decide(edit self, now: Tick, puddles: [Puddle], edit nursery: Nursery, luck: Luck) {
+  if not calendar.is_night(now) { return @leave(now, luck) }
 
   mother = nursery.ledger.mother(@id)
   has_time = calendar.until_dawn(now) > searching_time
@@ -125,7 +125,7 @@ fn Frog.decide(edit self, now: Tick, puddles: [Puddle], edit nursery: Nursery, e
   match choice.choose(mother, has_time and mother.finds.size < puddles.size, here: here) {
     :search if mother.finds.size < puddles.size => {
       places = puddles.map(puddle => puddle.at)
-      next = somewhere_new(@to, mother, places, edit rng) else panic("she has tried every puddle")
+      next = @somewhere_new(mother, places, luck) else panic("she has tried every puddle")
       @travel(:seeking(next), @shore_of(puddles[next]), now)
     }
     :lay(find, eggs) if @errand == :tasting(find.puddle) => {
@@ -133,17 +133,18 @@ fn Frog.decide(edit self, now: Tick, puddles: [Puddle], edit nursery: Nursery, e
     }
     :lay(find, eggs) =>
       @travel(:going_back(find.puddle, eggs), @shore_of(puddles[find.puddle]), now)
-    :search | :keep_eggs => @leave(now, edit rng)
+    :search | :keep_eggs => @leave(now, luck)
   }
 }
 
 // She heads for a nearby hollow. She's told only where they lie, and nothing of what's in them.
-fn somewhere_new(here: Vec2, mother: Mother, places: [Vec2], edit rng: Rng) -> PuddleId? {
+fn Frog.somewhere_new(self, mother: Mother, places: [Vec2], luck: Luck) -> PuddleId? {
   claim if result is some(id) { id < places.size and not mother.has_visited(id) }
 
+  var dice = luck.dice(:next_hollow, [@id, mother.finds.size])
   var nearest: PuddleId? = none, least = F32.infinity()
   for id, place in places {
-    seems = (place - here).length() * F32(1.0 + rng.float())
+    seems = (place - @to).length() * F32(1.0 + dice.float())
     if seems < least and not mother.has_visited(id) { (nearest, least) = (id, seems) }
   }
 
@@ -212,8 +213,9 @@ fn trip_ticks(from: Vec2, to: Vec2) -> Size {
 }
 
 // She turns away from the water, and hops off into the leaves.
-fn Frog.leave(edit self, now: Tick, edit rng: Rng) {
-  away = @facing.rotate(shading.direction(F32(tau * (0.35 + rng.float() * 0.3))))
+fn Frog.leave(edit self, now: Tick, luck: Luck) {
+  var dice = luck.dice(:way_home, [@id])
+  away = @facing.rotate(shading.direction(F32(tau * (0.35 + dice.float() * 0.3))))
   @travel(:leaving, @place(F64(now)) + away * (hop_length * 3.0), now)
 }
 
@@ -259,7 +261,7 @@ spec fn Frog.after_tasting(
 }
 
 // This is given the hollows' places and not the puddles, so it can't depend on what's in them.
-spec fn Frog.next_errand(self, mother: Mother, now: Tick, places: [Vec2], rng: Rng) -> Errand {
+spec fn Frog.next_errand(self, mother: Mother, now: Tick, places: [Vec2], luck: Luck) -> Errand {
   if calendar.is_dawn(now) and @errand is :seeking(_) | :tasting(_) | :going_back(_, _) {
     return :leaving
   }
@@ -268,22 +270,18 @@ spec fn Frog.next_errand(self, mother: Mother, now: Tick, places: [Vec2], rng: R
   match @errand {
     :seeking(puddle) => :tasting(puddle)
     :going_back(puddle, eggs) => :whipping(puddle, @nest_size(mother, puddle, eggs, now, places))
-    :hiding | :tasting(_) | :whipping(_, _) => @chosen_errand(mother, now, places, rng)
+    :hiding | :tasting(_) | :whipping(_, _) => @chosen_errand(mother, now, places, luck)
     :leaving | :gone => :gone
   }
 }
 
-spec fn Frog.chosen_errand(self, mother: Mother, now: Tick, places: [Vec2], rng: Rng) -> Errand {
+spec fn Frog.chosen_errand(self, mother: Mother, now: Tick, places: [Vec2], luck: Luck) -> Errand {
   if not calendar.is_night(now) { return :leaving }
   has_time = calendar.until_dawn(now) > 110 and mother.finds.size < places.size
   here = if @errand is :tasting(puddle) { some(puddle) } else { none }
   match choice.choose(mother, has_time, here: here) {
     :search if mother.finds.size >= places.size => :leaving
-    :search => {
-      var dice = rng
-      next = somewhere_new(@to, mother, places, edit dice)
-      :seeking(next else 0)
-    }
+    :search => :seeking(@somewhere_new(mother, places, luck) else 0)
     :lay(find, eggs) if @errand == :tasting(find.puddle) => {
       :whipping(find.puddle, @nest_size(mother, find.puddle, eggs, now, places))
     }

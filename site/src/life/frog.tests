@@ -1,3 +1,4 @@
+import random
 import shading { vec2 }
 import ../rules/family { Family }
 
@@ -13,10 +14,9 @@ fn outing(family: Family, depths: [Int], wakes: Tick = 0, clutch: Size = 40) -> 
 }
 
 fn Outing.run_until(edit self, is_done: fn(Errand) -> Bool) {
-  var rng = random.new(1)
   while not is_done(@frog.errand) {
     expect @now < calendar.day
-    @frog.step(@now, @puddles, edit @nursery, edit rng)
+    @frog.step(@now, @puddles, edit @nursery, Luck(1))
     @now += 1
   }
 }
@@ -218,9 +218,8 @@ test "whatever is in the puddles that she isn't tasting, she goes the same way a
       twin.refill(id, Contents.all[rng.below(Contents.all.size)])
     }
 
-    var twin_rng = copy rng
-    night.frog.step(night.now, night.puddles, edit night.nursery, edit rng)
-    twin.frog.step(twin.now, twin.puddles, edit twin.nursery, edit twin_rng)
+    night.frog.step(night.now, night.puddles, edit night.nursery, Luck(seed))
+    twin.frog.step(twin.now, twin.puddles, edit twin.nursery, Luck(seed))
     expect twin.frog.errand == night.frog.errand and twin.mother() == night.mother()
   }
 }

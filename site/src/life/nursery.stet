@@ -7,6 +7,7 @@ import ../rules/family { Family }
 import ../rules/ledger { Ledger, MotherId }
 import ../rules/mother { Find, PuddleId }
 import ./calendar { Tick }
+import ./luck { Luck }
 import ./puddle { Puddle }
 
 // Growth is counted in hundredths of a well-fed hour.
@@ -125,7 +126,7 @@ pub fn Nursery.lay(
 }
 
 // Each brood is moved on by an hour at a time, counting from when it was laid.
-pub fn Nursery.step(edit self, now: Tick, puddles: [Puddle], edit rng: Rng) {
+pub fn Nursery.step(edit self, now: Tick, puddles: [Puddle], luck: Luck) {
   claim @ledger.has_only_waited(old @ledger)
   claim before Nursery.live_an_hour(_, brood, puddle) {
     brood.puddle < puddles.size and identical(puddle, puddles[brood.puddle])
@@ -136,7 +137,7 @@ pub fn Nursery.step(edit self, now: Tick, puddles: [Puddle], edit rng: Rng) {
 
     brood = @broods[index]
     if now == brood.laid_at or (now - brood.laid_at) % calendar.hour != 0 { continue }
-    growth = @live_an_hour(brood, puddles[brood.puddle], now, edit rng)
+    growth = @live_an_hour(brood, puddles[brood.puddle], now, luck)
     if @size_of(brood) > 0 { @broods[index].growth += growth }
   }
 
@@ -144,7 +145,7 @@ pub fn Nursery.step(edit self, now: Tick, puddles: [Puddle], edit rng: Rng) {
 }
 
 // Returns how much the brood has grown. Foam keeps eggs moist and out of reach until they hatch.
-fn Nursery.live_an_hour(edit self, brood: Brood, puddle: Puddle, now: Tick, edit rng: Rng) -> Size {
+fn Nursery.live_an_hour(edit self, brood: Brood, puddle: Puddle, now: Tick, luck: Luck) -> Size {
   claim @ledger.has_only_waited(old @ledger)
 
   // However crowded it is, a brood that has water grows by half an hour or more.
@@ -170,8 +171,9 @@ fn Nursery.live_an_hour(edit self, brood: Brood, puddle: Puddle, now: Tick, edit
   crowd = @tadpoles_in(brood.puddle)
   share = F64(@size_of(brood)) / F64(crowd)
   hungry = max(crowd - puddle.room(), 0)
-  @settle(brood, :eaten, toll(puddle.larvae.size, appetite, share, edit rng), now)
-  @settle(brood, :starved, toll(hungry, famine, share, edit rng), now)
+  var dice = luck.dice(:toll, [brood.mother, brood.nest, now - brood.laid_at])
+  @settle(brood, :eaten, toll(puddle.larvae.size, appetite, share, edit dice), now)
+  @settle(brood, :starved, toll(hungry, famine, share, edit dice), now)
   if brood.growth >= maturity { @settle(brood, :grown, @size_of(brood) / 4 + 2, now) }
 
   (full_hour * puddle.room() / crowd).clamp(full_hour / 2, full_hour)

@@ -5,14 +5,14 @@ fn deep_puddle() -> Puddle { Puddle(Vec2.zero(), 30.0, 9000) }
 
 // What has become of some nests, which were laid at once, in a puddle that stays as it is.
 fn raise(nests: [Size], puddle: Puddle, hours: Size) -> Tally {
-  var nursery = Nursery(), rng = random.new(1)
+  var nursery = Nursery()
   for id, count in nests {
     nursery.admit(id, :wary, count)
     nursery.remember(id, puddle.taste(0, 0, 0))
     nursery.lay(id, 0, count, Vec2.zero(), 0)
   }
 
-  for now in 0..=hours * calendar.hour { nursery.step(now, [puddle], edit rng) }
+  for now in 0..=hours * calendar.hour { nursery.step(now, [puddle], Luck(1)) }
   expect nursery.young_in(0) == nursery.ledger.tally().developing
   nursery.ledger.tally()
 }
@@ -47,12 +47,12 @@ test "foam outlasts a dry puddle, and tadpoles don't" {
 
 // The list of names is long enough only if mothers are forgotten this soon.
 test "even the largest nest, laid at dawn and growing at its slowest, is gone by the fourth dusk" {
-  var nursery = Nursery(), rng = random.new(1), puddle = deep_puddle()
+  var nursery = Nursery(), puddle = deep_puddle()
   nursery.admit(0, :hasty, Family.hasty.usual_clutch() + 10)
   nursery.remember(0, puddle.taste(0, 0, 0))
   nursery.lay(0, 0, nursery.ledger.carried, Vec2.zero(), calendar.night)
   for now in calendar.night..4 * calendar.day {
-    nursery.step(now, [puddle], edit rng)
+    nursery.step(now, [puddle], Luck(1))
 
     // This holds it to the least growth that `live_an_hour` claims.
     hours = (now - calendar.night) / calendar.hour

@@ -13,12 +13,9 @@ fn forest_at(now: Size) -> Forest {
   forest
 }
 
-// An Rng has no `==`, so a forest's private parts are compared as text.
+// The text is compared too, since `==` ignores the order of a Map.
 fn expect_same(one: Forest, other: Forest) {
-  expect (one.now, one.weather, one.history) == (other.now, other.weather, other.history)
-  expect one.puddles == other.puddles and one.dragonflies == other.dragonflies
-  expect one.nursery == other.nursery and one.frogs == other.frogs
-  expect json.encode(one) == json.encode(other)
+  expect one == other and json.encode(one) == json.encode(other)
 }
 
 type Step = use(Tool, x: u8, y: u8) | rain | wait(u8)

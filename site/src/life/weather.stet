@@ -1,7 +1,7 @@
 // Showers, which come just before dusk, from one to three days apart.
 import json { Json }
-import random { Rng }
 import ./calendar { Tick }
+import ./luck { Luck }
 
 pub const shower_ticks = 100
 
@@ -23,16 +23,17 @@ pub fn Weather.start_shower(edit self, now: Tick) {
   @ends = now + shower_ticks
 }
 
-pub fn Weather.step(edit self, now: Tick, edit rng: Rng) {
+pub fn Weather.step(edit self, now: Tick, luck: Luck) {
   if now < @next { return }
   @start_shower(now)
-  @next += (1 + rng.below(3)) * calendar.day
+  var dice = luck.dice(:shower, [@next])
+  @next += (1 + dice.below(3)) * calendar.day
 }
 
-test "showers end at dusk, and are never more than three days apart" (seed: u8) {
-  var weather = Weather(), rng = random.new(seed)
+test "showers end at dusk, and are never more than three days apart" (luck: Luck) {
+  var weather = Weather()
   for now in 0..10 * calendar.day {
-    weather.step(now, edit rng)
+    weather.step(now, luck)
     expect weather.ends % calendar.day == 0 and now - weather.began < 3 * calendar.day
   }
 }

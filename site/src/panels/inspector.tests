@@ -4,7 +4,7 @@ import test_tabs { becomes_true, css, wait }
 import ../life/calendar
 import ../life/floor
 import ../life/forest { Forest }
-import ../looking { Visit, dry_spell, family_shown, visit, visit_kept }
+import ../looking { Visit, dry_spell, family_shown, visit, visit_after_a_find, visit_kept }
 import ../rules/choice
 import ../rules/eggs { Tally }
 import ../rules/family { Family }
@@ -177,7 +177,7 @@ test "both cards follow a split clutch, from foam to its losses and its frogs" {
   future.run_for(36 * calendar.hour)
   brood = page.forest.nursery.broods.first_where(brood => {
     not brood.has_hatched()
-      and page.is_in_view(page.forest.puddles[brood.puddle].at)
+      and (page.forest.puddles[brood.puddle].at - floor.size / 2.0).length() < 480.0
       and future.nursery.ledger.mothers.get(brood.mother) is some(mother)
       and mother.nests.size >= 2
       and mother.eggs.lost() > 0
@@ -295,14 +295,14 @@ test "the page tours the mothers by itself, and takes that up again when a chose
 
 test "a mother's card says what its bars mean, with no need for a mouse" {
   set_time_limit(480s)
-  page = visit()
+  page = visit_after_a_find()
   expect page.tab.count(css(".appeal")) > 0
   expect page.tab.has_text(css(".inspector"), "good it seemed to her, out of 100")
 }
 
 test "the keyboard can get to every tooltip, with either card or dialog open" {
   set_time_limit(480s)
-  page = visit(1280, 800)
+  page = visit_after_a_find(1280, 800)
   out_of_reach = css("[data-tip]:not(button, a[href], [tabindex='0'])")
   expect page.tab.count(css(".appeal")) > 0 and page.tab.count(out_of_reach) == 0
 
