@@ -4,7 +4,7 @@ import random { Rng }
 import shading { Vec2 }
 import ../rules/family { Family }
 import ../rules/kin
-import ../rules/ledger { MotherId, family_count }
+import ../rules/ledger { MotherId, family_count, remembered_nights }
 import ../rules/mother { PuddleId }
 import ./calendar { Tick }
 import ./dragonfly { Dragonfly }
@@ -21,8 +21,6 @@ const dug_depth = 5500
 
 // Mothers come out of hiding at any time in this much of the early night.
 const waking_ticks = 7 * calendar.hour
-
-const remembered_nights = 60
 
 // `frogs` are the mothers of the latest night, and `history` counts them by family for recent
 // nights. `adults` counts each family's living frogs, and a
@@ -137,10 +135,12 @@ fn Forest.begin_night(edit self) {
 }
 
 fn Forest.send_out_mothers(edit self) {
+  tonight = calendar.day_number(@now)
+  @nursery.begin_night(tonight)
   for family in Family.all {
     adults = @adults[Int(family)]
     for turn in 0..kin.mothers_from(adults, @adults.sum() - adults) {
-      id = ledger.id_of(calendar.day_number(@now), family, turn)
+      id = ledger.id_of(tonight, family, turn)
       var dice = @luck.dice(:waking, [id])
       @nursery.admit(id, family, family.usual_clutch() + dice.between(-10, 10))
       wakes = @now + dice.below(waking_ticks)

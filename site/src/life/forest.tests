@@ -355,3 +355,28 @@ test "a mother has the same id and name, though another family has sent out fewe
     expect usual.name_of(frog.id) == changed.name_of(frog.id)
   }
 }
+
+test "the last 60 nights are listed, each with the eggs of the mothers who came out on it" {
+  var forest = Forest(1), carried = List<Int>()
+  var nights = Map<MotherId, Int>(), latest = Map<MotherId, Tally>()
+  for tonight in 1..=65 {
+    ledger = forest.nursery.ledger
+    for frog in forest.frogs { nights[frog.id] = tonight }
+    carried.push(forest.frogs.sum(frog => ledger.mother(frog.id).carried))
+
+    first = if tonight == 65 { 6 } else if tonight == 64 { 5 } else { max(tonight - 59, 1) }
+    expect ledger.listed_nights() == List.filled_by(tonight - first + 1, k => Size(first + k))
+
+    // A mother is last seen in the tick before the dusk that forgets her.
+    forest.run_for(calendar.day - 1)
+    for id, mother in forest.nursery.ledger.mothers { latest[id] = mother.eggs }
+    var model = List.filled(tonight + 1, Tally {})
+    for id, eggs in latest { model[nights[id]].add(eggs) }
+    for night in first..=tonight {
+      expect forest.nursery.ledger.tally_on(night) == model[night]
+      expect model[night].total() == carried[night - 1]
+    }
+
+    forest.step()
+  }
+}

@@ -95,6 +95,8 @@ pub fn Nursery.tadpoles_in(self, puddle: PuddleId) -> Size {
   })
 }
 
+pub fn Nursery.begin_night(edit self, number: Size) { @ledger.begin_night(number) }
+
 pub fn Nursery.admit(edit self, id: MotherId, family: Family, clutch: Size) {
   @ledger.admit(id, family, clutch)
 }

@@ -122,3 +122,13 @@ test "a forest from an earlier page is read with its counts, chart, dug puddle a
   expect forest.history.size == 17 and forest.history.last() == [14, 12, 14, 10, 7]
   expect forest.frog_abroad(933)?.errand == :going_back(67, 53)
 }
+
+test "that forest's nights are listed from its next dusk, with none of its earlier eggs" {
+  var forest = (try read(kept_before_comparing)).forest
+  forest.run_for(17 * calendar.hour - 1)
+  expect forest.nursery.ledger.listed_nights() == []
+  forest.step()
+  expect forest.nursery.ledger.listed_nights() == [18]
+  expect forest.nursery.ledger.tally_on(18)
+    == Tally { unlaid: forest.nursery.ledger.carried - 54_723 }
+}

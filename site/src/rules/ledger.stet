@@ -22,14 +22,23 @@ pub fn id_of(night: Size, family: Family, turn: Size) -> MotherId {
   ((night - 1) * family_count + Int(family)) * ids_per_family + turn
 }
 
+pub fn night_of(id: MotherId) -> Size { id / (family_count * ids_per_family) + 1 }
+
+pub const remembered_nights = 60
+
+// The eggs that one night's mothers `carried`, and where those of the ones who have `retired` went.
+data Night { carried: Size = 0, retired: Tally = Tally {} }
+
 // `retired` has a tally for each family, of the mothers whose stories are over. `survivors` counts
-// the frogs of each family that have climbed out of each puddle.
+// the frogs of each family that have climbed out of each puddle. `nights` has the latest nights, by
+// their numbers.
 pub type Ledger {
   pub readonly mothers: Map<MotherId, Mother> = Map(),
   pub readonly carried: Size = 0,
   pub readonly survivors: Map<(PuddleId, Family), Size> = Map(),
   retired: List<Tally>,
   next_id: MotherId = 0,
+  nights: Map<Size, Night> = Map(),
 } where retired.size == family_count
   claim every id, _ in @mothers { id < @next_id }
   // No two mothers share a name.
@@ -50,6 +59,15 @@ pub type Ledger {
       == @retired[Int(family)].grown + @mothers.values()
         .sum(mother => if mother.family == family { mother.eggs.grown } else { 0 })
   }
+  // Nor does any egg appear in a night, or vanish from it.
+  // allow(slow-guard): it has 60 nights at most.
+  claim every number, night in @nights {
+    night.carried
+      == night.retired.total()
+        + @mothers
+          .map((id, mother) => if night_of(id) == number { mother.carried } else { 0 })
+          .sum()
+  }
 
 pub Ledger is Json
 
@@ -57,6 +75,14 @@ pub Ledger is Json
 pub spec fn Ledger.count_of(self, family: Family, column: Column) -> Int {
   @retired[Int(family)].under(column) + @mothers.values()
     .sum(mother => if mother.family == family { mother.eggs.under(column) } else { 0 })
+}
+
+// A night's eggs are those of its own mothers too.
+pub spec fn Ledger.count_on(self, night: Size, column: Column) -> Int {
+  (@nights.get(night)?.retired.under(column) else 0)
+    + @mothers
+      .map((id, mother) => if night_of(id) == night { mother.eggs.under(column) } else { 0 })
+      .sum()
 }
 
 pub fn Ledger.new() -> Ledger {
@@ -98,6 +124,14 @@ spec fn Ledger.totals_follow(self, before: Ledger, id: MotherId) -> Bool {
   }
 }
 
+// Lists a night before any of its mothers has come, and forgets the one that's 60 nights earlier.
+pub fn Ledger.begin_night(edit self, number: Size) {
+  require @mothers.all((id, _) => night_of(id) < number)
+
+  @nights.retain((earlier, _) => earlier > number - remembered_nights)
+  @nights[number] = Night {}
+}
+
 // Brings a new mother into the forest, which is the only way that eggs arrive.
 pub fn Ledger.admit(edit self, id: MotherId, family: Family, clutch: Size) {
   require id >= @next_id
@@ -111,6 +145,7 @@ pub fn Ledger.admit(edit self, id: MotherId, family: Family, clutch: Size) {
   @mothers[id] = Mother(@free_name(id), family, clutch)
   @carried += clutch
   @next_id = id + 1
+  if edit @nights.get(night_of(id)) is some(night) { night.carried += clutch }
 }
 
 // The names are given in turn, so that one is long out of use when it comes round again. The turn
@@ -200,6 +235,7 @@ pub fn Ledger.retire(edit self, id: MotherId) {
   if @mother(id).eggs.developing > 0 { return }
   mother = @mothers.swap_remove(id) else panic("there's no such mother")
   @retired[Int(mother.family)].add(mother.eggs)
+  if edit @nights.get(night_of(id)) is some(night) { night.retired.add(mother.eggs) }
 }
 
 // Where all the eggs are now.
@@ -230,6 +266,21 @@ pub fn Ledger.tally_of(self, family: Family) -> Tally {
   var sum = @retired[Int(family)]
   for _, mother in @mothers {
     if mother.family == family { sum.add(mother.eggs) }
+  }
+
+  sum
+}
+
+// The numbers of the nights that are listed, from the earliest.
+pub fn Ledger.listed_nights(self) -> List<Size> { @nights.keys() }
+
+// What has become so far of the eggs that a listed night's mothers carried.
+pub fn Ledger.tally_on(self, night: Size) -> Tally {
+  require @nights.has(night)
+
+  var sum = @nights[night].retired
+  for id, mother in @mothers {
+    if night_of(id) == night { sum.add(mother.eggs) }
   }
 
   sum

@@ -52,3 +52,29 @@ test "a name comes round again once it's free, and is passed over while it's hel
   expect ledger.mother(stayer).name == "Alba" and not given.has("Alba")
   expect given.count(name => name == "Cala") == 2
 }
+
+test "a mother's eggs count toward her own night and no other, even once she's forgotten" {
+  var ledger = Ledger()
+  for night in 1..=5 { ledger.begin_night(night) }
+  id = id_of(5, :hedger, 3)
+  ledger.admit(id, :hedger, 60)
+  expect ledger.tally_on(5) == Tally { unlaid: 60 }
+  for (puddle, eggs) in [(1, 40), (2, 20)] {
+    ledger.remember(id, Find { puddle, larvae: 0, tadpoles: 0, room: 50, dry_risk: 0 })
+    ledger.lay(id, puddle, eggs)
+  }
+
+  for night in 6..=9 { ledger.begin_night(night) }
+  expect ledger.tally_on(5) == Tally { developing: 60 }
+  ledger.settle(id, 0, :eaten, 15)
+  ledger.settle(id, 0, :grown, 25)
+  ledger.settle(id, 1, :dried, 20)
+  for is_forgotten in [false, true] {
+    if is_forgotten { ledger.retire(id) }
+    expect ledger.mothers.has(id) != is_forgotten
+    for night in 1..=9 {
+      expect ledger.tally_on(night)
+        == if night == 5 { Tally { eaten: 15, dried: 20, grown: 25 } } else { Tally {} }
+    }
+  }
+}
