@@ -41,7 +41,7 @@ test "a reload keeps what the viewer did, and tells a mother nothing of it" {
   for (label, tool, at) in [("Dig", Tool.dig, clearing), ("Shade", Tool.shade, shaded)] {
     page.tab.click(label)
     page.tap(at)
-    tool.use(edit page.forest, at)
+    _ = tool.use(edit page.forest, at)
   }
 
   page.play_until(forest => returning_mother(forest) is not none)
@@ -124,7 +124,7 @@ test "each tool, and a call for rain, is kept at once" {
   for (label, tool) in [("Dig", Tool.dig), ("Shade", :shade), ("Larvae", :larvae), ("Net", :net)] {
     page.tab.click(label)
     page.click(puddle.at)
-    tool.use(edit page.forest, puddle.at)
+    _ = tool.use(edit page.forest, puddle.at)
     expect kept_forest(page.tab).puddles == page.forest.puddles
   }
 

@@ -83,7 +83,7 @@ pub fn run_at(chosen: Speed) {
 }
 
 pub fn use(tool: Tool, at: Vec2) {
-  tool.use(edit @forest, at)
+  _ = tool.use(edit @forest, at)
   keep_this_one()
 }
 

@@ -95,7 +95,7 @@ test "whatever is done elsewhere, each mother, brood and dragonfly fares the sam
   for (tool, x, y) in touches {
     at = vec2(100.0 + F32(x) * 6.4, 100.0 + F32(y) * 3.7)
     nearest = try alone.puddles.min_by(puddle => (puddle.at - at).length())
-    tool.use(edit touched, if tool == :dig { at } else { nearest.at }) catch _ {}
+    _ = tool.use(edit touched, if tool == :dig { at } else { nearest.at }) catch _ {}
   }
 
   parted = run_side_by_side(edit touched, edit alone, 2 * calendar.day)

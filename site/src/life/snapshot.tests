@@ -22,7 +22,7 @@ type Step = use(Tool, x: u8, y: u8) | rain | wait(u8)
 
 fn take_step(edit forest: Forest, step: Step) {
   match step {
-    :use(tool, x, y) => tool.use(edit forest, vec2(F32(x) * 7.0, F32(y) * 4.5)) catch _ {}
+    :use(tool, x, y) => _ = tool.use(edit forest, vec2(F32(x) * 7.0, F32(y) * 4.5)) catch _ {}
     :rain => forest.call_rain()
     :wait(ticks) => forest.run_for(ticks)
   }

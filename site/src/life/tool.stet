@@ -14,22 +14,31 @@ pub table Refusal | message: Str {
   no_larvae       | "That puddle has no larvae."
 }
 
-pub fn Tool.use(self, edit forest: Forest, at: Vec2) {
+// What a tap or a call for rain did.
+pub type Meddling = dug | deepened | shaded | unshaded | dropped_larva | netted | called_rain
+
+pub fn Tool.use(self, edit forest: Forest, at: Vec2) -> Meddling {
   claim identical(forest.nursery, old forest.nursery) and identical(forest.frogs, old forest.frogs)
 
   found = floor.puddle_at(forest.puddles, at)
   if self == :dig and found is none {
     if forest.dig(at) is none { fail Refusal.no_room }
-    return
+    return :dug
   }
 
   puddle = found else fail Refusal.no_puddle
   match self {
-    :dig => forest.deepen(puddle)
-    :shade => forest.toggle_shade(puddle)
+    :dig => {
+      forest.deepen(puddle)
+      :deepened
+    }
+    :shade => {
+      forest.toggle_shade(puddle)
+      if forest.puddles[puddle].is_shaded { :shaded } else { :unshaded }
+    }
     :larvae if forest.puddles[puddle].is_dry() => fail Refusal.dry
-    :larvae => if not forest.drop_larva(puddle) { fail Refusal.full_of_larvae }
-    :net => if forest.net_larvae(puddle) == 0 { fail Refusal.no_larvae }
+    :larvae => if forest.drop_larva(puddle) { :dropped_larva } else { fail Refusal.full_of_larvae }
+    :net => if forest.net_larvae(puddle) > 0 { :netted } else { fail Refusal.no_larvae }
   }
 }
 
@@ -39,7 +48,10 @@ test "each tool says why it can do nothing" {
   expect Tool.dig.use(edit forest, nowhere) fails Refusal.no_room
   expect Tool.shade.use(edit forest, nowhere) fails Refusal.no_puddle
   expect Tool.net.use(edit forest, puddle) fails Refusal.no_larvae
-  for _ in 0..6 { Tool.larvae.use(edit forest, puddle) }
+  for _ in 0..6 {
+    expect Tool.larvae.use(edit forest, puddle) == :dropped_larva
+  }
+
   expect Tool.larvae.use(edit forest, puddle) fails Refusal.full_of_larvae
 }
 
@@ -48,6 +60,6 @@ test "a dry puddle takes no larvae until it's dug deeper" {
   forest.run_for(800)
   dry = forest.puddles.first_where(puddle => puddle.is_dry())?.at else panic("none is dry")
   expect Tool.larvae.use(edit forest, dry) fails Refusal.dry
-  Tool.dig.use(edit forest, dry)
-  Tool.larvae.use(edit forest, dry)
+  expect Tool.dig.use(edit forest, dry) == :deepened
+  expect Tool.larvae.use(edit forest, dry) == :dropped_larva
 }

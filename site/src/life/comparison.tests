@@ -1,0 +1,152 @@
+import shading { vec2 }
+import ./floor
+import ./tool { Refusal }
+
+// Three hours into Night 3, as on a first visit.
+fn opening(seed: Int) -> Comparison {
+  var forest = Forest(seed)
+  forest.run_for(2 * calendar.day + 3 * calendar.hour)
+  Comparison(forest)
+}
+
+// Where the wet puddles lie, from the largest down.
+fn Comparison.wet_places(self) -> List<Vec2> {
+  @own.puddles
+    .filter(puddle => not puddle.is_dry())
+    .sorted_by(puddle => -puddle.radius)
+    .map(puddle => puddle.at)
+}
+
+pub fn fill_with_larvae(edit forests: Comparison, count: Size) {
+  for at in forests.wet_places()[..count] {
+    for _ in 0..6 {
+      forests.use(:larvae, at) catch :full_of_larvae {}
+    }
+  }
+}
+
+fn Comparison.marks_on(self, night: Size) -> List<(Meddling, Size)> {
+  Meddling.all.map(kind => (kind, @times(night, kind))).filter(((_, times)) => times > 0)
+}
+
+fn Comparison.clearing(self) -> Vec2 {
+  List
+      .filled_by(100, k => vec2(400.0 + F32(k) * 10.0, 560.0))
+      .filter_map(spot => floor.site_near(@own.puddles, spot))
+      .first()?.at
+    else panic("there's no clearing")
+}
+
+type Step = use(Tool, x: u8, y: u8) | rain | start_afresh | wait(u8)
+
+test "whatever the viewer does, the forest left alone is one that nobody has touched" (
+  steps: List<Step>,
+) {
+  set_time_limit(120s)
+  var forests = Comparison(Forest(3)), untouched = Forest(3), has_meddled = false, meddlings = 0
+  for step in steps {
+    match step {
+      :use(tool, x, y) => {
+        forests.use(tool, vec2(F32(x) * 7.0, F32(y) * 4.5)) catch _ { continue }
+        (has_meddled, meddlings) = (true, meddlings + 1)
+      }
+      :rain => {
+        forests.call_rain()
+        (has_meddled, meddlings) = (true, meddlings + 1)
+      }
+      :start_afresh => {
+        (untouched, has_meddled) = (copy forests.own, false)
+        forests.start_afresh()
+      }
+      :wait(ticks) => {
+        forests.run_for(ticks)
+        untouched.run_for(ticks)
+      }
+    }
+
+    expect forests.alone == untouched and (has_meddled or forests.own == untouched)
+    expect forests.marks.values().sum() == meddlings
+    expect forests.gain() == Family.all.sum(family => forests.gain_of(family))
+  }
+}
+
+test "a called shower falls on the viewer's forest alone, and the next ten come to both" {
+  var forests = opening(each(1..=4))
+  forests.run_for(calendar.day + 12 * calendar.hour)
+  forests.use(:dig, forests.clearing())
+  forests.call_rain()
+  expect forests.marks_on(4) == [(:dug, 1), (:called_rain, 1)]
+  for _ in 0..100 {
+    expect forests.own.weather.is_raining(forests.own.now)
+    expect not forests.alone.weather.is_raining(forests.alone.now)
+    forests.step()
+  }
+
+  var showers = Set<Int>()
+  while showers.size <= 10 {
+    now = forests.own.now
+    expect forests.own.weather.is_raining(now) == forests.alone.weather.is_raining(now)
+    if forests.alone.weather.is_raining(now) { showers.add(forests.alone.weather.began) }
+    forests.step()
+  }
+}
+
+test "each kind of meddling marks its night, by day too, and a refused tap marks none" {
+  var forests = opening(1)
+  puddle = try forests.own.puddles.first_where(puddle => puddle.larvae.is_empty())?.at
+  for tool in [Tool.dig, :shade, :shade, :shade] { forests.use(tool, puddle) }
+  expect forests.use(:net, puddle) fails Refusal.no_larvae
+  for _ in 0..6 { forests.use(:larvae, puddle) }
+  expect forests.use(:larvae, puddle) fails Refusal.full_of_larvae
+
+  forests.run_for(21 * calendar.hour - 1)
+  forests.use(:net, puddle)
+  forests.step()
+  forests.call_rain()
+  expect forests.marks_on(2) == [] and forests.marks_on(4) == [(:called_rain, 1)]
+  expect forests.marks_on(3)
+    == [(:deepened, 1), (:shaded, 2), (:unshaded, 1), (:dropped_larva, 6), (:netted, 1)]
+}
+
+test "a night keeps its marks for as long as it's listed, and they don't pile up" {
+  var forests = Comparison(Forest(1))
+  for _ in 1..=65 {
+    forests.call_rain()
+    listed = forests.own.nursery.ledger.listed_nights()
+    expect listed.all(night => forests.times(night, :called_rain) == 1)
+    expect forests.marks.size == listed.size
+    forests.run_for(calendar.day)
+  }
+}
+
+// The verdicts in twenty forests, a week after some meddling.
+fn gains_after(meddle: fn(edit Comparison)) -> List<Int> {
+  List.filled_by(20, k => {
+    var forests = opening(k + 1)
+    meddle(edit forests)
+    forests.run_for(7 * calendar.day)
+    forests.gain()
+  })
+}
+
+test "one leaf seldom moves a week's frogs by 100, and twenty puddles of larvae cost frogs" {
+  set_time_limit(120s)
+  shaded = gains_after((edit forests) => forests.use(:shade, forests.wet_places()[0]))
+  expect shaded.count(gain => gain.abs() < 100) >= 10 and shaded.any(gain => gain != 0)
+  expect gains_after((edit forests) => fill_with_larvae(edit forests, 20)).count(gain => gain < 0)
+    >= 18
+}
+
+test "starting afresh copies the viewer's forest, and leaves it and its marks as they were" {
+  var forests = opening(1)
+  fill_with_larvae(edit forests, 20)
+  forests.use(:shade, forests.wet_places()[0])
+  forests.use(:dig, forests.clearing())
+  forests.run_for(6 * calendar.day)
+  expect forests.gain() < 0 and forests.since == 3
+
+  before = copy forests
+  forests.start_afresh()
+  expect forests.own == before.own and forests.alone == before.own and forests.marks == before.marks
+  expect forests.gain() == 0 and forests.since == 9
+}
