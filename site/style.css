@@ -60,6 +60,11 @@ h2 button { margin: -8px -8px -8px auto; }
 .egg-counts dd { margin: 0; font-weight: 600; }
 .losses, .legend { font-size: 11px; }
 
+/* The comparison */
+.verdict { font-size: 13px; font-weight: 600; line-height: 1.3; font-variant-numeric: tabular-nums; }
+.better { color: #8fd14f; }
+.worse { color: #f08a7e; }
+
 /* The families */
 .dot { display: inline-block; flex: none; width: 9px; height: 9px; border-radius: 50%; }
 .families { margin: 0; padding: 0; list-style: none; font-size: 13px; }
@@ -104,6 +109,7 @@ dialog h2 { font: 600 20px var(--font-heading); }
   .almanac > section { padding: 0; border: 0; }
   .almanac .kin { position: absolute; top: 9px; right: 12px; }
   .almanac .kin > h2 { font-size: 12px; font-weight: 400; }
+  .almanac .verdict { font-size: 12px; line-height: 1.2; }
   .time span { margin-left: 0; font-size: 12px; }
   .egg-counts { grid-template-columns: repeat(4, auto); }
   .egg-counts div { flex-direction: column; line-height: 1.25; }

@@ -1,11 +1,12 @@
 import random
 import test_tabs { BrowserTab, css, open_blank_tab, open_tab, wait }
 import ./life/calendar
+import ./life/comparison { Comparison }
 import ./life/floor
 import ./life/forest { Forest }
 import ./life/frog { Frog }
 import ./life/tool { Tool }
-import ./looking { Visit, visit, visit_kept }
+import ./looking { Visit, as_kept, visit, visit_kept }
 import ./panels/wording
 import ./rules/mother { Find }
 
@@ -16,9 +17,11 @@ const unreadable = "The kept forest couldn't be read, so this one starts again o
 const refused =
   "This browser can't keep the forest, so a reload will lose what happens from now on."
 
-fn kept_forest(tab: BrowserTab) -> Forest {
-  snapshot.read(tab.stored(:local, forest_key) else "")?.forest else panic("no forest is kept")
+pub fn kept_forests(tab: BrowserTab) -> Comparison {
+  snapshot.read(tab.stored(:local, forest_key) else "")?.forests else panic("no forest is kept")
 }
+
+fn kept_forest(tab: BrowserTab) -> Forest { kept_forests(tab).own }
 
 fn almanac(tab: BrowserTab) -> List<Text> {
   tab.texts(css(".time, .almanac h2, .almanac dd, .almanac .families b"))
@@ -99,8 +102,7 @@ test "after a reload in a shower, two days pass just as they would have" {
 
   // The test's own forest has never been written or read.
   expect page.forest.now > 4 * calendar.day
-  expect Snapshot { forest: kept_forest(page.tab) }.write()
-    == Snapshot { forest: page.forest }.write()
+  expect as_kept(kept_forest(page.tab)) == as_kept(page.forest)
 }
 
 test "a playing forest loses under five seconds to a reload, and none passes while it's closed" {
@@ -146,7 +148,7 @@ test "a forest comes back paused or playing, as it was left" {
 test "an old forest opens with its counts and its chart" {
   set_time_limit(480s)
   (tab, forest) = (open_blank_tab(), forest_at(70 * calendar.day))
-  tab.store(:local, forest_key, Snapshot { forest }.write())
+  tab.store(:local, forest_key, as_kept(forest))
   tab.visit("/")
   expect tab.texts(css(".time")) == ["Night 71 14 hours to dawn"]
   expect tab.is_visible("{forest.nursery.ledger.carried.with_commas()} eggs so far")
@@ -156,7 +158,7 @@ test "an old forest opens with its counts and its chart" {
 
 test "a new forest is asked for first, and only a yes replaces the kept one" {
   tab = open_blank_tab()
-  tab.store(:local, forest_key, Snapshot { forest: forest_at(8 * calendar.day + 100) }.write())
+  tab.store(:local, forest_key, as_kept(forest_at(8 * calendar.day + 100)))
   tab.visit("/")
   before = almanac(tab)
   for label in ["Help", "Start a new forest"] { tab.click(label) }
@@ -183,7 +185,7 @@ test "a first visit opens on Night 3, with nothing to say" {
 }
 
 test "if what's kept is damaged, the page opens on Night 3 and says so, that time only" {
-  text = Snapshot { forest: forest_at(200) }.write()
+  text = as_kept(forest_at(200))
   tab = open_blank_tab()
   tab.store(
     :local,

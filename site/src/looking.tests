@@ -4,6 +4,7 @@ import shading { Vec2, Vec3, vec2, vec3 }
 import test_tabs { BrowserTab, TestColor, css, open_blank_tab, wait }
 import ./keeping
 import ./life/calendar
+import ./life/comparison { Comparison }
 import ./life/floor
 import ./life/forest { Forest }
 import ./life/puddle { Puddle }
@@ -25,8 +26,15 @@ pub fn visit(width: Int = 920, height: Int = 575) -> Visit {
 
 // The same, in a browser that has kept this forest.
 pub fn visit_kept(forest: Forest, width: Int = 920, height: Int = 575) -> Visit {
-  visit_with(Snapshot { forest }.write(), forest, width, height)
+  visit_with(as_kept(forest), forest, width, height)
 }
+
+pub fn visit_both(forests: Comparison, width: Int = 920, height: Int = 575) -> Visit {
+  visit_with(Snapshot { forests }.write(), forests.own, width, height)
+}
+
+// What a browser keeps of a forest whose comparison has just begun.
+pub fn as_kept(forest: Forest) -> Text { Snapshot { forests: Comparison(forest) }.write() }
 
 // The opening forest at the same hour of the first night that follows a shower, and that has no
 // other for a day and a half. Which night that is changes with almost any rule.

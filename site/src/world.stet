@@ -1,7 +1,8 @@
-// The forest that the page shows, and the passing of its time.
+// The forests that the page runs, and the passing of their time.
 import shading { Vec2 }
 import ./keeping
 import ./life/calendar
+import ./life/comparison { Comparison }
 import ./life/forest { Forest }
 import ./life/snapshot { Snapshot }
 import ./life/tool { Tool }
@@ -28,7 +29,9 @@ const keeping_interval = 3s
 // What the browser had when the page opened.
 var kept = keeping.look()
 
-pub var forest = if @kept is :found(found) { found.forest } else { opening_forest() }
+pub var forests = if @kept is :found(found) { found.forests } else { Comparison(opening_forest()) }
+
+pub live forest = @forests.own
 
 // This goes up with each new forest, so that its plants can be drawn again.
 pub var generation = 0
@@ -52,7 +55,7 @@ task keep_while_open {
 }
 
 fn keep() {
-  keeping.keep(Snapshot { forest: @forest, fraction: @fraction, is_paused: @is_paused })
+  keeping.keep(Snapshot { forests: @forests, fraction: @fraction, is_paused: @is_paused })
 }
 
 // Of several tabs, the one that's kept is the last to be opened, meddled in or given a new forest.
@@ -61,13 +64,13 @@ fn keep_this_one() {
   keep()
 }
 
-pub fn ticks() -> F64 { F64(@forest.now) + @fraction }
+pub fn ticks() -> F64 { F64(@forests.own.now) + @fraction }
 
 pub fn pass(seconds: F64) {
   if @is_paused { return }
   @fraction += seconds * F64(calendar.ticks_per_second * @speed.times)
   while @fraction >= 1.0 {
-    @forest.step()
+    @forests.step()
     @fraction -= 1.0
   }
 }
@@ -83,18 +86,18 @@ pub fn run_at(chosen: Speed) {
 }
 
 pub fn use(tool: Tool, at: Vec2) {
-  _ = tool.use(edit @forest, at)
+  @forests.use(tool, at)
   keep_this_one()
 }
 
 pub fn call_rain() {
-  @forest.call_rain()
+  @forests.call_rain()
   keep_this_one()
 }
 
 // A new forest starts at its first dusk, with no eggs laid.
 pub fn start_over() {
-  @forest = Forest(Random.below(1_000_000_000))
+  @forests = Comparison(Forest(Random.below(1_000_000_000)))
   @generation += 1
   keep_this_one()
 }

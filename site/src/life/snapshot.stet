@@ -1,6 +1,7 @@
-// A forest as text, so that it can be kept from one visit to the next.
+// The two forests as text, so that they can be kept from one visit to the next.
 import crc
 import json { Json }
+import ./comparison { Comparison }
 import ./forest { Forest }
 import ./frog { Frog }
 import ./nursery { Nursery }
@@ -8,8 +9,20 @@ import ./nursery { Nursery }
 // How much of the next tick has passed.
 pub type Fraction = F64 where 0.0 <= it < 1.0
 
-pub data Snapshot { forest: Forest, fraction: Fraction = 0.0, is_paused: Bool = false }
-Snapshot is Json { is_saved = true }
+pub data Snapshot { forests: Comparison, fraction: Fraction = 0.0, is_paused: Bool = false }
+
+Snapshot is Json {
+  is_saved = true
+  version = 2
+
+  fn upgrade(take old: OneForest) -> Snapshot {
+    Snapshot { forests: Comparison(old.forest), fraction: old.fraction, is_paused: old.is_paused }
+  }
+}
+
+// What the page kept before it had a forest left alone.
+data OneForest { forest: Forest, fraction: Fraction = 0.0, is_paused: Bool = false }
+OneForest is Json
 
 pub fn Snapshot.write(self) -> Text { with_checksum(json.encode(self)) }
 

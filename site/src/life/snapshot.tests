@@ -3,33 +3,35 @@ import ../rules/eggs { Tally }
 import ./calendar
 import ./tool { Tool }
 
-fn reopened(forest: Forest) -> Forest {
-  read(Snapshot { forest }.write())?.forest else panic("it couldn't be read")
+fn reopened(forests: Comparison) -> Comparison {
+  read(Snapshot { forests }.write())?.forests else panic("it couldn't be read")
 }
 
-fn forest_at(now: Size) -> Forest {
-  var forest = Forest(1)
-  forest.run_for(now)
-  forest
+fn forests_at(now: Size) -> Comparison {
+  var forests = Comparison(Forest(1))
+  forests.run_for(now)
+  forests
 }
 
 // The text is compared too, since `==` ignores the order of a Map.
-fn expect_same(one: Forest, other: Forest) {
+fn expect_same(one: Comparison, other: Comparison) {
   expect one == other and json.encode(one) == json.encode(other)
 }
 
-type Step = use(Tool, x: u8, y: u8) | rain | wait(u8)
+type Step = use(Tool, x: u8, y: u8) | rain | start_afresh | wait(u8)
 
-fn take_step(edit forest: Forest, step: Step) {
+fn take_step(edit forests: Comparison, step: Step) {
   match step {
-    :use(tool, x, y) => _ = tool.use(edit forest, vec2(F32(x) * 7.0, F32(y) * 4.5)) catch _ {}
-    :rain => forest.call_rain()
-    :wait(ticks) => forest.run_for(ticks)
+    :use(tool, x, y) => forests.use(tool, vec2(F32(x) * 7.0, F32(y) * 4.5)) catch _ {}
+    :rain => forests.call_rain()
+    :start_afresh => forests.start_afresh()
+    :wait(ticks) => forests.run_for(ticks)
   }
 }
 
 test "a forest that's reopened at every step is the same as one that never is" (steps: List<Step>) {
-  var steady = forest_at(calendar.day + 6 * calendar.hour)
+  set_time_limit(240s)
+  var steady = forests_at(calendar.day + 6 * calendar.hour)
   var broken = copy steady
   for step in steps {
     take_step(edit steady, step)
@@ -40,8 +42,8 @@ test "a forest that's reopened at every step is the same as one that never is" (
 }
 
 test "a forest that's reopened in a shower goes on for two days just as it would have" {
-  var steady = forest_at(2 * calendar.day - 50)
-  expect steady.weather.is_raining(steady.now)
+  var steady = forests_at(2 * calendar.day - 50)
+  expect steady.own.weather.is_raining(steady.own.now)
   var broken = reopened(steady)
   steady.run_for(2 * calendar.day)
   broken.run_for(2 * calendar.day)
@@ -49,17 +51,17 @@ test "a forest that's reopened in a shower goes on for two days just as it would
 }
 
 test "the pause, and the part of a tick that had passed, are kept too" {
-  snapshot = Snapshot { forest: Forest(1), fraction: 0.3, is_paused: true }
+  snapshot = Snapshot { forests: forests_at(0), fraction: 0.3, is_paused: true }
   again = try read(snapshot.write())
   expect (again.fraction, again.is_paused) == (0.3, true)
 }
 
 // The text is almost twice as long after a wet week as after a dry one, so one day says little.
-fn longest_text_in_two_weeks(edit forest: Forest) -> Size {
+fn longest_text_in_two_weeks(edit forests: Comparison) -> Size {
   var longest = 0
   for _ in 0..14 {
-    forest.run_for(calendar.day)
-    longest = max(longest, Snapshot { forest }.write().size)
+    forests.run_for(calendar.day)
+    longest = max(longest, Snapshot { forests }.write().size)
   }
 
   longest
@@ -67,15 +69,15 @@ fn longest_text_in_two_weeks(edit forest: Forest) -> Size {
 
 test "a forest of 300 days takes little more text than a young one" {
   set_time_limit(120s)
-  var forest = Forest(1)
-  young = longest_text_in_two_weeks(edit forest)
-  forest.run_for(286 * calendar.day)
-  expect_same(reopened(forest), forest)
-  expect longest_text_in_two_weeks(edit forest) * 2 < young * 3
+  var forests = forests_at(0)
+  young = longest_text_in_two_weeks(edit forests)
+  forests.run_for(286 * calendar.day)
+  expect_same(reopened(forests), forests)
+  expect longest_text_in_two_weeks(edit forests) * 2 < young * 3
 }
 
 test "text that's cut short, or has any one digit changed, isn't read" (place: u32) {
-  text = Snapshot { forest: forest_at(100) }.write()
+  text = Snapshot { forests: forests_at(100) }.write()
   at = Int(place) * 7919 % text.size
   expect read(text.first_bytes(at)) is none and read(text.first_bytes(text.size / 2)) is none
 
@@ -86,19 +88,20 @@ test "text that's cut short, or has any one digit changed, isn't read" (place: u
 }
 
 test "a forest whose eggs don't add up isn't read, even if its checksum is right" {
-  body = json.encode(Snapshot { forest: forest_at(calendar.day + 100) })
+  body = json.encode(Snapshot { forests: forests_at(calendar.day + 100) })
   expect read(with_checksum(body)) is not none
 
-  // Each puts a 9 in front of the first such count, which makes it too large.
+  // Each puts a 9 in front of the first such count in one forest, which makes it too large.
   field = each("laid", "carried", "unlaid", "developing", "eaten", "grown")
-  (before, some(after)) = body.cut_text("\"{field}\":") else panic("there's no such count")
-  forged = "{before}\"{field}\":9{after}"
+  start = try body.find_bytes(each(`"own":`, `"alone":`))
+  (before, some(after)) = body[start..].cut_text("\"{field}\":") else panic("there's no such count")
+  forged = "{body[..start]}{before}\"{field}\":9{after}"
   expect json.parse(forged) succeeds
   expect read(with_checksum(forged)) is none
 }
 
 test "nor is one in which two mothers share a name" {
-  body = json.encode(Snapshot { forest: Forest(1) })
+  body = json.encode(Snapshot { forests: forests_at(0) })
   expect read(with_checksum(body.replace(`"Bruma"`, `"Zed"`))) is not none
   expect read(with_checksum(body.replace(`"Bruma"`, `"Alba"`))) is none
 }
@@ -108,7 +111,9 @@ test "nor is one in which two mothers share a name" {
 pub const kept_before_comparing: Str = embed "night_17.txt"
 
 test "a forest from an earlier page is read with its counts, chart, dug puddle and errands" {
-  forest = (try read(kept_before_comparing)).forest
+  Snapshot { forests, is_paused, .. } = try read(kept_before_comparing)
+  forest = forests.own
+  expect is_paused and forests.alone == forest and forests.since == 17
   expect forest.now == 16 * calendar.day + 7 * calendar.hour and forest.puddles.size == 221
   expect forest.nursery.ledger.tally() == Tally {
     unlaid: 3705,
@@ -124,7 +129,7 @@ test "a forest from an earlier page is read with its counts, chart, dug puddle a
 }
 
 test "that forest's nights are listed from its next dusk, with none of its earlier eggs" {
-  var forest = (try read(kept_before_comparing)).forest
+  var forest = (try read(kept_before_comparing)).forests.own
   forest.run_for(17 * calendar.hour - 1)
   expect forest.nursery.ledger.listed_nights() == []
   forest.step()

@@ -1,9 +1,10 @@
-// The title, the time of day and the forest's totals.
+// The title, the time of day, the forest's totals and the verdict on the viewer's meddling.
 import icons { Icon }
 import ../life/calendar
 import ../world
 import ./egg_count { EggCount }
 import ./families { Families }
+import ./wording
 
 pub view Almanac() {
   <header class="panel almanac">
@@ -13,8 +14,17 @@ pub view Almanac() {
       <h2>"{world.forest.nursery.ledger.carried.with_commas()} eggs so far"</h2>
       <EggCount tally={world.forest.nursery.ledger.tally()}/>
     </section>
+    <section class="outcome" aria-label="What your meddling did"><Verdict/></section>
     <section class="kin" aria-label="Families"><Families/></section>
   </header>
+}
+
+pub view Verdict() {
+  live gain = world.forests.gain()
+
+  <p class="verdict" class.better={@gain > 0} class.worse={@gain < 0}>
+    {wording.verdict(@gain, world.forests.since)}
+  </p>
 }
 
 view TimeOfDay() {

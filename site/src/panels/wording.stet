@@ -1,4 +1,4 @@
-// How the panels put a mother's story into words.
+// How the panels put a mother's story, and the viewer's, into words.
 import ../life/frog { Errand }
 import ../life/puddle { Puddle }
 import ../rules/mother { Find, Mother, Nest, PuddleId }
@@ -51,4 +51,12 @@ pub fn progress_of(nest: Nest) -> Text {
   lost = nest.laid - nest.developing - nest.grown
   fates = [(nest.grown, "grown"), (lost, "lost")].filter(((count, _)) => count > 0)
   (["{nest.laid} laid"] + fates.map(((count, fate)) => "{count} {fate}")).join(", ")
+}
+
+// `gain` is how many more frogs have grown in the viewer's forest, which may be below zero.
+pub fn verdict(gain: Int, since: Size) -> Text {
+  if gain == 0 { return "As many frogs as if left alone, since Night {since}" }
+  way = if gain > 0 { "more" } else { "fewer" }
+  frogs = if gain.abs() == 1 { "frog" } else { "frogs" }
+  "{gain.abs().with_commas()} {way} {frogs} than if left alone, since Night {since}"
 }

@@ -55,3 +55,11 @@ test "the viewer is told what has changed since she tasted" {
   puddle.step(0, false)
   expect unknown_to_her(calm, puddle) == "It has dried out since."
 }
+
+test verdict {
+  12_827 - 12_615, 3 => "212 more frogs than if left alone, since Night 3"
+  -1200, 17          => "1,200 fewer frogs than if left alone, since Night 17"
+  1, 1               => "1 more frog than if left alone, since Night 1"
+  -1, 1              => "1 fewer frog than if left alone, since Night 1"
+  0, 9               => "As many frogs as if left alone, since Night 9"
+}

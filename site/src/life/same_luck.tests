@@ -1,3 +1,4 @@
+// Tests that run a forest that has been meddled in beside one that has not.
 import shading { Vec2, vec2 }
 import ../rules/ledger { MotherId }
 import ../rules/mother { PuddleId }
