@@ -31,7 +31,7 @@ canvas.armed { cursor: crosshair; }
 .toasts { --toasts-inset: 12px 0 auto; margin-inline: auto; }
 
 /* The almanac */
-.almanac { top: 12px; left: 12px; width: 246px; display: grid; gap: 8px; }
+.almanac { top: 12px; left: 12px; width: 246px; max-height: calc(100% - 108px); overflow: auto; display: grid; gap: 8px; }
 .almanac h1 { font-size: 19px; font-weight: 600; line-height: 1.2; letter-spacing: 0; }
 .time { display: flex; align-items: center; gap: 6px; }
 .time svg { width: 16px; height: 16px; color: #ffe9a8; }
@@ -62,6 +62,14 @@ h2 button { margin: -8px -8px -8px auto; }
 
 /* The comparison */
 .verdict { font-size: 13px; font-weight: 600; line-height: 1.3; font-variant-numeric: tabular-nums; }
+.almanac > .outcome { grid-template-columns: 1fr auto; align-items: center; }
+.outcome button { padding-inline: 8px; }
+.side { position: fixed; top: 0; left: 50%; translate: -50%; padding: 4px 16px 6px; border-radius: 0 0 12px 12px; }
+.side { font-weight: 600; white-space: nowrap; color: #071016; background: #ffe9a8; pointer-events: none; }
+.side:empty { padding: 0; }
+main:has(.side:not(:empty))::after { content: ""; position: fixed; inset: 0; border: 4px solid #ffe9a8; pointer-events: none; }
+main:has(.side:not(:empty)) .toasts { --toasts-inset: 40px 0 auto; }
+.elsewhere { color: #ffe9a8; }
 .better { color: #8fd14f; }
 .worse { color: #f08a7e; }
 
@@ -104,11 +112,13 @@ dialog h2 { font: 600 20px var(--font-heading); }
 /* On a narrow or a short screen the almanac shrinks to a strip. */
 @media (max-width: 760px), (max-height: 480px) {
   .panel { padding: 8px 10px; }
-  .almanac { top: 8px; left: 8px; width: min(100% - 16px, 374px); gap: 4px; }
+  .almanac { top: 8px; left: 8px; width: min(100% - 16px, 374px); max-height: none; overflow: visible; gap: 4px; }
   .almanac h1, .almanac .families, .almanac .losses, .almanac .egg-bar, .almanac .eggs h2 { display: none; }
   .almanac > section { padding: 0; border: 0; }
   .almanac .kin { position: absolute; top: 9px; right: 12px; }
   .almanac .kin > h2 { font-size: 12px; font-weight: 400; }
+  .side { position: absolute; top: 100%; left: 12px; translate: none; padding: 1px 6px 2px; font-size: 11px; border-radius: 0 0 8px 8px; }
+  main:has(.side:not(:empty)) .toasts { --toasts-inset: 148px 0 auto; }
   .almanac .verdict { font-size: 12px; line-height: 1.2; }
   .time span { margin-left: 0; font-size: 12px; }
   .egg-counts { grid-template-columns: repeat(4, auto); }

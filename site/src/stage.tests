@@ -1,6 +1,7 @@
 import test_tabs { BoundingBox, css, wait }
+import ./comparing { meddled }
 import ./life/floor
-import ./looking { Visit, first_toured, visit, visit_after_a_find }
+import ./looking { Visit, first_toured, visit, visit_after_a_find, visit_both }
 
 with test_tabs
 
@@ -88,7 +89,7 @@ fn Visit.followed_mother(self) -> Vec2 {
 
 fn Visit.is_covered(self, pixel: Vec2) -> Bool {
   around = BoundingBox { x: pixel.x - 20.0, y: pixel.y - 20.0, width: 40.0, height: 40.0 }
-  @tab.bounding_boxes(css(".panel, .hint")).any(box => box.overlaps(around))
+  @tab.bounding_boxes(css(".panel, .hint, .side")).any(box => box.overlaps(around))
 }
 
 test "on a small phone, the mother who's followed isn't hidden under her own card" {
@@ -123,6 +124,27 @@ test "in a window of any shape, no panel hides another, or the mother who's foll
   }
 
   expect faults == []
+}
+
+test "in a window of any shape, the verdict and the other forest's label show, and hide nothing" {
+  set_time_limit(480s)
+  var page = visit_both(meddled())
+  page.tab.click("Left alone")
+  page.tap(page.empty_puddles()[0].1.at)
+  for (width, height) in windows {
+    page.tab.resize(width, height)
+    page.camera.resize(vec2(F32(width), F32(height)))
+    (label, panel) = (page.tab.bounding_box(css(".side")), page.tab.bounding_box(css(".almanac")))
+    expect label.height > 10.0 and label.x >= 0.0 and label.x + label.width <= F64(width)
+    expect not page.tab.bounding_boxes(css(".inspector, .toolbar, .hint, .outcome"))
+      .any(box => box.overlaps(label))
+    expect not page.is_covered(page.camera.middle())
+
+    for part in page.tab.bounding_boxes(css(".outcome > *")) {
+      expect part.height > 10.0 and part.y + part.height <= panel.y + panel.height
+      expect part.x + part.width <= panel.x + panel.width
+    }
+  }
 }
 
 test "with the keyboard alone, a tool can be used on the puddle that's farthest out" {

@@ -2,7 +2,7 @@
 import shading { Vec2, vec2 }
 import extra/gestures { Motion }
 import widgets/toasts
-import ./life/tool { Tool }
+import ./life/tool { Refusal, Tool }
 import ./scene/camera { Camera }
 import ./scene/glows { Glow }
 import ./scene/marks { Splash }
@@ -52,12 +52,24 @@ pub fn hover_over(pixel: Vec2?) { @hover = pixel }
 pub fn tap(pixel: Vec2) {
   at = @camera.place_under(pixel)
   if @tool is some(in_hand) {
-    world.use(in_hand, at) catch refusal { return toasts.show(refusal.message, duration: 2500ms) }
+    world.use(in_hand, at) catch refusal { return explain(refusal) }
     @splashes.push(Splash { at })
   } else {
     watch(watching.under(world.forest, at, world.ticks()))
     if @subject is some(:mother(_)) { toggle_following() }
   }
+}
+
+pub fn call_rain() {
+  world.call_rain() catch refusal { explain(refusal) }
+}
+
+fn explain(refusal: Refusal) { toasts.show(refusal.message, duration: 2500ms) }
+
+// Closing a mother's card ends the tour too, or else another would open at once.
+pub fn switch_forests() {
+  world.switch_forests()
+  if @subject is some(watched) and not watched.is_shared(world.forests) { watch(none) }
 }
 
 pub fn watch(chosen: Subject?) {
@@ -98,7 +110,10 @@ fn move_on_if_done() {
 pub fn marks_to_draw() -> List<Glow> {
   var all = @splashes.map(splash => splash.glow())
   if @subject is some(watched) { all += marks.around(watched, world.forest, world.ticks()) }
+
+  // A tool would do nothing in the forest left alone, so it outlines nothing there.
   if @hover is some(pixel)
+      and not (world.is_showing_alone and @tool is not none)
       and marks.aim(world.forest, @tool, @camera.place_under(pixel), world.ticks()) is some(aim) {
     all.push(aim)
   }

@@ -1,5 +1,6 @@
 // Whom or what the viewer is watching.
 import shading { Vec2 }
+import ./life/comparison { Comparison }
 import ./life/floor
 import ./life/forest { Forest }
 import ./life/frog { Frog }
@@ -37,6 +38,11 @@ pub fn newcomer(forest: Forest, near: Vec2) -> MotherId? {
 // A mother is forgotten at the first dusk after the last of her young has met its fate.
 pub fn Subject.exists(self, forest: Forest) -> Bool {
   self is not :mother(id) or forest.nursery.ledger.mothers.has(id)
+}
+
+// Whether its card stays open on a switch of forests. A mother's story may differ, so hers doesn't.
+pub fn Subject.is_shared(self, forests: Comparison) -> Bool {
+  self is :puddle(id) and forests.is_in_both(id)
 }
 
 // Where to point the camera. Once a mother has gone home, that's at her last nest.

@@ -5,7 +5,7 @@ import ./life/calendar
 import ./life/comparison { Comparison }
 import ./life/forest { Forest }
 import ./life/snapshot { Snapshot }
-import ./life/tool { Tool }
+import ./life/tool { Refusal, Tool }
 
 // With nothing kept, the page opens just after dusk in a forest that has had two days, so that
 // there are already tadpoles in the puddles and rings around some of them.
@@ -31,7 +31,9 @@ var kept = keeping.look()
 
 pub var forests = if @kept is :found(found) { found.forests } else { Comparison(opening_forest()) }
 
-pub live forest = @forests.own
+// The forest that the picture, the counts and the cards show. Which one that is isn't kept.
+pub var is_showing_alone = false
+pub live forest = if @is_showing_alone { @forests.alone } else { @forests.own }
 
 // This goes up with each new forest, so that its plants can be drawn again.
 pub var generation = 0
@@ -85,12 +87,16 @@ pub fn run_at(chosen: Speed) {
   keep()
 }
 
+pub fn switch_forests() { @is_showing_alone = not @is_showing_alone }
+
 pub fn use(tool: Tool, at: Vec2) {
+  if @is_showing_alone { fail Refusal.left_alone }
   @forests.use(tool, at)
   keep_this_one()
 }
 
 pub fn call_rain() {
+  if @is_showing_alone { fail Refusal.left_alone }
   @forests.call_rain()
   keep_this_one()
 }
@@ -98,6 +104,7 @@ pub fn call_rain() {
 // A new forest starts at its first dusk, with no eggs laid.
 pub fn start_over() {
   @forests = Comparison(Forest(Random.below(1_000_000_000)))
+  @is_showing_alone = false
   @generation += 1
   keep_this_one()
 }

@@ -3,6 +3,7 @@ import json { Json }
 import shading { Vec2 }
 import ../rules/family { Family }
 import ../rules/ledger { remembered_nights }
+import ../rules/mother { PuddleId }
 import ./calendar
 import ./forest { Forest }
 import ./tool { Meddling, Tool }
@@ -51,6 +52,9 @@ pub fn Comparison.start_afresh(edit self) {
 }
 
 // ## What came of it
+
+// The viewer's forest has all the other's puddles, and then any that have been dug since.
+pub fn Comparison.is_in_both(self, puddle: PuddleId) -> Bool { puddle < @alone.puddles.size }
 
 // How often the viewer meddled in this way, on a night or on the day after it.
 pub fn Comparison.times(self, night: Size, meddling: Meddling) -> Size {

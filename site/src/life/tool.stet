@@ -5,13 +5,14 @@ import ./forest { Forest }
 
 pub type Tool = dig | shade | larvae | net
 
-// Why a tap did nothing.
+// Why a tap, or a call for rain, did nothing.
 pub table Refusal | message: Str {
   no_room         | "There's no room for a puddle there."
   no_puddle       | "There's no puddle there."
   dry             | "A larva can't live in a dry puddle."
   full_of_larvae  | "That puddle has all the larvae that it can hold."
   no_larvae       | "That puddle has no larvae."
+  left_alone      | "Nothing can touch the forest left alone. Switch back to yours to meddle."
 }
 
 // What a tap or a call for rain did.

@@ -1,6 +1,7 @@
 // The title, the time of day, the forest's totals and the verdict on the viewer's meddling.
 import icons { Icon }
 import ../life/calendar
+import ../viewer
 import ../world
 import ./egg_count { EggCount }
 import ./families { Families }
@@ -14,8 +15,20 @@ pub view Almanac() {
       <h2>"{world.forest.nursery.ledger.carried.with_commas()} eggs so far"</h2>
       <EggCount tally={world.forest.nursery.ledger.tally()}/>
     </section>
-    <section class="outcome" aria-label="What your meddling did"><Verdict/></section>
+    <section class="outcome" aria-label="What your meddling did">
+      <Verdict/>
+      <button
+        class="small"
+        aria-pressed={world.is_showing_alone}
+        on.click={viewer.switch_forests()}
+      >
+        "Left alone"
+      </button>
+    </section>
     <section class="kin" aria-label="Families"><Families/></section>
+    <p class="side" role="status">
+      if world.is_showing_alone { "The forest left alone" }
+    </p>
   </header>
 }
 

@@ -66,7 +66,7 @@ pub view Families() {
 // One column for each night, with a band for each family's mothers.
 view History() {
   <div class="history" role="img" aria-label="Each family's mothers, night by night">
-    for night, counts in world.forest.history key night {
+    for night, counts in world.forests.own.history key night {
       <div>
         for family in Family.all {
           <i style.flex-grow={counts[Int(family)]} style.background-color={css_color(family)}></i>
@@ -113,7 +113,7 @@ view Records() {
     data_table.column("survival", "Survival"),
   ]
   live records =
-    Family.all.map(family => record_of(family, world.forest.nursery.ledger.tally_of(family)))
+    Family.all.map(family => record_of(family, world.forests.own.nursery.ledger.tally_of(family)))
   live table = data_table.table(@records, record => record.family.name, @columns)
 
   <data_table.Table table={@table} label="What became of each family's eggs">

@@ -7,7 +7,7 @@ import ../viewer
 import ../world
 import ./icon_button { CloseButton }
 
-type Shortcut = pick_up(Tool?) | rain | pause | help
+type Shortcut = pick_up(Tool?) | rain | switch | pause | help
 
 const commands: List<Command<Shortcut>> = [
   Command { id: :pick_up(none), label: "Watch", keys: "w" },
@@ -16,6 +16,7 @@ const commands: List<Command<Shortcut>> = [
   Command { id: :pick_up(:larvae), label: "Larvae", keys: "l" },
   Command { id: :pick_up(:net), label: "Net", keys: "n" },
   Command { id: :rain, label: "Rain", keys: "r" },
+  Command { id: :switch, label: "Left alone", keys: "a" },
   Command { id: :pause, label: "Pause or play", keys: "p" },
   Command { id: :help, label: "This help", keys: "?" },
 ]
@@ -30,7 +31,8 @@ pub fn press_key(event: KeyEvent) {
   shortcut = @listener.press(event, commands) else return
   match shortcut {
     :pick_up(tool) => viewer.pick_up(tool)
-    :rain => world.call_rain()
+    :rain => viewer.call_rain()
+    :switch => viewer.switch_forests()
     :pause => world.toggle_pause()
     :help => open()
   }

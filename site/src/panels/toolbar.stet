@@ -6,24 +6,25 @@ import ../world { Speed }
 import ./help
 import ./icon_button { IconButton }
 
-table hint_for(tool: Tool?) -> Str {
-  none          => "Tap a frog to follow her, or a puddle to look into it."
-  some(:dig)    => "Tap bare ground to dig a puddle, or a puddle to deepen it."
-  some(:shade)  => "Tap a puddle to lean a leaf over it. It will dry more slowly by day."
-  some(:larvae) => "Tap a puddle to drop in a larva. A mother who has tasted it already won't know."
-  some(:net)    => "Tap a puddle to scoop out its larvae."
+table hint_for(tool: Tool?, is_left_alone: Bool) -> Str {
+  none          | _    => "Tap a frog to follow her, or a puddle to look into it."
+  _             | true => "This tool does nothing in the forest left alone."
+  some(:dig)    | _    => "Tap bare ground to dig a puddle, or a puddle to deepen it."
+  some(:shade)  | _    => "Tap a puddle to lean a leaf over it. It will dry more slowly by day."
+  some(:larvae) | _    => "Tap a puddle to drop in a larva. A mother who has tasted it already won't know."
+  some(:net)    | _    => "Tap a puddle to scoop out its larvae."
 }
 
 pub view Toolbar() {
   <nav class="panel toolbar" aria-label="Controls">
-    <p class="hint" role="status">{hint_for(viewer.tool)}</p>
+    <p class="hint" role="status">{hint_for(viewer.tool, world.is_showing_alone)}</p>
     <div role="group" aria-label="Tools">
       <ToolButton tool={none} label="Watch" icon={icons.eye}/>
       <ToolButton tool={:dig} label="Dig" icon={icons.shovel}/>
       <ToolButton tool={:shade} label="Shade" icon={icons.leaf}/>
       <ToolButton tool={:larvae} label="Larvae" icon={icons.bug}/>
       <ToolButton tool={:net} label="Net" icon={icons.bug_off}/>
-      <button class="ghost tool" on.click={world.call_rain()}>
+      <button class="ghost tool" on.click={viewer.call_rain()}>
         <Icon name={icons.cloud_rain}/>"Rain"
       </button>
     </div>
