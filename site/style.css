@@ -80,7 +80,9 @@ main:has(.side:not(:empty)) .toasts { --toasts-inset: 40px 0 auto; }
 .families b { margin-left: auto; }
 
 dialog h2 { font: 600 20px var(--font-heading); }
-.comparison { width: min(840px, 100vw - 24px); max-width: none; }
+.comparison { width: min(920px, 100vw - 24px); max-width: none; }
+.comparison h3 { font-size: 14px; }
+.comparison .verdict { font-size: 16px; }
 .history { display: flex; gap: 2px; height: 130px; }
 .history div { flex: 1; display: flex; flex-direction: column; gap: 1px; border-radius: 3px; overflow: hidden; }
 
@@ -119,7 +121,7 @@ dialog h2 { font: 600 20px var(--font-heading); }
   .almanac .kin > h2 { font-size: 12px; font-weight: 400; }
   .side { position: absolute; top: 100%; left: 12px; translate: none; padding: 1px 6px 2px; font-size: 11px; border-radius: 0 0 8px 8px; }
   main:has(.side:not(:empty)) .toasts { --toasts-inset: 148px 0 auto; }
-  .almanac .verdict { font-size: 12px; line-height: 1.2; }
+  .outcome .verdict { font-size: 12px; line-height: 1.2; }
   .time span { margin-left: 0; font-size: 12px; }
   .egg-counts { grid-template-columns: repeat(4, auto); }
   .egg-counts div { flex-direction: column; line-height: 1.25; }

@@ -12,7 +12,7 @@ import ./world
 
 with test_tabs
 
-pub fn verdict(tab: BrowserTab) -> Text { tab.texts(css(".almanac .verdict")).join("|") }
+pub fn verdict(tab: BrowserTab) -> Text { tab.texts(css(".outcome .verdict")).join("|") }
 
 // A tab with no GPU, whose forests therefore stand still.
 pub fn open_on(forests: Comparison) -> BrowserTab {

@@ -61,6 +61,7 @@ fn keep() {
 }
 
 // Of several tabs, the one that's kept is the last to be opened, meddled in or given a new forest.
+// Starting the comparison afresh counts as meddling.
 fn keep_this_one() {
   keeping.take_over()
   keep()
@@ -98,6 +99,11 @@ pub fn use(tool: Tool, at: Vec2) {
 pub fn call_rain() {
   if @is_showing_alone { fail Refusal.left_alone }
   @forests.call_rain()
+  keep_this_one()
+}
+
+pub fn compare_from_now() {
+  @forests.start_afresh()
   keep_this_one()
 }
 

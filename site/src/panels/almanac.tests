@@ -20,7 +20,7 @@ test "the families are listed with their mothers, and can be compared" {
 
   tab.click("Compare the families")
   expect tab.count(css(".history > div")) == 3
-  cells = tab.texts(css("tbody tr > *")).chunks(9).list()
+  cells = tab.texts(css(".records tbody tr > *")).chunks(10).list()
   expect cells.map(row => row[0]) == ["Wary", "Loner", "Prudent", "Hedger", "Hasty"]
   for k, family in Family.all {
     own = forest.nursery.ledger.tally_of(family)

@@ -1,13 +1,14 @@
-// The families: how many mothers each has out, and a dialog that compares how they've done.
+// The families: how many mothers each has out, and a chart and a table of how they've done.
 import fields { Fields }
 import icons
 import extra/data_table
-import widgets/dialog
 import ../rules/eggs { Tally }
 import ../rules/family { Family }
 import ../scene/colors { css_color }
 import ../world
-import ./icon_button { CloseButton, IconButton }
+import ./chart_dialog { ChartDialog }
+import ./icon_button { IconButton }
+import ./wording
 
 pub table title_of(family: Family) -> Str {
   :wary    => "Wary"
@@ -27,6 +28,11 @@ pub table habit_of(family: Family) -> Str {
 
 pub view Dot(family: Family) {
   <i class="dot" style.background-color={css_color(family)}></i>
+}
+
+// A difference in frogs grown.
+pub view Gain(count: Int) {
+  <span class.better={count > 0} class.worse={count < 0}>{wording.signed(count)}</span>
 }
 
 pub view Families() {
@@ -49,22 +55,11 @@ pub view Families() {
       </li>
     }
   </ul>
-  if @is_comparing {
-    <dialog.Dialog class="comparison" aria-label="The families" on.close={@is_comparing = false}>
-      <h2>
-        "The families"<CloseButton on.press={@is_comparing = false}/>
-      </h2>
-      <p class="muted">
-        "A family that raises more frogs sends out more mothers. Each column is a night."
-      </p>
-      <History/>
-      <Records/>
-    </dialog.Dialog>
-  }
+  if @is_comparing { <ChartDialog on.close={@is_comparing = false}/> }
 }
 
 // One column for each night, with a band for each family's mothers.
-view History() {
+pub view History() {
   <div class="history" role="img" aria-label="Each family's mothers, night by night">
     for night, counts in world.forests.own.history key night {
       <div>
@@ -86,21 +81,33 @@ data Record {
   starved: Int,
   grown: Int,
   survival: Int,
+  gain: Int,
 }
 
 Record is Fields
 
 // Eggs that are still unlaid or developing don't count toward survival.
-fn record_of(family: Family, tally: Tally) -> Record {
+fn record_of(family: Family, tally: Tally, gain: Int) -> Record {
   Tally { unlaid, developing, eaten, dried, starved, grown } = tally
   survival = grown * 100 / max(grown + tally.lost(), 1)
-  Record { family, eggs: tally.total(), unlaid, developing, eaten, dried, starved, grown, survival }
+  Record {
+    family,
+    eggs: tally.total(),
+    unlaid,
+    developing,
+    eaten,
+    dried,
+    starved,
+    grown,
+    survival,
+    gain,
+  }
 }
 
-expect record_of(:wary, Tally { unlaid: 50, developing: 9, dried: 30, grown: 10 }).survival == 25
-expect record_of(:wary, Tally {}).survival == 0
+expect record_of(:wary, Tally { unlaid: 50, developing: 9, dried: 30, grown: 10 }, 0).survival == 25
+expect record_of(:wary, Tally {}, 0).survival == 0
 
-view Records() {
+pub view Records() {
   live columns = [
     data_table.column("family", "Family"),
     data_table.column("eggs", "Eggs"),
@@ -111,12 +118,19 @@ view Records() {
     data_table.column("starved", "Starved"),
     data_table.column("grown", "Grown"),
     data_table.column("survival", "Survival"),
+    data_table.column("gain", "Difference"),
   ]
-  live records =
-    Family.all.map(family => record_of(family, world.forests.own.nursery.ledger.tally_of(family)))
+  live records = Family.all.map(family => {
+    record_of(
+      family,
+      world.forests.own.nursery.ledger.tally_of(family),
+      world.forests.gain_of(family),
+    )
+  })
+
   live table = data_table.table(@records, record => record.family.name, @columns)
 
-  <data_table.Table table={@table} label="What became of each family's eggs">
+  <data_table.Table class="records" table={@table} label="What became of each family's eggs">
     view cell(record, field) {
       match field {
         "family" => {
@@ -124,6 +138,7 @@ view Records() {
           " {title_of(record.family)}"
         }
         "survival" => "{record.survival}%"
+        "gain" => <Gain count={record.gain}/>
         else => "{@table.cell_text(record, field)}"
       }
     }

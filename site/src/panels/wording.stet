@@ -60,3 +60,8 @@ pub fn verdict(gain: Int, since: Size) -> Text {
   frogs = if gain.abs() == 1 { "frog" } else { "frogs" }
   "{gain.abs().with_commas()} {way} {frogs} than if left alone, since Night {since}"
 }
+
+pub fn signed(count: Int) -> Text {
+  sign = if count > 0 { "+" } else if count < 0 { "−" } else { "" }
+  "{sign}{count.abs().with_commas()}"
+}

@@ -63,3 +63,5 @@ test verdict {
   -1, 1              => "1 fewer frog than if left alone, since Night 1"
   0, 9               => "As many frogs as if left alone, since Night 9"
 }
+
+expect [1212, -30, 0].map(signed) == ["+1,212", "−30", "0"]

@@ -1,0 +1,47 @@
+// The dialog that compares the two forests, and the families. It reads the same from either side.
+import widgets/dialog
+import ../life/calendar
+import ../world
+import ./almanac { Verdict }
+import ./families { History, Records }
+import ./icon_button { CloseButton }
+
+pub view ChartDialog(on.close) {
+  var is_asking = false
+
+  <dialog.Dialog class="comparison" aria-label="What your meddling did" on.close={on.close()}>
+    <h2>"What your meddling did"<CloseButton on.press={on.close()}/></h2>
+    <div class="row">
+      <Verdict/>
+      <button class="end" on.click={@is_asking = true}>"Compare from now"</button>
+    </div>
+    <h3>"The families in your forest"</h3>
+    <p class="muted">
+      "A family that raises more frogs sends out more mothers. Each column is a night. The "
+      "difference is in frogs grown, against the forest left alone."
+    </p>
+    <History/>
+    <Records/>
+  </dialog.Dialog>
+  if @is_asking { <CompareFromNow on.close={@is_asking = false}/> }
+}
+
+// The forests run on behind this, so the night that it names has to stay up to date.
+view CompareFromNow(on.close) {
+  fn agree() {
+    world.compare_from_now()
+    on.close()
+  }
+
+  <dialog.AlertDialog aria-label="Compare from now?" on.close={on.close()}>
+    <h2>"Compare from now?"</h2>
+    <p>
+      "The forest left alone will become a copy of yours, so the verdict will start again from "
+      "Night {calendar.day_number(world.forests.own.now)}. Your own forest won't change."
+    </p>
+    <footer>
+      <button autofocus on.click={on.close()}>"Cancel"</button>
+      <button class="danger" on.click={agree()}>"Start the comparison again"</button>
+    </footer>
+  </dialog.AlertDialog>
+}
