@@ -86,6 +86,43 @@ dialog h2 { font: 600 20px var(--font-heading); }
 .history { display: flex; gap: 2px; height: 130px; }
 .history div { flex: 1; display: flex; flex-direction: column; gap: 1px; border-radius: 3px; overflow: hidden; }
 
+/* Night by night */
+.eaten { --tone: #c2483c; }
+.dried { --tone: #a86a24; }
+.starved { --tone: #5d5a8c; }
+.nights { display: grid; grid-template-columns: minmax(0, 1fr) 300px; gap: 12px 24px; align-items: start; margin-top: 8px; }
+.night-chart { position: relative; }
+.night-chart > p { position: relative; z-index: 1; width: fit-content; padding: 5px 4px 2px 0; font-size: 12px; }
+.night-chart > p { white-space: nowrap; background: var(--popover); pointer-events: none; }
+.night-chart > div, .night-numbers { display: flex; }
+.night-chart > div > *, .night-numbers > * { flex: 1; min-width: 0; }
+.bars div { display: flex; flex-direction: column; height: 72px; padding-inline: 0.5px; }
+.bars i, .night-counts .dot { background: var(--tone); }
+.nights .unlaid { --tone: #5c5a52; }
+.nights .developing { --tone: #b4c3c9; }
+.gains { background: linear-gradient(#ffffff40 0 0) center / 100% 1px no-repeat; }
+.gains div { position: relative; height: 60px; }
+.gains i { position: absolute; inset: auto 0.5px 50%; background: currentColor; }
+.gains .worse { inset: 50% 0.5px auto; }
+.marks i { height: 7px; margin-inline: 0.5px; border-radius: 2px; background: #ffffff10; }
+.marks .marked { background: #ffe9a8; }
+.night-numbers span { display: flex; justify-content: center; padding-top: 3px; font-size: 11px; color: var(--muted-foreground); }
+.picker { position: absolute; inset: 22px 0 0; }
+.picker input { appearance: none; width: auto; height: 100%; margin: 0; padding: 0; border: 0; border-radius: 3px; background: none; box-shadow: none; cursor: pointer; }
+.picker input::before, .picker input::after { display: none; }
+.picker input:hover { background: #ffffff14; }
+.picker input:checked { background: #ffffff14; box-shadow: 0 0 0 1.5px #d5eef2; }
+.night-counts { display: grid; grid-template-columns: minmax(0, 1fr); gap: 6px; font-size: 13px; }
+.night-counts h4 { display: flex; align-items: center; margin: 0; font-size: 14px; }
+.night-counts h4 button:first-of-type { margin-left: auto; }
+.night-counts :is(th, td) { height: auto; padding: 4px 6px; white-space: nowrap; }
+.deeds:not(.muted) { color: #ffe9a8; }
+@media (max-width: 760px) {
+  .comparison { padding-inline: 14px; }
+  .nights { grid-template-columns: minmax(0, 1fr); }
+  .night-counts :is(th, td) { padding-inline: 3px; font-size: 12px; }
+}
+
 /* The inspector */
 .inspector { top: 12px; right: 12px; width: 278px; max-height: calc(100% - 120px); overflow: auto; }
 .inspector { display: grid; gap: 6px; font-size: 13px; }

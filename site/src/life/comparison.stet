@@ -1,6 +1,7 @@
 // The viewer's forest, and beside it the same forest left alone.
 import json { Json }
 import shading { Vec2 }
+import ../rules/eggs { Tally }
 import ../rules/family { Family }
 import ../rules/ledger { remembered_nights }
 import ../rules/mother { PuddleId }
@@ -59,6 +60,24 @@ pub fn Comparison.is_in_both(self, puddle: PuddleId) -> Bool { puddle < @alone.p
 // How often the viewer meddled in this way, on a night or on the day after it.
 pub fn Comparison.times(self, night: Size, meddling: Meddling) -> Size {
   @marks.get((night, meddling)) else 0
+}
+
+fn Comparison.marks_on(self, night: Size) -> List<(Meddling, Size)> {
+  Meddling.all.map(kind => (kind, @times(night, kind))).filter(((_, times)) => times > 0)
+}
+
+// What has become so far of the eggs that one night's mothers carried, in each forest.
+pub data NightReport { key number: Size, own: Tally, alone: Tally, marks: List<(Meddling, Size)> }
+
+pub fn NightReport.gain(self) -> Int { @own.grown - @alone.grown }
+
+pub fn Comparison.nights(self) -> List<NightReport> {
+  @own.nursery.ledger.listed_nights().map(number => NightReport {
+    number,
+    own: @own.nursery.ledger.tally_on(number),
+    alone: @alone.nursery.ledger.tally_on(number),
+    marks: @marks_on(number),
+  })
 }
 
 // How many more frogs have grown than if the forest had been left alone, which may be below zero.

@@ -25,10 +25,6 @@ pub fn fill_with_larvae(edit forests: Comparison, count: Size) {
   }
 }
 
-fn Comparison.marks_on(self, night: Size) -> List<(Meddling, Size)> {
-  Meddling.all.map(kind => (kind, @times(night, kind))).filter(((_, times)) => times > 0)
-}
-
 fn Comparison.clearing(self) -> Vec2 {
   List
       .filled_by(100, k => vec2(400.0 + F32(k) * 10.0, 560.0))

@@ -5,6 +5,7 @@ import ../world
 import ./almanac { Verdict }
 import ./families { History, Records }
 import ./icon_button { CloseButton }
+import ./nights { Nights }
 
 pub view ChartDialog(on.close) {
   var is_asking = false
@@ -15,6 +16,12 @@ pub view ChartDialog(on.close) {
       <Verdict/>
       <button class="end" on.click={@is_asking = true}>"Compare from now"</button>
     </div>
+    <h3>"Night by night"</h3>
+    <p class="muted">
+      "Each column is what has become so far of the eggs that a night's mothers carried. The more "
+      "green, the better the night. Pick one for its counts."
+    </p>
+    <Nights/>
     <h3>"The families in your forest"</h3>
     <p class="muted">
       "A family that raises more frogs sends out more mothers. Each column is a night. The "

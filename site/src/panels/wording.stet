@@ -1,6 +1,7 @@
 // How the panels put a mother's story, and the viewer's, into words.
 import ../life/frog { Errand }
 import ../life/puddle { Puddle }
+import ../life/tool { Meddling }
 import ../rules/mother { Find, Mother, Nest, PuddleId }
 
 // She numbers the puddles in the order that she tasted them.
@@ -64,4 +65,24 @@ pub fn verdict(gain: Int, since: Size) -> Text {
 pub fn signed(count: Int) -> Text {
   sign = if count > 0 { "+" } else if count < 0 { "−" } else { "" }
   "{sign}{count.abs().with_commas()}"
+}
+
+fn deed(kind: Meddling, times: Size) -> Text {
+  match kind {
+    :dug => "dug {times.with_noun("puddle", "puddles")}"
+    :deepened => "deepened {times.with_noun("puddle", "puddles")}"
+    :shaded => "shaded {times.with_noun("puddle", "puddles")}"
+    :unshaded => "took away {times.with_noun("leaf", "leaves")}"
+    :dropped_larva => "dropped {times.with_noun("larva", "larvae")}"
+    :netted => "netted {times.with_noun("puddle", "puddles")}"
+    :called_rain => if times == 1 { "called for rain" } else { "called for rain {times} times" }
+  }
+}
+
+pub fn meddling(marks: [(Meddling, Size)]) -> Text {
+  match marks.map(((kind, times)) => deed(kind, times)) {
+    [] => "You didn't meddle."
+    [only] => "You {only}."
+    deeds => "You {deeds[..deeds.size - 1].join(", ")} and {deeds[deeds.size - 1]}."
+  }
 }

@@ -65,3 +65,11 @@ test verdict {
 }
 
 expect [1212, -30, 0].map(signed) == ["+1,212", "−30", "0"]
+
+test meddling {
+  []                             => "You didn't meddle."
+  [(:dropped_larva, 6)]          => "You dropped 6 larvae."
+  [(:dug, 1), (:called_rain, 1)] => "You dug 1 puddle and called for rain."
+  [(:deepened, 2), (:netted, 1), (:called_rain, 3)] => "You deepened 2 puddles, netted 1 puddle and called for rain 3 times."
+  [(:shaded, 3), (:unshaded, 2)] => "You shaded 3 puddles and took away 2 leaves."
+}
