@@ -2,12 +2,14 @@
 import fields { Fields }
 import icons
 import extra/data_table
+import ../life/calendar
 import ../rules/eggs { Tally }
 import ../rules/family { Family }
 import ../scene/colors { css_color }
 import ../world
 import ./chart_dialog { ChartDialog }
 import ./icon_button { IconButton }
+import ./night_numbers { NightNumbers }
 import ./wording
 
 pub table title_of(family: Family) -> Str {
@@ -69,6 +71,10 @@ pub view History() {
       </div>
     }
   </div>
+  <NightNumbers
+    last={calendar.day_number(world.forests.own.now)}
+    count={world.forests.own.history.size}
+  />
 }
 
 data Record {
@@ -107,6 +113,19 @@ fn record_of(family: Family, tally: Tally, gain: Int) -> Record {
 expect record_of(:wary, Tally { unlaid: 50, developing: 9, dried: 30, grown: 10 }, 0).survival == 25
 expect record_of(:wary, Tally {}, 0).survival == 0
 
+fn count_in(record: Record, field: Str) -> Int {
+  match field {
+    "eggs" => record.eggs
+    "unlaid" => record.unlaid
+    "developing" => record.developing
+    "eaten" => record.eaten
+    "dried" => record.dried
+    "starved" => record.starved
+    "grown" => record.grown
+    else => panic("that column isn't a count")
+  }
+}
+
 pub view Records() {
   live columns = [
     data_table.column("family", "Family"),
@@ -139,7 +158,7 @@ pub view Records() {
         }
         "survival" => "{record.survival}%"
         "gain" => <Gain count={record.gain}/>
-        else => "{@table.cell_text(record, field)}"
+        else => "{count_in(record, field).with_commas()}"
       }
     }
   </data_table.Table>
