@@ -142,7 +142,7 @@ dialog h2 { font: 600 20px var(--font-heading); }
 .nest::before { content: "● "; }
 .news { color: #f08a7e; }
 .pin { width: 18px; height: 18px; border-radius: 50%; font-size: 11px; line-height: 18px; text-align: center; color: #071016; }
-.pin.floating { position: fixed; translate: -50% -80%; box-shadow: 0 0 0 2px #071016; pointer-events: none; }
+.pin.floating { position: fixed; translate: -50% -50%; box-shadow: 0 0 0 2px #071016; pointer-events: none; }
 
 /* The help */
 .help { width: min(560px, 100vw - 24px); max-width: none; }

@@ -2,6 +2,7 @@ import test_tabs { BoundingBox, css, wait }
 import ./comparing { meddled }
 import ./life/floor
 import ./looking { Visit, first_toured, visit, visit_after_a_find, visit_both }
+import ./panels/mother_card { pin_pixel }
 
 with test_tabs
 
@@ -82,9 +83,9 @@ fn Visit.followed_mother(self) -> Vec2 {
   pin = @tab.bounding_box(css(".pin.floating", text: "1"))
   var camera = @camera
   camera.glide(frog.to, 2.4, 1.0)
-  way = camera.pixel_of(frog.place(F64(@forest.now)))
-    - camera.pixel_of(first.at - vec2(0.0, first.radius + 4.0))
-  vec2(F32(pin.x + pin.width / 2.0), F32(pin.y + pin.height * 0.8)) + way
+  place = frog.place(F64(@forest.now))
+  way = camera.pixel_of(place) - pin_pixel(camera, first, place)
+  vec2(F32(pin.x + pin.width / 2.0), F32(pin.y + pin.height / 2.0)) + way
 }
 
 fn Visit.is_covered(self, pixel: Vec2) -> Bool {

@@ -10,7 +10,7 @@ pub view Inspector() {
   match viewer.subject {
     some(:mother(id)) => {
       mother = world.forest.nursery.ledger.mothers.get(id) else return
-      <Pins mother={mother}/>
+      <Pins id={id} mother={mother}/>
       <aside class="panel inspector" aria-label="The mother that you're watching">
         <MotherCard id={id} mother={mother}><Buttons/></MotherCard>
       </aside>

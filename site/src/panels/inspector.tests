@@ -1,9 +1,10 @@
 import json
 import shading { vec2 }
-import test_tabs { becomes_true, css, wait }
+import test_tabs { BoundingBox, becomes_true, css, wait }
 import ../life/calendar
 import ../life/floor
 import ../life/forest { Forest }
+import ../life/frog { Frog }
 import ../looking { Visit, dry_spell, family_shown, visit, visit_after_a_find, visit_kept }
 import ../rules/choice
 import ../rules/eggs { Tally }
@@ -91,6 +92,32 @@ test "on a phone, each find can be scrolled to and read whole" {
     expect card.y <= find.y and find.y + find.height <= card.y + card.height
     expect card.x <= find.x and find.x + find.width <= card.x + card.width
   }
+}
+
+test "on a phone, no pin covers a mother who's making her nest on a puddle's top shore" {
+  set_time_limit(480s)
+  var page = visit(390, 800)
+  page.tab.click("Stop watching")
+  page.play_until(forest => nester_on_top_shore(forest) is not none)
+  frog = try nester_on_top_shore(page.forest)
+  page.click(frog.to)
+  expect page.tab.has_text(css(".inspector h2"), page.forest.name_of(frog.id))
+
+  wait(4s)
+  page.camera.glide(frog.to, 2.4, 1.0)
+  her = page.camera.pixel_of(frog.to)
+  pins = page.tab.bounding_boxes(css(".pin.floating"))
+  around = BoundingBox { x: her.x - 24.0, y: her.y - 24.0, width: 48.0, height: 48.0 }
+  expect not pins.is_empty() and not pins.any(pin => pin.overlaps(around))
+}
+
+// One who's in the part of the floor that a phone opens on.
+fn nester_on_top_shore(forest: Forest) -> Frog? {
+  forest.frogs.first_where(frog => {
+    frog.errand is :whipping(_, _)
+      and frog.facing.y > 0.9
+      and (frog.to - floor.size / 2.0).max_abs_component() < 260.0
+  })
 }
 
 test "on a phone, a wider name than any mother has fits on her card beside its buttons" {

@@ -1,9 +1,12 @@
 // One mother's story: what she found in each puddle, what she made of it, and how her nests fare.
-import shading
+import shading { Vec2, vec2 }
+import ../life/puddle { Puddle }
 import ../rules/choice
 import ../rules/ledger { MotherId }
 import ../rules/mother { Find, Mother, max_visits }
+import ../scene/camera { Camera }
 import ../scene/colors { css_color }
+import ../scene/marks
 import ../viewer
 import ../world
 import ./egg_count { EggCount }
@@ -56,10 +59,11 @@ view FindRow(number: Int, find: Find, mother: Mother) {
 }
 
 // Her numbers for the puddles, which float over them.
-pub view Pins(mother: Mother) {
+pub view Pins(id: MotherId, mother: Mother) {
+  live her_place = world.forest.frog_abroad(id)?.place(world.ticks())
+
   for index, find in mother.finds key find.puddle {
-    puddle = world.forest.puddles[find.puddle]
-    pixel = viewer.camera.pixel_of(puddle.at - shading.vec2(0.0, puddle.radius + 4.0))
+    pixel = pin_pixel(viewer.camera, world.forest.puddles[find.puddle], @her_place)
     <b
       class="pin floating"
       aria-hidden="true"
@@ -69,5 +73,35 @@ pub view Pins(mother: Mother) {
     >
       {index + 1}
     </b>
+  }
+}
+
+// A floating pin's radius in pixels, with its outline, as style.css has it.
+const pin_radius: F32 = 11.0
+
+// The middle of a puddle's pin. It's on the top shore, or across the water if she's in the way.
+pub fn pin_pixel(camera: Camera, puddle: Puddle, her_place: Vec2?) -> Vec2 {
+  middle = camera.pixel_of(puddle.at)
+  shore = (puddle.radius + 4.0) * camera.pixels_per_unit() + pin_radius / 2.0
+  top = middle - vec2(0.0, shore)
+  her = camera.pixel_of(her_place else return top)
+  room = marks.frog_room * camera.pixels_per_unit() + pin_radius
+  if (top - her).length() >= room { return top }
+
+  away = (middle - her).normalize() else vec2(0.0, -1.0)
+  middle + away * max(shore, room - (middle - her).length())
+}
+
+test "wherever she is, a pin keeps clear of her and stays by its puddle" {
+  var camera = Camera()
+  camera.resize(each(vec2(320.0, 480.0), vec2(1280.0, 800.0)))
+  camera.zoom_at(Vec2.zero(), each(F32(0.8), 2.4, 7.0))
+  puddle = Puddle(vec2(900.0, 500.0), each(F32(13.0), 42.0), 1000)
+  (scale, middle) = (camera.pixels_per_unit(), camera.pixel_of(puddle.at))
+  for k in 0..41 * 41 {
+    place = puddle.at + vec2(F32(k % 41 - 20), F32(k / 41 - 20)) * 4.0
+    pin = pin_pixel(camera, puddle, place)
+    expect (pin - camera.pixel_of(place)).length() > 25.0 * scale + 10.9
+    expect (pin - middle).length() < max(puddle.radius + 4.0, 25.0) * scale + 11.1
   }
 }

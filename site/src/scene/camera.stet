@@ -21,7 +21,7 @@ pub type Camera {
 
 pub fn Camera.new() -> Camera { Camera {} }
 
-fn Camera.pixels_per_unit(self) -> F32 {
+pub fn Camera.pixels_per_unit(self) -> F32 {
   max(@window.x / floor.size.x, @window.y / floor.size.y) * @zoom
 }
 

@@ -9,6 +9,10 @@ import ./colors { color_of }
 import ./glows { Glow }
 
 pub const splash_seconds = 0.7
+
+// The radius of the circle round a mother, which holds her even in mid-hop.
+pub const frog_room: F32 = 25.0
+
 const dot_spacing: F32 = 8.0
 const chalk = rgb(0.75, 0.85, 0.9)
 
@@ -69,7 +73,7 @@ fn trail(forest: Forest, id: MotherId, ticks: F64) -> List<Glow> {
   glows
 }
 
-fn frog_circle(at: Vec2, color: Rgb) -> Glow { Glow { at, radius: 25.0, color, line: 1.5 } }
+fn frog_circle(at: Vec2, color: Rgb) -> Glow { Glow { at, radius: frog_room, color, line: 1.5 } }
 
 // A circle that clears a puddle of this radius, and its ring.
 fn circle(at: Vec2, radius: F32, color: Rgb) -> Glow {
