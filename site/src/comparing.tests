@@ -59,7 +59,7 @@ test "a forest that an earlier page kept opens with no warning, and is compared 
   expect verdict(tab) == "As many frogs as if left alone, since Night 17"
   expect keeping.kept_forests(tab) == snapshot.read(kept_before_comparing)?.forests
 
-  tab.click("Compare the families")
+  tab.click("Compare the forests")
   expect tab.count(css(".history > div")) == 17
 }
 
@@ -79,7 +79,7 @@ test "the button and the key switch the counts and the label, and not the verdic
   var from_each_side = List<Text>()
   for forest in [forests.own, forests.alone, forests.own] {
     expect counts(tab) == counts_of(forest) and tab.is_visible(label) == (forest == forests.alone)
-    tab.click("Compare the families")
+    tab.click("Compare the forests")
     from_each_side.push("{verdict(tab)} {tab.texts(css("dialog"))[0]}")
     tab.click("Close")
     if each(true, false) { tab.click("Left alone") } else { tab.press("a") }

@@ -152,7 +152,7 @@ test "an old forest opens with its counts and its chart" {
   tab.visit("/")
   expect tab.texts(css(".time")) == ["Night 71 14 hours to dawn"]
   expect tab.is_visible("{forest.nursery.ledger.carried.with_commas()} eggs so far")
-  tab.click("Compare the families")
+  tab.click("Compare the forests")
   expect tab.count(css(".history > div")) == 60
 }
 

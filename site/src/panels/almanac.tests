@@ -20,7 +20,7 @@ test "the families are listed with their mothers, and can be compared" {
   forest = world.opening_forest()
   expect tab.texts(css(".families b")) == Family.all.map(family => "{forest.mothers_of(family)}")
 
-  tab.click("Compare the families")
+  tab.click("Compare the forests")
   expect tab.count(css(".history > div")) == 3
   expect tab.texts(css(".history + .night-numbers span")) == ["1", "2", "3"]
   cells = tab.texts(css(".records tbody tr > *")).chunks(10).list()
@@ -49,7 +49,7 @@ test "the families' chart keeps clear of the line above it, and its numbers lie 
   forests.run_for(70 * calendar.day)
   tab = open_on(forests)
   tab.resize(each(320, 1280), 800)
-  tab.click("Compare the families")
+  tab.click("Compare the forests")
   (line, chart) = (tab.bounding_box(css("p:has(+ .history)")), tab.bounding_box(css(".history")))
   expect chart.y - (line.y + line.height) >= 8.0
 

@@ -15,7 +15,7 @@ test "the families' differences add up to the verdict, from either side" {
   forests = meddled()
   tab = open_on(forests)
   if each(true, false) { tab.click("Left alone") }
-  tab.click("Compare the families")
+  tab.click("Compare the forests")
   expect differences(tab) == Family.all.map(family => {
     forests.own.nursery.ledger.tally_of(family).grown
       - forests.alone.nursery.ledger.tally_of(family).grown
@@ -30,7 +30,7 @@ test "comparing from now is asked for first, and only a yes copies the viewer's 
   tab = open_on(forests)
   before = verdict(tab)
   if each(true, false) { tab.click("Left alone") }
-  for button in ["Compare the families", "Compare from now"] { tab.click(button) }
+  for button in ["Compare the forests", "Compare from now"] { tab.click(button) }
   expect tab.is_focused("Cancel") and tab.has_text(css("dialog:not(.comparison)"), "from Night 9.")
   if each(true, false) { tab.press("escape") } else { tab.click("Cancel") }
   expect tab.count(css("dialog")) == 1 and verdict(tab) == before and kept_forests(tab) == forests
@@ -45,7 +45,7 @@ test "comparing from now is asked for first, and only a yes copies the viewer's 
 test "comparing from now makes a tab the one that's kept" {
   first = open_on(meddled())
   second = open_on(Comparison(world.opening_forest()))
-  for button in ["Compare the families", "Compare from now", "Start the comparison again"] {
+  for button in ["Compare the forests", "Compare from now", "Start the comparison again"] {
     expect kept_forests(second).since == 3
     first.click(button)
   }

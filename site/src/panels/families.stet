@@ -43,7 +43,7 @@ pub view Families() {
   <h2>
     "{world.forest.frogs.size} mothers"
     <IconButton
-      label="Compare the families"
+      label="Compare the forests"
       icon={icons.chart_column}
       on.press={@is_comparing = true}
     />

@@ -62,6 +62,16 @@ pub view Help() {
       "starve or dry out first. A puddle's ring shows whose young have climbed out of it, and "
       "thickens with their number."
     </p>
+    <h3>"Did it help?"</h3>
+    <p>
+      "A second forest runs beside yours, and nothing that you do touches it. It began as an exact "
+      "copy, and has the same showers and the same luck, so any difference in frogs comes from your "
+      "meddling. A small one may be only its ripples, as one mother's choice changes the next's."
+    </p>
+    <p>
+      "“Left alone” shows that forest, and then yours again. The chart button compares the two, "
+      "night by night and family by family. There, “Compare from now” copies yours afresh."
+    </p>
     <h3>"Things to try"</h3>
     <ul>
       <li>"Pause, and drop larvae in the puddle that a mother is going back to."</li>

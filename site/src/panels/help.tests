@@ -62,3 +62,13 @@ test "the help says how a mother settles a tie" {
   expect tab.has_text(css(".help"), "appeal equally, she takes the one that had more spare room.")
   expect tab.has_text(css(".help"), "she takes the one that she's at, or else the earlier.")
 }
+
+test "the help explains the comparison, and lists its key" {
+  tab = open_tab("/")
+  tab.click("Help")
+  for words in ["nothing that you do touches it", "the same luck", "“Compare from now”"] {
+    expect tab.has_text(css(".help"), words)
+  }
+
+  expect tab.has_text(css(".shortcuts"), "Left alone")
+}

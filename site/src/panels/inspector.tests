@@ -334,7 +334,7 @@ test "the keyboard can get to every tooltip, with either card or dialog open" {
   expect page.tab.count(css(".appeal")) > 0 and page.tab.count(out_of_reach) == 0
 
   page.tap(page.empty_puddles()[0].1.at)
-  for dialog in ["Help", "Compare the families"] {
+  for dialog in ["Help", "Compare the forests"] {
     page.tab.click(dialog)
     expect page.tab.count(css("[data-tip]")) > 0 and page.tab.count(out_of_reach) == 0
     page.tab.click("Close")

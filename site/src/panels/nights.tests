@@ -9,7 +9,7 @@ import ../looking { visit, visit_both }
 
 with test_tabs
 
-const open_chart = "Compare the families"
+const open_chart = "Compare the forests"
 
 fn listed(tab: BrowserTab) -> List<Text> {
   List.filled_by(tab.count(css(".picker input")), k => {
