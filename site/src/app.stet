@@ -1,6 +1,7 @@
 // The page: the forest, with its panels laid over it.
 import widgets/toasts
 import widgets/tooltips
+import ./life/comparison { Comparison }
 import ./life/frog { Frog }
 import ./life/nursery { Nursery }
 import ./panels/almanac { Almanac }
@@ -9,12 +10,16 @@ import ./panels/inspector { Inspector }
 import ./panels/toolbar { Toolbar }
 import ./rules/mother { Mother }
 import ./stage { Stage }
+import ./world
 
 // Nothing on the page goes around the steps whose claims say what a mother learns and lays, and
 // what becomes of her young.
 claim never uses Mother.remember except [Frog.step]
 claim never uses Mother.lay except [Frog.step]
 claim never uses Mother.settle except [Nursery.live_an_hour]
+
+// Nothing but "Compare from now" copies the viewer's forest over the one left alone.
+claim never uses Comparison.start_afresh except [world.compare_from_now]
 
 view Page() {
   <main class="dark" on.keydown={help.press_key(event)}>

@@ -1,7 +1,7 @@
 // The viewer's forest, and beside it the same forest left alone.
 import json { Json }
 import shading { Vec2 }
-import ../rules/eggs { Tally }
+import ../rules/eggs { Column, Tally }
 import ../rules/family { Family }
 import ../rules/ledger { remembered_nights }
 import ../rules/mother { PuddleId }
@@ -17,14 +17,38 @@ pub type Comparison {
   pub readonly since: Size,
   marks: Map<(Size, Meddling), Size> = Map(),
 }
+  // They run in step, with the same luck, and the next shower is due at the same time in both.
+  claim @own.now == @alone.now and @own.luck == @alone.luck
+  claim @own.weather.next == @alone.weather.next
+  // No meddling costs the viewer a moment of a shower that would have come by itself.
+  claim @own.weather.ends >= @alone.weather.ends
+  claim not @alone.weather.is_raining(@alone.now) or @own.weather.is_raining(@own.now)
+  claim @alone.puddles.size <= @own.puddles.size
+  // Nothing that the viewer does reaches the forest left alone, short of starting it afresh.
+  claim every pub method except [step, run_for, start_afresh] {
+    identical(@alone, old @alone) and @since == old @since
+  }
 
 pub Comparison is Json
 
 pub fn Comparison.new(forest: Forest) -> Comparison {
+  claim identical(result.own, forest) and identical(result.alone, forest)
+
   Comparison { own: forest, alone: forest, since: calendar.day_number(forest.now) }
 }
 
+spec fn a_tick_later(forest: Forest) -> Forest {
+  var later = forest
+  later.step()
+  later
+}
+
 pub fn Comparison.step(edit self) {
+  // Each goes on as it would by itself, so two that are the same stay the same.
+  claim identical(@own, a_tick_later(old @own)) and identical(@alone, a_tick_later(old @alone))
+  claim if identical(old @own, old @alone) { identical(@own, @alone) }
+  claim @since == old @since and identical(@marks, old @marks)
+
   @own.step()
   @alone.step()
 }
@@ -35,7 +59,12 @@ pub fn Comparison.run_for(edit self, ticks: Size) {
 
 // ## What the viewer can do
 
-pub fn Comparison.use(edit self, tool: Tool, at: Vec2) { @mark(tool.use(edit @own, at)) }
+pub fn Comparison.use(edit self, tool: Tool, at: Vec2) {
+  // A refused tap leaves no mark, and doesn't part two forests that were the same.
+  claim if fails { identical(self, old self) }
+
+  @mark(tool.use(edit @own, at))
+}
 
 pub fn Comparison.call_rain(edit self) {
   @own.call_rain()
@@ -43,12 +72,22 @@ pub fn Comparison.call_rain(edit self) {
 }
 
 fn Comparison.mark(edit self, meddling: Meddling) {
+  claim every night: Size {
+    every kind: Meddling {
+      is_this = night == calendar.day_number(@own.now) and kind == meddling
+      night <= calendar.day_number(@own.now) - 60
+        or @times(night, kind) == (old self).times(night, kind) + (if is_this { 1 } else { 0 })
+    }
+  }
+
   tonight = calendar.day_number(@own.now)
   @marks.retain(((night, _), _) => night > tonight - remembered_nights)
   @marks.get_or_insert((tonight, meddling), 0) += 1
 }
 
 pub fn Comparison.start_afresh(edit self) {
+  claim identical(@own, old @own) and identical(@alone, old @own) and identical(@marks, old @marks)
+
   (@alone, @since) = (@own, calendar.day_number(@own.now))
 }
 
@@ -72,6 +111,13 @@ pub data NightReport { key number: Size, own: Tally, alone: Tally, marks: List<(
 pub fn NightReport.gain(self) -> Int { @own.grown - @alone.grown }
 
 pub fn Comparison.nights(self) -> List<NightReport> {
+  claim every night in result {
+    every column: Column {
+      night.own.under(column) == @own.nursery.ledger.count_on(night.number, column)
+        and night.alone.under(column) == @alone.nursery.ledger.count_on(night.number, column)
+    }
+  }
+
   @own.nursery.ledger.listed_nights().map(number => NightReport {
     number,
     own: @own.nursery.ledger.tally_on(number),
@@ -82,9 +128,23 @@ pub fn Comparison.nights(self) -> List<NightReport> {
 
 // How many more frogs have grown than if the forest had been left alone, which may be below zero.
 pub fn Comparison.gain(self) -> Int {
-  @own.nursery.ledger.tally().grown - @alone.nursery.ledger.tally().grown
+  claim result == Family.all.sum(family => @exact_gain(family))
+  claim result
+    == @own.nursery.ledger.survivors.values().sum() - @alone.nursery.ledger.survivors.values().sum()
+
+  (mine, other) = (@own.nursery.ledger.tally(), @alone.nursery.ledger.tally())
+  prove mine.under(:grown) == Family.all.sum(family => @own.nursery.ledger.count_of(family, :grown))
+  prove other.under(:grown)
+    == Family.all.sum(family => @alone.nursery.ledger.count_of(family, :grown))
+  mine.grown - other.grown
+}
+
+spec fn Comparison.exact_gain(self, family: Family) -> Int {
+  @own.nursery.ledger.count_of(family, :grown) - @alone.nursery.ledger.count_of(family, :grown)
 }
 
 pub fn Comparison.gain_of(self, family: Family) -> Int {
+  claim result == @exact_gain(family)
+
   @own.nursery.ledger.tally_of(family).grown - @alone.nursery.ledger.tally_of(family).grown
 }

@@ -47,6 +47,11 @@ pub type Forest {
   claim every pub method except [step, run_for] {
     identical(@nursery, old @nursery) and identical(@frogs, old @frogs) and @now == old @now
   }
+  // Nor does it change the forest's luck, or when the next shower is due.
+  claim every pub method except [step, run_for] {
+    @luck == old @luck and @weather.next == old @weather.next
+  }
+  claim @weather.began <= @now and @weather.ends <= @now + weather.shower_ticks
 
 // An earlier page drew everything from one generator. Its forests go on with the default luck.
 pub Forest is Json { removed = ["rng"] }
@@ -73,6 +78,10 @@ pub fn Forest.step(edit self) {
   claim before Puddle.step(_, now) { now == old @now + 1 }
   claim before Frog.step(_, now) { now == old @now + 1 }
   claim before Nursery.step(_, now) { now == old @now + 1 }
+
+  // The weather goes by nothing else in the forest, and the luck is never used up.
+  claim @weather == (old @weather).after(@now, @luck) and @luck == old @luck
+  claim @puddles.size == old @puddles.size
 
   // Only the viewer brings larvae by night.
   claim before Puddle.add_larva { not calendar.is_night(old @now + 1) }
@@ -138,8 +147,12 @@ fn Forest.send_out_mothers(edit self) {
   tonight = calendar.day_number(@now)
   @nursery.begin_night(tonight)
   for family in Family.all {
+    invariant every frog in @frogs { frog.can_finish_errand(@nursery.ledger) }
+
     adults = @adults[Int(family)]
     for turn in 0..kin.mothers_from(adults, @adults.sum() - adults) {
+      invariant every frog in @frogs { frog.can_finish_errand(@nursery.ledger) }
+
       id = ledger.id_of(tonight, family, turn)
       var dice = @luck.dice(:waking, [id])
       @nursery.admit(id, family, family.usual_clutch() + dice.between(-10, 10))

@@ -98,6 +98,9 @@ pub fn Nursery.tadpoles_in(self, puddle: PuddleId) -> Size {
 pub fn Nursery.begin_night(edit self, number: Size) { @ledger.begin_night(number) }
 
 pub fn Nursery.admit(edit self, id: MotherId, family: Family, clutch: Size) {
+  claim @ledger.changed_only(old @ledger, id)
+  claim @ledger.mothers.has(id) and not (old @ledger).mothers.has(id)
+
   @ledger.admit(id, family, clutch)
 }
 

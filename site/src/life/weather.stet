@@ -6,7 +6,7 @@ import ./luck { Luck }
 pub const shower_ticks = 100
 
 // The latest shower lasts from `began` until `ends`, and the next is due at `next`.
-pub type Weather { pub readonly began: Int, pub readonly ends: Int, next: Int }
+pub type Weather { pub readonly began: Int, pub readonly ends: Int, pub readonly next: Int }
 
 pub Weather is Json
 
@@ -28,6 +28,12 @@ pub fn Weather.step(edit self, now: Tick, luck: Luck) {
   @start_shower(now)
   var dice = luck.dice(:shower, [@next])
   @next += (1 + dice.below(3)) * calendar.day
+}
+
+pub spec fn Weather.after(self, now: Tick, luck: Luck) -> Weather {
+  var later = self
+  later.step(now, luck)
+  later
 }
 
 test "showers end at dusk, and are never more than three days apart" (luck: Luck) {

@@ -18,6 +18,7 @@ const names_per_family = 12
 // the same id in two forests, however many others each has sent out.
 pub fn id_of(night: Size, family: Family, turn: Size) -> MotherId {
   require night >= 1 and turn < ids_per_family
+  claim night_of(result) == night
 
   ((night - 1) * family_count + Int(family)) * ids_per_family + turn
 }
@@ -79,10 +80,19 @@ pub spec fn Ledger.count_of(self, family: Family, column: Column) -> Int {
 
 // A night's eggs are those of its own mothers too.
 pub spec fn Ledger.count_on(self, night: Size, column: Column) -> Int {
-  (@nights.get(night)?.retired.under(column) else 0)
-    + @mothers
-      .map((id, mother) => if night_of(id) == night { mother.eggs.under(column) } else { 0 })
-      .sum()
+  @retired_on(night, column) + held_on(@mothers, night, column)
+}
+
+spec fn Ledger.retired_on(self, night: Size, column: Column) -> Int {
+  @nights.get(night)?.retired.under(column) else 0
+}
+
+spec fn held_on(mothers: Map<MotherId, Mother>, night: Size, column: Column) -> Int {
+  mothers.entry_list().sum(entry => share_of(entry.key, entry.value, night, column))
+}
+
+spec fn share_of(id: MotherId, mother: Mother, night: Size, column: Column) -> Int {
+  if night_of(id) == night { mother.eggs.under(column) } else { 0 }
 }
 
 pub fn Ledger.new() -> Ledger {
@@ -124,9 +134,33 @@ spec fn Ledger.totals_follow(self, before: Ledger, id: MotherId) -> Bool {
   }
 }
 
+// Her night's counts have changed just as her own have, and no other night's have changed.
+spec fn Ledger.nights_follow(self, before: Ledger, id: MotherId) -> Bool {
+  require @mothers.has(id)
+
+  (mother, earlier) = (@mothers[id], before.mothers.get(id)?.eggs else Tally {})
+  every night: Size {
+    @nights.has(night) == before.nights.has(night) and every column: Column {
+      change = if night == night_of(id) {
+        mother.eggs.under(column) - earlier.under(column)
+      } else {
+        0
+      }
+
+      @count_on(night, column) == before.count_on(night, column) + change
+    }
+  }
+}
+
 // Lists a night before any of its mothers has come, and forgets the one that's 60 nights earlier.
 pub fn Ledger.begin_night(edit self, number: Size) {
   require @mothers.all((id, _) => night_of(id) < number)
+  claim identical(self, Ledger { ..old self, nights: @nights })
+  claim @nights.get(number) == Night {}
+  claim every other: Size {
+    other == number
+      or @nights.get(other) == if other > number - 60 { (old @nights).get(other) } else { none }
+  }
 
   @nights.retain((earlier, _) => earlier > number - remembered_nights)
   @nights[number] = Night {}
@@ -141,11 +175,26 @@ pub fn Ledger.admit(edit self, id: MotherId, family: Family, clutch: Size) {
     and mother == Mother(mother.name, family, clutch)
   claim @changed_only(old self, id)
   claim @mothers.has(id) and @totals_follow(old self, id) and @survivors == old @survivors
+  claim @mothers.has(id) and @nights_follow(old self, id)
 
   @mothers[id] = Mother(@free_name(id), family, clutch)
   @carried += clutch
   @next_id = id + 1
+  prove every number: Size {
+    every column: Column {
+      held_on(@mothers, number, column)
+        == held_on(old @mothers, number, column)
+          + (if number == night_of(id) { @mothers[id].eggs.under(column) } else { 0 })
+    }
+  }
+
   if edit @nights.get(night_of(id)) is some(night) { night.carried += clutch }
+  prove every number: Size { @nights.has(number) == (old @nights).has(number) }
+  prove every number: Size {
+    every column: Column {
+      @retired_on(number, column) == (old self).retired_on(number, column)
+    }
+  }
 }
 
 // The names are given in turn, so that one is long out of use when it comes round again. The turn
@@ -173,6 +222,7 @@ pub fn Ledger.remember(edit self, id: MotherId, find: Find) {
     and @mothers.has(id)
     and @mothers[id].has_remembered((old @mothers)[id], find)
   claim @mothers.has(id) and @totals_follow(old self, id) and @survivors == old @survivors
+  claim @mothers.has(id) and @nights_follow(old self, id)
 
   edit mother = @mothers.get(id) else panic("there's no such mother")
 
@@ -187,6 +237,7 @@ pub fn Ledger.lay(edit self, id: MotherId, puddle: PuddleId, count: Size) {
     and @mothers.has(id)
     and @mothers[id].has_laid((old @mothers)[id], puddle, count)
   claim @mothers.has(id) and @totals_follow(old self, id) and @survivors == old @survivors
+  claim @mothers.has(id) and @nights_follow(old self, id)
 
   edit mother = @mothers.get(id) else panic("there's no such mother")
 
@@ -200,6 +251,7 @@ pub fn Ledger.settle(edit self, id: MotherId, nest: Size, fate: Fate, count: Siz
     and @mothers.has(id)
     and @mothers[id].has_settled((old @mothers)[id], nest, fate, count)
   claim @mothers.has(id) and @totals_follow(old self, id)
+  claim @mothers.has(id) and @nights_follow(old self, id)
 
   // Those that have grown are credited to her nest's puddle and to her family, and nobody else is.
   claim @mothers.has(id) and nest < @mothers[id].nests.size and every key: (PuddleId, Family) {
@@ -232,10 +284,31 @@ pub fn Ledger.retire(edit self, id: MotherId) {
     }
   }
 
+  claim every night, _ in old @nights {
+    @nights.has(night) and every column: Column {
+      @count_on(night, column) == (old self).count_on(night, column)
+    }
+  }
+
   if @mother(id).eggs.developing > 0 { return }
   mother = @mothers.swap_remove(id) else panic("there's no such mother")
   @retired[Int(mother.family)].add(mother.eggs)
+  prove every number: Size {
+    every column: Column {
+      held_on(@mothers, number, column)
+        == held_on(old @mothers, number, column)
+          - (if number == night_of(id) { mother.eggs.under(column) } else { 0 })
+    }
+  }
+
   if edit @nights.get(night_of(id)) is some(night) { night.retired.add(mother.eggs) }
+  prove every number, _ in old @nights {
+    every column: Column {
+      @retired_on(number, column)
+        == (old self).retired_on(number, column)
+          + (if number == night_of(id) { mother.eggs.under(column) } else { 0 })
+    }
+  }
 }
 
 // Where all the eggs are now.
@@ -277,12 +350,16 @@ pub fn Ledger.listed_nights(self) -> List<Size> { @nights.keys() }
 // What has become so far of the eggs that a listed night's mothers carried.
 pub fn Ledger.tally_on(self, night: Size) -> Tally {
   require @nights.has(night)
+  claim result.total() == @nights[night].carried
+  claim every column: Column { result.under(column) == @count_on(night, column) }
 
-  var sum = @nights[night].retired
-  for id, mother in @mothers {
-    if night_of(id) == night { sum.add(mother.eggs) }
-  }
+  var sum = eggs.add_up(@mothers.map((id, mother) => if night_of(id) == night {
+    mother.eggs
+  } else {
+    Tally {}
+  }))
 
+  sum.add(@nights[night].retired)
   sum
 }
 
