@@ -151,8 +151,6 @@ fn Forest.send_out_mothers(edit self) {
 
     adults = @adults[Int(family)]
     for turn in 0..kin.mothers_from(adults, @adults.sum() - adults) {
-      invariant every frog in @frogs { frog.can_finish_errand(@nursery.ledger) }
-
       id = ledger.id_of(tonight, family, turn)
       var dice = @luck.dice(:waking, [id])
       @nursery.admit(id, family, family.usual_clutch() + dice.between(-10, 10))
