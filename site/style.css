@@ -67,8 +67,8 @@ h2 button { margin: -8px -8px -8px auto; }
 .side { position: fixed; top: 0; left: 50%; translate: -50%; padding: 4px 16px 6px; border-radius: 0 0 12px 12px; }
 .side { font-weight: 600; white-space: nowrap; color: #071016; background: #ffe9a8; pointer-events: none; }
 .side:empty { padding: 0; }
-main:has(.side:not(:empty))::after { content: ""; position: fixed; inset: 0; border: 4px solid #ffe9a8; pointer-events: none; }
-main:has(.side:not(:empty)) .toasts { --toasts-inset: 40px 0 auto; }
+main.left-alone::after { content: ""; position: fixed; inset: 0; border: 4px solid #ffe9a8; pointer-events: none; }
+main.left-alone .toasts { --toasts-inset: 40px 0 auto; }
 .elsewhere { color: #ffe9a8; }
 .better { color: #8fd14f; }
 .worse { color: #f08a7e; }
@@ -158,7 +158,7 @@ dialog h2 { font: 600 20px var(--font-heading); }
   .almanac .kin { position: absolute; top: 9px; right: 12px; }
   .almanac .kin > h2 { font-size: 12px; font-weight: 400; }
   .side { position: absolute; top: 100%; left: 12px; translate: none; padding: 1px 6px 2px; font-size: 11px; border-radius: 0 0 8px 8px; }
-  main:has(.side:not(:empty)) .toasts { --toasts-inset: 148px 0 auto; }
+  main.left-alone .toasts { --toasts-inset: 148px 0 auto; }
   .outcome .verdict { font-size: 12px; line-height: 1.2; }
   .time span { margin-left: 0; font-size: 12px; }
   .egg-counts { grid-template-columns: repeat(4, auto); }

@@ -22,7 +22,7 @@ claim never uses Mother.settle except [Nursery.live_an_hour]
 claim never uses Comparison.start_afresh except [world.compare_from_now]
 
 view Page() {
-  <main class="dark" on.keydown={help.press_key(event)}>
+  <main class="dark" class.left-alone={world.is_showing_alone} on.keydown={help.press_key(event)}>
     <Stage/>
     <Inspector/>
     <Almanac/>
