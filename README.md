@@ -9,9 +9,12 @@ Five families weigh the dangers differently, and one that raises more frogs send
 So what you do to the forest changes who lives in it.
 
 - **Watch.** Tap a frog to follow her, and see what she found in each puddle and what she made of
-  it. Tap a puddle to look into it. The chart button compares the families.
+  it. Tap a puddle to look into it.
 - **Meddle.** Dig or deepen puddles, shade them, drop larvae in, net them out, or call for rain. Try
   dropping larvae in the puddle that a mother is going back to.
+- **See what it did.** A second forest is left alone beside yours, and the main panel says how many
+  more or fewer frogs you've raised. "Left alone" shows that forest. The chart button compares the
+  two, night by night and family by family.
 - **Look around.** Drag, scroll or pinch. A day lasts 72 seconds, and can be paused or sped up.
   `?` opens the help, which lists the keys and has a button for a new forest.
 
@@ -22,6 +25,8 @@ It needs a browser that has WebGPU.
     stet test    # runs the tests, some of them in Chromium
 
 ## Its rules
+
+They hold in both forests, which are run by the same code.
 
 **A mother compares only puddles that she has visited, using what she found at the time.**
 - Proved of what she knows: she gains a find only by finishing a taste, and it has that puddle's
@@ -92,18 +97,35 @@ every name is different, and a mother's name never changes. Names are short, and
 until they meddle the two are the same. It runs in step with the viewer's forest, by the same rules.
 It starts as an exact copy on a first visit, with each new forest, and when the viewer agrees to
 "Compare from now". The verdict is the difference in frogs grown, since the night of that copy.
+- Proved: no tool or call for rain changes the forest left alone, and only "Compare from now" copies
+  the viewer's over it, which leaves theirs and its marks as they were. At each tick, each forest
+  goes on just as it would by itself, so two that are the same stay the same. A refused tap changes
+  neither. The verdict's number is the difference in the two forests' survivors, and the five
+  families' differences add up to it.
+- Only tested: that the page starts a comparison at those times and asks first, the night that the
+  verdict names, and its words.
 
 **Both forests have the same luck.** No meddling moves a shower that comes by itself. Each mother,
 dragonfly and brood fares just the same in both until it meets something that differs.
+- Proved: the two have the same luck, which nothing changes, and their next shower is always due at
+  the same tick. Whenever it rains in the forest left alone, it rains in the viewer's.
+- Only tested: that a mother, brood or dragonfly parts from its twin only at a puddle that differs.
 
 **In each forest, a night's counts add up to the eggs that its mothers carried.** The last 60 nights
 are listed, each with what has become so far of those eggs. A night is marked if the viewer meddled
 on it or on the day after it, and says how. Refused taps don't count.
+- Proved: a listed night's six counts add up to the eggs that its mothers carried. They change just
+  as those mothers' own do, no other night's change with them, and they outlast the mothers. Listing
+  a night drops just those that are 60 or more nights earlier. A mark adds one to its own night and
+  kind, and to no other of the last 60.
+- Only tested: that each dusk lists its night and credits its mothers to it; which kind of mark each
+  tool makes; and that the chart draws, and a picked night gives, those counts and marks.
 
 **The viewer can look at the forest left alone, and can't touch it.** "Left alone", or A, switches
 the picture, counts and cards, and doesn't move the view. A label shows while they're there, and the
 tools and Rain say why they do nothing. The verdict and the chart's dialog read the same from either
 side. A puddle's card stays open if the puddle is in both forests, and any other card closes.
+This is only tested.
 
 **The page keeps its forest in the browser,** unasked, and opens on it next time. Left alone, it goes
 on just as it would have, and no time passes while the page is closed. Reopening the page never adds
@@ -123,11 +145,11 @@ or loses an egg, and tells no mother anything that she didn't find herself.
 - "Start a new forest" first asks, and says which night the present one has reached. Cancel or
   Escape leaves it as it is.
 - Proved: a forest is read back only if its eggs add up, no nest has more than its mother carried,
-  no two mothers share a name, and each frog's errand is one that her finds allow. The ledger and
-  the broods, and the frogs, each read back from their own JSON just as they were.
-- Only tested: that a whole forest reads back and goes on the same, since the prover can't show that
-  of its random numbers; that a checksum turns away any other damage; and all that the page does,
-  which is when it saves, which tab is kept, and what it asks and says.
+  no two mothers share a name, and each frog's errand is one that her finds allow. That goes for
+  both forests. They read back from their JSON just as they were, with their nights and marks.
+- Only tested: the wrapping of that JSON with a version, the pause and a checksum, which turns away
+  any other damage; opening a forest from before there were two; and all that the page does, which
+  is when it saves, which tab is kept, and what it asks and says.
 
 **A puddle's card says when it will be dry,** in hours of the page's clock, rounded up, if no rain
 falls from now on and nobody touches it. During a shower it counts as if the rain had just stopped.
@@ -152,7 +174,8 @@ Nothing about the picture is proved. Tests open the page on a software GPU and l
 dry beds, mothers, foam, tadpoles, froglets, rings, larvae and the ripples of their bites,
 dragonflies, shade leaves, a mother's trail, the pointer's outlines and splash, plants, fireflies
 and rain. They also use the tools by mouse and by keyboard, and check in 14 shapes of window that no
-panel hides another, or the mother who's followed. It hasn't been run on a real GPU.
+panel hides another, or the mother who's followed. Others check that no find's pin covers her. It
+hasn't been run on a real GPU.
 
 ## Where the brief was silent
 
@@ -172,19 +195,33 @@ panel hides another, or the mother who's followed. It hasn't been run on a real 
   tab the one that's kept. Nor does closing the tab that was.
 - A kept forest that can't be read is replaced at once. That notice, and the one that the forest
   can't be kept, stay until they're dismissed. The page goes on trying to keep it.
+- A mother is the same in both forests if she has the same night, family and turn among its mothers.
+  A family that has raised more frogs in one still sends out more there, and the extra ones have no
+  twins. Twins have the same name unless, in one forest, another mother has taken it.
+- Rain that's called during a shower still makes it go on for longer, in the viewer's forest only.
+- "Compare from now" leaves no mark, and makes the earlier nights the same in both forests too.
+- The families' chart and table are of the viewer's forest, from either side.
+- A new forest is shown from the viewer's side. A switch that closes a mother's card also ends the
+  page's own tour of the mothers, as "Stop watching" does.
+- The night that's shown in the dialog is the latest, until one is picked.
 - The forest is kept every three seconds. If the browser itself is killed, it may lose a minute of
   what it was given to keep.
 
 ## The code
 
 It's all in site/src. `rules/` has the rules for mothers and eggs, in whole numbers. `life/` is the
-forest, which moves a tick at a time and knows nothing of the page. Both have claims. `scene/` draws
-it, with each shape cut out of a quad by its shader. `panels/` has the text and buttons, and
-`world.stet` and `viewer.stet` hold the page's state. `life/snapshot.stet` turns a forest into text,
-which `keeping.stet` keeps in the browser. The forest's types are therefore saved types, so run
-`stet accept` after changing one, and commit saved/.
+forest, which moves a tick at a time and knows nothing of the page. Both have claims.
+`life/comparison.stet` runs two forests side by side. Anything that's left to chance has to take its
+own dice from `life/luck.stet`, or meddling in one place would change the luck in another.
+
+`scene/` draws a forest, with each shape cut out of a quad by its shader. `panels/` has the text and
+buttons, and `world.stet` and `viewer.stet` hold the page's state. `life/snapshot.stet` turns the
+forests into text, which `keeping.stet` keeps in the browser. Their types are therefore saved types,
+so run `stet accept` after changing one, and commit saved/.
 
 The page uses Stet's look, icons, dialog, toasts, tooltips, shortcuts, data_table and gestures. It
 leaves out extra/zoomable, which magnifies markup, because the canvas has to be drawn again at each
 zoom and its camera has to follow a frog. It leaves out storage.slot, which would give every tab the
-same forest, and dialog.confirm, whose words couldn't follow the night as the forest runs on.
+same forest, and dialog.confirm, whose words couldn't follow the night as the forest runs on. Stet
+has no part for charts. The nights are picked by the browser's own radio buttons, which already have
+the arrow keys that widgets/list_keys would give.
