@@ -83,7 +83,7 @@ dialog h2 { font: 600 20px var(--font-heading); }
 .comparison { width: min(920px, 100vw - 24px); max-width: none; }
 .comparison h3 { font-size: 14px; }
 .comparison .verdict { font-size: 16px; }
-.history { display: flex; gap: 1px; height: 130px; margin-top: 10px; }
+.history { display: flex; gap: 1px; height: 130px; margin: 10px 0 0; }
 .history + .night-numbers { margin-top: 0; }
 .history div { flex: 1; display: flex; flex-direction: column; gap: 1px; border-radius: 3px; overflow: hidden; }
 
