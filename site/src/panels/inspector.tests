@@ -57,7 +57,7 @@ test "a mother's card keeps what she found in a puddle that has dried since" {
   page.play_for(8s)
   ledger = page.forest.nursery.ledger
   (frog, puddle) = page.forest.frogs
-      .filter(frog => frog.errand is :tasting(_) and page.is_in_view(frog.to))
+      .filter(frog => frog.errand is :tasting(_) and (frog.to - floor.size / 2.0).length() < 480.0)
       .filter_map(frog => (frog, (try ledger.mother(frog.id).finds.first()).puddle))
       .min_by(((_, id)) => page.forest.puddles[id].water)
     else panic("nobody has tasted a puddle")
