@@ -10,8 +10,8 @@ So what you do to the forest changes who lives in it.
 
 - **Watch.** Tap a frog to follow her, and see what she found in each puddle and what she made of
   it. Tap a puddle to look into it.
-- **Meddle.** Dig or deepen puddles, shade them, drop larvae in, net them out, or call for rain. Try
-  dropping larvae in the puddle that a mother is going back to.
+- **Meddle.** Dig or deepen puddles, fill them in, shade them, drop larvae in, net them out, or call
+  for rain. Try dropping larvae in the puddle that a mother is going back to.
 - **See what it did.** A second forest is left alone beside yours, and the main panel says how many
   more or fewer frogs you've raised. "Left alone" shows that forest. The chart button compares the
   two, night by night and family by family.
@@ -92,6 +92,19 @@ every name is different, and a mother's name never changes. Names are short, and
 - Checked each time that a mother arrives, with a panic if not: that one of the 305 names is free.
   By the tests, no more than 240 are ever taken.
 - Only tested: that the cards show her name, and that it fits on a phone.
+
+**A puddle that's been filled in stays gone,** through rain and reloads. Fill, or F, makes a wet or
+a dry puddle bare ground at once, by night or day, and closes its card. No mother or dragonfly picks
+it as somewhere new to visit, and nothing is laid there again. What Dig makes there is a new puddle.
+The night is marked, and the forest left alone still has the puddle. Fill does nothing, and says
+why, where there's no puddle, in the forest left alone, and when only ten puddles are left. Until
+it's used, both forests run just as they did before there was a Fill.
+- Its young are lost at once, even those in foam, and count as dried. Its ring goes, but the frogs
+  that had climbed out of it still count as grown.
+- A mother isn't told. One who's on her way there, or who chooses to go back to it, learns that it's
+  gone only when she arrives, and then chooses again with the eggs that she has. One who's tasting
+  or whipping up foam there stops at the next tick. Bare ground gives her no find, and costs her no
+  taste.
 
 **Nothing that the viewer does reaches the forest left alone,** short of starting it afresh, and
 until they meddle the two are the same. It runs in step with the viewer's forest, by the same rules.
@@ -183,10 +196,15 @@ hasn't been run on a real GPU.
   a nest unless, once it's made, she'll have time to search or to get back to her other finds.
 - She picks the next hollow to visit by nearness and chance, so she can waste a visit on a dry one.
 - She counts eggs in foam as part of a puddle's crowd, which her find gives as in "101 young, room
-  for 124". Foam keeps them safe until they hatch.
+  for 124". Foam keeps them safe until they hatch, from everything but Fill.
 - The sun dries a puddle six times as fast as the night does, or twice as fast if it's shaded. Shade
   makes no difference by night.
-- "Lost" means eaten, starved in a crowd, or dried out.
+- "Lost" means eaten, starved in a crowd, or dried out. Young whose puddle is filled in count as
+  dried, so a night still has six counts.
+- A mother's card keeps her find of a puddle that's been filled in, with its pin, and says that it's
+  gone. A dragonfly that was already making for it gets there, leaves no larvae, and flies on.
+- The ten puddles that Fill has to leave may be wet or dry, the forest's own or dug. No fern or
+  mushroom grows where a puddle was.
 - Wild dragonflies leave larvae by day, and showers come every one to three days.
 - A first visit opens on the third night of the same forest, so that there's something to see at
   once.
