@@ -137,3 +137,32 @@ test "that forest's nights are listed from its next dusk, with none of its earli
   expect forest.nursery.ledger.tally_on(18)
     == Tally { unlaid: forest.nursery.ledger.carried - 54_723 }
 }
+
+// What the page kept before it had Fill, paused on Night 1 after four kinds of meddling. No later
+// code can write this either.
+pub const kept_before_filling: Str = embed "night_1.txt"
+
+// A snapshot's JSON, as that page would have written it.
+fn as_before_filling(snapshot: Snapshot) -> Text { json.encode(snapshot) }
+
+test "forests that were kept before there was a Fill are read with nothing lost" {
+  expect with_checksum(as_before_filling(try read(kept_before_filling))) == kept_before_filling
+}
+
+// The checksums were taken from the code of that page.
+test "until Fill is used, both forests run just as they did before there was a Fill" {
+  set_time_limit(120s)
+  var forests = (try read(kept_before_filling)).forests, checksums = List<Int>()
+  for k in 0..300 {
+    tool = [Tool.dig, :shade, :larvae, :net][k % 4]
+    take_step(edit forests, :use(tool, u8.wrap(k * 37), u8.wrap(k * 101)))
+    take_step(edit forests, if k % 90 == 50 { :rain } else { :wait(60) })
+    if k % 100 == 99 {
+      checksums.push(crc.crc32(0, as_before_filling(Snapshot { forests })))
+    }
+  }
+
+  expect checksums == [868_300_464, 843_359_708, 4_098_845_417]
+  expect crc.crc32(0, as_before_filling(Snapshot { forests: forests_at(5 * calendar.day) }))
+    == 1_576_738_635
+}
