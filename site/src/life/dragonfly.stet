@@ -34,7 +34,8 @@ pub fn visitor(now: Tick, number: Size, puddles: [Puddle], luck: Luck) -> Dragon
   var dice = luck.dice(:first_stop, [calendar.day_number(now), number])
   at = beyond_edge(floor.random_place(edit dice))
   var fly = Dragonfly { from: at, to: at, began: now, arrives: now, stops_left: 7, number }
-  fly.fly_to(pick(List.filled(puddles.size, 1.0), edit dice), puddles, now)
+  weights = puddles.map(puddle => if puddle.is_filled { 0.0 } else { 1.0 })
+  fly.fly_to(pick(weights, edit dice), puddles, now)
   fly
 }
 
@@ -111,6 +112,28 @@ test "a visitor that gets to a puddle after dusk leaves no larvae, and goes" {
   var fly = visitor(calendar.day - 1, 1, puddles, Luck(1))
   for now in calendar.day..calendar.day + 300 { fly.step(now, edit puddles, Luck(1)) }
   expect fly.has_left(calendar.day + 300) and puddles[0].larvae.is_empty()
+}
+
+test "a visitor never makes for a puddle that's been filled in" (luck: Luck) {
+  var rng = random.new(1)
+  var puddles = floor.scatter_puddles(edit rng)
+  for id in 0..puddles.size by 2 { puddles[id].fill() }
+  var fly = visitor(calendar.night, 1, puddles, luck)
+  expect fly.puddle is not none
+  for now in calendar.night..calendar.day {
+    expect fly.puddle is not some(id) or not puddles[id].is_filled
+    fly.step(now, edit puddles, luck)
+  }
+}
+
+test "a visitor whose puddle is filled in as it comes leaves no larvae there, and goes on" {
+  var puddles = List.filled_by(2, k => Puddle(vec2(F32(k) * 100.0, 50.0), 20.0, 1000))
+  var fly = visitor(calendar.night, 1, puddles, Luck(1))
+  first = try fly.puddle
+  puddles[first].fill()
+  for now in calendar.night..calendar.day { fly.step(now, edit puddles, Luck(1)) }
+  expect puddles[first].larvae.is_empty() and not puddles[1 - first].larvae.is_empty()
+  expect fly.has_left(calendar.day)
 }
 
 test "a newborn leaves no larvae" {

@@ -58,9 +58,10 @@ pub data Site { at: Vec2, radius: F32 }
 // Where a puddle could be dug. The floor is crowded, so this looks around for a better fit.
 pub fn site_near(puddles: [Puddle], wanted: Vec2) -> Site? {
   (tries, golden_angle) = (40, F32(2.4))
+  in_the_way = puddles.filter(puddle => not puddle.is_filled)
   sites = List.filled_by(tries, k => {
     at = wanted + shading.direction(F32(k) * golden_angle) * (nudge * (F32(k) / F32(tries)).sqrt())
-    Site { at, radius: min(largest_fit(puddles, at), largest_dug) }
+    Site { at, radius: min(largest_fit(in_the_way, at), largest_dug) }
   })
 
   sites
@@ -71,7 +72,9 @@ pub fn site_near(puddles: [Puddle], wanted: Vec2) -> Site? {
 fn footprint(puddle: Puddle) -> F32 { puddle.radius * shore_scale + ring_room }
 
 pub fn puddle_at(puddles: [Puddle], at: Vec2) -> PuddleId? {
-  puddles.find_where(puddle => (puddle.at - at).length() < footprint(puddle))
+  puddles.find_where(
+    puddle => not puddle.is_filled and (puddle.at - at).length() < footprint(puddle)
+  )
 }
 
 test "there are hundreds of puddles, which lie on the floor and don't touch" {
@@ -95,5 +98,15 @@ test "most bare ground has room for a puddle nearby, which touches no other" {
   expect sites.size * 10 > bare.size * 7
   for site in sites {
     expect puddles.all(other => (other.at - site.at).length() > other.radius + site.radius)
+  }
+}
+
+test "where any puddle has been filled in there's none, and there's room to dig another" {
+  var rng = random.new(each(1, 2, 3))
+  puddles = scatter_puddles(edit rng)
+  for id, puddle in puddles {
+    var after = copy puddles
+    after[id].fill()
+    expect puddle_at(after, puddle.at) is none and site_near(after, puddle.at) is not none
   }
 }

@@ -19,7 +19,9 @@ const doomed_hours = 18
 
 pub type Depth = Int where 1 <= it <= greatest_depth
 
-// `larvae` has the time when each will be ready to fly.
+// `larvae` has the time when each will be ready to fly. One that `is_filled` has been filled in
+// with earth. It's only kept so that its id, which finds and nests may still have, is never
+// another's.
 pub type Puddle {
   pub readonly at: Vec2,
   pub readonly radius: F32,
@@ -27,9 +29,13 @@ pub type Puddle {
   pub readonly water: Size,
   pub readonly is_shaded: Bool = false,
   pub readonly larvae: List<Tick> = [],
+  pub readonly is_filled: Bool = false,
 }
   claim @water <= @depth
   claim @larvae.size <= max_larvae and (@water > 0 or @larvae.is_empty())
+  // Nothing is left of one that's been filled in, and nothing brings it back.
+  claim not @is_filled or (@water == 0 and not @is_shaded and @larvae.is_empty())
+  claim every method except [fill] { @is_filled == old @is_filled }
 
 pub Puddle is Json
 
@@ -91,6 +97,7 @@ pub proof fn longer_is_safer(sooner: Puddle, later: Puddle, now: Tick) {
 }
 
 pub fn Puddle.step(edit self, now: Tick, is_raining: Bool) {
+  if @is_filled { return }
   change = if is_raining { rain_gain } else { -@loss(calendar.is_night(now)) }
   @water = (@water + change).clamp(0, @depth)
   if @water == 0 { @larvae.clear() }
@@ -114,10 +121,25 @@ pub proof fn dries_when_forecast(puddle: Puddle, now: Tick, hours: Size) {
   claim left_alone(puddle, now, hours * calendar.hour).is_dry() == (hours >= puddle.hours_left(now))
 }
 
-pub fn Puddle.toggle_shade(edit self) { @is_shaded = not @is_shaded }
+pub fn Puddle.toggle_shade(edit self) {
+  require not @is_filled
+
+  @is_shaded = not @is_shaded
+}
 
 // Digs down to the greatest depth, where water seeps in.
-pub fn Puddle.deepen(edit self) { (@depth, @water) = (greatest_depth, greatest_depth) }
+pub fn Puddle.deepen(edit self) {
+  require not @is_filled
+
+  (@depth, @water) = (greatest_depth, greatest_depth)
+}
+
+pub fn Puddle.fill(edit self) {
+  claim @is_filled
+
+  (@is_filled, @water, @is_shaded) = (true, 0, false)
+  @larvae.clear()
+}
 
 // Returns false if the puddle is dry, or has all the larvae that it can hold.
 pub fn Puddle.add_larva(edit self, flies_at: Tick) -> Bool {

@@ -66,3 +66,15 @@ test "a puddle feeds fewer young as its water shrinks, and a mother finds that" 
   dry_for(edit puddle, 1)
   expect puddle.water == 740 and puddle.taste(0, 0, 0).room == 29
 }
+
+test "a puddle that's filled in loses its water, leaf and larvae, and no shower brings it back" {
+  var puddle = puddle_of(2000)
+  puddle.toggle_shade()
+  expect puddle.add_larva(9999)
+  puddle.fill()
+  for now in 0..100 {
+    expect puddle.is_dry() and not puddle.is_shaded and puddle.larvae.is_empty()
+    expect not puddle.add_larva(9999)
+    puddle.step(now, true)
+  }
+}

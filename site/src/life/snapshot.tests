@@ -143,7 +143,9 @@ test "that forest's nights are listed from its next dusk, with none of its earli
 pub const kept_before_filling: Str = embed "night_1.txt"
 
 // A snapshot's JSON, as that page would have written it.
-fn as_before_filling(snapshot: Snapshot) -> Text { json.encode(snapshot) }
+fn as_before_filling(snapshot: Snapshot) -> Text {
+  json.encode(snapshot).replace(`,"is_filled":false`, "")
+}
 
 test "forests that were kept before there was a Fill are read with nothing lost" {
   expect with_checksum(as_before_filling(try read(kept_before_filling))) == kept_before_filling
