@@ -15,6 +15,7 @@ import ./world
 // Nothing on the page goes around the steps whose claims say what a mother learns and lays, and
 // what becomes of her young.
 claim never uses Mother.remember except [Frog.step]
+claim never uses Mother.find_gone except [Frog.step]
 claim never uses Mother.lay except [Frog.step]
 claim never uses Mother.settle except [Nursery.live_an_hour]
 

@@ -42,6 +42,23 @@ pub type Frog {
 
 pub Frog is Json
 
+// All that she can tell of a puddle without tasting it.
+data Hollow { at: Vec2, is_filled: Bool }
+
+fn hollows_of(puddles: [Puddle]) -> List<Hollow> {
+  puddles.map(puddle => Hollow { at: puddle.at, is_filled: puddle.is_filled })
+}
+
+fn has_untried(mother: Mother, hollows: [Hollow]) -> Bool {
+  claim result == not has_tried_all(mother, hollows)
+
+  for id, hollow in hollows {
+    if not hollow.is_filled and not mother.has_visited(id) { return true }
+  }
+
+  false
+}
+
 // She stays under the leaves until `wakes`.
 pub fn Frog.new(id: MotherId, home: Vec2, now: Tick, wakes: Tick) -> Frog {
   Frog {
@@ -68,7 +85,8 @@ pub fn Frog.place(self, time: F64) -> Vec2 { @from.mix(@to, @progress(time)) }
 
 pub fn Frog.step(edit self, now: Tick, puddles: [Puddle], edit nursery: Nursery, luck: Luck) {
   spec earlier = (old nursery).ledger.mothers[old @id]
-  spec knowing = (old self).after_tasting(earlier, now, puddles, old nursery)
+  spec knowing = (old self).after_learning(earlier, now, puddles, old nursery)
+  spec hollows = puddles.map(puddle => Hollow { at: puddle.at, is_filled: puddle.is_filled })
   proved require @can_finish_errand(nursery.ledger)
   claim @id == old @id and @can_finish_errand(nursery.ledger)
   claim nursery.ledger.changed_only(old nursery.ledger, @id)
@@ -77,7 +95,7 @@ pub fn Frog.step(edit self, now: Tick, puddles: [Puddle], edit nursery: Nursery,
   }
 
   // She does what she chose, knowing nothing of the forest but her finds and where its hollows lie.
-  claim @errand == (old self).next_errand(knowing, now, puddles.map(puddle => puddle.at), luck)
+  claim @errand == (old self).next_errand(knowing, now, hollows, luck)
 
   // She lays as she begins to whip up the foam, and nothing else about her changes.
   claim if @errand is :whipping(puddle, eggs) and old @errand is not :whipping(_, _) {
@@ -89,18 +107,33 @@ pub fn Frog.step(edit self, now: Tick, puddles: [Puddle], edit nursery: Nursery,
   // If she keeps eggs back from a nest, she'll set off with them when it's made, and not go home.
   claim if @errand is :whipping(_, _) and old @errand is not :whipping(_, _) {
     later = nursery.ledger.mothers[@id]
-    next = @next_errand(later, @ends, puddles.map(puddle => puddle.at), luck)
+    next = @next_errand(later, @ends, hollows, luck)
     later.eggs.unlaid == 0 or next is :seeking(_) | :going_back(_, _)
   }
 
   // By night, she never turns for home with eggs while there's a puddle that she could still taste.
   claim if calendar.is_night(now) and @is_homeward() and not old @is_homeward() {
     later = nursery.ledger.mothers[@id]
-    later.eggs.unlaid == 0 or later.finds.size >= min(5, puddles.size)
+    later.eggs.unlaid == 0 or later.finds.size == 5 or has_tried_all(later, hollows)
+  }
+
+  // Where a puddle has been filled in, she never tastes or lays, and never sets out to search.
+  claim if @errand is :tasting(puddle) | :whipping(puddle, _) {
+    puddle < puddles.size and not puddles[puddle].is_filled
+  }
+
+  claim if @errand is :seeking(puddle) and @errand != old @errand {
+    puddle < puddles.size and not puddles[puddle].is_filled
   }
 
   // Daylight ends her search, whatever she was about to do.
   if calendar.is_dawn(now) and @is_searching() { @leave(now, luck) }
+
+  // Nobody tells her that a puddle has been filled in, so she has to get there to find out.
+  if @puddle_reached(now) is some(puddle) and puddles[puddle].is_filled {
+    if @errand is :going_back(_, _) { nursery.find_gone(@id, puddle) }
+    return @decide(now, puddles, edit nursery, luck)
+  }
 
   if now < @ends { return }
   match @errand {
@@ -116,16 +149,25 @@ pub fn Frog.step(edit self, now: Tick, puddles: [Puddle], edit nursery: Nursery,
   }
 }
 
+fn Frog.puddle_reached(self, now: Tick) -> PuddleId? {
+  match @errand {
+    :tasting(puddle) | :whipping(puddle, _) => puddle
+    :seeking(puddle) | :going_back(puddle, _) if now >= @ends => puddle
+    else => none
+  }
+}
+
 fn Frog.decide(edit self, now: Tick, puddles: [Puddle], edit nursery: Nursery, luck: Luck) {
   if not calendar.is_night(now) { return @leave(now, luck) }
 
   mother = nursery.ledger.mother(@id)
   has_time = calendar.until_dawn(now) > searching_time
   here = if @errand is :tasting(puddle) { some(puddle) } else { none }
-  match choice.choose(mother, has_time and mother.finds.size < puddles.size, here: here) {
-    :search if mother.finds.size < puddles.size => {
-      places = puddles.map(puddle => puddle.at)
-      next = @somewhere_new(mother, places, luck) else panic("she has tried every puddle")
+  hollows = hollows_of(puddles)
+  can_search = has_untried(mother, hollows)
+  match choice.choose(mother, has_time and can_search, here: here) {
+    :search if can_search => {
+      next = @somewhere_new(mother, hollows, luck) else panic("she has tried every puddle")
       @travel(:seeking(next), @shore_of(puddles[next]), now)
     }
     :lay(find, eggs) if @errand == :tasting(find.puddle) => {
@@ -138,13 +180,17 @@ fn Frog.decide(edit self, now: Tick, puddles: [Puddle], edit nursery: Nursery, l
 }
 
 // She heads for a nearby hollow. She's told only where they lie, and nothing of what's in them.
-fn Frog.somewhere_new(self, mother: Mother, places: [Vec2], luck: Luck) -> PuddleId? {
-  claim if result is some(id) { id < places.size and not mother.has_visited(id) }
+fn Frog.somewhere_new(self, mother: Mother, hollows: [Hollow], luck: Luck) -> PuddleId? {
+  claim if result is some(id) {
+    id < hollows.size and not hollows[id].is_filled and not mother.has_visited(id)
+  }
 
   var dice = luck.dice(:next_hollow, [@id, mother.finds.size])
   var nearest: PuddleId? = none, least = F32.infinity()
-  for id, place in places {
-    seems = (place - @to).length() * F32(1.0 + dice.float())
+  for id, hollow in hollows {
+    // She rolls even for one that's been filled in, so that the rest keep their rolls.
+    seems = (hollow.at - @to).length() * F32(1.0 + dice.float())
+    if hollow.is_filled { continue }
     if seems < least and not mother.has_visited(id) { (nearest, least) = (id, seems) }
   }
 
@@ -166,7 +212,7 @@ fn Frog.lay(
   proved require nursery.ledger.mothers.has(@id)
     and nursery.ledger.mothers[@id].can_lay(puddle, eggs)
 
-  count = @nest_size(nursery.ledger.mother(@id), puddle, eggs, now, puddles.map(other => other.at))
+  count = @nest_size(nursery.ledger.mother(@id), puddle, eggs, now, hollows_of(puddles))
   @sit(:whipping(puddle, count), puddles[puddle], now, whipping_ticks)
   nursery.lay(@id, puddle, count, @facing * -1.0, now)
 }
@@ -179,21 +225,22 @@ fn Frog.nest_size(
   puddle: PuddleId,
   chosen: Size,
   now: Tick,
-  places: [Vec2],
+  hollows: [Hollow],
 ) -> Size {
   claim result == chosen or result == mother.eggs.unlaid
   claim if result != mother.eggs.unlaid {
     time_then = calendar.until_dawn(now) - whipping_ticks
-    has_a_visit = time_then > 110 and mother.finds.size < min(5, places.size)
+    has_a_visit = time_then > 110 and mother.finds.size < 5 and not has_tried_all(mother, hollows)
     has_a_find = any find in mother.finds { find.puddle != puddle and choice.is_open(mother, find) }
     time_then > 0 and (has_a_visit or has_a_find)
   }
 
   time_left = calendar.until_dawn(now) - whipping_ticks
-  can_search = time_left > searching_time and mother.finds.size < min(max_visits, places.size)
+  can_search =
+    time_left > searching_time and mother.finds.size < max_visits and has_untried(mother, hollows)
   others = mother.finds.filter(find => find.puddle != puddle and choice.is_open(mother, find))
-  can_go_back =
-    not others.is_empty() and others.all(find => trip_ticks(@to, places[find.puddle]) < time_left)
+  can_go_back = not others.is_empty()
+    and others.all(find => trip_ticks(@to, hollows[find.puddle].at) < time_left)
   if can_search or can_go_back { chosen } else { mother.eggs.unlaid }
 }
 
@@ -239,8 +286,9 @@ pub proof fn waiting_spoils_no_errand(frog: Frog, before: Ledger, after: Ledger)
   claim frog.can_finish_errand(after)
 }
 
-// She learns only as she finishes tasting, and what she learns is what's in that puddle then.
-spec fn Frog.after_tasting(
+// She learns only as she finishes tasting, and what she learns is what's in that puddle then. Or
+// she gets back to a find, and learns that it has been filled in.
+spec fn Frog.after_learning(
   self,
   mother: Mother,
   now: Tick,
@@ -252,38 +300,67 @@ spec fn Frog.after_tasting(
       and now >= @ends
       and not calendar.is_dawn(now)
       and id < puddles.size
+      and not puddles[id].is_filled
       and mother.can_taste(id) {
     find = puddles[id].taste(id, nursery.young_in(id), now)
     knowing.remember(find)
   }
 
+  if @errand is :going_back(id, _)
+      and now >= @ends
+      and not calendar.is_dawn(now)
+      and id < puddles.size
+      and puddles[id].is_filled {
+    knowing.find_gone(id)
+  }
+
   knowing
 }
 
-// This is given the hollows' places and not the puddles, so it can't depend on what's in them.
-spec fn Frog.next_errand(self, mother: Mother, now: Tick, places: [Vec2], luck: Luck) -> Errand {
+// This is given the hollows and not the puddles, so it can't depend on what's in them.
+spec fn Frog.next_errand(self, mother: Mother, now: Tick, hollows: [Hollow], luck: Luck) -> Errand {
   if calendar.is_dawn(now) and @errand is :seeking(_) | :tasting(_) | :going_back(_, _) {
     return :leaving
   }
 
+  if @errand is :tasting(id) | :whipping(id, _) and is_gone(hollows, id) {
+    return @chosen_errand(mother, now, hollows, luck)
+  }
+
   if now < @ends { return @errand }
   match @errand {
+    :seeking(id) | :going_back(id, _) if is_gone(hollows, id) =>
+      @chosen_errand(mother, now, hollows, luck)
     :seeking(puddle) => :tasting(puddle)
-    :going_back(puddle, eggs) => :whipping(puddle, @nest_size(mother, puddle, eggs, now, places))
-    :hiding | :tasting(_) | :whipping(_, _) => @chosen_errand(mother, now, places, luck)
+    :going_back(puddle, eggs) => :whipping(puddle, @nest_size(mother, puddle, eggs, now, hollows))
+    :hiding | :tasting(_) | :whipping(_, _) => @chosen_errand(mother, now, hollows, luck)
     :leaving | :gone => :gone
   }
 }
 
-spec fn Frog.chosen_errand(self, mother: Mother, now: Tick, places: [Vec2], luck: Luck) -> Errand {
+spec fn has_tried_all(mother: Mother, hollows: [Hollow]) -> Bool {
+  every id, hollow in hollows { hollow.is_filled or mother.has_visited(id) }
+}
+
+spec fn is_gone(hollows: [Hollow], id: PuddleId) -> Bool {
+  id < hollows.size and hollows[id].is_filled
+}
+
+spec fn Frog.chosen_errand(
+  self,
+  mother: Mother,
+  now: Tick,
+  hollows: [Hollow],
+  luck: Luck,
+) -> Errand {
   if not calendar.is_night(now) { return :leaving }
-  has_time = calendar.until_dawn(now) > 110 and mother.finds.size < places.size
+  has_time = calendar.until_dawn(now) > 110 and not has_tried_all(mother, hollows)
   here = if @errand is :tasting(puddle) { some(puddle) } else { none }
   match choice.choose(mother, has_time, here: here) {
-    :search if mother.finds.size >= places.size => :leaving
-    :search => :seeking(@somewhere_new(mother, places, luck) else 0)
+    :search if has_tried_all(mother, hollows) => :leaving
+    :search => :seeking(@somewhere_new(mother, hollows, luck) else 0)
     :lay(find, eggs) if @errand == :tasting(find.puddle) => {
-      :whipping(find.puddle, @nest_size(mother, find.puddle, eggs, now, places))
+      :whipping(find.puddle, @nest_size(mother, find.puddle, eggs, now, hollows))
     }
     :lay(find, eggs) => :going_back(find.puddle, eggs)
     :keep_eggs => :leaving

@@ -230,3 +230,72 @@ test "she wastes a visit on the nearest hollow though it's dry, hunted or crowde
   night.run_until(errand => errand == :gone)
   expect night.mother().finds.map(find => find.puddle) == [0, 1]
 }
+
+test "she doesn't pick a puddle that's been filled in, and goes home if there's no other" {
+  var night = outing(:hasty, [9000, 9000]), barren = copy night
+  night.puddles[0].fill()
+  night.run_until(errand => errand != :hiding)
+  expect night.frog.errand == :seeking(1)
+
+  for edit puddle in barren.puddles { puddle.fill() }
+  barren.run_until(errand => errand != :hiding)
+  expect barren.frog.errand == :leaving
+}
+
+test "she hops on to a puddle that's filled in as she comes, and tries another at no cost in tastes" {
+  var night = outing(:hasty, [9000, 9000])
+  night.run_until(errand => errand == :seeking(0))
+  arrives = night.frog.ends
+  night.puddles[0].fill()
+  night.run_until(errand => errand != :seeking(0))
+  expect night.frog.errand == :seeking(1) and night.frog.began == arrives
+
+  night.run_until(errand => errand == :gone)
+  expect night.mother().finds.map(find => find.puddle) == [1] and night.nursery.young_in(1) == 40
+}
+
+test "she stops at once if the puddle is filled in as she tastes it, or whips up her nest" {
+  (errand, finds, unlaid) = each((Errand.tasting(0), 0, 40), (Errand.whipping(0, 20), 1, 20))
+  var night = outing(:hedger, [9000, 9000])
+  night.run_until(now => now == errand)
+  filled_at = night.now
+  night.puddles[0].fill()
+  night.run_until(now => now != errand)
+  expect night.frog.errand == :seeking(1) and night.frog.began == filled_at
+  expect (night.mother().finds.size, night.mother().eggs.unlaid) == (finds, unlaid)
+}
+
+test "she goes back to a find that's been filled in, lays nothing there, and takes the next best" {
+  var night = outing(:wary, [9000, 2000]), untouched = copy night
+  night.run_until(errand => errand == :seeking(1))
+  night.puddles[0].fill()
+
+  // It's too late to search by now, so she'd make do with these two however many there were.
+  night.puddles.push(Puddle(vec2(-900.0, 0.0), 30.0, 9000))
+  night.now = calendar.night - searching_time
+  night.run_until(errand => errand is :going_back(_, _))
+  untouched.run_until(errand => errand is :going_back(_, _))
+  expect night.frog.errand == :going_back(0, 40) and night.frog.errand == untouched.frog.errand
+
+  (finds, arrives) = (copy night.mother().finds, night.frog.ends)
+  expect night.mother().found_gone == []
+  night.run_until(errand => errand != :going_back(0, 40))
+  expect night.frog.errand == :going_back(1, 40) and night.frog.began == arrives
+  expect night.mother().found_gone == [0] and night.mother().finds == finds
+
+  night.run_until(errand => errand == :gone)
+  expect night.mother().nests.map(nest => (nest.puddle, nest.laid)) == [(1, 40)]
+}
+
+test "with her only hopeful find gone and no taste left, she takes her eggs home" {
+  var night = outing(:wary, List.filled(10, 9000))
+  for id in 0..5 {
+    night.refill(id, if id == 0 { :deep } else { :dry })
+    night.nursery.remember(night.frog.id, night.puddles[id].taste(id, 0, 0))
+  }
+
+  night.puddles[0].fill()
+  night.run_until(errand => errand == :going_back(0, 40))
+  night.run_until(errand => errand != :going_back(0, 40))
+  expect night.frog.errand == :leaving and night.mother().eggs.unlaid == 40
+}

@@ -110,6 +110,10 @@ pub fn Nursery.remember(edit self, mother: MotherId, find: Find) {
   @ledger.remember(mother, find)
 }
 
+pub fn Nursery.find_gone(edit self, mother: MotherId, puddle: PuddleId) {
+  @ledger.find_gone(mother, puddle)
+}
+
 // Forgets each mother who has no young developing.
 pub fn Nursery.retire_mothers(edit self) {
   for id in @ledger.mothers.keys() { @ledger.retire(id) }

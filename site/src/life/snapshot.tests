@@ -144,7 +144,7 @@ pub const kept_before_filling: Str = embed "night_1.txt"
 
 // A snapshot's JSON, as that page would have written it.
 fn as_before_filling(snapshot: Snapshot) -> Text {
-  json.encode(snapshot).replace(`,"is_filled":false`, "")
+  json.encode(snapshot).replace(`,"is_filled":false`, "").replace(`,"found_gone":[]`, "")
 }
 
 test "forests that were kept before there was a Fill are read with nothing lost" {

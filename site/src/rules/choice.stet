@@ -42,9 +42,15 @@ pub proof fn every_danger_counts(family: Family, find: Find) {
   claim appeal(family, find) < 100
 }
 
-// She won't lay twice in one puddle, or in one that seemed hopeless.
+// She won't lay twice in one puddle, or in one that she knows is gone, or that seemed hopeless.
 pub fn is_open(mother: Mother, find: Find) -> Bool {
-  not mother.has_nest_in(find.puddle) and appeal(mother.family, find) > 0
+  not mother.has_nest_in(find.puddle)
+    and not mother.found_gone.has(find.puddle)
+    and appeal(mother.family, find) > 0
+}
+
+spec fn is_spent(mother: Mother, find: Find) -> Bool {
+  mother.has_nest_in(find.puddle) or mother.found_gone.has(find.puddle)
 }
 
 // `has_time` says whether there's enough of the night left to look for something better, and `here`
@@ -53,13 +59,13 @@ pub fn choose(mother: Mother, has_time: Bool, here: PuddleId? = none) -> Choice 
   // She lays only eggs that she has, in the best of the open puddles that she has visited.
   claim if result is :lay(chosen, eggs) {
     mother.finds.has(chosen)
-      and not mother.has_nest_in(chosen.puddle)
+      and not is_spent(mother, chosen)
       and 1 <= eggs <= mother.eggs.unlaid
   }
 
   claim if result is :lay(chosen, _) {
     every other in mother.finds {
-      mother.has_nest_in(other.puddle)
+      is_spent(mother, other)
         or appeal(mother.family, other) <= appeal(mother.family, chosen)
     }
   }
@@ -68,7 +74,7 @@ pub fn choose(mother: Mother, has_time: Bool, here: PuddleId? = none) -> Choice 
   // earliest.
   claim if result is :lay(chosen, _) {
     every k, other in mother.finds {
-      is_tied = not mother.has_nest_in(other.puddle)
+      is_tied = not is_spent(mother, other)
         and other.puddle != chosen.puddle
         and appeal(mother.family, other) == appeal(mother.family, chosen)
       lead = (chosen.room - chosen.tadpoles) - (other.room - other.tadpoles)
@@ -83,7 +89,7 @@ pub fn choose(mother: Mother, has_time: Bool, here: PuddleId? = none) -> Choice 
     mother.finds.size < 5
       and mother.eggs.unlaid > 0
       and (has_time or every find in mother.finds {
-        mother.has_nest_in(find.puddle) or appeal(mother.family, find) == 0
+        is_spent(mother, find) or appeal(mother.family, find) == 0
       })
   }
 
@@ -95,7 +101,7 @@ pub fn choose(mother: Mother, has_time: Bool, here: PuddleId? = none) -> Choice 
       and has_time
       and (mother.finds.size < 5 or any other in mother.finds {
         other.puddle != chosen.puddle
-          and not mother.has_nest_in(other.puddle)
+          and not is_spent(mother, other)
           and appeal(mother.family, other) > 0
       })
   }
@@ -104,7 +110,7 @@ pub fn choose(mother: Mother, has_time: Bool, here: PuddleId? = none) -> Choice 
   claim if result is :lay(chosen, _) { chosen.dry_risk < 100 }
   claim if result is :keep_eggs and mother.eggs.unlaid > 0 {
     mother.finds.size == 5 and every find in mother.finds {
-      mother.has_nest_in(find.puddle) or appeal(mother.family, find) == 0
+      is_spent(mother, find) or appeal(mother.family, find) == 0
     }
   }
 

@@ -97,3 +97,12 @@ test "no amount of room makes up for less appeal" {
     (Find { ..perfect, room: 5 }, Find { ..perfect, puddle: 9, room: 900, dry_risk: 4 })
   expect choose(mother_who_found(:wary, [small, vast]), false, here: 9) == :lay(small, 60)
 }
+
+test "she passes over a find that she knows is gone, for the next best or for another search" {
+  var mother = mother_who_found(:hasty, [perfect, shallow])
+  expect choose(mother, false) == :lay(perfect, 60)
+  mother.find_gone(perfect.puddle)
+  expect choose(mother, false) == :lay(shallow, 60)
+  mother.find_gone(shallow.puddle)
+  expect choose(mother, false) == :search
+}

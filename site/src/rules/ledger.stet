@@ -230,6 +230,18 @@ pub fn Ledger.remember(edit self, id: MotherId, find: Find) {
   mother.remember(find)
 }
 
+pub fn Ledger.find_gone(edit self, id: MotherId, puddle: PuddleId) {
+  claim @carried == old @carried and @changed_only(old self, id)
+  claim (old @mothers).has(id)
+    and @mothers.has(id)
+    and @mothers[id].has_found_gone((old @mothers)[id], puddle)
+  claim @mothers.has(id) and @totals_follow(old self, id) and @survivors == old @survivors
+  claim @mothers.has(id) and @nights_follow(old self, id)
+
+  edit mother = @mothers.get(id) else panic("there's no such mother")
+  mother.find_gone(puddle)
+}
+
 pub fn Ledger.lay(edit self, id: MotherId, puddle: PuddleId, count: Size) {
   proved require @mothers.has(id) and @mothers[id].can_lay(puddle, count)
   claim @carried == old @carried and @changed_only(old self, id)

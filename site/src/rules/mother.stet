@@ -17,6 +17,7 @@ pub data Find { puddle: PuddleId, larvae: Size, tadpoles: Size, room: Size, dry_
 // Of the eggs that were `laid` here, `developing` are still in the puddle and `grown` have left it.
 pub data Nest { puddle: PuddleId, laid: Size, developing: Size, grown: Size = 0 }
 
+// `found_gone` has the puddles that she went back to, and found that they had been filled in.
 pub type Mother {
   pub readonly name: Text,
   pub readonly family: Family,
@@ -24,6 +25,7 @@ pub type Mother {
   pub readonly eggs: Tally,
   pub readonly finds: List<Find> = [],
   pub readonly nests: List<Nest> = [],
+  pub readonly found_gone: List<PuddleId> = [],
 }
   // She visits only a few puddles, and has nests in no others.
   claim @finds.size <= 5
@@ -44,6 +46,7 @@ pub type Mother {
   claim @eggs.grown == @nests.sum(nest => nest.grown)
   // Whatever happens to her, her name, her clutch and her earlier finds stay as they were.
   claim every method { @has_kept(old self) }
+  claim every method except [find_gone] { @found_gone == old @found_gone }
 
 pub Mother is Json
 
@@ -56,6 +59,7 @@ pub spec fn Mother.has_kept(self, before: Mother) -> Bool {
 pub fn Mother.new(name: Str, family: Family, clutch: Size) -> Mother {
   claim result.name == name and result.family == family and result.eggs == Tally { unlaid: clutch }
   claim result.carried == clutch and result.finds.is_empty() and result.nests.is_empty()
+  claim result.found_gone.is_empty()
 
   Mother { name, family, carried: clutch, eggs: Tally { unlaid: clutch } }
 }
@@ -82,6 +86,7 @@ pub spec fn Mother.has_remembered(self, before: Mother, find: Find) -> Bool {
     and (@name, @family, @carried, @eggs)
       == (before.name, before.family, before.carried, before.eggs)
     and @nests == before.nests
+    and @found_gone == before.found_gone
 }
 
 pub fn Mother.remember(edit self, find: Find) {
@@ -92,12 +97,28 @@ pub fn Mother.remember(edit self, find: Find) {
   @finds.push(find)
 }
 
+// She knows of one more puddle that it's gone, and is otherwise as she was.
+pub spec fn Mother.has_found_gone(self, before: Mother, puddle: PuddleId) -> Bool {
+  @found_gone == before.found_gone + [puddle]
+    and (@name, @family, @carried, @eggs)
+      == (before.name, before.family, before.carried, before.eggs)
+    and @finds == before.finds
+    and @nests == before.nests
+}
+
+pub fn Mother.find_gone(edit self, puddle: PuddleId) {
+  claim @has_found_gone(old self, puddle)
+
+  @found_gone.push(puddle)
+}
+
 // She has one more nest, whose eggs were unlaid, and is otherwise as she was.
 pub spec fn Mother.has_laid(self, before: Mother, puddle: PuddleId, count: Size) -> Bool {
   @nests == before.nests + [Nest { puddle, laid: count, developing: count }]
     and @eggs.has_laid(before.eggs, count)
     and (@name, @family, @carried) == (before.name, before.family, before.carried)
     and @finds == before.finds
+    and @found_gone == before.found_gone
 }
 
 pub fn Mother.lay(edit self, puddle: PuddleId, count: Size) {
@@ -110,11 +131,12 @@ pub fn Mother.lay(edit self, puddle: PuddleId, count: Size) {
   @eggs.developing += count
 }
 
-// Her finds are the same, and so are her nests, apart from how their young have fared.
+// She knows what she did, and her nests are the same, apart from how their young have fared.
 pub spec fn Mother.has_only_waited(self, before: Mother) -> Bool {
   (@name, @family, @carried, @eggs.unlaid)
       == (before.name, before.family, before.carried, before.eggs.unlaid)
     and @finds == before.finds
+    and @found_gone == before.found_gone
     and @nests.size == before.nests.size
     and every k, nest in @nests {
       nest.puddle == before.nests[k].puddle and nest.laid == before.nests[k].laid
