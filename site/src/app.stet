@@ -17,7 +17,7 @@ import ./world
 claim never uses Mother.remember except [Frog.step]
 claim never uses Mother.find_gone except [Frog.step]
 claim never uses Mother.lay except [Frog.step]
-claim never uses Mother.settle except [Nursery.live_an_hour]
+claim never uses Mother.settle except [Nursery.live_an_hour, Nursery.dry_out]
 
 // Nothing but "Compare from now" copies the viewer's forest over the one left alone.
 claim never uses Comparison.start_afresh except [world.compare_from_now]

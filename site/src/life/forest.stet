@@ -18,6 +18,7 @@ import ./weather { Weather }
 const founders = 400
 const daily_dragonflies = 6
 const dug_depth = 5500
+const fewest_puddles = 10
 
 // Mothers come out of hiding at any time in this much of the early night.
 const waking_ticks = 7 * calendar.hour
@@ -43,9 +44,17 @@ pub type Forest {
   claim every k, frog in @frogs { @frogs[..k].all(earlier => earlier.id != frog.id) }
   // Dawn ends every search.
   claim calendar.is_night(@now) or @frogs.all(frog => not frog.is_searching())
-  // Nothing that the viewer does tells a mother anything, or moves an egg.
+  // Nothing that the viewer does tells a mother anything, and only filling in moves an egg.
   claim every pub method except [step, run_for] {
-    identical(@nursery, old @nursery) and identical(@frogs, old @frogs) and @now == old @now
+    @nursery.ledger.has_only_waited(old @nursery.ledger)
+      and identical(@frogs, old @frogs)
+      and @now == old @now
+  }
+  claim every pub method except [step, run_for, fill] { identical(@nursery, old @nursery) }
+  // A puddle that's been filled in stays gone, and no other goes.
+  claim every pub method { @has_kept_gone(old self) }
+  claim every pub method except [fill] {
+    every id, puddle in @puddles { not puddle.is_filled or (old self).has_filled(id) }
   }
   // Nor does it change the forest's luck, or when the next shower is due.
   claim every pub method except [step, run_for] {
@@ -55,6 +64,14 @@ pub type Forest {
 
 // An earlier page drew everything from one generator. Its forests go on with the default luck.
 pub Forest is Json { removed = ["rng"] }
+
+pub spec fn Forest.has_filled(self, id: Int) -> Bool {
+  0 <= id < @puddles.size and @puddles[id].is_filled
+}
+
+pub spec fn Forest.has_kept_gone(self, before: Forest) -> Bool {
+  every id, puddle in before.puddles { not puddle.is_filled or @has_filled(id) }
+}
 
 pub fn Forest.new(seed: Int) -> Forest {
   var rng = random.new(seed)
@@ -192,6 +209,24 @@ pub fn Forest.dig(edit self, near: Vec2) -> PuddleId? {
   site = try floor.site_near(@puddles, near)
   @puddles.push(Puddle(site.at, site.radius, dug_depth))
   @puddles.size - 1
+}
+
+// Returns false if there are too few puddles left.
+pub fn Forest.fill(edit self, id: PuddleId) -> Bool {
+  require id < @puddles.size and not @puddles[id].is_filled
+  claim result == ((old @puddles).count(puddle => not puddle.is_filled) > 10)
+  claim if not result { identical(self, old self) }
+  claim if result {
+    @has_filled(id) and @nursery.broods.all(brood => brood.puddle != id)
+  }
+
+  claim @puddles.size == old @puddles.size
+    and every other, puddle in @puddles { other == id or identical(puddle, (old @puddles)[other]) }
+
+  if @puddles.count(puddle => not puddle.is_filled) <= fewest_puddles { return false }
+  @puddles[id].fill()
+  @nursery.dry_out(id, @now)
+  true
 }
 
 pub fn Forest.deepen(edit self, puddle: PuddleId) { @puddles[puddle].deepen() }

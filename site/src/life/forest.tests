@@ -10,7 +10,7 @@ fn Forest.check_rules(self) {
   expect @nursery.broods.sum(brood => @nursery.size_of(brood)) == ledger.tally().developing
   for brood in @nursery.broods {
     expect ledger.mother(brood.mother).nests[brood.nest].puddle == brood.puddle
-    expect calendar.is_night(brood.laid_at)
+    expect calendar.is_night(brood.laid_at) and not @puddles[brood.puddle].is_filled
   }
 
   // The crowd that a mother tastes, and that a card shows, is all that the nests there still have.
@@ -192,7 +192,21 @@ test "a family with more adults sends out more mothers, and one with none still 
   expect forest.history == [[12, 12, 12, 12, 12], [35, 18, 2, 2, 2]]
 }
 
-type Meddling = dig(x: u8, y: u8) | deepen(u8) | shade(u8) | larva(u8) | net(u8) | rain | wait(u8)
+// It counts round those that haven't been filled in, since a tap can reach no others.
+fn Forest.nth_puddle(self, k: u8) -> PuddleId {
+  ids = List.filled_by(@puddles.size, id => Size(id)).filter(id => not @puddles[id].is_filled)
+  ids[Int(k) % ids.size]
+}
+
+type Meddling =
+  | dig(x: u8, y: u8)
+  | fill(u8)
+  | deepen(u8)
+  | shade(u8)
+  | larva(u8)
+  | net(u8)
+  | rain
+  | wait(u8)
 
 test "whatever the viewer does, every egg is accounted for" (steps: List<Meddling>) {
   var forest = Forest(3)
@@ -200,10 +214,11 @@ test "whatever the viewer does, every egg is accounted for" (steps: List<Meddlin
   for step in steps {
     match step {
       :dig(x, y) => _ = forest.dig(vec2(F32(x), F32(y)) * 8.0 - 50.0)
-      :deepen(k) => forest.deepen(Int(k) % forest.puddles.size)
-      :shade(k) => forest.toggle_shade(Int(k) % forest.puddles.size)
-      :larva(k) => _ = forest.drop_larva(Int(k) % forest.puddles.size)
-      :net(k) => _ = forest.net_larvae(Int(k) % forest.puddles.size)
+      :fill(k) => _ = forest.fill(forest.nth_puddle(k))
+      :deepen(k) => forest.deepen(forest.nth_puddle(k))
+      :shade(k) => forest.toggle_shade(forest.nth_puddle(k))
+      :larva(k) => _ = forest.drop_larva(forest.nth_puddle(k))
+      :net(k) => _ = forest.net_larvae(forest.nth_puddle(k))
       :rain => forest.call_rain()
       :wait(ticks) => forest.run_for(ticks)
     }
@@ -379,4 +394,77 @@ test "the last 60 nights are listed, each with the eggs of the mothers who came 
 
     forest.step()
   }
+}
+
+test "filling in a puddle loses its tadpoles and its foam at once, and changes no other egg" {
+  var forest = Forest(1)
+  forest.run_for(2 * calendar.day + 9 * calendar.hour)
+  before = copy forest.nursery
+  id = try before.broods.first_where(brood => {
+    0 < before.tadpoles_in(brood.puddle) < before.young_in(brood.puddle)
+      and Family.all.any(family => before.ledger.survivors_of(brood.puddle, family) > 0)
+  })?.puddle
+
+  (tally, young) = (before.ledger.tally(), before.young_in(id))
+  expect forest.fill(id)
+  forest.check_rules()
+  expect forest.nursery.ledger.tally() == Tally {
+    ..tally,
+    developing: Size(tally.developing - young),
+    dried: Size(tally.dried + young),
+  }
+
+  expect forest.nursery.broods == before.broods.filter(brood => brood.puddle != id)
+  expect forest.nursery.ledger.survivors == before.ledger.survivors
+}
+
+// Where mothers are busy is where a fill is likeliest to go wrong.
+test "whichever errands are cut short by filling in, nothing is tasted or laid there again" (
+  seed: u8,
+) {
+  set_time_limit(120s)
+  var forest = Forest(seed), rng = random.new(seed), disappointed = Set<MotherId>()
+  var visitors = Map<PuddleId, Set<MotherId>>()
+  for _ in 0..2 * calendar.day {
+    frog = forest.frogs[rng.below(forest.frogs.size)]
+    if frog.errand is :seeking(id) | :tasting(id) | :going_back(id, _) | :whipping(id, _)
+        and not forest.puddles[id].is_filled
+        and rng.below(2) == 0
+        and forest.fill(id) {
+      mothers = forest.nursery.ledger.mothers
+      visitors[id] = Set.of(mothers.keys().filter(mother => mothers[mother].has_visited(id)))
+    }
+
+    forest.step()
+    if forest.now % calendar.hour != 0 { continue }
+    forest.check_rules()
+    for id, mother in forest.nursery.ledger.mothers {
+      for find in mother.finds { expect visitors.get(find.puddle)?.has(id) else true }
+      expect mother.found_gone.all(
+        puddle => visitors.has(puddle) and not mother.has_nest_in(puddle)
+      )
+      expect Set.of(mother.found_gone).size == mother.found_gone.size
+      if not mother.found_gone.is_empty() { disappointed.add(id) }
+    }
+  }
+
+  expect not disappointed.is_empty()
+  for id, puddle in forest.puddles { expect puddle.is_filled == visitors.has(id) }
+}
+
+test "with ten puddles left, a month of mothers still search until dawn, and find names" {
+  set_time_limit(120s)
+  var forest = Forest(each(1, 2))
+  for id in 0..floor.starting_puddles { expect forest.fill(id) == (id < 210) }
+  for _ in 0..30 * calendar.day {
+    forest.step()
+    expect forest.nursery.ledger.mothers.size <= 240
+    for frog in forest.frogs {
+      if frog.errand != :leaving or frog.began != forest.now { continue }
+      mother = forest.nursery.ledger.mother(frog.id)
+      expect not calendar.is_night(forest.now) or mother.eggs.unlaid == 0 or mother.finds.size == 5
+    }
+  }
+
+  forest.check_rules()
 }

@@ -134,6 +134,21 @@ pub fn Nursery.lay(
   @broods.push(Brood { mother, nest, puddle, side, laid_at: now })
 }
 
+// All the young in a puddle are lost at once, even those in foam.
+pub fn Nursery.dry_out(edit self, puddle: PuddleId, now: Tick) {
+  claim @ledger.has_only_waited(old @ledger)
+  claim every brood in @broods { brood.puddle != puddle }
+
+  // None of them grows up by it, and no other puddle's young are touched.
+  claim before Ledger.settle(_, mother, nest, fate) {
+    fate == :dried and (old @ledger).mothers[mother].nests[nest].puddle == puddle
+  }
+
+  for brood in @broods.filter(brood => brood.puddle == puddle) {
+    @settle(brood, :dried, @size_of(brood), now)
+  }
+}
+
 // Each brood is moved on by an hour at a time, counting from when it was laid.
 pub fn Nursery.step(edit self, now: Tick, puddles: [Puddle], luck: Luck) {
   claim @ledger.has_only_waited(old @ledger)
