@@ -28,6 +28,8 @@ pub type Comparison {
   claim every pub method except [step, run_for, start_afresh] {
     identical(@alone, old @alone) and @since == old @since
   }
+  // Nothing brings back a puddle that the viewer has filled in.
+  claim every pub method { @own.has_kept_gone(old @own) }
 
 pub Comparison is Json
 
@@ -93,8 +95,10 @@ pub fn Comparison.start_afresh(edit self) {
 
 // ## What came of it
 
-// The viewer's forest has all the other's puddles, and then any that have been dug since.
-pub fn Comparison.is_in_both(self, puddle: PuddleId) -> Bool { puddle < @alone.puddles.size }
+// An id is the same puddle in both, but the viewer may have dug it since, or filled it in.
+pub fn Comparison.is_in_both(self, puddle: PuddleId) -> Bool {
+  @own.has_puddle(puddle) and @alone.has_puddle(puddle)
+}
 
 // How often the viewer meddled in this way, on a night or on the day after it.
 pub fn Comparison.times(self, night: Size, meddling: Meddling) -> Size {

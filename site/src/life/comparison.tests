@@ -146,3 +146,51 @@ test "starting afresh copies the viewer's forest, and leaves it and its marks as
   expect forests.own == before.own and forests.alone == before.own and forests.marks == before.marks
   expect forests.gain() == 0 and forests.since == 9
 }
+
+test "a puddle that's dug and filled in on the same day changes nothing in a week" {
+  var forests = opening(each(1..=3))
+  forests.run_for(12 * calendar.hour)
+  clearing = forests.clearing()
+  for tool in [Tool.dig, :fill] { forests.use(tool, clearing) }
+  expect forests.marks_on(3) == [(:dug, 1), (:filled, 1)]
+
+  forests.run_for(7 * calendar.day)
+  expect forests.own.nursery == forests.alone.nursery and forests.own.frogs == forests.alone.frogs
+  expect forests.own.puddles[..floor.starting_puddles] == forests.alone.puddles
+}
+
+test "a filled puddle is only in the forest left alone, until the comparison starts afresh" {
+  var forests = opening(1)
+  at = forests.own.puddles[7].at
+  for tool in [Tool.fill, :dig] { forests.use(tool, at) }
+  expect floor.puddle_at(forests.own.puddles, at) == 220 and forests.alone.has_puddle(7)
+  expect [6, 7, 8, 220].map(id => forests.is_in_both(id)) == [true, false, true, false]
+
+  forests.start_afresh()
+  expect [6, 7, 8, 220].map(id => forests.is_in_both(id)) == [true, false, true, true]
+  expect not forests.alone.has_puddle(7)
+}
+
+test "ten puddles have to be left, which are all that mothers use, and a dug one counts" {
+  var forests = Comparison(Forest(each(1..=3)))
+  places = forests.own.puddles.map(puddle => puddle.at)
+  for at in places[10..] { forests.use(:fill, at) }
+  before = copy forests
+  expect forests.use(:fill, places[0]) fails Refusal.too_few
+  expect forests == before and forests.marks_on(1) == [(:filled, 210)]
+
+  for _ in 0..3 * calendar.day {
+    forests.step()
+    for frog in forests.own.frogs {
+      expect frog.errand is not :seeking(id) | :tasting(id) | :whipping(id, _) or id < 10
+    }
+
+    for fly in forests.own.dragonflies { expect not places[10..].has(fly.to) }
+  }
+
+  expect forests.own.nursery.ledger.tally().grown > 0
+  expect forests.alone.puddles.count(puddle => not puddle.is_filled) == 220
+  forests.use(:dig, places[100])
+  forests.use(:fill, places[0])
+  expect forests.use(:fill, places[1]) fails Refusal.too_few
+}

@@ -190,6 +190,8 @@ fn Forest.hiding_place(self, edit dice: Rng) -> Vec2 {
   floor.random_place(edit dice)
 }
 
+pub fn Forest.has_puddle(self, id: PuddleId) -> Bool { id < @puddles.size and not @puddles[id].is_filled }
+
 pub fn Forest.name_of(self, mother: MotherId) -> Text { @nursery.ledger.mother(mother).name }
 
 pub fn Forest.family_of(self, mother: MotherId) -> Family { @nursery.ledger.mother(mother).family }
@@ -213,7 +215,7 @@ pub fn Forest.dig(edit self, near: Vec2) -> PuddleId? {
 
 // Returns false if there are too few puddles left.
 pub fn Forest.fill(edit self, id: PuddleId) -> Bool {
-  require id < @puddles.size and not @puddles[id].is_filled
+  require @has_puddle(id)
   claim result == ((old @puddles).count(puddle => not puddle.is_filled) > 10)
   claim if not result { identical(self, old self) }
   claim if result {

@@ -63,10 +63,14 @@ fn run_side_by_side(edit touched: Forest, edit alone: Forest, ticks: Size) -> Se
     for id, _ in touched.nursery.ledger.mothers {
       if parted.has(id) or not alone.nursery.ledger.mothers.has(id) { continue }
       if fares_the_same(touched, alone, id) { continue }
-      hid_in = first_hiding_place(alone, id).map(at => floor.puddle_at(touched.puddles, at))
+      dug = first_hiding_place(alone, id).map(at => floor.puddle_at(touched.puddles, at))
+      filled = first_hiding_place(touched, id).map(at => floor.puddle_at(alone.puddles, at))
       met = haunts(touched, id) + haunts(alone, id)
       expect met.any(puddle => differing.has(puddle))
-        or (hid_in is some(some(puddle)) and puddle >= alone.puddles.size)
+        or (dug is some(some(puddle)) and puddle >= alone.puddles.size)
+        or (filled is some(some(gone)) and touched.puddles[gone].is_filled)
+        or (alone.frog_abroad(id)?.errand is some(:tasting(sought))
+          and touched.puddles[sought].is_filled)
       parted.add(id)
     }
 

@@ -50,6 +50,24 @@ test "a forest that's reopened in a shower goes on for two days just as it would
   expect_same(broken, steady)
 }
 
+test "a puddle that's filled in as a mother goes back to it stays gone, and she finds out just once" {
+  var steady = (try read(kept_before_filling)).forests
+  while not steady.own.frogs.any(frog => frog.errand is :going_back(_, _)) { steady.step() }
+  frog = copy try steady.own.frogs.first_where(frog => frog.errand is :going_back(_, _))
+  :going_back(id, _) = frog.errand else panic("she isn't going back")
+  steady.use(:fill, steady.own.puddles[id].at)
+  var broken = copy steady
+  for step in [Step.wait(1), :rain, :wait(100), :wait(100)] {
+    take_step(edit steady, step)
+    broken = reopened(broken)
+    take_step(edit broken, step)
+  }
+
+  expect_same(broken, steady)
+  expect broken.own.puddles[id].is_filled and broken.times(1, :filled) == 1
+  expect broken.own.nursery.ledger.mother(frog.id).found_gone == [id]
+}
+
 test "the pause, and the part of a tick that had passed, are kept too" {
   snapshot = Snapshot { forests: forests_at(0), fraction: 0.3, is_paused: true }
   again = try read(snapshot.write())

@@ -10,6 +10,7 @@ table hint_for(tool: Tool?, is_left_alone: Bool) -> Str {
   none          | _    => "Tap a frog to follow her, or a puddle to look into it."
   _             | true => "This tool does nothing in the forest left alone."
   some(:dig)    | _    => "Tap bare ground to dig a puddle, or a puddle to deepen it."
+  some(:fill)   | _    => "Tap a puddle to fill it in for good. Any young in it will be lost."
   some(:shade)  | _    => "Tap a puddle to lean a leaf over it. It will dry more slowly by day."
   some(:larvae) | _    => "Tap a puddle to drop in a larva. A mother who has tasted it already won't know."
   some(:net)    | _    => "Tap a puddle to scoop out its larvae."

@@ -71,6 +71,7 @@ fn deed(kind: Meddling, times: Size) -> Text {
   match kind {
     :dug => "dug {times.with_noun("puddle", "puddles")}"
     :deepened => "deepened {times.with_noun("puddle", "puddles")}"
+    :filled => "filled in {times.with_noun("puddle", "puddles")}"
     :shaded => "shaded {times.with_noun("puddle", "puddles")}"
     :unshaded => "took away {times.with_noun("leaf", "leaves")}"
     :dropped_larva => "dropped {times.with_noun("larva", "larvae")}"

@@ -71,5 +71,6 @@ test meddling {
   [(:dropped_larva, 6)]          => "You dropped 6 larvae."
   [(:dug, 1), (:called_rain, 1)] => "You dug 1 puddle and called for rain."
   [(:deepened, 2), (:netted, 1), (:called_rain, 3)] => "You deepened 2 puddles, netted 1 puddle and called for rain 3 times."
+  [(:dug, 1), (:filled, 210)]    => "You dug 1 puddle and filled in 210 puddles."
   [(:shaded, 3), (:unshaded, 2)] => "You shaded 3 puddles and took away 2 leaves."
 }
