@@ -59,7 +59,7 @@ test "each tool acts on a tap, and on no other gesture" {
   page = visit(1280, 800)
   (_, puddle) = page.empty_puddles()[0]
   page.tap(puddle.at)
-  for tool in ["Dig", "Shade", "Larvae", "Net"] {
+  for tool in ["Dig", "Shade", "Larvae", "Net", "Fill"] {
     page.tab.click(tool)
     before = page.card()
     for gesture in Gesture.all {

@@ -54,6 +54,7 @@ pub fn tap(pixel: Vec2) {
   if @tool is some(in_hand) {
     world.use(in_hand, at) catch refusal { return explain(refusal) }
     @splashes.push(Splash { at })
+    close_card_if_filled()
   } else {
     watch(watching.under(world.forest, at, world.ticks()))
     if @subject is some(:mother(_)) { toggle_following() }
@@ -70,6 +71,16 @@ fn explain(refusal: Refusal) { toasts.show(refusal.message, duration: 2500ms) }
 pub fn switch_forests() {
   world.switch_forests()
   if @subject is some(watched) and not watched.is_shared(world.forests) { watch(none) }
+}
+
+// If it's the forest left alone that's shown, this takes away the puddles that were filled in.
+pub fn compare_from_now() {
+  world.compare_from_now()
+  close_card_if_filled()
+}
+
+fn close_card_if_filled() {
+  if @subject is some(:puddle(id)) and not world.forest.has_puddle(id) { watch(none) }
 }
 
 pub fn watch(chosen: Subject?) {

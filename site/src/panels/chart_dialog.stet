@@ -1,6 +1,7 @@
 // The dialog that compares the two forests, and the families. It reads the same from either side.
 import widgets/dialog
 import ../life/calendar
+import ../viewer
 import ../world
 import ./almanac { Verdict }
 import ./families { History, Records }
@@ -36,7 +37,7 @@ pub view ChartDialog(on.close) {
 // The forests run on behind this, so the night that it names has to stay up to date.
 view CompareFromNow(on.close) {
   fn agree() {
-    world.compare_from_now()
+    viewer.compare_from_now()
     on.close()
   }
 

@@ -12,6 +12,7 @@ type Shortcut = pick_up(Tool?) | rain | switch | pause | help
 const commands: List<Command<Shortcut>> = [
   Command { id: :pick_up(none), label: "Watch", keys: "w" },
   Command { id: :pick_up(:dig), label: "Dig", keys: "d" },
+  Command { id: :pick_up(:fill), label: "Fill", keys: "f" },
   Command { id: :pick_up(:shade), label: "Shade", keys: "s" },
   Command { id: :pick_up(:larvae), label: "Larvae", keys: "l" },
   Command { id: :pick_up(:net), label: "Net", keys: "n" },
@@ -61,6 +62,10 @@ pub view Help() {
       "Foam keeps the eggs safe until they hatch. Tadpoles need about a day more, and may be eaten, "
       "starve or dry out first. A puddle's ring shows whose young have climbed out of it, and "
       "thickens with their number."
+    </p>
+    <p>
+      "Fill turns a puddle back into bare ground. Its young are lost, even those in foam, and count "
+      "as dried. A mother who remembers it may still go back, and find it gone."
     </p>
     <h3>"Did it help?"</h3>
     <p>

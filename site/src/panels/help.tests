@@ -72,3 +72,14 @@ test "the help explains the comparison, and lists its key" {
 
   expect tab.has_text(css(".shortcuts"), "Left alone")
 }
+
+test "Fill is next to Dig, and has its key, its hint and its lines in the help" {
+  tab = open_tab("/")
+  expect tab.texts(css(".tool")) == ["Watch", "Dig", "Fill", "Shade", "Larvae", "Net", "Rain"]
+  tab.press("f")
+  expect tab.texts(css(".tool[aria-pressed=true]")) == ["Fill"]
+  expect tab.has_text(css(".hint"), "Tap a puddle to fill it in")
+  tab.click("Help")
+  expect tab.has_text(css(".help"), "Fill turns a puddle back into bare ground.")
+  expect tab.has_text(css(".shortcuts"), "Fill")
+}

@@ -28,10 +28,10 @@ pub view PuddleCard(id: PuddleId, children: view()) {
 }
 
 fn in_other_forest(id: PuddleId) -> Text {
-  if not world.forests.is_in_both(id) { return "It isn't there in the forest left alone." }
+  place = if world.is_showing_alone { "your forest" } else { "the forest left alone" }
+  if not world.forests.is_in_both(id) { return "It isn't there in {place}." }
   other = if world.is_showing_alone { world.forests.own } else { world.forests.alone }
   grown = Family.all.sum(family => other.nursery.ledger.survivors_of(id, family))
-  place = if world.is_showing_alone { "your forest" } else { "the forest left alone" }
   "In {place}, {grown.with_noun("frog has", "frogs have")} climbed out of it."
 }
 

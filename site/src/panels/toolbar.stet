@@ -22,6 +22,7 @@ pub view Toolbar() {
     <div role="group" aria-label="Tools">
       <ToolButton tool={none} label="Watch" icon={icons.eye}/>
       <ToolButton tool={:dig} label="Dig" icon={icons.shovel}/>
+      <ToolButton tool={:fill} label="Fill" icon={icons.droplet_off}/>
       <ToolButton tool={:shade} label="Shade" icon={icons.leaf}/>
       <ToolButton tool={:larvae} label="Larvae" icon={icons.bug}/>
       <ToolButton tool={:net} label="Net" icon={icons.bug_off}/>

@@ -65,7 +65,7 @@ fn hopping(progress: F32, hops: F32) -> (F32, F32) {
 pub fn froglets(forest: Forest, ticks: F64) -> List<Figure> {
   var figures = List<Figure>()
   for passing in forest.nursery.passings {
-    if passing.fate != :grown { continue }
+    if passing.fate != :grown or not forest.has_puddle(passing.brood.puddle) { continue }
     for k in 0..passing.count { figures.push(froglet_figure(forest, passing, k, ticks)) }
   }
 

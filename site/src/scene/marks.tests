@@ -3,7 +3,8 @@ import ../life/calendar
 
 test "over a puddle, every tool outlines it, clear of its water" {
   forest = Forest(1)
-  tool: Tool? = each(none, some(Tool.dig), some(Tool.shade), some(Tool.larvae), some(Tool.net))
+  tool: Tool? =
+    each(none, some(Tool.dig), some(Tool.fill), some(Tool.shade), some(Tool.larvae), some(Tool.net))
   for puddle in forest.puddles {
     outline = try aim(forest, tool, puddle.at + vec2(puddle.radius * 0.9, 0.0), 0.0)
     expect outline.at == puddle.at and puddle.radius < outline.radius < puddle.radius * 2.0
@@ -16,7 +17,7 @@ test "over bare ground, only the shovel leaves a mark, which is the puddle that 
     at = vec2(700.0 + F32(k % 20) * 20.0, 350.0 + F32(k / 20) * 20.0)
     if floor.puddle_at(forest.puddles, at) is not none { continue }
     expect aim(forest, none, at, 0.0) is none
-    for tool in [Tool.shade, :larvae, :net] { expect aim(forest, tool, at, 0.0) is none }
+    for tool in [Tool.fill, :shade, :larvae, :net] { expect aim(forest, tool, at, 0.0) is none }
 
     outline = aim(forest, :dig, at, 0.0)
     if forest.dig(at) is some(id) {

@@ -18,6 +18,7 @@ pub data Arc { center: Vec2, radius: F32, width: F32, from: F32, to: F32, color:
 pub fn arcs(forest: Forest) -> List<Arc> {
   var all = List<Arc>()
   for id, puddle in forest.puddles {
+    if puddle.is_filled { continue }
     counts = Family.all.map(family => forest.nursery.ledger.survivors_of(id, family))
     total = F32(counts.sum())
     width = min(0.8 + total.sqrt() * 0.2, widest)

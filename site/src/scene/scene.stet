@@ -28,7 +28,7 @@ pub type Scene {
 }
 
 pub fn Scene.new(forest: Forest) -> Scene {
-  // It's made again when a lost GPU comes back, so dug puddles mustn't move the plants.
+  // It's made again when a lost GPU comes back, so digging and filling mustn't move the plants.
   first_puddles = forest.puddles[..floor.starting_puddles]
   Scene {
     litter: gpu.Buffer.of(ground.litter()),
@@ -93,7 +93,7 @@ fn Scene.draw_ground(self, edit pass: RenderPass, sky: Sky) {
 }
 
 fn draw_puddles(edit pass: RenderPass, forest: Forest, sky: Sky) {
-  pools = gpu.Buffer.of(forest.puddles.map(Pool.of))
+  pools = gpu.Buffer.of(forest.puddles.filter(puddle => not puddle.is_filled).map(Pool.of))
   pass.draw_quads(pools, :alpha, pool => pool.quad(), (pixel, pool) => pool.color_at(pixel, sky))
   arcs = gpu.Buffer.of(rings.arcs(forest))
   pass.draw_quads(arcs, :alpha, arc => arc.quad(), (pixel, arc) => arc.color_at(pixel, sky))
