@@ -2,7 +2,7 @@
 import shading { Vec2 }
 import test_tabs { TestColor, css, wait }
 import ./comparing { verdict }
-import ./keeping { kept_forests }
+import ./keeping { kept_forests, returning_mother }
 import ./life/calendar
 import ./life/comparison { Comparison }
 import ./life/floor
@@ -10,6 +10,7 @@ import ./life/forest { Forest }
 import ./life/puddle { Puddle }
 import ./life/tool { Refusal, Tool }
 import ./looking { Visit, is_foam, is_red, is_water, visit, visit_both }
+import ./panels/wording
 import ./rules/family { Family }
 import ./rules/mother { PuddleId }
 import ./scene/frogs
@@ -293,4 +294,26 @@ test "in a new forest, 210 puddles can be filled in, and then one more for each 
   page.tap(places[100])
   expect page.tab.is_visible(Refusal.too_few.message)
   expect page.mark_of(4) == ["You dug 1 puddle and filled in 1 puddle."]
+}
+
+test "a mother's card keeps her find of a filled puddle, and says when she finds it gone" {
+  set_time_limit(480s)
+  var forest = world.opening_forest()
+  while returning_mother(forest) is none { forest.step() }
+  var page = visit_both(Comparison(forest), 1280, 800)
+  (frog, find) = try returning_mother(page.forest)
+  mother = copy page.forest.nursery.ledger.mother(frog.id)
+  row = ".finds li:nth-child({(try mother.finds.find(find)) + 1})"
+  page.click(frog.place(F64(page.forest.now)))
+  page.tab.click("Follow")  // This stops the camera from going to her.
+  page.use("Fill", page.forest.puddles[find.puddle].at)
+  expect page.tab.texts(css(".inspector h2")) == ["{mother.name} Follow"]
+  expect page.tab.texts(css(".found")) == mother.finds.map(wording.found)
+  expect page.tab.texts(css("{row} .news")) == ["It has been filled in since."]
+  expect page.tab.has_text(css(".doing"), "She's going back")
+
+  page.play_until(later => later.now >= frog.ends)
+  expect page.tab.texts(css("{row} .found")) == [wording.found(find)]
+  expect page.tab.texts(css("{row} .news")) == ["She went back, and found it filled in."]
+  expect page.tab.count(css("{row} .nest")) == 0
 }

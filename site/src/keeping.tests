@@ -74,7 +74,7 @@ test "a reload keeps what the viewer did, and tells a mother nothing of it" {
 }
 
 // A mother near the middle who has just turned back for her first nest, and the find that it's in.
-fn returning_mother(forest: Forest) -> (Frog, Find)? {
+pub fn returning_mother(forest: Forest) -> (Frog, Find)? {
   for frog in forest.frogs {
     :going_back(puddle, _) = frog.errand else continue
     mother = forest.nursery.ledger.mother(frog.id)

@@ -51,7 +51,9 @@ view FindRow(number: Int, find: Find, mother: Mother) {
       if mother.nests.first_where(nest => nest.puddle == find.puddle) is some(nest) {
         <p class="nest">{wording.progress_of(nest)}</p>
       }
-      if wording.unknown_to_her(find, world.forest.puddles[find.puddle]) is some(news) {
+      if mother.found_gone.has(find.puddle) {
+        <p class="news">"She went back, and found it filled in."</p>
+      } else if wording.unknown_to_her(find, world.forest.puddles[find.puddle]) is some(news) {
         <p class="news">{news}</p>
       }
     </div>

@@ -43,6 +43,7 @@ pub fn found(find: Find) -> Text {
 
 // What has gone wrong with a puddle since she tasted it, which she has no way to know.
 pub fn unknown_to_her(find: Find, now: Puddle) -> Text? {
+  if now.is_filled { return "It has been filled in since." }
   if now.is_dry() and find.dry_risk < 100 { return "It has dried out since." }
   if now.larvae.size > find.larvae { return "It has {larvae(now.larvae.size)} now." }
   none

@@ -54,6 +54,8 @@ test "the viewer is told what has changed since she tasted" {
   expect unknown_to_her(calm, puddle) == "It has 1 larva now."
   puddle.step(0, false)
   expect unknown_to_her(calm, puddle) == "It has dried out since."
+  puddle.fill()
+  expect unknown_to_her(calm, puddle) == "It has been filled in since."
 }
 
 test verdict {
