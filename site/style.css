@@ -168,6 +168,11 @@ dialog h2 { font: 600 20px var(--font-heading); }
   .hint { font-size: 12px; }
 }
 
+/* At these widths, the tools only just fit on one row, or beside the other buttons. */
+@media (max-width: 340px), (min-width: 560px) and (max-width: 600px), (min-width: 761px) and (max-width: 810px) {
+  .toolbar .tool { min-width: 32px; padding-inline: 5px; }
+}
+
 /* Upright, the inspector sits above the toolbar, and Camera.middle keeps clear of it. */
 @media (max-width: 760px) and (orientation: portrait) {
   .inspector { inset: auto 8px 150px; width: auto; max-height: 26%; gap: 3px; }

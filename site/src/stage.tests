@@ -174,3 +174,30 @@ test "with the keyboard alone, a tool can be used on the puddle that's farthest 
   expect page.card()[2] == "It has 1 larva."
   expect not page.is_covered(middle)
 }
+
+test "in a window of any shape, every button of the toolbar is whole and can be tapped" {
+  set_time_limit(480s)
+  page = visit()
+  for (width, height) in windows + [(320, 568)] {
+    page.tab.resize(width, height)
+    bar = page.tab.bounding_box(css(".toolbar"))
+    buttons = page.tab.bounding_boxes(css(".toolbar button"))
+    expect buttons.size == 14 and not page.tab.overflows_horizontally(css(".toolbar, .tool"))
+    for k, box in buttons {
+      expect bar.x <= box.x and box.x + box.width <= bar.x + bar.width
+      expect min(box.width, box.height) >= 30.0
+        and buttons[..k].all(other => not other.overlaps(box))
+    }
+  }
+
+  for tool in ["Dig", "Fill", "Shade", "Larvae", "Net", "Watch"] {
+    page.tab.tap(tool)
+    expect page.tab.texts(css(".tool[aria-pressed=true]")) == [tool]
+    boxes = page.tab.bounding_boxes(css(".panel, .hint"))
+    expect boxes.size == 4
+    for k, box in boxes {
+      expect box.x >= 0.0 and box.x + box.width <= 320.0 and box.y + box.height <= 568.0
+      expect boxes[..k].all(other => not other.overlaps(box))
+    }
+  }
+}
