@@ -2,6 +2,7 @@
 import widgets/toasts
 import widgets/tooltips
 import ./life/comparison { Comparison }
+import ./life/forest { Forest }
 import ./life/frog { Frog }
 import ./life/nursery { Nursery }
 import ./panels/almanac { Almanac }
@@ -18,6 +19,7 @@ claim never uses Mother.remember except [Frog.step]
 claim never uses Mother.find_gone except [Frog.step]
 claim never uses Mother.lay except [Frog.step]
 claim never uses Mother.settle except [Nursery.live_an_hour, Nursery.dry_out]
+claim never uses Nursery.dry_out except [Forest.fill]
 
 // Nothing but "Compare from now" copies the viewer's forest over the one left alone.
 claim never uses Comparison.start_afresh except [world.compare_from_now]

@@ -382,7 +382,13 @@ test "whatever tools were used, the picture is the same when a lost GPU comes ba
   ferns = plants.ferns(puddles).chunks(8).list().map(fronds => fronds[0].root)
   clumps = plants.mushrooms(puddles).chunks(5).list().map(caps => caps[0].at)
   spots = (ferns + clumps).filter(spot => (spot - floor.size / 2.0).length() < 480.0)
-  for (tool, count) in [("Dig", spots.size), ("Shade", 4), ("Larvae", 4), ("Net", 2), ("Fill", spots.size)] {
+  for (tool, count) in [
+    ("Dig", spots.size),
+    ("Shade", 4),
+    ("Larvae", 4),
+    ("Net", 2),
+    ("Fill", spots.size),
+  ] {
     page.tab.click(tool)
     for spot in spots[..count] { page.tap(spot) }
   }

@@ -123,7 +123,13 @@ test "each tool, and a call for rain, is kept at once" {
   set_time_limit(480s)
   var page = visit()
   (_, puddle) = page.empty_puddles()[0]
-  for (label, tool) in [("Dig", Tool.dig), ("Shade", :shade), ("Larvae", :larvae), ("Net", :net), ("Fill", :fill)] {
+  for (label, tool) in [
+    ("Dig", Tool.dig),
+    ("Shade", :shade),
+    ("Larvae", :larvae),
+    ("Net", :net),
+    ("Fill", :fill),
+  ] {
     page.tab.click(label)
     page.click(puddle.at)
     _ = tool.use(edit page.forest, puddle.at)

@@ -190,7 +190,9 @@ fn Forest.hiding_place(self, edit dice: Rng) -> Vec2 {
   floor.random_place(edit dice)
 }
 
-pub fn Forest.has_puddle(self, id: PuddleId) -> Bool { id < @puddles.size and not @puddles[id].is_filled }
+pub fn Forest.has_puddle(self, id: PuddleId) -> Bool {
+  id < @puddles.size and not @puddles[id].is_filled
+}
 
 pub fn Forest.name_of(self, mother: MotherId) -> Text { @nursery.ledger.mother(mother).name }
 
@@ -224,6 +226,8 @@ pub fn Forest.fill(edit self, id: PuddleId) -> Bool {
 
   claim @puddles.size == old @puddles.size
     and every other, puddle in @puddles { other == id or identical(puddle, (old @puddles)[other]) }
+
+  claim before Nursery.dry_out(_, emptied) { emptied == id }
 
   if @puddles.count(puddle => not puddle.is_filled) <= fewest_puddles { return false }
   @puddles[id].fill()

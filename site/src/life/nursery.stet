@@ -144,7 +144,7 @@ pub fn Nursery.dry_out(edit self, puddle: PuddleId, now: Tick) {
     fate == :dried and (old @ledger).mothers[mother].nests[nest].puddle == puddle
   }
 
-  for brood in @broods.filter(brood => brood.puddle == puddle) {
+  while @broods.first_where(brood => brood.puddle == puddle) is some(brood) {
     @settle(brood, :dried, @size_of(brood), now)
   }
 }

@@ -17,10 +17,19 @@ pub table Refusal | message: Str {
 }
 
 // What a tap or a call for rain did.
-pub type Meddling = dug | deepened | filled | shaded | unshaded | dropped_larva | netted | called_rain
+pub type Meddling =
+  | dug
+  | deepened
+  | filled
+  | shaded
+  | unshaded
+  | dropped_larva
+  | netted
+  | called_rain
 
 pub fn Tool.use(self, edit forest: Forest, at: Vec2) -> Meddling {
-  claim forest.nursery.ledger.has_only_waited(old forest.nursery.ledger) and identical(forest.frogs, old forest.frogs)
+  claim forest.nursery.ledger.has_only_waited(old forest.nursery.ledger)
+    and identical(forest.frogs, old forest.frogs)
   claim self == :fill or identical(forest.nursery, old forest.nursery)
 
   found = floor.puddle_at(forest.puddles, at)

@@ -58,15 +58,12 @@ spec fn is_spent(mother: Mother, find: Find) -> Bool {
 pub fn choose(mother: Mother, has_time: Bool, here: PuddleId? = none) -> Choice {
   // She lays only eggs that she has, in the best of the open puddles that she has visited.
   claim if result is :lay(chosen, eggs) {
-    mother.finds.has(chosen)
-      and not is_spent(mother, chosen)
-      and 1 <= eggs <= mother.eggs.unlaid
+    mother.finds.has(chosen) and not is_spent(mother, chosen) and 1 <= eggs <= mother.eggs.unlaid
   }
 
   claim if result is :lay(chosen, _) {
     every other in mother.finds {
-      is_spent(mother, other)
-        or appeal(mother.family, other) <= appeal(mother.family, chosen)
+      is_spent(mother, other) or appeal(mother.family, other) <= appeal(mother.family, chosen)
     }
   }
 
@@ -109,9 +106,8 @@ pub fn choose(mother: Mother, has_time: Bool, here: PuddleId? = none) -> Choice 
   // She never lays in a puddle that she found dry, and never gives up while she has any hope.
   claim if result is :lay(chosen, _) { chosen.dry_risk < 100 }
   claim if result is :keep_eggs and mother.eggs.unlaid > 0 {
-    mother.finds.size == 5 and every find in mother.finds {
-      is_spent(mother, find) or appeal(mother.family, find) == 0
-    }
+    mother.finds.size == 5
+      and every find in mother.finds { is_spent(mother, find) or appeal(mother.family, find) == 0 }
   }
 
   if mother.eggs.unlaid == 0 { return :keep_eggs }
