@@ -31,23 +31,25 @@ They hold in both forests, which are run by the same code.
 **A mother compares only puddles that she has visited, using what she found at the time.**
 - Proved of what she knows: she gains a find only by finishing a taste, and it has that puddle's
   larvae, room and risk of drying at that moment. She has five finds at most, one to a puddle, and
-  nothing changes an earlier one. The viewer's tools change no mother.
+  nothing changes an earlier one. She learns that a find is gone only by getting back to it. The
+  viewer's tools change nothing that she knows, nor her errand, nor the eggs that she still has.
 - Proved of where she goes: each errand, and so her pick of the next hollow, is worked out from her
-  own state, the time, chance and where the hollows lie. Nothing in any puddle comes into it but her
-  finds. She goes where she chose, doesn't taste again when she goes back, and is never searching or
-  going back by day.
-- Proved of her choice: she lays in the find that appeals most to her of those that don't have her
-  nest already, and never in one that she found dry. She splits her clutch only if both parts have
-  ten eggs or more, and her next errand when the nest is made will be to take the rest to another
-  puddle. She gives up with eggs left only when she has no taste left and every unused find seemed
-  hopeless, or it's day. More larvae, more tadpoles or a greater risk of drying never make a puddle
-  appeal more, and every family minds each of them. She has nests only in puddles that she has
-  visited, and one to a puddle.
+  own state, the time, chance, where the hollows lie and which have been filled in. Nothing in any
+  puddle comes into it but her finds. She goes where she chose, doesn't taste again when she goes
+  back, and is never searching or going back by day.
+- Proved of her choice: she lays in the find that appeals most to her of those that are unused, and
+  never in one that she found dry. A find is used once it has her nest, or she has found it gone.
+  She splits her clutch only if both parts have ten eggs or more, and her next errand when the nest
+  is made will be to take the rest to another puddle. She gives up with eggs left only when she has
+  no taste left and every unused find seemed hopeless, or it's day. More larvae, more tadpoles or a
+  greater risk of drying never make a puddle appeal more, and every family minds each of them. She
+  has nests only in puddles that she has visited, and one to a puddle.
 - Only tested: that the forest moves each frog on at every tick, and hands her its puddles as they
   are then; adding up the young that she finds, and how much room the water gives; that she picks a
   near hollow, and is at its shore when she tastes or lays; how much each family minds each danger,
   when a find is good enough to stop at, and how many eggs go in each nest; that she ever splits her
-  clutch, and then gets to the next puddle before dawn; and which ticks are night.
+  clutch, and then, if none has been filled in, gets to the next puddle before dawn; and which ticks
+  are night.
 
 **Her nests never hold more eggs than she carried.**
 - Proved: the eggs that she has laid and those that she still has always add up to her clutch, and
@@ -61,9 +63,9 @@ They hold in both forests, which are run by the same code.
   them, and the forest's are the five families' added up. A survivor is credited to its nest's
   puddle and its mother's family, and to no other.
 - Proved of the young: each nest that still has any is one brood, in that puddle, and there are no
-  other broods. Nothing befalls eggs in foam. Tadpoles are eaten only where there are larvae, starve
-  only where they outnumber the room, dry out only in a dry puddle, and leave only from a wet one,
-  once they're fully grown.
+  other broods. Nothing befalls eggs in foam, unless their puddle is filled in. Tadpoles are eaten
+  only where there are larvae, starve only where they outnumber the room, dry out only in a puddle
+  that's dry or filled in, and leave only from a wet one, once they're fully grown.
 - Only tested: how fast the young hatch and grow; that those fates do come, and to how many;
   counting a puddle's tadpoles; when a mother is forgotten; and that the panels, tadpoles, froglets
   and rings show what the ledger has.
@@ -76,8 +78,8 @@ equal too, she takes the one that she's at, or else the earliest. This is proved
 unused find that's better than hopeless, she tries another hollow, however late in the night it is.
 So no mother turns for home by night with eggs while she still has a taste left. One who has
 somewhere to lay starts no new visit in the last 3 hours 40 minutes.
-- Proved of each step that a frog takes, given five puddles or more. That the forest hands her all
-  of its puddles is only tested.
+- Proved of each step that a frog takes, while there's a puddle left that she hasn't tasted. That
+  the forest hands her all of its puddles is only tested.
 
 **She never lays twice in one puddle,** even if she then has to take the rest of her eggs home. This
 is proved.
@@ -105,6 +107,16 @@ it's used, both forests run just as they did before there was a Fill.
   gone only when she arrives, and then chooses again with the eggs that she has. One who's tasting
   or whipping up foam there stops at the next tick. Bare ground gives her no find, and costs her no
   taste.
+- Proved: no tick, shower or tool brings a filled puddle back, and it has no water, leaf or larvae.
+  Nothing else fills one in. A fill is refused just when ten or fewer are left, and then changes
+  nothing. Otherwise that puddle has no brood left, the only young that are touched are its own,
+  which count as dried, and every other puddle is as it was. No step of a mother's sets her
+  searching toward a filled puddle, or leaves her tasting or laying at one. The forests read back
+  from their JSON with the same puddles filled.
+- Only tested: that a tap fills the puddle that's under it; that dragonflies pass it by; that a
+  mother who has tasted it acts just the same until she gets back there; that Dig can use the
+  ground; the picture, the cards and the words; and that forests with no Fill run as they did, which
+  is checked against checksums that the earlier code gave.
 
 **Nothing that the viewer does reaches the forest left alone,** short of starting it afresh, and
 until they meddle the two are the same. It runs in step with the viewer's forest, by the same rules.
@@ -148,6 +160,7 @@ or loses an egg, and tells no mother anything that she didn't find herself.
   the tool in hand aren't kept. An old forest opens about as quickly as a young one.
 - Both forests, the nights and their marks are kept together, and the page always opens on the
   viewer's own. "Compare from now" counts as meddling for which tab is kept, and switching doesn't.
+- Forests that were kept before there was a Fill open with nothing lost.
 - A forest that was kept before there were two opens with nothing lost and no warning. It's compared
   from that moment, and its nights are listed from its next dusk.
 - With nothing kept, the page opens on Night 3. If what's kept can't be read, or its eggs don't add
@@ -161,8 +174,8 @@ or loses an egg, and tells no mother anything that she didn't find herself.
   no two mothers share a name, and each frog's errand is one that her finds allow. That goes for
   both forests. They read back from their JSON just as they were, with their nights and marks.
 - Only tested: the wrapping of that JSON with a version, the pause and a checksum, which turns away
-  any other damage; opening a forest from before there were two; and all that the page does, which
-  is when it saves, which tab is kept, and what it asks and says.
+  any other damage; opening a forest that an earlier page kept; and all that the page does, which is
+  when it saves, which tab is kept, and what it asks and says.
 
 **A puddle's card says when it will be dry,** in hours of the page's clock, rounded up, if no rain
 falls from now on and nobody touches it. During a shower it counts as if the rain had just stopped.
@@ -186,14 +199,17 @@ has.
 Nothing about the picture is proved. Tests open the page on a software GPU and look for puddles,
 dry beds, mothers, foam, tadpoles, froglets, rings, larvae and the ripples of their bites,
 dragonflies, shade leaves, a mother's trail, the pointer's outlines and splash, plants, fireflies
-and rain. They also use the tools by mouse and by keyboard, and check in 14 shapes of window that no
-panel hides another, or the mother who's followed. Others check that no find's pin covers her. It
-hasn't been run on a real GPU.
+and rain, and for the bare ground that Fill leaves. They also use the tools by mouse and by keyboard,
+and check in 14 shapes of window that no panel hides another, or the mother who's followed, and that
+every button of the toolbar is whole. Others check that no find's pin covers her. It hasn't been run
+on a real GPU.
 
 ## Where the brief was silent
 
 - A mother has one night. Eggs that she takes home stay counted as unlaid. She keeps none back from
   a nest unless, once it's made, she'll have time to search or to get back to her other finds.
+- Time to search is the same 3 hours 40 minutes however few puddles are left. So where they're
+  scarce, dawn may catch her on her way to the next with the rest of her clutch.
 - She picks the next hollow to visit by nearness and chance, so she can waste a visit on a dry one.
 - She counts eggs in foam as part of a puddle's crowd, which her find gives as in "101 young, room
   for 124". Foam keeps them safe until they hatch, from everything but Fill.
@@ -217,7 +233,8 @@ hasn't been run on a real GPU.
   A family that has raised more frogs in one still sends out more there, and the extra ones have no
   twins. Twins have the same name unless, in one forest, another mother has taken it.
 - Rain that's called during a shower still makes it go on for longer, in the viewer's forest only.
-- "Compare from now" leaves no mark, and makes the earlier nights the same in both forests too.
+- "Compare from now" leaves no mark, and makes the earlier nights the same in both forests too. If
+  the open card is of a puddle that this takes out of the forest left alone, it closes.
 - The families' chart and table are of the viewer's forest, from either side.
 - A new forest is shown from the viewer's side. A switch that closes a mother's card also ends the
   page's own tour of the mothers, as "Stop watching" does.
@@ -230,7 +247,9 @@ hasn't been run on a real GPU.
 It's all in site/src. `rules/` has the rules for mothers and eggs, in whole numbers. `life/` is the
 forest, which moves a tick at a time and knows nothing of the page. Both have claims.
 `life/comparison.stet` runs two forests side by side. Anything that's left to chance has to take its
-own dice from `life/luck.stet`, or meddling in one place would change the luck in another.
+own dice from `life/luck.stet`, or meddling in one place would change the luck in another. A puddle's
+id is its place in the forest's list, so one that's filled in stays there, marked `is_filled`, and
+whatever goes through that list has to pass it by.
 
 `scene/` draws a forest, with each shape cut out of a quad by its shader. `panels/` has the text and
 buttons, and `world.stet` and `viewer.stet` hold the page's state. `life/snapshot.stet` turns the
