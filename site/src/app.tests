@@ -3,6 +3,7 @@ import test_tabs { TestColor, css, open_tab, wait }
 import ./looking {
   Visit, dry_spell, family_shown, is_black, is_foam, is_leaf, is_red, is_water, visit, visit_kept,
 }
+import ./keeping
 import ./life/calendar
 import ./life/floor
 import ./life/forest { Forest }
@@ -382,15 +383,19 @@ test "whatever tools were used, the picture is the same when a lost GPU comes ba
   ferns = plants.ferns(puddles).chunks(8).list().map(fronds => fronds[0].root)
   clumps = plants.mushrooms(puddles).chunks(5).list().map(caps => caps[0].at)
   spots = (ferns + clumps).filter(spot => (spot - floor.size / 2.0).length() < 480.0)
-  for (tool, count) in [
-    ("Dig", spots.size),
-    ("Shade", 4),
-    ("Larvae", 4),
-    ("Net", 2),
-    ("Fill", spots.size),
-  ] {
+  for (tool, count) in [("Dig", spots.size), ("Shade", 4), ("Larvae", 4), ("Net", 2)] {
     page.tab.click(tool)
     for spot in spots[..count] { page.tap(spot) }
+  }
+
+  // These are the forest's own puddles, which the plants keep clear of.
+  wait(3s)
+  page.tab.click("Fill")
+  inner = page.inner_puddles()
+  nearest = spots[..6].filter_map(spot => inner.min_by(((_, one)) => (one.at - spot).length()))
+  for id in Set.of(nearest.map(((id, _)) => id)) {
+    page.tap(puddles[id].at)
+    expect keeping.kept_forests(page.tab).own.puddles[id].is_filled
   }
 
   page.redraw()
