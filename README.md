@@ -26,60 +26,66 @@ It needs a browser that has WebGPU.
 
 ## Its rules
 
-They hold in both forests, which are run by the same code.
+They hold in both forests, which are run by the same code. A mother's *find* is what she learned by
+tasting one puddle. She's *forgotten* at the first dusk when none of her young are still developing.
+A *tick* is one step of the forest, and there are 30 to its hour.
+
+The proofs have three gaps in common:
+- They follow a mother, her young or a puddle one step at a time. It's only tested that the forest
+  moves them all on at each tick, and gives each step the real puddles and weather.
+- They stop short of the page. It's only tested that each button, key and tap does what it says, and
+  that the panels and the picture show what the forest has.
+- They don't rule out a panic from a check that's made as the page runs, such as that a puddle
+  exists, or that a nest loses no more young than it has.
 
 **A mother compares only puddles that she has visited, using what she found at the time.**
 - Proved of what she knows: she gains a find only by finishing a taste, and it has that puddle's
   larvae, room and risk of drying at that moment. She has five finds at most, one to a puddle, and
-  nothing changes an earlier one. She learns that a find is gone only by getting back to it. The
-  viewer's tools change nothing that she knows, nor her errand, nor the eggs that she still has.
-- Proved of where she goes: each errand, and so her pick of the next hollow, is worked out from her
-  own state, the time, chance, where the hollows lie and which have been filled in. Nothing in any
-  puddle comes into it but her finds. She goes where she chose, doesn't taste again when she goes
-  back, and is never searching or going back by day.
-- Proved of her choice: she lays in the find that appeals most to her of those that are unused, and
-  never in one that she found dry. A find is used once it has her nest, or she has found it gone.
-  She splits her clutch only if both parts have ten eggs or more, and her next errand when the nest
-  is made will be to take the rest to another puddle. She gives up with eggs left only when she has
-  no taste left and every unused find seemed hopeless, or it's day. More larvae, more tadpoles or a
-  greater risk of drying never make a puddle appeal more, and every family minds each of them. She
-  has nests only in puddles that she has visited, and one to a puddle.
-- Only tested: that the forest moves each frog on at every tick, and hands her its puddles as they
-  are then; adding up the young that she finds, and how much room the water gives; that she picks a
-  near hollow, and is at its shore when she tastes or lays; how much each family minds each danger,
-  when a find is good enough to stop at, and how many eggs go in each nest; that she ever splits her
-  clutch, and then, if none has been filled in, gets to the next puddle before dawn; and which ticks
-  are night.
+  none ever changes. She learns that a find is gone only by getting back to it. No tool changes what
+  she knows, what she's doing or the eggs that she still has.
+- Proved of what she does next: she knows where the puddles lie and which have been filled in, but
+  of what's in them she knows only her finds. She doesn't taste again when she goes back, and is
+  never searching or going back by day.
+- Proved of where she lays: only in a puddle that she has visited, and never in one that she found
+  dry. She picks the find that appeals most, leaving out any that has her nest or that she has found
+  gone. More larvae, more tadpoles or a greater risk of drying never make a puddle appeal more, and
+  every family minds all three.
+- Proved of her clutch: she splits it only if both parts have ten eggs or more, and she can then set
+  off with the rest. By night, she gives up with eggs left only when there's nothing more that she
+  can taste, and every find that she could still use seemed hopeless.
+- Only tested: counting the young that she finds, and how much room the water gives; that she picks
+  a near puddle, and really hops to its shore; how much each family minds each danger, when a find
+  is good enough to stop at, and how many eggs go in each nest; that she ever splits her clutch; and
+  which hours are night.
+- Nothing proves that she gets where she's going before dawn. It's tested for a split clutch in a
+  forest with no Fill. Where puddles are scarce she often doesn't, and takes her eggs home.
 
 **Her nests never hold more eggs than she carried.**
 - Proved: the eggs that she has laid and those that she still has always add up to her clutch, and
-  no nest has more young than were laid in it. A frog lays either the eggs that she chose to or all
-  that she has left, and never asks to lay more than she has.
+  no nest has more young than were laid in it.
 
 **Every egg is accounted for as unlaid, developing, lost or grown into a frog.**
-- Proved of the counts: those four add up to each mother's clutch, and for the whole forest they add
-  up to all the eggs that mothers have brought into it. Each step of the ledger changes the named
-  mother as asked, and no other. A family's totals change just as its own mothers' do and outlast
-  them, and the forest's are the five families' added up. A survivor is credited to its nest's
-  puddle and its mother's family, and to no other.
-- Proved of the young: each nest that still has any is one brood, in that puddle, and there are no
-  other broods. Nothing befalls eggs in foam, unless their puddle is filled in. Tadpoles are eaten
-  only where there are larvae, starve only where they outnumber the room, dry out only in a puddle
-  that's dry or filled in, and leave only from a wet one, once they're fully grown.
+- Proved of the counts: those four add up to each mother's clutch, and for the whole forest to all
+  the eggs that mothers have brought into it. Each egg counts for its own mother and her family
+  alone, and stays in the family's totals once she's forgotten. The five families add up to the
+  forest. A grown frog counts for the puddle that it was laid in, and no other.
+- Proved of the young: every developing egg is in the puddle that it was laid in. Nothing befalls
+  eggs in foam, unless their puddle is filled in. Tadpoles are eaten only where there are larvae,
+  starve only where they outnumber the room, and dry out only in a puddle that's dry or filled in.
+  They climb out only from a wet one, once they're fully grown.
 - Only tested: how fast the young hatch and grow; that those fates do come, and to how many;
-  counting a puddle's tadpoles; when a mother is forgotten; and that the panels, tadpoles, froglets
-  and rings show what the ledger has.
+  counting a puddle's tadpoles; and when a mother is forgotten.
 
-**A tie goes to the roomier puddle.** Of unused finds that appeal equally, she takes the one that had
-the most spare room when she tasted it: its room less its young, which may be below zero. If that's
-equal too, she takes the one that she's at, or else the earliest. This is proved.
+**A tie goes to the roomier puddle.** Of the finds that she could use and that appeal equally, she
+takes the one that had the most spare room when she tasted it: its room less its young, which may be
+below zero. If that's equal too, she takes the one that she's at, or else the earliest. This is
+proved.
 
-**A mother with nowhere to lay searches until dawn.** If she has eggs, fewer than five finds, and no
-unused find that's better than hopeless, she tries another hollow, however late in the night it is.
-So no mother turns for home by night with eggs while she still has a taste left. One who has
-somewhere to lay starts no new visit in the last 3 hours 40 minutes.
-- Proved of each step that a frog takes, while there's a puddle left that she hasn't tasted. That
-  the forest hands her all of its puddles is only tested.
+**A mother with nowhere to lay searches until dawn.** If she has eggs, fewer than five finds, and
+none that she could use that's better than hopeless, she tries another puddle, however late in the
+night it is. So no mother turns for home by night with eggs while she still has a taste left. One
+who has somewhere to lay starts no new visit in the last 3 hours 40 minutes. This is proved, so long
+as there's a puddle that she hasn't tasted.
 
 **She never lays twice in one puddle,** even if she then has to take the rest of her eggs home. This
 is proved.
@@ -89,11 +95,9 @@ shrunken puddle takes a little longer to reach, though she never picks by that.
 
 **No two mothers share a name.** Among those who belong to the latest night or still have young,
 every name is different, and a mother's name never changes. Names are short, and come round again.
-- Proved: all the mothers in the ledger, which has those, have different names, and no step changes
-  one.
+- Proved: those names are all different, and none changes.
 - Checked each time that a mother arrives, with a panic if not: that one of the 305 names is free.
   By the tests, no more than 240 are ever taken.
-- Only tested: that the cards show her name, and that it fits on a phone.
 
 **A puddle that's been filled in stays gone,** through rain and reloads. Fill, or F, makes a wet or
 a dry puddle bare ground at once, by night or day, and closes its card. No mother or dragonfly picks
@@ -107,44 +111,44 @@ it's used, both forests run just as they did before there was a Fill.
   gone only when she arrives, and then chooses again with the eggs that she has. One who's tasting
   or whipping up foam there stops at the next tick. Bare ground gives her no find, and costs her no
   taste.
-- Proved: no tick, shower or tool brings a filled puddle back, and it has no water, leaf or larvae.
-  Nothing else fills one in. A fill is refused just when ten or fewer are left, and then changes
-  nothing. Otherwise that puddle has no brood left, the only young that are touched are its own,
-  which count as dried, and every other puddle is as it was. No step of a mother's sets her
-  searching toward a filled puddle, or leaves her tasting or laying at one. The forests read back
-  from their JSON with the same puddles filled.
-- Only tested: that a tap fills the puddle that's under it; that dragonflies pass it by; that a
-  mother who has tasted it acts just the same until she gets back there; that Dig can use the
-  ground; the picture, the cards and the words; and that forests with no Fill run as they did, which
-  is checked against checksums that the earlier code gave.
+- Proved of a filled puddle: it has no water, leaf or larvae, and no tick, shower or tool brings it
+  back. No mother picks it as somewhere new to visit, or tastes or lays there. No tick or shower
+  fills a puddle in.
+- Proved of filling one in: with ten or fewer left, nothing changes. With more, that puddle is
+  filled, all its young count as dried, and no other puddle or its young are touched.
+- Only tested: that a tap fills the puddle that's under it, and only with Fill in hand; that
+  dragonflies pass it by; that a mother who has tasted it acts just the same until she gets back
+  there; that Dig can use the ground; and that forests with no Fill run as they did, which is
+  checked against checksums that the earlier code gave.
 
 **Nothing that the viewer does reaches the forest left alone,** short of starting it afresh, and
 until they meddle the two are the same. It runs in step with the viewer's forest, by the same rules.
 It starts as an exact copy on a first visit, with each new forest, and when the viewer agrees to
 "Compare from now". The verdict is the difference in frogs grown, since the night of that copy.
-- Proved: no tool or call for rain changes the forest left alone, and only "Compare from now" copies
-  the viewer's over it, which leaves theirs and its marks as they were. At each tick, each forest
-  goes on just as it would by itself, so two that are the same stay the same. A refused tap changes
-  neither. The verdict's number is the difference in the two forests' survivors, and the five
-  families' differences add up to it.
-- Only tested: that the page starts a comparison at those times and asks first, the night that the
-  verdict names, and its words.
+- Proved: no tool or call for rain changes the forest left alone, and a refused tap changes neither
+  forest. Each goes on just as it would by itself, so two that are the same stay the same. "Compare
+  from now" makes an exact copy, and leaves the viewer's forest and its marks as they were. The
+  verdict's number is the difference in frogs grown, and the five families' differences add up to
+  it.
+- Only tested: that the page makes the copy at those times and no others, and the night that the
+  verdict names.
 
 **Both forests have the same luck.** No meddling moves a shower that comes by itself. Each mother,
 dragonfly and brood fares just the same in both until it meets something that differs.
-- Proved: the two have the same luck, which nothing changes, and their next shower is always due at
-  the same tick. Whenever it rains in the forest left alone, it rains in the viewer's.
-- Only tested: that a mother, brood or dragonfly parts from its twin only at a puddle that differs.
+- Proved: their chance comes from the same seed, which nothing changes, and their next shower is
+  always due at the same moment. Whenever it rains in the forest left alone, it rains in the
+  viewer's.
+- Only tested: that each creature fares the same in both until it comes to a puddle that differs.
 
 **In each forest, a night's counts add up to the eggs that its mothers carried.** The last 60 nights
 are listed, each with what has become so far of those eggs. A night is marked if the viewer meddled
 on it or on the day after it, and says how. Refused taps don't count.
-- Proved: a listed night's six counts add up to the eggs that its mothers carried. They change just
-  as those mothers' own do, no other night's change with them, and they outlast the mothers. Listing
-  a night drops just those that are 60 or more nights earlier. A mark adds one to its own night and
-  kind, and to no other of the last 60.
-- Only tested: that each dusk lists its night and credits its mothers to it; which kind of mark each
-  tool makes; and that the chart draws, and a picked night gives, those counts and marks.
+- Proved: a listed night's six counts add up to the eggs that its mothers carried. They count those
+  mothers' eggs and no others, even once the mothers are forgotten. A night leaves the list only
+  when it's 60 nights old. A mark goes to the night that it's made on, and changes no other listed
+  mark.
+- Only tested: that each dusk lists its night and credits its mothers to it, and that each tool and
+  call for rain makes a mark, of the right kind.
 
 **The viewer can look at the forest left alone, and can't touch it.** "Left alone", or A, switches
 the picture, counts and cards, and doesn't move the view. A label shows while they're there, and the
@@ -152,12 +156,13 @@ tools and Rain say why they do nothing. The verdict and the chart's dialog read 
 side. A puddle's card stays open if the puddle is in both forests, and any other card closes.
 This is only tested.
 
-**The page keeps its forest in the browser,** unasked, and opens on it next time. Left alone, it goes
-on just as it would have, and no time passes while the page is closed. Reopening the page never adds
-or loses an egg, and tells no mother anything that she didn't find herself.
-- A reload may lose the last five seconds of watching, but never the use of a tool or a call for
-  rain. A paused forest comes back paused, with nothing lost. The view, the open card, the speed and
-  the tool in hand aren't kept. An old forest opens about as quickly as a young one.
+**The page keeps its forest in the browser,** unasked, and opens on it next time. It then goes on
+just as it would have, and no time passes while the page is closed. Reopening the page never adds or
+loses an egg, and tells no mother anything that she didn't find herself.
+- In the tab that's kept, a reload may lose the last five seconds of watching, but never the use of
+  a tool or a call for rain. A paused forest comes back paused, with nothing lost. The view, the
+  open card, the speed and the tool in hand aren't kept. An old forest opens about as quickly as a
+  young one.
 - Both forests, the nights and their marks are kept together, and the page always opens on the
   viewer's own. "Compare from now" counts as meddling for which tab is kept, and switching doesn't.
 - Forests that were kept before there was a Fill open with nothing lost.
@@ -170,31 +175,25 @@ or loses an egg, and tells no mother anything that she didn't find herself.
   last opened, meddled in or given a new forest.
 - "Start a new forest" first asks, and says which night the present one has reached. Cancel or
   Escape leaves it as it is.
-- Proved: a forest is read back only if its eggs add up, no nest has more than its mother carried,
-  no two mothers share a name, and each frog's errand is one that her finds allow. That goes for
-  both forests. They read back from their JSON just as they were, with their nights and marks.
-- Only tested: the wrapping of that JSON with a version, the pause and a checksum, which turns away
-  any other damage; opening a forest that an earlier page kept; and all that the page does, which is
-  when it saves, which tab is kept, and what it asks and says.
+- Proved: both forests read back from their JSON just as they were, with their nights, marks and
+  filled puddles. Neither is read unless its eggs add up, no two mothers share a name, and each
+  mother is doing something that her finds and eggs allow.
+- Only tested: the rest of this rule. That includes when the page saves, which tab is kept, opening
+  what an earlier page kept, and the checksum that turns away any other damage.
 
 **A puddle's card says when it will be dry,** in hours of the page's clock, rounded up, if no rain
 falls from now on and nobody touches it. During a shower it counts as if the rain had just stopped.
 A mother judges drying by the same hours, as they are when she tastes: 46 or more is no risk, and 18
 or fewer is the worst for a wet puddle.
-- Proved: left alone with no rain, a puddle that's given N hours still has water after N − 1 and is
-  dry after N, at any time of day, shaded or not. A taste finds no risk, or the worst, at just those
-  limits, and finds a puddle dry only when it is. Water that will last longer never seems riskier.
-  The mothers and the drying go by the same clock.
-- Only tested: that the card shows that number by that clock, in a shower too; that every puddle
-  dries or fills at each tick; the exact risk between the two limits, and the words for it.
+- Proved: untouched and with no rain, a puddle that's given N hours still has water after N − 1 and
+  is dry after N, at any time of day, shaded or not. A taste finds no risk, or the worst, at just
+  those limits, and finds a puddle dry only when it is. Water that will last longer never seems
+  riskier.
+- Only tested: the exact risk between the two limits.
 
 It's also proved that a puddle never holds more water than its depth, that a dry one has no larvae,
-that no tick of the night adds a larva, and that the formula for a family's mothers never gives
-fewer than two.
-
-The proofs are about steps that finish. They don't rule out a panic from a check that's made as the
-page runs, such as that a puddle's id is in range, or that a fate takes no more young than a nest
-has.
+and that no dragonfly leaves a larva by night. Each family is proved to be due at least two mothers
+a night, and that they come out is only tested.
 
 Nothing about the picture is proved. Tests open the page on a software GPU and look for puddles,
 dry beds, mothers, foam, tadpoles, froglets, rings, larvae and the ripples of their bites,
