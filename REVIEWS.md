@@ -50,3 +50,58 @@ README.md allows each of these, but each could hurt a viewer.
   is 100 ticks away with 71 left, and takes 58 eggs home. Dawn caught 274 of 1,355 mothers going
   back with ten puddles left, 99 of 1,996 with 40, and none of 5,126 with 220. With ten, 128 of
   those 274 could have used their latest find. Should she count the time that it takes to get back?
+
+## 2027-01-09, a second look
+
+Two more small bugs were found. No count was wrong.
+
+**What was tried,** where the review above didn't look. All of it was on the built page, in Chromium
+with a software GPU: an emulated touch screen at 20 sizes, with pinches and drags while Fill was in
+hand; a killed browser, and one that quit cleanly; storage that's blocked, or full and then freed;
+no WebGPU; forced colors; sorting and picking in the chart's dialog as nights leave the list; and a
+forest of 1,200 nights. Two earlier pages, eb5c846 and f988f01, were built, and 28 of their saves
+were opened, filled in, run and reloaded. Over 30 nights of random tools, about 1,800 checks of the
+panels, cards and tables of both forests agreed with sums worked out separately from the save. A
+real phone, a real GPU and other browsers weren't tried.
+
+### Bugs
+
+1. **On a small phone with a touch screen, the hint lies over the card.**
+   - Input: a first visit at 320 by 568, with a touch screen, so that `(pointer: coarse)` matches.
+     Tap Fill.
+   - Right: the ticket's case 8 says that at this size "no panel hides another". With a mouse, none
+     does.
+   - Seen: the toolbar takes three rows, and is 142 pixels tall instead of 79. The card runs from
+     y = 270 to 418 and the hint from 372 to 412, so its words are printed over the mother's first
+     find. With Watch in hand it covers 23 pixels. It also happens at 320 by 480, and at widths up
+     to 335.
+   - On its side, at 568 by 320 or 640 by 360, the hint covers 23 pixels of a full card, and the
+     toolbar covers 4. At 640 by 360, neither did before Fill. These sizes are clear with a mouse,
+     so this isn't the earlier review's bug 2.
+   - At 320 wide on Night 11, "10 hours to dawn" also runs into "58 mothers".
+
+2. **A killed browser loses more than the minute that README.md allows.**
+   - Input: open the page in a new profile, and let it run at 1× for about four and a half minutes.
+     Call for rain just after Chromium has written its Local Storage folder. Wait 100 seconds, kill
+     the browser with SIGKILL, and open the page again.
+   - Right: "it may lose a minute of what it was given to keep", so the forest has that rain and its
+     mark.
+   - Seen: it was killed on Night 8, and opened on Day 6 with no notice. That's 106 seconds earlier,
+     and the rain and its mark were gone. By then, the browser's writes to disk had come 93 and 103
+     seconds apart, with a save of about 300 KB. A clean quit kept a call for rain that was made
+     just before it.
+
+### For the owner to decide
+
+- **With forced colors, as in Windows' contrast themes, the charts are blank.** Every column of the
+  chart's dialog goes, as do the bars and the families' colored dots, so nothing says which frog or
+  ring is whose. The tables and the picture still show. Should these keep their colors?
+- **Without WebGPU, the tools still work on a forest that can't be seen.** With a kept forest, under
+  "This page needs a browser that has WebGPU.", six clicks with Fill filled in two puddles for good.
+  The ticket doesn't list this among Fill's refusals. Should the tools wait for the picture?
+- **Following one mother turns into following strangers.** On a first visit, tap Delia on Night 3,
+  press F, and don't drag. When she's forgotten on Night 5, the tour starts again with Follow still
+  on, and goes to Ivy, Trini and so on, while Fill is still in hand. Should following end with her?
+
+A development build also warns in the console that site/src/scene/plants.stet:56 gives `pow` a
+negative number, for which GPUs differ. Nothing wrong showed in the picture on the software GPU.
