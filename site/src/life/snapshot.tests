@@ -1,7 +1,7 @@
 import shading { vec2 }
 import ../rules/eggs { Tally }
 import ./calendar
-import ./tool { Tool }
+import ./tool { Meddling, Tool }
 
 fn reopened(forests: Comparison) -> Comparison {
   read(Snapshot { forests }.write())?.forests else panic("it couldn't be read")
@@ -185,4 +185,21 @@ test "until Fill is used, both forests run just as they did before there was a F
   expect checksums == [868_300_464, 843_359_708, 4_098_845_417]
   expect crc.crc32(0, as_before_filling(Snapshot { forests: forests_at(5 * calendar.day) }))
     == 1_576_738_635
+}
+
+// What the page kept while its marks counted taps, and its mothers didn't count the way back. It's
+// paused on Night 1 with ten puddles left, one of which has had ten taps, and a mother has just set
+// off for a find that's too far. No later code can write this either.
+pub const kept_with_ten_puddles: Str = embed "ten_puddles.txt"
+
+test "a forest that was kept with a mother on too long a way back is read with nothing lost" {
+  snapshot = try read(kept_with_ten_puddles)
+  expect snapshot.write() == kept_with_ten_puddles
+
+  var forests = copy snapshot.forests
+  expect [Meddling.deepened, :shaded, :netted].map(kind => forests.times(1, kind)) == [3, 2, 2]
+  forests.run_for(calendar.until_dawn(forests.own.now) - 1)
+  expect forests.own.frog_abroad(180)?.errand == :going_back(198, 35)
+  forests.step()
+  expect forests.own.frog_abroad(180)?.errand == :leaving
 }
