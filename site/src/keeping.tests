@@ -1,5 +1,5 @@
 import random
-import test_tabs { BrowserTab, css, open_blank_tab, open_tab, wait }
+import test_tabs { BrowserTab, becomes_true, css, open_blank_tab, open_tab, wait }
 import ./life/calendar
 import ./life/comparison { Comparison }
 import ./life/floor
@@ -16,6 +16,14 @@ const unreadable = "The kept forest couldn't be read, so this one starts again o
 
 const refused =
   "This browser can't keep the forest, so a reload will lose what happens from now on."
+
+const passed_over = "This forest isn't being kept, because another tab's was kept in its place."
+
+// What the page's toasts say, without their buttons.
+fn notices(tab: BrowserTab) -> List<Str> {
+  shown = tab.texts(css(".toasts [data-kind]"))
+  shown.filter_map(toast => [passed_over, refused].first_where(words => toast.starts_with(words)))
+}
 
 pub fn kept_forests(tab: BrowserTab) -> Comparison {
   snapshot.read(tab.stored(:local, forest_key) else "")?.forests else panic("no forest is kept")
@@ -244,6 +252,54 @@ test "of two running tabs, the one that was dug in is kept, though the other is 
   tab = open_tab("/")
   expect tab.has_text(css(".time"), "Night 3")
   expect kept_forest(tab).puddles.size == floor.starting_puddles + 1
+}
+
+test "a tab that a second one has stopped from being kept says so, and can be kept again" {
+  set_time_limit(480s)
+  var page = visit()
+  page.tab.click("10×")
+  open_tab("/").close()
+  wait(5s)
+  expect notices(page.tab) == [passed_over]
+
+  while not page.tab.has_text(css(".time"), "Night 7") { wait(1s) }
+  page.tab.click("Pause")
+  expect calendar.day_number(kept_forest(page.tab).now) == 3
+  page.tab.click("Keep this one")
+  expect notices(page.tab) == []
+
+  before = almanac(page.tab)
+  page.reload()
+  wait(10s)
+  expect almanac(page.tab) == before and notices(page.tab) == []
+  expect kept_forests(page.tab).nights().map(night => night.marks) == List.filled(7, [])
+}
+
+test "a tab doesn't take over when the one that was dug in is closed, and says that it isn't kept" {
+  set_time_limit(480s)
+  first = visit()
+  var second = visit_kept(first.forest)
+  first.tab.click("Dig")
+  first.tap(first.clearing())
+  first.tab.close()
+  wait(4s)
+  expect notices(second.tab) == [passed_over]
+
+  second.tab.click("10×")
+  wait(7200ms)
+  expect second.tab.has_text(css(".time"), "Night 4")
+  second.reload()
+  expect second.tab.has_text(css(".time"), "Night 3") and notices(second.tab) == []
+  expect kept_forest(second.tab).puddles.size == floor.starting_puddles + 1
+}
+
+test "a tab that's the only one ever opened never says that it isn't kept" {
+  tab = open_tab("/")
+  for button in ["Rain", "Pause", "Play"] {
+    tab.click(button)
+    expect not becomes_true(20s, () => notices(tab) != [])
+    tab.reload()
+  }
 }
 
 type Act = reopen | rain | start_over | pause | idle
