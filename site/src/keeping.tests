@@ -235,6 +235,16 @@ test "with the storage full, digging still works, and the page says once that it
   expect kept_forest(page.tab).puddles.size == floor.starting_puddles + 1
 }
 
+test "each time that the storage fills up, the page says so again" {
+  tab = open_tab("/")
+  for is_full in [true, false, true, false] {
+    tab.set_storage_full(is_full)
+    wait(5s)
+    expect notices(tab) == if is_full { [refused] } else { [] }
+    expect not tab.is_visible("Keep this one")
+  }
+}
+
 test "of two running tabs, the one that was dug in is kept, though the other is closed last" {
   set_time_limit(480s)
   first = visit()
@@ -336,6 +346,71 @@ test "of three tabs, what's kept is from the last to be opened, meddled in or st
     for j, tab in tabs {
       expect tab.is_visible("{shown[j].nursery.ledger.carried.with_commas()} eggs so far")
     }
+  }
+}
+
+// Whether the browser keeps what happens in this tab. Pausing doesn't make a tab the kept one.
+fn is_being_kept(tab: BrowserTab) -> Bool {
+  before = tab.stored(:local, forest_key)
+  tab.press("p")
+  after = tab.stored(:local, forest_key)
+  tab.press("p")
+  after != before or tab.stored(:local, forest_key) != after
+}
+
+type Event = idle | close | rain | rain_in_all | accept | dismiss | fill_or_free_storage
+
+// These tabs have no GPU, so their forests stand still.
+test "whatever happens to three tabs and their storage, one that isn't being kept says so" {
+  set_time_limit(480s)
+  var rng = random.new(each(1..=3)), tabs: List<BrowserTab?> = [open_tab("/"), none, none]
+  var is_full = false, was_kept = [true, false, false], has_dismissed = [false; 3]
+  for _ in 0..40 {
+    (k, event) = (rng.below(3), Event.all[rng.below(Event.all.size)])
+    if tabs[k] is none {
+      (tabs[k], has_dismissed[k]) = (open_tab("/"), false)
+      was_kept[k] = true
+    }
+
+    tab = copy try tabs[k]
+    match event {
+      :idle => {}
+      :close => {
+        tab.close()
+        tabs[k] = none
+      }
+      :rain => tab.click("Rain")
+      // It's at the same moment, so that none has heard of another's write.
+      :rain_in_all => {
+        earlier = tab.stored(:local, turn_key)
+        for other in tabs.filter_map(open => open) {
+          other.store(:local, turn_key, earlier)
+          other.click("Rain")
+        }
+      }
+      :accept => if tab.is_visible("Keep this one") { tab.click("Keep this one") }
+      :dismiss => if notices(tab) != [] {
+        tab.click("Dismiss")
+        has_dismissed[k] = true
+      }
+      :fill_or_free_storage => {
+        is_full = not is_full
+        tab.set_storage_full(is_full)
+      }
+    }
+
+    wait(5s)
+    var keepers = 0
+    for j, open in tabs {
+      watched = open else continue
+      (said, is_kept) = (notices(watched), is_being_kept(watched))
+      if is_kept { (keepers, has_dismissed[j]) = (keepers + 1, false) }
+      expect said.size == (if is_kept { 0 } else { 1 }) or (has_dismissed[j] and said == [])
+      if event is :idle | :close | :dismiss { expect was_kept[j] or not is_kept }
+      was_kept[j] = is_kept
+    }
+
+    expect keepers <= 1
   }
 }
 
