@@ -169,17 +169,22 @@ loses an egg, and tells no mother anything that she didn't find herself.
 - A forest that was kept before there were two opens with nothing lost and no warning. It's compared
   from that moment, and its nights are listed from its next dusk.
 - With nothing kept, the page opens on Night 3. If what's kept can't be read, or its eggs don't add
-  up, it does the same and says so. If the browser won't keep the forest, the page says so once and
-  plays on.
+  up, it does the same and says so. If the browser won't keep the forest, the page plays on, and
+  says so once each time that this begins.
 - With two tabs open, each runs its own forest. The one that's kept is that of the tab which was
-  last opened, meddled in or given a new forest.
+  last opened, meddled in or given a new forest. Any other says within five seconds that it isn't
+  being kept, and offers "Keep this one". That keeps it at once, as meddling does, but leaves no
+  mark. No tab takes over unasked because another has closed.
+- A tab never stops being kept without saying so. Either notice goes when it's dismissed, or when
+  the tab is kept again.
 - "Start a new forest" first asks, and says which night the present one has reached. Cancel or
   Escape leaves it as it is.
 - Proved: both forests read back from their JSON just as they were, with their nights, marks and
   filled puddles. Neither is read unless its eggs add up, no two mothers share a name, and each
   mother is doing something that her finds and eggs allow.
-- Only tested: the rest of this rule. That includes when the page saves, which tab is kept, opening
-  what an earlier page kept, and the checksum that turns away any other damage.
+- Only tested: the rest of this rule. That includes when the page saves, which tab is kept, what
+  the others say, opening what an earlier page kept, and the checksum that turns away any other
+  damage.
 
 **A puddle's card says when it will be dry,** in hours of the page's clock, rounded up, if no rain
 falls from now on and nobody touches it. During a shower it counts as if the rain had just stopped.
@@ -226,8 +231,9 @@ on a real GPU.
 - Only the mouse's main button taps or drags.
 - Pausing, changing the speed and a tap that a tool refuses aren't meddling, so they don't make a
   tab the one that's kept. Nor does closing the tab that was.
-- A kept forest that can't be read is replaced at once. That notice, and the one that the forest
-  can't be kept, stay until they're dismissed. The page goes on trying to keep it.
+- A kept forest that can't be read is replaced at once. That notice stays until it's dismissed.
+- If the browser won't keep the forest, the page goes on trying, so that notice has no "Keep this
+  one".
 - A mother is the same in both forests if she has the same night, family and turn among its mothers.
   A family that has raised more frogs in one still sends out more there, and the extra ones have no
   twins. Twins have the same name unless, in one forest, another mother has taken it.

@@ -29,6 +29,7 @@ canvas.armed { cursor: crosshair; }
 .hint { position: absolute; bottom: calc(100% + 7px); width: max-content; max-width: 100%; padding: 3px 12px; border-radius: 12px; }
 .hint { text-align: center; font-size: 13px; background: #08131ac8; pointer-events: none; }
 .toasts { --toasts-inset: 12px 0 auto; margin-inline: auto; }
+.toasts button:empty { display: none; }
 
 /* The almanac */
 .almanac { top: 12px; left: 12px; width: 246px; max-height: calc(100% - 108px); overflow: auto; display: grid; gap: 8px; }

@@ -427,7 +427,7 @@ test "if an earlier tab's write crosses the keeper's, the keeper soon puts it ri
 
 test "a tab takes over from one whose clock was ahead, or whose turn can't be read" {
   tab = open_tab("/")
-  tab.store(:local, turn_key, each("99999999999999", "9223372036854775807", "soon"))
+  tab.store(:local, turn_key, each("9999999999999999", "9223372036854775807", "soon"))
   tab.click("Rain")
   expect kept_forest(tab).weather.is_raining(kept_forest(tab).now)
 }

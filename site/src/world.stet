@@ -1,5 +1,6 @@
 // The forests that the page runs, and the passing of their time.
 import shading { Vec2 }
+import widgets/toasts
 import ./keeping
 import ./life/calendar
 import ./life/comparison { Comparison }
@@ -46,7 +47,8 @@ var fraction = if @kept is :found(found) { F64(found.fraction) } else { 0.0 }
 
 task keep_while_open {
   if @kept is :unreadable {
-    keeping.warn("The kept forest couldn't be read, so this one starts again on Night 3.")
+    text = "The kept forest couldn't be read, so this one starts again on Night 3."
+    toasts.show(text, kind: :warning, duration: 0s)
   }
 
   keep_this_one()
@@ -56,12 +58,35 @@ task keep_while_open {
   }
 }
 
+// The notice goes when it's dismissed, or when the task starts again because it's no longer true.
+// Only a toast with a button goes with its task, so the one that needs none has a blank button,
+// which style.css hides.
+task say_if_not_kept {
+  restart on keeping.standing
+
+  (text, button) = match keeping.standing {
+    :kept => return
+    :passed_over => (
+      "This forest isn't being kept, because another tab's was kept in its place.",
+      "Keep this one",
+    )
+    :refused => (
+      "This browser can't keep the forest, so a reload will lose what happens from now on.",
+      "",
+    )
+  }
+
+  while await toasts.show_with_button(text, button, kind: :warning, duration: 0s) {
+    keep_this_one()
+  }
+}
+
 fn keep() {
   keeping.keep(Snapshot { forests: @forests, fraction: @fraction, is_paused: @is_paused })
 }
 
 // Of several tabs, the one that's kept is the last to be opened, meddled in or given a new forest.
-// Starting the comparison afresh counts as meddling.
+// Starting the comparison afresh counts as meddling, and so does asking for this one to be kept.
 fn keep_this_one() {
   keeping.take_over()
   keep()
