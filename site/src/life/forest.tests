@@ -1,4 +1,5 @@
 import shading { vec2 }
+import ../rules/choice
 import ../rules/eggs { Fate, Tally }
 
 fn Forest.check_rules(self) {
@@ -467,4 +468,39 @@ test "with ten puddles left, a month of mothers still search until dawn, and fin
   }
 
   forest.check_rules()
+}
+
+// A first visit, with every puddle but each 22nd filled in at once.
+pub fn ten_puddles_on_night_3() -> Forest {
+  var forest = Forest(1)
+  forest.run_for(2 * calendar.day + 3 * calendar.hour)
+  for id in 0..floor.starting_puddles {
+    if id % 22 != 0 { expect forest.fill(id) }
+  }
+
+  forest
+}
+
+pub fn frog_named(forest: Forest, name: Str) -> Frog {
+  forest.frogs.first_where(frog => forest.name_of(frog.id) == name) else panic("she isn't out")
+}
+
+test "Elia lays every egg where she is, since the find that she rates higher is too far" {
+  var forest = ten_puddles_on_night_3()
+  forest.run_for(calendar.until_dawn(forest.now))
+  elia = forest.nursery.ledger.mother(frog_named(forest, "Elia").id)
+  expect elia.finds.map(find => choice.appeal(elia.family, find)) == [57, 55]
+  expect elia.nests.map(nest => (nest.puddle, nest.laid)) == [(elia.finds[1].puddle, 58)]
+}
+
+test "in 30 nights with ten puddles, dawn catches no mother on her way back to a find" {
+  set_time_limit(120s)
+  var forest = ten_puddles_on_night_3(), caught = 0
+  for _ in 0..30 {
+    forest.run_for(calendar.until_dawn(forest.now) - 1)
+    caught += forest.frogs.count(frog => frog.errand is :going_back(_, _))
+    forest.run_for(1 + calendar.day - calendar.night)
+  }
+
+  expect caught == 0
 }

@@ -299,3 +299,39 @@ test "with her only hopeful find gone and no taste left, she takes her eggs home
   night.run_until(errand => errand != :going_back(0, 40))
   expect night.frog.errand == :leaving and night.mother().eggs.unlaid == 40
 }
+
+// She has five finds, and is finishing her taste of the last, which is shallow, with `ticks_left`
+// of the night. Her first was perfect, and its middle is twenty hops away. The others were dry.
+fn far_from_her_best(ticks_left: Size) -> Outing {
+  wakes = calendar.night - ticks_left - tasting_ticks - hop_ticks
+  var night = outing(:wary, List.filled(5, 9000), wakes: wakes)
+  for id, x in [F32(500.0), -400.0, -300.0, -200.0, -35.0] {
+    night.puddles[id] = Puddle(vec2(x, 0.0), 30.0, 9000)
+  }
+
+  for id, contents in [Contents.deep, :dry, :dry, :dry, :shallow] {
+    night.refill(id, contents)
+    if id < 4 {
+      night.nursery.remember(night.frog.id, night.puddles[id].taste(id, 0, 0))
+    }
+  }
+
+  night.frog.travel(:seeking(4), night.frog.shore_of(night.puddles[4]), wakes)
+  night.run_until(errand => errand == :tasting(4))
+  night
+}
+
+test "she goes back only if she'd reach its middle before dawn, whatever its water is now" {
+  (ticks_left, chosen) = each(
+    (101, Errand.going_back(0, 40)),
+    (100, Errand.whipping(4, 40)),
+    (1, Errand.whipping(4, 40)),
+  )
+  var night = far_from_her_best(ticks_left)
+  night.refill(0, each(Contents.dry, :wide))
+  night.run_until(errand => errand != :tasting(4))
+  expect calendar.until_dawn(night.frog.began) == ticks_left and night.frog.errand == chosen
+
+  night.run_until(errand => errand == :gone)
+  expect night.mother().eggs.unlaid == 0
+}
