@@ -504,3 +504,31 @@ test "in 30 nights with ten puddles, dawn catches no mother on her way back to a
 
   expect caught == 0
 }
+
+// A frog's claim is about the way to a find's middle, and this is about the hop that she really
+// makes. Puddles are filled in and dug under her, so that she has to choose from odd places too.
+test "however few the puddles, a mother who sets off back to a find gets there by night" (
+  seed: u8,
+) {
+  set_time_limit(120s)
+  var forest = Forest(seed), rng = random.new(seed), journeys = 0
+  for _ in 0..150 + rng.below(60) { expect forest.fill(forest.nth_puddle(u8.wrap(rng.next()))) }
+  for _ in 0..2 * calendar.day {
+    busy = copy forest.frogs[rng.below(forest.frogs.size)]
+    if busy.errand is :seeking(id) | :tasting(id) | :going_back(id, _) | :whipping(id, _)
+        and forest.has_puddle(id)
+        and rng.below(8) == 0
+        and forest.fill(id) {
+      _ = forest.dig(forest.puddles[id].at)
+    }
+
+    forest.step()
+    for frog in forest.frogs {
+      if frog.errand is not :going_back(_, _) or frog.began != forest.now { continue }
+      expect frog.ends - forest.now < calendar.until_dawn(forest.now)
+      journeys += 1
+    }
+  }
+
+  expect journeys >= 10
+}

@@ -117,6 +117,11 @@ pub fn Frog.step(edit self, now: Tick, puddles: [Puddle], edit nursery: Nursery,
     later.eggs.unlaid == 0 or later.finds.size == 5 or has_tried_all(later, hollows)
   }
 
+  // She never sets off back to a find unless she could get to its very middle before dawn.
+  claim if @errand is :going_back(puddle, _) and @errand != old @errand {
+    puddle < puddles.size and trip_ticks(old @to, puddles[puddle].at) < calendar.until_dawn(now)
+  }
+
   // Where a puddle has been filled in, she never tastes or lays, and never sets out to search.
   claim if @errand is :tasting(puddle) | :whipping(puddle, _) {
     puddle < puddles.size and not puddles[puddle].is_filled
