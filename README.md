@@ -47,9 +47,9 @@ The proofs have three gaps in common:
   of what's in them she knows only her finds. She doesn't taste again when she goes back, and is
   never searching or going back by day.
 - Proved of where she lays: only in a puddle that she has visited, and never in one that she found
-  dry. She picks the find that appeals most, leaving out any that has her nest or that she has found
-  gone. More larvae, more tadpoles or a greater risk of drying never make a puddle appeal more, and
-  every family minds all three.
+  dry. She picks the find that appeals most, leaving out any that has her nest, that she has found
+  gone, or that's too far. More larvae, more tadpoles or a greater risk of drying never make a
+  puddle appeal more, and every family minds all three.
 - Proved of her clutch: she splits it only if both parts have ten eggs or more, and she can then set
   off with the rest. By night, she gives up with eggs left only when there's nothing more that she
   can taste, and every find that she could still use seemed hopeless.
@@ -57,8 +57,17 @@ The proofs have three gaps in common:
   a near puddle, and really hops to its shore; how much each family minds each danger, when a find
   is good enough to stop at, and how many eggs go in each nest; that she ever splits her clutch; and
   which hours are night.
-- Nothing proves that she gets where she's going before dawn. It's tested for a split clutch in a
-  forest with no Fill. Where puddles are scarce she often doesn't, and takes her eggs home.
+- Dawn may still catch her on her way to somewhere new. It's tested that it doesn't with the rest of
+  a split clutch, in a forest with no Fill. Where puddles are scarce it often does.
+
+**No mother sets off back to a find that she can't reach before dawn.** When she chooses, such a
+find is *too far*, and she can't use it. She counts the way to its middle, whatever its water is
+now, and has to get there before the tick of dawn. The puddle that she's at is always in reach. If
+that leaves none, she has nowhere to lay.
+- Proved: she sets off only for a find whose middle she could reach in time, and rules out no other
+  as too far.
+- Only tested: how many ticks a way takes, and that the hop which she really makes, to its shore,
+  ends before dawn.
 
 **Her nests never hold more eggs than she carried.**
 - Proved: the eggs that she has laid and those that she still has always add up to her clutch, and
@@ -211,7 +220,8 @@ on a real GPU.
 ## Where the brief was silent
 
 - A mother has one night. Eggs that she takes home stay counted as unlaid. She keeps none back from
-  a nest unless, once it's made, she'll have time to search or to get back to her other finds.
+  a nest unless, once it's made, she'll have time to search, or to get back to whichever of her
+  other hopeful finds she picks. So one that's too far may still keep her from splitting her clutch.
 - Time to search is the same 3 hours 40 minutes however few puddles are left. So where they're
   scarce, dawn may catch her on her way to the next with the rest of her clutch.
 - She picks the next hollow to visit by nearness and chance, so she can waste a visit on a dry one.

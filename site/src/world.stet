@@ -70,10 +70,8 @@ task say_if_not_kept {
       "This forest isn't being kept, because another tab's was kept in its place.",
       "Keep this one",
     )
-    :refused => (
-      "This browser can't keep the forest, so a reload will lose what happens from now on.",
-      "",
-    )
+    :refused =>
+      ("This browser can't keep the forest, so a reload will lose what happens from now on.", "")
   }
 
   while await toasts.show_with_button(text, button, kind: :warning, duration: 0s) {

@@ -109,6 +109,10 @@ pub fn Frog.step(edit self, now: Tick, puddles: [Puddle], edit nursery: Nursery,
     later = nursery.ledger.mothers[@id]
     next = @next_errand(later, @ends, hollows, luck)
     later.eggs.unlaid == 0 or next is :seeking(_) | :going_back(_, _)
+  } by {
+    if @errand is :whipping(puddle, _) and old @errand is not :whipping(_, _) {
+      sets_off_with_the_rest(self, nursery.ledger.mothers[@id], puddle, hollows, luck)
+    }
   }
 
   // By night, she never turns for home with eggs while there's a puddle that she could still taste.
@@ -119,7 +123,7 @@ pub fn Frog.step(edit self, now: Tick, puddles: [Puddle], edit nursery: Nursery,
 
   // She never sets off back to a find unless she could get to its very middle before dawn.
   claim if @errand is :going_back(puddle, _) and @errand != old @errand {
-    puddle < puddles.size and trip_ticks(old @to, puddles[puddle].at) < calendar.until_dawn(now)
+    puddle < hollows.size and trip_ticks(old @to, hollows[puddle].at) < calendar.until_dawn(now)
   }
 
   // Where a puddle has been filled in, she never tastes or lays, and never sets out to search.
@@ -170,7 +174,8 @@ fn Frog.decide(edit self, now: Tick, puddles: [Puddle], edit nursery: Nursery, l
   here = if @errand is :tasting(puddle) { some(puddle) } else { none }
   hollows = hollows_of(puddles)
   can_search = has_untried(mother, hollows)
-  match choice.choose(mother, has_time and can_search, here: here) {
+  too_far = @out_of_reach(mother, now, hollows)
+  match choice.choose(mother, has_time and can_search, here: here, too_far: too_far) {
     :search if can_search => {
       next = @somewhere_new(mother, hollows, luck) else panic("she has tried every puddle")
       @travel(:seeking(next), @shore_of(puddles[next]), now)
@@ -182,6 +187,25 @@ fn Frog.decide(edit self, now: Tick, puddles: [Puddle], edit nursery: Nursery, l
       @travel(:going_back(find.puddle, eggs), @shore_of(puddles[find.puddle]), now)
     :search | :keep_eggs => @leave(now, luck)
   }
+}
+
+// The finds that she can't get back to before dawn. She counts the way to each one's middle, since
+// she doesn't know where its shore is now.
+fn Frog.out_of_reach(self, mother: Mother, now: Tick, hollows: [Hollow]) -> List<PuddleId> {
+  // The puddle that she's at is always in reach.
+  claim every find in mother.finds {
+    if @errand == :tasting(find.puddle) {
+      not result.has(find.puddle)
+    } else {
+      find.puddle < hollows.size
+        and result.has(find.puddle)
+          == (trip_ticks(@to, hollows[find.puddle].at) >= calendar.until_dawn(now))
+    }
+  }
+
+  mother.finds.map(find => find.puddle).filter(id => {
+    @errand != :tasting(id) and trip_ticks(@to, hollows[id].at) >= calendar.until_dawn(now)
+  })
 }
 
 // She heads for a nearby hollow. She's told only where they lie, and nothing of what's in them.
@@ -216,6 +240,9 @@ fn Frog.lay(
 ) {
   proved require nursery.ledger.mothers.has(@id)
     and nursery.ledger.mothers[@id].can_lay(puddle, eggs)
+  claim nursery.ledger.mothers.get(@id) is some(later)
+    and (later.eggs.unlaid == 0
+      or @has_somewhere_else(later, puddle, calendar.until_dawn(@ends), hollows_of(puddles)))
 
   count = @nest_size(nursery.ledger.mother(@id), puddle, eggs, now, hollows_of(puddles))
   @sit(:whipping(puddle, count), puddles[puddle], now, whipping_ticks)
@@ -234,10 +261,7 @@ fn Frog.nest_size(
 ) -> Size {
   claim result == chosen or result == mother.eggs.unlaid
   claim if result != mother.eggs.unlaid {
-    time_then = calendar.until_dawn(now) - whipping_ticks
-    has_a_visit = time_then > 110 and mother.finds.size < 5 and not has_tried_all(mother, hollows)
-    has_a_find = any find in mother.finds { find.puddle != puddle and choice.is_open(mother, find) }
-    time_then > 0 and (has_a_visit or has_a_find)
+    @has_somewhere_else(mother, puddle, calendar.until_dawn(now) - whipping_ticks, hollows)
   }
 
   time_left = calendar.until_dawn(now) - whipping_ticks
@@ -343,6 +367,39 @@ spec fn Frog.next_errand(self, mother: Mother, now: Tick, hollows: [Hollow], luc
   }
 }
 
+// With this much of the night left, she could search, or get back to a find in another puddle.
+spec fn Frog.has_somewhere_else(
+  self,
+  mother: Mother,
+  puddle: PuddleId,
+  time: Int,
+  hollows: [Hollow],
+) -> Bool {
+  has_a_visit = time > 110 and mother.finds.size < 5 and not has_tried_all(mother, hollows)
+  has_a_find = any find in mother.finds {
+    find.puddle != puddle
+      and choice.is_open(mother, find)
+      and find.puddle < hollows.size
+      and trip_ticks(@to, hollows[find.puddle].at) < time
+  }
+
+  time > 0 and (has_a_visit or has_a_find)
+}
+
+proof fn sets_off_with_the_rest(
+  frog: Frog,
+  mother: Mother,
+  puddle: PuddleId,
+  hollows: [Hollow],
+  luck: Luck,
+) {
+  require frog.errand is :whipping(_, _)
+  require mother.eggs.unlaid == 0
+    or frog.has_somewhere_else(mother, puddle, calendar.until_dawn(frog.ends), hollows)
+  claim mother.eggs.unlaid == 0
+    or frog.next_errand(mother, frog.ends, hollows, luck) is :seeking(_) | :going_back(_, _)
+}
+
 spec fn has_tried_all(mother: Mother, hollows: [Hollow]) -> Bool {
   every id, hollow in hollows { hollow.is_filled or mother.has_visited(id) }
 }
@@ -361,7 +418,7 @@ spec fn Frog.chosen_errand(
   if not calendar.is_night(now) { return :leaving }
   has_time = calendar.until_dawn(now) > 110 and not has_tried_all(mother, hollows)
   here = if @errand is :tasting(puddle) { some(puddle) } else { none }
-  match choice.choose(mother, has_time, here: here) {
+  match choice.choose(mother, has_time, here: here, too_far: @out_of_reach(mother, now, hollows)) {
     :search if has_tried_all(mother, hollows) => :leaving
     :search => :seeking(@somewhere_new(mother, hollows, luck) else 0)
     :lay(find, eggs) if @errand == :tasting(find.puddle) => {

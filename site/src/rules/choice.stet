@@ -49,21 +49,30 @@ pub fn is_open(mother: Mother, find: Find) -> Bool {
     and appeal(mother.family, find) > 0
 }
 
-spec fn is_spent(mother: Mother, find: Find) -> Bool {
-  mother.has_nest_in(find.puddle) or mother.found_gone.has(find.puddle)
+spec fn cannot_use(mother: Mother, too_far: [PuddleId], find: Find) -> Bool {
+  mother.has_nest_in(find.puddle) or mother.found_gone.has(find.puddle) or too_far.has(find.puddle)
 }
 
 // `has_time` says whether there's enough of the night left to look for something better, and `here`
-// is the puddle that she has just tasted, if she's still at it.
-pub fn choose(mother: Mother, has_time: Bool, here: PuddleId? = none) -> Choice {
-  // She lays only eggs that she has, in the best of the open puddles that she has visited.
+// is the puddle that she has just tasted, if she's still at it. `too_far` has those that she can't
+// get back to before dawn.
+pub fn choose(
+  mother: Mother,
+  has_time: Bool,
+  here: PuddleId? = none,
+  too_far: [PuddleId] = [],
+) -> Choice {
+  // She lays only eggs that she has, in the best of the finds that she can use.
   claim if result is :lay(chosen, eggs) {
-    mother.finds.has(chosen) and not is_spent(mother, chosen) and 1 <= eggs <= mother.eggs.unlaid
+    mother.finds.has(chosen)
+      and not cannot_use(mother, too_far, chosen)
+      and 1 <= eggs <= mother.eggs.unlaid
   }
 
   claim if result is :lay(chosen, _) {
     every other in mother.finds {
-      is_spent(mother, other) or appeal(mother.family, other) <= appeal(mother.family, chosen)
+      cannot_use(mother, too_far, other)
+        or appeal(mother.family, other) <= appeal(mother.family, chosen)
     }
   }
 
@@ -71,7 +80,7 @@ pub fn choose(mother: Mother, has_time: Bool, here: PuddleId? = none) -> Choice 
   // earliest.
   claim if result is :lay(chosen, _) {
     every k, other in mother.finds {
-      is_tied = not is_spent(mother, other)
+      is_tied = not cannot_use(mother, too_far, other)
         and other.puddle != chosen.puddle
         and appeal(mother.family, other) == appeal(mother.family, chosen)
       lead = (chosen.room - chosen.tadpoles) - (other.room - other.tadpoles)
@@ -86,7 +95,7 @@ pub fn choose(mother: Mother, has_time: Bool, here: PuddleId? = none) -> Choice 
     mother.finds.size < 5
       and mother.eggs.unlaid > 0
       and (has_time or every find in mother.finds {
-        is_spent(mother, find) or appeal(mother.family, find) == 0
+        cannot_use(mother, too_far, find) or appeal(mother.family, find) == 0
       })
   }
 
@@ -98,7 +107,7 @@ pub fn choose(mother: Mother, has_time: Bool, here: PuddleId? = none) -> Choice 
       and has_time
       and (mother.finds.size < 5 or any other in mother.finds {
         other.puddle != chosen.puddle
-          and not is_spent(mother, other)
+          and not cannot_use(mother, too_far, other)
           and appeal(mother.family, other) > 0
       })
   }
@@ -106,13 +115,14 @@ pub fn choose(mother: Mother, has_time: Bool, here: PuddleId? = none) -> Choice 
   // She never lays in a puddle that she found dry, and never gives up while she has any hope.
   claim if result is :lay(chosen, _) { chosen.dry_risk < 100 }
   claim if result is :keep_eggs and mother.eggs.unlaid > 0 {
-    mother.finds.size == 5
-      and every find in mother.finds { is_spent(mother, find) or appeal(mother.family, find) == 0 }
+    mother.finds.size == 5 and every find in mother.finds {
+      cannot_use(mother, too_far, find) or appeal(mother.family, find) == 0
+    }
   }
 
   if mother.eggs.unlaid == 0 { return :keep_eggs }
   can_search = has_time and mother.finds.size < max_visits
-  open = mother.finds.filter(find => is_open(mother, find))
+  open = mother.finds.filter(find => is_open(mother, find) and not too_far.has(find.puddle))
   best = open.max_by(find => {
     (appeal(mother.family, find), find.room - find.tadpoles, here == find.puddle)
   }) else return if mother.finds.size < max_visits { :search } else { :keep_eggs }

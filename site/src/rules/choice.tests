@@ -106,3 +106,20 @@ test "she passes over a find that she knows is gone, for the next best or for an
   mother.find_gone(shallow.puddle)
   expect choose(mother, false) == :search
 }
+
+test "she passes over a find that's too far, for the next best, another search or home" {
+  mother = mother_who_found(:hasty, [perfect, shallow])
+  expect choose(mother, false, too_far: [perfect.puddle]) == :lay(shallow, 60)
+  expect choose(mother, false, too_far: [perfect.puddle, shallow.puddle]) == :search
+
+  dry_ones = List.filled_by(4, k => Find { ..dry, puddle: 20 + k })
+  weary = mother_who_found(:hasty, dry_ones + [perfect])
+  expect choose(weary, false, too_far: [perfect.puddle]) == :keep_eggs
+}
+
+test "she keeps no eggs back for a find that's too far" {
+  twin = Find { ..perfect, puddle: 9 }
+  dry_ones = List.filled_by(3, k => Find { ..dry, puddle: 20 + k })
+  mother = mother_who_found(:hedger, dry_ones + [perfect, twin])
+  expect choose(mother, true, too_far: [twin.puddle]) == :lay(perfect, 60)
+}
