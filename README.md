@@ -63,11 +63,12 @@ The proofs have three gaps in common:
 **No mother sets off back to a find that she can't reach before dawn.** When she chooses, such a
 find is *too far*, and she can't use it. She counts the way to its middle, whatever its water is
 now, and has to get there before the tick of dawn. The puddle that she's at is always in reach. If
-that leaves none, she has nowhere to lay.
+that leaves none, she has nowhere to lay. While she goes to or makes a nest, her card says of any
+better find that she passed over that it's too far. One that wins a tie by its room is better too.
 - Proved: she sets off only for a find whose middle she could reach in time, and rules out no other
-  as too far.
-- Only tested: how many ticks a way takes, and that the hop which she really makes, to its shore,
-  ends before dawn.
+  as too far. At the moment that she chooses, any better find that she passes over is too far.
+- Only tested: how many ticks a way takes; that the hop which she really makes, to its shore,
+  ends before dawn; and what her card says.
 
 **Her nests never hold more eggs than she carried.**
 - Proved: the eggs that she has laid and those that she still has always add up to her clutch, and

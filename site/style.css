@@ -142,6 +142,7 @@ dialog h2 { font: 600 20px var(--font-heading); }
 .nest { font-weight: 600; }
 .nest::before { content: "● "; }
 .news { color: #f08a7e; }
+.passed-over { color: #ffe9a8; }
 .pin { width: 18px; height: 18px; border-radius: 50%; font-size: 11px; line-height: 18px; text-align: center; color: #071016; }
 .pin.floating { position: fixed; translate: -50% -50%; box-shadow: 0 0 0 2px #071016; pointer-events: none; }
 

@@ -3,7 +3,7 @@ import shading { vec2 }
 import test_tabs { BoundingBox, becomes_true, css, wait }
 import ../life/calendar
 import ../life/floor
-import ../life/forest { Forest }
+import ../life/forest { Forest, frog_named, ten_puddles_on_night_3 }
 import ../life/frog { Frog }
 import ../looking { Visit, dry_spell, family_shown, visit, visit_after_a_find, visit_kept }
 import ../rules/choice
@@ -70,6 +70,26 @@ test "a mother's card keeps what she found in a puddle that has dried since" {
   page.play_until(forest => forest.puddles[puddle].is_dry())
   expect page.tab.has_text(css(".finds li:first-child"), "It has dried out since.")
   expect page.tab.texts(css(".found"))[0] == found
+}
+
+test "as Elia whips up her eggs, her card says that the find which she rates higher is too far" {
+  set_time_limit(480s)
+  var forest = ten_puddles_on_night_3()
+  while frog_named(forest, "Elia").errand is not :whipping(_, _) { forest.step() }
+  var page = visit_kept(forest, 1280, 800)
+  page.click(frog_named(page.forest, "Elia").to)
+  expect page.tab.texts(css(".inspector h2, .doing, .appeal, .passed-over, .nest")) == [
+    "Elia Follow",
+    "She's whipping 58 eggs into foam.",
+    "57",
+    "It's too far to reach before dawn.",
+    "55",
+    "58 laid",
+  ]
+
+  page.play_for(4s)
+  expect page.tab.has_text(css(".doing"), "She laid all")
+    and page.tab.count(css(".passed-over")) == 0
 }
 
 test "on a phone, each find can be scrolled to and read whole" {

@@ -1,5 +1,6 @@
 // One mother's story: what she found in each puddle, what she made of it, and how her nests fare.
 import shading { Vec2, vec2 }
+import ../life/frog { Errand }
 import ../life/puddle { Puddle }
 import ../rules/choice
 import ../rules/ledger { MotherId }
@@ -23,7 +24,7 @@ pub view MotherCard(id: MotherId, mother: Mother, children: view()) {
   <p class="doing">{wording.doing(mother, @errand)}</p>
   <ol class="finds">
     for index, find in mother.finds key find.puddle {
-      <FindRow number={index + 1} find={find} mother={mother}/>
+      <FindRow number={index + 1} find={find} mother={mother} errand={@errand}/>
     }
   </ol>
   if not mother.finds.is_empty() {
@@ -37,7 +38,7 @@ pub view MotherCard(id: MotherId, mother: Mother, children: view()) {
   <EggCount tally={mother.eggs}/>
 }
 
-view FindRow(number: Int, find: Find, mother: Mother) {
+view FindRow(number: Int, find: Find, mother: Mother, errand: Errand) {
   live appeal = choice.appeal(mother.family, find)
 
   <li>
@@ -50,6 +51,9 @@ view FindRow(number: Int, find: Find, mother: Mother) {
       </p>
       if mother.nests.first_where(nest => nest.puddle == find.puddle) is some(nest) {
         <p class="nest">{wording.progress_of(nest)}</p>
+      }
+      if wording.passed_over(mother, errand, find) is some(reason) {
+        <p class="passed-over">{reason}</p>
       }
       if mother.found_gone.has(find.puddle) {
         <p class="news">"She went back, and found it filled in."</p>

@@ -2,6 +2,7 @@
 import ../life/frog { Errand }
 import ../life/puddle { Puddle }
 import ../life/tool { Meddling }
+import ../rules/choice
 import ../rules/mother { Find, Mother, Nest, PuddleId }
 
 // She numbers the puddles in the order that she tasted them.
@@ -47,6 +48,17 @@ pub fn unknown_to_her(find: Find, now: Puddle) -> Text? {
   if now.is_dry() and find.dry_risk < 100 { return "It has dried out since." }
   if now.larvae.size > find.larvae { return "It has {larvae(now.larvae.size)} now." }
   none
+}
+
+// Why she's going to or making a nest in a puddle that she likes less than this one.
+pub fn passed_over(mother: Mother, errand: Errand, find: Find) -> Str? {
+  :going_back(puddle, _) | :whipping(puddle, _) = errand else return none
+  chosen = try mother.finds.first_where(other => other.puddle == puddle)
+  if choice.is_passed_over(mother, find, chosen) {
+    "It's too far to reach before dawn."
+  } else {
+    none
+  }
 }
 
 pub fn progress_of(nest: Nest) -> Text {

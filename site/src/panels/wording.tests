@@ -47,6 +47,33 @@ test "her story goes by her own numbers for the puddles" {
   expect doing(mother, :gone) == "She laid all her eggs, in 2 nests."
 }
 
+test "a find that she'd rather have had is called too far, only while she's busy with a nest" {
+  var mother = Mother("Alba", :hedger, 50)
+  for find in [
+    Find { ..calm, puddle: 1 },
+    Find { ..calm, puddle: 2 },
+    Find { ..calm, puddle: 3 },
+    Find { ..calm, puddle: 4, room: 39 },
+    Find { ..calm, puddle: 5, larvae: 1 },
+  ] {
+    mother.remember(find)
+  }
+
+  // She has a nest in the first, and knows that the second is gone.
+  mother.lay(1, 20)
+  mother.find_gone(2)
+  (errand, too_far) = each(
+    (Errand.going_back(5, 30), 2),
+    (Errand.whipping(5, 30), 2),
+    (Errand.whipping(4, 30), 1),
+    (Errand.going_back(3, 30), 0),
+    (Errand.tasting(5), 0),
+    (Errand.leaving, 0),
+  )
+  expect mother.finds.filter(find => passed_over(mother, errand, find) is not none)
+    == mother.finds[2..2 + too_far]
+}
+
 test "the viewer is told what has changed since she tasted" {
   var puddle = Puddle(Vec2.zero(), 20.0, 1)
   expect unknown_to_her(calm, puddle) is none

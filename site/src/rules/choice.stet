@@ -123,9 +123,7 @@ pub fn choose(
   if mother.eggs.unlaid == 0 { return :keep_eggs }
   can_search = has_time and mother.finds.size < max_visits
   open = mother.finds.filter(find => is_open(mother, find) and not too_far.has(find.puddle))
-  best = open.max_by(find => {
-    (appeal(mother.family, find), find.room - find.tadpoles, here == find.puddle)
-  }) else return if mother.finds.size < max_visits { :search } else { :keep_eggs }
+  best = open.max_by(find => (merit(mother, find), here == find.puddle)) else return if mother.finds.size < max_visits { :search } else { :keep_eggs }
 
   if can_search and appeal(mother.family, best) < standard(mother) { return :search }
 
@@ -134,6 +132,30 @@ pub fn choose(
   good = open.count(find => appeal(mother.family, find) * 2 >= appeal(mother.family, best))
   can_split = can_search or (has_time and good > 1)
   :lay(best, if can_split { share(mother, best) } else { mother.eggs.unlaid })
+}
+
+// Whether she'd rather have had this find than the one that she chose. Only the way there can have
+// kept her from it, so her card needs no record of where she was when she chose.
+pub fn is_passed_over(mother: Mother, find: Find, chosen: Find) -> Bool {
+  is_open(mother, find) and merit(mother, find) > merit(mother, chosen)
+}
+
+pub proof fn only_distance_passes_over(
+  mother: Mother,
+  has_time: Bool,
+  here: PuddleId?,
+  too_far: [PuddleId],
+) {
+  claim if choose(mother, has_time, here: here, too_far: too_far) is :lay(chosen, _) {
+    every find in mother.finds {
+      not is_passed_over(mother, find, chosen) or too_far.has(find.puddle)
+    }
+  }
+}
+
+// Its appeal, and then its spare room.
+fn merit(mother: Mother, find: Find) -> (Int, Int) {
+  (appeal(mother.family, find), find.room - find.tadpoles)
 }
 
 // The least appeal that would make her stop searching.
