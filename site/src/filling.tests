@@ -1,5 +1,5 @@
 // Tests of the Fill tool on the page.
-import shading { Vec2 }
+import shading { Vec2, vec2 }
 import test_tabs { TestColor, css, wait }
 import ./comparing { verdict }
 import ./keeping { kept_forests, returning_mother }
@@ -189,6 +189,21 @@ test "what's dug there is a new puddle" {
     "0 frogs have climbed out of it.",
     "It isn't there in the forest left alone.",
   ]
+}
+
+test "a small puddle that's dug and filled in can be dug again at its middle" {
+  set_time_limit(480s)
+  page = visit(1280, 800)
+  for (tool, x, y) in [
+    ("Dig", F32(860.0), F32(200.0)), ("Fill", 863.0, 186.0), ("Dig", 863.0, 186.0),
+  ] {
+    page.use(tool, page.camera.place_under(vec2(x, y)))
+  }
+
+  expect page.mark_of(3) == ["You dug 2 puddles and filled in 1 puddle."]
+  puddles = kept_forests(page.tab).own.puddles.filter(puddle => not puddle.is_filled)
+  (others, dug) = (puddles[..floor.starting_puddles], puddles[floor.starting_puddles])
+  expect others.all(other => (other.at - dug.at).length() > (other.radius + dug.radius) * 1.22)
 }
 
 test "it's still bare after a reload, and is bare in both forests once they're compared afresh" {
