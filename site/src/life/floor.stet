@@ -110,3 +110,44 @@ test "where any puddle has been filled in there's none, and there's room to dig 
     expect puddle_at(after, puddle.at) is none and site_near(after, puddle.at) is not none
   }
 }
+
+test "however full the floor, any tap on a filled bed has room, unless one dug since lies over it" (
+  seed: u8,
+) {
+  set_time_limit(120s)
+  var rng = random.new(seed), puddles = scatter_puddles(edit rng), beds = List<(Puddle, Size)>()
+  for k in 0..500 {
+    at = random_place(edit rng)
+    if puddle_at(puddles, at) is some(id) {
+      if k < 400 { continue }
+      puddles[id].fill()
+      beds.push((puddles[id], puddles.size))
+    } else if site_near(puddles, at) is some(site) {
+      puddles.push(Puddle(site.at, site.radius, 1))
+    }
+  }
+
+  // The smallest puddles are the snuggest.
+  for id, puddle in copy puddles {
+    if puddle.is_filled or puddle.radius > 14.0 { continue }
+    puddles[id].fill()
+    beds.push((puddles[id], puddles.size))
+  }
+
+  standing = puddles.filter(puddle => not puddle.is_filled)
+  for (bed, dug_before) in beds {
+    is_taken = puddles[dug_before..].any(later => {
+      not later.is_filled and (later.at - bed.at).length() < footprint(later) + footprint(bed)
+    })
+
+    for reach in [F32(0.0), 0.1, 0.7, 1.2] {
+      tap = bed.at + shading.direction(F32(rng.float() * 6.3)) * (bed.radius * reach)
+      site = site_near(puddles, tap)
+      expect is_taken or (site is not none and puddle_at(puddles, tap) is none)
+      found = site else continue
+      expect standing.all(other => {
+        (other.at - found.at).length() > (other.radius + found.radius) * 1.22 + 11.9
+      })
+    }
+  }
+}
