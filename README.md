@@ -115,6 +115,8 @@ it as somewhere new to visit, and nothing is laid there again. What Dig makes th
 The night is marked, and the forest left alone still has the puddle. Fill does nothing, and says
 why, where there's no puddle, in the forest left alone, and when only ten puddles are left. Until
 it's used, both forests run just as they did before there was a Fill.
+- Dig makes a puddle at a tap anywhere that its bed lay, unless one that's been dug since has taken
+  the room. As with any that's dug, its middle may be a little way from the tap.
 - Its young are lost at once, even those in foam, and count as dried. Its ring goes, but the frogs
   that had climbed out of it still count as grown.
 - A mother isn't told. One who's on her way there, or who chooses to go back to it, learns that it's

@@ -18,6 +18,9 @@ const nudge: F32 = 28.0
 const shore_scale: F32 = 1.22
 const ring_room: F32 = 6.0
 
+// The room between two puddles may differ by this much, according to which it's measured from.
+const rounding: F32 = 0.01
+
 pub fn random_place(edit rng: Rng) -> Vec2 {
   (x, y) = rng.float32_pair()
   vec2(x, y) * size
@@ -64,17 +67,29 @@ pub fn site_near(puddles: [Puddle], wanted: Vec2) -> Site? {
     Site { at, radius: min(largest_fit(in_the_way, at), largest_dug) }
   })
 
-  sites
+  best = sites
     .filter(site => site.radius >= smallest_radius)
     .max_by(site => site.radius - (site.at - wanted).length() * 0.2)
+  if best is not none { return best }
+
+  // Those tries can all miss a snug place, but one where a puddle used to be is known to fit.
+  for bed in puddles {
+    if not bed.is_filled or not covers(bed, wanted) { continue }
+    fit = largest_fit(in_the_way, bed.at)
+    if fit > smallest_radius - rounding {
+      return Site { at: bed.at, radius: min(fit, largest_dug) }
+    }
+  }
+
+  none
 }
 
 fn footprint(puddle: Puddle) -> F32 { puddle.radius * shore_scale + ring_room }
 
+fn covers(puddle: Puddle, at: Vec2) -> Bool { (puddle.at - at).length() < footprint(puddle) }
+
 pub fn puddle_at(puddles: [Puddle], at: Vec2) -> PuddleId? {
-  puddles.find_where(
-    puddle => not puddle.is_filled and (puddle.at - at).length() < footprint(puddle)
-  )
+  puddles.find_where(puddle => not puddle.is_filled and covers(puddle, at))
 }
 
 test "there are hundreds of puddles, which lie on the floor and don't touch" {
