@@ -33,19 +33,6 @@ fn Visit.card(self) -> List<Text> {
   @tab.texts(css(".inspector h2, .facts li, .doing, .elsewhere"))
 }
 
-fn Visit.use(self, tool: Str, place: Vec2) {
-  @tab.click(tool)
-  @tap(place)
-}
-
-fn Visit.mark_of(self, night: Size) -> List<Text> {
-  @tab.click("Compare the forests")
-  @tab.click(css(".picker input:nth-child({night})"))
-  mark = @tab.texts(css(".deeds"))
-  @tab.click("Close")
-  mark
-}
-
 // The page has to be set to 10×.
 fn Visit.play_for_days(edit self, days: Size) {
   for _ in 0..2 * days { @play_for(3600ms) }

@@ -219,6 +219,19 @@ pub fn Visit.tap(self, place: Vec2) {
   wait(1s)
 }
 
+pub fn Visit.use(self, tool: Str, place: Vec2) {
+  @tab.click(tool)
+  @tap(place)
+}
+
+pub fn Visit.mark_of(self, night: Size) -> List<Text> {
+  @tab.click("Compare the forests")
+  @tab.click(css(".picker input:nth-child({night})"))
+  mark = @tab.texts(css(".deeds"))
+  @tab.click("Close")
+  mark
+}
+
 pub fn is_leaf(color: TestColor) -> Bool {
   color.g > 100 and color.g > color.r + 30 and color.g > color.b + 30
 }

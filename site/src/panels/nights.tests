@@ -185,3 +185,31 @@ test "a forest that an earlier page kept has no nights listed until its next dus
   expect listed(later) == ["Night 18"]
   expect_picked(later, forests, 18)
 }
+
+test "a puddle that's deepened again that night counts once, even after a reload" {
+  set_time_limit(480s)
+  var page = visit()
+  places = page.empty_puddles().map(((_, puddle)) => puddle.at)
+  for k in [0, 0, 0, 1] { page.use("Dig", places[k]) }
+  expect page.mark_of(3) == ["You deepened 2 puddles."]
+  page.reload()
+  page.use("Dig", places[0])
+  expect page.mark_of(3) == ["You deepened 2 puddles."]
+
+  for button in ["10×", "Pause"] { page.tab.click(button) }
+  page.play_for(6600ms)
+  expect page.tab.has_text(css(".time"), "Night 4")
+  page.use("Dig", places[0])
+  expect page.mark_of(3) + page.mark_of(4) == ["You deepened 2 puddles.", "You deepened 1 puddle."]
+}
+
+test "a puddle that's shaded or netted again that night counts once" {
+  set_time_limit(480s)
+  (tools, mark) = each(
+    ("Shade Shade Shade", "You shaded 1 puddle and took away 1 leaf."),
+    ("Larvae Net Larvae Net", "You dropped 2 larvae and netted 1 puddle."),
+  )
+  page = visit()
+  for tool in tools.words() { page.use(tool, page.empty_puddles()[0].1.at) }
+  expect page.mark_of(3) == [mark]
+}
