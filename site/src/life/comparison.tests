@@ -1,4 +1,5 @@
 import shading { vec2 }
+import ../panels/wording
 import ./floor
 import ./tool { Refusal }
 
@@ -102,6 +103,51 @@ test "each kind of meddling marks its night, by day too, and a refused tap marks
   expect forests.marks_on(2) == [] and forests.marks_on(4) == [(:called_rain, 1)]
   expect forests.marks_on(3)
     == [(:deepened, 1), (:shaded, 2), (:unshaded, 1), (:dropped_larva, 6), (:netted, 1)]
+}
+
+// With only three places, the same puddle is often touched again, or filled in and dug afresh.
+type Place = first | second | third
+type Deed = tap(Tool, Place) | rain | start_afresh | reopen | wait(u8)
+
+test "a mark that speaks of puddles counts each once a night, and any other counts every time" (
+  deeds: List<Deed>,
+) {
+  set_time_limit(120s)
+  var forests = Comparison(Forest(3)), diary = List<(Size, Meddling, PuddleId?)>()
+  forests.run_for(calendar.day - 100)
+  for deed in deeds {
+    night = Size(calendar.day_number(forests.own.now))
+    match deed {
+      :tap(tool, place) => {
+        at = forests.own.puddles[Int(place)].at
+        var trial = copy forests.own
+        kind = tool.use(edit trial, at) catch _ {
+          expect forests.use(tool, at) fails _
+          continue
+        }
+
+        touched = floor.puddle_at(forests.own.puddles, at) else trial.puddles.size - 1
+        diary.push((night, kind, touched))
+        forests.use(tool, at)
+      }
+      :rain => {
+        forests.call_rain()
+        diary.push((night, :called_rain, none))
+      }
+      :start_afresh => forests.start_afresh()
+      :reopen => forests = json.decode<Comparison>(json.encode(forests))
+      :wait(ticks) => forests.run_for(ticks)
+    }
+  }
+
+  for night in 1..=calendar.day_number(forests.own.now) {
+    for kind in Meddling.all {
+      entries = diary.filter(entry => entry.0 == night and entry.1 == kind)
+      is_of_puddles = wording.meddling([(kind, 2)]).contains("2 puddles")
+      expect forests.times(night, kind)
+        == if is_of_puddles { Set.of(entries).size } else { entries.size }
+    }
+  }
 }
 
 test "a night keeps its marks for as long as it's listed, and they don't pile up" {
