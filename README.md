@@ -154,13 +154,16 @@ dragonfly and brood fares just the same in both until it meets something that di
 
 **In each forest, a night's counts add up to the eggs that its mothers carried.** The last 60 nights
 are listed, each with what has become so far of those eggs. A night is marked if the viewer meddled
-on it or on the day after it, and says how. Refused taps don't count.
+on it or on the day after it, and says how. Refused taps don't count. A puddle that's deepened,
+shaded or netted counts once a night for each, however often it's tapped, and through reloads. Every
+larva, leaf taken away and call for rain counts. Marks that an earlier page kept keep their numbers.
 - Proved: a listed night's six counts add up to the eggs that its mothers carried. They count those
   mothers' eggs and no others, even once the mothers are forgotten. A night leaves the list only
   when it's 60 nights old. A mark goes to the night that it's made on, and changes no other listed
-  mark.
-- Only tested: that each dusk lists its night and credits its mothers to it, and that each tool and
-  call for rain makes a mark, of the right kind.
+  mark. It adds one, unless that puddle has already been deepened, shaded or netted, as the case may
+  be, on that night.
+- Only tested: that each dusk lists its night and credits its mothers to it; that each tool and call
+  for rain makes a mark, of the right kind; and that it counts the puddle that was tapped.
 
 **The viewer can look at the forest left alone, and can't touch it.** "Left alone", or A, switches
 the picture, counts and cards, and doesn't move the view. A label shows while they're there, and the

@@ -6,16 +6,19 @@ import ../rules/family { Family }
 import ../rules/ledger { remembered_nights }
 import ../rules/mother { PuddleId }
 import ./calendar
+import ./floor
 import ./forest { Forest }
 import ./tool { Meddling, Tool }
 
 // `alone` was copied from `own` on the night numbered `since`, or on the day after it. `marks`
-// counts each kind of meddling, for the latest nights.
+// counts each kind of meddling, for the latest nights. `counted` has the puddles that the latest
+// night to be marked has counted, for each kind that can be done to one puddle again.
 pub type Comparison {
   pub readonly own: Forest,
   pub readonly alone: Forest,
   pub readonly since: Size,
   marks: Map<(Size, Meddling), Size> = Map(),
+  counted: Set<(Size, Meddling, PuddleId)> = Set(),
 }
   // They run in step, with the same luck, and the next shower is due at the same time in both.
   claim @own.now == @alone.now and @own.luck == @alone.luck
@@ -65,25 +68,44 @@ pub fn Comparison.use(edit self, tool: Tool, at: Vec2) {
   // A refused tap leaves no mark, and doesn't part two forests that were the same.
   claim if fails { identical(self, old self) }
 
-  @mark(tool.use(edit @own, at))
+  tapped = floor.puddle_at(@own.puddles, at)
+  @mark(tool.use(edit @own, at), tapped)
 }
 
 pub fn Comparison.call_rain(edit self) {
   @own.call_rain()
-  @mark(:called_rain)
+  @mark(:called_rain, none)
 }
 
-fn Comparison.mark(edit self, meddling: Meddling) {
+fn Comparison.mark(edit self, meddling: Meddling, tapped: PuddleId?) {
+  spec this_night = calendar.day_number(old @own.now)
+  spec is_repeat = meddling is :deepened | :shaded | :netted
+    and tapped is some(puddle)
+    and (old @counted).has((this_night, meddling, puddle))
   claim every night: Size {
     every kind: Meddling {
-      is_this = night == calendar.day_number(@own.now) and kind == meddling
-      night <= calendar.day_number(@own.now) - 60
+      is_this = night == this_night and kind == meddling and not is_repeat
+      night <= this_night - 60
         or @times(night, kind) == (old self).times(night, kind) + (if is_this { 1 } else { 0 })
+    }
+  }
+
+  // So a repeat is a puddle that has had this done to it tonight, and no other.
+  claim every kind: Meddling {
+    every id: PuddleId {
+      is_this = kind == meddling and kind is :deepened | :shaded | :netted and tapped == id
+      @counted.has((this_night, kind, id))
+        == (is_this or (old @counted).has((this_night, kind, id)))
     }
   }
 
   tonight = calendar.day_number(@own.now)
   @marks.retain(((night, _), _) => night > tonight - remembered_nights)
+  @counted.retain(((night, _, _)) => night == tonight)
+  if meddling is :deepened | :shaded | :netted and tapped is some(id) {
+    if not @counted.add((tonight, meddling, id)) { return }
+  }
+
   @marks.get_or_insert((tonight, meddling), 0) += 1
 }
 

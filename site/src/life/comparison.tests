@@ -40,16 +40,16 @@ test "whatever the viewer does, the forest left alone is one that nobody has tou
   steps: List<Step>,
 ) {
   set_time_limit(120s)
-  var forests = Comparison(Forest(3)), untouched = Forest(3), has_meddled = false, meddlings = 0
+  var forests = Comparison(Forest(3)), untouched = Forest(3), has_meddled = false
   for step in steps {
     match step {
       :use(tool, x, y) => {
         forests.use(tool, vec2(F32(x) * 7.0, F32(y) * 4.5)) catch _ { continue }
-        (has_meddled, meddlings) = (true, meddlings + 1)
+        has_meddled = true
       }
       :rain => {
         forests.call_rain()
-        (has_meddled, meddlings) = (true, meddlings + 1)
+        has_meddled = true
       }
       :start_afresh => {
         (untouched, has_meddled) = (copy forests.own, false)
@@ -62,7 +62,6 @@ test "whatever the viewer does, the forest left alone is one that nobody has tou
     }
 
     expect forests.alone == untouched and (has_meddled or forests.own == untouched)
-    expect forests.marks.values().sum() == meddlings
     expect forests.gain() == Family.all.sum(family => forests.gain_of(family))
   }
 }
@@ -102,7 +101,7 @@ test "each kind of meddling marks its night, by day too, and a refused tap marks
   forests.call_rain()
   expect forests.marks_on(2) == [] and forests.marks_on(4) == [(:called_rain, 1)]
   expect forests.marks_on(3)
-    == [(:deepened, 1), (:shaded, 2), (:unshaded, 1), (:dropped_larva, 6), (:netted, 1)]
+    == [(:deepened, 1), (:shaded, 1), (:unshaded, 1), (:dropped_larva, 6), (:netted, 1)]
 }
 
 // With only three places, the same puddle is often touched again, or filled in and dug afresh.

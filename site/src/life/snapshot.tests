@@ -160,9 +160,17 @@ test "that forest's nights are listed from its next dusk, with none of its earli
 // code can write this either.
 pub const kept_before_filling: Str = embed "night_1.txt"
 
+// A snapshot's JSON, without the puddles that tonight's marks have counted.
+fn as_before_counting(snapshot: Snapshot) -> Text {
+  body = json.encode(snapshot)
+  (before, some(rest)) = body.cut_text(`,"counted":`) else panic("it has no such field")
+  (_, some(after)) = rest.cut('}') else panic("that field has no end")
+  "{before}}{after}"
+}
+
 // A snapshot's JSON, as that page would have written it.
 fn as_before_filling(snapshot: Snapshot) -> Text {
-  json.encode(snapshot).replace(`,"is_filled":false`, "").replace(`,"found_gone":[]`, "")
+  as_before_counting(snapshot).replace(`,"is_filled":false`, "").replace(`,"found_gone":[]`, "")
 }
 
 test "forests that were kept before there was a Fill are read with nothing lost" {
@@ -194,7 +202,7 @@ pub const kept_with_ten_puddles: Str = embed "ten_puddles.txt"
 
 test "a forest that was kept with a mother on too long a way back is read with nothing lost" {
   snapshot = try read(kept_with_ten_puddles)
-  expect snapshot.write() == kept_with_ten_puddles
+  expect with_checksum(as_before_counting(snapshot)) == kept_with_ten_puddles
 
   var forests = copy snapshot.forests
   expect [Meddling.deepened, :shaded, :netted].map(kind => forests.times(1, kind)) == [3, 2, 2]
@@ -202,4 +210,11 @@ test "a forest that was kept with a mother on too long a way back is read with n
   expect forests.own.frog_abroad(180)?.errand == :going_back(198, 35)
   forests.step()
   expect forests.own.frog_abroad(180)?.errand == :leaving
+}
+
+// That page didn't keep which puddles they were, so the first tap on any adds one.
+test "marks that counted taps keep their numbers, and go on by puddles" {
+  var forests = (try read(kept_with_ten_puddles)).forests
+  for _ in 0..3 { forests.use(:dig, forests.own.puddles[22].at) }
+  expect [Meddling.deepened, :shaded, :netted].map(kind => forests.times(1, kind)) == [4, 2, 2]
 }

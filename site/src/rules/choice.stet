@@ -123,7 +123,8 @@ pub fn choose(
   if mother.eggs.unlaid == 0 { return :keep_eggs }
   can_search = has_time and mother.finds.size < max_visits
   open = mother.finds.filter(find => is_open(mother, find) and not too_far.has(find.puddle))
-  best = open.max_by(find => (merit(mother, find), here == find.puddle)) else return if mother.finds.size < max_visits { :search } else { :keep_eggs }
+  best = open.max_by(find => (merit(mother, find), here == find.puddle))
+    else return if mother.finds.size < max_visits { :search } else { :keep_eggs }
 
   if can_search and appeal(mother.family, best) < standard(mother) { return :search }
 
