@@ -1,0 +1,87 @@
+// Tests that nothing on the page lies over anything else, by touch and by mouse.
+import test_tabs { BoundingBox, BrowserTab, css }
+import ./life/calendar
+import ./life/comparison { Comparison }
+import ./life/floor
+import ./life/forest { Forest }
+import ./looking { Visit, visit_both }
+
+with test_tabs
+
+const tools: List<Text> = ["Watch", "Dig", "Fill", "Shade", "Larvae", "Net"]
+
+// Boxes that only touch may be out by a fraction of a pixel.
+fn shrunk(box: BoundingBox) -> BoundingBox {
+  BoundingBox { x: box.x + 0.5, y: box.y + 0.5, width: box.width - 1.0, height: box.height - 1.0 }
+}
+
+fn holds(outer: BoundingBox, box: BoundingBox) -> Bool {
+  inner = shrunk(box)
+  outer.x <= inner.x
+    and inner.x + inner.width <= outer.x + outer.width
+    and outer.y <= inner.y
+    and inner.y + inner.height <= outer.y + outer.height
+}
+
+fn are_apart(boxes: [BoundingBox]) -> Bool {
+  for k, box in boxes {
+    if boxes[..k].any(other => other.overlaps(shrunk(box))) { return false }
+  }
+
+  true
+}
+
+// What's wrong with the page in a window of this size. A card has to be open.
+fn faults_at(tab: BrowserTab, width: Int, height: Int) -> List<Text> {
+  tab.resize(width, height)
+  var faults = List<Text>()
+  window = BoundingBox { x: 0.0, y: 0.0, width: F64(width), height: F64(height) }
+  panels = tab.bounding_boxes(css(".panel, .hint, .side:not(:empty)"))
+  if not are_apart(panels) { faults.push("one panel covers another") }
+  if not panels.all(box => holds(window, box)) { faults.push("a panel is off the screen") }
+  if tab.overflows_horizontally(css(".panel, .panel :is(p, dl, li, button)")) {
+    faults.push("something is too wide for its place")
+  }
+
+  for panel in [".almanac", ".inspector", ".toolbar"] {
+    frame = tab.bounding_box(css(panel))
+    buttons = tab.bounding_boxes(css("{panel} button:not(.link)"))
+    is_whole = buttons.all(box => holds(frame, box) and min(box.width, box.height) >= 24.0)
+    if not (is_whole and are_apart(buttons)) { faults.push("a button of {panel} isn't whole") }
+  }
+
+  words = ".almanac :is(h1, h2, dt, dd, li, .time > *, .losses, .outcome > *)"
+  if not are_apart(tab.bounding_boxes(css(words))) { faults.push("words run into each other") }
+  faults.map(fault => "{width} by {height}: {fault}")
+}
+
+// Opens the card of a mother who has this many finds, and who's well clear of the panels.
+fn watch_mother(take forests: Comparison, finds: Size, has_touch: Bool) -> Visit {
+  page = visit_both(forests, 1280, 800, has_touch: has_touch)
+  frog = page.forest.frogs
+      .filter(
+        frog => frog.is_out() and page.forest.nursery.ledger.mother(frog.id).finds.size == finds
+      )
+      .min_by(frog => (frog.place(F64(page.forest.now)) - floor.size / 2.0).length())
+    else panic("nobody has that many finds")
+  page.click(frog.place(F64(page.forest.now)))
+  expect page.tab.count(css(".found")) == finds
+  page
+}
+
+test "on a small screen, with any tool in hand, a mother's card and the time are clear" {
+  set_time_limit(480s)
+  var forests = Comparison(Forest(1))
+  forests.run_for(10 * calendar.day + 4 * calendar.hour + 20)
+  page = watch_mother(forests, 4, each(true, false))
+  expect page.tab.texts(css(".time")) == ["Night 11 10 hours to dawn"]
+  var faults = Set<Text>()
+  for tool in tools {
+    page.tab.click(tool)
+    for (width, height) in [(320, 480), (320, 568), (480, 320), (568, 320), (640, 360)] {
+      for fault in faults_at(page.tab, width, height) { faults.add(fault) }
+    }
+  }
+
+  expect faults == Set()
+}
