@@ -1,7 +1,8 @@
 // Tests that nothing on the page lies over anything else, by touch and by mouse.
+import random { Rng }
 import test_tabs { BoundingBox, BrowserTab, css }
 import ./life/calendar
-import ./life/comparison { Comparison }
+import ./life/comparison { Comparison, fill_with_larvae }
 import ./life/floor
 import ./life/forest { Forest }
 import ./looking { Visit, visit_both }
@@ -84,4 +85,37 @@ test "on a small screen, with any tool in hand, a mother's card and the time are
   }
 
   expect faults == Set()
+}
+
+// Any window from 320 by 480 or 480 by 320 upward, and most often a small one.
+fn random_window(edit rng: Rng) -> (Int, Int) {
+  (short, long) = (320 + rng.below(1 + rng.below(600)), 480 + rng.below(1 + rng.below(800)))
+  if rng.below(2) == 0 { (short, long) } else { (long, short) }
+}
+
+test "in any window, by touch or mouse, nothing covers or crowds out anything else" {
+  set_time_limit(480s)
+
+  // An old forest has the longest numbers.
+  var forests = Comparison(Forest(1)), rng = random.new(1), faults = List<Text>()
+  fill_with_larvae(edit forests, 100)
+  forests.run_for(110 * calendar.day + 4 * calendar.hour + 29)
+  page = watch_mother(forests, 4, each(true, false))
+  for is_of_puddle in [false, true] {
+    if is_of_puddle {
+      page.tab.resize(1280, 800)
+      page.tab.click("Stop watching")
+      page.use("Shade", page.empty_puddles()[0].1.at)
+      page.use("Watch", page.empty_puddles()[0].1.at)
+      page.tab.click("Left alone")
+    }
+
+    for k in 0..60 {
+      page.tab.click(tools[k % tools.size])
+      (width, height) = [(320, 480), (480, 320), (761, 481)].get(k) else random_window(edit rng)
+      faults += faults_at(page.tab, width, height)
+    }
+  }
+
+  expect faults == []
 }
