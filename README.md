@@ -219,9 +219,12 @@ Nothing about the picture is proved. Tests open the page on a software GPU and l
 dry beds, mothers, foam, tadpoles, froglets, rings, larvae and the ripples of their bites,
 dragonflies, shade leaves, a mother's trail, the pointer's outlines and splash, plants, fireflies
 and rain, and for the bare ground that Fill leaves. They also use the tools by mouse and by keyboard,
-and check in 14 shapes of window that no panel hides another, or the mother who's followed, and that
-every button of the toolbar is whole. Others check that no find's pin covers her. It hasn't been run
-on a real GPU.
+and check in 15 shapes of window that no panel hides the mother who's followed. Others check that no
+find's pin covers her. It hasn't been run on a real GPU.
+
+**No panel or hint covers another,** from 320 by 480 and 480 by 320 upward, by touch or mouse. Every
+button is whole, no words run into each other, and a card may scroll down but not sideways. This is
+only tested, in Chromium, at over a hundred sizes of window. It hasn't been run on a real phone.
 
 ## Where the brief was silent
 

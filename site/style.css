@@ -8,8 +8,21 @@ canvas { position: fixed; inset: 0; width: 100%; height: 100%; max-width: none; 
 canvas { cursor: grab; }
 canvas.armed { cursor: crosshair; }
 
-.panel {
+/* Each panel has a cell of its own, so none can cover another, whatever size its words come to. */
+main {
   position: fixed;
+  inset: 0;
+  padding: 12px;
+  display: grid;
+  grid-template:
+    "almanac clear inspector" minmax(0, 1fr)
+    "hint hint hint" auto
+    "toolbar toolbar toolbar" auto
+    / 246px minmax(0, 1fr) 278px;
+}
+
+.panel {
+  position: relative;
   box-sizing: border-box;
   padding: 12px 14px;
   border: 1px solid #ffffff1c;
@@ -18,23 +31,24 @@ canvas.armed { cursor: crosshair; }
   box-shadow: 0 6px 24px #0007;
 }
 .panel p { margin: 0; }
-.notice { inset: 40% 0 auto; width: fit-content; margin: auto; }
+.notice { grid-area: clear; place-self: center; margin: 0 8px; }
 
 /* The toolbar */
-.toolbar { inset: auto 0 12px; width: fit-content; max-width: calc(100% - 16px); margin: auto; padding: 5px; }
+.toolbar { grid-area: toolbar; justify-self: center; padding: 5px; }
 .toolbar { display: flex; flex-wrap: wrap; justify-content: center; gap: 4px 16px; }
 .toolbar > div { display: flex; gap: 2px; }
 .toolbar button { padding-inline: 9px; }
 .panel [aria-pressed=true] { color: #071016; background: #d5eef2; }
-.hint { position: absolute; bottom: calc(100% + 7px); width: max-content; max-width: 100%; padding: 3px 12px; border-radius: 12px; }
+.hint { grid-area: hint; place-self: end center; position: relative; margin: 4px 0 6px; padding: 3px 12px; border-radius: 12px; }
 .hint { text-align: center; font-size: 13px; background: #08131ac8; pointer-events: none; }
 .toasts { --toasts-inset: 12px 0 auto; margin-inline: auto; }
 .toasts button:empty { display: none; }
 
 /* The almanac */
-.almanac { top: 12px; left: 12px; width: 246px; max-height: calc(100% - 108px); overflow: auto; display: grid; gap: 8px; }
+.almanac { grid-area: almanac; align-self: start; max-height: 100%; overflow: auto; }
+.almanac { display: grid; grid-template-columns: minmax(0, 1fr); gap: 8px; }
 .almanac h1 { font-size: 19px; font-weight: 600; line-height: 1.2; letter-spacing: 0; }
-.time { display: flex; align-items: center; gap: 6px; }
+.time { display: flex; flex-wrap: wrap; align-items: center; gap: 0 6px; }
 .time svg { width: 16px; height: 16px; color: #ffe9a8; }
 .time span { margin-left: auto; }
 progress { width: 100%; height: 5px; appearance: none; border: 0; border-radius: 3px; overflow: hidden; }
@@ -66,7 +80,7 @@ h2 button { margin: -8px -8px -8px auto; }
 .almanac > .outcome { grid-template-columns: 1fr auto; align-items: center; }
 .outcome button { padding-inline: 8px; }
 .side { position: fixed; top: 0; left: 50%; translate: -50%; padding: 4px 16px 6px; border-radius: 0 0 12px 12px; }
-.side { font-weight: 600; white-space: nowrap; color: #071016; background: #ffe9a8; pointer-events: none; }
+.side { font-size: 14px; font-weight: 600; white-space: nowrap; color: #071016; background: #ffe9a8; pointer-events: none; }
 .side:empty { padding: 0; }
 main.left-alone::after { content: ""; position: fixed; inset: 0; border: 4px solid #ffe9a8; pointer-events: none; }
 main.left-alone .toasts { --toasts-inset: 40px 0 auto; }
@@ -126,8 +140,8 @@ dialog h2 { font: 600 20px var(--font-heading); }
 }
 
 /* The inspector */
-.inspector { top: 12px; right: 12px; width: 278px; max-height: calc(100% - 120px); overflow: auto; }
-.inspector { display: grid; gap: 6px; font-size: 13px; }
+.inspector { grid-area: inspector; align-self: start; max-height: 100%; overflow: auto; }
+.inspector { display: grid; grid-template-columns: minmax(0, 1fr); gap: 6px; font-size: 13px; }
 .inspector h2 { font: 600 18px var(--font-heading); }
 .inspector .buttons { display: flex; align-items: center; gap: 2px; margin: -6px -8px -6px auto; font-family: var(--font-sans); }
 .inspector .buttons button { margin: 0; }
@@ -153,21 +167,30 @@ dialog h2 { font: 600 20px var(--font-heading); }
 
 /* On a narrow or a short screen the almanac shrinks to a strip. */
 @media (max-width: 760px), (max-height: 480px) {
+  main { padding: 8px; }
   .panel { padding: 8px 10px; }
-  .almanac { top: 8px; left: 8px; width: min(100% - 16px, 374px); max-height: none; overflow: visible; gap: 4px; }
+  .notice { margin: 0; padding-block: 2px; font-size: 12px; line-height: 1.2; }
+  .almanac { grid-template-columns: minmax(0, 1fr) auto; max-width: 374px; max-height: none; overflow: visible; gap: 4px 6px; }
+  .almanac > * { grid-column: 1 / -1; }
   .almanac h1, .almanac .families, .almanac .losses, .almanac .egg-bar, .almanac .eggs h2 { display: none; }
   .almanac > section { padding: 0; border: 0; }
-  .almanac .kin { position: absolute; top: 9px; right: 12px; }
-  .almanac .kin > h2 { font-size: 12px; font-weight: 400; }
-  .side { position: absolute; top: 100%; left: 12px; translate: none; padding: 1px 6px 2px; font-size: 11px; border-radius: 0 0 8px 8px; }
+  .almanac .time { grid-area: 1 / 1; font-size: 14px; line-height: 1.1; }
+  .almanac .kin { grid-area: 1 / 2; align-self: center; }
+  .almanac .kin > h2 { gap: 0; margin: 0; font-size: 12px; font-weight: 400; }
+  .side { position: absolute; grid-column: auto; top: calc(100% + 1px); left: 12px; translate: none; padding: 1px 6px 2px; font-size: 11px; border-radius: 0 0 8px 8px; }
   main.left-alone .toasts { --toasts-inset: 148px 0 auto; }
   .outcome .verdict { font-size: 12px; line-height: 1.2; }
   .time span { margin-left: 0; font-size: 12px; }
-  .egg-counts { grid-template-columns: repeat(4, auto); }
-  .egg-counts div { flex-direction: column; line-height: 1.25; }
-  .toolbar { bottom: 8px; padding: 4px; gap: 0 10px; }
-  .toolbar .tool { flex-direction: column; gap: 1px; height: auto; padding-block: 4px; font-size: 11px; }
+  .egg-counts { display: flex; flex-wrap: wrap; column-gap: 6px; }
+  .egg-counts div { flex: auto; flex-direction: column; line-height: 1.25; }
+  .egg-counts dt { font-size: 12px; }
   .hint { font-size: 12px; }
+}
+
+/* A touch screen has larger buttons, so its tools need their labels under them sooner. */
+@media (max-width: 760px), (max-height: 480px), (pointer: coarse) and (max-width: 920px) {
+  .toolbar { padding: 4px; gap: 0 10px; }
+  .toolbar .tool { flex-direction: column; gap: 1px; height: auto; padding-block: 4px; font-size: 11px; }
 }
 
 /* At these widths, the tools only just fit on one row, or beside the other buttons. */
@@ -175,11 +198,35 @@ dialog h2 { font: 600 20px var(--font-heading); }
   .toolbar .tool { min-width: 32px; padding-inline: 5px; }
 }
 
+/* And here the other buttons only just fit on a second. */
+@media (max-width: 360px) {
+  .toolbar button { min-width: 32px; font-size: 14px; }
+  .toolbar .icon { width: 36px; }
+}
+
 /* Upright, the inspector sits above the toolbar, and Camera.middle keeps clear of it. */
 @media (max-width: 760px) and (orientation: portrait) {
-  .inspector { inset: auto 8px 150px; width: auto; max-height: 26%; gap: 3px; }
+  /* The hint's row has room for two lines, so that the card stays put from one tool to the next. */
+  main { grid-template: "almanac" auto "clear" 1fr "inspector" minmax(0, 26vh) "hint" minmax(51px, auto) "toolbar" auto / 100%; }
+  .inspector { align-self: end; gap: 3px; }
 }
 @media (max-width: 760px) and (orientation: landscape), (max-height: 480px) and (orientation: landscape) {
-  .almanac { width: min(60% - 24px, 374px); }
-  .inspector { inset: 8px 8px auto auto; width: min(40%, 250px); max-height: calc(100% - 110px); }
+  main {
+    grid-template:
+      "almanac inspector" auto
+      "clear inspector" minmax(0, 1fr)
+      "hint hint" auto
+      "toolbar toolbar" auto
+      / minmax(0, 1fr) min(40vw, 250px);
+    column-gap: 8px;
+  }
+  .inspector h2 { flex-wrap: wrap; }
+}
+
+/* The narrowest card has to keep a name and its buttons on one line. */
+@media (max-width: 600px) and (orientation: landscape) {
+  .inspector h2 { font-size: 16px; }
+  .inspector .buttons .small { padding-inline: 5px; }
+  .inspector .buttons .small svg { display: none; }
+  .inspector .buttons .icon { width: 32px; min-width: 0; }
 }

@@ -102,7 +102,7 @@ test "on a small phone, the mother who's followed isn't hidden under her own car
 
 const windows: List<(Int, Int)> = [
   (320, 480), (375, 553), (360, 640), (390, 800), (700, 720), (760, 1000), (768, 1024),
-  (568, 320), (640, 360), (800, 390), (600, 580), (700, 500), (761, 481), (1280, 800),
+  (480, 320), (568, 320), (640, 360), (800, 390), (600, 580), (700, 500), (761, 481), (1280, 800),
 ]
 
 test "in a window of any shape, no panel hides another, or the mother who's followed" {

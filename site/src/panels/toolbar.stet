@@ -17,8 +17,8 @@ table hint_for(tool: Tool?, is_left_alone: Bool) -> Str {
 }
 
 pub view Toolbar() {
+  <p class="hint" role="status">{hint_for(viewer.tool, world.is_showing_alone)}</p>
   <nav class="panel toolbar" aria-label="Controls">
-    <p class="hint" role="status">{hint_for(viewer.tool, world.is_showing_alone)}</p>
     <div role="group" aria-label="Tools">
       <ToolButton tool={none} label="Watch" icon={icons.eye}/>
       <ToolButton tool={:dig} label="Dig" icon={icons.shovel}/>
