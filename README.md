@@ -225,6 +225,8 @@ find's pin covers her. It hasn't been run on a real GPU.
 **No panel or hint covers another,** from 320 by 480 and 480 by 320 upward, by touch or mouse. Every
 button is whole, no words run into each other, and a card may scroll down but not sideways. This is
 only tested, in Chromium, at over a hundred sizes of window. It hasn't been run on a real phone.
+Notices that can be dismissed float over the page. On a small screen, one that stays sits under the
+main panel, and the hint is left out if there's no room for both.
 
 ## Where the brief was silent
 

@@ -179,6 +179,11 @@ dialog h2 { font: 600 20px var(--font-heading); }
   .almanac .kin > h2 { gap: 0; margin: 0; font-size: 12px; font-weight: 400; }
   .side { position: absolute; grid-column: auto; top: calc(100% + 1px); left: 12px; translate: none; padding: 1px 6px 2px; font-size: 11px; border-radius: 0 0 8px 8px; }
   main.left-alone .toasts { --toasts-inset: 148px 0 auto; }
+  /* A warning stays, so it goes under the strip and not over it. */
+  main .toasts:has([data-kind=warning]) { --toasts-inset: 140px auto auto 8px; width: min(100% - 16px, 374px); margin: 0; padding: 0; }
+  main.left-alone .toasts:has([data-kind=warning]) { --toasts-inset: 156px auto auto 8px; }
+  .toast[data-kind=warning] { gap: 4px; padding: 4px 4px 4px 10px; font-size: 12px; line-height: 1.2; }
+  .toast[data-kind=warning] button { font-size: 12px; }
   .outcome .verdict { font-size: 12px; line-height: 1.2; }
   .time span { margin-left: 0; font-size: 12px; }
   .egg-counts { display: flex; flex-wrap: wrap; column-gap: 6px; }
@@ -221,6 +226,10 @@ dialog h2 { font: 600 20px var(--font-heading); }
     column-gap: 8px;
   }
   .inspector h2 { flex-wrap: wrap; }
+  main .toasts:has([data-kind=warning]) { width: min(60% - 24px, 374px); }
+}
+@media (max-height: 380px) {
+  main:has([data-kind=warning]) .hint { visibility: hidden; }
 }
 
 /* The narrowest card has to keep a name and its buttons on one line. */

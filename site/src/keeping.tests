@@ -17,7 +17,7 @@ const unreadable = "The kept forest couldn't be read, so this one starts again o
 const refused =
   "This browser can't keep the forest, so a reload will lose what happens from now on."
 
-const passed_over = "This forest isn't being kept, because another tab's was kept in its place."
+const passed_over = "This forest isn't being kept. Another tab took over."
 
 // What the page's toasts say, without their buttons.
 fn notices(tab: BrowserTab) -> List<Str> {

@@ -1,6 +1,6 @@
 // Tests that nothing on the page lies over anything else, by touch and by mouse.
 import random { Rng }
-import test_tabs { BoundingBox, BrowserTab, css }
+import test_tabs { BoundingBox, BrowserTab, css, open_tab, wait }
 import ./life/calendar
 import ./life/comparison { Comparison, fill_with_larvae }
 import ./life/floor
@@ -10,6 +10,8 @@ import ./looking { Visit, visit_both }
 with test_tabs
 
 const tools: List<Text> = ["Watch", "Dig", "Fill", "Shade", "Larvae", "Net"]
+
+const small_windows: List<(Int, Int)> = [(320, 480), (320, 568), (480, 320), (568, 320), (640, 360)]
 
 // Boxes that only touch may be out by a fraction of a pixel.
 fn shrunk(box: BoundingBox) -> BoundingBox {
@@ -79,7 +81,7 @@ test "on a small screen, with any tool in hand, a mother's card and the time are
   var faults = Set<Text>()
   for tool in tools {
     page.tab.click(tool)
-    for (width, height) in [(320, 480), (320, 568), (480, 320), (568, 320), (640, 360)] {
+    for (width, height) in small_windows {
       for fault in faults_at(page.tab, width, height) { faults.add(fault) }
     }
   }
@@ -118,4 +120,22 @@ test "in any window, by touch or mouse, nothing covers or crowds out anything el
   }
 
   expect faults == []
+}
+
+test "on a small screen, the notice that a tab isn't kept covers no panel, and can be answered" {
+  set_time_limit(480s)
+  var forests = Comparison(Forest(1))
+  forests.run_for(7 * calendar.hour)
+  page = watch_mother(forests, 2, each(true, false))
+  open_tab("/").close()
+  wait(4s)
+  for (width, height) in small_windows {
+    page.tab.resize(width, height)
+    notice = page.tab.bounding_box(css(".toast"))
+    expect not page.tab.bounding_boxes(css(".panel, .hint")).any(box => box.overlaps(notice))
+    expect page.tab.bounding_boxes(css(".toast button")).all(button => holds(notice, button))
+  }
+
+  page.tab.tap("Keep this one")
+  expect page.tab.count(css(".toast")) == 0 and page.tab.is_visible(css(".hint"))
 }

@@ -67,7 +67,7 @@ task say_if_not_kept {
   (text, button) = match keeping.standing {
     :kept => return
     :passed_over => (
-      "This forest isn't being kept, because another tab's was kept in its place.",
+      "This forest isn't being kept. Another tab took over.",
       "Keep this one",
     )
     :refused =>
