@@ -113,8 +113,9 @@ every name is different, and a mother's name never changes. Names are short, and
 a dry puddle bare ground at once, by night or day, and closes its card. No mother or dragonfly picks
 it as somewhere new to visit, and nothing is laid there again. What Dig makes there is a new puddle.
 The night is marked, and the forest left alone still has the puddle. Fill does nothing, and says
-why, where there's no puddle, in the forest left alone, and when only ten puddles are left. Until
-it's used, both forests run just as they did before there was a Fill.
+why, where there's no puddle, in the forest left alone, and when only ten puddles are left. A
+forest with no Fill runs as it did before there was one, until a mother passes over a find that's
+too far.
 - Dig makes a puddle at a tap anywhere that its bed lay, unless one that's been dug since has taken
   the room. As with any that's dug, its middle may be a little way from the tap.
 - Its young are lost at once, even those in foam, and count as dried. Its ring goes, but the frogs
@@ -131,7 +132,7 @@ it's used, both forests run just as they did before there was a Fill.
 - Only tested: that a tap fills the puddle that's under it, and only with Fill in hand; that
   dragonflies pass it by; that a mother who has tasted it acts just the same until she gets back
   there; that Dig can use the ground; and that forests with no Fill run as they did, which is
-  checked against checksums that the earlier code gave.
+  checked against checksums that the earlier code gave for two of them.
 
 **Nothing that the viewer does reaches the forest left alone,** short of starting it afresh, and
 until they meddle the two are the same. It runs in step with the viewer's forest, by the same rules.
@@ -180,7 +181,8 @@ loses an egg, and tells no mother anything that she didn't find herself.
   young one.
 - Both forests, the nights and their marks are kept together, and the page always opens on the
   viewer's own. "Compare from now" counts as meddling for which tab is kept, and switching doesn't.
-- Forests that were kept before there was a Fill open with nothing lost.
+- Forests that an earlier page kept, with or without Fill, open with nothing lost. A mother who had
+  already set off for a find that's too far goes on until dawn.
 - A forest that was kept before there were two opens with nothing lost and no warning. It's compared
   from that moment, and its nights are listed from its next dusk.
 - With nothing kept, the page opens on Night 3. If what's kept can't be read, or its eggs don't add
@@ -265,8 +267,16 @@ main panel, and the hint is left out if there's no room for both.
 - A new forest is shown from the viewer's side. A switch that closes a mother's card also ends the
   page's own tour of the mothers, as "Stop watching" does.
 - The night that's shown in the dialog is the latest, until one is picked.
-- The forest is kept every three seconds. If the browser itself is killed, it may lose a minute of
-  what it was given to keep.
+- The forest is kept every three seconds.
+
+## Its limits
+
+- If the browser itself is killed, it may lose what it was given to keep but hadn't yet written to
+  disk, even meddling. How much that is depends on the browser.
+- With forced colors, as in Windows' contrast themes, the charts and the families' dots are blank.
+- Without WebGPU there's no picture and no time passes, but the tools still work, on a forest that
+  can't be seen.
+- Once the mother who's followed is forgotten, Follow stays on and goes on to other mothers.
 
 ## The code
 
@@ -280,7 +290,8 @@ whatever goes through that list has to pass it by.
 `scene/` draws a forest, with each shape cut out of a quad by its shader. `panels/` has the text and
 buttons, and `world.stet` and `viewer.stet` hold the page's state. `life/snapshot.stet` turns the
 forests into text, which `keeping.stet` keeps in the browser. Their types are therefore saved types,
-so run `stet accept` after changing one, and commit saved/.
+so run `stet accept` after changing one, and commit saved/. site/style.css lays the panels out in
+one grid, so give a new one a cell of its own.
 
 The page uses Stet's look, icons, dialog, toasts, tooltips, shortcuts, data_table and gestures. It
 leaves out extra/zoomable, which magnifies markup, because the canvas has to be drawn again at each

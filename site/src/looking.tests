@@ -29,7 +29,12 @@ pub fn visit_kept(forest: Forest, width: Int = 920, height: Int = 575) -> Visit 
   visit_with(as_kept(forest), forest, width, height)
 }
 
-pub fn visit_both(forests: Comparison, width: Int = 920, height: Int = 575, has_touch: Bool = false) -> Visit {
+pub fn visit_both(
+  forests: Comparison,
+  width: Int = 920,
+  height: Int = 575,
+  has_touch: Bool = false,
+) -> Visit {
   visit_with(Snapshot { forests }.write(), forests.own, width, height, has_touch: has_touch)
 }
 
@@ -49,7 +54,13 @@ pub fn dry_spell() -> Forest {
   }
 }
 
-fn visit_with(kept: Text?, forest: Forest, width: Int, height: Int, has_touch: Bool = false) -> Visit {
+fn visit_with(
+  kept: Text?,
+  forest: Forest,
+  width: Int,
+  height: Int,
+  has_touch: Bool = false,
+) -> Visit {
   tab = open_blank_tab()
   if has_touch { tab.add_touch_screen() }
   tab.add_gpu()

@@ -66,10 +66,7 @@ task say_if_not_kept {
 
   (text, button) = match keeping.standing {
     :kept => return
-    :passed_over => (
-      "This forest isn't being kept. Another tab took over.",
-      "Keep this one",
-    )
+    :passed_over => ("This forest isn't being kept. Another tab took over.", "Keep this one")
     :refused =>
       ("This browser can't keep the forest, so a reload will lose what happens from now on.", "")
   }
