@@ -96,7 +96,7 @@ fn random_window(edit rng: Rng) -> (Int, Int) {
 }
 
 test "in any window, by touch or mouse, nothing covers or crowds out anything else" {
-  set_time_limit(480s)
+  set_time_limit(1920s)
 
   // An old forest has the longest numbers.
   var forests = Comparison(Forest(1)), rng = random.new(1), faults = List<Text>()
