@@ -303,6 +303,33 @@ test "a tab doesn't take over when the one that was dug in is closed, and says t
   expect kept_forest(second.tab).puddles.size == floor.starting_puddles + 1
 }
 
+test "a tab can be kept again while a dialog is open, and then the other says that it isn't" {
+  set_time_limit(480s)
+  first = visit(1280, 800).tab
+  first.click("Compare the forests")
+  second = open_tab("/")
+  wait(5s)
+  expect notices(first) == [passed_over] and notices(second) == []
+
+  first.click("Keep this one")
+  expect notices(first) == [] and first.is_visible(css("dialog.comparison"))
+  expect becomes_true(5s, () => notices(second) == [passed_over])
+}
+
+test "a tab can be kept again from the forest left alone, and reopens on the viewer's" {
+  tab = open_tab("/")
+  tab.click("Left alone")
+  open_tab("/").close()
+  wait(5s)
+  tab.click("Keep this one")
+  expect tab.count(css(".toast")) == 0 and tab.is_visible("The forest left alone")
+  expect is_being_kept(tab)
+
+  tab.reload()
+  wait(5s)
+  expect tab.count(css(".toast")) == 0 and not tab.is_visible("The forest left alone")
+}
+
 test "a tab that's the only one ever opened never says that it isn't kept" {
   tab = open_tab("/")
   for button in ["Rain", "Pause", "Play"] {

@@ -1,15 +1,18 @@
-import test_tabs { BrowserTab, css }
+import test_tabs { BrowserTab, css, open_tab, wait }
 import ../comparing { meddled, open_on, verdict }
 import ../keeping { kept_forests }
 import ../life/comparison { Comparison }
+import ../looking { visit }
 import ../rules/family { Family }
 
 with test_tabs
 
-fn differences(tab: BrowserTab) -> List<Int> {
-  tab.texts(css(".records tbody tr > :last-child"))
+fn numbers_in_column(tab: BrowserTab, column: Int) -> List<Int> {
+  tab.texts(css(".records tbody tr > :nth-child({column})"))
     .filter_map(text => text.replace(",", "").replace("−", "-").to_int())
 }
+
+fn differences(tab: BrowserTab) -> List<Int> { numbers_in_column(tab, 10) }
 
 test "the families' differences add up to the verdict, from either side" {
   forests = meddled()
@@ -52,4 +55,36 @@ test "comparing from now makes a tab the one that's kept" {
 
   second.click("Pause")
   expect kept_forests(second).since == 9
+}
+
+test "the families can be sorted by survival, and sorting again turns that round" {
+  tab = open_tab("/")
+  tab.click("Compare the forests")
+  for order in [
+    "Loner 29% Hasty 37% Prudent 43% Wary 46% Hedger 48%",
+    "Hedger 48% Wary 46% Prudent 43% Hasty 37% Loner 29%",
+  ] {
+    tab.click("Survival")
+    expect tab.texts(css(".records tbody tr > :is(:first-child, :nth-child(9))")).join(" ") == order
+  }
+}
+
+test "the families can be sorted by any of their counts" {
+  tab = open_tab("/")
+  tab.click("Compare the forests")
+  for k, title in ["Eggs", "Unlaid", "Developing", "Eaten", "Dried", "Starved", "Grown"] {
+    before = numbers_in_column(tab, k + 2)
+    tab.click(css(".records th button", text: title))
+    expect before.size == 5 and numbers_in_column(tab, k + 2) == before.sorted()
+  }
+}
+
+test "the question about comparing from now names the night that the forest has run on to" {
+  set_time_limit(480s)
+  page = visit()
+  for button in ["10×", "Compare the forests", "Compare from now"] { page.tab.click(button) }
+  question = css("dialog:not(.comparison)")
+  expect page.tab.has_text(question, "will start again from Night 3.")
+  wait(8s)
+  expect page.tab.has_text(question, "will start again from Night 4.")
 }

@@ -1,4 +1,5 @@
 import test_tabs { css, open_tab, wait }
+import ../looking { visit }
 
 with test_tabs
 
@@ -82,4 +83,13 @@ test "Fill is next to Dig, and has its key, its hint and its lines in the help" 
   tab.click("Help")
   expect tab.has_text(css(".help"), "Fill turns a puddle back into bare ground.")
   expect tab.has_text(css(".shortcuts"), "Fill")
+}
+
+test "the question about a new forest names the night that this one has run on to" {
+  set_time_limit(480s)
+  page = visit()
+  for button in ["10×", "Help", "Start a new forest"] { page.tab.click(button) }
+  expect page.tab.is_visible("This one has reached night 3, and will be lost.")
+  wait(8s)
+  expect page.tab.is_visible("This one has reached night 4, and will be lost.")
 }

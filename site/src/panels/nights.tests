@@ -1,11 +1,12 @@
-import test_tabs { BrowserTab, css }
+import shading { Vec2, vec2 }
+import test_tabs { BrowserTab, css, open_tab }
 import ../comparing { meddled, open_on, verdict }
 import ../keeping { kept_forests }
 import ../life/calendar
 import ../life/comparison { Comparison }
 import ../life/forest { Forest }
 import ../life/snapshot { kept_before_comparing }
-import ../looking { visit, visit_both }
+import ../looking { Visit, visit, visit_both }
 
 with test_tabs
 
@@ -212,4 +213,54 @@ test "a puddle that's shaded or netted again that night counts once" {
   page = visit()
   for tool in tools.words() { page.use(tool, page.empty_puddles()[0].1.at) }
   expect page.mark_of(3) == [mark]
+}
+
+test "there's no stepping past the latest night or the earliest, whose counts are as they should be" {
+  tab = open_tab("/")
+  for button in [open_chart, "The night after"] { tab.click(button) }
+  expect tab.texts(css(".night-counts h4")) == ["Night 3"]
+  for button in ["Night 1", "The night before"] { tab.click(button) }
+  expect tab.texts(css(".night-counts h4")) == ["Night 1"]
+  expect column(tab, 2) == [0, 285, 519, 374, 771, 1498, 3447] and column(tab, 3) == column(tab, 2)
+}
+
+// A first visit, and the place of a puddle that has no larvae.
+fn visit_with_a_puddle() -> (Visit, Vec2) {
+  page = visit(1280, 800)
+  (page, page.camera.place_under(vec2(706.0, 182.0)))
+}
+
+test "a puddle that's dug where one was filled in is another to deepen" {
+  set_time_limit(480s)
+  (page, puddle) = visit_with_a_puddle()
+  for tool in ["Dig", "Fill", "Dig", "Dig"] { page.use(tool, puddle) }
+  expect page.mark_of(3) == ["You dug 1 puddle, deepened 2 puddles and filled in 1 puddle."]
+}
+
+test "a puddle that's deepened before and after comparing from now counts once" {
+  set_time_limit(480s)
+  (page, puddle) = visit_with_a_puddle()
+  page.use("Dig", puddle)
+  for button in [open_chart, "Compare from now", "Start the comparison again", "Close"] {
+    page.tab.click(button)
+  }
+
+  page.use("Dig", puddle)
+  expect page.mark_of(3) == ["You deepened 1 puddle."]
+}
+
+test "a seventh larva and a second sweep of the net are refused, and aren't in the mark" {
+  set_time_limit(480s)
+  (page, puddle) = visit_with_a_puddle()
+  for (tool, taps, refusal) in [
+    ("Larvae", 7, "That puddle has all the larvae that it can hold."),
+    ("Net", 2, "That puddle has no larvae."),
+  ] {
+    for tap in 1..=taps {
+      page.use(tool, puddle)
+      expect page.tab.is_visible(refusal) == (tap == taps)
+    }
+  }
+
+  expect page.mark_of(3) == ["You dropped 6 larvae and netted 1 puddle."]
 }
