@@ -8,7 +8,6 @@ import ./life/snapshot { Snapshot, kept_before_comparing }
 import ./life/tool { Refusal }
 import ./looking { Visit, visit, visit_both }
 import ./rules/family { Family }
-import ./world
 
 with test_tabs
 
@@ -24,7 +23,7 @@ pub fn open_on(forests: Comparison) -> BrowserTab {
 
 // Night 9, after larvae on Night 3, and a leaf and rain on Day 4. The rain counts for most.
 pub fn meddled() -> Comparison {
-  var forests = Comparison(world.opening_forest())
+  var forests = Comparison(Forest.opening())
   fill_with_larvae(edit forests, 20)
   forests.run_for(calendar.day + 12 * calendar.hour)
   forests.use(:shade, forests.own.puddles[0].at)
@@ -100,7 +99,7 @@ fn Visit.card(self) -> List<Text> {
 
 test "a dug puddle and a called shower aren't in the other forest, where no tool does anything" {
   set_time_limit(480s)
-  var forests = Comparison(world.opening_forest())
+  var forests = Comparison(Forest.opening())
   forests.run_for(calendar.day + 12 * calendar.hour)
   var page = visit_both(forests, 1280, 800)
   clearing = page.clearing()
@@ -152,7 +151,7 @@ test "a dug puddle and a called shower aren't in the other forest, where no tool
 
 test "a puddle's card stays open on a switch, and tells of both forests, and a mother's closes" {
   set_time_limit(480s)
-  var forests = Comparison(world.opening_forest())
+  var forests = Comparison(Forest.opening())
   forests.run_for(21 * calendar.hour)
   var page = visit_both(forests, 1280, 800)
   page.play_until(forest => forest.frogs.any(frog => frog.errand is :seeking(_)))
@@ -204,9 +203,9 @@ test "a puddle's card stays open on a switch, and tells of both forests, and a m
 
 test "switching doesn't make a tab the one that's kept" {
   first = open_on(meddled())
-  second = open_on(Comparison(world.opening_forest()))
+  second = open_on(Comparison(Forest.opening()))
   first.click("Left alone")
   first.press("r")
   wait(10s)
-  expect keeping.kept_forests(second).own == world.opening_forest()
+  expect keeping.kept_forests(second).own == Forest.opening()
 }

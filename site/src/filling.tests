@@ -16,7 +16,6 @@ import ./rules/mother { PuddleId }
 import ./scene/frogs
 import ./scene/rings
 import ./scene/tadpoles
-import ./world
 
 with test_tabs
 
@@ -125,7 +124,7 @@ test "a shaded puddle with larvae is gone from the picture, and a week and a sho
 
 // Day 10, a week after that puddle was shaded and filled in.
 fn a_week_after_filling() -> (Visit, Puddle) {
-  var forests = Comparison(world.opening_forest())
+  var forests = Comparison(Forest.opening())
   forests.run_for(13 * calendar.hour + 10)
   puddle = copy forests.own.puddles[hunted_puddle(forests.own)]
   for tool in [Tool.shade, :fill] { forests.use(tool, puddle.at) }
@@ -230,7 +229,7 @@ test "Fill does nothing in the forest left alone, and says why" {
 
 test "a puddle's foam, tadpoles, froglets and ring go with it, and its young show as lost at once" {
   set_time_limit(480s)
-  var forest = world.opening_forest()
+  var forest = Forest.opening()
   while nursery_with_everything(forest) is none { forest.run_for(10) }
   page = visit_both(Comparison(forest))
   id = try nursery_with_everything(page.forest)
@@ -300,7 +299,7 @@ test "in a new forest, 210 puddles can be filled in, and then one more for each 
 
 test "a mother's card keeps her find of a filled puddle, and says when she finds it gone" {
   set_time_limit(480s)
-  var forest = world.opening_forest()
+  var forest = Forest.opening()
   while returning_mother(forest) is none { forest.step() }
   var page = visit_both(Comparison(forest), 1280, 800)
   (frog, find) = try returning_mother(page.forest)

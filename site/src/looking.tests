@@ -14,14 +14,13 @@ import ./rules/ledger { MotherId }
 import ./scene/camera { Camera }
 import ./scene/colors
 import ./watching
-import ./world
 
 pub data Visit { tab: BrowserTab, forest: Forest, camera: Camera }
 
 // Opens the page in a tab that has a GPU, and pauses it. Drawing is slow, so it's only turned on to
 // take a look.
 pub fn visit(width: Int = 920, height: Int = 575) -> Visit {
-  visit_with(none, world.opening_forest(), width, height)
+  visit_with(none, Forest.opening(), width, height)
 }
 
 // The same, in a browser that has kept this forest.
@@ -44,7 +43,7 @@ pub fn as_kept(forest: Forest) -> Text { Snapshot { forests: Comparison(forest) 
 // The opening forest at the same hour of the first night that follows a shower, and that has no
 // other for a day and a half. Which night that is changes with almost any rule.
 pub fn dry_spell() -> Forest {
-  var forest = world.opening_forest()
+  var forest = Forest.opening()
   loop {
     var later = copy forest
     later.run_for(36 * calendar.hour)
@@ -106,7 +105,7 @@ pub fn Visit.play_until(edit self, is_ready: fn(Forest) -> Bool) {
 
 // The mother whose card a first visit opens with.
 pub fn first_toured() -> MotherId {
-  watching.newcomer(world.opening_forest(), floor.size / 2.0) else panic("nobody is searching")
+  watching.newcomer(Forest.opening(), floor.size / 2.0) else panic("nobody is searching")
 }
 
 // A first visit, once that mother has something on her card.

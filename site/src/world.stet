@@ -8,16 +8,6 @@ import ./life/forest { Forest }
 import ./life/snapshot { Snapshot }
 import ./life/tool { Refusal, Tool }
 
-// With nothing kept, the page opens just after dusk in a forest that has had two days, so that
-// there are already tadpoles in the puddles and rings around some of them.
-const head_start = 2 * calendar.day + 3 * calendar.hour
-
-pub fn opening_forest() -> Forest {
-  var opening = Forest(1)
-  opening.run_for(head_start)
-  opening
-}
-
 pub table Speed | times: Size {
   normal        | 1
   brisk         | 3
@@ -30,7 +20,7 @@ const keeping_interval = 3s
 // What the browser had when the page opened.
 var kept = keeping.look()
 
-pub var forests = if @kept is :found(found) { found.forests } else { Comparison(opening_forest()) }
+pub var forests = if @kept is :found(found) { found.forests } else { Comparison(Forest.opening()) }
 
 // The forest that the picture, the counts and the cards show. Which one that is isn't kept.
 pub var is_showing_alone = false

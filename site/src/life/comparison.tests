@@ -3,13 +3,6 @@ import ../panels/wording
 import ./floor
 import ./tool { Refusal }
 
-// Three hours into Night 3, as on a first visit.
-fn opening(seed: Int) -> Comparison {
-  var forest = Forest(seed)
-  forest.run_for(2 * calendar.day + 3 * calendar.hour)
-  Comparison(forest)
-}
-
 // Where the wet puddles lie, from the largest down.
 fn Comparison.wet_places(self) -> List<Vec2> {
   @own.puddles
@@ -67,7 +60,7 @@ test "whatever the viewer does, the forest left alone is one that nobody has tou
 }
 
 test "a called shower falls on the viewer's forest alone, and the next ten come to both" {
-  var forests = opening(each(1..=4))
+  var forests = Comparison(Forest.opening(seed: each(1..=4)))
   forests.run_for(calendar.day + 12 * calendar.hour)
   forests.use(:dig, forests.clearing())
   forests.call_rain()
@@ -88,7 +81,7 @@ test "a called shower falls on the viewer's forest alone, and the next ten come 
 }
 
 test "each kind of meddling marks its night, by day too, and a refused tap marks none" {
-  var forests = opening(1)
+  var forests = Comparison(Forest.opening())
   puddle = try forests.own.puddles.first_where(puddle => puddle.larvae.is_empty())?.at
   for tool in [Tool.dig, :shade, :shade, :shade] { forests.use(tool, puddle) }
   expect forests.use(:net, puddle) fails Refusal.no_larvae
@@ -163,7 +156,7 @@ test "a night keeps its marks for as long as it's listed, and they don't pile up
 // The verdicts in twenty forests, a week after some meddling.
 fn gains_after(meddle: fn(edit Comparison)) -> List<Int> {
   List.filled_by(20, k => {
-    var forests = opening(k + 1)
+    var forests = Comparison(Forest.opening(seed: k + 1))
     meddle(edit forests)
     forests.run_for(7 * calendar.day)
     forests.gain()
@@ -179,7 +172,7 @@ test "one leaf seldom moves a week's frogs by 100, and twenty puddles of larvae 
 }
 
 test "starting afresh copies the viewer's forest, and leaves it and its marks as they were" {
-  var forests = opening(1)
+  var forests = Comparison(Forest.opening())
   fill_with_larvae(edit forests, 20)
   forests.use(:shade, forests.wet_places()[0])
   forests.use(:dig, forests.clearing())
@@ -193,7 +186,7 @@ test "starting afresh copies the viewer's forest, and leaves it and its marks as
 }
 
 test "a puddle that's dug and filled in on the same day changes nothing in a week" {
-  var forests = opening(each(1..=3))
+  var forests = Comparison(Forest.opening(seed: each(1..=3)))
   forests.run_for(12 * calendar.hour)
   clearing = forests.clearing()
   for tool in [Tool.dig, :fill] { forests.use(tool, clearing) }
@@ -205,7 +198,7 @@ test "a puddle that's dug and filled in on the same day changes nothing in a wee
 }
 
 test "a filled puddle is only in the forest left alone, until the comparison starts afresh" {
-  var forests = opening(1)
+  var forests = Comparison(Forest.opening())
   at = forests.own.puddles[7].at
   for tool in [Tool.fill, :dig] { forests.use(tool, at) }
   expect floor.puddle_at(forests.own.puddles, at) == 220 and forests.alone.has_puddle(7)

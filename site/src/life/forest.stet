@@ -89,6 +89,14 @@ pub fn Forest.new(seed: Int) -> Forest {
   forest
 }
 
+// What a first visit opens on. It's just after dusk on Night 3, so that there are already tadpoles
+// in the puddles and rings around some of them.
+pub fn Forest.opening(seed: Int = 1) -> Forest {
+  var forest = Forest(seed)
+  forest.run_for(2 * calendar.day + 3 * calendar.hour)
+  forest
+}
+
 pub fn Forest.step(edit self) {
   // The puddles, the mothers and the young all go by the forest's clock.
   claim @now == old @now + 1

@@ -472,8 +472,7 @@ test "with ten puddles left, a month of mothers still search until dawn, and fin
 
 // A first visit, with every puddle but each 22nd filled in at once.
 pub fn ten_puddles_on_night_3() -> Forest {
-  var forest = Forest(1)
-  forest.run_for(2 * calendar.day + 3 * calendar.hour)
+  var forest = Forest.opening()
   for id in 0..floor.starting_puddles {
     if id % 22 != 0 { expect forest.fill(id) }
   }

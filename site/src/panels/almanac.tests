@@ -1,13 +1,14 @@
 import test_tabs { css, open_tab }
 import ../comparing { open_on }
 import ../life/comparison { Comparison }
+import ../life/forest { Forest }
 import ../rules/family { Family }
 
 with test_tabs
 
 test "the almanac shows where the forest's eggs are, and the counts add up" {
   tab = open_tab("/")
-  ledger = world.opening_forest().nursery.ledger
+  ledger = Forest.opening().nursery.ledger
   tally = ledger.tally()
   expect tab.texts(css(".almanac dt")) == ["Unlaid", "Developing", "Lost", "Grown"]
   shown = tab.texts(css(".almanac dd")).filter_map(text => text.replace(",", "").to_int())
@@ -17,7 +18,7 @@ test "the almanac shows where the forest's eggs are, and the counts add up" {
 
 test "the families are listed with their mothers, and can be compared" {
   tab = open_tab("/")
-  forest = world.opening_forest()
+  forest = Forest.opening()
   expect tab.texts(css(".families b")) == Family.all.map(family => "{forest.mothers_of(family)}")
 
   tab.click("Compare the forests")
@@ -45,7 +46,7 @@ test "the families are listed with their mothers, and can be compared" {
 
 test "the families' chart keeps clear of the line above it, and its numbers lie under their nights" {
   set_time_limit(480s)
-  var forests = Comparison(world.opening_forest())
+  var forests = Comparison(Forest.opening())
   forests.run_for(70 * calendar.day)
   tab = open_on(forests)
   tab.resize(each(320, 1280), 800)

@@ -2,6 +2,7 @@ import test_tabs { BrowserTab, css, open_tab, wait }
 import ../comparing { meddled, open_on, verdict }
 import ../keeping { kept_forests }
 import ../life/comparison { Comparison }
+import ../life/forest { Forest }
 import ../looking { visit }
 import ../rules/family { Family }
 
@@ -47,7 +48,7 @@ test "comparing from now is asked for first, and only a yes copies the viewer's 
 
 test "comparing from now makes a tab the one that's kept" {
   first = open_on(meddled())
-  second = open_on(Comparison(world.opening_forest()))
+  second = open_on(Comparison(Forest.opening()))
   for button in ["Compare the forests", "Compare from now", "Start the comparison again"] {
     expect kept_forests(second).since == 3
     first.click(button)

@@ -143,7 +143,7 @@ fn nester_on_top_shore(forest: Forest) -> Frog? {
 test "on a phone, a wider name than any mother has fits on her card beside its buttons" {
   set_time_limit(480s)
   (width, height) = each((320, 568), (568, 320))
-  opening = world.opening_forest()
+  opening = Forest.opening()
   toured = try watching.newcomer(opening, floor.size / 2.0)
   renamed = json.encode(opening).replace("\"{opening.name_of(toured)}\"", `"Wamama"`)
   page = visit_kept(json.decode<Forest>(renamed), width, height)

@@ -151,7 +151,7 @@ test "with no meddling, five days of switching and watching leave the two forest
 
 test "a reload from the forest left alone opens on the viewer's, and both go on as they would have" {
   set_time_limit(480s)
-  var forests = Comparison(world.opening_forest())
+  var forests = Comparison(Forest.opening())
   forests.use(:dig, forests.own.puddles[0].at)
   forests.run_for(calendar.day + 12 * calendar.hour)
   forests.call_rain()
