@@ -1,9 +1,9 @@
 import shading { Vec2, vec2 }
 import test_tabs { TestColor, css, open_tab, wait }
-import ./looking {
-  Visit, dry_spell, family_shown, is_black, is_foam, is_leaf, is_red, is_water, visit, visit_kept,
+import ./testing/forests { dry_spell }
+import ./testing/looking {
+  Visit, family_shown, is_black, is_foam, is_leaf, is_red, is_water, visit, visit_kept,
 }
-import ./keeping
 import ./life/calendar
 import ./life/floor
 import ./life/forest { Forest }
@@ -19,6 +19,7 @@ import ./scene/marks
 import ./scene/parasols
 import ./scene/plants
 import ./scene/sky { Sky }
+import ./testing/tabs { kept_forests }
 
 with test_tabs
 
@@ -395,7 +396,7 @@ test "whatever tools were used, the picture is the same when a lost GPU comes ba
   nearest = spots[..6].filter_map(spot => inner.min_by(((_, one)) => (one.at - spot).length()))
   for id in Set.of(nearest.map(((id, _)) => id)) {
     page.tap(puddles[id].at)
-    expect keeping.kept_forests(page.tab).own.puddles[id].is_filled
+    expect kept_forests(page.tab).own.puddles[id].is_filled
   }
 
   page.redraw()

@@ -2,35 +2,17 @@
 import test_tabs { BrowserTab, css, open_blank_tab, open_tab, wait }
 import ./keeping
 import ./life/calendar
-import ./life/comparison { Comparison, fill_with_larvae }
+import ./life/comparison { Comparison }
 import ./life/forest { Forest }
-import ./life/snapshot { Snapshot, kept_before_comparing }
+import ./life/snapshot
 import ./life/tool { Refusal }
-import ./looking { Visit, visit, visit_both }
+import ./testing/earlier_pages { kept_before_comparing }
+import ./testing/forests { meddled }
+import ./testing/looking { Visit, visit, visit_both }
 import ./rules/family { Family }
+import ./testing/tabs { kept_forests, open_on, verdict }
 
 with test_tabs
-
-pub fn verdict(tab: BrowserTab) -> Text { tab.texts(css(".outcome .verdict")).join("|") }
-
-// A tab with no GPU, whose forests therefore stand still.
-pub fn open_on(forests: Comparison) -> BrowserTab {
-  tab = open_blank_tab()
-  tab.store(:local, keeping.forest_key, Snapshot { forests }.write())
-  tab.visit("/")
-  tab
-}
-
-// Night 9, after larvae on Night 3, and a leaf and rain on Day 4. The rain counts for most.
-pub fn meddled() -> Comparison {
-  var forests = Comparison(Forest.opening())
-  fill_with_larvae(edit forests, 20)
-  forests.run_for(calendar.day + 12 * calendar.hour)
-  forests.use(:shade, forests.own.puddles[0].at)
-  forests.call_rain()
-  forests.run_for(4 * calendar.day + 12 * calendar.hour)
-  forests
-}
 
 test "the verdict is the difference in frogs grown, and starts again with a new forest" {
   forests = meddled()
@@ -40,7 +22,7 @@ test "the verdict is the difference in frogs grown, and starts again with a new 
 
   for button in ["Help", "Start a new forest", "Start over"] { tab.click(button) }
   expect verdict(tab) == "As many frogs as if left alone, since Night 1"
-  kept = keeping.kept_forests(tab)
+  kept = kept_forests(tab)
   expect kept.alone == kept.own and kept.times(4, :called_rain) == 0
 }
 
@@ -56,7 +38,7 @@ test "a forest that an earlier page kept opens with no warning, and is compared 
   expect tab.texts(css(".time")) == ["Night 17 7 hours to dawn"]
   expect tab.texts(css(".almanac dd")) == ["3,705", "3,269", "27,668", "20,081"]
   expect verdict(tab) == "As many frogs as if left alone, since Night 17"
-  expect keeping.kept_forests(tab) == snapshot.read(kept_before_comparing)?.forests
+  expect kept_forests(tab) == snapshot.read(kept_before_comparing)?.forests
 
   tab.click("Compare the forests")
   expect tab.count(css(".history > div")) == 17
@@ -117,7 +99,7 @@ test "a dug puddle and a called shower aren't in the other forest, where no tool
   page.redraw()
   dug = page.colors_around(clearing, 12.0, 6)
   for k, color in dug { expect color.b > bare[k].b + 25 }
-  kept = keeping.kept_forests(page.tab)
+  kept = kept_forests(page.tab)
   expect kept.own.weather.is_raining(kept.own.now)
     and not kept.alone.weather.is_raining(kept.own.now)
 
@@ -140,7 +122,7 @@ test "a dug puddle and a called shower aren't in the other forest, where no tool
     wait(4s)
   }
 
-  expect keeping.kept_forests(page.tab) == kept
+  expect kept_forests(page.tab) == kept
   expect kept.times(4, :dug) == 1 and kept.times(4, :called_rain) == 1
 
   // The view hasn't moved, so the puddle is where it was.
@@ -178,7 +160,7 @@ test "a puddle's card stays open on a switch, and tells of both forests, and a m
   page.tab.click("Pause")
   page.play_for(4s)
 
-  kept = keeping.kept_forests(page.tab)
+  kept = kept_forests(page.tab)
   (grown, grown_alone) = (
     Family.all.sum(family => kept.own.nursery.ledger.survivors_of(id, family)),
     Family.all.sum(family => kept.alone.nursery.ledger.survivors_of(id, family)),
@@ -207,5 +189,5 @@ test "switching doesn't make a tab the one that's kept" {
   first.click("Left alone")
   first.press("r")
   wait(10s)
-  expect keeping.kept_forests(second).own == Forest.opening()
+  expect kept_forests(second).own == Forest.opening()
 }

@@ -1,21 +1,21 @@
 // Tests of the Fill tool on the page.
 import shading { Vec2, vec2 }
 import test_tabs { TestColor, css, wait }
-import ./comparing { verdict }
-import ./keeping { kept_forests, returning_mother }
 import ./life/calendar
 import ./life/comparison { Comparison }
 import ./life/floor
 import ./life/forest { Forest }
 import ./life/puddle { Puddle }
 import ./life/tool { Refusal, Tool }
-import ./looking { Visit, is_foam, is_red, is_water, visit, visit_both }
+import ./testing/forests { returning_mother }
+import ./testing/looking { Visit, is_foam, is_red, is_water, visit, visit_both }
 import ./panels/wording
 import ./rules/family { Family }
 import ./rules/mother { PuddleId }
 import ./scene/frogs
 import ./scene/rings
 import ./scene/tadpoles
+import ./testing/tabs { kept_forests, verdict }
 
 with test_tabs
 

@@ -1,14 +1,13 @@
 import random
 import test_tabs { BrowserTab, becomes_true, css, open_blank_tab, open_tab, wait }
 import ./life/calendar
-import ./life/comparison { Comparison }
 import ./life/floor
 import ./life/forest { Forest }
-import ./life/frog { Frog }
 import ./life/tool { Tool }
-import ./looking { Visit, as_kept, visit, visit_kept }
+import ./testing/forests { returning_mother }
+import ./testing/looking { Visit, visit, visit_kept }
 import ./panels/wording
-import ./rules/mother { Find }
+import ./testing/tabs { as_kept, kept_forests }
 
 with test_tabs
 
@@ -23,10 +22,6 @@ const passed_over = "This forest isn't being kept. Another tab took over."
 fn notices(tab: BrowserTab) -> List<Str> {
   shown = tab.texts(css(".toasts [data-kind]"))
   shown.filter_map(toast => [passed_over, refused].first_where(words => toast.starts_with(words)))
-}
-
-pub fn kept_forests(tab: BrowserTab) -> Comparison {
-  snapshot.read(tab.stored(:local, forest_key) else "")?.forests else panic("no forest is kept")
 }
 
 fn kept_forest(tab: BrowserTab) -> Forest { kept_forests(tab).own }
@@ -79,24 +74,6 @@ test "a reload keeps what the viewer did, and tells a mother nothing of it" {
   row = try mother.finds.find(find)
   page.play_for(4s)
   expect page.tab.count(css(".finds li:nth-child({row + 1}) .nest")) == 1
-}
-
-// A mother near the middle who has just turned back for her first nest, and the find that it's in.
-pub fn returning_mother(forest: Forest) -> (Frog, Find)? {
-  for frog in forest.frogs {
-    :going_back(puddle, _) = frog.errand else continue
-    mother = forest.nursery.ledger.mother(frog.id)
-    find = try mother.finds.first_where(find => find.puddle == puddle)
-    is_central = (frog.to - floor.size / 2.0).length() < 400.0
-    if is_central
-        and mother.nests.is_empty()
-        and find.larvae == 0
-        and forest.puddles[puddle].larvae.is_empty() {
-      return (frog, find)
-    }
-  }
-
-  none
 }
 
 test "after a reload in a shower, two days pass just as they would have" {

@@ -2,10 +2,11 @@
 import random { Rng }
 import test_tabs { BoundingBox, BrowserTab, css, open_tab, wait }
 import ./life/calendar
-import ./life/comparison { Comparison, fill_with_larvae }
+import ./life/comparison { Comparison }
 import ./life/floor
 import ./life/forest { Forest }
-import ./looking { Visit, visit_both }
+import ./testing/forests { infest_largest }
+import ./testing/looking { Visit, visit_both }
 
 with test_tabs
 
@@ -100,7 +101,7 @@ test "in any window, by touch or mouse, nothing covers or crowds out anything el
 
   // An old forest has the longest numbers.
   var forests = Comparison(Forest(1)), rng = random.new(1), faults = List<Text>()
-  fill_with_larvae(edit forests, 100)
+  infest_largest(edit forests, 100)
   forests.run_for(110 * calendar.day + 4 * calendar.hour + 29)
   page = watch_mother(forests, 4, each(true, false))
   for is_of_puddle in [false, true] {

@@ -1,7 +1,7 @@
 import test_tabs { BoundingBox, css, wait }
-import ./comparing { meddled }
 import ./life/floor
-import ./looking { Visit, first_toured, visit, visit_after_a_find, visit_both }
+import ./testing/forests { meddled }
+import ./testing/looking { Visit, first_toured, visit, visit_after_a_find, visit_both }
 import ./panels/mother_card { pin_pixel }
 
 with test_tabs

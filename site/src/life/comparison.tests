@@ -1,23 +1,8 @@
 import shading { vec2 }
 import ../panels/wording
+import ../testing/forests { infest_largest, wet_places }
 import ./floor
 import ./tool { Refusal }
-
-// Where the wet puddles lie, from the largest down.
-fn Comparison.wet_places(self) -> List<Vec2> {
-  @own.puddles
-    .filter(puddle => not puddle.is_dry())
-    .sorted_by(puddle => -puddle.radius)
-    .map(puddle => puddle.at)
-}
-
-pub fn fill_with_larvae(edit forests: Comparison, count: Size) {
-  for at in forests.wet_places()[..count] {
-    for _ in 0..6 {
-      forests.use(:larvae, at) catch :full_of_larvae {}
-    }
-  }
-}
 
 fn Comparison.clearing(self) -> Vec2 {
   List
@@ -165,16 +150,16 @@ fn gains_after(meddle: fn(edit Comparison)) -> List<Int> {
 
 test "one leaf seldom moves a week's frogs by 100, and twenty puddles of larvae cost frogs" {
   set_time_limit(120s)
-  shaded = gains_after((edit forests) => forests.use(:shade, forests.wet_places()[0]))
+  shaded = gains_after((edit forests) => forests.use(:shade, wet_places(forests.own)[0]))
   expect shaded.count(gain => gain.abs() < 100) >= 10 and shaded.any(gain => gain != 0)
-  expect gains_after((edit forests) => fill_with_larvae(edit forests, 20)).count(gain => gain < 0)
+  expect gains_after((edit forests) => infest_largest(edit forests, 20)).count(gain => gain < 0)
     >= 18
 }
 
 test "starting afresh copies the viewer's forest, and leaves it and its marks as they were" {
   var forests = Comparison(Forest.opening())
-  fill_with_larvae(edit forests, 20)
-  forests.use(:shade, forests.wet_places()[0])
+  infest_largest(edit forests, 20)
+  forests.use(:shade, wet_places(forests.own)[0])
   forests.use(:dig, forests.clearing())
   forests.run_for(6 * calendar.day)
   expect forests.gain() < 0 and forests.since == 3

@@ -1,6 +1,7 @@
 import shading { vec2 }
 import ../rules/choice
 import ../rules/eggs { Fate, Tally }
+import ../testing/forests { frog_named, ten_puddles_on_night_3 }
 
 fn Forest.check_rules(self) {
   ledger = @nursery.ledger
@@ -468,20 +469,6 @@ test "with ten puddles left, a month of mothers still search until dawn, and fin
   }
 
   forest.check_rules()
-}
-
-// A first visit, with every puddle but each 22nd filled in at once.
-pub fn ten_puddles_on_night_3() -> Forest {
-  var forest = Forest.opening()
-  for id in 0..floor.starting_puddles {
-    if id % 22 != 0 { expect forest.fill(id) }
-  }
-
-  forest
-}
-
-pub fn frog_named(forest: Forest, name: Str) -> Frog {
-  forest.frogs.first_where(frog => forest.name_of(frog.id) == name) else panic("she isn't out")
 }
 
 test "Elia lays every egg where she is, since the find that she rates higher is too far" {

@@ -1,5 +1,8 @@
 import shading { vec2 }
 import ../rules/eggs { Tally }
+import ../testing/earlier_pages {
+  kept_before_comparing, kept_before_filling, kept_with_ten_puddles,
+}
 import ./calendar
 import ./tool { Meddling, Tool }
 
@@ -124,10 +127,6 @@ test "nor is one in which two mothers share a name" {
   expect read(with_checksum(body.replace(`"Bruma"`, `"Alba"`))) is none
 }
 
-// What the page kept, paused in the middle of Night 17, when it had only one forest. No later code
-// can write this, so don't make it again.
-pub const kept_before_comparing: Str = embed "night_17.txt"
-
 test "a forest from an earlier page is read with its counts, chart, dug puddle and errands" {
   Snapshot { forests, is_paused, .. } = try read(kept_before_comparing)
   forest = forests.own
@@ -155,10 +154,6 @@ test "that forest's nights are listed from its next dusk, with none of its earli
   expect forest.nursery.ledger.tally_on(18)
     == Tally { unlaid: forest.nursery.ledger.carried - 54_723 }
 }
-
-// What the page kept before it had Fill, paused on Night 1 after four kinds of meddling. No later
-// code can write this either.
-pub const kept_before_filling: Str = embed "night_1.txt"
 
 // A snapshot's JSON, without the puddles that tonight's marks have counted.
 fn as_before_counting(snapshot: Snapshot) -> Text {
@@ -194,11 +189,6 @@ test "until Fill is used, both forests run just as they did before there was a F
   expect crc.crc32(0, as_before_filling(Snapshot { forests: forests_at(5 * calendar.day) }))
     == 1_576_738_635
 }
-
-// What the page kept while its marks counted taps, and its mothers didn't count the way back. It's
-// paused on Night 1 with ten puddles left, one of which has had ten taps, and a mother has just set
-// off for a find that's too far. No later code can write this either.
-pub const kept_with_ten_puddles: Str = embed "ten_puddles.txt"
 
 test "a forest that was kept with a mother on too long a way back is read with nothing lost" {
   snapshot = try read(kept_with_ten_puddles)

@@ -1,8 +1,8 @@
 import test_tabs { css, open_tab }
-import ../comparing { open_on }
 import ../life/comparison { Comparison }
 import ../life/forest { Forest }
 import ../rules/family { Family }
+import ../testing/tabs { open_on }
 
 with test_tabs
 

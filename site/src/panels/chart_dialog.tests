@@ -1,10 +1,10 @@
 import test_tabs { BrowserTab, css, open_tab, wait }
-import ../comparing { meddled, open_on, verdict }
-import ../keeping { kept_forests }
 import ../life/comparison { Comparison }
 import ../life/forest { Forest }
-import ../looking { visit }
+import ../testing/forests { meddled }
+import ../testing/looking { visit }
 import ../rules/family { Family }
+import ../testing/tabs { kept_forests, open_on, verdict }
 
 with test_tabs
 

@@ -1,5 +1,5 @@
 import test_tabs { css, open_tab, wait }
-import ../looking { visit }
+import ../testing/looking { visit }
 
 with test_tabs
 

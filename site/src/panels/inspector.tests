@@ -3,9 +3,10 @@ import shading { vec2 }
 import test_tabs { BoundingBox, becomes_true, css, wait }
 import ../life/calendar
 import ../life/floor
-import ../life/forest { Forest, frog_named, ten_puddles_on_night_3 }
+import ../life/forest { Forest }
 import ../life/frog { Frog }
-import ../looking { Visit, dry_spell, family_shown, visit, visit_after_a_find, visit_kept }
+import ../testing/forests { dry_spell, frog_named, ten_puddles_on_night_3 }
+import ../testing/looking { Visit, family_shown, visit, visit_after_a_find, visit_kept }
 import ../rules/choice
 import ../rules/eggs { Tally }
 import ../rules/family { Family }

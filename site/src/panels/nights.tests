@@ -1,12 +1,13 @@
 import shading { Vec2, vec2 }
 import test_tabs { BrowserTab, css, open_tab }
-import ../comparing { meddled, open_on, verdict }
-import ../keeping { kept_forests }
 import ../life/calendar
 import ../life/comparison { Comparison }
 import ../life/forest { Forest }
-import ../life/snapshot { kept_before_comparing }
-import ../looking { Visit, visit, visit_both }
+import ../life/snapshot
+import ../testing/earlier_pages { kept_before_comparing }
+import ../testing/forests { meddled }
+import ../testing/looking { Visit, visit, visit_both }
+import ../testing/tabs { kept_forests, open_on, verdict }
 
 with test_tabs
 

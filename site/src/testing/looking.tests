@@ -2,18 +2,19 @@
 // viewer does, so a test runs a copy of its own to learn where things should be.
 import shading { Vec2, Vec3, vec2, vec3 }
 import test_tabs { BrowserTab, TestColor, css, open_blank_tab, wait }
-import ./keeping
-import ./life/calendar
-import ./life/comparison { Comparison }
-import ./life/floor
-import ./life/forest { Forest }
-import ./life/puddle { Puddle }
-import ./life/snapshot { Snapshot }
-import ./rules/family { Family }
-import ./rules/ledger { MotherId }
-import ./scene/camera { Camera }
-import ./scene/colors
-import ./watching
+import ../keeping
+import ../life/calendar
+import ../life/comparison { Comparison }
+import ../life/floor
+import ../life/forest { Forest }
+import ../life/puddle { Puddle }
+import ../life/snapshot { Snapshot }
+import ../rules/family { Family }
+import ../rules/ledger { MotherId }
+import ../scene/camera { Camera }
+import ../scene/colors
+import ../watching
+import ./tabs { as_kept }
 
 pub data Visit { tab: BrowserTab, forest: Forest, camera: Camera }
 
@@ -35,22 +36,6 @@ pub fn visit_both(
   has_touch: Bool = false,
 ) -> Visit {
   visit_with(Snapshot { forests }.write(), forests.own, width, height, has_touch: has_touch)
-}
-
-// What a browser keeps of a forest whose comparison has just begun.
-pub fn as_kept(forest: Forest) -> Text { Snapshot { forests: Comparison(forest) }.write() }
-
-// The opening forest at the same hour of the first night that follows a shower, and that has no
-// other for a day and a half. Which night that is changes with almost any rule.
-pub fn dry_spell() -> Forest {
-  var forest = Forest.opening()
-  loop {
-    var later = copy forest
-    later.run_for(36 * calendar.hour)
-    is_fresh = forest.now - forest.weather.ends < calendar.day
-    if is_fresh and later.weather.ends == forest.weather.ends { return forest }
-    forest.run_for(calendar.day)
-  }
 }
 
 fn visit_with(
