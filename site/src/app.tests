@@ -138,8 +138,7 @@ test "by day the floor is warm and bright, dragonflies hover, and froglets leave
   var page = visit()
   page.redraw()
   by_night = page.color_at(vec2(4.0, 400.0))
-  page.tab.click("10×")
-  page.tab.click("Pause")
+  page.set_speed("10×")
   page.play_for(4600ms)
   page.play_until(forest => forest.dragonflies.any(fly => fly.arrives < forest.now))
   page.redraw()
@@ -162,8 +161,7 @@ test "by day the floor is warm and bright, dragonflies hover, and froglets leave
 test "in a dry spell the water shrinks, and leaves a bed of clay" {
   set_time_limit(480s)
   var page = visit_kept(dry_spell())
-  page.tab.click("10×")
-  page.tab.click("Pause")
+  page.set_speed("10×")
   page.play_for(7s)
   page.redraw()
   empty = page.empty_puddles().map(((_, puddle)) => puddle)

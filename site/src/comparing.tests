@@ -75,10 +75,6 @@ test "a new forest is shown from the viewer's side" {
   expect not tab.is_visible(label)
 }
 
-fn Visit.card(self) -> List<Text> {
-  @tab.texts(css(".inspector h2, .facts li, .doing, .elsewhere"))
-}
-
 test "a dug puddle and a called shower aren't in the other forest, where no tool does anything" {
   set_time_limit(480s)
   var forests = Comparison(Forest.opening())
@@ -156,8 +152,7 @@ test "a puddle's card stays open on a switch, and tells of both forests, and a m
   page.tab.click("Larvae")
   for _ in 0..6 { page.click(puddle.at) }
   page.tab.click("Left alone")
-  page.tab.click("10×")
-  page.tab.click("Pause")
+  page.set_speed("10×")
   page.play_for(4s)
 
   kept = kept_forests(page.tab)

@@ -22,14 +22,10 @@ with test_tabs
 // A first visit, paused on Day 3.
 fn visit_on_day_3() -> Visit {
   var page = visit()
-  for button in ["10×", "Pause"] { page.tab.click(button) }
+  page.set_speed("10×")
   page.play_for(4s)
   expect page.tab.has_text(css(".time"), "Day 3")
   page
-}
-
-fn Visit.card(self) -> List<Text> {
-  @tab.texts(css(".inspector h2, .facts li, .doing, .elsewhere"))
 }
 
 // The page has to be set to 10×.
@@ -281,7 +277,7 @@ test "in a new forest, 210 puddles can be filled in, and then one more for each 
   expect page.tab.is_visible("Only ten puddles are left, and the mothers need them.")
   expect page.mark_of(1) == ["You filled in 210 puddles."]
 
-  for button in ["10×", "Pause"] { page.tab.click(button) }
+  page.set_speed("10×")
   page.play_for_days(3)
   forests = kept_forests(page.tab)
   finds = forests.own.nursery.ledger.mothers.values().flat_map(mother => mother.finds)

@@ -81,8 +81,7 @@ test "after a reload in a shower, two days pass just as they would have" {
   var page = visit_kept(forest_at(2 * calendar.day - 50))
   expect page.forest.weather.is_raining(page.forest.now)
   page.reload()
-  page.tab.click("10×")
-  page.tab.click("Pause")
+  page.set_speed("10×")
   for _ in 0..3 { page.play_for(5s) }
 
   // The test's own forest has never been written or read.

@@ -6,9 +6,6 @@ import ./panels/mother_card { pin_pixel }
 
 with test_tabs
 
-// All that the card says of the puddle that's being watched.
-fn Visit.card(self) -> List<Text> { @tab.texts(css(".inspector h2, .facts li")) }
-
 test "a right click drops no larva, and a left click does" {
   set_time_limit(480s)
   page = visit(1280, 800)

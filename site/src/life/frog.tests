@@ -110,25 +110,32 @@ test "too late to search, she still splits her clutch with a find that she can g
   expect [night.nursery.young_in(1), night.nursery.young_in(0)] == nests
 }
 
-// She has 52 eggs, and three hours before dawn she's finishing her fourth taste, of a dry bed. The
-// second and third were dry too, and a fifth hollow is `distance` away.
-fn late_outing(first: Contents, distance: F32) -> Outing {
-  wakes = calendar.night - 3 * calendar.hour - tasting_ticks - hop_ticks
-  var night = outing(:wary, List.filled(5, 9000), wakes: wakes, clutch: 52)
-  for id, x in [F32(-200.0), -150.0, -100.0, -20.0, distance] {
-    night.puddles[id] = Puddle(vec2(x, 0.0), 30.0, 9000)
-  }
+// A wary mother in a row of five puddles, which lie at `places`. She has come to the first few,
+// which hold `found`, and will finish tasting the last of those with `ticks_left` of the night.
+fn late_tasting(places: [F32], found: [Contents], ticks_left: Size, clutch: Size) -> Outing {
+  wakes = calendar.night - ticks_left - tasting_ticks - hop_ticks
+  var night = outing(:wary, List.filled(5, 9000), wakes: wakes, clutch: clutch)
+  for id, x in places { night.puddles[id] = Puddle(vec2(x, 0.0), 30.0, 9000) }
 
-  for id, contents in [first, :dry, :dry, :dry] {
+  last = found.size - 1
+  for id, contents in found {
     night.refill(id, contents)
-    if id < 3 {
+    if id < last {
       night.nursery.remember(night.frog.id, night.puddles[id].taste(id, 0, 0))
     }
   }
 
   // With a find that would do, she wouldn't have set out so late, so she's put on her way.
-  night.frog.travel(:seeking(3), night.frog.shore_of(night.puddles[3]), wakes)
-  night.run_until(errand => errand == :tasting(3))
+  night.frog.travel(:seeking(last), night.frog.shore_of(night.puddles[last]), wakes)
+  night.run_until(errand => errand == :tasting(last))
+  night
+}
+
+// She has 52 eggs, and three hours before dawn she has just made her fourth find, of a dry bed. The
+// second and third were dry too, and a fifth hollow is `distance` away.
+fn after_four_finds(first: Contents, distance: F32) -> Outing {
+  places = [F32(-200.0), -150.0, -100.0, -20.0, distance]
+  var night = late_tasting(places, [first, :dry, :dry, :dry], 3 * calendar.hour, 52)
   night.run_until(errand => errand != :tasting(3))
   expect calendar.until_dawn(night.frog.began) == 3 * calendar.hour
   night
@@ -138,7 +145,7 @@ test "after four dry beds she tries a fifth hollow, and lays there unless dawn c
   // Dawn comes after she has tasted the nearest, as she tastes the next, and on her way to the
   // last.
   (distance, finds, unlaid) = each((F32(100.0), 5, 0), (F32(420.0), 4, 52), (F32(900.0), 4, 52))
-  var night = late_outing(:dry, distance)
+  var night = after_four_finds(:dry, distance)
   expect night.frog.errand == :seeking(4)
   night.run_until(errand => errand == :gone)
   expect (night.mother().finds.size, night.mother().eggs.unlaid) == (finds, unlaid)
@@ -146,7 +153,7 @@ test "after four dry beds she tries a fifth hollow, and lays there unless dawn c
 }
 
 test "that late, any find that's better than hopeless gets every egg, with no fifth visit" {
-  var night = late_outing(:shallow, 100.0)
+  var night = after_four_finds(:shallow, 100.0)
   expect night.frog.errand == :going_back(0, 52)
   night.run_until(errand => errand == :gone)
   expect night.mother().finds.size == 4 and night.nursery.young_in(0) == 52
@@ -300,34 +307,16 @@ test "with her only hopeful find gone and no taste left, she takes her eggs home
   expect night.frog.errand == :leaving and night.mother().eggs.unlaid == 40
 }
 
-// She has five finds, and is finishing her taste of the last, which is shallow, with `ticks_left`
-// of the night. Her first was perfect, and its middle is twenty hops away. The others were dry.
-fn far_from_her_best(ticks_left: Size) -> Outing {
-  wakes = calendar.night - ticks_left - tasting_ticks - hop_ticks
-  var night = outing(:wary, List.filled(5, 9000), wakes: wakes)
-  for id, x in [F32(500.0), -400.0, -300.0, -200.0, -35.0] {
-    night.puddles[id] = Puddle(vec2(x, 0.0), 30.0, 9000)
-  }
-
-  for id, contents in [Contents.deep, :dry, :dry, :dry, :shallow] {
-    night.refill(id, contents)
-    if id < 4 {
-      night.nursery.remember(night.frog.id, night.puddles[id].taste(id, 0, 0))
-    }
-  }
-
-  night.frog.travel(:seeking(4), night.frog.shore_of(night.puddles[4]), wakes)
-  night.run_until(errand => errand == :tasting(4))
-  night
-}
-
 test "she goes back only if she'd reach its middle before dawn, whatever its water is now" {
   (ticks_left, chosen) = each(
     (101, Errand.going_back(0, 40)),
     (100, Errand.whipping(4, 40)),
     (1, Errand.whipping(4, 40)),
   )
-  var night = far_from_her_best(ticks_left)
+
+  // Her first find was perfect, and its middle is twenty hops from her last.
+  places = [F32(500.0), -400.0, -300.0, -200.0, -35.0]
+  var night = late_tasting(places, [:deep, :dry, :dry, :dry, :shallow], ticks_left, 40)
   night.refill(0, each(Contents.dry, :wide))
   night.run_until(errand => errand != :tasting(4))
   expect calendar.until_dawn(night.frog.began) == ticks_left and night.frog.errand == chosen

@@ -66,8 +66,7 @@ test "a mother's card keeps what she found in a puddle that has dried since" {
   found = wording.found(ledger.mother(frog.id).finds[0])
   expect page.tab.texts(css(".found"))[0] == found and found != "dry"
 
-  page.tab.click("10×")
-  page.tab.click("Pause")
+  page.set_speed("10×")
   page.play_until(forest => forest.puddles[puddle].is_dry())
   expect page.tab.has_text(css(".finds li:first-child"), "It has dried out since.")
   expect page.tab.texts(css(".found"))[0] == found
@@ -216,8 +215,7 @@ fn Visit.check_mother_card(self, id: MotherId) {
 test "both cards follow a split clutch, from foam to its losses and its frogs" {
   set_time_limit(480s)
   var page = visit(1280, 800)
-  page.tab.click("10×")
-  page.tab.click("Pause")
+  page.set_speed("10×")
   page.play_for(2s)
 
   // A copy of the forest tells whose young will have mixed fortunes.
@@ -251,11 +249,9 @@ const small_puddle = vec2(867.0, 571.0)
 
 fn watch_small_puddle_at_dawn() -> Visit {
   var page = visit_kept(dry_spell(), 1280, 800)
-  page.tab.click("10×")
-  page.tab.click("Pause")
+  page.set_speed("10×")
   page.play_for(3s)
-  page.tab.click("1×")
-  page.tab.click("Pause")
+  page.set_speed("1×")
   page.play_until(forest => not calendar.is_night(forest.now))
   expect page.tab.texts(css(".time"))
     == ["Day {calendar.day_number(page.forest.now)} 10 hours to dusk"]

@@ -114,8 +114,7 @@ test "sixty nights and their counts fit a small phone" {
 test "with no meddling, five days of switching and watching leave the two forests the same" {
   set_time_limit(480s)
   var page = visit(1280, 800)
-  page.tab.click("10×")
-  page.tab.click("Pause")
+  page.set_speed("10×")
   var watched = 0
   for _ in 0..9 {
     page.tab.click("Left alone")
@@ -169,7 +168,8 @@ test "a reload from the forest left alone opens on the viewer's, and both go on 
   page.tab.click(open_chart)
   expect page.tab.texts(css("dialog")) == dialog and listed(page.tab) == labels
 
-  for button in ["Close", "10×", "Pause"] { page.tab.click(button) }
+  page.tab.click("Close")
+  page.set_speed("10×")
   for _ in 0..3 { page.play_for(5s) }
   forests.run_for(page.forest.now - forests.own.now)
   expect page.forest.now > 7 * calendar.day and kept_forests(page.tab) == forests
@@ -198,7 +198,7 @@ test "a puddle that's deepened again that night counts once, even after a reload
   page.use("Dig", places[0])
   expect page.mark_of(3) == ["You deepened 2 puddles."]
 
-  for button in ["10×", "Pause"] { page.tab.click(button) }
+  page.set_speed("10×")
   page.play_for(6600ms)
   expect page.tab.has_text(css(".time"), "Night 4")
   page.use("Dig", places[0])

@@ -71,6 +71,12 @@ pub fn Visit.reload(edit self) {
   @camera.resize(window)
 }
 
+// A speed's button also sets the forest going, so this pauses it again before any time has passed.
+pub fn Visit.set_speed(self, speed: Str) {
+  @tab.click(speed)
+  @tab.click("Pause")
+}
+
 // Lets less than a day pass on the page, at the speed that's chosen there, and pauses it again.
 pub fn Visit.play_for(edit self, time: Duration) {
   @tab.click("Play")
@@ -218,6 +224,11 @@ pub fn Visit.tap(self, place: Vec2) {
 pub fn Visit.use(self, tool: Str, place: Vec2) {
   @tab.click(tool)
   @tap(place)
+}
+
+// The heading of the card that's open, and its lines about the puddle or the mother.
+pub fn Visit.card(self) -> List<Text> {
+  @tab.texts(css(".inspector h2, .facts li, .doing, .elsewhere"))
 }
 
 pub fn Visit.mark_of(self, night: Size) -> List<Text> {
