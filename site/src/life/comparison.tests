@@ -1,5 +1,6 @@
 import shading { vec2 }
 import ../panels/wording
+import ../testing/doings { Doing, Place, Spot, carry_out }
 import ../testing/forests { infest_largest, wet_places }
 import ./floor
 import ./tool { Refusal }
@@ -12,31 +13,18 @@ fn Comparison.clearing(self) -> Vec2 {
     else panic("there's no clearing")
 }
 
-type Step = use(Tool, x: u8, y: u8) | rain | start_afresh | wait(u8)
-
 test "whatever the viewer does, the forest left alone is one that nobody has touched" (
-  steps: List<Step>,
+  doings: List<Doing<Spot>>,
 ) {
   set_time_limit(120s)
   var forests = Comparison(Forest(3)), untouched = Forest(3), has_meddled = false
-  for step in steps {
-    match step {
-      :use(tool, x, y) => {
-        forests.use(tool, vec2(F32(x) * 7.0, F32(y) * 4.5)) catch _ { continue }
-        has_meddled = true
-      }
-      :rain => {
-        forests.call_rain()
-        has_meddled = true
-      }
-      :start_afresh => {
-        (untouched, has_meddled) = (copy forests.own, false)
-        forests.start_afresh()
-      }
-      :wait(ticks) => {
-        forests.run_for(ticks)
-        untouched.run_for(ticks)
-      }
+  for doing in doings {
+    before = copy forests.own
+    carry_out(doing, edit forests) catch _ { continue }
+    match doing {
+      :tap(_, _) | :rain => has_meddled = true
+      :start_afresh => (untouched, has_meddled) = (before, false)
+      :wait(ticks) => untouched.run_for(ticks)
     }
 
     expect forests.alone == untouched and (has_meddled or forests.own == untouched)
@@ -83,38 +71,38 @@ test "each kind of meddling marks its night, by day too, and a refused tap marks
 }
 
 // With only three places, the same puddle is often touched again, or filled in and dug afresh.
-type Place = first | second | third
-type Deed = tap(Tool, Place) | rain | start_afresh | reopen | wait(u8)
+type Haunt = first | second | third
+
+Haunt is Place {
+  fn on(self, forest: Forest) -> Vec2 { forest.puddles[Int(self)].at }
+}
 
 test "a mark that speaks of puddles counts each once a night, and any other counts every time" (
-  deeds: List<Deed>,
+  turns: List<(Doing<Haunt>, Bool)>,
 ) {
   set_time_limit(120s)
   var forests = Comparison(Forest(3)), diary = List<(Size, Meddling, PuddleId?)>()
   forests.run_for(calendar.day - 100)
-  for deed in deeds {
+  for (doing, is_reopened_first) in turns {
+    if is_reopened_first { forests = json.decode<Comparison>(json.encode(forests)) }
     night = Size(calendar.day_number(forests.own.now))
-    match deed {
+    match doing {
       :tap(tool, place) => {
-        at = forests.own.puddles[Int(place)].at
+        at = place.on(forests.own)
         var trial = copy forests.own
         kind = tool.use(edit trial, at) catch _ {
-          expect forests.use(tool, at) fails _
+          expect carry_out(doing, edit forests) fails _
           continue
         }
 
         touched = floor.puddle_at(forests.own.puddles, at) else trial.puddles.size - 1
         diary.push((night, kind, touched))
-        forests.use(tool, at)
       }
-      :rain => {
-        forests.call_rain()
-        diary.push((night, :called_rain, none))
-      }
-      :start_afresh => forests.start_afresh()
-      :reopen => forests = json.decode<Comparison>(json.encode(forests))
-      :wait(ticks) => forests.run_for(ticks)
+      :rain => diary.push((night, :called_rain, none))
+      :start_afresh | :wait(_) => {}
     }
+
+    carry_out(doing, edit forests)
   }
 
   for night in 1..=calendar.day_number(forests.own.now) {

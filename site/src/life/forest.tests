@@ -1,7 +1,10 @@
 import shading { vec2 }
 import ../rules/choice
 import ../rules/eggs { Fate, Tally }
+import ../testing/doings { Doing, Place, carry_out }
 import ../testing/forests { frog_named, ten_puddles_on_night_3 }
+import ./comparison { Comparison }
+import ./tool { Tool }
 
 fn Forest.check_rules(self) {
   ledger = @nursery.ledger
@@ -200,32 +203,29 @@ fn Forest.nth_puddle(self, k: u8) -> PuddleId {
   ids[Int(k) % ids.size]
 }
 
-type Meddling =
-  | dig(x: u8, y: u8)
-  | fill(u8)
-  | deepen(u8)
-  | shade(u8)
-  | larva(u8)
-  | net(u8)
-  | rain
-  | wait(u8)
+// A tap at random seldom finds a puddle, so half of these aim at one. The rest may be off the
+// floor.
+type Aim = puddle(u8) | ground(x: u8, y: u8)
 
-test "whatever the viewer does, every egg is accounted for" (steps: List<Meddling>) {
-  var forest = Forest(3)
-  forest.run_for(6 * calendar.hour)
-  for step in steps {
-    match step {
-      :dig(x, y) => _ = forest.dig(vec2(F32(x), F32(y)) * 8.0 - 50.0)
-      :fill(k) => _ = forest.fill(forest.nth_puddle(k))
-      :deepen(k) => forest.deepen(forest.nth_puddle(k))
-      :shade(k) => forest.toggle_shade(forest.nth_puddle(k))
-      :larva(k) => _ = forest.drop_larva(forest.nth_puddle(k))
-      :net(k) => _ = forest.net_larvae(forest.nth_puddle(k))
-      :rain => forest.call_rain()
-      :wait(ticks) => forest.run_for(ticks)
+Aim is Place {
+  fn on(self, forest: Forest) -> Vec2 {
+    match self {
+      :puddle(k) => forest.puddles[forest.nth_puddle(k)].at
+      :ground(x, y) => vec2(F32(x), F32(y)) * 8.0 - 50.0
     }
+  }
+}
 
-    forest.check_rules()
+// It's the tools that might lose an egg, so each turn begins with a tap.
+test "whatever the viewer does, every egg is accounted for" (turns: List<(Tool, Aim, Doing<Aim>)>) {
+  set_time_limit(120s)
+  var forests = Comparison(Forest(3))
+  forests.run_for(6 * calendar.hour)
+  for (tool, aim, next) in turns {
+    for doing in [Doing<Aim>.tap(tool, aim), next] {
+      carry_out(doing, edit forests) catch _ {}
+      forests.own.check_rules()
+    }
   }
 }
 

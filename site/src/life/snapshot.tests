@@ -1,5 +1,5 @@
-import shading { vec2 }
 import ../rules/eggs { Tally }
+import ../testing/doings { Doing, Spot, carry_out }
 import ../testing/earlier_pages {
   kept_before_comparing, kept_before_filling, kept_with_ten_puddles,
 }
@@ -21,24 +21,15 @@ fn expect_same(one: Comparison, other: Comparison) {
   expect one == other and json.encode(one) == json.encode(other)
 }
 
-type Step = use(Tool, x: u8, y: u8) | rain | start_afresh | wait(u8)
-
-fn take_step(edit forests: Comparison, step: Step) {
-  match step {
-    :use(tool, x, y) => forests.use(tool, vec2(F32(x) * 7.0, F32(y) * 4.5)) catch _ {}
-    :rain => forests.call_rain()
-    :start_afresh => forests.start_afresh()
-    :wait(ticks) => forests.run_for(ticks)
-  }
-}
-
-test "a forest that's reopened at every step is the same as one that never is" (steps: List<Step>) {
+test "a forest that's reopened at every step is the same as one that never is" (
+  doings: List<Doing<Spot>>,
+) {
   set_time_limit(240s)
   var steady = forests_at(calendar.day + 6 * calendar.hour)
   var broken = copy steady
-  for step in steps {
-    take_step(edit steady, step)
-    take_step(edit broken, step)
+  for doing in doings {
+    carry_out(doing, edit steady) catch _ {}
+    carry_out(doing, edit broken) catch _ {}
     broken = reopened(broken)
     expect_same(broken, steady)
   }
@@ -60,10 +51,11 @@ test "a puddle that's filled in as a mother goes back to it stays gone, and she 
   :going_back(id, _) = frog.errand else panic("she isn't going back")
   steady.use(:fill, steady.own.puddles[id].at)
   var broken = copy steady
-  for step in [Step.wait(1), :rain, :wait(100), :wait(100)] {
-    take_step(edit steady, step)
+  doings: List<Doing<Spot>> = [:wait(1), :rain, :wait(100), :wait(100)]
+  for doing in doings {
+    carry_out(doing, edit steady)
     broken = reopened(broken)
-    take_step(edit broken, step)
+    carry_out(doing, edit broken)
   }
 
   expect_same(broken, steady)
@@ -178,8 +170,9 @@ test "until Fill is used, both forests run just as they did before there was a F
   var forests = (try read(kept_before_filling)).forests, checksums = List<Int>()
   for k in 0..300 {
     tool = [Tool.dig, :shade, :larvae, :net][k % 4]
-    take_step(edit forests, :use(tool, u8.wrap(k * 37), u8.wrap(k * 101)))
-    take_step(edit forests, if k % 90 == 50 { :rain } else { :wait(60) })
+    spot = Spot { x: u8.wrap(k * 37), y: u8.wrap(k * 101) }
+    carry_out(:tap(tool, spot), edit forests) catch _ {}
+    if k % 90 == 50 { forests.call_rain() } else { forests.run_for(60) }
     if k % 100 == 99 {
       checksums.push(crc.crc32(0, as_before_filling(Snapshot { forests })))
     }
