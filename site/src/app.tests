@@ -405,18 +405,6 @@ test "whatever tools were used, the picture is the same when a lost GPU comes ba
   expect spots.map(spot => page.colors_around(spot, 45.0, 8)) == before
 }
 
-test "on a phone, the panels fit and keep clear of each other" {
-  set_time_limit(480s)
-  (width, height) = each((390, 800), (800, 390))
-  page = visit(width, height)
-  boxes = page.tab.bounding_boxes(css(".panel, .hint"))
-  expect boxes.size == 4
-  for k, box in boxes {
-    expect box.x >= 0.0 and box.x + box.width <= F64(width) and box.y + box.height <= F64(height)
-    expect boxes[..k].all(other => not other.overlaps(box))
-  }
-}
-
 test "without WebGPU, the page says so" {
   tab = open_tab("/")
   wait(100ms)

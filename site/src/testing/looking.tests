@@ -1,7 +1,7 @@
 // Helpers for tests that look at the picture. The forest depends only on its seed and on what the
 // viewer does, so a test runs a copy of its own to learn where things should be.
 import shading { Vec2, Vec3, vec2, vec3 }
-import test_tabs { BrowserTab, TestColor, css, open_blank_tab, wait }
+import test_tabs { BoundingBox, BrowserTab, TestColor, css, open_blank_tab, wait }
 import ../keeping
 import ../life/calendar
 import ../life/comparison { Comparison }
@@ -69,6 +69,11 @@ pub fn Visit.reload(edit self) {
   window = @camera.window
   @camera = Camera()
   @camera.resize(window)
+}
+
+pub fn Visit.resize(edit self, width: Int, height: Int) {
+  @tab.resize(width, height)
+  @camera.resize(vec2(F32(width), F32(height)))
 }
 
 // A speed's button also sets the forest going, so this pauses it again before any time has passed.
@@ -241,6 +246,12 @@ pub fn Visit.mark_of(self, night: Size) -> List<Text> {
 
 pub fn is_leaf(color: TestColor) -> Bool {
   color.g > 100 and color.g > color.r + 30 and color.g > color.b + 30
+}
+
+// Whether a panel would hide a frog at this pixel.
+pub fn Visit.is_covered(self, pixel: Vec2) -> Bool {
+  around = BoundingBox { x: pixel.x - 20.0, y: pixel.y - 20.0, width: 40.0, height: 40.0 }
+  @tab.bounding_boxes(css(".panel, .hint, .side")).any(box => box.overlaps(around))
 }
 
 // Whether a place is well inside the window.
