@@ -2,9 +2,9 @@
 import json { Json }
 import math { tau }
 import shading { Vec2 }
-import ../rules/choice
+import ../rules/choice { Outlook }
 import ../rules/ledger { Ledger, MotherId }
-import ../rules/mother { Find, Mother, PuddleId, max_visits }
+import ../rules/mother { Find, Mother, PuddleId }
 import ./calendar { Tick }
 import ./luck { Luck }
 import ./nursery { Nursery }
@@ -167,16 +167,25 @@ fn Frog.puddle_reached(self, now: Tick) -> PuddleId? {
 }
 
 fn Frog.decide(edit self, now: Tick, puddles: [Puddle], edit nursery: Nursery, luck: Luck) {
+  spec knowing = (old nursery).ledger.mothers[old @id]
+  proved require nursery.ledger.mothers.has(@id)
+
+  // `step` claims all this too, but takes too long to prove without it.
+  claim @id == old @id and nursery.ledger.changed_only(old nursery.ledger, @id)
+  claim @errand == (old self).chosen_errand(knowing, now, hollows_of(puddles), luck)
+  claim nursery.ledger.mothers.get(@id) is some(later)
+    and if @errand is :whipping(puddle, eggs) {
+      later.has_laid(knowing, puddle, eggs)
+    } else {
+      later == knowing
+    }
+
   if not calendar.is_night(now) { return @leave(now, luck) }
 
   mother = nursery.ledger.mother(@id)
-  has_time = calendar.until_dawn(now) > searching_time
-  here = if @errand is :tasting(puddle) { some(puddle) } else { none }
   hollows = hollows_of(puddles)
-  can_search = has_untried(mother, hollows)
-  too_far = @out_of_reach(mother, now, hollows)
-  match choice.choose(mother, has_time and can_search, here: here, too_far: too_far) {
-    :search if can_search => {
+  match choice.choose(mother, @outlook(mother, calendar.until_dawn(now), hollows)) {
+    :search if has_untried(mother, hollows) => {
       next = @somewhere_new(mother, hollows, luck) else panic("she has tried every puddle")
       @travel(:seeking(next), @shore_of(puddles[next]), now)
     }
@@ -189,23 +198,30 @@ fn Frog.decide(edit self, now: Tick, puddles: [Puddle], edit nursery: Nursery, l
   }
 }
 
-// The finds that she can't get back to before dawn. She counts the way to each one's middle, since
-// she doesn't know where its shore is now.
-fn Frog.out_of_reach(self, mother: Mother, now: Tick, hollows: [Hollow]) -> List<PuddleId> {
+// What's open to her from where she is, with `time_left` until dawn. She counts the way to each
+// find's middle, since she doesn't know where its shore is now.
+fn Frog.outlook(self, mother: Mother, time_left: Int, hollows: [Hollow]) -> Outlook {
+  claim identical(result, @due_outlook(mother, time_left, hollows))
+
   // The puddle that she's at is always in reach.
   claim every find in mother.finds {
     if @errand == :tasting(find.puddle) {
-      not result.has(find.puddle)
+      not result.too_far.has(find.puddle)
     } else {
       find.puddle < hollows.size
-        and result.has(find.puddle)
-          == (trip_ticks(@to, hollows[find.puddle].at) >= calendar.until_dawn(now))
+        and result.too_far.has(find.puddle)
+          == (trip_ticks(@to, hollows[find.puddle].at) >= time_left)
     }
   }
 
-  mother.finds.map(find => find.puddle).filter(id => {
-    @errand != :tasting(id) and trip_ticks(@to, hollows[id].at) >= calendar.until_dawn(now)
-  })
+  here = if @errand is :tasting(puddle) { some(puddle) } else { none }
+  Outlook {
+    may_explore: time_left > searching_time and has_untried(mother, hollows),
+    here,
+    too_far: mother.finds
+      .map(find => find.puddle)
+      .filter(id => here != id and trip_ticks(@to, hollows[id].at) >= time_left),
+  }
 }
 
 // She heads for a nearby hollow. She's told only where they lie, and nothing of what's in them.
@@ -240,6 +256,7 @@ fn Frog.lay(
 ) {
   proved require nursery.ledger.mothers.has(@id)
     and nursery.ledger.mothers[@id].can_lay(puddle, eggs)
+  proved require @errand is not :tasting(tasted) or tasted == puddle
   claim nursery.ledger.mothers.get(@id) is some(later)
     and (later.eggs.unlaid == 0
       or @has_somewhere_else(later, puddle, calendar.until_dawn(@ends), hollows_of(puddles)))
@@ -249,8 +266,8 @@ fn Frog.lay(
   nursery.lay(@id, puddle, count, @facing * -1.0, now)
 }
 
-// She lays as many as she chose, if once this nest is made she'll still be able to search, or to
-// get back to her other finds. Otherwise it gets every egg.
+// She lays as many as she chose, unless she'd have nowhere to take the rest once this nest is made.
+// Then it gets every egg.
 fn Frog.nest_size(
   self,
   mother: Mother,
@@ -259,18 +276,15 @@ fn Frog.nest_size(
   now: Tick,
   hollows: [Hollow],
 ) -> Size {
+  proved require @errand is not :tasting(tasted) or tasted == puddle
   claim result == chosen or result == mother.eggs.unlaid
+  claim result == @due_eggs(mother, puddle, chosen, now, hollows)
   claim if result != mother.eggs.unlaid {
     @has_somewhere_else(mother, puddle, calendar.until_dawn(now) - whipping_ticks, hollows)
   }
 
-  time_left = calendar.until_dawn(now) - whipping_ticks
-  can_search =
-    time_left > searching_time and mother.finds.size < max_visits and has_untried(mother, hollows)
-  others = mother.finds.filter(find => find.puddle != puddle and choice.is_open(mother, find))
-  can_go_back = not others.is_empty()
-    and others.all(find => trip_ticks(@to, hollows[find.puddle].at) < time_left)
-  if can_search or can_go_back { chosen } else { mother.eggs.unlaid }
+  afterward = @outlook(mother, calendar.until_dawn(now) - whipping_ticks, hollows)
+  if choice.can_keep_eggs_back(mother, puddle, afterward) { chosen } else { mother.eggs.unlaid }
 }
 
 fn Frog.sit(edit self, errand: Errand, puddle: Puddle, now: Tick, ticks: Size) {
@@ -296,8 +310,10 @@ fn Frog.leave(edit self, now: Tick, luck: Luck) {
 }
 
 // ## What a step has to do
-// Only claims use these. They're kept apart from the code above, so that one slip can't change
-// both.
+// Only claims use these. They work out her outlook, her next errand and the size of her nest apart
+// from the code above, so that one slip there can't change both. They do share `choice.choose`,
+// `Puddle.taste` and `somewhere_new` with it, which have claims of their own, and `trip_ticks`,
+// which is only tested.
 
 // Her errand is one that the rules for a mother allow.
 pub spec fn Frog.can_finish_errand(self, ledger: Ledger) -> Bool {
@@ -361,10 +377,54 @@ spec fn Frog.next_errand(self, mother: Mother, now: Tick, hollows: [Hollow], luc
     :seeking(id) | :going_back(id, _) if is_gone(hollows, id) =>
       @chosen_errand(mother, now, hollows, luck)
     :seeking(puddle) => :tasting(puddle)
-    :going_back(puddle, eggs) => :whipping(puddle, @nest_size(mother, puddle, eggs, now, hollows))
+    :going_back(puddle, eggs) => :whipping(puddle, @due_eggs(mother, puddle, eggs, now, hollows))
     :hiding | :tasting(_) | :whipping(_, _) => @chosen_errand(mother, now, hollows, luck)
     :leaving | :gone => :gone
   }
+}
+
+// The outlook that she should have with this much of the night left.
+spec fn Frog.due_outlook(self, mother: Mother, time: Int, hollows: [Hollow]) -> Outlook {
+  opaque
+  Outlook {
+    may_explore: time > 110 and not has_tried_all(mother, hollows),
+    here: if @errand is :tasting(puddle) { some(puddle) } else { none },
+    too_far: mother.finds.map(find => find.puddle).filter(id => not @can_reach(id, time, hollows)),
+  }
+}
+
+spec fn Frog.can_reach(self, id: PuddleId, time: Int, hollows: [Hollow]) -> Bool {
+  @errand == :tasting(id) or (id < hollows.size and trip_ticks(@to, hollows[id].at) < time)
+}
+
+spec fn is_worth_going_back_to(mother: Mother, find: Find) -> Bool {
+  choice.appeal(mother.family, find) > 0
+    and not (mother.has_nest_in(find.puddle) or mother.found_gone.has(find.puddle))
+}
+
+// How many eggs go in a nest that she begins now, and that takes her 32 ticks.
+spec fn Frog.due_eggs(
+  self,
+  mother: Mother,
+  puddle: PuddleId,
+  chosen: Size,
+  now: Tick,
+  hollows: [Hollow],
+) -> Size {
+  opaque
+  time = calendar.until_dawn(now) - 32
+  has_a_visit = time > 110 and mother.finds.size < 5 and not has_tried_all(mother, hollows)
+  has_a_find = any find in mother.finds {
+    find.puddle != puddle and is_worth_going_back_to(mother, find)
+  }
+
+  reaches_all = every find in mother.finds {
+    find.puddle == puddle
+      or not is_worth_going_back_to(mother, find)
+      or @can_reach(find.puddle, time, hollows)
+  }
+
+  if has_a_visit or (has_a_find and reaches_all) { chosen } else { mother.eggs.unlaid }
 }
 
 // With this much of the night left, she could search, or get back to a find in another puddle.
@@ -378,7 +438,7 @@ spec fn Frog.has_somewhere_else(
   has_a_visit = time > 110 and mother.finds.size < 5 and not has_tried_all(mother, hollows)
   has_a_find = any find in mother.finds {
     find.puddle != puddle
-      and choice.is_open(mother, find)
+      and is_worth_going_back_to(mother, find)
       and find.puddle < hollows.size
       and trip_ticks(@to, hollows[find.puddle].at) < time
   }
@@ -416,13 +476,11 @@ spec fn Frog.chosen_errand(
   luck: Luck,
 ) -> Errand {
   if not calendar.is_night(now) { return :leaving }
-  has_time = calendar.until_dawn(now) > 110 and not has_tried_all(mother, hollows)
-  here = if @errand is :tasting(puddle) { some(puddle) } else { none }
-  match choice.choose(mother, has_time, here: here, too_far: @out_of_reach(mother, now, hollows)) {
+  match choice.choose(mother, @due_outlook(mother, calendar.until_dawn(now), hollows)) {
     :search if has_tried_all(mother, hollows) => :leaving
     :search => :seeking(@somewhere_new(mother, hollows, luck) else 0)
     :lay(find, eggs) if @errand == :tasting(find.puddle) => {
-      :whipping(find.puddle, @nest_size(mother, find.puddle, eggs, now, hollows))
+      :whipping(find.puddle, @due_eggs(mother, find.puddle, eggs, now, hollows))
     }
     :lay(find, eggs) => :going_back(find.puddle, eggs)
     :keep_eggs => :leaving

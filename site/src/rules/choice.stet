@@ -1,5 +1,5 @@
-// How a mother decides. Nothing here can see the forest, so all that she has to go on is what she
-// found in each puddle when she tasted it.
+// How a mother decides. Nothing here can see the forest, so all that she has to go on is her
+// outlook, and what she found in each puddle when she tasted it.
 import ./family { Family }
 import ./mother { Find, Mother, PuddleId, max_visits }
 
@@ -11,6 +11,11 @@ const weariness = 14
 
 // To lay in any puddle but the one that she's in, she has to go back to it.
 pub type Choice = search | lay(find: Find, eggs: Size) | keep_eggs
+
+// What the rest of the night leaves open to her. She `may_explore` if there's time to look for
+// something better, and a puddle that she hasn't tried. `here` is the puddle that she has just
+// tasted, if she's still at it, and `too_far` has the finds that she can't get back to before dawn.
+pub data Outlook { may_explore: Bool, here: PuddleId?, too_far: List<PuddleId> }
 
 // How full the puddle was, where 100 is as many tadpoles as it could feed.
 fn crowding(find: Find) -> Int { min(find.tadpoles, find.room) * 100 / find.room }
@@ -43,35 +48,40 @@ pub proof fn every_danger_counts(family: Family, find: Find) {
 }
 
 // She won't lay twice in one puddle, or in one that she knows is gone, or that seemed hopeless.
-pub fn is_open(mother: Mother, find: Find) -> Bool {
+fn is_hopeful(mother: Mother, find: Find) -> Bool {
   not mother.has_nest_in(find.puddle)
     and not mother.found_gone.has(find.puddle)
     and appeal(mother.family, find) > 0
 }
 
-spec fn cannot_use(mother: Mother, too_far: [PuddleId], find: Find) -> Bool {
-  mother.has_nest_in(find.puddle) or mother.found_gone.has(find.puddle) or too_far.has(find.puddle)
+// The whole rule for which of her finds she can lay in.
+fn can_use(mother: Mother, outlook: Outlook, find: Find) -> Bool {
+  is_hopeful(mother, find) and not outlook.too_far.has(find.puddle)
 }
 
-// `has_time` says whether there's enough of the night left to look for something better, and `here`
-// is the puddle that she has just tasted, if she's still at it. `too_far` has those that she can't
-// get back to before dawn.
-pub fn choose(
-  mother: Mother,
-  has_time: Bool,
-  here: PuddleId? = none,
-  too_far: [PuddleId] = [],
-) -> Choice {
+// Whether she can look for something better than she has.
+fn can_search(mother: Mother, outlook: Outlook) -> Bool {
+  outlook.may_explore and mother.finds.size < max_visits
+}
+
+// The claims' own word for a find that's out of the question, however much it appeals.
+spec fn is_ruled_out(mother: Mother, outlook: Outlook, find: Find) -> Bool {
+  mother.has_nest_in(find.puddle)
+    or mother.found_gone.has(find.puddle)
+    or outlook.too_far.has(find.puddle)
+}
+
+pub fn choose(mother: Mother, outlook: Outlook) -> Choice {
   // She lays only eggs that she has, in the best of the finds that she can use.
   claim if result is :lay(chosen, eggs) {
     mother.finds.has(chosen)
-      and not cannot_use(mother, too_far, chosen)
+      and not is_ruled_out(mother, outlook, chosen)
       and 1 <= eggs <= mother.eggs.unlaid
   }
 
   claim if result is :lay(chosen, _) {
     every other in mother.finds {
-      cannot_use(mother, too_far, other)
+      is_ruled_out(mother, outlook, other)
         or appeal(mother.family, other) <= appeal(mother.family, chosen)
     }
   }
@@ -80,12 +90,12 @@ pub fn choose(
   // earliest.
   claim if result is :lay(chosen, _) {
     every k, other in mother.finds {
-      is_tied = not cannot_use(mother, too_far, other)
+      is_tied = not is_ruled_out(mother, outlook, other)
         and other.puddle != chosen.puddle
         and appeal(mother.family, other) == appeal(mother.family, chosen)
       lead = (chosen.room - chosen.tadpoles) - (other.room - other.tadpoles)
-      comes_first =
-        here == chosen.puddle or (here != other.puddle and mother.finds[..k].has(chosen))
+      comes_first = outlook.here == chosen.puddle
+        or (outlook.here != other.puddle and mother.finds[..k].has(chosen))
       not is_tied or lead > 0 or (lead == 0 and comes_first)
     }
   }
@@ -94,8 +104,8 @@ pub fn choose(
   claim if result is :search {
     mother.finds.size < 5
       and mother.eggs.unlaid > 0
-      and (has_time or every find in mother.finds {
-        cannot_use(mother, too_far, find) or appeal(mother.family, find) == 0
+      and (outlook.may_explore or every find in mother.finds {
+        is_ruled_out(mother, outlook, find) or appeal(mother.family, find) == 0
       })
   }
 
@@ -104,10 +114,10 @@ pub fn choose(
   claim if result is :lay(chosen, eggs) and eggs < mother.eggs.unlaid {
     eggs >= 10
       and mother.eggs.unlaid - eggs >= 10
-      and has_time
+      and outlook.may_explore
       and (mother.finds.size < 5 or any other in mother.finds {
         other.puddle != chosen.puddle
-          and not cannot_use(mother, too_far, other)
+          and not is_ruled_out(mother, outlook, other)
           and appeal(mother.family, other) > 0
       })
   }
@@ -116,40 +126,44 @@ pub fn choose(
   claim if result is :lay(chosen, _) { chosen.dry_risk < 100 }
   claim if result is :keep_eggs and mother.eggs.unlaid > 0 {
     mother.finds.size == 5 and every find in mother.finds {
-      cannot_use(mother, too_far, find) or appeal(mother.family, find) == 0
+      is_ruled_out(mother, outlook, find) or appeal(mother.family, find) == 0
     }
   }
 
   if mother.eggs.unlaid == 0 { return :keep_eggs }
-  can_search = has_time and mother.finds.size < max_visits
-  open = mother.finds.filter(find => is_open(mother, find) and not too_far.has(find.puddle))
-  best = open.max_by(find => (merit(mother, find), here == find.puddle))
+  usable = mother.finds.filter(find => can_use(mother, outlook, find))
+  best = usable.max_by(find => (merit(mother, find), outlook.here == find.puddle))
     else return if mother.finds.size < max_visits { :search } else { :keep_eggs }
 
-  if can_search and appeal(mother.family, best) < standard(mother) { return :search }
+  if can_search(mother, outlook) and appeal(mother.family, best) < standard(mother) {
+    return :search
+  }
 
   // She splits her clutch only if there's time to take the rest somewhere new, or to another find
   // that's at least half as good.
-  good = open.count(find => appeal(mother.family, find) * 2 >= appeal(mother.family, best))
-  can_split = can_search or (has_time and good > 1)
+  good = usable.count(find => appeal(mother.family, find) * 2 >= appeal(mother.family, best))
+  can_split = can_search(mother, outlook) or (outlook.may_explore and good > 1)
   :lay(best, if can_split { share(mother, best) } else { mother.eggs.unlaid })
+}
+
+// Whether she may keep eggs back from a nest in this puddle, given her outlook once it's made. She
+// has to be able to search then, or to get back to whichever of her other hopeful finds she picks.
+pub fn can_keep_eggs_back(mother: Mother, puddle: PuddleId, afterward: Outlook) -> Bool {
+  others = mother.finds.filter(find => find.puddle != puddle and is_hopeful(mother, find))
+  can_search(mother, afterward)
+    or (not others.is_empty() and others.all(find => can_use(mother, afterward, find)))
 }
 
 // Whether she'd rather have had this find than the one that she chose. Only the way there can have
 // kept her from it, so her card needs no record of where she was when she chose.
 pub fn is_passed_over(mother: Mother, find: Find, chosen: Find) -> Bool {
-  is_open(mother, find) and merit(mother, find) > merit(mother, chosen)
+  is_hopeful(mother, find) and merit(mother, find) > merit(mother, chosen)
 }
 
-pub proof fn only_distance_passes_over(
-  mother: Mother,
-  has_time: Bool,
-  here: PuddleId?,
-  too_far: [PuddleId],
-) {
-  claim if choose(mother, has_time, here: here, too_far: too_far) is :lay(chosen, _) {
+pub proof fn only_distance_passes_over(mother: Mother, outlook: Outlook) {
+  claim if choose(mother, outlook) is :lay(chosen, _) {
     every find in mother.finds {
-      not is_passed_over(mother, find, chosen) or too_far.has(find.puddle)
+      not is_passed_over(mother, find, chosen) or outlook.too_far.has(find.puddle)
     }
   }
 }
