@@ -1,5 +1,6 @@
 import shading { Vec2, vec2 }
 import test_tabs { TestColor, css, open_tab, wait }
+import ./scene/overlay
 import ./testing/forests { dry_spell }
 import ./testing/looking {
   Visit, family_shown, is_black, is_foam, is_leaf, is_red, is_water, visit, visit_kept,
@@ -15,7 +16,6 @@ import ./scene/colors
 import ./scene/frogs
 import ./scene/glows { Glow }
 import ./scene/larvae
-import ./scene/marks
 import ./scene/parasols
 import ./scene/plants
 import ./scene/sky { Sky }
@@ -263,8 +263,8 @@ test "a larva's bite sends a red ripple over the water, which is soon gone" {
 }
 
 // At how many of twelve places round a circle the picture is brighter than it was.
-fn Visit.brightened(self, mark: Glow, before: [TestColor]) -> Int {
-  now = @colors_along(mark.at, mark.radius)
+fn Visit.brightened(self, circle: Glow, before: [TestColor]) -> Int {
+  now = @colors_along(circle.at, circle.radius)
   List.filled_by(now.size, k => Int(now[k].r) - before[k].r).count(gain => gain > 25)
 }
 
@@ -272,18 +272,18 @@ test "the pointer outlines the puddle under it, and a tool leaves a splash there
   set_time_limit(480s)
   var page = visit()
   (_, puddle) = page.empty_puddles()[0]
-  outline = try marks.aim(page.forest, none, puddle.at, F64(page.forest.now))
-  splash = marks.Splash { at: puddle.at, age: 0.2 }.glow()
+  outline = try overlay.aim(page.forest, none, puddle.at, F64(page.forest.now))
+  splash = overlay.Splash { at: puddle.at, age: 0.2 }.glow()
   page.zoom_in_on(puddle.at)
   page.tab.click("Stop watching")
   page.tab.click("Larvae")
   page.redraw()
-  (unmarked, calm) =
+  (plain, calm) =
     (page.colors_along(outline.at, outline.radius), page.colors_along(splash.at, splash.radius))
 
   page.point_at(puddle.at)
   page.redraw()
-  expect page.brightened(outline, unmarked) == 12 and page.brightened(splash, calm) == 0
+  expect page.brightened(outline, plain) == 12 and page.brightened(splash, calm) == 0
 
   page.tab.pointer_down()
   page.tab.pointer_up()
@@ -293,24 +293,24 @@ test "the pointer outlines the puddle under it, and a tool leaves a splash there
   page.tab.hover(css("h1"))
   wait(1s)
   page.redraw()
-  expect page.brightened(outline, unmarked) == 0 and page.brightened(splash, calm) == 0
+  expect page.brightened(outline, plain) == 0 and page.brightened(splash, calm) == 0
 }
 
 test "over bare ground, the pointer outlines a new puddle only while it has the shovel" {
   set_time_limit(480s)
   var page = visit()
   clearing = page.clearing()
-  outline = try marks.aim(page.forest, :dig, clearing, F64(page.forest.now))
+  outline = try overlay.aim(page.forest, :dig, clearing, F64(page.forest.now))
   page.zoom_in_on(clearing)
   page.tab.click("Stop watching")
   page.redraw()
-  unmarked = page.colors_along(outline.at, outline.radius)
+  plain = page.colors_along(outline.at, outline.radius)
 
   for (tool, lit) in [("Net", 0), ("Dig", 12)] {
     page.tab.click(tool)
     page.point_at(clearing)
     page.redraw()
-    expect page.brightened(outline, unmarked) == lit
+    expect page.brightened(outline, plain) == lit
   }
 }
 

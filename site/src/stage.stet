@@ -42,7 +42,7 @@ task play {
     graphics.resize_to_display(canvas)
     viewer.resize(vec2(F32(canvas.client_width), F32(canvas.client_height)))
     viewer.pass(seconds)
-    scene.draw(canvas, world.forest, world.ticks(), viewer.camera, viewer.marks_to_draw())
+    scene.draw(canvas, world.forest, world.ticks(), viewer.camera, viewer.overlay_glows())
   }
 }
 

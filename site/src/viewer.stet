@@ -5,7 +5,7 @@ import widgets/toasts
 import ./life/tool { Refusal, Tool }
 import ./scene/camera { Camera }
 import ./scene/glows { Glow }
-import ./scene/marks { Splash }
+import ./scene/overlay { Splash }
 import ./watching { Subject }
 import ./world
 
@@ -99,7 +99,7 @@ pub fn toggle_following() {
 
 pub fn pass(seconds: F64) {
   for edit splash in @splashes { splash.age += seconds }
-  @splashes.retain(splash => splash.age < marks.splash_seconds)
+  @splashes.retain(splash => splash.age < overlay.splash_seconds)
 
   if @subject is some(watched) and not watched.exists(world.forest) {
     (@subject, @is_touring) = (none, true)
@@ -118,14 +118,14 @@ fn move_on_if_done() {
   if watching.newcomer(world.forest, @camera.center) is some(id) { @subject = :mother(id) }
 }
 
-pub fn marks_to_draw() -> List<Glow> {
+pub fn overlay_glows() -> List<Glow> {
   var all = @splashes.map(splash => splash.glow())
-  if @subject is some(watched) { all += marks.around(watched, world.forest, world.ticks()) }
+  if @subject is some(watched) { all += overlay.around(watched, world.forest, world.ticks()) }
 
   // A tool would do nothing in the forest left alone, so it outlines nothing there.
   if @hover is some(pixel)
       and not (world.is_showing_alone and @tool is not none)
-      and marks.aim(world.forest, @tool, @camera.place_under(pixel), world.ticks()) is some(aim) {
+      and overlay.aim(world.forest, @tool, @camera.place_under(pixel), world.ticks()) is some(aim) {
     all.push(aim)
   }
 

@@ -104,13 +104,13 @@ pub fn Puddle.step(edit self, now: Tick, is_raining: Bool) {
 }
 
 // What a puddle becomes in the ticks that follow `now`, with no rain and no meddling.
-spec fn left_alone(puddle: Puddle, now: Tick, ticks: Size) -> Puddle {
+spec fn after_drying(puddle: Puddle, now: Tick, ticks: Size) -> Puddle {
   require now + ticks <= Size.largest()
   claim result.is_shaded == puddle.is_shaded
   claim result.water == max(puddle.water - puddle.loss_after(now, ticks), 0)
 
   if ticks == 0 { return puddle }
-  var later = left_alone(puddle, now, ticks - 1)
+  var later = after_drying(puddle, now, ticks - 1)
   later.step(now + ticks, false)
   later
 }
@@ -118,7 +118,7 @@ spec fn left_alone(puddle: Puddle, now: Tick, ticks: Size) -> Puddle {
 // A puddle has water at each whole hour before the one that's forecast, and none from then on.
 pub proof fn dries_when_forecast(puddle: Puddle, now: Tick, hours: Size) {
   require now + hours * calendar.hour <= Size.largest()
-  claim left_alone(puddle, now, hours * calendar.hour).is_dry() == (hours >= puddle.hours_left(now))
+  claim after_drying(puddle, now, hours * calendar.hour).is_dry() == (hours >= puddle.hours_left(now))
 }
 
 pub fn Puddle.toggle_shade(edit self) {

@@ -7,7 +7,7 @@ import ../rules/ledger { MotherId }
 import ../rules/mother { Find, Mother, max_visits }
 import ../scene/camera { Camera }
 import ../scene/colors { css_color }
-import ../scene/marks
+import ../scene/overlay
 import ../viewer
 import ../world
 import ./egg_count { EggCount }
@@ -91,7 +91,7 @@ pub fn pin_pixel(camera: Camera, puddle: Puddle, her_place: Vec2?) -> Vec2 {
   shore = (puddle.radius + 4.0) * camera.pixels_per_unit() + pin_radius / 2.0
   top = middle - vec2(0.0, shore)
   her = camera.pixel_of(her_place else return top)
-  room = marks.frog_room * camera.pixels_per_unit() + pin_radius
+  room = overlay.frog_room * camera.pixels_per_unit() + pin_radius
   if (top - her).length() >= room { return top }
 
   away = (middle - her).normalize() else vec2(0.0, -1.0)

@@ -44,7 +44,7 @@ pub fn Scene.draw(
   forest: Forest,
   ticks: F64,
   camera: Camera,
-  marks: [Glow],
+  overlay: [Glow],
 ) {
   frame = Frame(canvas)
   view = camera.view()
@@ -56,7 +56,7 @@ pub fn Scene.draw(
     draw_larvae(edit pass, forest, ticks, sky)
     draw_young(edit pass, forest, ticks, sky)
     draw_parasols(edit pass, forest, sky)
-    draw_glows(edit pass, marks, sky)
+    draw_glows(edit pass, overlay, sky)
     draw_frogs(edit pass, forest, ticks, sky)
     draw_dragonflies(edit pass, forest, ticks, sky)
     draw_air(edit pass, sky)

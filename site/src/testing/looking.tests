@@ -219,7 +219,7 @@ pub fn Visit.click(self, place: Vec2) {
   @tab.pointer_up()
 }
 
-// Taps a place on the floor, and moves the pointer away so that it leaves no mark.
+// Taps a place on the floor, and moves the pointer away so that it outlines nothing.
 pub fn Visit.tap(self, place: Vec2) {
   @click(place)
   @tab.hover(css("h1"))

@@ -1,4 +1,4 @@
-// What's drawn for the viewer's sake, and isn't part of the forest.
+// The outlines, trails and splashes that are drawn for the viewer's sake, and aren't in the forest.
 import shading { Rgb, Vec2, rgb }
 import ../life/floor
 import ../life/forest { Forest }
@@ -16,7 +16,7 @@ pub const frog_room: F32 = 25.0
 const dot_spacing: F32 = 8.0
 const chalk = rgb(0.75, 0.85, 0.9)
 
-// The mark that a tool has just left. Its `age` is in seconds, and goes on while time is paused.
+// The ripple that a tool has just left. Its `age` is in seconds, and goes on while time is paused.
 pub data Splash { at: Vec2, age: F64 = 0.0 }
 
 pub fn Splash.glow(self) -> Glow {

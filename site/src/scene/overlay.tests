@@ -11,7 +11,7 @@ test "over a puddle, every tool outlines it, clear of its water" {
   }
 }
 
-test "over bare ground, only the shovel leaves a mark, which is the puddle that it would dig" {
+test "over bare ground, only the shovel outlines anything, which is the puddle that it would dig" {
   var forest = Forest(1), dug = 0, refused = 0
   for k in 0..200 {
     at = vec2(700.0 + F32(k % 20) * 20.0, 350.0 + F32(k / 20) * 20.0)
