@@ -53,7 +53,7 @@ pub fn Frond.quad(self, sky: Sky) -> Quad {
 pub fn Frond.color_at(self, pixel: Fragment, sky: Sky) -> Rgba {
   (length, along) = (@span.length(), pixel.uv.x)
   across = ((pixel.uv.y - 0.5) * 0.7 - @bend * along * along).abs()
-  width = 0.2 * smoothstep(0.02, 0.3, along) * (1.0 - along).pow(0.75)
+  width = 0.2 * smoothstep(0.02, 0.3, along) * max(1.0 - along, 0.0).pow(0.75)
 
   // The leaflets slant toward the tip, and each tapers to a point.
   off_leaflet = (fract((along - across * 0.45) * 15.0) - 0.5).abs() * 2.0
