@@ -253,8 +253,6 @@ pub fn Forest.drop_larva(edit self, puddle: PuddleId) -> Bool {
 }
 
 // Returns how many larvae were caught.
-pub fn Forest.net_larvae(edit self, puddle: PuddleId) -> Size {
-  @puddles[puddle].release_larvae(@now + dragonfly.larval_life)
-}
+pub fn Forest.net_larvae(edit self, puddle: PuddleId) -> Size { @puddles[puddle].net_larvae() }
 
 pub fn Forest.call_rain(edit self) { @weather.start_shower(@now) }

@@ -118,7 +118,8 @@ spec fn after_drying(puddle: Puddle, now: Tick, ticks: Size) -> Puddle {
 // A puddle has water at each whole hour before the one that's forecast, and none from then on.
 pub proof fn dries_when_forecast(puddle: Puddle, now: Tick, hours: Size) {
   require now + hours * calendar.hour <= Size.largest()
-  claim after_drying(puddle, now, hours * calendar.hour).is_dry() == (hours >= puddle.hours_left(now))
+  claim after_drying(puddle, now, hours * calendar.hour).is_dry()
+    == (hours >= puddle.hours_left(now))
 }
 
 pub fn Puddle.toggle_shade(edit self) {
@@ -146,6 +147,13 @@ pub fn Puddle.add_larva(edit self, flies_at: Tick) -> Bool {
   if @is_dry() or @larvae.size == max_larvae { return false }
   @larvae.push(flies_at)
   true
+}
+
+// Removes every larva, and returns how many there were.
+pub fn Puddle.net_larvae(edit self) -> Size {
+  caught = @larvae.size
+  @larvae.clear()
+  caught
 }
 
 // Removes the larvae that are ready to fly by this time, and returns how many there were.
