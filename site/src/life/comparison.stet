@@ -6,7 +6,6 @@ import ../rules/family { Family }
 import ../rules/ledger { remembered_nights }
 import ../rules/mother { PuddleId }
 import ./calendar
-import ./floor
 import ./forest { Forest }
 import ./tool { Meddling, Tool }
 
@@ -68,8 +67,8 @@ pub fn Comparison.use(edit self, tool: Tool, at: Vec2) {
   // A refused tap leaves no mark, and doesn't part two forests that were the same.
   claim if fails { identical(self, old self) }
 
-  tapped = floor.puddle_at(@own.puddles, at)
-  @mark(tool.use(edit @own, at), tapped)
+  outcome = tool.use(edit @own, at)
+  @mark(outcome.meddling, outcome.puddle)
 }
 
 pub fn Comparison.call_rain(edit self) {

@@ -90,13 +90,13 @@ test "a mark that speaks of puddles counts each once a night, and any other coun
       :tap(tool, place) => {
         at = place.on(forests.own)
         var trial = copy forests.own
-        kind = tool.use(edit trial, at) catch _ {
+        outcome = tool.use(edit trial, at) catch _ {
           expect carry_out(doing, edit forests) fails _
           continue
         }
 
         touched = floor.puddle_at(forests.own.puddles, at) else trial.puddles.size - 1
-        diary.push((night, kind, touched))
+        diary.push((night, outcome.meddling, touched))
       }
       :rain => diary.push((night, :called_rain, none))
       :start_afresh | :wait(_) => {}

@@ -1,5 +1,6 @@
 // What a tap on the floor can do.
 import shading { Vec2 }
+import ../rules/mother { PuddleId }
 import ./floor
 import ./forest { Forest }
 
@@ -27,19 +28,22 @@ pub type Meddling =
   | netted
   | called_rain
 
-pub fn Tool.use(self, edit forest: Forest, at: Vec2) -> Meddling {
+// What a tap did, and to which puddle.
+pub data Outcome { meddling: Meddling, puddle: PuddleId }
+
+pub fn Tool.use(self, edit forest: Forest, at: Vec2) -> Outcome {
   claim forest.nursery.ledger.has_only_waited(old forest.nursery.ledger)
     and identical(forest.frogs, old forest.frogs)
   claim self == :fill or identical(forest.nursery, old forest.nursery)
 
   found = floor.puddle_at(forest.puddles, at)
   if self == :dig and found is none {
-    if forest.dig(at) is none { fail Refusal.no_room }
-    return :dug
+    dug = forest.dig(at) else fail Refusal.no_room
+    return Outcome { meddling: :dug, puddle: dug }
   }
 
   puddle = found else fail Refusal.no_puddle
-  match self {
+  meddling: Meddling = match self {
     :dig => {
       forest.deepen(puddle)
       :deepened
@@ -53,6 +57,8 @@ pub fn Tool.use(self, edit forest: Forest, at: Vec2) -> Meddling {
     :larvae => if forest.drop_larva(puddle) { :dropped_larva } else { fail Refusal.full_of_larvae }
     :net => if forest.net_larvae(puddle) > 0 { :netted } else { fail Refusal.no_larvae }
   }
+
+  Outcome { meddling, puddle }
 }
 
 test "each tool says why it can do nothing" {
@@ -63,7 +69,7 @@ test "each tool says why it can do nothing" {
   expect Tool.fill.use(edit forest, nowhere) fails Refusal.no_puddle
   expect Tool.net.use(edit forest, puddle) fails Refusal.no_larvae
   for _ in 0..6 {
-    expect Tool.larvae.use(edit forest, puddle) == :dropped_larva
+    expect Tool.larvae.use(edit forest, puddle).meddling == :dropped_larva
   }
 
   expect Tool.larvae.use(edit forest, puddle) fails Refusal.full_of_larvae
@@ -74,18 +80,18 @@ test "a dry puddle takes no larvae until it's dug deeper" {
   forest.run_for(800)
   dry = forest.puddles.first_where(puddle => puddle.is_dry())?.at else panic("none is dry")
   expect Tool.larvae.use(edit forest, dry) fails Refusal.dry
-  expect Tool.dig.use(edit forest, dry) == :deepened
-  expect Tool.larvae.use(edit forest, dry) == :dropped_larva
+  expect Tool.dig.use(edit forest, dry).meddling == :deepened
+  expect Tool.larvae.use(edit forest, dry).meddling == :dropped_larva
 }
 
 test "a dry puddle can be filled in too, and then only Dig works there" {
   var forest = Forest(1)
   forest.run_for(800)
   dry = forest.puddles.first_where(puddle => puddle.is_dry())?.at else panic("none is dry")
-  expect Tool.fill.use(edit forest, dry) == :filled
+  expect Tool.fill.use(edit forest, dry).meddling == :filled
   for tool in [Tool.fill, :shade, :larvae, :net] {
     expect tool.use(edit forest, dry) fails Refusal.no_puddle
   }
 
-  expect Tool.dig.use(edit forest, dry) == :dug
+  expect Tool.dig.use(edit forest, dry).meddling == :dug
 }
