@@ -3,8 +3,6 @@ import crc
 import json { Json }
 import ./comparison { Comparison }
 import ./forest { Forest }
-import ./frog { Frog }
-import ./nursery { Nursery }
 
 // How much of the next tick has passed.
 pub type Fraction = F64 where 0.0 <= it < 1.0
@@ -37,18 +35,7 @@ pub fn read(text: Str) -> Snapshot? {
 // The claims don't cover every number, and a wrong id or tick could stop the forest at each visit.
 fn with_checksum(body: Str) -> Text { "{crc.crc32(0, body)} {body}" }
 
-// Each egg, find and errand reads back from JSON as it was.
-pub proof fn mothers_read_back(nursery: Nursery, frogs: List<Frog>, text: Str) {
-  claim if json.spells(text, nursery) and json.try_decode<Nursery>(text) returns again {
-    json.is_copy(again, nursery)
-  }
-
-  claim if json.spells(text, frogs) and json.try_decode<List<Frog>>(text) returns again {
-    json.is_copy(again, frogs)
-  }
-}
-
-// So does all else in both forests, with their nights and marks.
+// Both forests read back from JSON as they were, with every egg, find, errand, night and mark.
 pub proof fn forests_read_back(forests: Comparison, text: Str) {
   claim if json.spells(text, forests) and json.try_decode<Comparison>(text) returns again {
     json.is_copy(again, forests)
