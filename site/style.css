@@ -42,7 +42,8 @@ main {
 .hint { grid-area: hint; place-self: end center; position: relative; margin: 4px 0 6px; padding: 3px 12px; border-radius: 12px; }
 .hint { text-align: center; font-size: 13px; background: #08131ac8; pointer-events: none; }
 .toasts { --toasts-inset: 12px 0 auto; margin-inline: auto; }
-.toasts button:empty { display: none; }
+/* A warning from keeping.warn_until_stopped has a blank button, for the reason given there. */
+.toast[data-kind=warning] button:empty { display: none; }
 
 /* The almanac */
 .almanac { grid-area: almanac; align-self: start; max-height: 100%; overflow: auto; }

@@ -16,12 +16,12 @@ const unreadable = "The kept forest couldn't be read, so this one starts again o
 const refused =
   "This browser can't keep the forest, so a reload will lose what happens from now on."
 
-const passed_over = "This forest isn't being kept. Another tab took over."
+const displaced = "This forest isn't being kept. Another tab took over."
 
 // What the page's toasts say, without their buttons.
 fn notices(tab: BrowserTab) -> List<Str> {
   shown = tab.texts(css(".toasts [data-kind]"))
-  shown.filter_map(toast => [passed_over, refused].first_where(words => toast.starts_with(words)))
+  shown.filter_map(toast => [displaced, refused].first_where(words => toast.starts_with(words)))
 }
 
 fn kept_forest(tab: BrowserTab) -> Forest { kept_forests(tab).own }
@@ -246,7 +246,7 @@ test "a tab that a second one has stopped from being kept says so, and can be ke
   page.tab.click("10×")
   open_tab("/").close()
   wait(5s)
-  expect notices(page.tab) == [passed_over]
+  expect notices(page.tab) == [displaced]
 
   while not page.tab.has_text(css(".time"), "Night 7") { wait(1s) }
   page.tab.click("Pause")
@@ -269,7 +269,7 @@ test "a tab doesn't take over when the one that was dug in is closed, and says t
   first.tap(first.clearing())
   first.tab.close()
   wait(4s)
-  expect notices(second.tab) == [passed_over]
+  expect notices(second.tab) == [displaced]
 
   second.tab.click("10×")
   wait(7200ms)
@@ -285,11 +285,11 @@ test "a tab can be kept again while a dialog is open, and then the other says th
   first.click("Compare the forests")
   second = open_tab("/")
   wait(5s)
-  expect notices(first) == [passed_over] and notices(second) == []
+  expect notices(first) == [displaced] and notices(second) == []
 
   first.click("Keep this one")
   expect notices(first) == [] and first.is_visible(css("dialog.comparison"))
-  expect becomes_true(5s, () => notices(second) == [passed_over])
+  expect becomes_true(5s, () => notices(second) == [displaced])
 }
 
 test "a tab can be kept again from the forest left alone, and reopens on the viewer's" {
