@@ -1,11 +1,14 @@
-// The title, the time of day, the forest's totals and the verdict on the viewer's meddling.
+// The main panel: the time of day, the forest's totals, the verdict and each family's mothers.
 import icons { Icon }
 import ../life/calendar
+import ../rules/family { Family }
 import ../viewer
 import ../world
+import ./chart_dialog { ChartDialog }
 import ./egg_count { EggCount }
-import ./families { Families }
-import ./wording
+import ./families { Dot, habit_of, title_of }
+import ./icon_button { IconButton }
+import ./verdict { Verdict }
 
 pub view Almanac() {
   <header class="panel almanac">
@@ -32,12 +35,27 @@ pub view Almanac() {
   </header>
 }
 
-pub view Verdict() {
-  live gain = world.forests.gain()
+view Families() {
+  var is_comparing = false
 
-  <p class="verdict" class.better={@gain > 0} class.worse={@gain < 0}>
-    {wording.verdict(@gain, world.forests.since)}
-  </p>
+  <h2>
+    "{world.forest.frogs.size} mothers"
+    <IconButton
+      label="Compare the forests"
+      icon={icons.chart_column}
+      on.press={@is_comparing = true}
+    />
+  </h2>
+  <ul class="families">
+    for family in Family.all {
+      <li>
+        <Dot family={family}/>
+        <span>"{title_of(family)} " <small class="muted">{habit_of(family)}</small></span>
+        <b>{world.forest.mothers_of(family)}</b>
+      </li>
+    }
+  </ul>
+  if @is_comparing { <ChartDialog on.close={@is_comparing = false}/> }
 }
 
 view TimeOfDay() {

@@ -3,10 +3,11 @@ import widgets/dialog
 import ../life/calendar
 import ../viewer
 import ../world
-import ./almanac { Verdict }
-import ./families { History, Records }
+import ./family_chart { FamilyChart }
+import ./family_table { FamilyTable }
 import ./icon_button { CloseButton }
 import ./nights { Nights }
+import ./verdict { Verdict }
 
 pub view ChartDialog(on.close) {
   var is_asking = false
@@ -28,8 +29,8 @@ pub view ChartDialog(on.close) {
       "A family that raises more frogs sends out more mothers. Each column is a night. The "
       "difference is in frogs grown, against the forest left alone."
     </p>
-    <History/>
-    <Records/>
+    <FamilyChart/>
+    <FamilyTable/>
   </dialog.Dialog>
   if @is_asking { <CompareFromNow on.close={@is_asking = false}/> }
 }
