@@ -5,70 +5,28 @@ import ../rules/eggs { Tally }
 import ../rules/family { Family }
 import ../world
 import ./families { Dot, title_of }
+import ./part { Part }
 import ./wording
 
-data Record {
-  family: Family,
-  eggs: Int,
-  unlaid: Int,
-  developing: Int,
-  eaten: Int,
-  dried: Int,
-  starved: Int,
-  grown: Int,
-  survival: Int,
-  gain: Int,
-}
-
+data Record { family: Family, eggs: Int, tally: Tally, survival: Int, gain: Int }
 Record is Fields
 
 // Eggs that are still unlaid or developing don't count toward survival.
 fn record_of(family: Family, tally: Tally, gain: Int) -> Record {
-  Tally { unlaid, developing, eaten, dried, starved, grown } = tally
-  survival = grown * 100 / max(grown + tally.lost(), 1)
-  Record {
-    family,
-    eggs: tally.total(),
-    unlaid,
-    developing,
-    eaten,
-    dried,
-    starved,
-    grown,
-    survival,
-    gain,
-  }
+  survival = tally.grown * 100 / max(tally.grown + tally.lost(), 1)
+  Record { family, eggs: tally.total(), tally, survival, gain }
 }
 
 expect record_of(:wary, Tally { unlaid: 50, developing: 9, dried: 30, grown: 10 }, 0).survival == 25
 expect record_of(:wary, Tally {}, 0).survival == 0
 
-fn count_in(record: Record, field: Str) -> Int {
-  match field {
-    "eggs" => record.eggs
-    "unlaid" => record.unlaid
-    "developing" => record.developing
-    "eaten" => record.eaten
-    "dried" => record.dried
-    "starved" => record.starved
-    "grown" => record.grown
-    else => panic("that column isn't a count")
-  }
-}
+// The table sorts by the field of a Record that has this name.
+fn field_of(part: Part) -> Text { "tally.{part.name}" }
 
 pub view FamilyTable() {
-  live columns = [
-    data_table.column("family", "Family"),
-    data_table.column("eggs", "Eggs"),
-    data_table.column("unlaid", "Unlaid"),
-    data_table.column("developing", "Developing"),
-    data_table.column("eaten", "Eaten"),
-    data_table.column("dried", "Dried"),
-    data_table.column("starved", "Starved"),
-    data_table.column("grown", "Grown"),
-    data_table.column("survival", "Survival"),
-    data_table.column("gain", "Difference"),
-  ]
+  live columns = [data_table.column("family", "Family"), data_table.column("eggs", "Eggs")]
+    + Part.all.map(part => data_table.column(field_of(part), part.title))
+    + [data_table.column("survival", "Survival"), data_table.column("gain", "Difference")]
   live records = Family.all.map(family => {
     record_of(
       family,
@@ -86,9 +44,12 @@ pub view FamilyTable() {
           <Dot family={record.family}/>
           " {title_of(record.family)}"
         }
+        "eggs" => "{record.eggs.with_commas()}"
         "survival" => "{record.survival}%"
         "gain" => <Gain count={record.gain}/>
-        else => "{count_in(record, field).with_commas()}"
+        else => if Part.all.first_where(part => field_of(part) == field) is some(part) {
+          "{part.count_in(record.tally).with_commas()}"
+        }
       }
     }
   </data_table.Table>

@@ -6,31 +6,11 @@ import ../life/comparison { NightReport }
 import ../rules/eggs { Tally }
 import ../world
 import ./night_numbers { NightNumbers }
+import ./part { Part }
 import ./wording
 
 // The chart of differences is never scaled up past this, or a frog or two would look like a rout.
 const least_scale = 100
-
-// The parts of a night's bar, from the top down.
-table Part   | title: Str {
-  unlaid     | "Unlaid"
-  developing | "Developing"
-  eaten      | "Eaten"
-  dried      | "Dried"
-  starved    | "Starved"
-  grown      | "Grown"
-}
-
-fn Part.count_in(self, tally: Tally) -> Size {
-  match self {
-    :unlaid => tally.unlaid
-    :developing => tally.developing
-    :eaten => tally.eaten
-    :dried => tally.dried
-    :starved => tally.starved
-    :grown => tally.grown
-  }
-}
 
 pub view Nights() {
   // With none picked, or one that's no longer listed, the latest is shown.
