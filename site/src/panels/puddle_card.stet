@@ -31,7 +31,7 @@ fn in_other_forest(id: PuddleId) -> Text {
   place = if world.is_showing_alone { "your forest" } else { "the forest left alone" }
   if not world.forests.is_in_both(id) { return "It isn't there in {place}." }
   other = if world.is_showing_alone { world.forests.own } else { world.forests.alone }
-  grown = Family.all.sum(family => other.nursery.ledger.survivors_of(id, family))
+  grown = other.nursery.ledger.survivors_by_family(id).sum()
   "In {place}, {grown.with_noun("frog has", "frogs have")} climbed out of it."
 }
 
@@ -59,7 +59,7 @@ view Broods(id: PuddleId) {
 }
 
 view Survivors(id: PuddleId) {
-  live counts = Family.all.map(family => world.forest.nursery.ledger.survivors_of(id, family))
+  live counts = world.forest.nursery.ledger.survivors_by_family(id)
 
   <p class="doing">"{@counts.sum().with_noun("frog has", "frogs have")} climbed out of it."</p>
   <ul class="families survivors">

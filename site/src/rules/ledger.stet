@@ -380,3 +380,8 @@ pub fn Ledger.survivors_of(self, puddle: PuddleId, family: Family) -> Size {
 
   @survivors.get((puddle, family)) else 0
 }
+
+// How many frogs of each family have climbed out of a puddle, in the order of Family.all.
+pub fn Ledger.survivors_by_family(self, puddle: PuddleId) -> List<Size> {
+  Family.all.map(family => @survivors_of(puddle, family))
+}

@@ -21,6 +21,7 @@ test "survivors are credited to their own puddle and family" {
 
   expect ledger.survivors_of(4, :wary) == 11 and ledger.survivors_of(4, :hasty) == 3
   expect ledger.survivors_of(8, :wary) == 7 and ledger.survivors_of(8, :hasty) == 0
+  expect ledger.survivors_by_family(4) == [11, 0, 0, 0, 3]
   expect ledger.tally() == Tally { unlaid: 60, developing: 64, eaten: 5, grown: 21 }
   expect ledger.tally_of(:hasty) == Tally { unlaid: 20, developing: 27, grown: 3 }
 }

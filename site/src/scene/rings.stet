@@ -19,7 +19,7 @@ pub fn arcs(forest: Forest) -> List<Arc> {
   var all = List<Arc>()
   for id, puddle in forest.puddles {
     if puddle.is_filled { continue }
-    counts = Family.all.map(family => forest.nursery.ledger.survivors_of(id, family))
+    counts = forest.nursery.ledger.survivors_by_family(id)
     total = F32(counts.sum())
     width = min(0.8 + total.sqrt() * 0.2, widest)
     var from: F32 = 0.0
