@@ -1,6 +1,7 @@
 // The page: the forest, with its panels laid over it.
 import widgets/toasts
 import widgets/tooltips
+import ./keyboard
 import ./life/comparison { Comparison }
 import ./life/forest { Forest }
 import ./life/frog { Frog }
@@ -25,12 +26,12 @@ claim never uses Nursery.dry_out except [Forest.fill]
 claim never uses Comparison.start_afresh except [world.compare_from_now]
 
 view Page() {
-  <main class="dark" class.left-alone={world.is_showing_alone} on.keydown={help.press_key(event)}>
+  <main class="dark" class.left-alone={world.is_showing_alone} on.keydown={keyboard.press(event)}>
     <Stage/>
     <Inspector/>
     <Almanac/>
     <Toolbar/>
-    <Help/>
+    <Help><keyboard.Keys/></Help>
     <toasts.ToastList/>
     <tooltips.Tooltips/>
   </main>

@@ -1,50 +1,22 @@
-// The keyboard's shortcuts, and the dialog that explains the forest.
+// The dialog that explains the forest.
 import widgets/dialog
-import widgets/shortcuts { Command }
 import ../life/calendar
-import ../life/tool { Tool }
 import ../viewer
 import ../world
 import ./icon_button { CloseButton }
 
-type Shortcut = pick_up(Tool?) | rain | switch | pause | help
-
-const commands: List<Command<Shortcut>> = [
-  Command { id: :pick_up(none), label: "Watch", keys: "w" },
-  Command { id: :pick_up(:dig), label: "Dig", keys: "d" },
-  Command { id: :pick_up(:fill), label: "Fill", keys: "f" },
-  Command { id: :pick_up(:shade), label: "Shade", keys: "s" },
-  Command { id: :pick_up(:larvae), label: "Larvae", keys: "l" },
-  Command { id: :pick_up(:net), label: "Net", keys: "n" },
-  Command { id: :rain, label: "Rain", keys: "r" },
-  Command { id: :switch, label: "Left alone", keys: "a" },
-  Command { id: :pause, label: "Pause or play", keys: "p" },
-  Command { id: :help, label: "This help", keys: "?" },
-]
-
-var listener = shortcuts.Listener()
 var is_open = false
 var is_asking = false
 
 pub fn open() { @is_open = true }
-
-pub fn press_key(event: KeyEvent) {
-  shortcut = @listener.press(event, commands) else return
-  match shortcut {
-    :pick_up(tool) => viewer.pick_up(tool)
-    :rain => viewer.call_rain()
-    :switch => viewer.switch_forests()
-    :pause => world.toggle_pause()
-    :help => open()
-  }
-}
 
 fn start_over() {
   viewer.start_over()
   (@is_open, @is_asking) = (false, false)
 }
 
-pub view Help() {
+// `children` is the list of keys.
+pub view Help(children: view()) {
   if not @is_open { return }
   <dialog.Dialog class="help" aria-label="About the forest" on.close={@is_open = false}>
     <h2>
@@ -84,7 +56,7 @@ pub view Help() {
       <li>"Call rain every day for a week at 10×, and see which families gain by it."</li>
     </ul>
     <h3>"Keys"</h3>
-    <shortcuts.Sheet commands={commands}/>
+    children()
     <p class="muted">
       "Drag to move, and scroll or pinch to zoom. With the focus on the forest, the arrows move, + and "
       "− zoom, and Enter taps the middle."
