@@ -7,6 +7,7 @@ import ./family_chart { FamilyChart }
 import ./family_table { FamilyTable }
 import ./icon_button { CloseButton }
 import ./nights { Nights }
+import ./question { Question }
 import ./verdict { Verdict }
 
 pub view ChartDialog(on.close) {
@@ -32,25 +33,15 @@ pub view ChartDialog(on.close) {
     <FamilyChart/>
     <FamilyTable/>
   </dialog.Dialog>
-  if @is_asking { <CompareFromNow on.close={@is_asking = false}/> }
-}
-
-// The forests run on behind this, so the night that it names has to stay up to date.
-view CompareFromNow(on.close) {
-  fn agree() {
-    viewer.compare_from_now()
-    on.close()
-  }
-
-  <dialog.AlertDialog aria-label="Compare from now?" on.close={on.close()}>
-    <h2>"Compare from now?"</h2>
-    <p>
+  if @is_asking {
+    <Question
+      title="Compare from now?"
+      accept="Start the comparison again"
+      on.accept={viewer.compare_from_now()}
+      on.close={@is_asking = false}
+    >
       "The forest left alone will become a copy of yours, so the verdict will start again from "
       "Night {calendar.day_number(world.forests.own.now)}. Your own forest won't change."
-    </p>
-    <footer>
-      <button autofocus on.click={on.close()}>"Cancel"</button>
-      <button class="danger" on.click={agree()}>"Start the comparison again"</button>
-    </footer>
-  </dialog.AlertDialog>
+    </Question>
+  }
 }

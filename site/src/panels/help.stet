@@ -4,6 +4,7 @@ import ../life/calendar
 import ../viewer
 import ../world
 import ./icon_button { CloseButton }
+import ./question { Question }
 
 var is_open = false
 var is_asking = false
@@ -12,7 +13,7 @@ pub fn open() { @is_open = true }
 
 fn start_over() {
   viewer.start_over()
-  (@is_open, @is_asking) = (false, false)
+  @is_open = false
 }
 
 // `children` is the list of keys.
@@ -63,18 +64,14 @@ pub view Help(children: view()) {
     </p>
     <button on.click={@is_asking = true}>"Start a new forest"</button>
   </dialog.Dialog>
-  if @is_asking { <StartOver/> }
-}
-
-// The forest runs on behind this, so the night that it names has to stay up to date, which it
-// wouldn't in a dialog.confirm.
-view StartOver() {
-  <dialog.AlertDialog aria-label="Start a new forest?" on.close={@is_asking = false}>
-    <h2>"Start a new forest?"</h2>
-    <p>"This one has reached night {calendar.day_number(world.forest.now)}, and will be lost."</p>
-    <footer>
-      <button autofocus on.click={@is_asking = false}>"Cancel"</button>
-      <button class="danger" on.click={start_over()}>"Start over"</button>
-    </footer>
-  </dialog.AlertDialog>
+  if @is_asking {
+    <Question
+      title="Start a new forest?"
+      accept="Start over"
+      on.accept={start_over()}
+      on.close={@is_asking = false}
+    >
+      "This one has reached night {calendar.day_number(world.forest.now)}, and will be lost."
+    </Question>
+  }
 }

@@ -29,6 +29,10 @@ test "a new forest starts with every egg unlaid" {
   expect tab.texts(css(".time")) == ["Night 1 14 hours to dawn"]
   expect tab.texts(css(".almanac dd"))[1..] == ["0", "0", "0"]
   expect not tab.is_visible("Things to try")
+
+  // The question has been answered, so it isn't asked again.
+  tab.click("Help")
+  expect tab.count(css("dialog")) == 1
 }
 
 test "one press of Escape closes the help that a key opened" {
