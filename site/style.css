@@ -4,8 +4,16 @@
 :root { --font-size: 14px; --radius: 9px; --font-heading: "Iowan Old Style", Palatino, Georgia, serif; }
 main.dark { --background: #0b1820; --card: #0b1820; --popover: #0b1820; }
 html, body { height: 100%; overflow: hidden; background: #071016; }
-canvas { position: fixed; inset: 0; width: 100%; height: 100%; max-width: none; touch-action: none; outline-offset: -2px; }
-canvas { cursor: grab; }
+canvas {
+  position: fixed;
+  inset: 0;
+  width: 100%;
+  height: 100%;
+  max-width: none;
+  touch-action: none;
+  outline-offset: -2px;
+  cursor: grab;
+}
 canvas.armed { cursor: crosshair; }
 
 /* Each panel has a cell of its own, so none can cover another, whatever size its words come to. */
@@ -34,26 +42,57 @@ main {
 .notice { grid-area: clear; place-self: center; margin: 0 8px; }
 
 /* The toolbar */
-.toolbar { grid-area: toolbar; justify-self: center; padding: 5px; }
-.toolbar { display: flex; flex-wrap: wrap; justify-content: center; gap: 4px 16px; }
+.toolbar {
+  grid-area: toolbar;
+  justify-self: center;
+  padding: 5px;
+  display: flex;
+  flex-wrap: wrap;
+  justify-content: center;
+  gap: 4px 16px;
+}
 .toolbar > div { display: flex; gap: 2px; }
 .toolbar button { padding-inline: 9px; }
 .panel [aria-pressed=true] { color: #071016; background: #d5eef2; }
-.hint { grid-area: hint; place-self: end center; position: relative; margin: 4px 0 6px; padding: 3px 12px; border-radius: 12px; }
-.hint { text-align: center; font-size: 13px; background: #08131ac8; pointer-events: none; }
+.hint {
+  grid-area: hint;
+  place-self: end center;
+  position: relative;
+  margin: 4px 0 6px;
+  padding: 3px 12px;
+  border-radius: 12px;
+  text-align: center;
+  font-size: 13px;
+  background: #08131ac8;
+  pointer-events: none;
+}
 .toasts { --toasts-inset: 12px 0 auto; margin-inline: auto; }
 /* A warning from keeping.warn_until_stopped has a blank button, for the reason given there. */
 .toast[data-kind=warning] button:empty { display: none; }
 
 /* The almanac */
-.almanac { grid-area: almanac; align-self: start; max-height: 100%; overflow: auto; }
-.almanac { display: grid; grid-template-columns: minmax(0, 1fr); gap: 8px; }
+.almanac {
+  grid-area: almanac;
+  align-self: start;
+  max-height: 100%;
+  overflow: auto;
+  display: grid;
+  grid-template-columns: minmax(0, 1fr);
+  gap: 8px;
+}
 .almanac h1 { font-size: 19px; font-weight: 600; line-height: 1.2; letter-spacing: 0; }
 .time { display: flex; flex-wrap: wrap; align-items: center; gap: 0 6px; }
 .time svg { width: 16px; height: 16px; color: #ffe9a8; }
 .time span { margin-left: auto; }
-progress { width: 100%; height: 5px; appearance: none; border: 0; border-radius: 3px; overflow: hidden; }
-progress { background: linear-gradient(90deg, #2f5c9c 54%, #d9825f 58.3%, #e8cf7c 63% 94%, #d9825f); }
+progress {
+  width: 100%;
+  height: 5px;
+  appearance: none;
+  border: 0;
+  border-radius: 3px;
+  overflow: hidden;
+  background: linear-gradient(90deg, #2f5c9c 54%, #d9825f 58.3%, #e8cf7c 63% 94%, #d9825f);
+}
 progress::-webkit-progress-bar { background: none; }
 progress::-webkit-progress-value { background: #08131aa0; border-right: 3px solid white; border-radius: 0; transition: none; }
 progress::-moz-progress-bar { background: #08131aa0; border-right: 3px solid white; }
@@ -62,17 +101,25 @@ h2 button { margin: -8px -8px -8px auto; }
 .almanac > section { display: grid; gap: 6px; padding-top: 9px; border-top: 1px solid #ffffff1c; }
 .panel dd, .panel b, .panel h2 { font-variant-numeric: tabular-nums; }
 
-/* Counts of eggs */
+/* The eggs' colors */
 .unlaid { --tone: #b9a98a; }
 .developing { --tone: #f2fbff; }
-.lost { --tone: #c2483c; }
+.lost, .eaten { --tone: #c2483c; }
+.dried { --tone: #a86a24; }
+.starved { --tone: #5d5a8c; }
 .grown { --tone: #8fd14f; }
+/* The nights' chart dims these two, so that the green stands out. */
+.nights .unlaid { --tone: #5c5a52; }
+.nights .developing { --tone: #b4c3c9; }
+/* Small words need a lighter red than a bar does. */
+.egg-counts .lost { --tone: #f08a7e; }
+
+/* Counts of eggs */
 .egg-bar { display: flex; height: 7px; border-radius: 4px; overflow: hidden; }
 .egg-bar i { background: var(--tone); }
 .egg-counts { display: grid; grid-template-columns: 1fr 1.25fr; gap: 1px 12px; margin: 0; font-size: 12px; }
 .egg-counts div { display: flex; justify-content: space-between; }
 .egg-counts dt { color: var(--tone); font-weight: 400; }
-.egg-counts .lost dt { color: #f08a7e; }
 .egg-counts dd { margin: 0; font-weight: 600; }
 .losses, .legend { font-size: 11px; }
 
@@ -80,8 +127,20 @@ h2 button { margin: -8px -8px -8px auto; }
 .verdict { font-size: 13px; font-weight: 600; line-height: 1.3; font-variant-numeric: tabular-nums; }
 .almanac > .outcome { grid-template-columns: 1fr auto; align-items: center; }
 .outcome button { padding-inline: 8px; }
-.side { position: fixed; top: 0; left: 50%; translate: -50%; padding: 4px 16px 6px; border-radius: 0 0 12px 12px; }
-.side { font-size: 14px; font-weight: 600; white-space: nowrap; color: #071016; background: #ffe9a8; pointer-events: none; }
+.side {
+  position: fixed;
+  top: 0;
+  left: 50%;
+  translate: -50%;
+  padding: 4px 16px 6px;
+  border-radius: 0 0 12px 12px;
+  font-size: 14px;
+  font-weight: 600;
+  white-space: nowrap;
+  color: #071016;
+  background: #ffe9a8;
+  pointer-events: none;
+}
 .side:empty { padding: 0; }
 main.left-alone::after { content: ""; position: fixed; inset: 0; border: 4px solid #ffe9a8; pointer-events: none; }
 main.left-alone .toasts { --toasts-inset: 40px 0 auto; }
@@ -104,19 +163,22 @@ dialog h2 { font: 600 20px var(--font-heading); }
 .history div { flex: 1; display: flex; flex-direction: column; gap: 1px; border-radius: 3px; overflow: hidden; }
 
 /* Night by night */
-.eaten { --tone: #c2483c; }
-.dried { --tone: #a86a24; }
-.starved { --tone: #5d5a8c; }
 .nights { display: grid; grid-template-columns: minmax(0, 1fr) 300px; gap: 12px 24px; align-items: start; margin-top: 8px; }
 .night-chart { position: relative; }
-.night-chart > p { position: relative; z-index: 1; width: fit-content; padding: 5px 4px 2px 0; font-size: 12px; }
-.night-chart > p { white-space: nowrap; background: var(--popover); pointer-events: none; }
+.night-chart > p {
+  position: relative;
+  z-index: 1;
+  width: fit-content;
+  padding: 5px 4px 2px 0;
+  font-size: 12px;
+  white-space: nowrap;
+  background: var(--popover);
+  pointer-events: none;
+}
 .night-chart > div, .night-numbers { display: flex; }
 .night-chart > div > *, .night-numbers > * { flex: 1; min-width: 0; }
 .bars div { display: flex; flex-direction: column; height: 72px; padding-inline: 0.5px; }
 .bars i, .night-counts .dot { background: var(--tone); }
-.nights .unlaid { --tone: #5c5a52; }
-.nights .developing { --tone: #b4c3c9; }
 .gains { background: linear-gradient(#ffffff40 0 0) center / 100% 1px no-repeat; }
 .gains div { position: relative; height: 60px; }
 .gains i { position: absolute; inset: auto 0.5px 50%; background: currentColor; }
@@ -141,17 +203,25 @@ dialog h2 { font: 600 20px var(--font-heading); }
 }
 
 /* The inspector */
-.inspector { grid-area: inspector; align-self: start; max-height: 100%; overflow: auto; }
-.inspector { display: grid; grid-template-columns: minmax(0, 1fr); gap: 6px; font-size: 13px; }
+.inspector {
+  grid-area: inspector;
+  align-self: start;
+  max-height: 100%;
+  overflow: auto;
+  display: grid;
+  grid-template-columns: minmax(0, 1fr);
+  gap: 6px;
+  font-size: 13px;
+}
 .inspector h2 { font: 600 18px var(--font-heading); }
 .inspector .buttons { display: flex; align-items: center; gap: 2px; margin: -6px -8px -6px auto; font-family: var(--font-sans); }
 .inspector .buttons button { margin: 0; }
 .inspector :is(ul, ol):empty { display: none; }
 .doing { font-weight: 600; }
-.facts, .finds { margin: 0; padding: 0; list-style: none; }
+.facts { margin: 0; padding: 0; list-style: none; }
 .facts li { margin: 0; }
+.finds { margin: 0; padding: 0; list-style: none; font-size: 12px; }
 .finds li { display: grid; grid-template-columns: auto 1fr; gap: 8px; margin: 0; padding: 6px 0; border-top: 1px solid #ffffff14; }
-.finds { font-size: 12px; }
 .appeal { display: grid; grid-template-columns: 1fr 22px; align-items: center; gap: 6px; line-height: 1.1; text-align: right; }
 .appeal i { display: block; height: 4px; border-radius: 2px; background: #ffffff1c; }
 .nest { font-weight: 600; }
