@@ -1,6 +1,13 @@
 @import "stet/look";
 @palette { color: #7cc7d8 }
 
+/*
+The page has three layouts, and a window gets just one of them.
+- Large, if it's over 760 wide and over 480 tall. That's all that comes before "Small windows".
+- Small and upright, or small and on its side. "Small windows" has what changes for those.
+The toolbar and the chart's dialog go by sizes of their own, which are in their own sections.
+*/
+
 :root { --font-size: 14px; --radius: 9px; --font-heading: "Iowan Old Style", Palatino, Georgia, serif; }
 main.dark { --background: #0b1820; --card: #0b1820; --popover: #0b1820; }
 html, body { height: 100%; overflow: hidden; background: #071016; }
@@ -18,9 +25,10 @@ canvas.armed { cursor: crosshair; }
 
 /* Each panel has a cell of its own, so none can cover another, whatever size its words come to. */
 main {
+  --edge: 12px;
   position: fixed;
   inset: 0;
-  padding: 12px;
+  padding: var(--edge);
   display: grid;
   grid-template:
     "almanac clear inspector" minmax(0, 1fr)
@@ -39,21 +47,10 @@ main {
   box-shadow: 0 6px 24px #0007;
 }
 .panel p { margin: 0; }
+.panel [aria-pressed=true] { color: #071016; background: #d5eef2; }
 .notice { grid-area: clear; place-self: center; margin: 0 8px; }
 
-/* The toolbar */
-.toolbar {
-  grid-area: toolbar;
-  justify-self: center;
-  padding: 5px;
-  display: flex;
-  flex-wrap: wrap;
-  justify-content: center;
-  gap: 4px 16px;
-}
-.toolbar > div { display: flex; gap: 2px; }
-.toolbar button { padding-inline: 9px; }
-.panel [aria-pressed=true] { color: #071016; background: #d5eef2; }
+/* The hint */
 .hint {
   grid-area: hint;
   place-self: end center;
@@ -66,7 +63,10 @@ main {
   background: #08131ac8;
   pointer-events: none;
 }
+
+/* Notices float at the top of the window. In the forest left alone, they go under its label. */
 .toasts { --toasts-inset: 12px 0 auto; margin-inline: auto; }
+main.left-alone .toasts { --toasts-inset: 40px 0 auto; }
 /* A warning from keeping.warn_until_stopped has a blank button, for the reason given there. */
 .toast[data-kind=warning] button:empty { display: none; }
 
@@ -143,7 +143,6 @@ h2 button { margin: -8px -8px -8px auto; }
 }
 .side:empty { padding: 0; }
 main.left-alone::after { content: ""; position: fixed; inset: 0; border: 4px solid #ffe9a8; pointer-events: none; }
-main.left-alone .toasts { --toasts-inset: 40px 0 auto; }
 .elsewhere { color: #ffe9a8; }
 .better { color: #8fd14f; }
 .worse { color: #f08a7e; }
@@ -236,77 +235,128 @@ dialog h2 { font: 600 20px var(--font-heading); }
 .help h3 { font-size: 14px; }
 .help .shortcuts { columns: 2; column-gap: 32px; display: block; }
 
-/* On a narrow or a short screen the almanac shrinks to a strip. */
+/* Small windows */
 @media (max-width: 760px), (max-height: 480px) {
-  main { padding: 8px; }
+  main {
+    --edge: 8px;
+    --strip-width: 374px;
+    /* Notices float outside the grid, so they have to be told where the almanac's strip ends. This
+       is as low as it comes, with a touch screen's larger buttons, and the label hangs below it.
+       layout.tests checks that a warning clears the strip. */
+    --strip-end: 140px;
+    --label-end: calc(var(--strip-end) + 16px);
+    /* The toasts leave this much above the first of them. */
+    --toast-gap: 8px;
+  }
   .panel { padding: 8px 10px; }
   .notice { margin: 0; padding-block: 2px; font-size: 12px; line-height: 1.2; }
-  .almanac { grid-template-columns: minmax(0, 1fr) auto; max-width: 374px; max-height: none; overflow: visible; gap: 4px 6px; }
+  .hint { font-size: 12px; }
+
+  /* The almanac shrinks to a strip, and the label of the forest left alone hangs from it. */
+  .almanac { grid-template-columns: minmax(0, 1fr) auto; max-width: var(--strip-width); max-height: none; overflow: visible; gap: 4px 6px; }
   .almanac > * { grid-column: 1 / -1; }
-  .almanac h1, .almanac .families, .almanac .losses, .almanac .egg-bar, .almanac .eggs h2 { display: none; }
   .almanac > section { padding: 0; border: 0; }
+  .almanac h1, .almanac .families, .almanac .losses, .almanac .egg-bar, .almanac .eggs h2 { display: none; }
   .almanac .time { grid-area: 1 / 1; font-size: 14px; line-height: 1.1; }
+  .time span { margin-left: 0; font-size: 12px; }
   .almanac .kin { grid-area: 1 / 2; align-self: center; }
   .almanac .kin > h2 { gap: 0; margin: 0; font-size: 12px; font-weight: 400; }
-  .side { position: absolute; grid-column: auto; top: calc(100% + 1px); left: 12px; translate: none; padding: 1px 6px 2px; font-size: 11px; border-radius: 0 0 8px 8px; }
-  main.left-alone .toasts { --toasts-inset: 148px 0 auto; }
-  /* A warning stays, so it goes under the strip and not over it. */
-  main .toasts:has([data-kind=warning]) { --toasts-inset: 140px auto auto 8px; width: min(100% - 16px, 374px); margin: 0; padding: 0; }
-  main.left-alone .toasts:has([data-kind=warning]) { --toasts-inset: 156px auto auto 8px; }
-  .toast[data-kind=warning] { gap: 4px; padding: 4px 4px 4px 10px; font-size: 12px; line-height: 1.2; }
-  .toast[data-kind=warning] button { font-size: 12px; }
   .outcome .verdict { font-size: 12px; line-height: 1.2; }
-  .time span { margin-left: 0; font-size: 12px; }
+  .side { position: absolute; grid-column: auto; top: calc(100% + 1px); left: 12px; translate: none; padding: 1px 6px 2px; font-size: 11px; border-radius: 0 0 8px 8px; }
   .egg-counts { display: flex; flex-wrap: wrap; column-gap: 6px; }
   .egg-counts div { flex: auto; flex-direction: column; line-height: 1.25; }
   .egg-counts dt { font-size: 12px; }
-  .hint { font-size: 12px; }
+
+  /* A notice that soon goes may cover the strip, but sits right under the label if that shows. */
+  main.left-alone .toasts { --toasts-inset: calc(var(--label-end) - var(--toast-gap)) 0 auto; }
+
+  /* A warning stays, so it goes under both, and is no wider than the strip. */
+  main .toasts:has([data-kind=warning]) {
+    --toasts-inset: var(--strip-end) auto auto var(--edge);
+    width: min(var(--strip-room), var(--strip-width));
+    margin: 0;
+    padding: 0;
+  }
+  main.left-alone .toasts:has([data-kind=warning]) { --toasts-inset: var(--label-end) auto auto var(--edge); }
+  .toast[data-kind=warning] { gap: 4px; padding: 4px 4px 4px 10px; font-size: 12px; line-height: 1.2; }
+  .toast[data-kind=warning] button { font-size: 12px; }
+
+  /* The shortest windows haven't room for both a warning and the hint. */
+  @media (max-height: 380px) {
+    main:has([data-kind=warning]) .hint { visibility: hidden; }
+  }
+
+  /* Upright, the inspector sits above the toolbar, and Camera.middle keeps clear of it. */
+  @media (orientation: portrait) {
+    main {
+      --strip-room: calc(100% - 2 * var(--edge));
+      /* The hint's row has room for two lines, so that the card stays put from one tool to the next. */
+      grid-template:
+        "almanac" auto
+        "clear" 1fr
+        "inspector" minmax(0, 26vh)
+        "hint" minmax(51px, auto)
+        "toolbar" auto
+        / 100%;
+    }
+    .inspector { align-self: end; gap: 3px; }
+  }
+
+  /* On its side, the inspector has the right 40%, beside the strip. */
+  @media (orientation: landscape) {
+    main {
+      --strip-room: calc(60% - 3 * var(--edge));
+      grid-template:
+        "almanac inspector" auto
+        "clear inspector" minmax(0, 1fr)
+        "hint hint" auto
+        "toolbar toolbar" auto
+        / minmax(0, 1fr) min(40vw, 250px);
+      column-gap: var(--edge);
+    }
+    .inspector h2 { flex-wrap: wrap; }
+
+    /* The narrowest card has to keep a name and its buttons on one line. */
+    @media (max-width: 600px) {
+      .inspector h2 { font-size: 16px; }
+      .inspector .buttons .small { padding-inline: 5px; }
+      .inspector .buttons .small svg { display: none; }
+      .inspector .buttons .icon { width: 32px; min-width: 0; }
+    }
+  }
 }
 
-/* A touch screen has larger buttons, so its tools need their labels under them sooner. */
+/* The toolbar, at every size. It comes last, so that its padding wins over a small panel's. */
+.toolbar {
+  grid-area: toolbar;
+  justify-self: center;
+  padding: 5px;
+  display: flex;
+  flex-wrap: wrap;
+  justify-content: center;
+  gap: 4px 16px;
+}
+.toolbar > div { display: flex; gap: 2px; }
+.toolbar button { padding-inline: 9px; }
+
+/* Its height: the tools' labels go under their icons in a small window, and sooner on a touch
+   screen, whose buttons are larger. */
 @media (max-width: 760px), (max-height: 480px), (pointer: coarse) and (max-width: 920px) {
   .toolbar { padding: 4px; gap: 0 10px; }
   .toolbar .tool { flex-direction: column; gap: 1px; height: auto; padding-block: 4px; font-size: 11px; }
 }
 
-/* At these widths, the tools only just fit on one row, or beside the other buttons. */
-@media (max-width: 340px), (min-width: 560px) and (max-width: 600px), (min-width: 761px) and (max-width: 810px) {
-  .toolbar .tool { min-width: 32px; padding-inline: 5px; }
-}
-
-/* And here the other buttons only just fit on a second. */
+/* Its width: the buttons narrow where they'd only just fit. No width is in both of these bands. */
 @media (max-width: 360px) {
-  .toolbar button { min-width: 32px; font-size: 14px; }
+  /* The tools have one row, and the other buttons a second. */
+  .toolbar button { min-width: 32px; }
+  .toolbar button:not(.tool) { font-size: 14px; }
   .toolbar .icon { width: 36px; }
-}
-
-/* Upright, the inspector sits above the toolbar, and Camera.middle keeps clear of it. */
-@media (max-width: 760px) and (orientation: portrait) {
-  /* The hint's row has room for two lines, so that the card stays put from one tool to the next. */
-  main { grid-template: "almanac" auto "clear" 1fr "inspector" minmax(0, 26vh) "hint" minmax(51px, auto) "toolbar" auto / 100%; }
-  .inspector { align-self: end; gap: 3px; }
-}
-@media (max-width: 760px) and (orientation: landscape), (max-height: 480px) and (orientation: landscape) {
-  main {
-    grid-template:
-      "almanac inspector" auto
-      "clear inspector" minmax(0, 1fr)
-      "hint hint" auto
-      "toolbar toolbar" auto
-      / minmax(0, 1fr) min(40vw, 250px);
-    column-gap: 8px;
+  @media (max-width: 340px) {
+    .toolbar .tool { padding-inline: 5px; }
   }
-  .inspector h2 { flex-wrap: wrap; }
-  main .toasts:has([data-kind=warning]) { width: min(60% - 24px, 374px); }
 }
-@media (max-height: 380px) {
-  main:has([data-kind=warning]) .hint { visibility: hidden; }
-}
-
-/* The narrowest card has to keep a name and its buttons on one line. */
-@media (max-width: 600px) and (orientation: landscape) {
-  .inspector h2 { font-size: 16px; }
-  .inspector .buttons .small { padding-inline: 5px; }
-  .inspector .buttons .small svg { display: none; }
-  .inspector .buttons .icon { width: 32px; min-width: 0; }
+@media (min-width: 560px) and (max-width: 600px), (min-width: 761px) and (max-width: 810px) {
+  /* The tools share a row with the other buttons. */
+  .toolbar .tool { min-width: 32px; padding-inline: 5px; }
 }
