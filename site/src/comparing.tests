@@ -186,3 +186,16 @@ test "switching doesn't make a tab the one that's kept" {
   wait(10s)
   expect kept_forests(second).own == Forest.opening()
 }
+
+test "the README's example runs as it's shown" {
+  set_time_limit(480s)
+  page = visit()
+  expect verdict(page.tab) == "As many frogs as if left alone, since Night 3"
+  page.use("Shade", page.empty_puddles()[0].1.at)
+  page.tab.click("Rain")
+  expect page.mark_of(3) == ["You shaded 1 puddle and called for rain."]
+
+  page.tab.click("10×")
+  wait(30s)
+  expect verdict(page.tab).ends_with(" frogs than if left alone, since Night 3")
+}
