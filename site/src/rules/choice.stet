@@ -122,8 +122,9 @@ pub fn choose(mother: Mother, outlook: Outlook) -> Choice {
       })
   }
 
-  // She never lays in a puddle that she found dry, and never gives up while she has any hope.
+  // She never lays where it was dry or seemed hopeless, and never gives up while she has any hope.
   claim if result is :lay(chosen, _) { chosen.dry_risk < 100 }
+  claim if result is :lay(chosen, _) { appeal(mother.family, chosen) > 0 }
   claim if result is :keep_eggs and mother.eggs.unlaid > 0 {
     mother.finds.size == 5 and every find in mother.finds {
       is_ruled_out(mother, outlook, find) or appeal(mother.family, find) == 0
