@@ -171,7 +171,8 @@ fn Frog.decide(edit self, now: Tick, puddles: [Puddle], edit nursery: Nursery, l
   proved require nursery.ledger.mothers.has(@id)
 
   // `step` claims all this too, but takes too long to prove without it.
-  claim @id == old @id and nursery.ledger.changed_only(old nursery.ledger, @id)
+  claim @id == old @id and @can_finish_errand(nursery.ledger)
+  claim nursery.ledger.changed_only(old nursery.ledger, @id)
   claim @errand == (old self).chosen_errand(knowing, now, hollows_of(puddles), luck)
   claim nursery.ledger.mothers.get(@id) is some(later)
     and if @errand is :whipping(puddle, eggs) {
