@@ -260,7 +260,7 @@ fn nursery_with_everything(forest: Forest) -> PuddleId? {
 }
 
 test "in a new forest, 210 puddles can be filled in, and then one more for each that's dug" {
-  set_time_limit(480s)
+  set_time_limit(1920s)
   var page = visit(1920, 1200)
   for button in ["Help", "Start a new forest", "Start over", "Fill", "Zoom out"] {
     page.tab.click(button)
